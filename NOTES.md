@@ -1,0 +1,48 @@
+# Notes
+
+## Open questions
+- **Does a shelter pass messages on?** The brief says that a shelter is connected "only through
+  tested links and confirmed hosts", so here it doesn't. If a shelter's building will host a relay,
+  list its roof as a site too.
+- **Can an owner have several buildings?** Here they can, and may answer differently for each. Their
+  place in the ranking supposes a yes for all of their sites, except any they've refused or withdrawn.
+- **Is an owner who has said yes still undecided?** No. They leave the ranking and wait for the
+  coordinator, and until then nobody else's figure counts on them.
+- **Does a test go stale?** The brief sets no age, so a link counts until a later test of it fails.
+
+## Rules that must always hold
+Who may see and do what:
+- Nobody sees or changes anything in the book until a coordinator has invited them.
+- Every volunteer sees the places, links, answers, diagram and ranking. They can add shelters, sites
+  and owners, correct a shelter, and record a test.
+- Only the volunteer assigned to an owner, or a coordinator, can change that owner's answer.
+- Only they can correct that owner or the owner's sites, or read the owner's contact details and the
+  notes of conversations.
+- Only a coordinator can confirm an agreement, correct a confirmed site, assign an owner, set up
+  headquarters, remove a place or an owner, or manage people. A volunteer who adds an owner is
+  assigned to them.
+- A test is recorded in its recorder's name, and only they or a coordinator can remove it.
+
+The network:
+- A shelter counts as connected only if tested links lead to it from headquarters, and every place
+  in between is a confirmed host.
+- A withdrawal removes every path through that site at once, with no wait for the coordinator.
+- A site is confirmed only while its owner's answer for it is yes. A yes after a withdrawal has to
+  be confirmed again.
+- A new site starts with no answer, whatever its owner has said about others. It never changes owner.
+- Undecided owners are ranked by how many more shelters their yes alone would connect.
+- Every answer and confirmation is logged with who recorded it and when. The log can't be edited,
+  and goes only when its owner is removed.
+- There's at most one headquarters. Every link joins two different places that are in the book, and
+  every site's owner is in the book.
+- Nobody confirms, answers for or removes something that has changed since they saw it.
+
+## Other rules
+- A link works both ways, and a pair's latest test decides whether it counts. A test can't be dated
+  in the future, or before the one on record. Of two on one day, the one recorded later stands.
+- A no for a site that was agreed or confirmed is a withdrawal. "Thinking it over" also ends a
+  confirmation, and a repeated yes doesn't.
+- Owners with the same figure are ranked by name. Those who would connect nothing are listed last.
+- No two places have the same name, and no two owners do, ignoring capitals.
+- Removing a place removes its tests. An owner can be removed once they have no sites.
+- There can be several coordinators.

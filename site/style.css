@@ -13,3 +13,4 @@ fieldset[name=code] { display: contents }
 
 .form-dialog { width: 32rem }
 .narrow-form { max-width: 28rem }
+.notes { max-width: 44rem; white-space: pre-wrap; overflow-wrap: anywhere }

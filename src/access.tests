@@ -36,7 +36,7 @@ fn set_up_users(name: Str) -> Customer {
   Customer {
     people: [volunteer],
     staff: [coordinator],
-    staff_only: ["/_calls/people/*"],
+    staff_only: ["/_calls/people/*", "/_calls/places/add_headquarters", "/_calls/places/remove"],
     refused: [(signed_out, needs_an_account), (leaver, needs_an_account)],
   }
 }

@@ -1,28 +1,74 @@
-// Listing and adding places.
-import calls
+// Adding, correcting and removing places.
+import calls { Edit, Seen }
 import unicode
 import extra/text_order
-import server/backend { Tx, User }
-import ./rows { Kind, Line, Name, Notes, Place }
+import server/backend { Staff, Tx, User }
+import ./access
+import ./rows { Kind, Line, Name, Notes, Place, headquarters_id }
 import ./state { State }
 
 pub data Details { name: Name, address: Line = "", notes: Notes = "" }
+
+fn Details.new(place: Place) -> Details {
+  Details { name: place.name, address: place.address, notes: place.notes }
+}
+
+// A place as the coordinator saw it when they chose to remove it.
+pub data Profile { key id: Text, details: Details, kind: Kind }
+
+fn Profile.new(id: Str, place: Place) -> Profile {
+  Profile { id, details: Details(place), kind: place.kind }
+}
+
+pub data PlacePage { profile: Profile, may_edit: Bool, may_remove: Bool }
+
+export query page(user: User, db: State, id: Text) -> PlacePage {
+  place = access.place(db, id)
+  PlacePage {
+    profile: Profile(id, place),
+    may_edit: access.edit_refusal(user, place) is none,
+    may_remove: access.is_coordinator(user) and id != headquarters_id,
+  }
+}
 
 pub data ListedPlace { key id: Text, name: Text, address: Text }
 
 export query shelters(_user: User, db: State) -> List<ListedPlace> {
   var listed = db.places.all()
-    .to_list()
-    .map(((id, place)) => { ListedPlace { id, name: place.name, address: place.address } })
+    .to_map()
+    .filter((_, place) => place.kind is :shelter)
+    .map((id, place) => { ListedPlace { id, name: place.name, address: place.address } })
 
   text_order.sort_by(edit listed, place => place.name)
   listed
+}
+
+export mutation add_headquarters(_: Staff, edit db: State, details: Details) {
+  if db.places.has(headquarters_id) { fail calls.invalid("Headquarters has already been set up.") }
+  save(edit db, headquarters_id, details, :headquarters)
 }
 
 export mutation add_shelter(_user: User, edit db: State, edit tx: Tx, details: Details) -> Text {
   id = tx.new_id()
   save(edit db, id, details, :shelter)
   id
+}
+
+export mutation update(user: User, edit db: State, id: Text, change: Edit<Details>) -> Details {
+  saved = access.place_to_edit(db, user, id)
+  details = change.over(Details(saved))
+  save(edit db, id, details, saved.kind)
+  details
+}
+
+export mutation remove(_: Staff, edit db: State, seen: Seen<Profile>) {
+  id = seen.value.id
+  if id == headquarters_id {
+    fail calls.invalid("Headquarters can be edited, but not removed.")
+  }
+
+  seen.check_unchanged(Profile(id, access.place(db, id)))
+  db.places.remove(id)
 }
 
 fn save(edit db: State, id: Str, details: Details, kind: Kind) {

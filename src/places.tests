@@ -1,6 +1,7 @@
 import test_tabs { css }
 import server/scenarios
 import ./account { joined }
+import ./helpers { add_headquarters, coordinator, place_page, remove_place }
 import ./main { play }
 
 with scenarios
@@ -32,5 +33,53 @@ test "a place needs a name, and one that no other place has" with test_tabs {
     tab.click("Add")
     expect tab.is_visible("“Town Hall” is already in the book.")
     expect ann.send(Server.places.shelters()).size == 1
+  })
+}
+
+test "a correction doesn't overwrite someone else's until the person says so" with test_tabs {
+  play(() => {
+    (ann, bo) = (joined("ann"), joined("bo"))
+    id = helpers.add_shelter(ann, "Town Hall")
+    tab = ann.open_tab("/places/{id}")
+    tab.click("Edit")
+    tab.type("Address", "1 High St")
+    theirs = Details { name: "Town Hall", address: "2 High St" }
+    _ = bo.send(Server.places.update(id, Edit.of(Details { name: "Town Hall" }, theirs)))
+    tab.click("Save")
+    expect place_page(bo, id).profile.details.address == "2 High St"
+    tab.click("Keep mine")
+    tab.click("Save")
+    expect tab.is_visible("Shelter at 1 High St")
+  })
+}
+
+test "only a coordinator removes a place" with test_tabs {
+  play(() => {
+    ann = joined("ann")
+    id = helpers.add_shelter(ann, "Town Hall")
+    expect not ann.open_tab("/places/{id}").is_visible("Remove")
+    expect remove_place(ann, id) fails e and e.kind is :forbidden
+
+    tab = coordinator().open_tab("/places/{id}")
+    tab.click("Remove")
+    tab.click("Remove it")
+    expect tab.is_visible("No shelters are listed yet.")
+    expect place_page(ann, id) fails e and e.message == "That place isn't in the book."
+  })
+}
+
+test "there's one headquarters, which only a coordinator sets up or edits, and nobody removes" {
+  play(() => {
+    (cora, ann) = (coordinator(), joined("ann"))
+    expect add_headquarters(ann) fails e and e.kind is :forbidden
+    add_headquarters(cora)
+    expect add_headquarters(cora, "Annex") fails e and e.message.contains("already been set up")
+
+    renaming = Edit.of(Details { name: "HQ" }, Details { name: "Annex" })
+    expect not place_page(ann, headquarters_id).may_edit
+    expect ann.send(Server.places.update(headquarters_id, renaming)) fails e
+      and e.kind is :forbidden
+    expect cora.send(Server.places.update(headquarters_id, renaming)).name == "Annex"
+    expect remove_place(cora, headquarters_id) fails e and e.message.contains("not removed")
   })
 }

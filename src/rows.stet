@@ -11,7 +11,10 @@ pub type Notes = Text where it.char_count() <= 2_000, "Keep this to 2,000 charac
 
 // ## Places
 
-pub type Kind = shelter
+// Headquarters is always saved under this id, so there can't be two.
+pub const headquarters_id = "headquarters"
+
+pub type Kind = headquarters | shelter
 
 pub data Place { name: Name, address: Line, notes: Notes, kind: Kind }
 

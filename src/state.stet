@@ -4,7 +4,7 @@ import server/members
 import server/saved_state
 import server/store
 import ./roles { Role }
-import ./rows { Name, Place, PlaceIndexes }
+import ./rows { Name, Place, PlaceIndexes, headquarters_id }
 
 pub type State {
   // By user id. Show these to others, and not email addresses.
@@ -35,10 +35,16 @@ pub State is saved_state.Stored {
   // saved.
   fn rules(before: State, after: State, edit tx: saved_state.Tx) {
     // A new table won't compile until it's listed here.
-    State { names, places: _ } = after
+    State { names, places } = after
     is_coordinator = roles.is_coordinator(tx.role)
 
     only_own_name = names.all_changes(before.names, (member_id, _, _) => member_id == tx.user_id)
     tx.guard_rule("only a coordinator can set someone else's name", only_own_name or is_coordinator)
+
+    none_removed = places.all_changes(before.places, (_, _, place) => place is not none)
+    tx.guard_rule("only a coordinator can remove a place", none_removed or is_coordinator)
+
+    same_headquarters = places.get(headquarters_id) == before.places.get(headquarters_id)
+    tx.guard_rule("only a coordinator can change headquarters", same_headquarters or is_coordinator)
   }
 }

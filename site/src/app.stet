@@ -4,6 +4,7 @@ import site
 import ./layout { Layout }
 import ./account_screen
 import ./people_screen
+import ./place_screen
 import ./reset_screens
 import ./shelters_screen
 import ./sign_in { SignInForm }

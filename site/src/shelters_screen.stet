@@ -24,7 +24,14 @@ view SheltersScreen() at "/shelters" in Shell {
       <Icon name={icons.plus}/>"Add a shelter"
     </button>
   </header>
-  <DataTable table={@table} label="Shelters" empty="No shelters are listed yet."/>
+  <DataTable table={@table} label="Shelters" empty="No shelters are listed yet.">
+    view cell(row, field) {
+      match field {
+        "name" => <a class="row-link" href="/places/{row.id}">{row.name}</a>
+        else => "{@table.cell_text(row, field)}"
+      }
+    }
+  </DataTable>
   if @is_adding {
     <NewPlaceDialog
       title="New shelter"

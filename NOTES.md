@@ -46,3 +46,4 @@ The network:
 - No two places have the same name, and no two owners do, ignoring capitals.
 - Removing a place removes its tests. An owner can be removed once they have no sites.
 - There can be several coordinators.
+- Disabling someone, or canceling their invitation, leaves their owners unassigned.

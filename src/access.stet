@@ -3,11 +3,41 @@
 // what the server would allow.
 import calls
 import server/backend { User }
+import server/private_rows { Private }
 import ./roles
-import ./rows { Place }
+import ./rows { Owner, Place }
 import ./state { State }
 
 pub fn is_coordinator(user: User) -> Bool { roles.is_coordinator(user.role) }
+
+// ## Owners
+
+// Whether `user` may change this owner's answer and details, and read what's confidential.
+pub fn speaks_for(db: State, user: User, owner_id: Str) -> Bool {
+  is_coordinator(user) or db.is_assigned(user.id, owner_id)
+}
+
+pub fn owner(db: State, id: Str) -> Owner {
+  db.owners.get(id) else fail calls.not_found("That owner isn't in the book.")
+}
+
+pub fn owner_to_change(db: State, user: User, id: Str) -> Owner {
+  saved = owner(db, id)
+  if not speaks_for(db, user, id) { fail calls.forbidden(not_your_owner) }
+  saved
+}
+
+const not_your_owner = "Only the volunteer assigned to this owner, or a coordinator, can do that."
+
+// Opens a row that's private to an owner, or returns none if `user` may not read it.
+pub fn confidential<T: Copy + Owned>(db: State, user: User, stored: Private<T>) -> T? {
+  claim if result is not none {
+    user.role >= roles.Role.coordinator.rank() or db.is_assigned(user.id, stored.owner)
+  }
+
+  if not speaks_for(db, user, stored.owner) { return none }
+  stored.read(private_rows.read_as(stored.owner))
+}
 
 // ## Places
 

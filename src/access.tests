@@ -3,6 +3,7 @@ import server/scenarios { anonymous }
 import server/two_worlds
 import ./account { joined, signed_in }
 import ./main { play }
+import ./owners
 import ./people { invited }
 
 // Volunteers share one book, so this checks who is kept out: strangers, those who have left, and
@@ -27,6 +28,21 @@ test "only a coordinator can tell what a volunteer's email address is" with scen
   })
 }
 
+test "another volunteer can't tell what an owner's phone number is" with scenarios {
+  set_time_limit(5m)
+  two_worlds.run(play, worlds => {
+    (ann, bo) = (joined("ann"), joined("bo"))
+    _ = worlds.secretly_either(
+      owner: ann,
+      outsiders: [bo, anonymous()],
+      () => ann.post_call(Server.owners.add(mill_with("555-0100"))),
+      () => ann.post_call(Server.owners.add(mill_with("555-0199"))),
+    )
+  })
+}
+
+fn mill_with(phone: Str) -> owners.Details { owners.Details { name: "Mill Co", phone } }
+
 // This is called for each of two users, on one server.
 fn set_up_users(name: Str) -> Customer {
   (volunteer, signed_out, coordinator) = (joined(name), joined("old-{name}"), signed_in("admin"))
@@ -36,7 +52,13 @@ fn set_up_users(name: Str) -> Customer {
   Customer {
     people: [volunteer],
     staff: [coordinator],
-    staff_only: ["/_calls/people/*", "/_calls/places/add_headquarters", "/_calls/places/remove"],
+    staff_only: [
+      "/_calls/people/*",
+      "/_calls/owners/assign",
+      "/_calls/owners/remove",
+      "/_calls/places/add_headquarters",
+      "/_calls/places/remove",
+    ],
     refused: [(signed_out, needs_an_account), (leaver, needs_an_account)],
   }
 }

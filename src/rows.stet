@@ -9,6 +9,21 @@ pub type Name = Text
 pub type Line = Text where it.char_count() <= 200, "Keep this to 200 characters."
 pub type Notes = Text where it.char_count() <= 2_000, "Keep this to 2,000 characters."
 
+// ## Owners
+
+pub data Owner { name: Name, volunteer_id: Text? }
+
+pub data OwnerIndexes { name: store.Index<Text>, volunteer: store.Index<Text> }
+
+pub OwnerIndexes is store.Indexes<Text, Owner> {
+  fn add_keys(edit self, _id: Text, owner: Owner) {
+    @name.add_unique(unicode.name_key(owner.name))
+    if owner.volunteer_id is some(volunteer_id) { @volunteer.add(volunteer_id) }
+  }
+}
+
+pub data Contact { person: Line = "", phone: Line = "", email: Line = "" }
+
 // ## Places
 
 // Headquarters is always saved under this id, so there can't be two.

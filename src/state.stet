@@ -1,15 +1,28 @@
 // What the server saves, and the rules that it follows. Rows are held in memory, and each change is
 // synced to a log on disk before the reply is sent.
 import server/members
+import server/private_rows { Private }
 import server/saved_state
 import server/store
 import ./roles { Role }
-import ./rows { Name, Place, PlaceIndexes, headquarters_id }
+import ./rows { Contact, Name, Owner, OwnerIndexes, Place, PlaceIndexes, headquarters_id }
 
 pub type State {
   // By user id. Show these to others, and not email addresses.
   pub names: store.Table<Text, Name> = store.Table(),
   pub places: store.Table<Text, Place, store.InMemory, PlaceIndexes> = store.Table(),  // by id
+  pub owners: store.Table<Text, Owner, store.InMemory, OwnerIndexes> = store.Table(),  // by id
+
+  // By the owner's id, which is also what each row is private to.
+  pub contacts: store.Table<Text, Private<Contact>> = store.Table(),
+}
+
+pub fn State.is_assigned(self, user_id: Str, owner_id: Str) -> Bool {
+  // The rules and the code both call this, so only this claim would notice a mistake in it.
+  claim result
+    == (@owners.row(owner_id) is some(owner) and owner.volunteer_id is some(id) and id == user_id)
+
+  @owners.get(owner_id)?.volunteer_id == user_id
 }
 
 pub State is store.Tables
@@ -35,7 +48,7 @@ pub State is saved_state.Stored {
   // saved.
   fn rules(before: State, after: State, edit tx: saved_state.Tx) {
     // A new table won't compile until it's listed here.
-    State { names, places } = after
+    State { names, places, owners, contacts } = after
     is_coordinator = roles.is_coordinator(tx.role)
 
     only_own_name = names.all_changes(before.names, (member_id, _, _) => member_id == tx.user_id)
@@ -46,5 +59,22 @@ pub State is saved_state.Stored {
 
     same_headquarters = places.get(headquarters_id) == before.places.get(headquarters_id)
     tx.guard_rule("only a coordinator can change headquarters", same_headquarters or is_coordinator)
+
+    only_own_owners = owners.all_changes(before.owners, (id, old_owner, _) => {
+      (old_owner is none or before.is_assigned(tx.user_id, id))
+        and after.is_assigned(tx.user_id, id)
+    })
+
+    tx.guard_rule(
+      "a volunteer can only add or correct their own owners, and can't reassign or remove them",
+      only_own_owners or is_coordinator,
+    )
+
+    only_own_contacts =
+      contacts.all_changes(before.contacts, (id, _, _) => after.is_assigned(tx.user_id, id))
+    tx.guard_rule(
+      "only an owner's volunteer or a coordinator can change their contact details",
+      only_own_contacts or is_coordinator,
+    )
   }
 }

@@ -1,0 +1,101 @@
+// Building owners, how to reach them, and which volunteer looks after each.
+import calls { Edit, Seen }
+import unicode
+import extra/text_order
+import server/backend { Staff, Tx, User }
+import server/private_rows { Private }
+import ./access
+import ./account
+import ./rows { Contact, Line, Name, Owner }
+import ./state { State }
+
+pub data Details { name: Name, person: Line = "", phone: Line = "", email: Line = "" }
+
+pub data Volunteer { id: Text, name: Text }
+
+// What every volunteer may know of an owner.
+pub data Profile { key id: Text, name: Text, volunteer: Volunteer? }
+
+pub fn Profile.new(db: State, id: Str) -> Profile {
+  owner = access.owner(db, id)
+  volunteer = owner.volunteer_id.map(it => Volunteer { id: it, name: account.name_of(db, it) })
+  Profile { id, name: owner.name, volunteer }
+}
+
+// Every owner, by name.
+pub fn profiles(db: State) -> List<Profile> {
+  var found = db.owners.all().keys().map(id => Profile(db, id))
+  text_order.sort_by(edit found, profile => profile.name)
+  found
+}
+
+export query list(_user: User, db: State) -> List<Profile> { profiles(db) }
+
+// `details` is none for a volunteer who isn't assigned to this owner.
+pub data OwnerPage { profile: Profile, details: Details? }
+
+export query page(user: User, db: State, id: Text) -> OwnerPage {
+  OwnerPage { profile: Profile(db, id), details: details_for(db, user, id) }
+}
+
+fn details_for(db: State, user: User, id: Str) -> Details? {
+  Contact { person, phone, email } = try access.confidential(db, user, try db.contacts.get(id))
+  Details { name: access.owner(db, id).name, person, phone, email }
+}
+
+// A volunteer who adds an owner is assigned to them. A coordinator chooses someone afterward.
+export mutation add(user: User, edit db: State, edit tx: Tx, details: Details) -> Text {
+  id = tx.new_id()
+  volunteer_id: Text? = if access.is_coordinator(user) { none } else { user.id }
+  save(edit db, id, details, volunteer_id)
+  id
+}
+
+export mutation update(user: User, edit db: State, id: Text, change: Edit<Details>) -> Details {
+  owner = access.owner_to_change(db, user, id)
+  details = change.over(details_for(db, user, id) else panic("every owner has a contact row"))
+  save(edit db, id, details, owner.volunteer_id)
+  details
+}
+
+fn save(edit db: State, id: Str, details: Details, volunteer_id: Text?) {
+  Details { name, person, phone, email } = details
+  if db.owners.find(it => it.name, unicode.name_key(name)) is some((other_id, other))
+      and other_id != id {
+    fail calls.invalid("“{other.name}” is already in the book.", field: "name")
+  }
+
+  db.owners.put(id, Owner { name, volunteer_id })
+  db.contacts.put(id, Private(id, Contact { person, phone, email }))
+}
+
+// With no `volunteer_id`, this leaves the owner to the coordinators.
+export mutation assign(
+  _: Staff,
+  edit db: State,
+  edit tx: Tx,
+  seen: Seen<Profile>,
+  volunteer_id: Text?,
+) {
+  id = seen.value.id
+  seen.check_unchanged(Profile(db, id))
+  if volunteer_id is some(chosen) and tx.members.get(chosen)?.disabled != false {
+    fail calls.invalid("That person no longer has an account.", field: "volunteer_id")
+  }
+
+  db.owners.put(id, Owner { ..access.owner(db, id), volunteer_id })
+}
+
+// For a volunteer who has left, so that their owners don't seem to be looked after.
+pub fn unassign_all(edit db: State, volunteer_id: Str) {
+  for id in db.owners.all_with_key(it => it.volunteer, volunteer_id).keys() {
+    _ = db.owners.update(id, owner => { owner.volunteer_id = none })
+  }
+}
+
+export mutation remove(_: Staff, edit db: State, seen: Seen<Profile>) {
+  id = seen.value.id
+  seen.check_unchanged(Profile(db, id))
+  db.owners.remove(id)
+  db.contacts.remove(id)
+}

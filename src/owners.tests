@@ -1,0 +1,71 @@
+import server/scenarios
+import ./account { joined }
+import ./helpers { add_owner, assign, coordinator, owner_page }
+import ./main { play }
+import ./people { invited }
+
+with scenarios
+
+test "a volunteer is assigned to an owner whom they add, and a coordinator isn't" {
+  play(() => {
+    ann = joined("ann")
+    _ = (add_owner(ann, "Mill Co"), add_owner(coordinator(), "Abbey"))
+    listed = ann.send(Server.owners.list()).map(it => "{it.name}: {it.volunteer?.name else "-"}")
+    expect listed == ["Abbey: -", "Mill Co: ann"]
+    expect add_owner(ann, "ABBEY") fails e and e.message == "“Abbey” is already in the book."
+  })
+}
+
+test "the right to read and correct an owner's details follows the assignment" {
+  play(() => {
+    (cora, ann, (bo, bo_id)) = (coordinator(), joined("ann"), invited("bo"))
+    mill = add_owner(ann, "Mill Co", phone: "555-0100")
+    details = copy (owner_page(ann, mill).details else never)
+    renaming = Server.owners.update(mill, Edit.of(details, Details { ..details, name: "Mill Ltd" }))
+    expect details.phone == "555-0100" and owner_page(cora, mill).details == details
+    expect owner_page(bo, mill).details is none
+    expect bo.send(renaming) fails e and e.kind is :forbidden
+
+    expect assign(bo, mill, bo_id) fails e and e.kind is :forbidden
+    assign(cora, mill, bo_id)
+    expect owner_page(ann, mill).details is none
+    expect ann.send(renaming) fails e and e.kind is :forbidden
+    expect bo.send(renaming).name == "Mill Ltd"
+    expect owner_page(ann, mill).profile.volunteer?.name == "bo"
+  })
+}
+
+test "someone who has left loses their owners, and can't be given another" {
+  play(() => {
+    (cora, (ann, ann_id)) = (coordinator(), invited("ann"))
+    (mill, abbey) = (add_owner(ann, "Mill Co"), add_owner(cora, "Abbey"))
+    cora.send(Server.people.set_disabled(ann_id, true))
+    expect owner_page(cora, mill).profile.volunteer is none
+    expect assign(cora, abbey, each(ann_id, "nobody")) fails e
+      and e.message == "That person no longer has an account."
+  })
+}
+
+test "canceling an invitation frees the owners that were assigned to that person" {
+  play(() => {
+    cora = coordinator()
+    abbey = add_owner(cora, "Abbey")
+    cora.send(Server.people.invite("cy", "cy@example.com", :volunteer))
+    cy = copy (cora.send(Server.people.list()).first_where(it => it.is_invited) else never)
+    assign(cora, abbey, cy.id)
+    cora.send(Server.people.withdraw(cy.id))
+    expect owner_page(cora, abbey).profile.volunteer is none
+  })
+}
+
+test "a coordinator whose screen is behind doesn't undo a newer assignment" {
+  play(() => {
+    (cora, (ann, ann_id)) = (coordinator(), invited("ann"))
+    abbey = add_owner(cora, "Abbey")
+    seen = Seen.of(owner_page(cora, abbey).profile)
+    assign(cora, abbey, ann_id)
+    expect cora.send(Server.owners.assign(seen, none)) fails e and e.code == "changed_elsewhere"
+    expect cora.send(Server.owners.remove(seen)) fails e and e.code == "changed_elsewhere"
+    expect owner_page(ann, abbey).details is not none
+  })
+}

@@ -46,16 +46,19 @@ pub fn place(db: State, id: Str) -> Place {
 }
 
 // Returns why `user` may not correct this place, or none if they may.
-pub fn edit_refusal(user: User, saved: Place) -> Str? {
+pub fn edit_refusal(db: State, user: User, saved: Place) -> Str? {
   if is_coordinator(user) { return none }
   match saved.kind {
     :headquarters => "Only a coordinator can change headquarters."
     :shelter => none
+    // A new name or address could make it a building that nobody has confirmed.
+    :site(_, :confirmed) => "Only a coordinator can change a confirmed site."
+    :site(owner_id, _) => if speaks_for(db, user, owner_id) { none } else { not_your_owner }
   }
 }
 
 pub fn place_to_edit(db: State, user: User, id: Str) -> Place {
   saved = place(db, id)
-  if edit_refusal(user, saved) is some(reason) { fail calls.forbidden(reason) }
+  if edit_refusal(db, user, saved) is some(reason) { fail calls.forbidden(reason) }
   saved
 }

@@ -54,6 +54,7 @@ fn set_up_users(name: Str) -> Customer {
     staff: [coordinator],
     staff_only: [
       "/_calls/people/*",
+      "/_calls/answers/confirm",
       "/_calls/owners/assign",
       "/_calls/owners/remove",
       "/_calls/places/add_headquarters",

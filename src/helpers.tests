@@ -1,7 +1,9 @@
 // Short ways for a scene to fill the book.
 import calls { Seen }
 import server/scenarios { TestClient }
+import ../share/stages { Answer, Stage }
 import ./account { signed_in }
+import ./answers { Standing }
 import ./owners { OwnerPage }
 import ./places { Details, PlacePage }
 
@@ -29,4 +31,25 @@ pub fn owner_page(by: TestClient, id: Str) -> OwnerPage { by.send(Server.owners.
 
 pub fn assign(by: TestClient, owner_id: Str, volunteer_id: Str) {
   by.send(Server.owners.assign(Seen.of(owner_page(by, owner_id).profile), volunteer_id))
+}
+
+pub fn add_site(by: TestClient, owner_id: Str, name: Str) -> Text {
+  by.send(Server.places.add_site(owner_id, Details { name }))
+}
+
+pub fn standing(by: TestClient, owner_id: Str) -> Standing { owner_page(by, owner_id).standing }
+
+// The stages of an owner's sites, in the order of their names.
+pub fn stages_of(by: TestClient, owner_id: Str) -> List<Stage> {
+  standing(by, owner_id).sites.map(site => site.stage)
+}
+
+// Gives one answer for all of an owner's sites.
+pub fn answer(by: TestClient, owner_id: Str, given: Answer, note: Str = "") {
+  seen = standing(by, owner_id)
+  by.send(Server.answers.record(Seen.of(seen), given, seen.sites.map(site => site.id), note))
+}
+
+pub fn confirm(by: TestClient, owner_id: Str) {
+  by.send(Server.answers.confirm(Seen.of(standing(by, owner_id))))
 }

@@ -6,6 +6,7 @@ import server/backend { Staff, Tx, User }
 import server/private_rows { Private }
 import ./access
 import ./account
+import ./answers { Standing }
 import ./rows { Contact, Line, Name, Owner }
 import ./state { State }
 
@@ -32,10 +33,14 @@ pub fn profiles(db: State) -> List<Profile> {
 export query list(_user: User, db: State) -> List<Profile> { profiles(db) }
 
 // `details` is none for a volunteer who isn't assigned to this owner.
-pub data OwnerPage { profile: Profile, details: Details? }
+pub data OwnerPage { profile: Profile, standing: Standing, details: Details? }
 
 export query page(user: User, db: State, id: Text) -> OwnerPage {
-  OwnerPage { profile: Profile(db, id), details: details_for(db, user, id) }
+  OwnerPage {
+    profile: Profile(db, id),
+    standing: Standing(db, id),
+    details: details_for(db, user, id),
+  }
 }
 
 fn details_for(db: State, user: User, id: Str) -> Details? {
@@ -96,6 +101,12 @@ pub fn unassign_all(edit db: State, volunteer_id: Str) {
 export mutation remove(_: Staff, edit db: State, seen: Seen<Profile>) {
   id = seen.value.id
   seen.check_unchanged(Profile(db, id))
+  if db.places.count_by(it => it.owner, id) > 0 {
+    fail calls.invalid("Remove this owner's sites first.")
+  }
+
   db.owners.remove(id)
   db.contacts.remove(id)
+  _ = db.log.remove_range(:under(id))
+  _ = db.notes.remove_range(:under(id))
 }

@@ -1,6 +1,6 @@
 import server/scenarios
 import ./account { joined }
-import ./helpers { add_owner, assign, coordinator, owner_page }
+import ./helpers { add_owner, add_site, answer, coordinator, owner_page, remove_place }
 import ./main { play }
 import ./people { invited }
 
@@ -26,8 +26,8 @@ test "the right to read and correct an owner's details follows the assignment" {
     expect owner_page(bo, mill).details is none
     expect bo.send(renaming) fails e and e.kind is :forbidden
 
-    expect assign(bo, mill, bo_id) fails e and e.kind is :forbidden
-    assign(cora, mill, bo_id)
+    expect helpers.assign(bo, mill, bo_id) fails e and e.kind is :forbidden
+    helpers.assign(cora, mill, bo_id)
     expect owner_page(ann, mill).details is none
     expect ann.send(renaming) fails e and e.kind is :forbidden
     expect bo.send(renaming).name == "Mill Ltd"
@@ -41,7 +41,7 @@ test "someone who has left loses their owners, and can't be given another" {
     (mill, abbey) = (add_owner(ann, "Mill Co"), add_owner(cora, "Abbey"))
     cora.send(Server.people.set_disabled(ann_id, true))
     expect owner_page(cora, mill).profile.volunteer is none
-    expect assign(cora, abbey, each(ann_id, "nobody")) fails e
+    expect helpers.assign(cora, abbey, each(ann_id, "nobody")) fails e
       and e.message == "That person no longer has an account."
   })
 }
@@ -52,7 +52,7 @@ test "canceling an invitation frees the owners that were assigned to that person
     abbey = add_owner(cora, "Abbey")
     cora.send(Server.people.invite("cy", "cy@example.com", :volunteer))
     cy = copy (cora.send(Server.people.list()).first_where(it => it.is_invited) else never)
-    assign(cora, abbey, cy.id)
+    helpers.assign(cora, abbey, cy.id)
     cora.send(Server.people.withdraw(cy.id))
     expect owner_page(cora, abbey).profile.volunteer is none
   })
@@ -63,9 +63,23 @@ test "a coordinator whose screen is behind doesn't undo a newer assignment" {
     (cora, (ann, ann_id)) = (coordinator(), invited("ann"))
     abbey = add_owner(cora, "Abbey")
     seen = Seen.of(owner_page(cora, abbey).profile)
-    assign(cora, abbey, ann_id)
+    helpers.assign(cora, abbey, ann_id)
     expect cora.send(Server.owners.assign(seen, none)) fails e and e.code == "changed_elsewhere"
     expect cora.send(Server.owners.remove(seen)) fails e and e.code == "changed_elsewhere"
     expect owner_page(ann, abbey).details is not none
+  })
+}
+
+test "an owner can be removed once they have no sites, and can't then be given one" {
+  play(() => {
+    cora = coordinator()
+    mill = add_owner(cora, "Mill Co")
+    roof = add_site(cora, mill, "Mill roof")
+    answer(cora, mill, :no, note: "Never ring again.")
+    removing = Server.owners.remove(Seen.of(owner_page(cora, mill).profile))
+    expect cora.send(removing) fails e and e.message == "Remove this owner's sites first."
+    remove_place(cora, roof)
+    cora.send(removing)
+    expect add_site(cora, mill, "Silo") fails e and e.message == "That owner isn't in the book."
   })
 }

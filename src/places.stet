@@ -26,7 +26,7 @@ export query page(user: User, db: State, id: Text) -> PlacePage {
   place = access.place(db, id)
   PlacePage {
     profile: Profile(id, place),
-    may_edit: access.edit_refusal(user, place) is none,
+    may_edit: access.edit_refusal(db, user, place) is none,
     may_remove: access.is_coordinator(user) and id != headquarters_id,
   }
 }
@@ -51,6 +51,19 @@ export mutation add_headquarters(_: Staff, edit db: State, details: Details) {
 export mutation add_shelter(_user: User, edit db: State, edit tx: Tx, details: Details) -> Text {
   id = tx.new_id()
   save(edit db, id, details, :shelter)
+  id
+}
+
+export mutation add_site(
+  _user: User,
+  edit db: State,
+  edit tx: Tx,
+  owner_id: Text,
+  details: Details,
+) -> Text {
+  _ = access.owner(db, owner_id)
+  id = tx.new_id()
+  save(edit db, id, details, :site(owner_id, :not_asked))
   id
 }
 

@@ -1,7 +1,9 @@
 import test_tabs { css }
 import server/scenarios
 import ./account { joined }
-import ./helpers { add_headquarters, coordinator, place_page, remove_place }
+import ./helpers {
+  add_headquarters, add_owner, answer, confirm, coordinator, place_page, remove_place,
+}
 import ./main { play }
 
 with scenarios
@@ -81,5 +83,23 @@ test "there's one headquarters, which only a coordinator sets up or edits, and n
       and e.kind is :forbidden
     expect cora.send(Server.places.update(headquarters_id, renaming)).name == "Annex"
     expect remove_place(cora, headquarters_id) fails e and e.message.contains("not removed")
+  })
+}
+
+test "a site is corrected by its owner's volunteer until it's confirmed, and then by a coordinator" {
+  play(() => {
+    (cora, ann, bo) = (coordinator(), joined("ann"), joined("bo"))
+    mill = add_owner(ann, "Mill Co")
+    roof = helpers.add_site(bo, mill, "Roof")
+    saving = Server.places.update(roof, Edit.of(Details { name: "Roof" }, Details { name: "Roof" }))
+    expect not place_page(bo, roof).may_edit and (bo.send(saving) fails e and e.kind is :forbidden)
+    expect place_page(ann, roof).may_edit and ann.send(saving).name == "Roof"
+
+    answer(ann, mill, :yes)
+    confirm(cora, mill)
+    expect not place_page(ann, roof).may_edit
+    expect ann.send(saving) fails e
+      and e.message == "Only a coordinator can change a confirmed site."
+    expect cora.send(saving).name == "Roof"
   })
 }

@@ -1,6 +1,7 @@
 // The kinds of row that the server saves. A form shows the message that follows each `where`.
 import unicode
 import server/store
+import ../share/stages { Stage }
 
 pub type Name = Text
   where not unicode.trim(it).is_empty() and it.char_count() <= 80,
@@ -29,12 +30,33 @@ pub data Contact { person: Line = "", phone: Line = "", email: Line = "" }
 // Headquarters is always saved under this id, so there can't be two.
 pub const headquarters_id = "headquarters"
 
-pub type Kind = headquarters | shelter
+pub type Kind = headquarters | shelter | site(owner_id: Text, stage: Stage)
 
 pub data Place { name: Name, address: Line, notes: Notes, kind: Kind }
 
-pub data PlaceIndexes { name: store.Index<Text> }
+pub fn Place.owner_id(self) -> Text? {
+  if @kind is :site(owner_id, _) { owner_id } else { none }
+}
+
+pub fn Place.stage(self) -> Stage? {
+  if @kind is :site(_, stage) { stage } else { none }
+}
+
+pub data PlaceIndexes { name: store.Index<Text>, owner: store.Index<Text> }
 
 pub PlaceIndexes is store.Indexes<Text, Place> {
-  fn add_keys(edit self, _id: Text, place: Place) { @name.add_unique(unicode.name_key(place.name)) }
+  fn add_keys(edit self, _id: Text, place: Place) {
+    @name.add_unique(unicode.name_key(place.name))
+    if place.kind is :site(owner_id, _) { @owner.add(owner_id) }
+  }
 }
+
+// ## The log of answers
+
+pub type Event = considering | yes | no | withdrawal | confirmation
+
+// An entry keeps its sites' names, so that it still makes sense if one is renamed or removed.
+pub data Entry { at: Moment, author_id: Text, event: Event, site_names: List<Text> }
+
+// What a volunteer wrote about the conversation behind an entry.
+pub data Note { text: Notes }

@@ -5,7 +5,9 @@ import server/private_rows { Private }
 import server/saved_state
 import server/store
 import ./roles { Role }
-import ./rows { Contact, Name, Owner, OwnerIndexes, Place, PlaceIndexes, headquarters_id }
+import ./rows {
+  Contact, Entry, Name, Note, Owner, OwnerIndexes, Place, PlaceIndexes, headquarters_id,
+}
 
 pub type State {
   // By user id. Show these to others, and not email addresses.
@@ -15,6 +17,10 @@ pub type State {
 
   // By the owner's id, which is also what each row is private to.
   pub contacts: store.Table<Text, Private<Contact>> = store.Table(),
+
+  // Both are by the owner's id and the entry's, so each owner's are together and in order.
+  pub log: store.Table<(Text, Text), Entry> = store.Table(),
+  pub notes: store.Table<(Text, Text), Private<Note>> = store.Table(),
 }
 
 pub fn State.is_assigned(self, user_id: Str, owner_id: Str) -> Bool {
@@ -48,7 +54,7 @@ pub State is saved_state.Stored {
   // saved.
   fn rules(before: State, after: State, edit tx: saved_state.Tx) {
     // A new table won't compile until it's listed here.
-    State { names, places, owners, contacts } = after
+    State { names, places, owners, contacts, log: _, notes: _ } = after
     is_coordinator = roles.is_coordinator(tx.role)
 
     only_own_name = names.all_changes(before.names, (member_id, _, _) => member_id == tx.user_id)

@@ -33,6 +33,7 @@ fn describe(page: PlacePage) -> Text {
   kind = match page.profile.kind {
     :headquarters => "Headquarters"
     :shelter => "Shelter"
+    :site(_, _) => "Site"
   }
 
   address = page.profile.details.address

@@ -5,8 +5,8 @@ import server/backend { Staff, Tx, User }
 import server/private_rows { Private }
 import ../share/stages { Answer, Stage }
 import ./access
-import ./rows { Entry, Event, Note, Notes }
-import ./state { State }
+import ./rows { Entry, Event, Note, Notes, Place }
+import ./state { Places, State }
 
 pub data Site { key id: Text, name: Text, address: Text, stage: Stage }
 
@@ -45,7 +45,7 @@ export mutation record(
     fail calls.invalid("Choose which of this owner's sites the answer is for.", field: "site_ids")
   }
 
-  for site in sites { set_stage(edit db, site.id, site.stage.after(answer)) }
+  move_sites(edit db.places, owner_id, site_ids, :answer(answer))
   entry_id = add_entry(edit db, edit tx, owner_id, event_for(answer, sites), sites)
   if not note.is_blank() {
     db.notes.insert((owner_id, entry_id), Private(owner_id, Note { text: note }))
@@ -63,14 +63,52 @@ export mutation confirm(_: Staff, edit db: State, edit tx: Tx, seen: Seen<Standi
     fail calls.invalid("This owner has no yes that's waiting to be confirmed.")
   }
 
-  for site in sites { set_stage(edit db, site.id, :confirmed) }
+  move_sites(edit db.places, owner_id, sites.map(site => site.id), :confirmation)
   _ = add_entry(edit db, edit tx, owner_id, :confirmation, sites)
 }
 
-fn set_stage(edit db: State, site_id: Str, stage: Stage) {
-  _ = db.places.update(site_id, place => {
-    if place.kind is :site(owner_id, _) { place.kind = :site(owner_id, stage) }
-  })
+type Cause = answer(Answer) | confirmation
+
+// Changes the places in `site_ids`, and no others. One that isn't this owner's site is left alone.
+fn move_sites(edit places: Places, owner_id: Str, site_ids: [Text], cause: Cause) {
+  claim every id: Text {
+    is_moved((old places).row(id), places.row(id), site_ids.has(id), owner_id, cause)
+  }
+
+  spec before = places
+  for done, site_id in site_ids {
+    invariant every id: Text {
+      is_moved(before.row(id), places.row(id), site_ids[..done].has(id), owner_id, cause)
+    }
+
+    place = places.get(site_id) else continue
+    places.put(site_id, moved(place, owner_id, cause))
+  }
+}
+
+spec fn is_moved(
+  before: Place?,
+  after: Place?,
+  is_chosen: Bool,
+  owner_id: Str,
+  cause: Cause,
+) -> Bool {
+  if before is some(place) and is_chosen {
+    after == moved(place, owner_id, cause)
+  } else {
+    after == before
+  }
+}
+
+fn moved(place: Place, owner_id: Str, cause: Cause) -> Place {
+  :site(owner, stage) = place.kind else return place
+  if owner != owner_id { return place }
+  next: Stage = match cause {
+    :answer(answer) => stage.after(answer)
+    :confirmation => if stage is :agreed { :confirmed } else { stage }
+  }
+
+  Place { ..place, kind: :site(owner, next) }
 }
 
 fn event_for(answer: Answer, sites: [Site]) -> Event {

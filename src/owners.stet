@@ -52,25 +52,30 @@ fn details_for(db: State, user: User, id: Str) -> Details? {
 export mutation add(user: User, edit db: State, edit tx: Tx, details: Details) -> Text {
   id = tx.new_id()
   volunteer_id: Text? = if access.is_coordinator(user) { none } else { user.id }
-  save(edit db, id, details, volunteer_id)
+  check_name_is_free(db, id, details.name)
+  db.owners.insert(id, Owner { name: details.name, volunteer_id })
+  save_contact(edit db, id, details)
   id
 }
 
 export mutation update(user: User, edit db: State, id: Text, change: Edit<Details>) -> Details {
   owner = access.owner_to_change(db, user, id)
   details = change.over(details_for(db, user, id) else panic("every owner has a contact row"))
-  save(edit db, id, details, owner.volunteer_id)
+  check_name_is_free(db, id, details.name)
+  db.owners.put(id, Owner { ..owner, name: details.name })
+  save_contact(edit db, id, details)
   details
 }
 
-fn save(edit db: State, id: Str, details: Details, volunteer_id: Text?) {
-  Details { name, person, phone, email } = details
+fn check_name_is_free(db: State, id: Str, name: Str) {
   if db.owners.find(it => it.name, unicode.name_key(name)) is some((other_id, other))
       and other_id != id {
     fail calls.invalid("“{other.name}” is already in the book.", field: "name")
   }
+}
 
-  db.owners.put(id, Owner { name, volunteer_id })
+fn save_contact(edit db: State, id: Str, details: Details) {
+  Details { person, phone, email, .. } = details
   db.contacts.put(id, Private(id, Contact { person, phone, email }))
 }
 

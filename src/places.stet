@@ -45,12 +45,12 @@ export query shelters(_user: User, db: State) -> List<ListedPlace> {
 
 export mutation add_headquarters(_: Staff, edit db: State, details: Details) {
   if db.places.has(headquarters_id) { fail calls.invalid("Headquarters has already been set up.") }
-  save(edit db, headquarters_id, details, :headquarters)
+  db.places.insert(headquarters_id, checked(db, headquarters_id, details, :headquarters))
 }
 
 export mutation add_shelter(_user: User, edit db: State, edit tx: Tx, details: Details) -> Text {
   id = tx.new_id()
-  save(edit db, id, details, :shelter)
+  db.places.insert(id, checked(db, id, details, :shelter))
   id
 }
 
@@ -63,14 +63,14 @@ export mutation add_site(
 ) -> Text {
   _ = access.owner(db, owner_id)
   id = tx.new_id()
-  save(edit db, id, details, :site(owner_id, :not_asked))
+  db.places.insert(id, checked(db, id, details, :site(owner_id, :not_asked)))
   id
 }
 
 export mutation update(user: User, edit db: State, id: Text, change: Edit<Details>) -> Details {
   saved = access.place_to_edit(db, user, id)
   details = change.over(Details(saved))
-  save(edit db, id, details, saved.kind)
+  db.places.put(id, checked(db, id, details, saved.kind))
   details
 }
 
@@ -84,12 +84,13 @@ export mutation remove(_: Staff, edit db: State, seen: Seen<Profile>) {
   db.places.remove(id)
 }
 
-fn save(edit db: State, id: Str, details: Details, kind: Kind) {
+// Makes the row to save under `id`, unless another place has its name.
+fn checked(db: State, id: Str, details: Details, kind: Kind) -> Place {
   Details { name, address, notes } = details
   if db.places.find(it => it.name, unicode.name_key(name)) is some((other_id, other))
       and other_id != id {
     fail calls.invalid("“{other.name}” is already in the book.", field: "name")
   }
 
-  db.places.put(id, Place { name, address, notes, kind })
+  Place { name, address, notes, kind }
 }

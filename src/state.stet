@@ -5,14 +5,15 @@ import server/private_rows { Private }
 import server/saved_state
 import server/store
 import ./roles { Role }
-import ./rows {
-  Contact, Entry, Name, Note, Owner, OwnerIndexes, Place, PlaceIndexes, headquarters_id,
-}
+import ./rules
+import ./rows { Contact, Entry, Name, Note, Owner, OwnerIndexes, Place, PlaceIndexes }
+
+pub type Places = store.Table<Text, Place, store.InMemory, PlaceIndexes>
 
 pub type State {
   // By user id. Show these to others, and not email addresses.
   pub names: store.Table<Text, Name> = store.Table(),
-  pub places: store.Table<Text, Place, store.InMemory, PlaceIndexes> = store.Table(),  // by id
+  pub places: Places = store.Table(),                                                  // by id
   pub owners: store.Table<Text, Owner, store.InMemory, OwnerIndexes> = store.Table(),  // by id
 
   // By the owner's id, which is also what each row is private to.
@@ -53,34 +54,65 @@ pub State is saved_state.Stored {
   // This runs after every change, whichever mutation made it. If a rule is broken, nothing is
   // saved.
   fn rules(before: State, after: State, edit tx: saved_state.Tx) {
-    // A new table won't compile until it's listed here.
-    State { names, places, owners, contacts, log: _, notes: _ } = after
-    is_coordinator = roles.is_coordinator(tx.role)
+    // A new table won't compile until it's listed here, and it should then get a rule.
+    State { names: _, places: _, owners: _, contacts: _, log: _, notes: _ } = after
+    (user_id, is_coordinator) = (tx.user_id, roles.is_coordinator(tx.role))
 
-    only_own_name = names.all_changes(before.names, (member_id, _, _) => member_id == tx.user_id)
-    tx.guard_rule("only a coordinator can set someone else's name", only_own_name or is_coordinator)
+    kept_answers = tx.keeps_rule(
+      "only an owner's volunteer or a coordinator can change their answer or their sites",
+      is_coordinator or rules.changes_only_own_sites(before, after, user_id),
+    )
+    proved require kept_answers
 
-    none_removed = places.all_changes(before.places, (_, _, place) => place is not none)
-    tx.guard_rule("only a coordinator can remove a place", none_removed or is_coordinator)
+    kept_confirmations = tx.keeps_rule(
+      "only a coordinator can confirm a site, or change one that stays confirmed",
+      is_coordinator or rules.confirms_nothing(before, after),
+    )
+    proved require kept_confirmations
 
-    same_headquarters = places.get(headquarters_id) == before.places.get(headquarters_id)
-    tx.guard_rule("only a coordinator can change headquarters", same_headquarters or is_coordinator)
+    kept_assignments = tx.keeps_rule(
+      "a volunteer can only add or correct their own owners, and can't reassign or remove them",
+      is_coordinator or rules.changes_only_own_owners(before, after, user_id),
+    )
+    proved require kept_assignments
 
-    only_own_owners = owners.all_changes(before.owners, (id, old_owner, _) => {
-      (old_owner is none or before.is_assigned(tx.user_id, id))
-        and after.is_assigned(tx.user_id, id)
-    })
+    kept_order = tx.keeps_rule(
+      "a site starts with no answer, keeps its owner, and is only confirmed after a yes",
+      rules.places_move_in_order(before, after),
+    )
+    proved require kept_order
+
+    kept_log = tx.keeps_rule(
+      "the log says truly who wrote each entry and when, and can't be edited",
+      rules.log_is_honest(before, after, user_id, tx.now),
+    )
+    proved require kept_log
+
+    tx.guard_rule("every answer is logged", rules.answers_are_logged(before, after))
+    if is_coordinator { return }
 
     tx.guard_rule(
-      "a volunteer can only add or correct their own owners, and can't reassign or remove them",
-      only_own_owners or is_coordinator,
+      "only a coordinator can set someone else's name",
+      rules.changes_only_own_name(before, after, user_id),
     )
-
-    only_own_contacts =
-      contacts.all_changes(before.contacts, (id, _, _) => after.is_assigned(tx.user_id, id))
     tx.guard_rule(
       "only an owner's volunteer or a coordinator can change their contact details",
-      only_own_contacts or is_coordinator,
+      rules.changes_only_own_contacts(before, after, user_id),
     )
+    tx.guard_rule(
+      "only an owner's volunteer or a coordinator can write in their log",
+      rules.logs_only_for_own_owners(before, after, user_id),
+    )
+    tx.guard_rule("only a coordinator can remove a place", rules.removes_no_place(before, after))
+    tx.guard_rule(
+      "only a coordinator can change headquarters",
+      rules.leaves_headquarters(before, after),
+    )
+  }
+
+  // These run after every change too, and on all of the rows when a new release starts.
+  fn invariants(before: State, after: State, edit checks: saved_state.Checks) {
+    checks.guard_rule("there's at most one headquarters", rules.has_one_headquarters(before, after))
+    checks.guard_rule("every site's owner is in the book", rules.sites_have_owners(before, after))
   }
 }

@@ -1,13 +1,30 @@
 // These tests break each rule on purpose. The mutations never do, so nothing else would notice if a
 // rule were weakened or removed.
 
-// Ann looks after the mill's owner.
+import ../share/stages { Stage }
+import ./rows { Kind, headquarters_id }
+
+// Ann looks after the mill's owner, who has a site at each stage, under that stage's name.
 fn sample_state() -> State {
   var db = State {}
   put_place(edit db, headquarters_id, :headquarters)
   put_place(edit db, "hall", :shelter)
   put_owner(edit db, "mill", "ann")
+  for stage in Stage.all { put_place(edit db, stage.name, :site("mill", stage)) }
+  db.log.put(("mill", "1"), entry_by("ann"))
   db
+}
+
+fn entry_by(author_id: Str) -> Entry {
+  Entry { at: Moment.epoch(), author_id, event: :yes, site_names: [] }
+}
+
+// Whether `user_id` may move one of the mill's sites from one stage to another, and log it.
+fn may_move(user_id: Str, from: Stage, to: Stage) -> Bool {
+  is_allowed(user_id, db => {
+    put_place(edit db, from.name, :site("mill", to))
+    db.log.put(("mill", "2"), entry_by(user_id))
+  })
 }
 
 fn put_owner(edit db: State, id: Str, volunteer_id: Text?, phone: Str = "") {
@@ -15,7 +32,7 @@ fn put_owner(edit db: State, id: Str, volunteer_id: Text?, phone: Str = "") {
   db.contacts.put(id, Private(id, Contact { phone }))
 }
 
-fn put_place(edit db: State, id: Str, kind: rows.Kind, address: Str = "") {
+fn put_place(edit db: State, id: Str, kind: Kind, address: Str = "") {
   db.places.put(id, Place { name: id, address, notes: "", kind })
 }
 
@@ -62,4 +79,61 @@ test "a volunteer can only add or correct their own owners, and can't reassign o
 test "only an owner's volunteer or a coordinator can change their contact details" {
   expect is_allowed(each("ann", "cora"), db => put_owner(edit db, "mill", "ann", "555-0100"))
   expect not is_allowed("bo", db => put_owner(edit db, "mill", "ann", "555-0100"))
+}
+
+test "only an owner's volunteer or a coordinator can change their answer or their sites" {
+  expect may_move(each("ann", "cora"), :confirmed, :withdrawn)
+  expect not may_move("bo", :confirmed, :withdrawn)
+  expect is_allowed("ann", db => put_place(edit db, "agreed", :site("mill", :agreed), "1 High St"))
+  expect not is_allowed(
+    "bo",
+    db => put_place(edit db, "agreed", :site("mill", :agreed), "1 High St"),
+  )
+}
+
+test "only a coordinator can confirm a site, or change one that stays confirmed" {
+  expect may_move("cora", :agreed, :confirmed) and not may_move("ann", :agreed, :confirmed)
+  host = Kind.site("mill", :confirmed)
+  expect is_allowed("cora", db => put_place(edit db, "confirmed", host, "1 High St"))
+  expect not is_allowed("ann", db => put_place(edit db, "confirmed", host, "1 High St"))
+}
+
+test "a site starts with no answer, keeps its owner, and is only confirmed after a yes" {
+  stage = each(Stage.all)
+  expect is_allowed("cora", db => put_place(edit db, "new", :site("mill", stage)))
+    == (stage is :not_asked)
+  expect may_move("cora", stage, :confirmed) == (stage is :agreed | :confirmed)
+  expect not is_allowed("cora", db => put_place(edit db, "hall", :site("mill", stage)))
+  expect not is_allowed("cora", db => {
+    put_owner(edit db, "abbey", "bo")
+    put_place(edit db, stage.name, :site("abbey", stage))
+  })
+}
+
+test "every answer is logged" {
+  expect not is_allowed("cora", db => put_place(edit db, "not_asked", :site("mill", :agreed)))
+}
+
+test "the log says truly who wrote each entry and when, and can't be edited" {
+  expect not is_allowed("cora", db => db.log.put(("mill", "2"), entry_by("ann")))
+  postdated = Entry { ..entry_by("cora"), at: Moment.epoch() + 1h }
+  expect not is_allowed("cora", db => db.log.put(("mill", "2"), postdated))
+  expect not is_allowed("cora", db => db.log.put(("mill", "1"), entry_by("cora")))
+  expect not is_allowed("cora", db => db.log.remove(("mill", "1")))
+}
+
+test "only an owner's volunteer or a coordinator can write in their log" {
+  writer = each("ann", "bo")
+  note = Private("mill", Note { text: "Keen." })
+  expect is_allowed(writer, db => db.log.put(("mill", "2"), entry_by(writer))) == (writer == "ann")
+  expect is_allowed(writer, db => db.notes.put(("mill", "1"), note)) == (writer == "ann")
+}
+
+test "there's at most one headquarters" {
+  expect not is_allowed("cora", db => put_place(edit db, "annex", :headquarters))
+}
+
+test "every site's owner is in the book" {
+  expect not is_allowed("cora", db => put_place(edit db, "spire", :site("abbey", :not_asked)))
+  expect not is_allowed("cora", db => db.owners.remove("mill"))
 }

@@ -1,9 +1,11 @@
 // Short ways for a scene to fill the book.
 import calls { Seen }
+import time
 import server/scenarios { TestClient }
 import ../share/stages { Answer, Stage }
 import ./account { signed_in }
 import ./answers { Standing }
+import ./links { Report }
 import ./owners { OwnerPage }
 import ./places { Details, PlacePage }
 
@@ -52,4 +54,16 @@ pub fn answer(by: TestClient, owner_id: Str, given: Answer, note: Str = "") {
 
 pub fn confirm(by: TestClient, owner_id: Str) {
   by.send(Server.answers.confirm(Seen.of(standing(by, owner_id))))
+}
+
+// A scene starts on 2027-03-01.
+pub fn record_test(
+  by: TestClient,
+  from: Str,
+  to: Str,
+  worked: Bool = true,
+  on: Str = "2027-02-27",
+) {
+  tested_on = time.Date.parse(on) else panic("that isn't a date")
+  by.send(Server.links.record(Report { from, to, worked, tested_on }))
 }

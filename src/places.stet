@@ -4,6 +4,7 @@ import unicode
 import extra/text_order
 import server/backend { Staff, Tx, User }
 import ./access
+import ./links
 import ./rows { Kind, Line, Name, Notes, Place, headquarters_id }
 import ./state { State }
 
@@ -81,6 +82,7 @@ export mutation remove(_: Staff, edit db: State, seen: Seen<Profile>) {
   }
 
   seen.check_unchanged(Profile(id, access.place(db, id)))
+  links.remove_all_at(edit db, id)
   db.places.remove(id)
 }
 

@@ -1,4 +1,5 @@
 // The kinds of row that the server saves. A form shows the message that follows each `where`.
+import time
 import unicode
 import server/store
 import ../share/stages { Stage }
@@ -48,6 +49,20 @@ pub PlaceIndexes is store.Indexes<Text, Place> {
   fn add_keys(edit self, _id: Text, place: Place) {
     @name.add_unique(unicode.name_key(place.name))
     if place.kind is :site(owner_id, _) { @owner.add(owner_id) }
+  }
+}
+
+// ## Links
+
+// The latest test between two places.
+pub data LinkTest { worked: Bool, tested_on: time.Date, note: Line, recorder_id: Text }
+
+pub data LinkIndexes { end: store.Index<Text> }
+
+pub LinkIndexes is store.Indexes<(Text, Text), LinkTest> {
+  fn add_keys(edit self, pair: (Text, Text), _test: LinkTest) {
+    @end.add(pair.0)
+    @end.add(pair.1)
   }
 }
 

@@ -39,6 +39,12 @@ pub fn confirms_nothing(before: State, after: State) -> Bool {
   })
 }
 
+pub fn removes_only_own_tests(before: State, after: State, user_id: Str) -> Bool {
+  after.links.all_changes(before.links, (_, old_test, new_test) => {
+    new_test is not none or old_test?.recorder_id == user_id
+  })
+}
+
 pub fn removes_no_place(before: State, after: State) -> Bool {
   after.places.all_changes(before.places, (_, _, place) => place is not none)
 }
@@ -84,6 +90,12 @@ pub fn log_is_honest(before: State, after: State, user_id: Str, now: Moment) -> 
   })
 }
 
+pub fn tests_are_signed(before: State, after: State, user_id: Str) -> Bool {
+  after.links.all_changes(before.links, (_, _, new_test) => {
+    new_test is none or new_test?.recorder_id == user_id
+  })
+}
+
 // ## How rows agree with each other
 
 pub fn has_one_headquarters(before: State, after: State) -> Bool {
@@ -94,12 +106,25 @@ pub fn has_one_headquarters(before: State, after: State) -> Bool {
 }
 
 pub fn sites_have_owners(before: State, after: State) -> Bool {
-  after.places.all_new_values(
-    before.places,
-    place => place.owner_id(),
-    owner_id => { after.owners.has(owner_id else return true) },
-  )
-    and after.owners.all_changes(before.owners, (id, _, owner) => {
-      owner is not none or after.places.count_by(it => it.owner, id) == 0
-    })
+  owners_exist = after.places.all_changes(before.places, (_, _, place) => {
+    after.owners.has(place?.owner_id() else return true)
+  })
+
+  none_left_behind = after.owners.all_changes(before.owners, (id, _, owner) => {
+    owner is not none or after.places.count_by(it => it.owner, id) == 0
+  })
+
+  owners_exist and none_left_behind
+}
+
+pub fn links_join_places(before: State, after: State) -> Bool {
+  ends_exist = after.links.all_changes(before.links, ((a, b), _, new_test) => {
+    new_test is none or (a < b and after.places.has(a) and after.places.has(b))
+  })
+
+  none_left_behind = after.places.all_changes(before.places, (id, _, place) => {
+    place is not none or after.links.count_by(it => it.end, id) == 0
+  })
+
+  ends_exist and none_left_behind
 }

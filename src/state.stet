@@ -6,7 +6,9 @@ import server/saved_state
 import server/store
 import ./roles { Role }
 import ./rules
-import ./rows { Contact, Entry, Name, Note, Owner, OwnerIndexes, Place, PlaceIndexes }
+import ./rows {
+  Contact, Entry, LinkIndexes, LinkTest, Name, Note, Owner, OwnerIndexes, Place, PlaceIndexes,
+}
 
 pub type Places = store.Table<Text, Place, store.InMemory, PlaceIndexes>
 
@@ -15,6 +17,9 @@ pub type State {
   pub names: store.Table<Text, Name> = store.Table(),
   pub places: Places = store.Table(),                                                  // by id
   pub owners: store.Table<Text, Owner, store.InMemory, OwnerIndexes> = store.Table(),  // by id
+
+  // By the ids of the two places, with the lesser first.
+  pub links: store.Table<(Text, Text), LinkTest, store.InMemory, LinkIndexes> = store.Table(),
 
   // By the owner's id, which is also what each row is private to.
   pub contacts: store.Table<Text, Private<Contact>> = store.Table(),
@@ -55,7 +60,7 @@ pub State is saved_state.Stored {
   // saved.
   fn rules(before: State, after: State, edit tx: saved_state.Tx) {
     // A new table won't compile until it's listed here, and it should then get a rule.
-    State { names: _, places: _, owners: _, contacts: _, log: _, notes: _ } = after
+    State { names: _, places: _, owners: _, links: _, contacts: _, log: _, notes: _ } = after
     (user_id, is_coordinator) = (tx.user_id, roles.is_coordinator(tx.role))
 
     kept_answers = tx.keeps_rule(
@@ -89,6 +94,10 @@ pub State is saved_state.Stored {
     proved require kept_log
 
     tx.guard_rule("every answer is logged", rules.answers_are_logged(before, after))
+    tx.guard_rule(
+      "a test is recorded in its recorder's name",
+      rules.tests_are_signed(before, after, user_id),
+    )
     if is_coordinator { return }
 
     tx.guard_rule(
@@ -103,6 +112,10 @@ pub State is saved_state.Stored {
       "only an owner's volunteer or a coordinator can write in their log",
       rules.logs_only_for_own_owners(before, after, user_id),
     )
+    tx.guard_rule(
+      "only its recorder or a coordinator can remove a test",
+      rules.removes_only_own_tests(before, after, user_id),
+    )
     tx.guard_rule("only a coordinator can remove a place", rules.removes_no_place(before, after))
     tx.guard_rule(
       "only a coordinator can change headquarters",
@@ -114,5 +127,9 @@ pub State is saved_state.Stored {
   fn invariants(before: State, after: State, edit checks: saved_state.Checks) {
     checks.guard_rule("there's at most one headquarters", rules.has_one_headquarters(before, after))
     checks.guard_rule("every site's owner is in the book", rules.sites_have_owners(before, after))
+    checks.guard_rule(
+      "every link joins two different places that are in the book",
+      rules.links_join_places(before, after),
+    )
   }
 }

@@ -1,6 +1,7 @@
 // These tests break each rule on purpose. The mutations never do, so nothing else would notice if a
 // rule were weakened or removed.
 
+import time
 import ../share/stages { Stage }
 import ./rows { Kind, headquarters_id }
 
@@ -12,7 +13,12 @@ fn sample_state() -> State {
   put_owner(edit db, "mill", "ann")
   for stage in Stage.all { put_place(edit db, stage.name, :site("mill", stage)) }
   db.log.put(("mill", "1"), entry_by("ann"))
+  db.links.put(("agreed", "hall"), test_by("ann"))
   db
+}
+
+fn test_by(recorder_id: Str) -> LinkTest {
+  LinkTest { worked: true, tested_on: time.date(Moment.epoch()), note: "", recorder_id }
 }
 
 fn entry_by(author_id: Str) -> Entry {
@@ -52,8 +58,8 @@ test "only a coordinator can set someone else's name" {
 }
 
 test "only a coordinator can remove a place" {
-  expect is_allowed("cora", db => db.places.remove("hall"))
-  expect not is_allowed("ann", db => db.places.remove("hall"))
+  expect is_allowed("cora", db => db.places.remove("declined"))
+  expect not is_allowed("ann", db => db.places.remove("declined"))
 }
 
 test "only a coordinator can change headquarters" {
@@ -136,4 +142,21 @@ test "there's at most one headquarters" {
 test "every site's owner is in the book" {
   expect not is_allowed("cora", db => put_place(edit db, "spire", :site("abbey", :not_asked)))
   expect not is_allowed("cora", db => db.owners.remove("mill"))
+}
+
+test "a test is recorded in its recorder's name" {
+  expect is_allowed("bo", db => db.links.put(("agreed", "hall"), test_by("bo")))
+  expect not is_allowed("cora", db => db.links.put(("agreed", "hall"), test_by("bo")))
+}
+
+test "only its recorder or a coordinator can remove a test" {
+  expect is_allowed(each("ann", "cora"), db => db.links.remove(("agreed", "hall")))
+  expect not is_allowed("bo", db => db.links.remove(("agreed", "hall")))
+}
+
+test "every link joins two different places that are in the book" {
+  pair: (Text, Text) =
+    each(("hall", "hall"), ("hall", "agreed"), ("gone", "hall"), ("hall", "lost"))
+  expect not is_allowed("cora", db => db.links.put(pair, test_by("cora")))
+  expect not is_allowed("cora", db => db.places.remove(each("agreed", "hall")))
 }

@@ -1,0 +1,67 @@
+import server/scenarios { TestClient }
+import ./account { joined }
+import ./helpers { add_shelter, coordinator, record_test, remove_place }
+import ./main { play }
+
+with scenarios
+
+fn summary(by: TestClient) -> List<Text> {
+  by.send(Server.links.list(none)).map(it => {
+    "{it.link.from.name}-{it.link.to.name} {it.link.worked} {it.link.tested_on} {it.link.recorder}"
+  })
+}
+
+test "a pair's latest test stands, whichever end it's recorded from" {
+  play(() => {
+    (ann, bo) = (joined("ann"), joined("bo"))
+    (hall, gym) = (add_shelter(ann, "Hall"), add_shelter(ann, "Gym"))
+    record_test(ann, hall, gym, on: "2027-02-10")
+    record_test(bo, gym, hall, worked: false, on: each("2027-02-10", "2027-02-20"))
+    expect summary(ann).size == 1 and not ann.send(Server.links.list(gym))[0].link.worked
+
+    record_test(bo, gym, hall, worked: false, on: "2027-02-20")
+    expect record_test(ann, hall, gym, on: "2027-02-19") fails e
+      and e.message == "A later test of this pair, on 2027-02-20, is already on record."
+    expect summary(ann) == ["Hall-Gym false 2027-02-20 bo"]
+  })
+}
+
+test "a test needs two different places that are in the book, and a day that has come" {
+  play(() => {
+    ann = joined("ann")
+    (hall, gym) = (add_shelter(ann, "Hall"), add_shelter(ann, "Gym"))
+    expect record_test(ann, hall, hall) fails e and e.message == "Choose two different places."
+    expect record_test(ann, hall, "gone") fails e and e.message == "That place isn't in the book."
+    expect record_test(ann, hall, gym, on: each("2027-03-02", "9999-12-31")) fails e
+      and e.message == "A test can't be dated in the future."
+
+    // At noon in London, it's already tomorrow in New Zealand.
+    scenarios.wait(3h)
+    record_test(ann, hall, gym, on: "2027-03-02")
+  })
+}
+
+test "a test can be removed by its recorder or a coordinator, and only they are offered that" {
+  play(() => {
+    (cora, ann, bo) = (coordinator(), joined("ann"), joined("bo"))
+    (hall, gym) = (add_shelter(ann, "Hall"), add_shelter(ann, "Gym"))
+    for (person, is_allowed) in [(copy bo, false), (copy ann, true), (copy cora, true)] {
+      record_test(ann, hall, gym)
+      listed = copy person.send(Server.links.list(none))[0]
+      reply = person.post_call(Server.links.remove(Seen.of(listed.link)))
+      expect listed.may_remove == is_allowed
+        and reply.status() == if is_allowed { 200 } else { 403 }
+      expect summary(ann).is_empty() == is_allowed
+    }
+  })
+}
+
+test "removing a place removes its tests, and no others" {
+  play(() => {
+    cora = coordinator()
+    ids = ["Hall", "Gym", "Church"].map(name => add_shelter(cora, name))
+    for (a, b) in [(0, 1), (1, 2), (0, 2)] { record_test(cora, ids[a], ids[b]) }
+    remove_place(cora, ids[1])
+    expect summary(cora) == ["Hall-Church true 2027-02-27 Coordinator"]
+  })
+}

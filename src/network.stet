@@ -1,0 +1,177 @@
+// Which places headquarters can reach, today or supposing that something changed. It's worked out
+// from the saved rows on every read, so no stored path can outlive a withdrawal.
+import ./rows { Place, headquarters_id }
+import ./state { State }
+
+pub type Network {
+  pub readonly places: Map<Text, Place>,  // by id
+  neighbors: Map<Text, Set<Text>>,
+}
+
+pub fn Network.new(db: State) -> Network {
+  claim every id: Text { result.places.get(id) == db.places.row(id) }
+  claim every a: Text, b: Text {
+    result.are_linked(a, b)
+      == (db.links.row((a, b))?.worked == true or db.links.row((b, a))?.worked == true)
+  }
+
+  var network = Network { places: db.places.all().to_map(), neighbors: Map() }
+  tests = db.links.all().to_map()
+  for (from, to), latest in tests {
+    invariant every id: Text { network.places.get(id) == db.places.row(id) }
+    invariant every a: Text, b: Text {
+      network.are_linked(a, b)
+        == ((tests.get((a, b))?.worked == true and not _rest.has((a, b)))
+          or (tests.get((b, a))?.worked == true and not _rest.has((b, a))))
+    }
+
+    if latest.worked {
+      network.neighbors.get_or_insert(from, Set()).add(to)
+      network.neighbors.get_or_insert(to, Set()).add(from)
+    }
+  }
+
+  network
+}
+
+pub fn Network.are_linked(self, a: Str, b: Str) -> Bool {
+  @neighbors.get(a) is some(others) and others.has(b)
+}
+
+// `yes_from` has an owner agree to every site that they haven't refused, and has that confirmed.
+// `confirmed` only confirms the yes that they've already given.
+pub type Supposing =
+  | today
+  | yes_from(owner_id: Text)
+  | confirmed(owner_id: Text)
+  | withdrawn(site_id: Text)
+  | everyone_agrees
+
+// ## What it means to be connected
+
+pub spec fn Network.is_host(self, supposing: Supposing, id: Str) -> Bool {
+  some(:site(owner, stage)) = @places.get(id)?.kind else return false
+  is_open = stage != :declined and stage != :withdrawn
+  match supposing {
+    :today => stage == :confirmed
+    :yes_from(owner_id) => stage == :confirmed or (owner == owner_id and is_open)
+    :confirmed(owner_id) => stage == :confirmed or (owner == owner_id and stage == :agreed)
+    :withdrawn(site_id) => stage == :confirmed and id != site_id
+    :everyone_agrees => is_open
+  }
+}
+
+// A route starts at headquarters, each step is a tested link, and every stop on the way is a host.
+pub spec fn Network.is_route(self, supposing: Supposing, route: [Text]) -> Bool {
+  route.size >= 1
+    and route[0] == headquarters_id
+    and (every i in 1..route.size { @are_linked(route[i - 1], route[i]) })
+    and (every i in 1..route.size - 1 { @is_host(supposing, route[i]) })
+}
+
+pub spec fn Network.is_connected(self, supposing: Supposing, id: Str) -> Bool {
+  any route: List<Text> { @is_route(supposing, route) and route[route.size - 1] == id }
+}
+
+// ## The search
+
+// A route to each place that's connected, by its id.
+pub type Routes = Map<Text, List<Text>>
+
+// This searches breadth first, so each route has the fewest hops that there can be.
+pub fn Network.routes(self, supposing: Supposing) -> Routes {
+  claim every id, route in result { @is_route(supposing, route) and route[route.size - 1] == id }
+  claim every id: Text { result.has(id) == @is_connected(supposing, id) }
+
+  // Nobody is told to rely on a roof that its owner has taken back, or that isn't confirmed yet.
+  claim if supposing is :today {
+    every _, route in result {
+      every i in 1..route.size - 1 { @places.get(route[i])?.kind is some(:site(_, :confirmed)) }
+    }
+  }
+
+  var routes = Routes(), waiting: List<Text> = [headquarters_id], done = 0
+  routes[headquarters_id] = [headquarters_id]
+  while done < waiting.size {
+    invariant 0 <= done <= waiting.size and @are_routes(supposing, routes)
+    invariant every id: Text { routes.has(id) == waiting.has(id) }
+    invariant every i in 0..done { @is_followed(supposing, routes, waiting[i]) }
+
+    id = copy waiting[done]
+    if @passes_on(supposing, id) { waiting.append(@follow_links(supposing, id, edit routes)) }
+    done += 1
+  }
+
+  prove every route: List<Text> {
+    if @is_route(supposing, route) { routes.has(route[route.size - 1]) }
+  } by {
+    @finds_every_route(supposing, routes, route)
+  }
+
+  routes
+}
+
+// Adds a route through `id` to each of its neighbors that has none yet, and returns those.
+fn Network.follow_links(self, supposing: Supposing, id: Str, edit routes: Routes) -> List<Text> {
+  proved require @are_routes(supposing, routes) and routes.has(id) and @passes_on(supposing, id)
+  claim @are_routes(supposing, routes) and @is_followed(supposing, routes, id)
+  claim every other: Text {
+    routes.has(other) == ((old routes).has(other) or result.has(other))
+  }
+
+  neighbors = @neighbors.get(id) else return []
+  added = neighbors.keys().filter(next => not routes.has(next))
+  so_far = copy routes[id]
+  spec before = routes
+  for done, next in added {
+    invariant @are_routes(supposing, routes)
+    invariant every other: Text {
+      routes.has(other) == (before.has(other) or added[..done].has(other))
+    }
+
+    routes[next] = so_far + [next]
+  }
+
+  added
+}
+
+fn Network.passes_on(self, supposing: Supposing, id: Str) -> Bool {
+  claim result == (id == headquarters_id or @is_host(supposing, id))
+
+  if id == headquarters_id { return true }
+  some(:site(owner_id, stage)) = @places.get(id)?.kind else return false
+  match supposing {
+    :withdrawn(site_id) if site_id == id => false
+    :yes_from(asked) if asked == owner_id => not stage.is_refused()
+    :confirmed(asked) if asked == owner_id => stage.is_promised()
+    :everyone_agrees => not stage.is_refused()
+    else => stage is :confirmed
+  }
+}
+
+// ## Why the search misses nothing
+
+spec fn Network.are_routes(self, supposing: Supposing, routes: Routes) -> Bool {
+  routes.get(headquarters_id)?.size == 1
+    and every id, route in routes { @is_route(supposing, route) and route[route.size - 1] == id }
+}
+
+// If this place passes messages on, each of its neighbors has a route.
+spec fn Network.is_followed(self, supposing: Supposing, routes: Routes, id: Str) -> Bool {
+  if id == headquarters_id or @is_host(supposing, id) {
+    every next: Text {
+      if @are_linked(id, next) { routes.has(next) }
+    }
+  }
+}
+
+// Once every place that was found has been followed, no route can lead out of them.
+proof fn Network.finds_every_route(self, supposing: Supposing, routes: Routes, route: [Text]) {
+  require routes.has(headquarters_id)
+  require every id, _ in routes { @is_followed(supposing, routes, id) }
+  claim if @is_route(supposing, route) { routes.has(route[route.size - 1]) }
+
+  if route.size > 1 {
+    @finds_every_route(supposing, routes, route[..route.size - 1])
+  }
+}

@@ -1,0 +1,64 @@
+// Whose permission would connect the most shelters that are still cut off.
+import ./network { Network, Supposing }
+
+spec fn is_shelter_connected(network: Network, supposing: Supposing, id: Str) -> Bool {
+  network.places.get(id)?.kind == :shelter and network.is_connected(supposing, id)
+}
+
+pub fn connected_shelters(network: Network, supposing: Supposing) -> Set<Text> {
+  claim every id: Text {
+    result.has(id) == is_shelter_connected(network, supposing, id)
+  }
+
+  Set.of(network.routes(supposing).keys().filter(id => network.places.get(id)?.kind == :shelter))
+}
+
+// The shelters that are connected in one case and not in the other.
+pub fn difference(network: Network, given: Supposing, but_not: Supposing) -> Set<Text> {
+  claim every id: Text {
+    result.has(id)
+      == (is_shelter_connected(network, given, id)
+        and not is_shelter_connected(network, but_not, id))
+  }
+
+  left_out = connected_shelters(network, but_not)
+  Set.of(connected_shelters(network, given).keys().filter(id => not left_out.has(id)))
+}
+
+pub fn is_undecided(network: Network, owner_id: Str) -> Bool {
+  claim result == any _, place in network.places {
+    place.kind == :site(owner_id, :not_asked) or place.kind == :site(owner_id, :considering)
+  }
+
+  network.places.any((_, place) => {
+    place.kind is :site(owner, stage) and owner == owner_id and stage.is_undecided()
+  })
+}
+
+// An undecided owner, and the shelters that their yes alone would connect.
+pub data Prospect { owner_id: Text, shelter_ids: Set<Text> }
+
+// Ranks those of `owner_ids` who are undecided. Owners who tie keep their order.
+pub fn rank(network: Network, owner_ids: [Text]) -> List<Prospect> {
+  claim is_permutation(
+    result.map(it => it.owner_id),
+    owner_ids.filter(id => is_undecided(network, id)),
+  )
+  claim every prospect in result {
+    every id: Text {
+      prospect.shelter_ids.has(id)
+        == (is_shelter_connected(network, :yes_from(prospect.owner_id), id)
+          and not is_shelter_connected(network, :today, id))
+    }
+  }
+
+  claim every i in 1..result.size { result[i - 1].shelter_ids.size >= result[i].shelter_ids.size }
+
+  undecided = owner_ids.filter(id => is_undecided(network, id))
+  var prospects = undecided.map(owner_id => {
+    Prospect { owner_id, shelter_ids: difference(network, :yes_from(owner_id), :today) }
+  })
+
+  prospects.sort_by(prospect => -prospect.shelter_ids.size)
+  prospects
+}

@@ -14,3 +14,27 @@ fieldset[name=code] { display: contents }
 .form-dialog { width: 32rem }
 .narrow-form { max-width: 28rem }
 .notes { max-width: 44rem; white-space: pre-wrap; overflow-wrap: anywhere }
+
+/* A main column with a narrower one beside it, which goes below on a small screen. */
+.with-aside { display: grid; gap: 1.25rem; grid-template-columns: minmax(0, 1fr); align-items: start }
+@media (min-width: 56rem) { .with-aside { grid-template-columns: minmax(0, 1fr) 20rem } }
+.roomy, .with-aside > aside { --gap: 1.25rem }
+
+.panel {
+  display: grid;
+  gap: 0.625rem;
+  grid-template-columns: minmax(0, 1fr);
+  align-content: start;
+  padding: 1rem 1.125rem;
+  border: 1px solid var(--border);
+  border-radius: var(--radius);
+  background: var(--card);
+  overflow-wrap: anywhere;
+}
+.panel > header { display: flex; gap: 0.75rem; align-items: center; justify-content: space-between }
+.panel h2 { font-size: 1rem }
+.panel .list:empty { display: none }
+
+.with-icon { display: flex; gap: 0.5rem; align-items: center }
+.with-icon > svg { flex: none; color: var(--muted-foreground) }
+.badges { display: inline-flex; flex-wrap: wrap; gap: 0.25rem }

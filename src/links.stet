@@ -4,18 +4,23 @@ import time
 import server/backend { Tx, User }
 import ./access
 import ./account
+import ./named { Named }
 import ./rows { Line, LinkTest }
 import ./state { State }
 
-// One end of a link.
-pub data End { id: Text, name: Text }
-
-pub data Link { from: End, to: End, worked: Bool, tested_on: time.Date, note: Text, recorder: Text }
+pub data Link {
+  from: Named,
+  to: Named,
+  worked: Bool,
+  tested_on: time.Date,
+  note: Text,
+  recorder: Text,
+}
 
 fn Link.new(db: State, pair: (Text, Text), saved: LinkTest) -> Link {
   Link {
-    from: End { id: pair.0, name: access.place(db, pair.0).name },
-    to: End { id: pair.1, name: access.place(db, pair.1).name },
+    from: Named { id: pair.0, name: access.place(db, pair.0).name },
+    to: Named { id: pair.1, name: access.place(db, pair.1).name },
     worked: saved.worked,
     tested_on: saved.tested_on,
     note: saved.note,

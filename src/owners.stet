@@ -4,22 +4,24 @@ import unicode
 import extra/text_order
 import server/backend { Staff, Tx, User }
 import server/private_rows { Private }
+import ../share/stages { Stage }
 import ./access
 import ./account
 import ./answers { Standing }
+import ./named { Named }
+import ./network { Network }
+import ./ranking
 import ./rows { Contact, Line, Name, Owner }
 import ./state { State }
 
 pub data Details { name: Name, person: Line = "", phone: Line = "", email: Line = "" }
 
-pub data Volunteer { id: Text, name: Text }
-
 // What every volunteer may know of an owner.
-pub data Profile { key id: Text, name: Text, volunteer: Volunteer? }
+pub data Profile { key id: Text, name: Text, volunteer: Named? }
 
 pub fn Profile.new(db: State, id: Str) -> Profile {
   owner = access.owner(db, id)
-  volunteer = owner.volunteer_id.map(it => Volunteer { id: it, name: account.name_of(db, it) })
+  volunteer = owner.volunteer_id.map(it => Named { id: it, name: account.name_of(db, it) })
   Profile { id, name: owner.name, volunteer }
 }
 
@@ -30,16 +32,29 @@ pub fn profiles(db: State) -> List<Profile> {
   found
 }
 
-export query list(_user: User, db: State) -> List<Profile> { profiles(db) }
+// `stages` has one for each site. `gain` is how many more shelters their yes would connect, and is
+// none unless they're undecided.
+pub data ListedOwner { profile: Profile, stages: List<Stage>, gain: Int? }
+
+export query list(_user: User, db: State) -> List<ListedOwner> {
+  prospects = ranking.rank(Network(db), db.owners.all().keys())
+  gains = Map.of(prospects, it => (it.owner_id, Int(it.shelter_ids.size)))
+  profiles(db).map(profile => ListedOwner {
+    profile,
+    stages: Standing(db, profile.id).sites.map(site => site.stage),
+    gain: gains.get(profile.id),
+  })
+}
 
 // `details` is none for a volunteer who isn't assigned to this owner.
-pub data OwnerPage { profile: Profile, standing: Standing, details: Details? }
+pub data OwnerPage { profile: Profile, standing: Standing, details: Details?, may_manage: Bool }
 
 export query page(user: User, db: State, id: Text) -> OwnerPage {
   OwnerPage {
     profile: Profile(db, id),
     standing: Standing(db, id),
     details: details_for(db, user, id),
+    may_manage: access.is_coordinator(user),
   }
 }
 
@@ -90,7 +105,7 @@ export mutation assign(
   id = seen.value.id
   seen.check_unchanged(Profile(db, id))
   if volunteer_id is some(chosen) and tx.members.get(chosen)?.disabled != false {
-    fail calls.invalid("That person no longer has an account.", field: "volunteer_id")
+    fail calls.invalid("That person no longer has an account.")
   }
 
   db.owners.put(id, Owner { ..access.owner(db, id), volunteer_id })

@@ -1,4 +1,5 @@
-import server/scenarios
+import test_tabs { css }
+import server/scenarios { becomes_true }
 import ./account { joined }
 import ./helpers { add_owner, add_site, answer, coordinator, owner_page, remove_place }
 import ./main { play }
@@ -10,7 +11,9 @@ test "a volunteer is assigned to an owner whom they add, and a coordinator isn't
   play(() => {
     ann = joined("ann")
     _ = (add_owner(ann, "Mill Co"), add_owner(coordinator(), "Abbey"))
-    listed = ann.send(Server.owners.list()).map(it => "{it.name}: {it.volunteer?.name else "-"}")
+    listed = ann.send(Server.owners.list())
+      .map(owner => owner.profile)
+      .map(it => "{it.name}: {it.volunteer?.name else "-"}")
     expect listed == ["Abbey: -", "Mill Co: ann"]
     expect add_owner(ann, "ABBEY") fails e and e.message == "“Abbey” is already in the book."
   })
@@ -81,5 +84,48 @@ test "an owner can be removed once they have no sites, and can't then be given o
     remove_place(cora, roof)
     cora.send(removing)
     expect add_site(cora, mill, "Silo") fails e and e.message == "That owner isn't in the book."
+  })
+}
+
+// ## Through the page
+
+test "a volunteer adds an owner and a site, and corrects the phone number" with test_tabs {
+  play(() => {
+    tab = joined("ann").open_tab("/owners")
+    expect tab.is_visible("No owners are listed yet.")
+    tab.click("Add an owner")
+    tab.type("Name", "Mill Co")
+    tab.type("Phone", "555-0100")
+    tab.click("Add")
+    tab.click("Add a site")
+    tab.type("Name", "Mill roof")
+    tab.click("Add")
+    expect tab.texts(css("#sites li a, #sites li .badge")) == ["Mill roof", "Not asked"]
+    expect tab.texts(css("#volunteer p")) == ["ann"] and not tab.is_visible("Change")
+
+    tab.click("Edit")
+    tab.type("Phone", "555-0199")
+    tab.click("Save")
+    expect tab.attribute("555-0199", "href") == "tel:555-0199"
+  })
+}
+
+test "a coordinator assigns an owner, whose details then reach that volunteer" with test_tabs {
+  play(() => {
+    (cora, ann) = (coordinator(), joined("ann"))
+    (mill, _) = (add_owner(cora, "Mill Co", phone: "555-0100"), add_owner(cora, "Abbey"))
+    (office, tab) = (cora.open_tab("/owners/{mill}"), ann.open_tab("/owners/{mill}"))
+    expect not tab.is_visible("555-0100") and not tab.is_visible("Edit")
+    office.click("Change")
+    office.type("Volunteer", "ann")
+    office.click("Assign")
+    expect becomes_true(15s, () => tab.is_visible("555-0100"))
+
+    tab.click("Owners")
+    tab.click("Only mine")
+    expect tab.texts(css("tbody a")) == ["Mill Co"]
+    office.click("Remove this owner")
+    office.click("Remove them")
+    expect office.texts(css("tbody a")) == ["Abbey"]
   })
 }

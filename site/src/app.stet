@@ -3,6 +3,8 @@ import calls { CallError }
 import site
 import ./layout { Layout }
 import ./account_screen
+import ./owner_screen
+import ./owners_screen
 import ./people_screen
 import ./place_screen
 import ./reset_screens

@@ -37,6 +37,7 @@ pub view Shell(children: view()) in Layout {
     <header>
       <a class="brand" href="/"><Icon name={icons.radio_tower}/>{app_name}</a>
       <nav>
+        <NavLink href="/owners" section="owners"><Icon name={icons.handshake}/>"Owners"</NavLink>
         <NavLink href="/shelters" section="shelters"><Icon name={icons.house}/>"Shelters"</NavLink>
       </nav>
       <AccountMenu me={@me}/>

@@ -1,0 +1,156 @@
+// One owner: their sites, what they've said, and how to reach them.
+import avatar { Avatar }
+import calls
+import icons { Icon }
+import router
+import widgets/dialog
+import ../../src/owners { Details, OwnerPage, Profile }
+import ../../src/places
+import ./layout { Shell }
+import ./owner_forms { AssignDialog, OwnerEditor }
+import ./parts { StageBadge }
+import ./place_forms { NewPlaceDialog }
+
+view OwnerScreen(id: Text) at "/owners/{id}" in Shell {
+  live page = await Server.owners.page(id)
+
+  <title>{@page.profile.name}</title>
+  <header>
+    <hgroup><h1>{@page.profile.name}</h1><p>"Building owner"</p></hgroup>
+  </header>
+  <div class="with-aside">
+    <div class="stack roomy">
+      <Sites page={@page}/>
+    </div>
+    <aside class="stack">
+      <ContactCard id={id} details={@page.details}/>
+      <VolunteerCard profile={@page.profile} may_assign={@page.may_manage}/>
+      if @page.may_manage and @page.standing.sites.is_empty() {
+        <RemoveButton profile={@page.profile}/>
+      }
+    </aside>
+  </div>
+}
+
+view Sites(page: OwnerPage) {
+  var is_adding = false
+
+  <section id="sites" class="panel">
+    <header>
+      <h2>"Sites"</h2>
+      <button class="small" on.click={@is_adding = true}>
+        <Icon name={icons.plus}/>"Add a site"
+      </button>
+    </header>
+    if page.standing.sites.is_empty() {
+      <p class="empty">"Add a roof or a tower of theirs that could hold a relay."</p>
+    }
+    <ul class="list">
+      for site in page.standing.sites {
+        <li>
+          <div><a href="/places/{site.id}">{site.name}</a><small>{site.address}</small></div>
+          <StageBadge stage={site.stage}/>
+        </li>
+      }
+    </ul>
+  </section>
+  if @is_adding {
+    <NewPlaceDialog
+      title="New site for {page.profile.name}"
+      on.add={_ = await Server.places.add_site(page.profile.id, value)}
+      on.close={@is_adding = false}
+    />
+  }
+}
+
+view ContactCard(id: Text, details: Details?) {
+  var is_editing = false
+
+  <section id="contact" class="panel">
+    <header>
+      <h2>"Contact"</h2>
+      if details is not none {
+        <button class="small ghost" on.click={@is_editing = true}>"Edit"</button>
+      }
+    </header>
+    if details is some(known) {
+      <ContactLines details={known}/>
+      if @is_editing {
+        <OwnerEditor id={id} details={known} on.close={@is_editing = false}/>
+      }
+    } else {
+      <p class="muted">
+        "Only this owner's volunteer and the coordinators can see how to reach them."
+      </p>
+    }
+  </section>
+}
+
+view ContactLines(details: Details) {
+  if not details.person.is_blank() {
+    <p class="with-icon"><Icon name={icons.user}/>{details.person}</p>
+  }
+  if not details.phone.is_blank() {
+    <p class="with-icon">
+      <Icon name={icons.phone}/><a href="tel:{details.phone}">{details.phone}</a>
+    </p>
+  }
+  if not details.email.is_blank() {
+    <p class="with-icon">
+      <Icon name={icons.mail}/><a href="mailto:{details.email}">{details.email}</a>
+    </p>
+  }
+  if (details.person + details.phone + details.email).is_blank() {
+    <p class="muted">"Nothing has been noted yet."</p>
+  }
+}
+
+view VolunteerCard(profile: Profile, may_assign: Bool) {
+  live decision = calls.deciding_on(profile)
+  var is_assigning = false
+
+  <section id="volunteer" class="panel">
+    <header>
+      <h2>"Looked after by"</h2>
+      if may_assign {
+        <button class="small ghost" on.click={@is_assigning = true}>"Change"</button>
+      }
+    </header>
+    if profile.volunteer is some(volunteer) {
+      <div class="with-icon"><Avatar name={volunteer.name}/><p>{volunteer.name}</p></div>
+    } else {
+      <p class="muted">"Nobody yet, so only a coordinator can log an answer."</p>
+    }
+  </section>
+  if @is_assigning {
+    <AssignDialog
+      key={profile.id}
+      profile={profile}
+      on.assign={await Server.owners.assign(@decision.seen, value)}
+      on.close={@is_assigning = false}
+    />
+  }
+}
+
+view RemoveButton(profile: Profile) {
+  live decision = calls.deciding_on(profile)
+
+  <button
+    class="ghost"
+    on.click={
+      detail = "Their contact details and their log go too, and this can't be undone."
+      question = "Remove {profile.name}?"
+      if await dialog.confirm(
+        question,
+        detail: detail,
+        accept: "Remove them",
+        is_destructive: true,
+      ) {
+        await Server.owners.remove(@decision.seen)
+        router.replace("/owners")
+      }
+    }
+  >
+    <Icon name={icons.trash}/>"Remove this owner"
+  </button>
+}

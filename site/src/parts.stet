@@ -1,0 +1,26 @@
+// Small pieces that several screens draw.
+import ../../share/stages { Stage }
+import ../../src/named { Named }
+
+pub view StageBadge(stage: Stage) {
+  <span class="badge {tone_of(stage)}">{stage.label}</span>
+}
+
+table tone_of(stage: Stage) -> Literal {
+  :not_asked              => ""
+  :considering            => "warning"
+  :agreed                 => "primary"
+  :confirmed              => "success"
+  :declined or :withdrawn => "danger"
+}
+
+// Links to places, with commas between them.
+pub view PlaceLinks(places: [Named]) {
+  for i, place in places {
+    if i > 0 { ", " }
+    <a href="/places/{place.id}">{place.name}</a>
+  }
+}
+
+pub fn shelters(count: Int) -> Text { count.with_noun("shelter", "shelters") }
+pub fn more_shelters(count: Int) -> Text { count.with_noun("more shelter", "more shelters") }

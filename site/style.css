@@ -38,3 +38,15 @@ fieldset[name=code] { display: contents }
 .with-icon { display: flex; gap: 0.5rem; align-items: center }
 .with-icon > svg { flex: none; color: var(--muted-foreground) }
 .badges { display: inline-flex; flex-wrap: wrap; gap: 0.25rem }
+
+.callout {
+  display: flex;
+  flex-wrap: wrap;
+  gap: 0.5rem 1rem;
+  align-items: center;
+  padding: 0.875rem 1.125rem;
+  border-radius: var(--radius);
+  background: color-mix(in oklab, var(--primary) 10%, var(--card));
+}
+.callout > p { flex: 1 1 16rem }
+#stakes:empty { display: none }

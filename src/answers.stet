@@ -5,6 +5,8 @@ import server/backend { Staff, Tx, User }
 import server/private_rows { Private }
 import ../share/stages { Answer, Stage }
 import ./access
+import ./network { Network }
+import ./ranking
 import ./rows { Entry, Event, Note, Notes, Place }
 import ./state { Places, State }
 
@@ -26,27 +28,25 @@ pub fn Standing.new(db: State, owner_id: Str) -> Standing {
   Standing { owner_id, revision: db.log.count_under(owner_id), sites }
 }
 
-// Saves an owner's answer for the sites in `site_ids`, and leaves their others as they were.
+// An owner's answer for the sites in `site_ids`. Their other sites stay as they were.
+pub data Reply { answer: Answer, site_ids: List<Text>, note: Notes = "" }
+
 export mutation record(
   user: User,
   edit db: State,
   edit tx: Tx,
   seen: Seen<Standing>,
-  answer: Answer,
-  site_ids: List<Text>,
-  note: Notes = "",
+  reply: Reply,
 ) {
+  Reply { answer, site_ids, note } = reply
   owner_id = seen.value.owner_id
   _ = access.owner_to_change(db, user, owner_id)
-  standing = Standing(db, owner_id)
-  seen.check_unchanged(standing)
-  sites = standing.sites.filter(site => site_ids.has(site.id))
+  sites = unchanged_sites(db, seen).filter(site => site_ids.has(site.id))
   if sites.is_empty() or sites.size != site_ids.size {
     fail calls.invalid("Choose which of this owner's sites the answer is for.", field: "site_ids")
   }
 
-  move_sites(edit db.places, owner_id, site_ids, :answer(answer))
-  entry_id = add_entry(edit db, edit tx, owner_id, event_for(answer, sites), sites)
+  entry_id = move_and_log(edit db, edit tx, owner_id, sites, :answer(answer))
   if not note.is_blank() {
     db.notes.insert((owner_id, entry_id), Private(owner_id, Note { text: note }))
   }
@@ -54,20 +54,49 @@ export mutation record(
 
 // Makes a host of each site that the owner has said yes for.
 export mutation confirm(_: Staff, edit db: State, edit tx: Tx, seen: Seen<Standing>) {
-  owner_id = seen.value.owner_id
-  _ = access.owner(db, owner_id)
-  standing = Standing(db, owner_id)
-  seen.check_unchanged(standing)
-  sites = standing.sites.filter(site => site.stage is :agreed)
+  sites = unchanged_sites(db, seen).filter(site => site.stage is :agreed)
   if sites.is_empty() {
     fail calls.invalid("This owner has no yes that's waiting to be confirmed.")
   }
 
-  move_sites(edit db.places, owner_id, sites.map(site => site.id), :confirmation)
-  _ = add_entry(edit db, edit tx, owner_id, :confirmation, sites)
+  _ = move_and_log(edit db, edit tx, seen.value.owner_id, sites, :confirmation)
+}
+
+fn unchanged_sites(db: State, seen: Seen<Standing>) -> List<Site> {
+  standing = Standing(db, seen.value.owner_id)
+  seen.check_unchanged(standing)
+  standing.sites
 }
 
 type Cause = answer(Answer) | confirmation
+
+// Returns the id of the log's new entry.
+fn move_and_log(edit db: State, edit tx: Tx, owner_id: Str, sites: [Site], cause: Cause) -> Text {
+  connected_before = count_connected(db)
+  move_sites(edit db.places, owner_id, sites.map(site => site.id), cause)
+  entry = Entry {
+    at: tx.now,
+    author_id: tx.user_id,
+    event: event_for(cause, sites),
+    site_names: sites.map(site => site.name),
+    shelter_change: count_connected(db) - connected_before,
+  }
+
+  id = tx.new_id()
+  db.log.insert((owner_id, id), entry)
+  id
+}
+
+fn count_connected(db: State) -> Int { ranking.connected_shelters(Network(db), :today).size }
+
+fn event_for(cause: Cause, sites: [Site]) -> Event {
+  match cause {
+    :confirmation => :confirmation
+    :answer(:considering) => :considering
+    :answer(:yes) => :yes
+    :answer(:no) => if sites.any(site => site.stage.is_promised()) { :withdrawal } else { :no }
+  }
+}
 
 // Changes the places in `site_ids`, and no others. One that isn't this owner's site is left alone.
 fn move_sites(edit places: Places, owner_id: Str, site_ids: [Text], cause: Cause) {
@@ -109,20 +138,4 @@ fn moved(place: Place, owner_id: Str, cause: Cause) -> Place {
   }
 
   Place { ..place, kind: :site(owner, next) }
-}
-
-fn event_for(answer: Answer, sites: [Site]) -> Event {
-  match answer {
-    :considering => :considering
-    :yes => :yes
-    :no if sites.any(site => site.stage.is_promised()) => :withdrawal
-    :no => :no
-  }
-}
-
-fn add_entry(edit db: State, edit tx: Tx, owner_id: Str, event: Event, sites: [Site]) -> Text {
-  id = tx.new_id()
-  site_names = sites.map(site => site.name)
-  db.log.insert((owner_id, id), Entry { at: tx.now, author_id: tx.user_id, event, site_names })
-  id
 }

@@ -1,8 +1,13 @@
-import server/scenarios { anonymous }
+import test_tabs { css }
+import server/scenarios { anonymous, becomes_true, wait }
 import ./account { joined }
-import ./helpers { add_owner, add_site, answer, assign, coordinator, stages_of, standing }
+import ./helpers {
+  add_headquarters, add_owner, add_shelter, add_site, owner_page, record_test, answer, assign,
+  coordinator, stages_of, standing,
+}
 import ./main { play }
 import ./people { invited }
+import ./rows { headquarters_id }
 
 with scenarios
 
@@ -13,7 +18,8 @@ test "only the assigned volunteer or a coordinator can change an owner's answer"
     roof = add_site(bo, mill, "Mill roof")
     refusal = "Only the volunteer assigned to this owner, or a coordinator, can do that."
     expect answer(bo, mill, each(Answer.all)) fails e and e.message == refusal
-    saying_yes = Server.answers.record(Seen.of(standing(ann, mill)), :yes, [roof])
+    saying_yes =
+      Server.answers.record(Seen.of(standing(ann, mill)), Reply { answer: :yes, site_ids: [roof] })
     expect anonymous().send(saying_yes) fails e and e.kind is :signed_out
     expect stages_of(ann, mill) == [:not_asked]
 
@@ -32,8 +38,11 @@ test "a volunteer can't answer for another owner's site by way of their own owne
     (mill, abbey) = (add_owner(ann, "Mill Co"), add_owner(bo, "Abbey"))
     (roof, spire) = (add_site(ann, mill, "Mill roof"), add_site(bo, abbey, "Spire"))
     site_ids: List<Text> = each([], [spire], [roof, spire])
-    expect ann.send(Server.answers.record(Seen.of(standing(ann, mill)), :no, site_ids)) fails e
-      and e.message == "Choose which of this owner's sites the answer is for."
+    expect ann.send(Server.answers.record(Seen.of(standing(ann, mill)), Reply {
+      answer: :no,
+      site_ids,
+    })) fails e and e.message == "Choose which of this owner's sites the answer is for."
+
     expect stages_of(ann, mill) == [:not_asked] and stages_of(ann, abbey) == [:not_asked]
   })
 }
@@ -44,7 +53,11 @@ test "only a coordinator confirms, and only the sites that have a yes" {
     mill = add_owner(ann, "Mill Co")
     (roof, _) = (add_site(ann, mill, "Mill roof"), add_site(ann, mill, "Silo"))
     expect helpers.confirm(cora, mill) fails e and e.message.contains("no yes that's waiting")
-    ann.send(Server.answers.record(Seen.of(standing(ann, mill)), :yes, [roof]))
+    ann.send(Server.answers.record(Seen.of(standing(ann, mill)), Reply {
+      answer: :yes,
+      site_ids: [roof],
+    }))
+
     expect helpers.confirm(ann, mill) fails e and e.kind is :forbidden
     helpers.confirm(cora, mill)
     expect stages_of(ann, mill) == [:confirmed, :not_asked]
@@ -81,5 +94,97 @@ test "a confirmation that arrives after a withdrawal is refused, even if a new y
     }
 
     expect stages_of(ann, mill) == [:agreed]
+  })
+}
+
+// ## Through the page
+
+test "a yes is logged, confirmed and withdrawn, and the log says what each did" with test_tabs {
+  play(() => {
+    (cora, ann) = (coordinator(), joined("ann"))
+    add_headquarters(cora)
+    mill = add_owner(ann, "Mill Co")
+    (roof, _) = (add_site(ann, mill, "Mill roof"), add_site(ann, mill, "Silo"))
+    for id in [Text(headquarters_id), add_shelter(ann, "Hall"), add_shelter(ann, "Gym")] {
+      record_test(ann, roof, id)
+    }
+
+    (tab, office) = (ann.open_tab("/owners/{mill}"), cora.open_tab("/owners/{mill}"))
+    expect tab.texts(css("#stakes p"))
+      == ["Their yes alone would connect 2 more shelters: Gym, Hall."]
+    tab.click("Log an answer")
+    tab.click("Yes")
+    tab.type("Note, for their volunteer and the coordinators", "Key is at the office.")
+    tab.click("Save the answer")
+    expect not tab.is_visible("Confirm Mill Co")
+    expect becomes_true(15s, () => office.is_visible("Confirm Mill Co"))
+    expect office.texts(css("#stakes p"))
+      == ["Confirming their yes would connect 2 more shelters: Gym, Hall."]
+    office.click("Confirm Mill Co")
+    office.click("Confirm it")
+
+    wait(15s)
+    tab.click("Log an answer")
+    tab.click("No, withdraws")
+    tab.click("Silo")
+    expect tab.is_visible("Every path through Mill roof goes as soon as you save this.")
+    tab.click("Save the answer")
+    expect tab.texts(css("#sites .badge")) == ["Withdrawn", "Confirmed host"]
+    expect tab.texts(css(".log p")) == [
+      "Withdrew Mill roof",
+      "Cut off 2 shelters",
+      "Agreement confirmed for Mill roof and Silo",
+      "Connected 2 shelters",
+      "Said yes to Mill roof and Silo",
+      "Key is at the office.",
+    ]
+    expect tab.texts(css(".log small")).map(it => Text(it.cut(',').0))
+      == ["ann", "Coordinator", "ann"]
+  })
+}
+
+test "another volunteer sees the answer, but not the note or the button" with test_tabs {
+  play(() => {
+    ann = joined("ann")
+    mill = add_owner(ann, "Mill Co")
+    _ = add_site(ann, mill, "Mill roof")
+    answer(ann, mill, :no, note: "Worried about lightning.")
+    tab = joined("bo").open_tab("/owners/{mill}")
+    expect tab.texts(css(".log p")) == ["Said no to Mill roof"]
+      and not tab.is_visible("Log an answer")
+  })
+}
+
+test "an answer is logged once, whatever the network does" with test_tabs {
+  play(() => {
+    ann = joined("ann")
+    mill = add_owner(ann, "Mill Co")
+    _ = add_site(ann, mill, "Mill roof")
+    tab = ann.open_tab("/owners/{mill}")
+    tab.click("Log an answer")
+    tab.click("Yes")
+    tab.set_network(each(:lost_request(1), :lost_reply(1), :repeat(5s)))
+    tab.click("Save the answer")
+    wait(45s)
+    expect owner_page(ann, mill).log.size == 1 and not tab.is_visible("Save the answer")
+  })
+}
+
+test "a volunteer who is reassigned while the form is open is told why it isn't saved"
+    with test_tabs {
+  play(() => {
+    (cora, ann, (_, bo_id)) = (coordinator(), joined("ann"), invited("bo"))
+    mill = add_owner(ann, "Mill Co")
+    _ = add_site(ann, mill, "Mill roof")
+    tab = ann.open_tab("/owners/{mill}")
+    tab.click("Log an answer")
+    tab.click("Yes")
+    assign(cora, mill, bo_id)
+    wait(15s)
+    tab.click("Save the answer")
+    expect tab.is_visible(
+      "Only the volunteer assigned to this owner, or a coordinator, can do that."
+    )
+    expect stages_of(ann, mill) == [:not_asked]
   })
 }

@@ -4,7 +4,7 @@ import time
 import server/scenarios { TestClient }
 import ../share/stages { Answer, Stage }
 import ./account { signed_in }
-import ./answers { Standing }
+import ./answers { Reply, Standing }
 import ./links { Report }
 import ./owners { OwnerPage }
 import ./places { Details, PlacePage }
@@ -49,7 +49,8 @@ pub fn stages_of(by: TestClient, owner_id: Str) -> List<Stage> {
 // Gives one answer for all of an owner's sites.
 pub fn answer(by: TestClient, owner_id: Str, given: Answer, note: Str = "") {
   seen = standing(by, owner_id)
-  by.send(Server.answers.record(Seen.of(seen), given, seen.sites.map(site => site.id), note))
+  reply = Reply { answer: given, site_ids: seen.sites.map(site => site.id), note }
+  by.send(Server.answers.record(Seen.of(seen), reply))
 }
 
 pub fn confirm(by: TestClient, owner_id: Str) {

@@ -8,6 +8,7 @@ import ../share/stages { Stage }
 import ./access
 import ./account
 import ./answers { Standing }
+import ./history { LogItem }
 import ./named { Named }
 import ./network { Network }
 import ./ranking
@@ -46,14 +47,31 @@ export query list(_user: User, db: State) -> List<ListedOwner> {
   })
 }
 
-// `details` is none for a volunteer who isn't assigned to this owner.
-pub data OwnerPage { profile: Profile, standing: Standing, details: Details?, may_manage: Bool }
+// `details` is none for a volunteer who isn't assigned to this owner. `yes_connects` is none unless
+// they're undecided.
+pub data OwnerPage {
+  profile: Profile,
+  standing: Standing,
+  details: Details?,
+  log: List<LogItem>,
+  yes_connects: List<Named>?,
+  confirming_connects: List<Named>,
+  may_answer: Bool,
+  may_manage: Bool,
+}
 
 export query page(user: User, db: State, id: Text) -> OwnerPage {
+  network = Network(db)
   OwnerPage {
     profile: Profile(db, id),
     standing: Standing(db, id),
     details: details_for(db, user, id),
+    log: history.of_owner(db, user, id),
+    yes_connects: ranking.rank(network, [id])
+      .first()
+      .map(it => named.places(network, it.shelter_ids)),
+    confirming_connects: named.places(network, ranking.difference(network, :confirmed(id), :today)),
+    may_answer: access.speaks_for(db, user, id),
     may_manage: access.is_coordinator(user),
   }
 }

@@ -71,7 +71,14 @@ pub LinkIndexes is store.Indexes<(Text, Text), LinkTest> {
 pub type Event = considering | yes | no | withdrawal | confirmation
 
 // An entry keeps its sites' names, so that it still makes sense if one is renamed or removed.
-pub data Entry { at: Moment, author_id: Text, event: Event, site_names: List<Text> }
+// `shelter_change` is how many shelters it connected at the time, or if negative, cut off.
+pub data Entry {
+  at: Moment,
+  author_id: Text,
+  event: Event,
+  site_names: List<Text>,
+  shelter_change: Int,
+}
 
 // What a volunteer wrote about the conversation behind an entry.
 pub data Note { text: Notes }

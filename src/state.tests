@@ -22,7 +22,7 @@ fn test_by(recorder_id: Str) -> LinkTest {
 }
 
 fn entry_by(author_id: Str) -> Entry {
-  Entry { at: Moment.epoch(), author_id, event: :yes, site_names: [] }
+  Entry { at: Moment.epoch(), author_id, event: :yes, site_names: [], shelter_change: 0 }
 }
 
 // Whether `user_id` may move one of the mill's sites from one stage to another, and log it.

@@ -6,9 +6,12 @@ import router
 import widgets/dialog
 import ../../src/owners { Details, OwnerPage, Profile }
 import ../../src/places
+import ./answer_form { AnswerDialog }
+import ./confirm_button { ConfirmButton }
 import ./layout { Shell }
+import ./log_list { LogList }
 import ./owner_forms { AssignDialog, OwnerEditor }
-import ./parts { StageBadge }
+import ./parts { Gain, StageBadge }
 import ./place_forms { NewPlaceDialog }
 
 view OwnerScreen(id: Text) at "/owners/{id}" in Shell {
@@ -17,10 +20,13 @@ view OwnerScreen(id: Text) at "/owners/{id}" in Shell {
   <title>{@page.profile.name}</title>
   <header>
     <hgroup><h1>{@page.profile.name}</h1><p>"Building owner"</p></hgroup>
+    <AnswerButton page={@page}/>
   </header>
   <div class="with-aside">
     <div class="stack roomy">
+      <Stakes page={@page}/>
       <Sites page={@page}/>
+      <section class="panel"><h2>"Log"</h2><LogList items={@page.log}/></section>
     </div>
     <aside class="stack">
       <ContactCard id={id} details={@page.details}/>
@@ -29,6 +35,41 @@ view OwnerScreen(id: Text) at "/owners/{id}" in Shell {
         <RemoveButton profile={@page.profile}/>
       }
     </aside>
+  </div>
+}
+
+// The dialog stays open if the owner is reassigned meanwhile, so that the refusal says why.
+view AnswerButton(page: OwnerPage) {
+  var is_answering = false
+
+  if page.may_answer and not page.standing.sites.is_empty() {
+    <button class="primary" on.click={@is_answering = true}>
+      <Icon name={icons.message_square_plus}/>"Log an answer"
+    </button>
+  }
+  if @is_answering {
+    <AnswerDialog
+      owner_name={page.profile.name}
+      standing={page.standing}
+      on.close={@is_answering = false}
+    />
+  }
+}
+
+// What this owner's permission would do for the network.
+view Stakes(page: OwnerPage) {
+  <div id="stakes" class="stack">
+    if page.standing.sites.any(site => site.stage is :agreed) {
+      <div class="callout">
+        <p>"Confirming their yes would connect " <Gain shelters={page.confirming_connects}/></p>
+        if page.may_manage {
+          <ConfirmButton owner_name={page.profile.name} standing={page.standing}/>
+        }
+      </div>
+    }
+    if page.yes_connects is some(shelters) {
+      <div class="callout"><p>"Their yes alone would connect " <Gain shelters={shelters}/></p></div>
+    }
   </div>
 }
 

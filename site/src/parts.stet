@@ -22,5 +22,14 @@ pub view PlaceLinks(places: [Named]) {
   }
 }
 
+// Ends a sentence such as "Their yes would connect".
+pub view Gain(shelters: [Named]) {
+  if shelters.is_empty() {
+    "no more shelters for now."
+  } else {
+    <strong>{shelters.size.with_noun("more shelter", "more shelters")}</strong>
+    ": " <PlaceLinks places={shelters}/> "."
+  }
+}
+
 pub fn shelters(count: Int) -> Text { count.with_noun("shelter", "shelters") }
-pub fn more_shelters(count: Int) -> Text { count.with_noun("more shelter", "more shelters") }

@@ -1,3 +1,4 @@
+import test_tabs { css }
 import server/scenarios { TestClient }
 import ./account { joined }
 import ./helpers { add_shelter, coordinator, record_test, remove_place }
@@ -63,5 +64,49 @@ test "removing a place removes its tests, and no others" {
     for (a, b) in [(0, 1), (1, 2), (0, 2)] { record_test(cora, ids[a], ids[b]) }
     remove_place(cora, ids[1])
     expect summary(cora) == ["Hall-Church true 2027-02-27 Coordinator"]
+  })
+}
+
+// ## Through the page
+
+test "tests are recorded from the list and from a place, and shown at both ends" with test_tabs {
+  play(() => {
+    ann = joined("ann")
+    ids = ["Hall", "Gym", "Church"].map(name => add_shelter(ann, name))
+    tab = ann.open_tab("/links")
+    expect tab.is_visible("No tests have been recorded yet.")
+    tab.click("Record a test")
+    tab.type("From", "Hall")
+    tab.type("To", "Gym")
+    tab.type("Tested on", "2027-02-20")
+    tab.type("Note", "Loud and clear")
+    tab.click("Save the test")
+
+    tab.visit("/places/{ids[1]}")
+    tab.click("Record a test")
+    tab.type("To", "Church")
+    tab.click("It failed")
+    tab.click("Save the test")
+    expect tab.texts(css("#tests li a, #tests li .badge")) == ["Hall", "Worked", "Church", "Failed"]
+    expect tab.texts(css("#tests small"))
+      == ["Feb 20, 2027, by ann. Loud and clear", "Mar 1, 2027, by ann"]
+
+    tab.click("Links")
+    expect tab.texts(css("tbody a, tbody .badge"))
+      == ["Gym", "Church", "Failed", "Hall", "Gym", "Worked"]
+    tab.click("Remove the test between Gym and Church")
+    tab.click("Remove it")
+    expect tab.texts(css("tbody a")) == ["Hall", "Gym"]
+  })
+}
+
+test "a test with a place that isn't listed is explained, and what was typed stays" with test_tabs {
+  play(() => {
+    ann = joined("ann")
+    tab = ann.open_tab("/places/{add_shelter(ann, "Hall")}")
+    tab.click("Record a test")
+    tab.type("To", "The moon")
+    tab.click("Save the test")
+    expect tab.is_visible("Choose a place that's in the book.") and tab.value("To") == "The moon"
   })
 }

@@ -5,6 +5,7 @@ import extra/text_order
 import server/backend { Staff, Tx, User }
 import ./access
 import ./links
+import ./named { Named }
 import ./rows { Kind, Line, Name, Notes, Place, headquarters_id }
 import ./state { State }
 
@@ -42,6 +43,13 @@ export query shelters(_user: User, db: State) -> List<ListedPlace> {
 
   text_order.sort_by(edit listed, place => place.name)
   listed
+}
+
+// Every place, by name, for choosing one.
+export query names(_user: User, db: State) -> List<Named> {
+  var found = db.places.all().map(row => Named { id: row.key(), name: row.value().name })
+  text_order.sort_by(edit found, place => place.name)
+  found
 }
 
 export mutation add_headquarters(_: Staff, edit db: State, details: Details) {

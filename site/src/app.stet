@@ -3,6 +3,7 @@ import calls { CallError }
 import site
 import ./layout { Layout }
 import ./account_screen
+import ./links_screen
 import ./owner_screen
 import ./owners_screen
 import ./people_screen

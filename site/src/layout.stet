@@ -39,6 +39,7 @@ pub view Shell(children: view()) in Layout {
       <nav>
         <NavLink href="/owners" section="owners"><Icon name={icons.handshake}/>"Owners"</NavLink>
         <NavLink href="/shelters" section="shelters"><Icon name={icons.house}/>"Shelters"</NavLink>
+        <NavLink href="/links" section="links"><Icon name={icons.radio}/>"Links"</NavLink>
       </nav>
       <AccountMenu me={@me}/>
     </header>

@@ -14,6 +14,14 @@ table tone_of(stage: Stage) -> Literal {
   :declined or :withdrawn => "danger"
 }
 
+pub view ResultBadge(worked: Bool) {
+  if worked {
+    <span class="badge success">"Worked"</span>
+  } else {
+    <span class="badge danger">"Failed"</span>
+  }
+}
+
 // Links to places, with commas between them.
 pub view PlaceLinks(places: [Named]) {
   for i, place in places {

@@ -1,14 +1,20 @@
 // One place: headquarters, a shelter or a site.
 import calls
 import icons { Icon }
+import locale
 import router
 import widgets/dialog
 import ../../src/places { PlacePage, Profile }
+import ../../src/links { ListedLink }
+import ../../src/named { Named }
 import ./layout { Shell }
+import ./parts { PlaceLinks, ResultBadge }
+import ./test_form { RemoveTestButton, TestDialog }
 import ./place_forms { PlaceEditor }
 
 view PlaceScreen(id: Text) at "/places/{id}" in Shell {
   live page = await Server.places.page(id)
+  live tests = await Server.links.list(id)
   live details = @page.profile.details
   var is_editing = false
 
@@ -24,6 +30,7 @@ view PlaceScreen(id: Text) at "/places/{id}" in Shell {
     if @page.may_remove { <RemoveButton profile={@page.profile}/> }
   </header>
   if not @details.notes.is_blank() { <p class="notes">{@details.notes}</p> }
+  <Tests place={Named { id, name: @details.name }} tests={@tests}/>
   if @is_editing {
     <PlaceEditor profile={@page.profile} on.close={@is_editing = false}/>
   }
@@ -38,6 +45,39 @@ fn describe(page: PlacePage) -> Text {
 
   address = page.profile.details.address
   if address.is_blank() { kind } else { "{kind} at {address}" }
+}
+
+view Tests(place: Named, tests: [ListedLink]) {
+  var is_recording = false
+
+  <section id="tests" class="panel">
+    <header>
+      <h2>"Tested with"</h2>
+      <button class="small" on.click={@is_recording = true}>
+        <Icon name={icons.plus}/>"Record a test"
+      </button>
+    </header>
+    if tests.is_empty() { <p class="muted">"No test has been recorded here yet."</p> }
+    <ul class="list">
+      for listed in tests key (listed.link.from.id, listed.link.to.id) {
+        link = listed.link
+        <li>
+          <div>
+            <PlaceLinks places={[if link.from.id == place.id { link.to } else { link.from }]}/>
+            <small>
+              "{locale.date(link.tested_on)}, by {link.recorder}"
+              if not link.note.is_blank() { ". {link.note}" }
+            </small>
+          </div>
+          if listed.may_remove { <RemoveTestButton link={link}/> }
+          <ResultBadge worked={link.worked}/>
+        </li>
+      }
+    </ul>
+  </section>
+  if @is_recording {
+    <TestDialog from={place} on.close={@is_recording = false}/>
+  }
 }
 
 view RemoveButton(profile: Profile) {

@@ -1,0 +1,55 @@
+// The list of radio tests.
+import fields
+import icons { Icon }
+import extra/data_table { DataTable, FilterOption, column }
+import ../../src/links { Link }
+import ./layout { Shell }
+import ./parts { PlaceLinks, ResultBadge }
+import ./test_form { RemoveTestButton, TestDialog }
+
+data Row { id: Text, link: Link, may_remove: Bool }
+
+Row is fields.Fields
+
+view LinksScreen() at "/links" in Shell {
+  live listed = await Server.links.list(none)
+  live rows = @listed.map(it => {
+    Row { id: "{it.link.from.id} {it.link.to.id}", link: it.link, may_remove: it.may_remove }
+  })
+
+  live results = [
+    FilterOption { value: "true", label: "Worked" },
+    FilterOption { value: "false", label: "Failed" },
+  ]
+  live columns = [
+    column("link.from.name", "Between"),
+    column("link.to.name", "And"),
+    column("link.worked", "Result", options: @results),
+    column("link.tested_on", "Tested on"),
+    column("link.recorder", "Recorded by"),
+    column("link.note", "Note", cell_class: "wrap"),
+    data_table.actions_column("Remove"),
+  ]
+  live table = data_table.table(@rows, row => row.id, @columns, default_sort: "-link.tested_on")
+  var is_recording = false
+
+  <title>"Links"</title>
+  <header>
+    <hgroup><h1>"Links"</h1><p>"A pair of places is linked if its latest test worked."</p></hgroup>
+    <button class="primary" on.click={@is_recording = true}>
+      <Icon name={icons.plus}/>"Record a test"
+    </button>
+  </header>
+  <DataTable table={@table} label="Links" empty="No tests have been recorded yet.">
+    view cell(row, field) {
+      match field {
+        "link.from.name" => <PlaceLinks places={[row.link.from]}/>
+        "link.to.name" => <PlaceLinks places={[row.link.to]}/>
+        "link.worked" => <ResultBadge worked={row.link.worked}/>
+        "actions" => if row.may_remove { <RemoveTestButton link={row.link}/> }
+        else => "{@table.cell_text(row, field)}"
+      }
+    }
+  </DataTable>
+  if @is_recording { <TestDialog on.close={@is_recording = false}/> }
+}

@@ -1,0 +1,88 @@
+// The dialog that records a radio test between two places, and the button that removes one.
+import calls
+import icons { Icon }
+import locale
+import text_search
+import widgets/combobox { Option, SearchableSelect }
+import widgets/dialog
+import ../../src/links { Link }
+import ../../src/named { Named }
+import ../../src/places
+import ./forms { Field, FormButtons, FormDialog }
+
+// `from` fills in the first place.
+pub view TestDialog(from: Named? = none, on.close) {
+  live places = Server.places.names()
+  var today = locale.local_date(Clock.now())
+
+  <FormDialog title="New test" on.close={on.close()}>
+    // allow(unchecked-edit): the defaults are the open place and today, and not a saved test.
+    <form
+      on.submit={
+        await Server.links.record(form)
+        await on.close()
+      }
+    >
+      <PlacePicker label="From" name="from" places={@places} initial={from}/>
+      <PlacePicker label="To" name="to" places={@places}/>
+      <fieldset name="worked" class="choices">
+        <legend class="sr-only">"Result"</legend>
+        <label><input type="radio" name="worked" value="true" checked/>"It worked"</label>
+        <label><input type="radio" name="worked" value="false"/>"It failed"</label>
+      </fieldset>
+      <Field label="Tested on" name="tested_on" type="date" value={@today} max={@today} required/>
+      <Field
+        label="Note"
+        name="note"
+        placeholder="Band, antenna, signal report"
+        autocomplete="off"
+      />
+      <FormButtons submit="Save the test" on.cancel={on.close()}/>
+    </form>
+  </FormDialog>
+}
+
+const most_options = 100
+
+view PlacePicker(label: Str, name: HtmlName, places: List<Named>?, initial: Named? = none) {
+  var typed = ""
+  live options = places.map(all => options_for(all, @typed))
+
+  <div>
+    <label for="pick-{name}">{label}</label>
+    <SearchableSelect
+      id="pick-{name}"
+      name={name}
+      options={@options}
+      initial={initial.map(place => Option { value: place.id, label: place.name })}
+      not_an_option="Choose a place that's in the book."
+      on.search={@typed = value}
+      required
+    />
+  </div>
+}
+
+fn options_for(places: [Named], typed: Str) -> List<Option> {
+  var matches = places.filter(place => text_search.contains(place.name, typed))
+  matches.truncate(most_options)
+  matches.map(place => Option { value: place.id, label: place.name })
+}
+
+pub view RemoveTestButton(link: Link) {
+  live decision = calls.deciding_on(link)
+  live pair = "{link.from.name} and {link.to.name}"
+
+  <button
+    class="ghost icon small"
+    aria-label="Remove the test between {@pair}"
+    on.click={
+      question = "Remove the test between {@pair}?"
+      detail = "Do this if it was entered by mistake. If the link has stopped working, record a failed test."
+      if await dialog.confirm(question, detail: detail, accept: "Remove it", is_destructive: true) {
+        await Server.links.remove(@decision.seen)
+      }
+    }
+  >
+    <Icon name={icons.trash}/>
+  </button>
+}

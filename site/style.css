@@ -50,3 +50,6 @@ fieldset[name=code] { display: contents }
 }
 .callout > p { flex: 1 1 16rem }
 #stakes:empty { display: none }
+
+.place-cell { display: grid; justify-items: start }
+.place-cell a { font-weight: 500 }

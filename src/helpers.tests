@@ -7,7 +7,8 @@ import ./account { signed_in }
 import ./answers { Reply, Standing }
 import ./links { Report }
 import ./owners { OwnerPage }
-import ./places { Details, PlacePage }
+import ./directory { PlacePage }
+import ./places { Details }
 
 pub fn coordinator() -> TestClient { signed_in("admin") }
 
@@ -19,7 +20,7 @@ pub fn add_shelter(by: TestClient, name: Str) -> Text {
   by.send(Server.places.add_shelter(Details { name }))
 }
 
-pub fn place_page(by: TestClient, id: Str) -> PlacePage { by.send(Server.places.page(id)) }
+pub fn place_page(by: TestClient, id: Str) -> PlacePage { by.send(Server.directory.page(id)) }
 
 pub fn remove_place(by: TestClient, id: Str) {
   by.send(Server.places.remove(Seen.of(place_page(by, id).profile)))

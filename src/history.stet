@@ -22,7 +22,7 @@ fn LogItem.new(db: State, owner_id: Str, id: Str, entry: Entry) -> LogItem {
   LogItem {
     id,
     at: entry.at,
-    owner: Named { id: owner_id, name: access.owner(db, owner_id).name },
+    owner: named.owner(db, owner_id),
     event: entry.event,
     site_names: entry.site_names,
     shelter_change: entry.shelter_change,

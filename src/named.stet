@@ -1,8 +1,12 @@
 // How a place, an owner or a person is sent when the page only has to name it and link to it.
 import extra/text_order
+import ./access
 import ./network { Network }
+import ./state { State }
 
 pub data Named { key id: Text, name: Text }
+
+pub fn owner(db: State, id: Str) -> Named { Named { id, name: access.owner(db, id).name } }
 
 pub fn place(network: Network, id: Str) -> Named { Named { id, name: network.places[id].name } }
 

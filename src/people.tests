@@ -8,10 +8,10 @@ import ./roles { Role }
 
 // Returns someone whom the coordinator has invited, and their account's id.
 pub fn invited(name: Str, role: Role = :volunteer) -> (TestClient, Text) {
-  (admin, since) = (signed_in("admin"), checkpoint())
-  admin.send(Server.people.invite(name, "{name}@example.com", role))
+  (admin, since, login) = (signed_in("admin"), checkpoint(), name.lower_ascii())
+  admin.send(Server.people.invite(name, "{login}@example.com", role))
   anonymous().send(Server.reset.set_password(mailed_code(name, since), "a-password"))
-  (signed_in(name), id_of(admin, name))
+  (signed_in(login), id_of(admin, login))
 }
 
 fn id_of(staff: TestClient, name: Str) -> Text {

@@ -1,11 +1,9 @@
 // Adding, correcting and removing places.
 import calls { Edit, Seen }
 import unicode
-import extra/text_order
 import server/backend { Staff, Tx, User }
 import ./access
 import ./links
-import ./named { Named }
 import ./rows { Kind, Line, Name, Notes, Place, headquarters_id }
 import ./state { State }
 
@@ -18,38 +16,8 @@ fn Details.new(place: Place) -> Details {
 // A place as the coordinator saw it when they chose to remove it.
 pub data Profile { key id: Text, details: Details, kind: Kind }
 
-fn Profile.new(id: Str, place: Place) -> Profile {
+pub fn Profile.new(id: Str, place: Place) -> Profile {
   Profile { id, details: Details(place), kind: place.kind }
-}
-
-pub data PlacePage { profile: Profile, may_edit: Bool, may_remove: Bool }
-
-export query page(user: User, db: State, id: Text) -> PlacePage {
-  place = access.place(db, id)
-  PlacePage {
-    profile: Profile(id, place),
-    may_edit: access.edit_refusal(db, user, place) is none,
-    may_remove: access.is_coordinator(user) and id != headquarters_id,
-  }
-}
-
-pub data ListedPlace { key id: Text, name: Text, address: Text }
-
-export query shelters(_user: User, db: State) -> List<ListedPlace> {
-  var listed = db.places.all()
-    .to_map()
-    .filter((_, place) => place.kind is :shelter)
-    .map((id, place) => { ListedPlace { id, name: place.name, address: place.address } })
-
-  text_order.sort_by(edit listed, place => place.name)
-  listed
-}
-
-// Every place, by name, for choosing one.
-export query names(_user: User, db: State) -> List<Named> {
-  var found = db.places.all().map(row => Named { id: row.key(), name: row.value().name })
-  text_order.sort_by(edit found, place => place.name)
-  found
 }
 
 export mutation add_headquarters(_: Staff, edit db: State, details: Details) {

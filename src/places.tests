@@ -5,6 +5,7 @@ import ./helpers {
   add_headquarters, add_owner, answer, confirm, coordinator, place_page, remove_place,
 }
 import ./main { play }
+import ./directory
 
 with scenarios
 
@@ -18,7 +19,7 @@ test "a volunteer adds shelters, which are listed by name" with test_tabs {
       tab.click("Add")
     }
 
-    expect tab.texts(css("tbody td:first-child")) == ["Elm School", "Town Hall"]
+    expect tab.texts(css("tbody .place-cell a")) == ["Elm School", "Town Hall"]
   })
 }
 
@@ -34,7 +35,7 @@ test "a place needs a name, and one that no other place has" with test_tabs {
     tab.type("Name", "town hall ")
     tab.click("Add")
     expect tab.is_visible("“Town Hall” is already in the book.")
-    expect ann.send(Server.places.shelters()).size == 1
+    expect ann.send(Server.directory.shelters()).size == 1
   })
 }
 

@@ -4,6 +4,7 @@ import server/http
 import ./account
 import ./account_mail
 import ./answers
+import ./directory
 import ./links
 import ./owners
 import ./people
@@ -22,6 +23,7 @@ pub fn config() -> http.Config {
 pub fn add(edit router: backend.Router) {
   account.add_routes(edit router)
   answers.add_routes(edit router)
+  directory.add_routes(edit router)
   links.add_routes(edit router)
   owners.add_routes(edit router)
   people.add_routes(edit router)

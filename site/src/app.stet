@@ -10,6 +10,7 @@ import ./people_screen
 import ./place_screen
 import ./reset_screens
 import ./shelters_screen
+import ./sites_screen
 import ./sign_in { SignInForm }
 
 const config = site.Config {}

@@ -38,6 +38,7 @@ pub view Shell(children: view()) in Layout {
       <a class="brand" href="/"><Icon name={icons.radio_tower}/>{app_name}</a>
       <nav>
         <NavLink href="/owners" section="owners"><Icon name={icons.handshake}/>"Owners"</NavLink>
+        <NavLink href="/sites" section="sites"><Icon name={icons.antenna}/>"Sites"</NavLink>
         <NavLink href="/shelters" section="shelters"><Icon name={icons.house}/>"Shelters"</NavLink>
         <NavLink href="/links" section="links"><Icon name={icons.radio}/>"Links"</NavLink>
       </nav>

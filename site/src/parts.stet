@@ -22,6 +22,13 @@ pub view ResultBadge(worked: Bool) {
   }
 }
 
+// The first cell in a table of places.
+pub view PlaceCell(id: Str, name: Str, address: Str) {
+  <div class="place-cell">
+    <a href="/places/{id}">{name}</a><small class="muted">{address}</small>
+  </div>
+}
+
 // Links to places, with commas between them.
 pub view PlaceLinks(places: [Named]) {
   for i, place in places {

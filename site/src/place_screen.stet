@@ -4,16 +4,18 @@ import icons { Icon }
 import locale
 import router
 import widgets/dialog
-import ../../src/places { PlacePage, Profile }
+import ../../src/directory { PlacePage, Site }
+import ../../src/places { Profile }
 import ../../src/links { ListedLink }
 import ../../src/named { Named }
 import ./layout { Shell }
-import ./parts { PlaceLinks, ResultBadge }
+import ./outlook_text { ConnectionBadge, OutlookText }
+import ./parts { PlaceLinks, ResultBadge, StageBadge }
 import ./test_form { RemoveTestButton, TestDialog }
 import ./place_forms { PlaceEditor }
 
 view PlaceScreen(id: Text) at "/places/{id}" in Shell {
-  live page = await Server.places.page(id)
+  live page = await Server.directory.page(id)
   live tests = await Server.links.list(id)
   live details = @page.profile.details
   var is_editing = false
@@ -29,8 +31,27 @@ view PlaceScreen(id: Text) at "/places/{id}" in Shell {
     }
     if @page.may_remove { <RemoveButton profile={@page.profile}/> }
   </header>
-  if not @details.notes.is_blank() { <p class="notes">{@details.notes}</p> }
-  <Tests place={Named { id, name: @details.name }} tests={@tests}/>
+  <div class="with-aside">
+    <div class="stack roomy">
+      match @page.part {
+        :shelter(outlook) => <div id="status" class="callout">
+          <ConnectionBadge is_connected={outlook is :connected(_)}/>
+          <p><OutlookText outlook={outlook}/></p>
+        </div>
+        :site(site) => <SiteStatus site={site}/>
+        :headquarters => {}
+      }
+      <Tests place={Named { id, name: @details.name }} tests={@tests}/>
+    </div>
+    <aside class="panel">
+      <h2>"Notes"</h2>
+      if @details.notes.is_blank() {
+        <p class="muted">"Nothing has been noted yet."</p>
+      } else {
+        <p class="notes">{@details.notes}</p>
+      }
+    </aside>
+  </div>
   if @is_editing {
     <PlaceEditor profile={@page.profile} on.close={@is_editing = false}/>
   }
@@ -45,6 +66,20 @@ fn describe(page: PlacePage) -> Text {
 
   address = page.profile.details.address
   if address.is_blank() { kind } else { "{kind} at {address}" }
+}
+
+view SiteStatus(site: Site) {
+  <div id="status" class="callout">
+    <StageBadge stage={site.stage}/>
+    <p>
+      "Owned by " <a href="/owners/{site.owner.id}">{site.owner.name}</a> "."
+      if not site.dependents.is_empty() {
+        " A withdrawal would cut off " <PlaceLinks places={site.dependents}/> "."
+      } else if site.stage is :confirmed {
+        " No shelter depends on it alone."
+      }
+    </p>
+  </div>
 }
 
 view Tests(place: Named, tests: [ListedLink]) {
@@ -86,11 +121,16 @@ view RemoveButton(profile: Profile) {
   <button
     class="ghost"
     on.click={
+      list: Href = if profile.kind is :site(owner_id, _) {
+        "/owners/{owner_id}"
+      } else {
+        "/shelters"
+      }
       question = "Remove {profile.details.name}?"
       detail = "Its tests go too, and this can't be undone."
       if await dialog.confirm(question, detail: detail, accept: "Remove it", is_destructive: true) {
         await Server.places.remove(@decision.seen)
-        router.replace("/shelters")
+        router.replace(list)
       }
     }
   >

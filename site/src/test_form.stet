@@ -7,12 +7,12 @@ import widgets/combobox { Option, SearchableSelect }
 import widgets/dialog
 import ../../src/links { Link }
 import ../../src/named { Named }
-import ../../src/places
+import ../../src/directory
 import ./forms { Field, FormButtons, FormDialog }
 
 // `from` fills in the first place.
 pub view TestDialog(from: Named? = none, on.close) {
-  live places = Server.places.names()
+  live places = Server.directory.names()
   var today = locale.local_date(Clock.now())
 
   <FormDialog title="New test" on.close={on.close()}>

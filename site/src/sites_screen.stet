@@ -1,0 +1,63 @@
+// The list of sites that could host a relay.
+import fields
+import icons { Icon }
+import extra/data_table { DataTable, FilterOption, column }
+import ../../share/stages { Stage }
+import ../../src/directory
+import ../../src/named { Named }
+import ./layout { Shell }
+import ./parts { PlaceCell, StageBadge }
+
+data Row {
+  id: Text,
+  name: Text,
+  address: Text,
+  owner: Named,
+  stage: Stage,
+  link_count: Int,
+  dependents: Int,
+}
+
+Row is fields.Fields
+
+view SitesScreen() at "/sites" in Shell {
+  live sites = await Server.directory.sites()
+  live rows = @sites.map(it => Row {
+    id: it.id,
+    name: it.name,
+    address: it.address,
+    owner: it.owner,
+    stage: it.stage,
+    link_count: it.link_count,
+    dependents: it.dependents.size,
+  })
+
+  live stages = Stage.all.map(stage => FilterOption { value: stage.name, label: stage.label })
+  live columns = [
+    column("name", "Site", also_shows: ["address"]),
+    column("owner.name", "Owner"),
+    column("stage", "Answer", options: @stages),
+    column("link_count", "Working links"),
+    column("dependents", "Shelters that depend on it"),
+  ]
+  live table = data_table.table(@rows, row => row.id, @columns)
+
+  <title>"Sites"</title>
+  <header>
+    <hgroup>
+      <h1>"Sites"</h1>
+      <p>"Roofs and towers that could host a relay. Each is added under its owner."</p>
+    </hgroup>
+    <a class="button" href="/owners"><Icon name={icons.handshake}/>"Choose an owner"</a>
+  </header>
+  <DataTable table={@table} label="Sites" empty="No sites are listed yet.">
+    view cell(row, field) {
+      match field {
+        "name" => <PlaceCell id={row.id} name={row.name} address={row.address}/>
+        "owner.name" => <a href="/owners/{row.owner.id}">{row.owner.name}</a>
+        "stage" => <StageBadge stage={row.stage}/>
+        else => "{@table.cell_text(row, field)}"
+      }
+    }
+  </DataTable>
+}

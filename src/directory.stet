@@ -1,0 +1,74 @@
+// What the screens about places read.
+import extra/text_order
+import server/backend { User }
+import ../share/stages { Stage }
+import ./access
+import ./named { Named }
+import ./network { Network }
+import ./outlook { Outlook, Shelter }
+import ./places { Profile }
+import ./ranking
+import ./rows { headquarters_id }
+import ./state { State }
+
+// Every place, by name, for choosing one.
+export query names(_user: User, db: State) -> List<Named> {
+  var found = db.places.all().map(row => Named { id: row.key(), name: row.value().name })
+  text_order.sort_by(edit found, place => place.name)
+  found
+}
+
+export query shelters(_user: User, db: State) -> List<Shelter> { outlook.shelters(db, Network(db)) }
+
+// `dependents` are the shelters that would be cut off if this site were withdrawn.
+pub data Site {
+  key id: Text,
+  name: Text,
+  address: Text,
+  owner: Named,
+  stage: Stage,
+  link_count: Int,
+  dependents: List<Named>,
+}
+
+export query sites(_user: User, db: State) -> List<Site> {
+  network = Network(db)
+  var found = network.places.filter_map((id, _) => site(db, network, id))
+  text_order.sort_by(edit found, it => it.name)
+  found
+}
+
+// Returns none if the place isn't a site.
+fn site(db: State, network: Network, id: Str) -> Site? {
+  place = network.places[id]
+  :site(owner_id, stage) = place.kind else return none
+  Site {
+    id,
+    name: place.name,
+    address: place.address,
+    owner: named.owner(db, owner_id),
+    stage,
+    link_count: db.links.all_with_key(it => it.end, id).values().count(latest => latest.worked),
+    dependents: named.places(network, ranking.difference(network, :today, :withdrawn(id))),
+  }
+}
+
+pub type Part = headquarters | shelter(Outlook) | site(Site)
+
+pub data PlacePage { profile: Profile, part: Part, may_edit: Bool, may_remove: Bool }
+
+export query page(user: User, db: State, id: Text) -> PlacePage {
+  place = access.place(db, id)
+  PlacePage {
+    profile: Profile(id, place),
+    part: part_of(db, Network(db), id),
+    may_edit: access.edit_refusal(db, user, place) is none,
+    may_remove: access.is_coordinator(user) and id != headquarters_id,
+  }
+}
+
+fn part_of(db: State, network: Network, id: Str) -> Part {
+  if site(db, network, id) is some(found) { return :site(found) }
+  shelter = outlook.shelters(db, network).first_where(it => it.id == id) else return :headquarters
+  :shelter(shelter.outlook)
+}

@@ -1,0 +1,72 @@
+import test_tabs { css }
+import server/scenarios
+import ./helpers { answer, confirm }
+import ./main { play }
+import ./town
+
+with scenarios, test_tabs
+
+test "each shelter is listed with its route, or with what it would take" {
+  play(() => {
+    tab = town.build().ann.open_tab("/shelters")
+    expect tab.texts(css("tbody td")).chunks(3).map(cells => "{cells[1]}: {cells[2]}") == [
+      "Connected: Reaches headquarters directly",
+      "Connected: Through Water tower",
+      "Cut off: No tested route is open, so it needs a new link or site",
+      "Cut off: Needs several agreements, such as with St Anne's and Ferry Company",
+      "Cut off: Needs a yes from Valley Mill",
+      "Cut off: No tested route is open, so it needs a new link or site",
+      "Cut off: Needs a yes from Valley Mill",
+      "Cut off: Needs a yes from St Anne's or Valley Mill",
+      "Cut off: Needs the yes from County Clinic to be confirmed",
+    ]
+    expect tab.texts(css(".place-cell a")) == [
+      "Civic Center", "Elm School", "Fairgrounds", "Island Hall", "Pine Camp", "Quarry Lodge",
+      "Ridge Chapel", "Riverside Gym", "Senior Center",
+    ]
+  })
+}
+
+test "a site shows its working links, and the shelters that have no way round it" {
+  play(() => {
+    t = town.build()
+    for owner in ["Valley Mill", "St Anne's"] {
+      answer(t.cora, t.id(owner), :yes)
+      confirm(t.cora, t.id(owner))
+    }
+
+    tab = t.ann.open_tab("/sites")
+    expect tab.texts(css("tbody td")).chunks(5).map(cells => cells.join("|")) == [
+      "Clinic roof|County Clinic|Yes, to be confirmed|2|0",
+      "Ferry mast|Ferry Company|Not asked|2|0",
+      "Fire lookout|Forest Service|Confirmed host|3|2",
+      "Hotel roof|Grand Hotel|Declined|2|0",
+      "Mill office|Valley Mill|Confirmed host|0|0",
+      "Mill silo|Valley Mill|Confirmed host|3|2",
+      "Spire|St Anne's|Confirmed host|3|0",
+      "Water tower|Water District|Confirmed host|4|3",
+    ]
+
+    tab.click("Water tower")
+    expect tab.texts(css("#status p")) == [
+      "Owned by Water District. A withdrawal would cut off Elm School, Pine Camp, Ridge Chapel.",
+    ]
+    tab.click("Pine Camp")
+    expect tab.texts(css("#status p")) == ["Through Water tower → Mill silo → Fire lookout"]
+  })
+}
+
+test "each owner is listed with their answer, and the undecided with what a yes would connect" {
+  play(() => {
+    tab = town.build().ann.open_tab("/owners")
+    expect tab.texts(css("tbody td")).chunks(5).map(cells => cells.join("|")) == [
+      "County Clinic|Yes, to be confirmed|1||Ann",
+      "Ferry Company|Not asked|1|0 shelters|Unassigned",
+      "Forest Service|Confirmed host|1||Bo",
+      "Grand Hotel|Declined|1||Bo",
+      "St Anne's|Not asked|1|1 shelter|Bo",
+      "Valley Mill|Thinking it over|2|3 shelters|Ann",
+      "Water District|Confirmed host|1||Ann",
+    ]
+  })
+}

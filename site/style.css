@@ -53,3 +53,7 @@ fieldset[name=code] { display: contents }
 
 .place-cell { display: grid; justify-items: start }
 .place-cell a { font-weight: 500 }
+
+.panel hgroup p { color: var(--muted-foreground); font-size: 0.8125rem }
+a.title { color: inherit; font-weight: 600; text-decoration: none }
+a.title:hover { text-decoration: underline }

@@ -73,6 +73,6 @@ test "signing out clears every tab" with scenarios, test_tabs {
     other = open_tab("/")
     other.click("Your account")
     other.click("Sign out")
-    expect tab.is_visible("Forgot your password?") and not tab.is_visible("Shelters")
+    expect tab.is_visible("Forgot your password?") and not tab.is_visible("The network")
   })
 }

@@ -37,6 +37,12 @@ pub fn of_owner(db: State, user: User, owner_id: Str) -> List<LogItem> {
   })
 }
 
+// The newest entries about anyone, without their notes.
+pub fn latest(db: State, count: Int) -> List<LogItem> {
+  newest = db.log.all_by(it => it.id).reversed().limit(count).to_list()
+  newest.map(((key, entry)) => LogItem(db, key.0, key.1, entry))
+}
+
 fn note_for(db: State, user: User, key: (Text, Text)) -> Text? {
   access.confidential(db, user, try db.notes.get(key))?.text
 }

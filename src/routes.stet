@@ -6,6 +6,7 @@ import ./account_mail
 import ./answers
 import ./directory
 import ./links
+import ./overview
 import ./owners
 import ./people
 import ./places
@@ -25,6 +26,7 @@ pub fn add(edit router: backend.Router) {
   answers.add_routes(edit router)
   directory.add_routes(edit router)
   links.add_routes(edit router)
+  overview.add_routes(edit router)
   owners.add_routes(edit router)
   people.add_routes(edit router)
   places.add_routes(edit router)

@@ -80,5 +80,12 @@ pub data Entry {
   shelter_change: Int,
 }
 
+// Ids sort in the order that they were made.
+pub data EntryIndexes { id: store.Index<Text> }
+
+pub EntryIndexes is store.Indexes<(Text, Text), Entry> {
+  fn add_keys(edit self, key: (Text, Text), _entry: Entry) { @id.add(key.1) }
+}
+
 // What a volunteer wrote about the conversation behind an entry.
 pub data Note { text: Notes }

@@ -7,7 +7,8 @@ import server/store
 import ./roles { Role }
 import ./rules
 import ./rows {
-  Contact, Entry, LinkIndexes, LinkTest, Name, Note, Owner, OwnerIndexes, Place, PlaceIndexes,
+  Contact, Entry, EntryIndexes, LinkIndexes, LinkTest, Name, Note, Owner, OwnerIndexes, Place,
+  PlaceIndexes,
 }
 
 pub type Places = store.Table<Text, Place, store.InMemory, PlaceIndexes>
@@ -25,7 +26,7 @@ pub type State {
   pub contacts: store.Table<Text, Private<Contact>> = store.Table(),
 
   // Both are by the owner's id and the entry's, so each owner's are together and in order.
-  pub log: store.Table<(Text, Text), Entry> = store.Table(),
+  pub log: store.Table<(Text, Text), Entry, store.InMemory, EntryIndexes> = store.Table(),
   pub notes: store.Table<(Text, Text), Private<Note>> = store.Table(),
 }
 

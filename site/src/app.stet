@@ -4,6 +4,7 @@ import site
 import ./layout { Layout }
 import ./account_screen
 import ./links_screen
+import ./overview_screen
 import ./owner_screen
 import ./owners_screen
 import ./people_screen
@@ -14,8 +15,6 @@ import ./sites_screen
 import ./sign_in { SignInForm }
 
 const config = site.Config {}
-
-view Home() at "/" in layout.Shell { <h1>"The network"</h1> }
 
 // This takes a screen's place if there's no such address, or if a query that the screen awaits is
 // refused.

@@ -37,6 +37,7 @@ pub view Shell(children: view()) in Layout {
     <header>
       <a class="brand" href="/"><Icon name={icons.radio_tower}/>{app_name}</a>
       <nav>
+        <NavLink href="/" section=""><Icon name={icons.waypoints}/>"Network"</NavLink>
         <NavLink href="/owners" section="owners"><Icon name={icons.handshake}/>"Owners"</NavLink>
         <NavLink href="/sites" section="sites"><Icon name={icons.antenna}/>"Sites"</NavLink>
         <NavLink href="/shelters" section="shelters"><Icon name={icons.house}/>"Shelters"</NavLink>

@@ -1,0 +1,78 @@
+// The first screen: how much of the network is connected, and whom to ask next.
+import ../../src/account
+import ../../src/outlook { Shelter }
+import ../../src/overview { Overview }
+import ./first_steps { FirstSteps }
+import ./layout { Shell }
+import ./leads { Ranking, ToConfirm }
+import ./log_list { LogList }
+import ./outlook_text { OutlookText }
+import ./parts
+
+view OverviewScreen() at "/" in Shell {
+  live me = await Server.account.me()
+  live overview = await Server.overview.get()
+
+  <title>"The network"</title>
+  <Headline overview={@overview}/>
+  <FirstSteps overview={@overview} is_coordinator={@me.is_coordinator}/>
+  <div class="board">
+    <div class="stack roomy">
+      <Ranking leads={@overview.undecided} me={@me}/>
+      <ToConfirm leads={@overview.to_confirm} me={@me}/>
+    </div>
+  </div>
+  <div class="halves">
+    <CutOff shelters={@overview.cut_off}/>
+    <section id="latest" class="panel">
+      <h2>"Latest answers"</h2>
+      <LogList items={@overview.latest} shows_owners={true}/>
+    </section>
+  </div>
+}
+
+view Headline(overview: Overview) {
+  live total = overview.shelter_count
+
+  <header class="headline">
+    <div>
+      <h1>
+        if @total == 0 {
+          "The network"
+        } else {
+          "{overview.connected_count} of {parts.shelters(@total)} connected"
+        }
+      </h1>
+      if overview.headquarters is some(headquarters) {
+        <p class="muted">
+          "Headquarters: " <a href="/places/{headquarters.id}">{headquarters.name}</a>
+        </p>
+      }
+      <div class="signal" aria-hidden="true">
+        for i in 0..@total { <span class.on={i < overview.connected_count}></span> }
+      </div>
+    </div>
+    <dl class="figures">
+      <div><dt>"Confirmed hosts"</dt><dd>{overview.host_count}</dd></div>
+      <div><dt>"Tested links"</dt><dd>{overview.link_count}</dd></div>
+      <div><dt>"Undecided owners"</dt><dd>{overview.undecided.size}</dd></div>
+    </dl>
+  </header>
+}
+
+view CutOff(shelters: [Shelter]) {
+  <section id="cut-off" class="panel">
+    <h2>"Still cut off"</h2>
+    if shelters.is_empty() { <p class="muted">"No shelter in the book is cut off."</p> }
+    <ul class="list">
+      for shelter in shelters {
+        <li>
+          <div>
+            <a class="title" href="/places/{shelter.id}">{shelter.name}</a>
+            <small><OutlookText outlook={shelter.outlook}/></small>
+          </div>
+        </li>
+      }
+    </ul>
+  </section>
+}

@@ -3,6 +3,13 @@
 /* The build works out the page's colors from this one. */
 @palette { color: #1d5fa8 }
 
+/* The diagram needs more width than the look gives a page. Panels stand on a tinted ground. */
+body { background: var(--sidebar) }
+.shell > header, .shell > main.flow {
+  max-width: none;
+  padding-inline: max(clamp(1rem, 2.5vw, 2rem), (100% - 86rem) / 2);
+}
+
 .sign-in { width: 100%; max-width: 24rem; margin-inline: auto }
 .signed-out { visibility: hidden }
 .sign-in-again { width: 26rem; border: 0; background: none; box-shadow: none }
@@ -32,6 +39,7 @@ fieldset[name=code] { display: contents }
   overflow-wrap: anywhere;
 }
 .panel > header { display: flex; gap: 0.75rem; align-items: center; justify-content: space-between }
+.panel :is(h2, p, ul, hgroup, header), .callout p, .headline :is(h1, p) { margin-block: 0 }
 .panel h2 { font-size: 1rem }
 .panel .list:empty { display: none }
 

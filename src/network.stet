@@ -135,7 +135,7 @@ fn Network.follow_links(self, supposing: Supposing, id: Str, edit routes: Routes
   added
 }
 
-fn Network.passes_on(self, supposing: Supposing, id: Str) -> Bool {
+pub fn Network.passes_on(self, supposing: Supposing, id: Str) -> Bool {
   claim result == (id == headquarters_id or @is_host(supposing, id))
 
   if id == headquarters_id { return true }

@@ -4,6 +4,7 @@ import server/http
 import ./account
 import ./account_mail
 import ./answers
+import ./diagram
 import ./directory
 import ./links
 import ./overview
@@ -24,6 +25,7 @@ pub fn config() -> http.Config {
 pub fn add(edit router: backend.Router) {
   account.add_routes(edit router)
   answers.add_routes(edit router)
+  diagram.add_routes(edit router)
   directory.add_routes(edit router)
   links.add_routes(edit router)
   overview.add_routes(edit router)

@@ -1,7 +1,9 @@
 // The first screen: how much of the network is connected, and whom to ask next.
 import ../../src/account
+import ../../src/diagram
 import ../../src/outlook { Shelter }
 import ../../src/overview { Overview }
+import ./diagram_view { NetworkPicture }
 import ./first_steps { FirstSteps }
 import ./layout { Shell }
 import ./leads { Ranking, ToConfirm }
@@ -12,6 +14,7 @@ import ./parts
 view OverviewScreen() at "/" in Shell {
   live me = await Server.account.me()
   live overview = await Server.overview.get()
+  live diagram = await Server.diagram.get(:today)
 
   <title>"The network"</title>
   <Headline overview={@overview}/>
@@ -21,6 +24,9 @@ view OverviewScreen() at "/" in Shell {
       <Ranking leads={@overview.undecided} me={@me}/>
       <ToConfirm leads={@overview.to_confirm} me={@me}/>
     </div>
+    <section id="diagram" class="panel">
+      <h2>"The network today"</h2><NetworkPicture diagram={@diagram}/>
+    </section>
   </div>
   <div class="halves">
     <CutOff shelters={@overview.cut_off}/>

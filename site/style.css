@@ -10,6 +10,8 @@ body { background: var(--sidebar) }
   padding-inline: max(clamp(1rem, 2.5vw, 2rem), (100% - 86rem) / 2);
 }
 
+.shell > header { background: #10233c }
+
 .sign-in { width: 100%; max-width: 24rem; margin-inline: auto }
 .signed-out { visibility: hidden }
 .sign-in-again { width: 26rem; border: 0; background: none; box-shadow: none }

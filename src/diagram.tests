@@ -71,3 +71,42 @@ fn box_of(tab: BrowserTab, name: Str) -> test_tabs.BoundingBox {
 
 // A line's own thickness is allowed for.
 fn is_near(a: F64, b: F64) -> Bool { (a - b).abs() < 3.0 }
+
+test "a preview of a yes shows what it would open, and saves nothing" {
+  play(() => {
+    tab = town.build().bo.open_tab("/")
+    tab.click("Show Valley Mill on the diagram")
+    expect tab.texts(css("#diagram h2")) == ["If Valley Mill says yes: 3 shelters gained"]
+    expect names(tab, :gained)
+      == ["Fire lookout", "Mill silo", "Pine Camp", "Ridge Chapel", "Riverside Gym"]
+    expect links(tab, :gained) == [
+      "Fire lookout and Mill silo",
+      "Fire lookout and Pine Camp",
+      "Fire lookout and Ridge Chapel",
+      "Mill silo and Riverside Gym",
+      "Mill silo and Water tower",
+    ]
+    expect tab.texts(css("h1")) == ["2 of 9 shelters connected"]
+
+    tab.click("Show County Clinic on the diagram")
+    expect tab.texts(css("#diagram h2")) == ["If County Clinic is confirmed: 1 shelter gained"]
+    tab.click("Show County Clinic on the diagram")
+    expect tab.texts(css("#diagram h2")) == ["The network today"] and tab.address() == "/"
+  })
+}
+
+test "a host's screen leads to a preview of its withdrawal" {
+  play(() => {
+    t = town.build()
+    tab = t.bo.open_tab("/places/{t.id("Water tower")}")
+    tab.click("See it on the diagram")
+    expect tab.texts(css("#diagram h2")) == ["If Water tower is withdrawn: 1 shelter cut off"]
+    expect names(tab, :lost) == ["Elm School", "Water tower"]
+    expect links(tab, :lost) == ["Elm School and Water tower", "Town Hall and Water tower"]
+    tab.click("Back to today")
+    expect names(tab, :lost) == []
+
+    tab.visit("/?preview=withdrawal&of=gone")
+    expect tab.texts(css("#diagram h2")) == ["The network today"]
+  })
+}

@@ -34,7 +34,7 @@ pub view Shell(children: view()) in Layout {
   task live { await Server.follow_changes() }
 
   <div class="shell">
-    <header>
+    <header class="dark">
       <a class="brand" href="/"><Icon name={icons.radio_tower}/>{app_name}</a>
       <nav>
         <NavLink href="/" section=""><Icon name={icons.waypoints}/>"Network"</NavLink>

@@ -1,9 +1,12 @@
 // The overview's two lists of owners: those to ask, and those whose yes is waiting.
+import icons { Icon }
 import ../../src/account { Me }
+import ../../src/network { Supposing }
 import ../../src/overview { Lead }
 import ./confirm_button { ConfirmButton }
 
-pub view Ranking(leads: [Lead], me: Me) {
+// `shown` is what the diagram is showing, and `on.preview` is given an owner's id.
+pub view Ranking(leads: [Lead], me: Me, shown: Supposing, on.preview: Text) {
   <section id="ranking" class="panel">
     <hgroup>
       <h2>"Who to ask next"</h2>
@@ -11,18 +14,30 @@ pub view Ranking(leads: [Lead], me: Me) {
     </hgroup>
     if leads.is_empty() { <p class="muted">"No owner is undecided."</p> }
     <ol class="leads">
-      for lead in leads key lead.owner.id { <LeadRow lead={lead} me={me}/> }
+      for lead in leads key lead.owner.id {
+        <LeadRow
+          lead={lead}
+          me={me}
+          is_shown={shown == :yes_from(lead.owner.id)}
+          on.preview={on.preview(lead.owner.id)}
+        />
+      }
     </ol>
   </section>
 }
 
-pub view ToConfirm(leads: [Lead], me: Me) {
+pub view ToConfirm(leads: [Lead], me: Me, shown: Supposing, on.preview: Text) {
   if not leads.is_empty() {
     <section id="to-confirm" class="panel">
       <hgroup><h2>"Said yes"</h2><p>"These count once a coordinator confirms them."</p></hgroup>
       <ol class="leads">
         for lead in leads key lead.owner.id {
-          <LeadRow lead={lead} me={me}>
+          <LeadRow
+            lead={lead}
+            me={me}
+            is_shown={shown == :confirmed(lead.owner.id)}
+            on.preview={on.preview(lead.owner.id)}
+          >
             if me.is_coordinator {
               <ConfirmButton
                 class="small primary"
@@ -37,10 +52,10 @@ pub view ToConfirm(leads: [Lead], me: Me) {
   }
 }
 
-view LeadRow(lead: Lead, me: Me, children: view()) {
+view LeadRow(lead: Lead, me: Me, is_shown: Bool, on.preview, children: view()) {
   live gain = lead.shelters.size
 
-  <li>
+  <li class.shown={is_shown}>
     <span class="gain" class.nothing={@gain == 0}>
       if @gain > 0 { "+{@gain}" } else { "0" }
     </span>
@@ -56,6 +71,15 @@ view LeadRow(lead: Lead, me: Me, children: view()) {
       <small class="muted who">{caretaker(lead, me)}</small>
     </div>
     children()
+    <button
+      class="ghost icon"
+      aria-label="Show {lead.owner.name} on the diagram"
+      title="Show on the diagram"
+      aria-pressed={is_shown}
+      on.click={on.preview()}
+    >
+      <Icon name={icons.eye}/>
+    </button>
   </li>
 }
 

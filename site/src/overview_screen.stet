@@ -3,7 +3,7 @@ import ../../src/account
 import ../../src/diagram
 import ../../src/outlook { Shelter }
 import ../../src/overview { Overview }
-import ./diagram_view { NetworkPicture }
+import ./diagram_panel { DiagramPanel, Preview }
 import ./first_steps { FirstSteps }
 import ./layout { Shell }
 import ./leads { Ranking, ToConfirm }
@@ -11,22 +11,35 @@ import ./log_list { LogList }
 import ./outlook_text { OutlookText }
 import ./parts
 
-view OverviewScreen() at "/" in Shell {
+view OverviewScreen(edit preview: Preview = :off, edit of: Text = "") at "/" in Shell {
   live me = await Server.account.me()
   live overview = await Server.overview.get()
-  live diagram = await Server.diagram.get(:today)
+  live diagram = await Server.diagram.get(@preview.of(@of))
+
+  // Choosing the preview that's showing ends it.
+  fn toggle(chosen: Preview, id: Text) {
+    (@preview, @of) = if (chosen, id) == (@preview, @of) { (:off, "") } else { (chosen, id) }
+  }
 
   <title>"The network"</title>
   <Headline overview={@overview}/>
   <FirstSteps overview={@overview} is_coordinator={@me.is_coordinator}/>
   <div class="board">
     <div class="stack roomy">
-      <Ranking leads={@overview.undecided} me={@me}/>
-      <ToConfirm leads={@overview.to_confirm} me={@me}/>
+      <Ranking
+        leads={@overview.undecided}
+        me={@me}
+        shown={@diagram.supposing}
+        on.preview={toggle(:yes, value)}
+      />
+      <ToConfirm
+        leads={@overview.to_confirm}
+        me={@me}
+        shown={@diagram.supposing}
+        on.preview={toggle(:confirmation, value)}
+      />
     </div>
-    <section id="diagram" class="panel">
-      <h2>"The network today"</h2><NetworkPicture diagram={@diagram}/>
-    </section>
+    <DiagramPanel diagram={@diagram} on.end_preview={toggle(:off, "")}/>
   </div>
   <div class="halves">
     <CutOff shelters={@overview.cut_off}/>

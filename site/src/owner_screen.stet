@@ -8,6 +8,7 @@ import ../../src/owners { Details, OwnerPage, Profile }
 import ../../src/places
 import ./answer_form { AnswerDialog }
 import ./confirm_button { ConfirmButton }
+import ./diagram_panel { PreviewLink }
 import ./layout { Shell }
 import ./log_list { LogList }
 import ./owner_forms { AssignDialog, OwnerEditor }
@@ -62,13 +63,21 @@ view Stakes(page: OwnerPage) {
     if page.standing.sites.any(site => site.stage is :agreed) {
       <div class="callout">
         <p>"Confirming their yes would connect " <Gain shelters={page.confirming_connects}/></p>
+        <PreviewLink preview={:confirmation} id={page.profile.id}/>
         if page.may_manage {
-          <ConfirmButton owner_name={page.profile.name} standing={page.standing}/>
+          <ConfirmButton
+            class="small primary"
+            owner_name={page.profile.name}
+            standing={page.standing}
+          />
         }
       </div>
     }
     if page.yes_connects is some(shelters) {
-      <div class="callout"><p>"Their yes alone would connect " <Gain shelters={shelters}/></p></div>
+      <div class="callout">
+        <p>"Their yes alone would connect " <Gain shelters={shelters}/></p>
+        <PreviewLink preview={:yes} id={page.profile.id}/>
+      </div>
     }
   </div>
 }

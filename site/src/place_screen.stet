@@ -8,6 +8,7 @@ import ../../src/directory { PlacePage, Site }
 import ../../src/places { Profile }
 import ../../src/links { ListedLink }
 import ../../src/named { Named }
+import ./diagram_panel { PreviewLink }
 import ./layout { Shell }
 import ./outlook_text { ConnectionBadge, OutlookText }
 import ./parts { PlaceLinks, ResultBadge, StageBadge }
@@ -79,6 +80,7 @@ view SiteStatus(site: Site) {
         " No shelter depends on it alone."
       }
     </p>
+    if site.stage is :confirmed { <PreviewLink preview={:withdrawal} id={site.id}/> }
   </div>
 }
 

@@ -1,0 +1,61 @@
+// The diagram with its heading and its key, and the previews that it can show.
+import icons { Icon }
+import ../../src/diagram { Diagram, Signal }
+import ../../src/network { Supposing }
+import ./diagram_view { NetworkPicture }
+import ./parts
+
+// The address has one of these, and the id of the owner or the site that it's about.
+pub type Preview = off | yes | confirmation | withdrawal
+
+pub fn Preview.of(self, id: Str) -> Supposing {
+  match self {
+    :off => :today
+    :yes => :yes_from(id)
+    :confirmation => :confirmed(id)
+    :withdrawal => :withdrawn(id)
+  }
+}
+
+pub view PreviewLink(preview: Preview, id: Str) {
+  <a class="button small" href="/?preview={preview.name}&of={id}#diagram">
+    <Icon name={icons.eye}/>"See it on the diagram"
+  </a>
+}
+
+pub view DiagramPanel(diagram: Diagram, on.end_preview) {
+  <section id="diagram" class="panel" class.previewing={diagram.subject is not none}>
+    <header>
+      <h2 aria-live="polite">{heading(diagram)}</h2>
+      if diagram.subject is not none {
+        <button class="small" on.click={on.end_preview()}>"Back to today"</button>
+      }
+    </header>
+    if diagram.nodes.is_empty() {
+      <p class="empty">"Headquarters, shelters and sites are drawn here as they're added."</p>
+    } else {
+      <NetworkPicture diagram={diagram}/>
+      <ul class="key">
+        <li class="on">"Carries messages"</li>
+        <li class="off">"Tested, but not in use"</li>
+        if diagram.edges.any(edge => edge.signal is :gained) {
+          <li class="gained">"Would open"</li>
+        }
+        if diagram.edges.any(edge => edge.signal is :lost) { <li class="lost">"Would go"</li> }
+      </ul>
+    }
+  </section>
+}
+
+fn heading(diagram: Diagram) -> Text {
+  name = diagram.subject?.name else return "The network today"
+  match diagram.supposing {
+    :withdrawn(_) => "If {name} is withdrawn: {shelters_that(diagram, :lost)} cut off"
+    :confirmed(_) => "If {name} is confirmed: {shelters_that(diagram, :gained)} gained"
+    else => "If {name} says yes: {shelters_that(diagram, :gained)} gained"
+  }
+}
+
+fn shelters_that(diagram: Diagram, signal: Signal) -> Text {
+  parts.shelters(diagram.nodes.count(node => node.kind is :shelter and node.signal == signal))
+}

@@ -10,7 +10,16 @@ body { background: var(--sidebar) }
   padding-inline: max(clamp(1rem, 2.5vw, 2rem), (100% - 86rem) / 2);
 }
 
-.shell > header { background: #10233c }
+.shell > header {
+  --background: #10233c;
+  --accent: #28446b;
+  --secondary: #1d3658;
+  --muted-foreground: #b4c3d8;
+  background: var(--background);
+}
+
+/* The diagram divides this by a length, which some browsers can only do once it has a type. */
+@property --shown-width { syntax: "<length>"; inherits: true; initial-value: 0px }
 
 .sign-in { width: 100%; max-width: 24rem; margin-inline: auto }
 .signed-out { visibility: hidden }
@@ -21,6 +30,22 @@ body { background: var(--sidebar) }
 fieldset[name=code] { display: contents }
 
 .form-dialog { width: 32rem }
+.picker { display: grid; gap: 0.375rem }
+.picker .floating-panel { max-height: 17rem }
+.picker input { width: 100% }
+
+/* Radio buttons drawn as a row of tiles. */
+.choices { display: flex; flex-flow: row wrap; gap: 0.5rem }
+.choices > label {
+  flex: 1 1 auto;
+  padding: 0.625rem 0.75rem;
+  border: 1px solid var(--border);
+  border-radius: var(--radius);
+  cursor: pointer;
+}
+.choices > label:has(:checked) { border-color: var(--primary); background: var(--selected) }
+.choices > .field-error { flex-basis: 100% }
+
 .narrow-form { max-width: 28rem }
 .notes { max-width: 44rem; white-space: pre-wrap; overflow-wrap: anywhere }
 
@@ -43,6 +68,7 @@ fieldset[name=code] { display: contents }
 .panel > header { display: flex; gap: 0.75rem; align-items: center; justify-content: space-between }
 .panel :is(h2, p, ul, hgroup, header), .callout p, .headline :is(h1, p) { margin-block: 0 }
 .panel h2 { font-size: 1rem }
+.panel .list small { white-space: normal }
 .panel .list:empty { display: none }
 
 .with-icon { display: flex; gap: 0.5rem; align-items: center }
@@ -58,7 +84,8 @@ fieldset[name=code] { display: contents }
   border-radius: var(--radius);
   background: color-mix(in oklab, var(--primary) 10%, var(--card));
 }
-.callout > p { flex: 1 1 16rem }
+.callout > p { flex: 1 1 16rem; max-width: none }
+.callout > .button:not(:hover) { background: var(--card) }
 #stakes:empty { display: none }
 
 .place-cell { display: grid; justify-items: start }

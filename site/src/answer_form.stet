@@ -55,9 +55,9 @@ pub view AnswerDialog(owner_name: Str, standing: Standing, on.close) {
         }
       </fieldset>
       if @answer is some(:no | :considering) and not @hosts.is_empty() {
-        <p class="alert danger" role="status">
+        <div class="alert danger" role="status">
           "Every path through {locale.list(@hosts)} goes as soon as you save this."
-        </p>
+        </div>
       }
       <NotesField label="Note, for their volunteer and the coordinators" name="note"/>
       <FormButtons submit="Save the answer" on.cancel={on.close()}/>

@@ -34,7 +34,7 @@ pub view DiagramPanel(diagram: Diagram, on.end_preview) {
     if diagram.nodes.is_empty() {
       <p class="empty">"Headquarters, shelters and sites are drawn here as they're added."</p>
     } else {
-      <NetworkPicture diagram={diagram}/>
+      <NetworkPicture key={diagram.supposing} diagram={diagram}/>
       <ul class="key">
         <li class="on">"Carries messages"</li>
         <li class="off">"Tested, but not in use"</li>

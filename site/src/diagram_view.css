@@ -1,5 +1,26 @@
+/* The picture is laid out at full size and then scaled, since a tiny font would be laid out badly.
+   tan(atan2(a, b)) is how CSS divides one length by another. */
 .fit { container-type: inline-size; width: 100% }
-.picture { position: relative; margin-inline: auto; font-size: min(100cqw / var(--ems), 0.9375rem) }
+.fit :global(.zoomable-frame) { min-height: 20rem }
+
+.scaled {
+  --full-width: calc(var(--width) * 15px);
+  --shown-width: min(100cqw, var(--full-width));
+  position: relative;
+  width: var(--shown-width);
+  aspect-ratio: var(--width) / var(--height);
+}
+
+.picture {
+  position: absolute;
+  top: 0;
+  left: 0;
+  width: var(--full-width);
+  height: calc(var(--height) * 15px);
+  font-size: 15px;
+  scale: tan(atan2(var(--shown-width), var(--full-width)));
+  transform-origin: 0 0;
+}
 .picture > svg { position: absolute; inset: 0; width: 100%; height: 100% }
 
 .on { --ink: var(--success); --mark: var(--success-mark); --fill: var(--success-soft) }

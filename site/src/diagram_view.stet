@@ -1,6 +1,6 @@
-// Draws the network. Sizes are in ems, and the font is scaled so that the whole picture fits.
+// Draws the network. Sizes are in ems, and the style sheet scales the picture so that it fits.
 import icons { Icon }
-import extra/zoomable { Zoomable }
+import extra/zoomable { Zoom, Zoomable }
 import ../../src/diagram { Diagram, Edge, Node }
 import ./placement { Spot }
 
@@ -8,30 +8,56 @@ const node_width = 11.5
 const column_width = 14.5
 const row_height = 4.4
 const margin = 1.5
+const room_for_buttons = 3.0
+const phone_width = 34.0
 
+// The diagram has to have at least one place.
 pub view NetworkPicture(diagram: Diagram) {
   live layout =
     placement.arrange(diagram.nodes.size, diagram.edges.map(edge => (edge.from, edge.to)))
   live width = F64(@layout.columns) * column_width + margin
-  live height = @layout.rows * row_height + 2.0 * margin
+  live height = @layout.rows * row_height + margin + room_for_buttons
 
-  <div class="fit">
-    <Zoomable label="Diagram of the network">
-      <div class="picture" style.--ems={@width} style.width="{@width}em" style.height="{@height}em">
-        <svg viewBox="0 0 {@width} {@height}" role="group" aria-label="Tested links">
-          for i, edge in diagram.edges key i {
-            <path
-              class="edge {edge.signal.name}"
-              d={curve(@layout.spots[edge.from], @layout.spots[edge.to])}
-              role="img"
-              aria-label={describe(diagram, edge)}
-            />
-          }
-        </svg>
-        for i, node in diagram.nodes { <NodeBox node={node} spot={@layout.spots[i]}/> }
+  // On a phone the whole picture is too small to read, so it starts zoomed in on what matters.
+  var zoom = if Window.matches_media("(max-width: 40rem)") {
+    spot = focus(diagram.nodes, @layout.spots)
+    Zoom(
+      @width / phone_width,
+      (left_of(spot) + node_width / 2.0) / @width,
+      middle_of(spot) / @height,
+    )
+  } else {
+    Zoom()
+  }
+
+  <div class="fit" style.--width={@width} style.--height={@height}>
+    <Zoomable label="Diagram of the network" zoom={edit @zoom} most={16.0}>
+      <div class="scaled">
+        <div class="picture">
+          <Edges diagram={diagram} spots={@layout.spots} viewBox="0 0 {@width} {@height}"/>
+          for i, node in diagram.nodes { <NodeBox node={node} spot={@layout.spots[i]}/> }
+        </div>
       </div>
     </Zoomable>
   </div>
+}
+
+// The first shelter that a preview changes, or else headquarters.
+fn focus(nodes: [Node], spots: [Spot]) -> Spot {
+  spots[nodes.find_where(node => node.kind is :shelter and node.signal is :gained | :lost) else 0]
+}
+
+view Edges(diagram: Diagram, spots: [Spot], ...svg) {
+  <svg role="group" aria-label="Tested links" ...>
+    for i, edge in diagram.edges key i {
+      <path
+        class="edge {edge.signal.name}"
+        d={curve(spots[edge.from], spots[edge.to])}
+        role="img"
+        aria-label={describe(diagram, edge)}
+      />
+    }
+  </svg>
 }
 
 view NodeBox(node: Node, spot: Spot) {

@@ -1,6 +1,7 @@
 // The list of radio tests.
 import fields
 import icons { Icon }
+import locale
 import extra/data_table { DataTable, FilterOption, column }
 import ../../src/links { Link }
 import ./layout { Shell }
@@ -40,16 +41,19 @@ view LinksScreen() at "/links" in Shell {
       <Icon name={icons.plus}/>"Record a test"
     </button>
   </header>
-  <DataTable table={@table} label="Links" empty="No tests have been recorded yet.">
-    view cell(row, field) {
-      match field {
-        "link.from.name" => <PlaceLinks places={[row.link.from]}/>
-        "link.to.name" => <PlaceLinks places={[row.link.to]}/>
-        "link.worked" => <ResultBadge worked={row.link.worked}/>
-        "actions" => if row.may_remove { <RemoveTestButton link={row.link}/> }
-        else => "{@table.cell_text(row, field)}"
+  <div class="panel">
+    <DataTable table={@table} label="Links" empty="No tests have been recorded yet.">
+      view cell(row, field) {
+        match field {
+          "link.from.name" => <PlaceLinks places={[row.link.from]}/>
+          "link.to.name" => <PlaceLinks places={[row.link.to]}/>
+          "link.worked" => <ResultBadge worked={row.link.worked}/>
+          "link.tested_on" => "{locale.date(row.link.tested_on)}"
+          "actions" => if row.may_remove { <RemoveTestButton link={row.link}/> }
+          else => "{@table.cell_text(row, field)}"
+        }
       }
-    }
-  </DataTable>
+    </DataTable>
+  </div>
   if @is_recording { <TestDialog on.close={@is_recording = false}/> }
 }

@@ -10,6 +10,7 @@
 .figures dt { color: var(--muted-foreground); font-size: 0.8125rem }
 .figures dd { margin: 0; font-size: 1.5rem; font-weight: 650 }
 
+.board { margin-bottom: 1.25rem }
 .board, .halves { display: grid; gap: 1.25rem; grid-template-columns: minmax(0, 1fr); align-items: start }
 
 @media (min-width: 60rem) {

@@ -19,6 +19,7 @@ view OverviewScreen(edit preview: Preview = :off, edit of: Text = "") at "/" in 
   // Choosing the preview that's showing ends it.
   fn toggle(chosen: Preview, id: Text) {
     (@preview, @of) = if (chosen, id) == (@preview, @of) { (:off, "") } else { (chosen, id) }
+    Window.scroll_into_view("diagram")
   }
 
   <title>"The network"</title>

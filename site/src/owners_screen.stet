@@ -51,21 +51,23 @@ view OwnersScreen(edit only_mine: Bool = false) at "/owners" in Shell {
       <Icon name={icons.plus}/>"Add an owner"
     </button>
   </header>
-  <DataTable table={@table} label="Owners" empty={@empty}>
-    view filters() {
-      <label><input type="checkbox" role="switch" checked={edit @only_mine}/>"Only mine"</label>
-    }
-
-    view cell(row, field) {
-      match field {
-        "name" => <a class="row-link" href="/owners/{row.id}">{row.name}</a>
-        "answers" => <span class="badges">
-          for stage in row.stages key stage { <StageBadge stage={stage}/> }
-        </span>
-        "gain" => if row.gain is some(gain) { "{parts.shelters(gain)}" }
-        else => "{@table.cell_text(row, field)}"
+  <div class="panel">
+    <DataTable table={@table} label="Owners" empty={@empty}>
+      view filters() {
+        <label><input type="checkbox" role="switch" checked={edit @only_mine}/>"Only mine"</label>
       }
-    }
-  </DataTable>
+
+      view cell(row, field) {
+        match field {
+          "name" => <a class="row-link" href="/owners/{row.id}">{row.name}</a>
+          "answers" => <span class="badges">
+            for stage in row.stages key stage { <StageBadge stage={stage}/> }
+          </span>
+          "gain" => if row.gain is some(gain) { "{parts.shelters(gain)}" }
+          else => "{@table.cell_text(row, field)}"
+        }
+      }
+    </DataTable>
+  </div>
   if @is_adding { <NewOwnerDialog on.close={@is_adding = false}/> }
 }

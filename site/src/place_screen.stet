@@ -106,8 +106,8 @@ view Tests(place: Named, tests: [ListedLink]) {
               if not link.note.is_blank() { ". {link.note}" }
             </small>
           </div>
-          if listed.may_remove { <RemoveTestButton link={link}/> }
           <ResultBadge worked={link.worked}/>
+          if listed.may_remove { <RemoveTestButton link={link}/> }
         </li>
       }
     </ul>

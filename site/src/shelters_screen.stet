@@ -39,17 +39,19 @@ view SheltersScreen() at "/shelters" in Shell {
       <Icon name={icons.plus}/>"Add a shelter"
     </button>
   </header>
-  <DataTable table={@table} label="Shelters" empty="No shelters are listed yet.">
-    view cell(row, field) {
-      match field {
-        "name" => <PlaceCell id={row.id} name={row.name} address={row.address}/>
-        "is_connected" => <ConnectionBadge is_connected={row.is_connected}/>
-        else => if @outlooks.get(row.id) is some(outlook) {
-          <span class="outlook"><OutlookText outlook={outlook}/></span>
+  <div class="panel">
+    <DataTable table={@table} label="Shelters" empty="No shelters are listed yet.">
+      view cell(row, field) {
+        match field {
+          "name" => <PlaceCell id={row.id} name={row.name} address={row.address}/>
+          "is_connected" => <ConnectionBadge is_connected={row.is_connected}/>
+          else => if @outlooks.get(row.id) is some(outlook) {
+            <span class="outlook"><OutlookText outlook={outlook}/></span>
+          }
         }
       }
-    }
-  </DataTable>
+    </DataTable>
+  </div>
   if @is_adding {
     <NewPlaceDialog
       title="New shelter"

@@ -50,14 +50,16 @@ view SitesScreen() at "/sites" in Shell {
     </hgroup>
     <a class="button" href="/owners"><Icon name={icons.handshake}/>"Choose an owner"</a>
   </header>
-  <DataTable table={@table} label="Sites" empty="No sites are listed yet.">
-    view cell(row, field) {
-      match field {
-        "name" => <PlaceCell id={row.id} name={row.name} address={row.address}/>
-        "owner.name" => <a href="/owners/{row.owner.id}">{row.owner.name}</a>
-        "stage" => <StageBadge stage={row.stage}/>
-        else => "{@table.cell_text(row, field)}"
+  <div class="panel">
+    <DataTable table={@table} label="Sites" empty="No sites are listed yet.">
+      view cell(row, field) {
+        match field {
+          "name" => <PlaceCell id={row.id} name={row.name} address={row.address}/>
+          "owner.name" => <a href="/owners/{row.owner.id}">{row.owner.name}</a>
+          "stage" => <StageBadge stage={row.stage}/>
+          else => "{@table.cell_text(row, field)}"
+        }
       }
-    }
-  </DataTable>
+    </DataTable>
+  </div>
 }

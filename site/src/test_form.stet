@@ -48,7 +48,7 @@ view PlacePicker(label: Str, name: HtmlName, places: List<Named>?, initial: Name
   var typed = ""
   live options = places.map(all => options_for(all, @typed))
 
-  <div>
+  <div class="picker">
     <label for="pick-{name}">{label}</label>
     <SearchableSelect
       id="pick-{name}"
@@ -56,6 +56,7 @@ view PlacePicker(label: Str, name: HtmlName, places: List<Named>?, initial: Name
       options={@options}
       initial={initial.map(place => Option { value: place.id, label: place.name })}
       not_an_option="Choose a place that's in the book."
+      placeholder="Start typing a place's name"
       on.search={@typed = value}
       required
     />

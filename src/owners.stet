@@ -33,6 +33,10 @@ pub fn profiles(db: State) -> List<Profile> {
   found
 }
 
+export query names(_user: User, db: State) -> List<Named> {
+  profiles(db).map(it => Named { id: it.id, name: it.name })
+}
+
 // `stages` has one for each site. `gain` is how many more shelters their yes would connect, and is
 // none unless they're undecided.
 pub data ListedOwner { profile: Profile, stages: List<Stage>, gain: Int? }

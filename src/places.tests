@@ -1,4 +1,4 @@
-import test_tabs { css }
+import test_tabs { css, role }
 import server/scenarios
 import ./account { joined }
 import ./helpers {
@@ -102,5 +102,19 @@ test "a site is corrected by its owner's volunteer until it's confirmed, and the
     expect ann.send(saving) fails e
       and e.message == "Only a coordinator can change a confirmed site."
     expect cora.send(saving).name == "Roof"
+  })
+}
+
+test "any volunteer can add a site from the list, and it starts with no answer" with test_tabs {
+  play(() => {
+    (cora, ann) = (coordinator(), joined("ann"))
+    _ = (add_owner(cora, "Abbey"), add_owner(cora, "Mill Co"))
+    tab = ann.open_tab("/sites")
+    expect tab.is_visible("No sites are listed yet.")
+    tab.click("Add a site")
+    tab.type(role(:field, "Owner"), "Mill Co")
+    tab.type("Name", "Silo")
+    tab.click("Add")
+    expect tab.texts(css("tbody td")) == ["Silo", "Mill Co", "Not asked", "0", "0"]
   })
 }

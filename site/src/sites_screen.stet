@@ -7,6 +7,7 @@ import ../../src/directory
 import ../../src/named { Named }
 import ./layout { Shell }
 import ./parts { PlaceCell, StageBadge }
+import ./place_forms { NewSiteDialog }
 
 data Row {
   id: Text,
@@ -41,14 +42,17 @@ view SitesScreen() at "/sites" in Shell {
     column("dependents", "Shelters that depend on it"),
   ]
   live table = data_table.table(@rows, row => row.id, @columns)
+  var is_adding = false
 
   <title>"Sites"</title>
   <header>
     <hgroup>
       <h1>"Sites"</h1>
-      <p>"Roofs and towers that could host a relay. Each is added under its owner."</p>
+      <p>"Roofs and towers that could host a relay."</p>
     </hgroup>
-    <a class="button" href="/owners"><Icon name={icons.handshake}/>"Choose an owner"</a>
+    <button class="primary" on.click={@is_adding = true}>
+      <Icon name={icons.plus}/>"Add a site"
+    </button>
   </header>
   <div class="panel">
     <DataTable table={@table} label="Sites" empty="No sites are listed yet.">
@@ -62,4 +66,5 @@ view SitesScreen() at "/sites" in Shell {
       }
     </DataTable>
   </div>
+  if @is_adding { <NewSiteDialog on.close={@is_adding = false}/> }
 }

@@ -2,13 +2,12 @@
 import calls
 import icons { Icon }
 import locale
-import text_search
-import widgets/combobox { Option, SearchableSelect }
 import widgets/dialog
 import ../../src/links { Link }
 import ../../src/named { Named }
 import ../../src/directory
 import ./forms { Field, FormButtons, FormDialog }
+import ./picker { Picker }
 
 // `from` fills in the first place.
 pub view TestDialog(from: Named? = none, on.close) {
@@ -23,8 +22,8 @@ pub view TestDialog(from: Named? = none, on.close) {
         await on.close()
       }
     >
-      <PlacePicker label="From" name="from" places={@places} initial={from}/>
-      <PlacePicker label="To" name="to" places={@places}/>
+      <Picker label="From" name="from" noun="a place" choices={@places} initial={from}/>
+      <Picker label="To" name="to" noun="a place" choices={@places}/>
       <fieldset name="worked" class="choices">
         <legend class="sr-only">"Result"</legend>
         <label><input type="radio" name="worked" value="true" checked/>"It worked"</label>
@@ -40,33 +39,6 @@ pub view TestDialog(from: Named? = none, on.close) {
       <FormButtons submit="Save the test" on.cancel={on.close()}/>
     </form>
   </FormDialog>
-}
-
-const most_options = 100
-
-view PlacePicker(label: Str, name: HtmlName, places: List<Named>?, initial: Named? = none) {
-  var typed = ""
-  live options = places.map(all => options_for(all, @typed))
-
-  <div class="picker">
-    <label for="pick-{name}">{label}</label>
-    <SearchableSelect
-      id="pick-{name}"
-      name={name}
-      options={@options}
-      initial={initial.map(place => Option { value: place.id, label: place.name })}
-      not_an_option="Choose a place that's in the book."
-      placeholder="Start typing a place's name"
-      on.search={@typed = value}
-      required
-    />
-  </div>
-}
-
-fn options_for(places: [Named], typed: Str) -> List<Option> {
-  var matches = places.filter(place => text_search.contains(place.name, typed))
-  matches.truncate(most_options)
-  matches.map(place => Option { value: place.id, label: place.name })
 }
 
 pub view RemoveTestButton(link: Link) {

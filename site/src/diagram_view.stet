@@ -21,11 +21,8 @@ pub view NetworkPicture(diagram: Diagram) {
   // On a phone the whole picture is too small to read, so it starts zoomed in on what matters.
   var zoom = if Window.matches_media("(max-width: 40rem)") {
     spot = focus(diagram.nodes, @layout.spots)
-    Zoom(
-      @width / phone_width,
-      (left_of(spot) + node_width / 2.0) / @width,
-      middle_of(spot) / @height,
-    )
+    x = (left_of(spot) + node_width / 2.0).clamp(phone_width / 2.0, @width - phone_width / 2.0)
+    Zoom(@width / phone_width, x / @width, middle_of(spot) / @height)
   } else {
     Zoom()
   }

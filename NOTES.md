@@ -47,3 +47,4 @@ The network:
 - Removing a place removes its tests. An owner can be removed once they have no sites.
 - There can be several coordinators.
 - Disabling someone, or canceling their invitation, leaves their owners unassigned.
+- People can change their own name, but not to one that someone else has.

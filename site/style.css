@@ -3,6 +3,8 @@
 /* The build works out the page's colors from this one. */
 @palette { color: #1d5fa8 }
 
+:root { --navy: #10233c }
+
 /* The diagram needs more width than the look gives a page. Panels stand on a tinted ground. */
 body { background: var(--sidebar) }
 .shell > header, .shell > main.flow {
@@ -11,7 +13,7 @@ body { background: var(--sidebar) }
 }
 
 .shell > header {
-  --background: #10233c;
+  --background: var(--navy);
   --accent: #28446b;
   --secondary: #1d3658;
   --muted-foreground: #b4c3d8;
@@ -68,6 +70,7 @@ fieldset[name=code] { display: contents }
 .panel > header { display: flex; gap: 0.75rem; align-items: center; justify-content: space-between }
 .panel :is(h2, p, ul, hgroup, header), .callout p, .headline :is(h1, p) { margin-block: 0 }
 .panel h2 { font-size: 1rem }
+.panel .list > li { column-gap: 0.75rem; align-items: center }
 .panel .list small { white-space: normal }
 .panel .list:empty { display: none }
 

@@ -66,5 +66,5 @@ fn set_up_users(name: Str) -> Customer {
 
 const needs_an_account = """
   /_calls/* except /_calls/account/join /_calls/account/sign_in /_calls/reset/*
-  /_calls/session /_calls/sign_out
+  /_calls/account/is_set_up /_calls/session /_calls/sign_out
   """

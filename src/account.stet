@@ -1,5 +1,6 @@
 // Joining, signing in, and a user's own account.
-import calls
+import calls { Edit }
+import unicode
 import server/backend { Password, Session, User }
 import ../share/joining { anyone_may_join }
 import ./account_mail
@@ -9,11 +10,26 @@ import ./state { database, State }
 
 pub fn name_of(db: State, user_id: Str) -> Text { db.names.get(user_id) else "" }
 
-pub data Me { id: Text, name: Text, is_coordinator: Bool }
+pub data Me { id: Text, name: Name, is_coordinator: Bool }
 
 export query me(user: User, db: State) -> Me {
   Me { id: user.id, name: name_of(db, user.id), is_coordinator: roles.is_coordinator(user.role) }
 }
+
+export mutation rename(user: User, edit db: State, change: Edit<Name>) -> Name {
+  name = change.over(db.names.get(user.id) else panic("every account has a name"))
+  if db.names.all()
+      .to_map()
+      .any((id, other) => id != user.id and unicode.name_key(other) == unicode.name_key(name)) {
+    fail calls.invalid("Someone else has that name, so the log couldn't tell you apart.")
+  }
+
+  db.names.put(user.id, name)
+  name
+}
+
+// Whether anyone has an account, so that a new server can say why nobody can sign in.
+export query is_set_up(_user: User?, db: State) -> Bool by anyone { db.names.size() > 0 }
 
 // The page calls this twice: the first call mails a code, and the second brings it. Without that, a
 // stranger could take someone's address, and be given their records by staff who go by it. The

@@ -1,5 +1,5 @@
 // Scenes get their users from `joined` and `signed_in`, and from people.tests.
-import test_tabs { BrowserTab, open_tab, role }
+import test_tabs { BrowserTab, css, open_tab, role }
 import server/scenarios {
   Checkpoint, Reply, TestClient, anonymous, as_user, becomes_true, checkpoint, last_as_reply,
 }
@@ -74,5 +74,18 @@ test "signing out clears every tab" with scenarios, test_tabs {
     other.click("Your account")
     other.click("Sign out")
     expect tab.is_visible("Forgot your password?") and not tab.is_visible("The network")
+  })
+}
+
+test "a volunteer adds their call sign to their name, but can't take another's"
+    with scenarios, test_tabs {
+  play(() => {
+    tab = joined("ann").open_tab("/account")
+    tab.type("Your name, and call sign if you have one", "coordinator")
+    tab.click("Save name")
+    expect tab.has_text(css("main"), "Someone else has that name")
+    tab.type("Your name, and call sign if you have one", "Ann W1AW")
+    tab.click("Save name")
+    expect signed_in("admin").open_tab("/people").has_text(css("main"), "Ann W1AW")
   })
 }

@@ -117,7 +117,7 @@ test "a coordinator assigns an owner, whose details then reach that volunteer" w
     (office, tab) = (cora.open_tab("/owners/{mill}"), ann.open_tab("/owners/{mill}"))
     expect not tab.is_visible("555-0100") and not tab.is_visible("Edit")
     office.click("Change")
-    office.type("Volunteer", "ann")
+    office.type("Volunteer", "ann (ann@example.com)")
     office.click("Assign")
     expect becomes_true(15s, () => tab.is_visible("555-0100"))
 

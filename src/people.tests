@@ -36,6 +36,7 @@ test "a coordinator invites another, demotes them, and disables them" with scena
     expect ann.send(Server.people.list()) fails e and e.kind is :forbidden
     office.click("Manage ann@example.com")
     office.click("Disable")
+    office.click("Disable them")
     expect ann.send(Server.people.list()) fails e and e.kind is :signed_out
   })
 }

@@ -1,7 +1,8 @@
 .first-steps {
   display: grid;
-  gap: 1rem;
+  gap: 1.25rem;
   grid-template-columns: repeat(auto-fit, minmax(14rem, 1fr));
+  margin-bottom: 1.25rem;
   padding: 0;
   list-style: none;
   counter-reset: step;

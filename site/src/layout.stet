@@ -8,7 +8,7 @@ import widgets/toasts
 import ../../src/account { Me }
 import ./sign_in { SignInAgain }
 
-const app_name = "A Roof for the Relay"
+pub const app_name = "A Roof for the Relay"
 
 // Goes around every screen.
 pub view Layout(children: view()) {
@@ -42,6 +42,9 @@ pub view Shell(children: view()) in Layout {
         <NavLink href="/sites" section="sites"><Icon name={icons.antenna}/>"Sites"</NavLink>
         <NavLink href="/shelters" section="shelters"><Icon name={icons.house}/>"Shelters"</NavLink>
         <NavLink href="/links" section="links"><Icon name={icons.radio}/>"Links"</NavLink>
+        if @me.is_coordinator {
+          <NavLink href="/people" section="people"><Icon name={icons.users}/>"People"</NavLink>
+        }
       </nav>
       <AccountMenu me={@me}/>
     </header>
@@ -62,7 +65,6 @@ view AccountMenu(me: Me) {
       <span class="wide-only">{me.name}</span>
     }
 
-    if me.is_coordinator { <menus.MenuLink href="/people">"People"</menus.MenuLink> }
     <menus.MenuLink href="/account">"Settings"</menus.MenuLink>
     <menus.MenuItem on.click={Server.sign_out("/")}>"Sign out"</menus.MenuItem>
   </menus.Menu>

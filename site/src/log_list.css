@@ -1,5 +1,6 @@
 /* A timeline, with a dot for each entry in the color of its answer. */
 .log { display: grid; margin: 0; padding: 0; list-style: none }
+.log:empty { display: none }
 li { --dot: var(--warning); position: relative; display: grid; gap: 0.125rem; margin: 0; padding: 0 0 0.875rem 1.375rem }
 li::before, li:not(:last-child)::after { content: ""; position: absolute }
 li::before { inset: 0.4rem auto auto 0; width: 0.625rem; height: 0.625rem; border-radius: 50%; background: var(--dot) }

@@ -66,7 +66,7 @@ pub view AssignDialog(profile: Profile, on.assign: Text?, on.close) {
           <select value={edit @chosen} autofocus>
             <option value="">"Nobody"</option>
             for person in everyone if not person.is_disabled {
-              <option value={person.id}>{person.name}</option>
+              <option value={person.id}>"{person.name} ({person.email})"</option>
             }
           </select>
         </label>

@@ -2,6 +2,7 @@
 // page.
 import avatar { Avatar }
 import icons { Icon }
+import widgets/dialog
 import widgets/menus { Menu, MenuItem }
 import widgets/toasts
 import ../../src/people { Person }
@@ -20,9 +21,11 @@ view PeopleScreen() at "/people" in Shell {
       <Icon name={icons.user_plus}/>"Invite someone"
     </button>
   </header>
-  <ul class="list">
-    for person in @everyone { <PersonRow person={person}/> }
-  </ul>
+  <div class="panel">
+    <ul class="list">
+      for person in @everyone { <PersonRow person={person}/> }
+    </ul>
+  </div>
   if @is_inviting { <InviteDialog on.close={@is_inviting = false}/> }
 }
 
@@ -38,6 +41,20 @@ view PersonRow(person: Person) {
 }
 
 view PersonMenu(person: Person) {
+  action disable() {
+    skip if running
+
+    detail = "They'll be signed out, and their owners will be left unassigned."
+    if await dialog.confirm(
+      "Disable {person.name}?",
+      detail: detail,
+      accept: "Disable them",
+      is_destructive: true,
+    ) {
+      await Server.people.set_disabled(person.id, true)
+    }
+  }
+
   <Menu class="ghost icon" aria-label="Manage {person.email}">
     view label() { <Icon name={icons.ellipsis}/> }
 
@@ -46,9 +63,11 @@ view PersonMenu(person: Person) {
         "Make a {role.name}"
       </MenuItem>
     }
-    <MenuItem on.click={await Server.people.set_disabled(person.id, not person.is_disabled)}>
-      if person.is_disabled { "Enable" } else { "Disable" }
-    </MenuItem>
+    if person.is_disabled {
+      <MenuItem on.click={await Server.people.set_disabled(person.id, false)}>"Enable"</MenuItem>
+    } else {
+      <MenuItem on.click={disable()}>"Disable"</MenuItem>
+    }
     if person.is_invited {
       <MenuItem on.click={await Server.people.withdraw(person.id)}>
         "Cancel the invitation"

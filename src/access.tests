@@ -1,7 +1,10 @@
+import calls { Seen }
 import server/access_test { Customer }
 import server/scenarios { anonymous }
 import server/two_worlds
 import ./account { joined, signed_in }
+import ./answers { Reply }
+import ./helpers { add_owner, add_shelter, add_site, answer, record_test, standing }
 import ./main { play }
 import ./owners
 import ./people { invited }
@@ -25,6 +28,8 @@ test "only a coordinator can tell what a volunteer's email address is" with scen
       () => admin.post_call(Server.people.invite("Ann", "ann@example.com", :volunteer)),
       () => admin.post_call(Server.people.invite("Ann", "amy@example.com", :volunteer)),
     )
+
+    expect helpers.confirm(bo, add_owner(bo, "Mill Co")) fails e and e.kind is :forbidden
   })
 }
 
@@ -41,6 +46,27 @@ test "another volunteer can't tell what an owner's phone number is" with scenari
   })
 }
 
+test "another volunteer can't tell what was noted of a conversation" with scenarios {
+  set_time_limit(5m)
+  two_worlds.run(play, worlds => {
+    (ann, bo) = (joined("ann"), joined("bo"))
+    mill = add_owner(ann, "Mill Co")
+    reply = Reply { answer: :yes, site_ids: [add_site(ann, mill, "Roof")] }
+    seen = Seen.of(standing(ann, mill))
+    _ = worlds.secretly_either(
+      owner: ann,
+      outsiders: [bo, anonymous()],
+      () => ann.post_call(Server.answers.record(seen, Reply {
+        ..reply,
+        note: "The key is under the mat.",
+      })),
+      () => ann.post_call(Server.answers.record(seen, reply)),
+    )
+
+    expect helpers.confirm(bo, mill) fails e and e.kind is :forbidden
+  })
+}
+
 fn mill_with(phone: Str) -> owners.Details { owners.Details { name: "Mill Co", phone } }
 
 // This is called for each of two users, on one server.
@@ -49,6 +75,14 @@ fn set_up_users(name: Str) -> Customer {
   expect signed_out.post("/_calls/sign_out", "").status() == 204
   (leaver, leaver_id) = invited("left-{name}", :coordinator)
   coordinator.send(Server.people.set_disabled(leaver_id, true))
+  owner_id = add_owner(volunteer, "{name} Mill")
+  record_test(
+    volunteer,
+    add_site(volunteer, owner_id, "{name} roof"),
+    add_shelter(volunteer, "{name} hall"),
+  )
+  _ = add_site(volunteer, owner_id, "{name} silo")
+  answer(volunteer, owner_id, :yes)
   Customer {
     people: [volunteer],
     staff: [coordinator],

@@ -1,0 +1,79 @@
+// What happens when several people act at once, or the server fails in the middle of a change.
+import calls { Seen }
+import tasks
+import server/scenarios { TestClient, kill, start }
+import ./answers { Reply }
+import ./helpers { answer, owner_page, stages_of, standing }
+import ./main { play }
+import ./places
+import ./town
+import ./overview
+import ./directory
+
+with scenarios
+
+fn connected_count(by: TestClient) -> Int { by.send(Server.overview.get()).connected_count }
+
+test "of a withdrawal and a confirmation that race, one is saved and the other is told why not" {
+  play(() => {
+    t = town.build()
+    clinic = t.id("County Clinic")
+    seen = Seen.of(standing(t.ann, clinic))
+    withdrawing =
+      Server.answers.record(seen, Reply { answer: :no, site_ids: [t.id("Clinic roof")] })
+    simulate(only: [], () => {
+      replies = tasks.map_index(2, i => {
+        if i == 0 {
+          t.ann.post_call(withdrawing)
+        } else {
+          t.cora.post_call(Server.answers.confirm(seen))
+        }
+      })
+
+      is_withdrawn = replies[0].status() == 200
+      expect replies[if is_withdrawn { 1 } else { 0 }].contains("changed since you saw it")
+      expect stages_of(t.ann, clinic) == [if is_withdrawn { :withdrawn } else { :confirmed }]
+      expect connected_count(t.ann) == if is_withdrawn { 2 } else { 3 }
+      expect owner_page(t.ann, clinic).log.size == 2
+    })
+  })
+}
+
+test "three people add the same shelter at once, and it's listed once" {
+  play(() => {
+    t = town.build()
+    people = [copy t.cora, copy t.ann, copy t.bo]
+    adding = Server.places.add_shelter(places.Details { name: "Library" })
+    simulate(only: [], () => {
+      replies = tasks.map_index(people.size, i => people[i].post_call(adding))
+      expect replies.count(reply => reply.contains("is already in the book")) == 2
+      expect t.ann.send(Server.directory.shelters()).count(it => it.name == "Library") == 1
+    })
+  })
+}
+
+test "a withdrawal is saved once, even if the server crashes or its disk fails" {
+  set_time_limit(3m)
+  play(() => {
+    t = town.build()
+    district = t.id("Water District")
+    reply = Reply { answer: :no, site_ids: [t.id("Water tower")], note: "New paint." }
+    withdrawing = Server.answers.record(Seen.of(standing(t.ann, district)), reply)
+    same_call = t.ann.with_header("idempotency-key", "withdrawal")
+    _ = simulate(() => same_call.post_call(withdrawing))
+    same_call.send(withdrawing)
+    expect owner_page(t.ann, district).log.map(it => it.note) == [some("New paint."), none, none]
+    expect connected_count(t.ann) == 1
+  })
+}
+
+test "the book is the same after a restart" {
+  play(() => {
+    t = town.build()
+    answer(t.ann, t.id("Water District"), :no, note: "New paint.")
+    before = (t.ann.send(Server.overview.get()), owner_page(t.ann, t.id("Water District")))
+    kill()
+    start([])
+    expect (t.ann.send(Server.overview.get()), owner_page(t.ann, t.id("Water District"))) == before
+  })
+}

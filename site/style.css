@@ -20,6 +20,9 @@ body { background: var(--sidebar) }
   background: var(--background);
 }
 
+/* Just above a phone's width, the bar only has room for its links. */
+@media (44rem < width < 62rem) { .shell > header :is(.brand > span, .wide-only) { display: none } }
+
 /* The diagram divides this by a length, which some browsers can only do once it has a type. */
 @property --shown-width { syntax: "<length>"; inherits: true; initial-value: 0px }
 

@@ -110,3 +110,13 @@ test "a host's screen leads to a preview of its withdrawal" {
     expect tab.texts(css("#diagram h2")) == ["The network today"]
   })
 }
+
+test "pointing at a place picks out its links" {
+  play(() => {
+    tab = town.build().bo.open_tab("/")
+    tab.hover(css(`.node[title="Spire"]`))
+    expect tab.count(css(".edge:not(.faded)")) == 3
+    tab.hover(css("h1"))
+    expect tab.count(css(".edge.faded")) == 0
+  })
+}

@@ -1,7 +1,7 @@
 import test_tabs { BrowserTab, css }
 import server/scenarios { becomes_true }
 import ./account { joined }
-import ./helpers { answer, confirm, coordinator, record_test }
+import ./helpers { add_owner, add_site, answer, confirm, coordinator, record_test }
 import ./main { play }
 import ./town
 
@@ -98,5 +98,20 @@ test "an empty book says what to do first" {
     tab.click("Add")
     expect tab.is_visible("Headquarters: Town Hall")
       and tab.count(css("#first-steps .success")) == 1
+  })
+}
+
+test "a long ranking shows its top five until the rest are asked for, with ties by name" {
+  play(() => {
+    t = town.build()
+    for name in ["Zoo", "Abbey", "depot"] {
+      _ = add_site(t.bo, add_owner(t.bo, name), "{name} roof")
+    }
+
+    tab = t.bo.open_tab("/")
+    top_five: List<Text> = ["Valley Mill", "St Anne's", "Abbey", "depot", "Ferry Company"]
+    expect tab.texts(css("#ranking .title")) == top_five
+    tab.click("Show all 6")
+    expect tab.texts(css("#ranking .title")) == top_five + ["Zoo"]
   })
 }

@@ -29,7 +29,8 @@
 .lost, .shelter.off { --ink: var(--destructive); --mark: var(--destructive); --fill: var(--card) }
 .lost { --fill: var(--destructive-soft) }
 
-.edge { fill: none; stroke: var(--mark); stroke-width: 0.2; stroke-linecap: round; transition: stroke 0.2s }
+.edge { fill: none; stroke: var(--mark); stroke-width: 0.2; stroke-linecap: round; transition: stroke 0.2s, opacity 0.2s }
+.edge.faded { opacity: 0.15 }
 .edge.off { stroke-width: 0.1; stroke-dasharray: 0.25 0.3 }
 .edge.gained { stroke-width: 0.3 }
 .edge.lost { stroke-dasharray: 0.4 0.45 }

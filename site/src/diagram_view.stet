@@ -5,8 +5,8 @@ import ../../src/diagram { Diagram, Edge, Node }
 import ./placement { Spot }
 
 const node_width = 11.5
-const column_width = 14.5
-const row_height = 4.4
+const column_width = 15.0
+const row_height = 4.6
 const margin = 1.5
 const room_for_buttons = 3.0
 const phone_width = 34.0
@@ -17,6 +17,9 @@ pub view NetworkPicture(diagram: Diagram) {
     placement.arrange(diagram.nodes.size, diagram.edges.map(edge => (edge.from, edge.to)))
   live width = F64(@layout.columns) * column_width + margin
   live height = @layout.rows * row_height + margin + room_for_buttons
+
+  // The place under the pointer, whose links stand out from the rest.
+  var pointed_id: Text? = none
 
   // On a phone the whole picture is too small to read, so it starts zoomed in on what matters.
   var zoom = if Window.matches_media("(max-width: 40rem)") {
@@ -31,8 +34,22 @@ pub view NetworkPicture(diagram: Diagram) {
     <Zoomable label="Diagram of the network" zoom={edit @zoom} most={16.0}>
       <div class="scaled">
         <div class="picture">
-          <Edges diagram={diagram} spots={@layout.spots} viewBox="0 0 {@width} {@height}"/>
-          for i, node in diagram.nodes { <NodeBox node={node} spot={@layout.spots[i]}/> }
+          <Edges
+            diagram={diagram}
+            spots={@layout.spots}
+            pointed_id={@pointed_id}
+            viewBox="0 0 {@width} {@height}"
+          />
+          for i, node in diagram.nodes {
+            <NodeBox
+              node={node}
+              spot={@layout.spots[i]}
+              on.pointerenter={@pointed_id = node.id}
+              on.pointerleave={@pointed_id = none}
+              on.focus={@pointed_id = node.id}
+              on.blur={@pointed_id = none}
+            />
+          }
         </div>
       </div>
     </Zoomable>
@@ -44,11 +61,13 @@ fn focus(nodes: [Node], spots: [Spot]) -> Spot {
   spots[nodes.find_where(node => node.kind is :shelter and node.signal is :gained | :lost) else 0]
 }
 
-view Edges(diagram: Diagram, spots: [Spot], ...svg) {
+view Edges(diagram: Diagram, spots: [Spot], pointed_id: Text?, ...svg) {
   <svg role="group" aria-label="Tested links" ...>
     for i, edge in diagram.edges key i {
+      ends = [diagram.nodes[edge.from].id, diagram.nodes[edge.to].id]
       <path
         class="edge {edge.signal.name}"
+        class.faded={pointed_id is some(id) and not ends.has(id)}
         d={curve(spots[edge.from], spots[edge.to])}
         role="img"
         aria-label={describe(diagram, edge)}
@@ -57,7 +76,7 @@ view Edges(diagram: Diagram, spots: [Spot], ...svg) {
   </svg>
 }
 
-view NodeBox(node: Node, spot: Spot) {
+view NodeBox(node: Node, spot: Spot, ...a) {
   <a
     class="node {node.signal.name} {class_of(node)}"
     href="/places/{node.id}"
@@ -66,6 +85,7 @@ view NodeBox(node: Node, spot: Spot) {
     style.left="{left_of(spot)}em"
     style.top="{middle_of(spot)}em"
     style.width="{node_width}em"
+    ...
   >
     match node.kind {
       :headquarters => <Icon name={icons.radio_tower}/>

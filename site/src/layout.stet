@@ -35,7 +35,9 @@ pub view Shell(children: view()) in Layout {
 
   <div class="shell">
     <header class="dark">
-      <a class="brand" href="/"><Icon name={icons.radio_tower}/>{app_name}</a>
+      <a class="brand" href="/" aria-label={app_name}>
+        <Icon name={icons.radio_tower}/><span>{app_name}</span>
+      </a>
       <nav>
         <NavLink href="/" section=""><Icon name={icons.waypoints}/>"Network"</NavLink>
         <NavLink href="/owners" section="owners"><Icon name={icons.handshake}/>"Owners"</NavLink>

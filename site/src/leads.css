@@ -1,4 +1,4 @@
-.leads { display: grid; max-height: 26rem; margin: 0 -0.5rem; padding: 0; overflow-y: auto; list-style: none }
+.leads { display: grid; margin: 0 -0.5rem; padding: 0; list-style: none }
 .leads:empty { display: none }
 li { display: flex; gap: 0.75rem; align-items: center; margin: 0; padding: 0.5rem; border-radius: var(--radius) }
 li.shown { background: var(--muted) }

@@ -5,8 +5,13 @@ import ../../src/network { Supposing }
 import ../../src/overview { Lead }
 import ./confirm_button { ConfirmButton }
 
+const usual_count = 5
+
 // `shown` is what the diagram is showing, and `on.preview` is given an owner's id.
 pub view Ranking(leads: [Lead], me: Me, shown: Supposing, on.preview: Text) {
+  var shows_all = false
+  live count = if @shows_all { leads.size } else { min(leads.size, usual_count) }
+
   <section id="ranking" class="panel">
     <hgroup>
       <h2>"Who to ask next"</h2>
@@ -14,7 +19,7 @@ pub view Ranking(leads: [Lead], me: Me, shown: Supposing, on.preview: Text) {
     </hgroup>
     if leads.is_empty() { <p class="muted">"No owner is undecided."</p> }
     <ol class="leads">
-      for lead in leads key lead.owner.id {
+      for lead in leads[..@count] key lead.owner.id {
         <LeadRow
           lead={lead}
           me={me}
@@ -23,6 +28,11 @@ pub view Ranking(leads: [Lead], me: Me, shown: Supposing, on.preview: Text) {
         />
       }
     </ol>
+    if leads.size > usual_count {
+      <button class="small" on.click={@shows_all = not @shows_all}>
+        if @shows_all { "Show fewer" } else { "Show all {leads.size}" }
+      </button>
+    }
   </section>
 }
 

@@ -23,8 +23,8 @@ view LinksScreen() at "/links" in Shell {
     FilterOption { value: "false", label: "Failed" },
   ]
   live columns = [
-    column("link.from.name", "Between"),
-    column("link.to.name", "And"),
+    column("link.from.name", "Between", cell_class: "wrap"),
+    column("link.to.name", "And", cell_class: "wrap"),
     column("link.worked", "Result", options: @results),
     column("link.tested_on", "Tested on"),
     column("link.recorder", "Recorded by"),

@@ -29,7 +29,7 @@ view OwnersScreen(edit only_mine: Bool = false) at "/owners" in Shell {
   live everyone = await Server.owners.list()
   live shown = @everyone.filter(owner => not @only_mine or owner.profile.volunteer?.id == @me.id)
   live columns = [
-    column("name", "Owner"),
+    column("name", "Owner", cell_class: "wrap"),
     column("answers", "Answer", cell_class: "wrap", has_data: false),
     column("site_count", "Sites"),
     column("gain", "A yes would connect"),

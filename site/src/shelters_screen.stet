@@ -25,7 +25,7 @@ view SheltersScreen() at "/shelters" in Shell {
     FilterOption { value: "false", label: "Cut off" },
   ]
   live columns = [
-    column("name", "Shelter", also_shows: ["address"]),
+    column("name", "Shelter", cell_class: "wrap", also_shows: ["address"]),
     column("is_connected", "Status", options: @statuses),
     column("outlook", "Route", cell_class: "wrap", has_data: false),
   ]

@@ -35,8 +35,8 @@ view SitesScreen() at "/sites" in Shell {
 
   live stages = Stage.all.map(stage => FilterOption { value: stage.name, label: stage.label })
   live columns = [
-    column("name", "Site", also_shows: ["address"]),
-    column("owner.name", "Owner"),
+    column("name", "Site", cell_class: "wrap", also_shows: ["address"]),
+    column("owner.name", "Owner", cell_class: "wrap"),
     column("stage", "Answer", options: @stages),
     column("link_count", "Working links"),
     column("dependents", "Shelters that depend on it"),

@@ -104,6 +104,14 @@ fn move_sites(edit places: Places, owner_id: Str, site_ids: [Text], cause: Cause
     is_moved((old places).row(id), places.row(id), site_ids.has(id), owner_id, cause)
   }
 
+  // After a no, none of the sites that it was for is a host, or can be confirmed as one.
+  claim if cause is :answer(:no) {
+    every id in site_ids {
+      places.row(id)?.kind != :site(owner_id, :confirmed)
+        and places.row(id)?.kind != :site(owner_id, :agreed)
+    }
+  }
+
   spec before = places
   for done, site_id in site_ids {
     invariant every id: Text {

@@ -11,6 +11,9 @@ pub table Role.rank(self) -> Int {
 
 pub fn is_coordinator(rank: Int) -> Bool { rank >= Role.coordinator.rank() }
 
+// The rules and the code both call that, so only this claim would notice a mistake in it.
+claim every role: Role { is_coordinator(role.rank()) == (role is :coordinator) }
+
 pub fn with_rank(rank: Int) -> Role {
   if is_coordinator(rank) { :coordinator } else { :volunteer }
 }

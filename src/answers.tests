@@ -188,3 +188,24 @@ test "a volunteer who is reassigned while the form is open is told why it isn't 
     expect stages_of(ann, mill) == [:not_asked]
   })
 }
+
+test "the form leaves out a site that has been refused, until they all have" with test_tabs {
+  play(() => {
+    ann = joined("ann")
+    mill = add_owner(ann, "Mill Co")
+    _ = add_site(ann, mill, "Mill roof")
+    answer(ann, mill, :no)
+    _ = add_site(ann, mill, "Silo")
+    tab = ann.open_tab("/owners/{mill}")
+    for (choice, expected) in [
+      ("Yes", [Stage.declined, Stage.agreed]),
+      ("No, withdraws", [Stage.declined, Stage.withdrawn]),
+      ("Yes", [Stage.agreed, Stage.agreed]),
+    ] {
+      tab.click("Log an answer")
+      tab.click(choice)
+      tab.click("Save the answer")
+      expect stages_of(ann, mill) == expected
+    }
+  })
+}

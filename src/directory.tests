@@ -1,6 +1,6 @@
 import test_tabs { css }
 import server/scenarios
-import ./helpers { answer, confirm }
+import ./helpers { add_shelter, answer, confirm, record_test }
 import ./main { play }
 import ./town
 
@@ -68,5 +68,17 @@ test "each owner is listed with their answer, and the undecided with what a yes 
       "Valley Mill|Thinking it over|2|3 shelters|Ann",
       "Water District|Confirmed host|1||Ann",
     ]
+  })
+}
+
+test "a shelter that needs several agreements doesn't name the hosts that it has already" {
+  play(() => {
+    t = town.build()
+    hut = add_shelter(t.ann, "Summit Hut")
+    record_test(t.ann, t.id("Fire lookout"), t.id("Ferry mast"))
+    record_test(t.ann, t.id("Ferry mast"), hut)
+    answer(t.bo, t.id("St Anne's"), :no)
+    expect t.ann.open_tab("/places/{hut}").texts(css("#status p"))
+      == ["Needs several agreements, such as with Valley Mill and Ferry Company"]
   })
 }

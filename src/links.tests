@@ -57,6 +57,17 @@ test "a test can be removed by its recorder or a coordinator, and only they are 
   })
 }
 
+test "a newer test isn't removed from a screen that shows the one before it" {
+  play(() => {
+    cora = coordinator()
+    (hall, gym) = (add_shelter(cora, "Hall"), add_shelter(cora, "Gym"))
+    record_test(cora, hall, gym, worked: false)
+    seen = Seen.of(cora.send(Server.links.list(none))[0].link)
+    record_test(cora, hall, gym)
+    expect cora.send(Server.links.remove(seen)) fails e and e.code == "changed_elsewhere"
+  })
+}
+
 test "removing a place removes its tests, and no others" {
   play(() => {
     cora = coordinator()

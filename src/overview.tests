@@ -1,6 +1,8 @@
+import calls { Seen }
 import test_tabs { BrowserTab, css }
 import server/scenarios { becomes_true }
 import ./account { joined }
+import ./answers { Reply }
 import ./helpers { add_owner, add_site, answer, confirm, coordinator, record_test }
 import ./main { play }
 import ./town
@@ -113,5 +115,25 @@ test "a long ranking shows its top five until the rest are asked for, with ties 
     expect tab.texts(css("#ranking .title")) == top_five
     tab.click("Show all 6")
     expect tab.texts(css("#ranking .title")) == top_five + ["Zoo"]
+  })
+}
+
+test "a yes for one of an owner's sites waits with just that site's shelters, most first" {
+  play(() => {
+    t = town.build()
+    mill = t.id("Valley Mill")
+    reply = Reply { answer: :yes, site_ids: [t.id("Mill office")] }
+    t.ann.send(Server.answers.record(Seen.of(helpers.standing(t.ann, mill)), reply))
+    tab = t.cora.open_tab("/")
+    expect leads_in(tab, "#to-confirm") == [
+      "+1|County Clinic|Senior Center|Assigned to Ann",
+      "0|Valley Mill|Connects nothing alone|Assigned to Ann",
+    ]
+
+    tab.visit("/owners/{mill}")
+    expect tab.texts(css("#stakes p")) == [
+      "Confirming their yes would connect no more shelters for now.",
+      "Their yes alone would connect 3 more shelters: Pine Camp, Ridge Chapel, Riverside Gym.",
+    ]
   })
 }

@@ -118,3 +118,13 @@ test "any volunteer can add a site from the list, and it starts with no answer" 
     expect tab.texts(css("tbody td")) == ["Silo", "Mill Co", "Not asked", "0", "0"]
   })
 }
+
+test "a site isn't removed from a screen that hasn't seen its owner's yes" {
+  play(() => {
+    cora = coordinator()
+    mill = add_owner(cora, "Mill Co")
+    seen = Seen.of(place_page(cora, helpers.add_site(cora, mill, "Roof")).profile)
+    answer(cora, mill, :yes)
+    expect cora.send(Server.places.remove(seen)) fails e and e.code == "changed_elsewhere"
+  })
+}

@@ -33,6 +33,7 @@ The network:
 - Undecided owners are ranked by how many more shelters their yes alone would connect.
 - Every answer and confirmation is logged with who recorded it and when. The log can't be edited,
   and goes only when its owner is removed.
+- Removing an owner removes their contact details and notes.
 - There's at most one headquarters. Every link joins two different places that are in the book, and
   every site's owner is in the book.
 - Nobody confirms, answers for or removes something that has changed since they saw it.

@@ -96,6 +96,15 @@ pub fn tests_are_signed(before: State, after: State, user_id: Str) -> Bool {
   })
 }
 
+pub fn removed_owners_are_forgotten(before: State, after: State) -> Bool {
+  after.owners.all_changes(before.owners, (id, _, owner) => {
+    owner is not none
+      or (not after.contacts.has(id)
+        and after.log.count_under(id) == 0
+        and after.notes.count_under(id) == 0)
+  })
+}
+
 // ## How rows agree with each other
 
 pub fn has_one_headquarters(before: State, after: State) -> Bool {

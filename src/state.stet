@@ -99,6 +99,10 @@ pub State is saved_state.Stored {
       "a test is recorded in its recorder's name",
       rules.tests_are_signed(before, after, user_id),
     )
+    tx.guard_rule(
+      "nothing is kept about an owner who is removed",
+      rules.removed_owners_are_forgotten(before, after),
+    )
     if is_coordinator { return }
 
     tx.guard_rule(

@@ -5,7 +5,8 @@ import time
 import ../share/stages { Stage }
 import ./rows { Kind, headquarters_id }
 
-// Ann looks after the mill's owner, who has a site at each stage, under that stage's name.
+// Ann looks after the mill's owner, who has a site at each stage, under that stage's name. The zoo
+// has no sites left.
 fn sample_state() -> State {
   var db = State {}
   put_place(edit db, headquarters_id, :headquarters)
@@ -14,6 +15,9 @@ fn sample_state() -> State {
   for stage in Stage.all { put_place(edit db, stage.name, :site("mill", stage)) }
   db.log.put(("mill", "1"), entry_by("ann"))
   db.links.put(("agreed", "hall"), test_by("ann"))
+  put_owner(edit db, "zoo", none)
+  db.log.put(("zoo", "1"), entry_by("ann"))
+  db.notes.put(("zoo", "1"), Private("zoo", Note { text: "Never ring again." }))
   db
 }
 
@@ -141,7 +145,11 @@ test "there's at most one headquarters" {
 
 test "every site's owner is in the book" {
   expect not is_allowed("cora", db => put_place(edit db, "spire", :site("abbey", :not_asked)))
-  expect not is_allowed("cora", db => db.owners.remove("mill"))
+  expect not is_allowed("cora", db => {
+    db.owners.remove("mill")
+    db.contacts.remove("mill")
+    db.log.remove(("mill", "1"))
+  })
 }
 
 test "a test is recorded in its recorder's name" {
@@ -159,4 +167,16 @@ test "every link joins two different places that are in the book" {
     each(("hall", "hall"), ("hall", "agreed"), ("gone", "hall"), ("hall", "lost"))
   expect not is_allowed("cora", db => db.links.put(pair, test_by("cora")))
   expect not is_allowed("cora", db => db.places.remove(each("agreed", "hall")))
+}
+
+test "nothing is kept about an owner who is removed" {
+  kept = each("nothing", "contact", "log", "note")
+  is_removed = is_allowed("cora", db => {
+    db.owners.remove("zoo")
+    if kept != "contact" { db.contacts.remove("zoo") }
+    if kept != "log" { db.log.remove(("zoo", "1")) }
+    if kept != "note" { db.notes.remove(("zoo", "1")) }
+  })
+
+  expect is_removed == (kept == "nothing")
 }

@@ -60,13 +60,13 @@ test "a link is drawn from one place's box to the other's, and a box opens its p
     expect is_near(line.y, to.y + to.height / 2.0)
     expect is_near(line.y + line.height, from.y + from.height / 2.0)
 
-    tab.click(css(`.node[title="Spire"]`))
+    tab.click(css(`.node[data-tip="Spire"]`))
     expect tab.texts(css("h1")) == ["Spire"]
   })
 }
 
 fn box_of(tab: BrowserTab, name: Str) -> test_tabs.BoundingBox {
-  tab.bounding_box(css(".node[title=\"{name}\"]"))
+  tab.bounding_box(css(".node[data-tip=\"{name}\"]"))
 }
 
 // A line's own thickness is allowed for.
@@ -114,7 +114,7 @@ test "a host's screen leads to a preview of its withdrawal" {
 test "pointing at a place picks out its links" {
   play(() => {
     tab = town.build().bo.open_tab("/")
-    tab.hover(css(`.node[title="Spire"]`))
+    tab.hover(css(`.node[data-tip="Spire"]`))
     expect tab.count(css(".edge:not(.faded)")) == 3
     tab.hover(css("h1"))
     expect tab.count(css(".edge.faded")) == 0

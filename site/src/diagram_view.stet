@@ -80,7 +80,7 @@ view NodeBox(node: Node, spot: Spot, ...a) {
   <a
     class="node {node.signal.name} {class_of(node)}"
     href="/places/{node.id}"
-    title={node.name}
+    data-tip={node.name}
     draggable="false"
     style.left="{left_of(spot)}em"
     style.top="{middle_of(spot)}em"

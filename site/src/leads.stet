@@ -84,7 +84,7 @@ view LeadRow(lead: Lead, me: Me, is_shown: Bool, on.preview, children: view()) {
     <button
       class="ghost icon"
       aria-label="Show {lead.owner.name} on the diagram"
-      title="Show on the diagram"
+      data-tip="Show on the diagram"
       aria-pressed={is_shown}
       on.click={on.preview()}
     >

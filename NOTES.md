@@ -6,6 +6,7 @@
   list its roof as a site too.
 - **Can an owner have several buildings?** Here they can, and may answer differently for each. Their
   place in the ranking supposes a yes for all of their sites, except any they've refused or withdrawn.
+  So a site that any volunteer adds puts its owner back among the undecided, and changes no answer.
 - **Is an owner who has said yes still undecided?** No. They leave the ranking and wait for the
   coordinator, and until then nobody else's figure counts on them.
 - **Does a test go stale?** The brief sets no age, so a link counts until a later test of it fails.

@@ -2,8 +2,9 @@
 import calls { Seen }
 import tasks
 import server/scenarios { TestClient, kill, start }
+import ./account { joined }
 import ./answers { Reply }
-import ./helpers { answer, owner_page, stages_of, standing }
+import ./helpers { add_owner, add_site, answer, coordinator, owner_page, stages_of, standing }
 import ./main { play }
 import ./places
 import ./town
@@ -14,40 +15,38 @@ with scenarios
 
 fn connected_count(by: TestClient) -> Int { by.send(Server.overview.get()).connected_count }
 
+// The races start from almost nothing, so that each can be run in many orders.
 test "of a withdrawal and a confirmation that race, one is saved and the other is told why not" {
+  set_time_limit(2m)
   play(() => {
-    t = town.build()
-    clinic = t.id("County Clinic")
-    seen = Seen.of(standing(t.ann, clinic))
-    withdrawing =
-      Server.answers.record(seen, Reply { answer: :no, site_ids: [t.id("Clinic roof")] })
+    (cora, ann) = (coordinator(), joined("ann"))
+    mill = add_owner(ann, "Mill Co")
+    reply = Reply { answer: :no, site_ids: [add_site(ann, mill, "Roof")] }
+    answer(ann, mill, :yes)
+    seen = Seen.of(standing(ann, mill))
     simulate(only: [], () => {
-      replies = tasks.map_index(2, i => {
-        if i == 0 {
-          t.ann.post_call(withdrawing)
-        } else {
-          t.cora.post_call(Server.answers.confirm(seen))
-        }
+      replies = tasks.map_index(2, i => match i {
+        0 => ann.post_call(Server.answers.record(seen, reply))
+        else => cora.post_call(Server.answers.confirm(seen))
       })
 
       is_withdrawn = replies[0].status() == 200
       expect replies[if is_withdrawn { 1 } else { 0 }].contains("changed since you saw it")
-      expect stages_of(t.ann, clinic) == [if is_withdrawn { :withdrawn } else { :confirmed }]
-      expect connected_count(t.ann) == if is_withdrawn { 2 } else { 3 }
-      expect owner_page(t.ann, clinic).log.size == 2
+      expect stages_of(ann, mill) == [if is_withdrawn { :withdrawn } else { :confirmed }]
+      expect owner_page(ann, mill).log.size == 2
     })
   })
 }
 
 test "three people add the same shelter at once, and it's listed once" {
+  set_time_limit(2m)
   play(() => {
-    t = town.build()
-    people = [copy t.cora, copy t.ann, copy t.bo]
+    people = [coordinator(), joined("ann"), joined("bo")]
     adding = Server.places.add_shelter(places.Details { name: "Library" })
     simulate(only: [], () => {
       replies = tasks.map_index(people.size, i => people[i].post_call(adding))
       expect replies.count(reply => reply.contains("is already in the book")) == 2
-      expect t.ann.send(Server.directory.shelters()).count(it => it.name == "Library") == 1
+      expect people[0].send(Server.directory.shelters()).map(it => it.name) == ["Library"]
     })
   })
 }

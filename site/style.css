@@ -55,7 +55,12 @@ fieldset[name=code] { display: contents }
 .notes { max-width: 44rem; white-space: pre-wrap; overflow-wrap: anywhere }
 
 /* A main column with a narrower one beside it, which goes below on a small screen. */
-.with-aside { display: grid; gap: 1.25rem; grid-template-columns: minmax(0, 1fr); align-items: start }
+.with-aside {
+  display: grid;
+  gap: 1.25rem;
+  grid-template-columns: minmax(0, 1fr);
+  align-items: start;
+}
 @media (min-width: 56rem) { .with-aside { grid-template-columns: minmax(0, 1fr) 20rem } }
 .roomy, .with-aside > aside { --gap: 1.25rem }
 

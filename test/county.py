@@ -50,7 +50,8 @@ def add_places():
     sites_of = {owner: [] for owner in owners}
     for n in range(SITES):
         owner = owners[n % OWNERS]
-        sites_of[owner].append(call("places/add_site", owner_id=owner, details={"name": f"Roof {n}"}))
+        site = call("places/add_site", owner_id=owner, details={"name": f"Roof {n}"})
+        sites_of[owner].append(site)
     shelters = [call("places/add_shelter", details={"name": f"Hall {n}"}) for n in range(SHELTERS)]
     return set(shelters), sites_of
 
@@ -96,7 +97,8 @@ def timed(export, **arguments):
 def check():
     dice = random.Random(1)
     shelters, sites_of = add_places()
-    links = add_links(dice, sorted(shelters) + [site for sites in sites_of.values() for site in sites])
+    all_sites = [site for sites in sites_of.values() for site in sites]
+    links = add_links(dice, sorted(shelters) + all_sites)
     agreeing = dice.sample(list(sites_of), OWNERS * 6 // 10)
     add_hosts(agreeing, sites_of)
 
@@ -110,7 +112,10 @@ def check():
     assert 0 < len(today) < SHELTERS and any(gains.values()), "this network tests too little"
 
     overview = timed("overview/get")
-    ranking = [(it["owner"]["id"], {s["id"] for s in it["shelters"]}) for it in overview["undecided"]]
+    ranking = [
+        (lead["owner"]["id"], {shelter["id"] for shelter in lead["shelters"]})
+        for lead in overview["undecided"]
+    ]
     assert overview["connected_count"] == len(today)
     assert dict(ranking) == gains
     assert [len(gain) for _, gain in ranking] == sorted(map(len, gains.values()), reverse=True)

@@ -2,7 +2,14 @@
 header { min-height: 1.875rem }
 .previewing { border-color: var(--warning-mark); box-shadow: 0 0 0 1px var(--warning-mark) }
 
-.key { display: flex; flex-wrap: wrap; gap: 0.25rem 1.25rem; padding: 0; color: var(--muted-foreground); font-size: 0.8125rem }
+.key {
+  display: flex;
+  flex-wrap: wrap;
+  gap: 0.25rem 1.25rem;
+  padding: 0;
+  color: var(--muted-foreground);
+  font-size: 0.8125rem;
+}
 .key li { display: flex; gap: 0.5rem; align-items: center; margin: 0 }
 .key li::before { content: ""; width: 1.5rem; border-top: var(--line) }
 .on { --line: 3px solid var(--success-mark) }

@@ -29,7 +29,13 @@
 .lost, .shelter.off { --ink: var(--destructive); --mark: var(--destructive); --fill: var(--card) }
 .lost { --fill: var(--destructive-soft) }
 
-.edge { fill: none; stroke: var(--mark); stroke-width: 0.2; stroke-linecap: round; transition: stroke 0.2s, opacity 0.2s }
+.edge {
+  fill: none;
+  stroke: var(--mark);
+  stroke-width: 0.2;
+  stroke-linecap: round;
+  transition: stroke 0.2s, opacity 0.2s;
+}
 .edge.faded { opacity: 0.15 }
 .edge.off { stroke-width: 0.1; stroke-dasharray: 0.25 0.3 }
 .edge.gained { stroke-width: 0.3 }
@@ -54,7 +60,13 @@
 }
 .node:hover { box-shadow: 0 0 0 0.2em color-mix(in oklab, var(--mark) 35%, transparent) }
 .node > :global(svg) { grid-row: span 2; width: 1.3em; height: 1.3em; color: var(--ink) }
-.name { display: -webkit-box; overflow: hidden; font-weight: 600; -webkit-box-orient: vertical; -webkit-line-clamp: 2 }
+.name {
+  display: -webkit-box;
+  overflow: hidden;
+  font-weight: 600;
+  -webkit-box-orient: vertical;
+  -webkit-line-clamp: 2;
+}
 .state { color: var(--ink); font-size: 0.875em; white-space: nowrap }
 
 /* Sites are rounded, so that they can be told from shelters at a glance. */
@@ -62,4 +74,9 @@
 .site.off { border-style: dashed }
 .refused.off { --fill: var(--muted) }
 .refused.off .name { color: var(--muted-foreground); text-decoration: line-through }
-.headquarters { --ink: var(--primary-foreground); --mark: var(--primary); --fill: var(--primary); color: var(--ink) }
+.headquarters {
+  --ink: var(--primary-foreground);
+  --mark: var(--primary);
+  --fill: var(--primary);
+  color: var(--ink);
+}

@@ -1,6 +1,13 @@
 .leads { display: grid; margin: 0 -0.5rem; padding: 0; list-style: none }
 .leads:empty { display: none }
-li { display: flex; gap: 0.75rem; align-items: center; margin: 0; padding: 0.5rem; border-radius: var(--radius) }
+li {
+  display: flex;
+  gap: 0.75rem;
+  align-items: center;
+  margin: 0;
+  padding: 0.5rem;
+  border-radius: var(--radius);
+}
 li.shown { background: var(--muted) }
 li > div { display: grid; flex: 1; min-width: 0; justify-items: start }
 

@@ -11,7 +11,12 @@
 .figures dd { margin: 0; font-size: 1.5rem; font-weight: 650 }
 
 .board { margin-bottom: 1.25rem }
-.board, .halves { display: grid; gap: 1.25rem; grid-template-columns: minmax(0, 1fr); align-items: start }
+.board, .halves {
+  display: grid;
+  gap: 1.25rem;
+  grid-template-columns: minmax(0, 1fr);
+  align-items: start;
+}
 
 @media (min-width: 60rem) {
   .board { grid-template-columns: 21rem minmax(0, 1fr) }

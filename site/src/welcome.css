@@ -1,6 +1,13 @@
 .welcome { display: grid; min-height: 100dvh; padding: 0 }
 
-.pitch { display: flex; flex-direction: column; gap: 0.75rem; padding: 2rem 1.5rem 0; background: var(--navy); color: #fff }
+.pitch {
+  display: flex;
+  flex-direction: column;
+  gap: 0.75rem;
+  padding: 2rem 1.5rem 0;
+  background: var(--navy);
+  color: #fff;
+}
 .pitch > :global(svg):first-child { width: 2.5rem; height: 2.5rem; color: var(--warning-mark) }
 .pitch h1 { margin: 0; font-size: clamp(1.75rem, 4vw, 2.75rem) }
 .pitch p { max-width: 28rem; margin: 0; color: #c5d2e4; font-size: 1.125rem }

@@ -5,7 +5,7 @@ import server/scenarios { TestClient }
 import ../share/stages { Answer, Stage }
 import ./account { signed_in }
 import ./answers { Reply, Standing }
-import ./links { Report }
+import ./links { ListedLink, Report }
 import ./owners { OwnerPage }
 import ./directory { PlacePage }
 import ./places { Details }
@@ -65,7 +65,18 @@ pub fn record_test(
   to: Str,
   worked: Bool = true,
   on: Str = "2027-02-27",
+  note: Str = "",
 ) {
   tested_on = time.Date.parse(on) else panic("that isn't a date")
-  by.send(Server.links.record(Report { from, to, worked, tested_on }))
+  by.send(Server.links.record(Report { from, to, worked, tested_on, note }))
+}
+
+// The test that's listed for two places, whichever way round they're given.
+pub fn listed_test(by: TestClient, a: Str, b: Str) -> ListedLink? {
+  by.send(Server.links.list(a)).first_where(it => it.link.from.id == b or it.link.to.id == b)
+}
+
+pub fn remove_test(by: TestClient, a: Str, b: Str) {
+  listed = listed_test(by, a, b) else panic("that pair has no test")
+  by.send(Server.links.remove(Seen.of(listed.link)))
 }

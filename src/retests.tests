@@ -1,5 +1,6 @@
 // Pairs that are tested more than once, and what stands as their tests are removed.
-import server/scenarios { TestClient }
+import random
+import server/scenarios { TestClient, kill, start }
 import ./helpers {
   add_headquarters, add_owner, add_shelter, add_site, answer, confirm, coordinator, listed_test,
   record_test, remove_test,
@@ -8,6 +9,7 @@ import ./main { play }
 import ./overview
 import ./people { invited }
 import ./rows { headquarters_id }
+import ./links
 
 with scenarios
 
@@ -53,5 +55,117 @@ test "when a mistaken test is removed, the one before it stands, and is still it
     expect listed_test(v.ann, headquarters_id, v.tower)?.may_remove == false
     expect v.remove(v.ann) fails e and e.kind is :forbidden
     expect v.standing() == first_test
+  })
+}
+
+// ## Against a plain list of every test that hasn't been removed
+
+table Person | label: Str {
+  cora       | "Coordinator"
+  ann        | "Ann"
+  bo         | "Bo"
+}
+
+// The far end of a pair, whose near end is the tower.
+type End = hall | school
+data Trial { by: Person, end: End, worked: Bool, day: Int }
+type Step = record(Trial, is_reversed: Bool) | remove(Person, End) | restart
+
+// A scene only runs a few times, so each takes many steps. The days creep forward, and often tie.
+fn draw_steps(seed: Int) -> List<Step> {
+  var dice = random.new(seed), steps = List<Step>()
+  for i in 0..60 {
+    (by, end) = (Person.all[dice.below(3)], End.all[dice.below(2)])
+    trial = Trial { by, end, worked: dice.below(2) == 0, day: 10 + i / 5 + dice.below(3) }
+    steps.push(match dice.below(20) {
+      0 => :restart
+      1..=8 => :remove(by, end)
+      else => :record(trial, dice.below(2) == 0)
+    })
+  }
+
+  steps
+}
+
+// `order` is when it was recorded, and is also its note.
+data Kept { trial: Trial, order: Int }
+
+fn latest(kept: [Kept], end: End) -> Kept? {
+  kept.filter(it => it.trial.end == end).max_by(it => (it.trial.day, it.order))
+}
+
+fn Village.client(self, person: Person) -> TestClient {
+  match person {
+    :cora => @cora
+    :ann => @ann
+    :bo => @bo
+  }
+}
+
+fn Village.id(self, end: End) -> Text {
+  if end is :hall { headquarters_id } else { @school }
+}
+
+// Takes a step in both the book and the list, and expects them to refuse the same ones.
+fn Village.take_step(self, step: Step, order: Int, edit kept: List<Kept>) {
+  match step {
+    :record(trial, is_reversed) => {
+      (a, b) = if is_reversed { (@id(trial.end), @tower) } else { (@tower, @id(trial.end)) }
+      (by, on) = (@client(trial.by), "2027-02-{trial.day}")
+      if latest(kept, trial.end) is some(standing) and trial.day < standing.trial.day {
+        expect record_test(by, a, b, worked: trial.worked, on: on) fails e and e.kind is :invalid
+      } else {
+        record_test(by, a, b, worked: trial.worked, on: on, note: "{order}")
+        kept.push(Kept { trial, order })
+      }
+    }
+    :remove(person, end) => if latest(kept, end) is some(standing) {
+      if person is :cora or person == standing.trial.by {
+        remove_test(@client(person), @tower, @id(end))
+        kept.retain(it => it != standing)
+      } else {
+        expect remove_test(@client(person), @tower, @id(end)) fails e and e.kind is :forbidden
+      }
+    }
+    :restart => {
+      kill()
+      start([])
+    }
+  }
+}
+
+fn Village.expect_to_match(self, kept: [Kept]) {
+  standing = End.all.filter_map(end => latest(kept, end))
+  listed = @ann.send(Server.links.list(none)).map(it => {
+    "{it.link.worked} {it.link.tested_on} {it.link.recorder} {it.link.note} {it.may_remove}"
+  })
+
+  expected = standing.map(it => {
+    Trial { by, worked, day, .. } = it.trial
+    "{worked} 2027-02-{day} {by.label} {it.order} {by is :ann}"
+  })
+
+  expect listed.sorted() == expected.sorted()
+  overview = @ann.send(Server.overview.get())
+  expect overview.link_count == standing.count(it => it.trial.worked)
+  expect overview.connected_count == if overview.link_count == 2 { 1 } else { 0 }
+}
+
+test "whatever is recorded and removed, each pair's latest remaining test stands" (seed: Int) {
+  set_time_limit(5m)
+  play(() => {
+    v = Village()
+    for end in End.all { remove_test(v.bo, v.tower, v.id(end)) }
+    var kept = List<Kept>()
+    for order, step in draw_steps(seed) {
+      v.take_step(step, order, edit kept)
+      v.expect_to_match(kept)
+    }
+
+    // Removing all that's left brings each earlier test back into view.
+    while kept.last() is some(last) {
+      v.take_step(:remove(last.trial.by, last.trial.end), 0, edit kept)
+      v.expect_to_match(kept)
+    }
   })
 }

@@ -39,12 +39,6 @@ pub fn confirms_nothing(before: State, after: State) -> Bool {
   })
 }
 
-pub fn removes_only_own_tests(before: State, after: State, user_id: Str) -> Bool {
-  after.links.all_changes(before.links, (_, old_test, new_test) => {
-    new_test is not none or old_test?.recorder_id == user_id
-  })
-}
-
 pub fn removes_no_place(before: State, after: State) -> Bool {
   after.places.all_changes(before.places, (_, _, place) => place is not none)
 }
@@ -93,6 +87,14 @@ pub fn log_is_honest(before: State, after: State, user_id: Str, now: Moment) -> 
 pub fn tests_are_signed(before: State, after: State, user_id: Str) -> Bool {
   after.links.all_changes(before.links, (_, _, new_test) => {
     new_test is none or new_test?.recorder_id == user_id
+  })
+}
+
+// Putting another test in its place counts as losing it, whoever does that.
+pub fn tests_are_kept(before: State, after: State, user_id: Str, is_coordinator: Bool) -> Bool {
+  after.links.all_changes(before.links, (_, old_test, new_test) => {
+    test = old_test else return true
+    new_test is none and (is_coordinator or test.recorder_id == user_id)
   })
 }
 

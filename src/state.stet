@@ -94,6 +94,12 @@ pub State is saved_state.Stored {
     )
     proved require kept_log
 
+    kept_tests = tx.keeps_rule(
+      "a test is never lost or altered, unless its recorder or a coordinator removes it",
+      rules.tests_are_kept(before, after, user_id, is_coordinator),
+    )
+    proved require kept_tests
+
     tx.guard_rule("every answer is logged", rules.answers_are_logged(before, after))
     tx.guard_rule(
       "a test is recorded in its recorder's name",
@@ -116,10 +122,6 @@ pub State is saved_state.Stored {
     tx.guard_rule(
       "only an owner's volunteer or a coordinator can write in their log",
       rules.logs_only_for_own_owners(before, after, user_id),
-    )
-    tx.guard_rule(
-      "only its recorder or a coordinator can remove a test",
-      rules.removes_only_own_tests(before, after, user_id),
     )
     tx.guard_rule("only a coordinator can remove a place", rules.removes_no_place(before, after))
     tx.guard_rule(

@@ -153,8 +153,14 @@ test "every site's owner is in the book" {
 }
 
 test "a test is recorded in its recorder's name" {
-  expect is_allowed("bo", db => db.links.put(("agreed", "hall"), test_by("bo")))
-  expect not is_allowed("cora", db => db.links.put(("agreed", "hall"), test_by("bo")))
+  expect is_allowed("bo", db => db.links.put(("confirmed", "hall"), test_by("bo")))
+  expect not is_allowed("cora", db => db.links.put(("confirmed", "hall"), test_by("bo")))
+}
+
+test "nobody can alter a test, or lose it by recording another" {
+  user_id = each("ann", "bo", "cora")
+  failure = LinkTest { ..test_by(user_id), worked: false }
+  expect not is_allowed(user_id, db => db.links.put(("agreed", "hall"), failure))
 }
 
 test "only its recorder or a coordinator can remove a test" {

@@ -22,7 +22,8 @@ Who may see and do what:
 - Only a coordinator can confirm an agreement, correct a confirmed site, assign an owner, set up
   headquarters, remove a place or an owner, or manage people. A volunteer who adds an owner is
   assigned to them.
-- A test is recorded in its recorder's name, and only they or a coordinator can remove it.
+- A test is recorded in its recorder's name. While both of its places are in the book, it's never
+  lost or altered unless they or a coordinator remove it.
 
 The network:
 - A shelter counts as connected only if tested links lead to it from headquarters, and every place
@@ -32,6 +33,8 @@ The network:
   be confirmed again.
 - A new site starts with no answer, whatever its owner has said about others. It never changes owner.
 - Undecided owners are ranked by how many more shelters their yes alone would connect.
+- Recording a test and then removing it leaves the links, the connected shelters and the ranking as
+  they were.
 - Every answer and confirmation is logged with who recorded it and when. The log can't be edited,
   and goes only when its owner is removed.
 - Removing an owner removes their contact details and notes.
@@ -40,13 +43,19 @@ The network:
 - Nobody confirms, answers for or removes something that has changed since they saw it.
 
 ## Other rules
-- A link works both ways, and a pair's latest test decides whether it counts. A test can't be dated
-  in the future, or before the one on record. Of two on one day, the one recorded later stands.
+- A link works both ways. A pair's latest test stands, and decides whether it counts. Of two on one
+  day, the one recorded later stands.
+- A test can't be dated in the future, or before the one that stands. A removed test holds nothing
+  back.
+- The lists show just the test that stands for each pair, and only that one can be removed.
+- Removing a test takes away that test alone. The pair's latest remaining test then stands, with its
+  own result, date, note and recorder. If none remains, the pair is untested.
 - A no for a site that was agreed or confirmed is a withdrawal. "Thinking it over" also ends a
   confirmation, and a repeated yes doesn't.
 - Owners with the same figure are ranked by name. Those who would connect nothing are listed last.
 - No two places have the same name, and no two owners do, ignoring capitals.
-- Removing a place removes its tests. An owner can be removed once they have no sites.
+- Removing a place removes all of its tests, earlier ones too.
+- An owner can be removed once they have no sites.
 - There can be several coordinators.
 - Disabling someone, or canceling their invitation, leaves their owners unassigned.
 - People can change their own name, but not to one that someone else has.

@@ -5,7 +5,7 @@ import calls
 import server/backend { User }
 import server/private_rows { Private }
 import ./roles
-import ./rows { LinkTest, Owner, Place }
+import ./rows { LinkTest, Owner, Pair, Place }
 import ./state { State }
 
 pub fn is_coordinator(user: User) -> Bool { roles.is_coordinator(user.role) }
@@ -69,7 +69,7 @@ pub fn may_remove_test(user: User, saved: LinkTest) -> Bool {
   is_coordinator(user) or saved.recorder_id == user.id
 }
 
-pub fn test_to_remove(db: State, user: User, pair: (Text, Text)) -> LinkTest {
+pub fn test_to_remove(db: State, user: User, pair: Pair) -> LinkTest {
   saved = db.links.get(pair) else fail calls.not_found("That test has already been removed.")
   if not may_remove_test(user, saved) {
     fail calls.forbidden("Only whoever recorded a test, or a coordinator, can remove it.")

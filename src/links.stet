@@ -1,26 +1,30 @@
-// The radio tests between pairs of places. Only a pair's latest test is kept.
+// The radio tests between pairs of places. A pair's latest test stands, and the ones before it are
+// kept in case it's removed.
 import calls { Seen }
 import time
 import server/backend { Tx, User }
 import ./access
 import ./account
 import ./named { Named }
-import ./rows { Line, LinkTest }
+import ./rows { Line, LinkTest, Pair }
 import ./state { State }
 
+// A pair, and the test that stands for it.
 pub data Link {
   from: Named,
   to: Named,
+  test_id: Text,
   worked: Bool,
   tested_on: time.Date,
   note: Text,
   recorder: Text,
 }
 
-fn Link.new(db: State, pair: (Text, Text), saved: LinkTest) -> Link {
+fn Link.new(db: State, pair: Pair, saved: LinkTest) -> Link {
   Link {
     from: Named { id: pair.0, name: access.place(db, pair.0).name },
     to: Named { id: pair.1, name: access.place(db, pair.1).name },
+    test_id: saved.id,
     worked: saved.worked,
     tested_on: saved.tested_on,
     note: saved.note,
@@ -30,7 +34,7 @@ fn Link.new(db: State, pair: (Text, Text), saved: LinkTest) -> Link {
 
 pub data ListedLink { link: Link, may_remove: Bool }
 
-// Every test, or just those of one place.
+// Every tested pair, or just those of one place.
 export query list(user: User, db: State, place_id: Text?) -> List<ListedLink> {
   tests = match place_id {
     some(id) => db.links.all_with_key(it => it.end, id).to_list()
@@ -59,13 +63,17 @@ export mutation record(user: User, edit db: State, edit tx: Tx, report: Report) 
     fail calls.invalid("A test can't be dated in the future.", field: "tested_on")
   }
 
-  pair = pair_of(from, to)
-  if db.links.get(pair) is some(latest) and latest.tested_on > tested_on {
-    message = "A later test of this pair, on {latest.tested_on}, is already on record."
-    fail calls.invalid(message, field: "tested_on")
+  (pair, id) = (pair_of(from, to), tx.new_id())
+  if db.links.get(pair) is some(latest) {
+    if latest.tested_on > tested_on {
+      message = "A later test of this pair, on {latest.tested_on}, is already on record."
+      fail calls.invalid(message, field: "tested_on")
+    }
+
+    db.earlier_tests.insert((pair.0, pair.1, id), latest)
   }
 
-  db.links.put(pair, LinkTest { worked, tested_on, note, recorder_id: user.id })
+  db.links.put(pair, LinkTest { id, worked, tested_on, note, recorder_id: user.id })
 }
 
 // For a test that was entered by mistake. A link that has stopped working gets a failed test.
@@ -73,14 +81,36 @@ export mutation remove(user: User, edit db: State, seen: Seen<Link>) {
   pair = pair_of(seen.value.from.id, seen.value.to.id)
   saved = access.test_to_remove(db, user, pair)
   seen.check_unchanged(Link(db, pair, saved))
-  db.links.remove(pair)
+  if db.test_before(pair, saved) is some(earlier) {
+    db.links.put(pair, earlier)
+    db.earlier_tests.remove((pair.0, pair.1, saved.id))
+  } else {
+    db.links.remove(pair)
+  }
 }
 
 pub fn remove_all_at(edit db: State, place_id: Str) {
-  for pair in db.links.all_with_key(it => it.end, place_id).keys() { db.links.remove(pair) }
+  claim has_same_tests_elsewhere(old db, db, place_id)
+
+  spec before = db
+  for pair in db.links.all_with_key(it => it.end, place_id).keys() {
+    invariant has_same_tests_elsewhere(before, db, place_id)
+
+    db.links.remove(pair)
+    _ = db.earlier_tests.remove_range(:under(pair))
+  }
+}
+
+spec fn has_same_tests_elsewhere(before: State, after: State, place_id: Str) -> Bool {
+  every a: Text, b: Text, id: Text {
+    if a != place_id and b != place_id {
+      after.links.row((a, b)) == before.links.row((a, b))
+        and after.earlier_tests.row((a, b, id)) == before.earlier_tests.row((a, b, id))
+    }
+  }
 }
 
 // A link works both ways, so its key has the lesser id first.
-fn pair_of(a: Str, b: Str) -> (Text, Text) {
+fn pair_of(a: Str, b: Str) -> Pair {
   if a < b { (a, b) } else { (b, a) }
 }

@@ -46,14 +46,12 @@ test "a test can be removed by its recorder or a coordinator, and only they are 
   play(() => {
     (cora, ann, bo) = (coordinator(), joined("ann"), joined("bo"))
     (hall, gym) = (add_shelter(ann, "Hall"), add_shelter(ann, "Gym"))
-    for (person, is_allowed) in [(copy bo, false), (copy ann, true), (copy cora, true)] {
-      record_test(ann, hall, gym)
-      listed = copy person.send(Server.links.list(none))[0]
-      reply = person.post_call(Server.links.remove(Seen.of(listed.link)))
-      expect listed.may_remove == is_allowed
-        and reply.status() == if is_allowed { 200 } else { 403 }
-      expect summary(ann).is_empty() == is_allowed
-    }
+    (person, is_allowed) = [(copy bo, false), (copy ann, true), (copy cora, true)][each(0..3)]
+    record_test(ann, hall, gym)
+    listed = copy person.send(Server.links.list(none))[0]
+    reply = person.post_call(Server.links.remove(Seen.of(listed.link)))
+    expect listed.may_remove == is_allowed and reply.status() == if is_allowed { 200 } else { 403 }
+    expect summary(ann).is_empty() == is_allowed
   })
 }
 

@@ -54,13 +54,23 @@ pub PlaceIndexes is store.Indexes<Text, Place> {
 
 // ## Links
 
-// The latest test between two places.
-pub data LinkTest { worked: Bool, tested_on: time.Date, note: Line, recorder_id: Text }
+// The ids of two places, with the lesser first.
+pub type Pair = (Text, Text)
+
+// A test between two places. `id` tells it from the pair's other tests, however alike they are.
+// It's empty for one that was saved before tests had ids, which is always the first of its pair.
+pub data LinkTest {
+  id: Text = "",
+  worked: Bool,
+  tested_on: time.Date,
+  note: Line,
+  recorder_id: Text,
+}
 
 pub data LinkIndexes { end: store.Index<Text> }
 
-pub LinkIndexes is store.Indexes<(Text, Text), LinkTest> {
-  fn add_keys(edit self, pair: (Text, Text), _test: LinkTest) {
+pub LinkIndexes is store.Indexes<Pair, LinkTest> {
+  fn add_keys(edit self, pair: Pair, _test: LinkTest) {
     @end.add(pair.0)
     @end.add(pair.1)
   }

@@ -1,6 +1,6 @@
 // The tests behind `State.rules`. Each compares the book before a change with the book after it.
 // Those that take a `user_id` say what that volunteer may do, and coordinators aren't held to them.
-import ./rows { Place, headquarters_id }
+import ./rows { Pair, Place, headquarters_id }
 import ./state { State }
 
 // ## What a volunteer may change
@@ -84,18 +84,45 @@ pub fn log_is_honest(before: State, after: State, user_id: Str, now: Moment) -> 
   })
 }
 
+// A test that only moves between the two tables keeps its recorder.
 pub fn tests_are_signed(before: State, after: State, user_id: Str) -> Bool {
-  after.links.all_changes(before.links, (_, _, new_test) => {
-    new_test is none or new_test?.recorder_id == user_id
+  standing_are_signed = after.links.all_changes(before.links, (pair, old_test, new_test) => {
+    test = new_test else return true
+    test.recorder_id == user_id
+      or (old_test is some(removed) and before.test_before(pair, removed) == test)
   })
+
+  earlier_once_stood = after.earlier_tests.all_changes(
+    before.earlier_tests,
+    ((a, b, _), _, new_test) => { new_test is none or new_test == before.links.get((a, b)) },
+  )
+
+  standing_are_signed and earlier_once_stood
 }
 
-// Putting another test in its place counts as losing it, whoever does that.
+// A test stops standing when it's put behind a later one, or is removed and leaves the one before
+// it. An earlier test only moves in order to stand again.
 pub fn tests_are_kept(before: State, after: State, user_id: Str, is_coordinator: Bool) -> Bool {
-  after.links.all_changes(before.links, (_, old_test, new_test) => {
+  standing_are_kept = after.links.all_changes(before.links, (pair, old_test, new_test) => {
     test = old_test else return true
-    new_test is none and (is_coordinator or test.recorder_id == user_id)
+    is_behind = new_test is some(later) and after.test_before(pair, later) == test
+    is_removed = new_test == before.test_before(pair, test)
+    may_remove = is_coordinator or test.recorder_id == user_id
+    is_behind or (is_removed and may_remove) or not has_both_places(after, pair)
   })
+
+  earlier_are_kept = after.earlier_tests.all_changes(
+    before.earlier_tests,
+    ((a, b, _), old_test, _) => {
+      old_test is none or old_test == after.links.get((a, b)) or not has_both_places(after, (a, b))
+    },
+  )
+
+  standing_are_kept and earlier_are_kept
+}
+
+fn has_both_places(db: State, pair: Pair) -> Bool {
+  db.places.has(pair.0) and db.places.has(pair.1)
 }
 
 pub fn removed_owners_are_forgotten(before: State, after: State) -> Bool {
@@ -138,4 +165,16 @@ pub fn links_join_places(before: State, after: State) -> Bool {
   })
 
   ends_exist and none_left_behind
+}
+
+pub fn earlier_tests_have_links(before: State, after: State) -> Bool {
+  links_exist = after.earlier_tests.all_changes(before.earlier_tests, ((a, b, _), _, new_test) => {
+    new_test is none or after.links.has((a, b))
+  })
+
+  none_left_behind = after.links.all_changes(before.links, (pair, _, new_test) => {
+    new_test is not none or after.earlier_tests.count_under(pair) == 0
+  })
+
+  links_exist and none_left_behind
 }

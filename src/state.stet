@@ -7,7 +7,7 @@ import server/store
 import ./roles { Role }
 import ./rules
 import ./rows {
-  Contact, Entry, EntryIndexes, LinkIndexes, LinkTest, Name, Note, Owner, OwnerIndexes, Place,
+  Contact, Entry, EntryIndexes, LinkIndexes, LinkTest, Name, Note, Owner, OwnerIndexes, Pair, Place,
   PlaceIndexes,
 }
 
@@ -19,8 +19,12 @@ pub type State {
   pub places: Places = store.Table(),                                                  // by id
   pub owners: store.Table<Text, Owner, store.InMemory, OwnerIndexes> = store.Table(),  // by id
 
-  // By the ids of the two places, with the lesser first.
-  pub links: store.Table<(Text, Text), LinkTest, store.InMemory, LinkIndexes> = store.Table(),
+  // The test that stands for each pair, which is its latest.
+  pub links: store.Table<Pair, LinkTest, store.InMemory, LinkIndexes> = store.Table(),
+
+  // Every other test, by its pair and the id of the test that took its place. It stands again if
+  // that one is removed.
+  pub earlier_tests: store.Table<(Text, Text, Text), LinkTest> = store.Table(),
 
   // By the owner's id, which is also what each row is private to.
   pub contacts: store.Table<Text, Private<Contact>> = store.Table(),
@@ -36,6 +40,14 @@ pub fn State.is_assigned(self, user_id: Str, owner_id: Str) -> Bool {
     == (@owners.row(owner_id) is some(owner) and owner.volunteer_id is some(id) and id == user_id)
 
   @owners.get(owner_id)?.volunteer_id == user_id
+}
+
+// The test that would stand if this one were removed.
+pub fn State.test_before(self, pair: Pair, test: LinkTest) -> LinkTest? {
+  // The rules and the code both call this too.
+  claim result == @earlier_tests.row((pair.0, pair.1, test.id))
+
+  @earlier_tests.get((pair.0, pair.1, test.id))
 }
 
 pub State is store.Tables
@@ -61,7 +73,17 @@ pub State is saved_state.Stored {
   // saved.
   fn rules(before: State, after: State, edit tx: saved_state.Tx) {
     // A new table won't compile until it's listed here, and it should then get a rule.
-    State { names: _, places: _, owners: _, links: _, contacts: _, log: _, notes: _ } = after
+    State {
+      names: _,
+      places: _,
+      owners: _,
+      links: _,
+      earlier_tests: _,
+      contacts: _,
+      log: _,
+      notes: _,
+    } = after
+
     (user_id, is_coordinator) = (tx.user_id, roles.is_coordinator(tx.role))
 
     kept_answers = tx.keeps_rule(
@@ -137,6 +159,10 @@ pub State is saved_state.Stored {
     checks.guard_rule(
       "every link joins two different places that are in the book",
       rules.links_join_places(before, after),
+    )
+    checks.guard_rule(
+      "earlier tests are only kept for a pair that has one standing",
+      rules.earlier_tests_have_links(before, after),
     )
   }
 }

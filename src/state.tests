@@ -6,7 +6,7 @@ import ../share/stages { Stage }
 import ./rows { Kind, headquarters_id }
 
 // Ann looks after the mill's owner, who has a site at each stage, under that stage's name. The zoo
-// has no sites left.
+// has no sites left. Bo tested the withdrawn site with the hall, and then Ann did.
 fn sample_state() -> State {
   var db = State {}
   put_place(edit db, headquarters_id, :headquarters)
@@ -15,15 +15,23 @@ fn sample_state() -> State {
   for stage in Stage.all { put_place(edit db, stage.name, :site("mill", stage)) }
   db.log.put(("mill", "1"), entry_by("ann"))
   db.links.put(("agreed", "hall"), test_by("ann"))
+  db.links.put(retested, test_by("ann"))
+  db.earlier_tests.put(behind("ann"), test_by("bo"))
   put_owner(edit db, "zoo", none)
   db.log.put(("zoo", "1"), entry_by("ann"))
   db.notes.put(("zoo", "1"), Private("zoo", Note { text: "Never ring again." }))
   db
 }
 
+// Its id is its recorder's.
 fn test_by(recorder_id: Str) -> LinkTest {
-  LinkTest { worked: true, tested_on: time.date(Moment.epoch()), note: "", recorder_id }
+  tested_on = time.date(Moment.epoch())
+  LinkTest { id: recorder_id, worked: true, tested_on, note: "", recorder_id }
 }
+
+const retested: Pair = ("hall", "withdrawn")
+
+fn behind(test_id: Str) -> (Text, Text, Text) { (retested.0, retested.1, test_id) }
 
 fn entry_by(author_id: Str) -> Entry {
   Entry { at: Moment.epoch(), author_id, event: :yes, site_names: [], shelter_change: 0 }
@@ -155,17 +163,50 @@ test "every site's owner is in the book" {
 test "a test is recorded in its recorder's name" {
   expect is_allowed("bo", db => db.links.put(("confirmed", "hall"), test_by("bo")))
   expect not is_allowed("cora", db => db.links.put(("confirmed", "hall"), test_by("bo")))
+  expect not is_allowed("cora", db => db.earlier_tests.put(behind("bo"), test_by("dee")))
+
+  recorder_id = each("cora", "dee")
+  is_recorded = is_allowed("cora", db => {
+    db.earlier_tests.put(behind(recorder_id), test_by("ann"))
+    db.links.put(retested, test_by(recorder_id))
+  })
+
+  expect is_recorded == (recorder_id == "cora")
 }
 
 test "nobody can alter a test, or lose it by recording another" {
   user_id = each("ann", "bo", "cora")
   failure = LinkTest { ..test_by(user_id), worked: false }
   expect not is_allowed(user_id, db => db.links.put(("agreed", "hall"), failure))
+  expect not is_allowed(user_id, db => db.earlier_tests.put(behind("ann"), test_by("ann")))
+  expect not is_allowed(user_id, db => db.earlier_tests.remove(behind("ann")))
 }
 
 test "only its recorder or a coordinator can remove a test" {
   expect is_allowed(each("ann", "cora"), db => db.links.remove(("agreed", "hall")))
   expect not is_allowed("bo", db => db.links.remove(("agreed", "hall")))
+}
+
+test "a removal leaves the test before it standing, just as it was" {
+  user_id = each("ann", "bo", "cora")
+  left = each(some(test_by("bo")), some(LinkTest { ..test_by("bo"), note: "Faint." }), none)
+  is_removed = is_allowed(user_id, db => {
+    db.earlier_tests.remove(behind("ann"))
+    if left is some(test) { db.links.put(retested, test) } else { db.links.remove(retested) }
+  })
+
+  expect is_removed == (user_id != "bo" and left == test_by("bo"))
+}
+
+test "a place's earlier tests go with it" {
+  is_forgotten = each(true, false)
+  is_removed = is_allowed("cora", db => {
+    db.places.remove("withdrawn")
+    db.links.remove(retested)
+    if is_forgotten { db.earlier_tests.remove(behind("ann")) }
+  })
+
+  expect is_removed == is_forgotten
 }
 
 test "every link joins two different places that are in the book" {

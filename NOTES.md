@@ -50,6 +50,8 @@ The network:
 - The lists show just the test that stands for each pair, and only that one can be removed.
 - Removing a test takes away that test alone. The pair's latest remaining test then stands, with its
   own result, date, note and recorder. If none remains, the pair is untested.
+- The question before a removal gives the result, date and recorder of the test that would stand
+  afterward, or says that none would.
 - A no for a site that was agreed or confirmed is a withdrawal. "Thinking it over" also ends a
   confirmation, and a repeated yes doesn't.
 - Owners with the same figure are ranked by name. Those who would connect nothing are listed last.

@@ -18,7 +18,11 @@ pub data Link {
   tested_on: time.Date,
   note: Text,
   recorder: Text,
+  earlier: EarlierTest?,
 }
+
+// The test that would stand after a removal.
+pub data EarlierTest { worked: Bool, tested_on: time.Date, recorder: Text }
 
 fn Link.new(db: State, pair: Pair, saved: LinkTest) -> Link {
   Link {
@@ -29,6 +33,11 @@ fn Link.new(db: State, pair: Pair, saved: LinkTest) -> Link {
     tested_on: saved.tested_on,
     note: saved.note,
     recorder: account.name_of(db, saved.recorder_id),
+    earlier: db.test_before(pair, saved).map(it => EarlierTest {
+      worked: it.worked,
+      tested_on: it.tested_on,
+      recorder: account.name_of(db, it.recorder_id),
+    }),
   }
 }
 

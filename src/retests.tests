@@ -1,5 +1,6 @@
 // Pairs that are tested more than once, and what stands as their tests are removed.
 import random
+import test_tabs { BrowserTab, css }
 import server/scenarios { TestClient, kill, start }
 import ./helpers {
   add_headquarters, add_owner, add_shelter, add_site, answer, confirm, coordinator, listed_test,
@@ -55,6 +56,65 @@ test "when a mistaken test is removed, the one before it stands, and is still it
     expect listed_test(v.ann, headquarters_id, v.tower)?.may_remove == false
     expect v.remove(v.ann) fails e and e.kind is :forbidden
     expect v.standing() == first_test
+  })
+}
+
+// ## Through the page
+
+const remove_button = "Remove the test between Water tower and Town Hall"
+
+const advice =
+  "Do this if it was entered by mistake. If the link has stopped working, record a failed test."
+
+// Presses the pair's button, and returns what the question then says.
+fn ask_to_remove(tab: BrowserTab) -> List<Text> {
+  tab.click(remove_button)
+  tab.texts(css("dialog p"))
+}
+
+// The cells of each row on the Links screen, apart from its button.
+fn link_rows(tab: BrowserTab) -> List<Text> {
+  tab.texts(css("tbody td:not(:last-child)")).chunks(6).map(cells => cells.join("|"))
+}
+
+const school_row = "Water tower|Elm School|Worked|Feb 20, 2027|Bo|"
+const first_row = "Water tower|Town Hall|Worked|Feb 20, 2027|Bo|2 m, full quieting"
+
+test "the question says which test would stand, and the lists then show that one" with test_tabs {
+  play(() => {
+    v = Village()
+    v.record(v.ann, false, "2027-02-28")
+    tab = v.ann.open_tab(each("/links", "/places/headquarters"))
+    expect ask_to_remove(tab) == ["Bo's test of Feb 20, 2027, which worked, would stand. {advice}"]
+    tab.click("Remove it")
+    expect not tab.is_visible(remove_button)
+
+    tab.visit("/links")
+    expect link_rows(tab) == [school_row, first_row]
+    tab.visit("/places/headquarters")
+    expect tab.texts(css("#tests small, #tests .badge"))
+      == ["Feb 20, 2027, by Bo. 2 m, full quieting", "Worked"]
+  })
+}
+
+test "a coordinator removes a pair's tests one by one, until none remains" with test_tabs {
+  play(() => {
+    v = Village()
+    v.record(v.ann, false, "2027-02-25")
+    v.record(v.bo, true, "2027-02-25")
+    tab = v.cora.open_tab("/links")
+    expect ask_to_remove(tab) == ["Ann's test of Feb 25, 2027, which failed, would stand. {advice}"]
+    tab.click("Remove it")
+    expect link_rows(tab) == ["Water tower|Town Hall|Failed|Feb 25, 2027|Ann|", school_row]
+    expect v.connected_count() == 0
+
+    expect ask_to_remove(tab) == ["Bo's test of Feb 20, 2027, which worked, would stand. {advice}"]
+    tab.click("Remove it")
+    expect link_rows(tab) == [school_row, first_row] and v.connected_count() == 1
+
+    expect ask_to_remove(tab) == ["No test would remain for this pair. {advice}"]
+    tab.click("Remove it")
+    expect link_rows(tab) == [school_row] and v.connected_count() == 0
   })
 }
 

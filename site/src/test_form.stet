@@ -50,7 +50,8 @@ pub view RemoveTestButton(link: Link) {
     aria-label="Remove the test between {@pair}"
     on.click={
       question = "Remove the test between {@pair}?"
-      detail = "Do this if it was entered by mistake. If the link has stopped working, record a failed test."
+      advice = "Do this if it was entered by mistake. If the link has stopped working, record a failed test."
+      detail = "{what_would_stand(link)} {advice}"
       if await dialog.confirm(question, detail: detail, accept: "Remove it", is_destructive: true) {
         await Server.links.remove(@decision.seen)
       }
@@ -58,4 +59,10 @@ pub view RemoveTestButton(link: Link) {
   >
     <Icon name={icons.trash}/>
   </button>
+}
+
+fn what_would_stand(link: Link) -> Text {
+  earlier = link.earlier else return "No test would remain for this pair."
+  outcome = if earlier.worked { "worked" } else { "failed" }
+  "{earlier.recorder}'s test of {locale.date(earlier.tested_on)}, which {outcome}, would stand."
 }

@@ -1,15 +1,17 @@
 // Pairs that are tested more than once, and what stands as their tests are removed.
+import calls { Seen }
 import random
 import test_tabs { BrowserTab, css }
-import server/scenarios { TestClient, kill, start }
+import server/scenarios { TestClient, kill, start, stored_rows }
 import ./helpers {
   add_headquarters, add_owner, add_shelter, add_site, answer, confirm, coordinator, listed_test,
-  record_test, remove_test,
+  record_test, remove_place, remove_test,
 }
 import ./main { play }
 import ./overview
 import ./people { invited }
 import ./rows { headquarters_id }
+import ./town
 import ./links
 
 with scenarios
@@ -57,6 +59,102 @@ test "when a mistaken test is removed, the one before it stands, and is still it
     expect v.remove(v.ann) fails e and e.kind is :forbidden
     expect v.standing() == first_test
   })
+}
+
+test "a pair is listed and counted once, however many tests it has from either end" {
+  play(() => {
+    v = Village()
+    v.record(v.bo, false, "2027-02-25")
+    record_test(v.ann, v.tower, headquarters_id, on: "2027-02-28")
+    expect v.ann.send(Server.links.list(none)).size == 2
+    expect v.connected_count() == 1 and v.ann.send(Server.overview.get()).link_count == 2
+    v.remove(v.ann)
+    expect v.connected_count() == 0 and v.ann.send(Server.overview.get()).link_count == 1
+    expect v.standing() == "Failed 2027-02-25 Bo: "
+  })
+}
+
+test "a new test can't be dated before the one that stands, and a removed one holds nothing back" {
+  play(() => {
+    v = Village()
+    v.record(v.ann, false, "2027-02-28")
+    expect v.record(v.bo, true, "2027-02-22") fails e
+      and e.message == "A later test of this pair, on 2027-02-28, is already on record."
+    v.remove(v.ann)
+    expect v.record(v.bo, true, "2027-02-19") fails e
+      and e.message == "A later test of this pair, on 2027-02-20, is already on record."
+    v.record(v.bo, true, "2027-02-22")
+    expect v.record(v.bo, true, "2027-02-19") fails e and e.kind is :invalid
+    expect v.standing() == "Worked 2027-02-22 Bo: "
+  })
+}
+
+test "a test isn't removed from a screen that shows one just like it" {
+  play(() => {
+    v = Village()
+    for _ in 0..3 { v.record(v.ann, false, "2027-02-28") }
+    listed = listed_test(v.cora, headquarters_id, v.tower) else panic("the pair has a test")
+    v.remove(v.ann)
+    if each(false, true) { v.record(v.ann, false, "2027-02-28") }
+    expect v.cora.send(Server.links.remove(Seen.of(listed.link))) fails e
+      and e.code == "changed_elsewhere"
+  })
+}
+
+test "an earlier test stands again after a restart" {
+  play(() => {
+    v = Village()
+    v.record(v.ann, false, "2027-02-28")
+    kill()
+    start([])
+    v.remove(v.ann)
+    expect v.standing() == first_test and v.connected_count() == 1
+  })
+}
+
+test "removing a place leaves nothing of its tests, and all of the others" {
+  play(() => {
+    v = Village()
+    v.record(v.ann, false, "2027-02-28")
+    expect stored_rows("links").size == 2 and stored_rows("earlier_tests").size == 1
+    remove_place(v.cora, v.tower)
+    expect v.ann.send(Server.links.list(none)).is_empty()
+    expect stored_rows("links").is_empty() and stored_rows("earlier_tests").is_empty()
+
+    gym = add_shelter(v.bo, "Gym")
+    for place in [gym, v.school] {
+      record_test(v.bo, headquarters_id, place, note: "First")
+      record_test(v.ann, headquarters_id, place, worked: false)
+    }
+
+    remove_place(v.cora, gym)
+    expect stored_rows("earlier_tests").size == 1
+    remove_test(v.ann, headquarters_id, v.school)
+    expect v.ann.send(Server.links.list(none)).map(it => it.link.note) == ["First"]
+  })
+}
+
+test "recording a test and removing it leaves the links, the shelters and the ranking as they were" {
+  set_time_limit(2m)
+  play(() => {
+    t = town.build()
+    before = whole_network(t.ann)
+    for (other, worked) in [
+      ("Town Hall", false),    // a link that most shelters depend on
+      ("Mill silo", false),    // one that the ranking depends on
+      ("Quarry Lodge", true),  // a pair that had failed
+      ("Island Hall", true),   // an untested pair
+    ] {
+      record_test(t.ann, t.id("Water tower"), t.id(other), worked: worked)
+      expect whole_network(t.ann).1 != before.1
+      remove_test(t.ann, t.id("Water tower"), t.id(other))
+      expect whole_network(t.ann) == before
+    }
+  })
+}
+
+fn whole_network(by: TestClient) -> (List<links.ListedLink>, overview.Overview) {
+  (by.send(Server.links.list(none)), by.send(Server.overview.get()))
 }
 
 // ## Through the page
@@ -115,6 +213,22 @@ test "a coordinator removes a pair's tests one by one, until none remains" with 
     expect ask_to_remove(tab) == ["No test would remain for this pair. {advice}"]
     tab.click("Remove it")
     expect link_rows(tab) == [school_row] and v.connected_count() == 0
+  })
+}
+
+test "of two people who remove the same test, the second is told that it changed" with test_tabs {
+  play(() => {
+    v = Village()
+    for _ in 0..2 { v.record(v.ann, false, "2027-02-28") }
+    tabs = [v.ann.open_tab("/links"), v.cora.open_tab("/links")]
+    (first, second) = each((0, 1), (1, 0))
+    for tab in tabs { tab.click(remove_button) }
+    tabs[first].click("Remove it")
+    tabs[second].click("Remove it")
+    expect tabs[second].screen().contains("this has changed since you saw it")
+    expect link_rows(tabs[second]) == ["Water tower|Town Hall|Failed|Feb 28, 2027|Ann|", school_row]
+    v.remove(v.ann)
+    expect v.standing() == first_test
   })
 }
 

@@ -4,7 +4,11 @@ import tasks
 import server/scenarios { TestClient, kill, start }
 import ./account { joined }
 import ./answers { Reply }
-import ./helpers { add_owner, add_site, answer, coordinator, owner_page, stages_of, standing }
+import ./helpers {
+  add_owner, add_shelter, add_site, answer, coordinator, owner_page, record_test, stages_of,
+  standing,
+}
+import ./links
 import ./main { play }
 import ./places
 import ./town
@@ -48,6 +52,38 @@ test "three people add the same shelter at once, and it's listed once" {
       expect replies.count(reply => reply.contains("is already in the book")) == 2
       expect people[0].send(Server.directory.shelters()).map(it => it.name) == ["Library"]
     })
+  })
+}
+
+test "two people remove one of two identical tests at once, and the other still stands" {
+  set_time_limit(2m)
+  play(() => {
+    people = [coordinator(), joined("ann")]
+    (hall, gym) = (add_shelter(people[1], "Hall"), add_shelter(people[1], "Gym"))
+    for _ in 0..2 { record_test(people[1], hall, gym, worked: false) }
+    removing = Server.links.remove(Seen.of(people[0].send(Server.links.list(none))[0].link))
+    simulate(only: [], () => {
+      replies = tasks.map_index(people.size, i => people[i].post_call(removing))
+      expect replies.count(reply => reply.status() == 200) == 1
+      expect replies.count(reply => reply.contains("changed since you saw it")) == 1
+      expect people[0].send(Server.links.list(none)).map(it => it.link.earlier) == [none]
+    })
+  })
+}
+
+test "a test is removed once, even if the server crashes or its disk fails" {
+  set_time_limit(3m)
+  play(() => {
+    ann = joined("ann")
+    (hall, gym) = (add_shelter(ann, "Hall"), add_shelter(ann, "Gym"))
+    for note in ["First", "Second"] { record_test(ann, hall, gym, note: note) }
+    before = ann.send(Server.links.list(none))
+    record_test(ann, hall, gym, worked: false)
+    removing = Server.links.remove(Seen.of(ann.send(Server.links.list(none))[0].link))
+    same_call = ann.with_header("idempotency-key", "removal")
+    _ = simulate(() => same_call.post_call(removing))
+    same_call.send(removing)
+    expect ann.send(Server.links.list(none)) == before
   })
 }
 

@@ -161,8 +161,7 @@ fn whole_network(by: TestClient) -> (List<links.ListedLink>, overview.Overview) 
 
 const remove_button = "Remove the test between Water tower and Town Hall"
 
-const advice =
-  "Do this if it was entered by mistake. If the link has stopped working, record a failed test."
+const opening = "Do this if it was entered by mistake. If the link has stopped working, record a failed test. After this removal,"
 
 // Presses the pair's button, and returns what the question then says.
 fn ask_to_remove(tab: BrowserTab) -> List<Text> {
@@ -183,7 +182,7 @@ test "the question says which test would stand, and the lists then show that one
     v = Village()
     v.record(v.ann, false, "2027-02-28")
     tab = v.ann.open_tab(each("/links", "/places/headquarters"))
-    expect ask_to_remove(tab) == ["Bo's test of Feb 20, 2027, which worked, would stand. {advice}"]
+    expect ask_to_remove(tab) == ["{opening} Bo's test of Feb 20, 2027, which worked, would stand."]
     tab.click("Remove it")
     expect not tab.is_visible(remove_button)
 
@@ -201,16 +200,17 @@ test "a coordinator removes a pair's tests one by one, until none remains" with 
     v.record(v.ann, false, "2027-02-25")
     v.record(v.bo, true, "2027-02-25")
     tab = v.cora.open_tab("/links")
-    expect ask_to_remove(tab) == ["Ann's test of Feb 25, 2027, which failed, would stand. {advice}"]
+    expect ask_to_remove(tab)
+      == ["{opening} Ann's test of Feb 25, 2027, which failed, would stand."]
     tab.click("Remove it")
     expect link_rows(tab) == ["Water tower|Town Hall|Failed|Feb 25, 2027|Ann|", school_row]
     expect v.connected_count() == 0
 
-    expect ask_to_remove(tab) == ["Bo's test of Feb 20, 2027, which worked, would stand. {advice}"]
+    expect ask_to_remove(tab) == ["{opening} Bo's test of Feb 20, 2027, which worked, would stand."]
     tab.click("Remove it")
     expect link_rows(tab) == [school_row, first_row] and v.connected_count() == 1
 
-    expect ask_to_remove(tab) == ["No test would remain for this pair. {advice}"]
+    expect ask_to_remove(tab) == ["{opening} no test would remain for this pair."]
     tab.click("Remove it")
     expect link_rows(tab) == [school_row] and v.connected_count() == 0
   })

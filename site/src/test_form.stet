@@ -51,7 +51,7 @@ pub view RemoveTestButton(link: Link) {
     on.click={
       question = "Remove the test between {@pair}?"
       advice = "Do this if it was entered by mistake. If the link has stopped working, record a failed test."
-      detail = "{what_would_stand(link)} {advice}"
+      detail = "{advice} After this removal, {what_would_stand(link)}."
       if await dialog.confirm(question, detail: detail, accept: "Remove it", is_destructive: true) {
         await Server.links.remove(@decision.seen)
       }
@@ -62,7 +62,7 @@ pub view RemoveTestButton(link: Link) {
 }
 
 fn what_would_stand(link: Link) -> Text {
-  earlier = link.earlier else return "No test would remain for this pair."
+  earlier = link.earlier else return "no test would remain for this pair"
   outcome = if earlier.worked { "worked" } else { "failed" }
-  "{earlier.recorder}'s test of {locale.date(earlier.tested_on)}, which {outcome}, would stand."
+  "{earlier.recorder}'s test of {locale.date(earlier.tested_on)}, which {outcome}, would stand"
 }

@@ -70,6 +70,18 @@ def add_links(dice, places):
     return [tuple(pair) for pair, worked in latest.items() if worked]
 
 
+def make_and_remove_mistakes():
+    """Records the opposite of every pair's test, and then removes those."""
+    before = call("links/list")
+    for link in (listed["link"] for listed in before):
+        ends = {"from": link["from"]["id"], "to": link["to"]["id"]}
+        mistake = {"worked": not link["worked"], "tested_on": "2024-05-02"}
+        call("links/record", report=ends | mistake)
+    for listed in timed("links/list"):
+        call("links/remove", seen=listed["link"])
+    assert call("links/list") == before
+
+
 def add_hosts(owners, sites_of):
     for owner in owners:
         reply = {"answer": "yes", "site_ids": sites_of[owner]}
@@ -99,6 +111,7 @@ def check():
     shelters, sites_of = add_places()
     all_sites = [site for sites in sites_of.values() for site in sites]
     links = add_links(dice, sorted(shelters) + all_sites)
+    make_and_remove_mistakes()
     agreeing = dice.sample(list(sites_of), OWNERS * 6 // 10)
     add_hosts(agreeing, sites_of)
 

@@ -1,15 +1,7 @@
 # Notes
 
 ## Open questions
-- **Does a shelter pass messages on?** The brief says that a shelter is connected "only through
-  tested links and confirmed hosts", so here it doesn't. If a shelter's building will host a relay,
-  list its roof as a site too.
-- **Can an owner have several buildings?** Here they can, and may answer differently for each. Their
-  place in the ranking supposes a yes for all of their sites, except any they've refused or withdrawn.
-  So a site that any volunteer adds puts its owner back among the undecided, and changes no answer.
-- **Is an owner who has said yes still undecided?** No. They leave the ranking and wait for the
-  coordinator, and until then nobody else's figure counts on them.
-- **Does a test go stale?** The brief sets no age, so a link counts until a later test of it fails.
+There are none.
 
 ## Rules that must always hold
 Who may see and do what:
@@ -28,11 +20,15 @@ Who may see and do what:
 The network:
 - A shelter counts as connected only if tested links lead to it from headquarters, and every place
   in between is a confirmed host.
+- A shelter doesn't pass messages on. If it will host a relay, its roof is listed as a site too.
 - A withdrawal removes every path through that site at once, with no wait for the coordinator.
 - A site is confirmed only while its owner's answer for it is yes. A yes after a withdrawal has to
   be confirmed again.
+- Answers are for each site, so an owner with several may answer differently for each.
 - A new site starts with no answer, whatever its owner has said about others. It never changes owner.
 - Undecided owners are ranked by how many more shelters their yes alone would connect.
+- An owner whose sites all have a yes or a no isn't undecided. A yes that isn't confirmed counts
+  toward nobody else's figure.
 - Recording a test and then removing it leaves the links, the connected shelters and the ranking as
   they were.
 - Every answer and confirmation is logged with who recorded it and when. The log can't be edited,
@@ -45,6 +41,7 @@ The network:
 ## Other rules
 - A link works both ways. A pair's latest test stands, and decides whether it counts. Of two on one
   day, the one recorded later stands.
+- Tests don't expire.
 - A test can't be dated in the future, or before the one that stands. A removed test holds nothing
   back.
 - The lists show just the test that stands for each pair, and only that one can be removed.
@@ -54,6 +51,8 @@ The network:
   afterward, or says that none would.
 - A no for a site that was agreed or confirmed is a withdrawal. "Thinking it over" also ends a
   confirmation, and a repeated yes doesn't.
+- An owner's figure supposes a yes for all of their sites, except any they've refused or withdrawn.
+  A site that any volunteer adds puts its owner back among the undecided, and changes no answer.
 - Owners with the same figure are ranked by name. Those who would connect nothing are listed last.
 - No two places have the same name, and no two owners do, ignoring capitals.
 - Removing a place removes all of its tests, earlier ones too.

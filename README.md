@@ -3,7 +3,7 @@
 An emergency radio network's book of possible antenna hosts. Volunteers list shelters and sites,
 record which pairs have been tested, and log what each building's owner says. The coordinator
 confirms agreements. Everyone sees the network as a diagram, and a ranking of whose yes would
-connect the most shelters that are still cut off. NOTES.md has the rules and the open questions.
+connect the most shelters that are still cut off. NOTES.md has the rules.
 
 ## Starting it
     ADMIN_EMAIL=you@example.com ADMIN_PASSWORD=a-long-password stet run --watch
@@ -25,6 +25,8 @@ For every change that the server can save:
 - Only a coordinator confirms a site, and only after a yes. A new site starts with no answer.
 - A volunteer can't take over, reassign or remove an owner.
 - The log names who wrote each entry and when, and an entry is never edited.
+- While both of its places are in the book, a test is never lost or altered unless its recorder or a
+  coordinator removes it. If it had taken another's place, that one then stands, just as it was.
 
 Saved contact details and notes are only opened for the owner's volunteer or a coordinator. These
 proofs rest on Stet's store and sign-in working as documented.
@@ -33,6 +35,8 @@ proofs rest on Stet's store and sign-in working as documented.
 - The other rules in `State.rules` and `State.invariants`, which are also checked on every change.
 - That a permitted change goes through, that the answer that was sent is the one that's applied, and
   the refusals of stale screens, dates and repeated names.
+- That the test that stands is its pair's latest, and that recording a test and removing it leaves
+  the connected shelters and the ranking as they were. src/retests.tests draws cases at random.
 - That each screen's query gives the proved functions the right input and passes on their answers,
   that routes are the shortest, the order of ties, and the advice on what a cut-off shelter needs.
 - That no reply gives away contact details, notes or email addresses, and that strangers get nothing
@@ -49,6 +53,8 @@ proofs rest on Stet's store and sign-in working as documented.
   leaves tabs, since each list has an address of its own, and panes, since the diagram scales to fit
   its column. The ranking, the log and People are short lists and not tables. There's no part that
   draws a graph, so site/src/placement.stet lays the diagram out.
+- `State.links` has the test that stands for each pair, and is all that the network is made from.
+  The rest wait in `State.earlier_tests`.
 - After a saved type changes, run `stet accept`.
 
 ## Putting it online

@@ -20,12 +20,18 @@ pub fn changes_only_own_contacts(before: State, after: State, user_id: Str) -> B
   after.contacts.all_changes(before.contacts, (id, _, _) => after.is_assigned(user_id, id))
 }
 
-// A site's row holds its owner's answer.
+// A site's row holds its owner's answer. Anyone may add a site that has no answer yet.
 pub fn changes_only_own_sites(before: State, after: State, user_id: Str) -> Bool {
-  after.places.all_old_rows(before.places, place => match place.kind {
-    :site(owner_id, _) => before.is_assigned(user_id, owner_id)
-    else => true
+  after.places.all_changes(before.places, (_, old_place, new_place) => {
+    is_new_and_blank = old_place is none and new_place?.kind is some(:site(_, :not_asked))
+    may_change(before, user_id, old_place)
+      and (is_new_and_blank or may_change(before, user_id, new_place))
   })
+}
+
+fn may_change(db: State, user_id: Str, place: Place?) -> Bool {
+  some(:site(owner_id, _)) = place?.kind else return true
+  db.is_assigned(user_id, owner_id)
 }
 
 pub fn logs_only_for_own_owners(before: State, after: State, user_id: Str) -> Bool {

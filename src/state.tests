@@ -109,6 +109,18 @@ test "only an owner's volunteer or a coordinator can change their answer or thei
   )
 }
 
+// Another rule refuses most of these too, so this asks just the one.
+test "nobody can answer for someone else's owner by adding a site, or by handing them one" {
+  (id, stage) = (each("new", "hall", "spire"), each(Stage.all))
+  var before = sample_state()
+  put_owner(edit before, "abbey", "bo")
+  put_place(edit before, "spire", :site("abbey", :not_asked))
+  var after = copy before
+  put_place(edit after, id, :site("mill", stage))
+  expect rules.changes_only_own_sites(before, after, "bo") == (id == "new" and stage is :not_asked)
+  expect rules.changes_only_own_sites(before, after, "ann") == (id != "spire")
+}
+
 test "only a coordinator can confirm a site, or change one that stays confirmed" {
   expect may_move("cora", :agreed, :confirmed) and not may_move("ann", :agreed, :confirmed)
   host = Kind.site("mill", :confirmed)

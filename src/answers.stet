@@ -7,6 +7,7 @@ import ../share/stages { Answer, Stage }
 import ./access
 import ./network { Network }
 import ./ranking
+import ./roles
 import ./rows { Entry, Event, Note, Notes, Place }
 import ./state { Places, State }
 
@@ -17,15 +18,26 @@ pub data Site { key id: Text, name: Text, address: Text, stage: Stage }
 pub data Standing { key owner_id: Text, revision: Int, sites: List<Site> }
 
 pub fn Standing.new(db: State, owner_id: Str) -> Standing {
-  var sites = List<Site>()
-  for row in db.places.all_with_key(it => it.owner, owner_id) {
-    place = row.value()
-    stage = place.stage() else panic("only sites have an owner")
-    sites.push(Site { id: row.key(), name: place.name, address: place.address, stage })
+  claim result.owner_id == owner_id and result.sites.all_distinct(site => site.id)
+  claim every site in result.sites { is_saved(db, owner_id, site) }
+  claim every id: Text {
+    if db.places.row(id)?.owner_id() == owner_id { result.sites.any(site => site.id == id) }
   }
+
+  var sites = db.places.all_with_key(it => it.owner, owner_id).keys().map(id => {
+    place = db.places.get(id) else panic("the index only has saved places")
+    stage = place.stage() else panic("only sites have an owner")
+    Site { id, name: place.name, address: place.address, stage }
+  })
 
   text_order.sort_by(edit sites, site => site.name)
   Standing { owner_id, revision: db.log.count_under(owner_id), sites }
+}
+
+spec fn is_saved(db: State, owner_id: Str, site: Site) -> Bool {
+  db.places.row(site.id) is some(place)
+    and place.kind == :site(owner_id, site.stage)
+    and place.name == site.name
 }
 
 // An owner's answer for the sites in `site_ids`. Their other sites stay as they were.
@@ -38,22 +50,89 @@ export mutation record(
   seen: Seen<Standing>,
   reply: Reply,
 ) {
+  // It's accepted exactly when it comes from the right person, with a screen that's up to date, for
+  // some of the sites there.
+  claim succeeds
+    == ((old db).owners.row(seen.value.owner_id) is not none
+      and (roles.is_coordinator(user.role) or (old db).is_assigned(user.id, seen.value.owner_id))
+      and seen.value == Standing(old db, seen.value.owner_id)
+      and is_choice_of(seen.value.sites, reply.site_ids))
+
+  // The answer that was sent is applied to each site that was sent, and to nothing else.
+  claim if succeeds {
+    every id: Text {
+      if reply.site_ids.has(id) {
+        (old db).places.row(id) is some(was)
+          and was.kind is :site(owner, stage)
+          and owner == seen.value.owner_id
+          and db.places.row(id) == Place { ..was, kind: :site(owner, stage.after(reply.answer)) }
+      } else {
+        db.places.row(id) == (old db).places.row(id)
+      }
+    }
+  }
+
+  // Unless the answer is yes, no message goes through those sites any more.
+  claim if succeeds and reply.answer is not :yes {
+    every route: List<Text> {
+      if Network(db).is_route(:today, route) {
+        every i in 1..route.size - 1 { not reply.site_ids.has(route[i]) }
+      }
+    }
+  }
+
   Reply { answer, site_ids, note } = reply
   owner_id = seen.value.owner_id
   _ = access.owner_to_change(db, user, owner_id)
-  sites = unchanged_sites(db, seen).filter(site => site_ids.has(site.id))
-  if sites.is_empty() or sites.size != site_ids.size {
-    fail calls.invalid("Choose which of this owner's sites the answer is for.", field: "site_ids")
-  }
-
+  sites = chosen_sites(unchanged_sites(db, seen), site_ids)
   entry_id = move_and_log(edit db, edit tx, owner_id, sites, :answer(answer))
   if not note.is_blank() {
     db.notes.insert((owner_id, entry_id), Private(owner_id, Note { text: note }))
   }
 }
 
+spec fn is_choice_of(sites: [Site], ids: [Text]) -> Bool {
+  ids.size > 0 and ids.all_distinct(id => id) and ids.all(id => sites.any(site => site.id == id))
+}
+
+fn chosen_sites(sites: [Site], ids: [Text]) -> List<Site> {
+  proved require sites.all_distinct(site => site.id)
+  claim succeeds == is_choice_of(sites, ids)
+  claim if succeeds { result == sites.filter(site => ids.has(site.id)) }
+
+  chosen = sites.filter(site => ids.has(site.id))
+
+  // The two lists are the same size just if each id is a different one of the sites.
+  proof pigeonhole(chosen, site => site.id, ids)
+  prove if is_choice_of(sites, ids) { ids.size <= chosen.size } by {
+    pigeonhole(ids, id => id, chosen.map(site => site.id))
+  }
+
+  if chosen.is_empty() or chosen.size != ids.size {
+    fail calls.invalid("Choose which of this owner's sites the answer is for.", field: "site_ids")
+  }
+
+  chosen
+}
+
 // Makes a host of each site that the owner has said yes for.
 export mutation confirm(_: Staff, edit db: State, edit tx: Tx, seen: Seen<Standing>) {
+  claim succeeds
+    == (seen.value == Standing(old db, seen.value.owner_id)
+      and seen.value.sites.any(site => site.stage is :agreed))
+
+  // It confirms just the sites that the coordinator saw waiting.
+  claim if succeeds {
+    every id: Text {
+      if seen.value.sites.any(site => site.id == id and site.stage is :agreed) {
+        (old db).places.row(id) is some(was)
+          and db.places.row(id) == Place { ..was, kind: :site(seen.value.owner_id, :confirmed) }
+      } else {
+        db.places.row(id) == (old db).places.row(id)
+      }
+    }
+  }
+
   sites = unchanged_sites(db, seen).filter(site => site.stage is :agreed)
   if sites.is_empty() {
     fail calls.invalid("This owner has no yes that's waiting to be confirmed.")

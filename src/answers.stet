@@ -9,6 +9,7 @@ import ./network { Network }
 import ./ranking
 import ./roles
 import ./rows { Entry, Event, Note, Notes, Place }
+import ./rules
 import ./state { Places, State }
 
 pub data Site { key id: Text, name: Text, address: Text, stage: Stage }
@@ -81,6 +82,10 @@ export mutation record(
     }
   }
 
+  // It's logged even if it changes nothing, as when a yes is repeated.
+  spec chosen = seen.value.sites.filter(site => reply.site_ids.has(site.id))
+  claim if succeeds { is_logged(old db, db, seen.value.owner_id, chosen) }
+
   Reply { answer, site_ids, note } = reply
   owner_id = seen.value.owner_id
   _ = access.owner_to_change(db, user, owner_id)
@@ -133,12 +138,26 @@ export mutation confirm(_: Staff, edit db: State, edit tx: Tx, seen: Seen<Standi
     }
   }
 
+  spec waiting = seen.value.sites.filter(site => site.stage is :agreed)
+  claim if succeeds { is_logged(old db, db, seen.value.owner_id, waiting) }
+
   sites = unchanged_sites(db, seen).filter(site => site.stage is :agreed)
   if sites.is_empty() {
     fail calls.invalid("This owner has no yes that's waiting to be confirmed.")
   }
 
   _ = move_and_log(edit db, edit tx, seen.value.owner_id, sites, :confirmation)
+}
+
+// The log has gained one entry, which is true and names just these sites.
+spec fn is_logged(before: State, after: State, owner_id: Str, sites: [Site]) -> Bool {
+  any id: Text {
+    before.log.row((owner_id, id)) is none
+      and after.log.differs_only_at(before.log, (owner_id, id))
+      and after.log.row((owner_id, id)) is some(entry)
+      and entry.site_names == sites.map(site => site.name)
+      and rules.is_true(entry, owner_id, before.places, after.places)
+  }
 }
 
 fn unchanged_sites(db: State, seen: Seen<Standing>) -> List<Site> {
@@ -151,6 +170,14 @@ type Cause = answer(Answer) | confirmation
 
 // Returns the id of the log's new entry.
 fn move_and_log(edit db: State, edit tx: Tx, owner_id: Str, sites: [Site], cause: Cause) -> Text {
+  proved require sites.size > 0 and every site in sites { is_saved(db, owner_id, site) }
+  proved require if cause is :confirmation {
+    every site in sites { site.stage is :agreed }
+  }
+
+  claim is_logged(old db, db, owner_id, sites)
+
+  spec before = db.places
   connected_before = count_connected(db)
   move_sites(edit db.places, owner_id, sites.map(site => site.id), cause)
   entry = Entry {
@@ -161,6 +188,15 @@ fn move_and_log(edit db: State, edit tx: Tx, owner_id: Str, sites: [Site], cause
     shelter_change: count_connected(db) - connected_before,
   }
 
+  prove every site in sites {
+    rules.is_told(before.row(site.id), db.places.row(site.id), owner_id, site.name, entry.event)
+  }
+
+  prove every site in sites {
+    if site.stage.is_promised() { rules.had_a_yes(before.row(site.id), owner_id, site.name) }
+  }
+
+  prove rules.is_true(entry, owner_id, before, db.places)
   id = tx.new_id()
   db.log.insert((owner_id, id), entry)
   id

@@ -1,7 +1,8 @@
 // The tests behind `State.rules`. Each compares the book before a change with the book after it.
 // Those that take a `user_id` say what that volunteer may do, and coordinators aren't held to them.
-import ./rows { Pair, Place, headquarters_id }
-import ./state { State }
+import ../share/stages { Stage }
+import ./rows { Entry, Event, Pair, Place, headquarters_id }
+import ./state { Places, State }
 
 // ## What a volunteer may change
 
@@ -73,23 +74,6 @@ fn may_become(old_kind: rows.Kind?, kind: rows.Kind) -> Bool {
   }
 }
 
-pub fn answers_are_logged(before: State, after: State) -> Bool {
-  after.places.all_changes(before.places, (_, old_place, new_place) => {
-    (some(:site(owner_id, old_stage)), some(:site(_, stage))) =
-      (old_place?.kind, new_place?.kind) else return true
-
-    stage == old_stage or after.log.count_under(owner_id) > before.log.count_under(owner_id)
-  })
-}
-
-// An entry is added in its author's name with the time, and only ever goes along with its owner.
-pub fn log_is_honest(before: State, after: State, user_id: Str, now: Moment) -> Bool {
-  after.log.all_changes(before.log, (key, old_entry, new_entry) => match new_entry {
-    some(entry) => old_entry is none and entry.author_id == user_id and entry.at == now
-    none => not after.owners.has(key.0)
-  })
-}
-
 // A test that only moves between the two tables keeps its recorder.
 pub fn tests_are_signed(before: State, after: State, user_id: Str) -> Bool {
   standing_are_signed = after.links.all_changes(before.links, (pair, old_test, new_test) => {
@@ -138,6 +122,107 @@ pub fn removed_owners_are_forgotten(before: State, after: State) -> Bool {
         and after.log.count_under(id) == 0
         and after.notes.count_under(id) == 0)
   })
+}
+
+// ## The log
+
+// An entry is added in its author's name with the time, and only ever goes along with its owner.
+pub fn log_is_honest(before: State, after: State, user_id: Str, now: Moment) -> Bool {
+  after.log.all_changes(before.log, (key, old_entry, new_entry) => match new_entry {
+    some(entry) => old_entry is none and entry.author_id == user_id and entry.at == now
+    none => not after.owners.has(key.0)
+  })
+}
+
+// A site whose answer changes is named in a new entry of its owner's, which tells of that change.
+pub fn answers_are_logged(before: State, after: State) -> Bool {
+  after.places.all_changes(before.places, (_, old_place, new_place) => {
+    (some(was), some(place)) = (old_place, new_place) else return true
+    (:site(owner_id, from), :site(_, to)) = (was.kind, place.kind) else return true
+    from == to or any_new_entry(before, after, owner_id, entry => {
+      entry.site_names.has(was.name) and tells_of(entry.event, from, to)
+    })
+  })
+}
+
+fn any_new_entry(before: State, after: State, owner_id: Str, fits: fn(Entry) -> Bool) -> Bool {
+  not after.log.all_changes(before.log, (key, _, new_entry) => {
+    not (key.0 == owner_id and new_entry is some(entry) and fits(entry))
+  })
+}
+
+pub fn entries_are_true(before: State, after: State) -> Bool {
+  after.log.all_changes(before.log, ((owner_id, _), _, new_entry) => {
+    check_entry(new_entry else return true, owner_id, before.places, after.places)
+  })
+}
+
+// An entry names only its owner's sites, and tells what became of each. It's only a withdrawal if
+// one of them had a yes.
+pub spec fn is_true(entry: Entry, owner_id: Str, before: Places, after: Places) -> Bool {
+  is_each_told = every name in entry.site_names {
+    any id: Text {
+      is_told(before.row(id), after.row(id), owner_id, name, entry.event)
+    }
+  }
+
+  takes_back_a_yes = any name in entry.site_names {
+    any id: Text { had_a_yes(before.row(id), owner_id, name) }
+  }
+
+  entry.site_names.size > 0
+    and is_each_told
+    and (entry.event is not :withdrawal or takes_back_a_yes)
+}
+
+fn check_entry(entry: Entry, owner_id: Str, before: Places, after: Places) -> Bool {
+  claim result == is_true(entry, owner_id, before, after)
+
+  ids = before.all_with_key(it => it.owner, owner_id).keys()
+  prove every id: Text {
+    if before.row(id)?.owner_id() == owner_id { ids.has(id) }
+  }
+
+  is_each_told = entry.site_names.all(name => {
+    ids.any(id => is_told(before.get(id), after.get(id), owner_id, name, entry.event))
+  })
+
+  takes_back_a_yes =
+    entry.site_names.any(name => { ids.any(id => had_a_yes(before.get(id), owner_id, name)) })
+
+  entry.site_names.size > 0
+    and is_each_told
+    and (entry.event is not :withdrawal or takes_back_a_yes)
+}
+
+pub fn is_told(
+  old_place: Place?,
+  new_place: Place?,
+  owner_id: Str,
+  name: Str,
+  event: Event,
+) -> Bool {
+  (some(was), some(place)) = (old_place, new_place) else return false
+  (:site(owner, from), :site(_, to)) = (was.kind, place.kind) else return false
+  owner == owner_id and was.name == name and tells_of(event, from, to)
+}
+
+pub fn had_a_yes(place: Place?, owner_id: Str, name: Str) -> Bool {
+  site = place else return false
+  site.name == name and site.kind is :site(owner, :agreed | :confirmed) and owner == owner_id
+}
+
+// This is written apart from `Stage.after`, so that a mistake there can't change it too.
+table tells_of(event: Event, from: Stage, to: Stage) -> Bool {
+  :considering       | _                                       | :considering => true
+  :yes               | :confirmed                              | :confirmed   => true
+  :yes               | :confirmed                              | _            => false
+  :yes               | _                                       | :agreed      => true
+  :confirmation      | :agreed                                 | :confirmed   => true
+  :withdrawal        | :agreed or :confirmed                   | :withdrawn   => true
+  :no or :withdrawal | :withdrawn                              | :withdrawn   => true
+  :no or :withdrawal | :not_asked or :considering or :declined | :declined    => true
+  _                  | _                                       | _            => false
 }
 
 // ## How rows agree with each other

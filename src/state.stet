@@ -122,7 +122,15 @@ pub State is saved_state.Stored {
     )
     proved require kept_tests
 
-    tx.guard_rule("every answer is logged", rules.answers_are_logged(before, after))
+    kept_logging = tx.keeps_rule("every answer is logged", rules.answers_are_logged(before, after))
+    proved require kept_logging
+
+    kept_entries = tx.keeps_rule(
+      "an entry says truly what happened, and to which sites",
+      rules.entries_are_true(before, after),
+    )
+    proved require kept_entries
+
     tx.guard_rule(
       "a test is recorded in its recorder's name",
       rules.tests_are_signed(before, after, user_id),

@@ -3,10 +3,11 @@
 
 import time
 import ../share/stages { Stage }
-import ./rows { Kind, headquarters_id }
+import ./rows { Event, Kind, headquarters_id }
 
-// Ann looks after the mill's owner, who has a site at each stage, under that stage's name. The zoo
-// has no sites left. Bo tested the withdrawn site with the hall, and then Ann did.
+// Ann looks after the mill's owner, who has a site at each stage, under that stage's name. Bo looks
+// after the abbey, which has declined its spire, and the zoo has no sites left. Bo tested the
+// withdrawn site with the hall, and then Ann did.
 fn sample_state() -> State {
   var db = State {}
   put_place(edit db, headquarters_id, :headquarters)
@@ -17,6 +18,8 @@ fn sample_state() -> State {
   db.links.put(("agreed", "hall"), test_by("ann"))
   db.links.put(retested, test_by("ann"))
   db.earlier_tests.put(behind("ann"), test_by("bo"))
+  put_owner(edit db, "abbey", "bo")
+  put_place(edit db, "spire", :site("abbey", :declined))
   put_owner(edit db, "zoo", none)
   db.log.put(("zoo", "1"), entry_by("ann"))
   db.notes.put(("zoo", "1"), Private("zoo", Note { text: "Never ring again." }))
@@ -33,16 +36,21 @@ const retested: Pair = ("hall", "withdrawn")
 
 fn behind(test_id: Str) -> (Text, Text, Text) { (retested.0, retested.1, test_id) }
 
-fn entry_by(author_id: Str) -> Entry {
-  Entry { at: Moment.epoch(), author_id, event: :yes, site_names: [], shelter_change: 0 }
+// By default it tells of a repeated yes, which changes no site.
+fn entry_by(author_id: Str, event: Event = :yes, site_names: [Text] = ["agreed"]) -> Entry {
+  Entry { at: Moment.epoch(), author_id, event, site_names, shelter_change: 0 }
 }
 
-// Whether `user_id` may move one of the mill's sites from one stage to another, and log it.
-fn may_move(user_id: Str, from: Stage, to: Stage) -> Bool {
-  is_allowed(user_id, db => {
+// The events as which `user_id` may log a move of one of the mill's sites.
+fn events_for(user_id: Str, from: Stage, to: Stage) -> List<Event> {
+  Event.all.filter(event => is_allowed(user_id, db => {
     put_place(edit db, from.name, :site("mill", to))
-    db.log.put(("mill", "2"), entry_by(user_id))
-  })
+    db.log.put(("mill", "2"), entry_by(user_id, event: event, site_names: [from.name]))
+  }))
+}
+
+fn may_move(user_id: Str, from: Stage, to: Stage) -> Bool {
+  not events_for(user_id, from, to).is_empty()
 }
 
 fn put_owner(edit db: State, id: Str, volunteer_id: Text?, phone: Str = "") {
@@ -83,8 +91,8 @@ test "only a coordinator can change headquarters" {
 }
 
 test "a volunteer can only add or correct their own owners, and can't reassign or remove them" {
-  expect is_allowed("bo", db => put_owner(edit db, "abbey", "bo"))
-  expect not is_allowed("ann", db => put_owner(edit db, "abbey", "bo"))
+  expect is_allowed("bo", db => put_owner(edit db, "depot", "bo"))
+  expect not is_allowed("ann", db => put_owner(edit db, "depot", "bo"))
   expect is_allowed("cora", db => put_owner(edit db, "mill", "bo"))
   expect not is_allowed(each("ann", "bo"), db => put_owner(edit db, "mill", "bo"))
   expect not is_allowed("ann", db => db.owners.remove("mill"))
@@ -112,9 +120,7 @@ test "only an owner's volunteer or a coordinator can change their answer or thei
 // Another rule refuses most of these too, so this asks just the one.
 test "nobody can answer for someone else's owner by adding a site, or by handing them one" {
   (id, stage) = (each("new", "hall", "spire"), each(Stage.all))
-  var before = sample_state()
-  put_owner(edit before, "abbey", "bo")
-  put_place(edit before, "spire", :site("abbey", :not_asked))
+  before = sample_state()
   var after = copy before
   put_place(edit after, id, :site("mill", stage))
   expect rules.changes_only_own_sites(before, after, "bo") == (id == "new" and stage is :not_asked)
@@ -134,14 +140,47 @@ test "a site starts with no answer, keeps its owner, and is only confirmed after
     == (stage is :not_asked)
   expect may_move("cora", stage, :confirmed) == (stage is :agreed | :confirmed)
   expect not is_allowed("cora", db => put_place(edit db, "hall", :site("mill", stage)))
-  expect not is_allowed("cora", db => {
-    put_owner(edit db, "abbey", "bo")
-    put_place(edit db, stage.name, :site("abbey", stage))
-  })
+  expect not is_allowed("cora", db => put_place(edit db, stage.name, :site("abbey", stage)))
 }
 
 test "every answer is logged" {
   expect not is_allowed("cora", db => put_place(edit db, "not_asked", :site("mill", :agreed)))
+}
+
+test "an entry has the event that happened" {
+  from = each(Stage.all)
+  allowed = Stage.all.flat_map(to => events_for("cora", from, to).map(it => "{it.name}: {to.name}"))
+  expect allowed.join(", ")
+    == "considering: considering, " + match from {
+      :not_asked | :considering | :declined => "yes: agreed, no: declined"
+      :agreed => "yes: agreed, confirmation: confirmed, withdrawal: withdrawn"
+      :confirmed => "yes: confirmed, withdrawal: withdrawn"
+      :withdrawn => "yes: agreed, no: withdrawn"
+    }
+}
+
+// The mill takes back its yes for one site, and declines another.
+fn may_log_no(owner_id: Str, site_names: Str, event: Event = :withdrawal) -> Bool {
+  is_allowed("cora", db => {
+    put_place(edit db, "agreed", :site("mill", :withdrawn))
+    put_place(edit db, "not_asked", :site("mill", :declined))
+    names = site_names.words().map(name => Text(name))
+    db.log.put((owner_id, "2"), entry_by("cora", event: event, site_names: names))
+  })
+}
+
+test "an entry names every site that changed, and none that its event isn't true of" {
+  expect may_log_no("mill", each("agreed not_asked", "agreed not_asked declined withdrawn"))
+  expect not may_log_no("mill", each("", "agreed", "not_asked"))
+  expect not may_log_no("mill", "agreed not_asked {each("confirmed", "hall", "spire", "gone")}")
+  expect not may_log_no("mill", "agreed not_asked", event: :no)
+  expect not may_log_no(each("zoo", "abbey"), "agreed not_asked")
+}
+
+test "nothing is logged that didn't happen" {
+  entry = each(entry_by("cora", site_names: []), entry_by("cora", site_names: ["not_asked"]))
+  expect not is_allowed("cora", db => db.log.put(("mill", "2"), entry))
+  expect not is_allowed("cora", db => db.log.put(("zoo", "2"), entry_by("cora")))
 }
 
 test "the log says truly who wrote each entry and when, and can't be edited" {
@@ -164,7 +203,7 @@ test "there's at most one headquarters" {
 }
 
 test "every site's owner is in the book" {
-  expect not is_allowed("cora", db => put_place(edit db, "spire", :site("abbey", :not_asked)))
+  expect not is_allowed("cora", db => put_place(edit db, "shed", :site("depot", :not_asked)))
   expect not is_allowed("cora", db => {
     db.owners.remove("mill")
     db.contacts.remove("mill")

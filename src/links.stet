@@ -62,6 +62,19 @@ pub data Report { from: Text, to: Text, worked: Bool, tested_on: time.Date, note
 const furthest_zone = 14h
 
 export mutation record(user: User, edit db: State, edit tx: Tx, report: Report) {
+  // The test that was sent stands, even if the one before it has the same date.
+  claim if succeeds {
+    every a: Text, b: Text {
+      if a < b and ((a, b) == (report.from, report.to) or (b, a) == (report.from, report.to)) {
+        db.links.row((a, b)) is some(test)
+          and (test.worked, test.tested_on, test.note)
+            == (report.worked, report.tested_on, report.note)
+      } else {
+        db.links.row((a, b)) == (old db).links.row((a, b))
+      }
+    }
+  }
+
   Report { from, to, worked, tested_on, note } = report
   _ = (access.place(db, from), access.place(db, to))
   if from == to {
@@ -96,6 +109,35 @@ export mutation remove(user: User, edit db: State, seen: Seen<Link>) {
   } else {
     db.links.remove(pair)
   }
+}
+
+// Nothing calls this. It's here to prove that whoever records a test can remove it again, and that
+// the places and all the tests are then as they were.
+pub fn removing_undoes_recording(
+  user: User,
+  edit db: State,
+  edit tx: Tx,
+  report: Report,
+) -> ProofOnly<Bool> fails nothing {
+  claim result
+
+  // `State.invariants` rules out earlier tests with none standing.
+  pair = pair_of(report.from, report.to)
+  if not db.links.has(pair) and db.earlier_tests.count_under(pair) > 0 { return proof_only(true) }
+
+  before = copy db
+  record(user, edit db, edit tx, report) catch _ { return proof_only(true) }
+  saved = db.links.get(pair) else return proof_only(false)
+  shown = Link(db, pair, saved) catch _ { return proof_only(false) }
+  remove(user, edit db, Seen.of(shown)) catch _ { return proof_only(false) }
+  proof_only(
+    every a: Text, b: Text,
+    id: Text {
+      db.places.row(id) == before.places.row(id)
+        and db.links.row((a, b)) == before.links.row((a, b))
+        and db.earlier_tests.row((a, b, id)) == before.earlier_tests.row((a, b, id))
+    },
+  )
 }
 
 pub fn remove_all_at(edit db: State, place_id: Str) {

@@ -1,7 +1,8 @@
 // The tests behind `State.rules`. Each compares the book before a change with the book after it.
 // Those that take a `user_id` say what that volunteer may do, and coordinators aren't held to them.
+import time
 import ../share/stages { Stage }
-import ./rows { Entry, Event, Pair, Place, headquarters_id }
+import ./rows { Entry, Event, LinkTest, Pair, Place, headquarters_id }
 import ./state { Places, State }
 
 // ## What a volunteer may change
@@ -109,6 +110,19 @@ pub fn tests_are_kept(before: State, after: State, user_id: Str, is_coordinator:
   )
 
   standing_are_kept and earlier_are_kept
+}
+
+// The server doesn't know the volunteer's time zone, so today is the latest date anywhere.
+pub fn tests_are_dated_in_order(before: State, after: State, now: Moment) -> Bool {
+  after.links.all_changes(before.links, (pair, old_test, new_test) => {
+    test = new_test else return true
+    if old_test is some(replaced) {
+      if before.test_before(pair, replaced) == test { return true }
+      if test.tested_on < replaced.tested_on { return false }
+    }
+
+    test.tested_on <= time.date(now + 14h)
+  })
 }
 
 fn has_both_places(db: State, pair: Pair) -> Bool {
@@ -268,4 +282,37 @@ pub fn earlier_tests_have_links(before: State, after: State) -> Bool {
   })
 
   links_exist and none_left_behind
+}
+
+pub spec fn is_each_standing_test_latest(db: State) -> Bool {
+  every a: Text, b: Text, id: Text {
+    if db.earlier_tests.row((a, b, id)) is some(earlier) {
+      db.links.row((a, b)) is some(standing) and earlier.tested_on <= standing.tested_on
+    }
+  }
+}
+
+// Only a removal moves a pair's date back, so only that has to go through the earlier tests.
+pub fn latest_tests_stand(before: State, after: State) -> Bool {
+  new_rows_fit = after.earlier_tests.all_changes(before.earlier_tests, ((a, b, _), _, new_test) => {
+    is_no_later(new_test else return true, after.links.get((a, b)))
+  })
+
+  no_date_moves_back = after.links.all_changes(before.links, (_, old_test, new_test) => {
+    is_no_later(old_test else return true, new_test)
+  })
+
+  new_rows_fit and (no_date_moves_back or all_earlier_tests_fit(after))
+}
+
+fn all_earlier_tests_fit(db: State) -> Bool {
+  claim if result { is_each_standing_test_latest(db) }
+
+  db.earlier_tests.all()
+    .to_list()
+    .all((((a, b, _), test)) => is_no_later(test, db.links.get((a, b))))
+}
+
+fn is_no_later(test: LinkTest, standing: LinkTest?) -> Bool {
+  standing is some(latest) and test.tested_on <= latest.tested_on
 }

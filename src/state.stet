@@ -122,6 +122,12 @@ pub State is saved_state.Stored {
     )
     proved require kept_tests
 
+    kept_dates = tx.keeps_rule(
+      "a new test isn't dated in the future, or before the one that it replaces",
+      rules.tests_are_dated_in_order(before, after, tx.now),
+    )
+    proved require kept_dates
+
     kept_logging = tx.keeps_rule("every answer is logged", rules.answers_are_logged(before, after))
     proved require kept_logging
 
@@ -172,5 +178,13 @@ pub State is saved_state.Stored {
       "earlier tests are only kept for a pair that has one standing",
       rules.earlier_tests_have_links(before, after),
     )
+    are_latest = rules.latest_tests_stand(before, after)
+    checks.guard_rule("the test that stands is its pair's latest", are_latest)
+
+    // That guard skips most rows, so this proves that it misses none that matter.
+    prove if checks.have_passed() { are_latest }
+    proved require if rules.is_each_standing_test_latest(before) and checks.have_passed() {
+      rules.is_each_standing_test_latest(after)
+    }
   }
 }

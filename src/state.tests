@@ -26,9 +26,12 @@ fn sample_state() -> State {
   db
 }
 
+// It's 09:00 UTC, so it isn't tomorrow anywhere yet.
+const now: Moment = Moment.epoch() + 24h * 30 + 9h
+
 // Its id is its recorder's.
-fn test_by(recorder_id: Str) -> LinkTest {
-  tested_on = time.date(Moment.epoch())
+fn test_by(recorder_id: Str, days_ago: Int = 5) -> LinkTest {
+  tested_on = time.date(now - 24h * days_ago)
   LinkTest { id: recorder_id, worked: true, tested_on, note: "", recorder_id }
 }
 
@@ -38,7 +41,7 @@ fn behind(test_id: Str) -> (Text, Text, Text) { (retested.0, retested.1, test_id
 
 // By default it tells of a repeated yes, which changes no site.
 fn entry_by(author_id: Str, event: Event = :yes, site_names: [Text] = ["agreed"]) -> Entry {
-  Entry { at: Moment.epoch(), author_id, event, site_names, shelter_change: 0 }
+  Entry { at: now, author_id, event, site_names, shelter_change: 0 }
 }
 
 // The events as which `user_id` may log a move of one of the mill's sites.
@@ -63,10 +66,9 @@ fn put_place(edit db: State, id: Str, kind: Kind, address: Str = "") {
 }
 
 // Returns whether the rules let `user_id` make this edit. Cora is the coordinator.
-fn is_allowed(user_id: Str, make_edit: fn(edit State)) -> Bool {
-  before = sample_state()
+fn is_allowed(user_id: Str, make_edit: fn(edit State), before: State = sample_state()) -> Bool {
   role: Role = if user_id == "cora" { :coordinator } else { :volunteer }
-  var after = copy before, tx = saved_state.fake_tx(user_id, Moment.epoch(), role.rank())
+  var after = copy before, tx = saved_state.fake_tx(user_id, now, role.rank())
   make_edit(edit after)
   saved_state.run_rules(before, after, edit tx)
   tx.broken_rule is none
@@ -185,7 +187,7 @@ test "nothing is logged that didn't happen" {
 
 test "the log says truly who wrote each entry and when, and can't be edited" {
   expect not is_allowed("cora", db => db.log.put(("mill", "2"), entry_by("ann")))
-  postdated = Entry { ..entry_by("cora"), at: Moment.epoch() + 1h }
+  postdated = Entry { ..entry_by("cora"), at: now + 1h }
   expect not is_allowed("cora", db => db.log.put(("mill", "2"), postdated))
   expect not is_allowed("cora", db => db.log.put(("mill", "1"), entry_by("cora")))
   expect not is_allowed("cora", db => db.log.remove(("mill", "1")))
@@ -231,6 +233,32 @@ test "nobody can alter a test, or lose it by recording another" {
   expect not is_allowed(user_id, db => db.links.put(("agreed", "hall"), failure))
   expect not is_allowed(user_id, db => db.earlier_tests.put(behind("ann"), test_by("ann")))
   expect not is_allowed(user_id, db => db.earlier_tests.remove(behind("ann")))
+}
+
+test "a new test isn't dated in the future, or before the one that it replaces" {
+  days_ago = each(-1, 0, 4, 5, 6)
+  test = test_by("cora", days_ago: days_ago)
+  expect is_allowed("cora", db => db.links.put(("confirmed", "hall"), test)) == (days_ago >= 0)
+
+  before = sample_state()
+  var after = copy before
+  after.earlier_tests.put(behind("cora"), test_by("ann"))
+  after.links.put(retested, test)
+  expect rules.tests_are_dated_in_order(before, after, now) == (0 <= days_ago <= 5)
+  expect rules.latest_tests_stand(before, after) == (days_ago <= 5)
+}
+
+test "a removal can't leave a test standing while a later one waits" {
+  days_ago = each(6, 7, 8)
+  var before = sample_state()
+  before.earlier_tests.put(behind("ann"), test_by("bo", days_ago: 7))
+  before.earlier_tests.put(behind("bo"), test_by("dee", days_ago: days_ago))
+  is_removed = is_allowed("ann", before: before, db => {
+    db.earlier_tests.remove(behind("ann"))
+    db.links.put(retested, test_by("bo", days_ago: 7))
+  })
+
+  expect is_removed == (days_ago >= 7)
 }
 
 test "only its recorder or a coordinator can remove a test" {

@@ -13,12 +13,17 @@ import server/http
 import server/private_rows
 import server/saved_state
 import ./access
+import ./owners
 import ./people
+import ./privacy
 import ./routes
 import ./state { database }
 
 // Only access.confidential can look inside what's private to an owner.
 claim never uses private_rows.read_as except [access.confidential]
+
+// And only these ask it to. privacy.stet proves that they give nothing away.
+claim never uses access.confidential except [owners.page, owners.update]
 
 fn main() {
   system.private_file_modes()  // so that this machine's other users can't read what it saves

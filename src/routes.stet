@@ -1,6 +1,7 @@
 // The server's routes.
 import server/backend
 import server/http
+import server/members
 import ./account
 import ./account_mail
 import ./answers
@@ -22,6 +23,20 @@ pub fn config() -> http.Config {
 
 // A file's add_routes serves its queries and mutations.
 pub fn add(edit router: backend.Router) {
+  // An email address is only looked up for a coordinator, or by Stet's own sign-in and mail.
+  claim never uses members.Members.get except [
+    owners.assign,
+    account.join,
+    account.sign_in,
+    account.change_password,
+    reset.send_link,
+    reset.set_password,
+    add_sign_out_and_mail,
+  ]
+  claim never uses members.Members.list except [people.list]
+  claim never uses members.Members.by_name
+  claim never uses members.Members.any_by_name
+
   account.add_routes(edit router)
   answers.add_routes(edit router)
   diagram.add_routes(edit router)
@@ -32,6 +47,10 @@ pub fn add(edit router: backend.Router) {
   people.add_routes(edit router)
   places.add_routes(edit router)
   reset.add_routes(edit router)
+  add_sign_out_and_mail(edit router)
+}
+
+fn add_sign_out_and_mail(edit router: backend.Router) {
   backend.add_sign_out(edit router, database)
   router.background(() => account_mail.send_codes(database))
   router.background(() => account_mail.send_links(database))

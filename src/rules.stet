@@ -260,6 +260,12 @@ pub fn sites_have_owners(before: State, after: State) -> Bool {
   owners_exist and none_left_behind
 }
 
+// Who may open a private row goes by the owner that it names, and it's found by its key.
+pub fn private_rows_name_their_owners(before: State, after: State) -> Bool {
+  after.contacts.all_changes(before.contacts, (id, _, row) => row is none or row?.owner == id)
+    and after.notes.all_changes(before.notes, (key, _, row) => row is none or row?.owner == key.0)
+}
+
 pub fn links_join_places(before: State, after: State) -> Bool {
   ends_exist = after.links.all_changes(before.links, ((a, b), _, new_test) => {
     new_test is none or (a < b and after.places.has(a) and after.places.has(b))

@@ -168,6 +168,12 @@ pub State is saved_state.Stored {
 
   // These run after every change too, and on all of the rows when a new release starts.
   fn invariants(before: State, after: State, edit checks: saved_state.Checks) {
+    kept_privacy = checks.keeps_rule(
+      "contact details and notes are private to the owner that they're about",
+      rules.private_rows_name_their_owners(before, after),
+    )
+    proved require kept_privacy
+
     checks.guard_rule("there's at most one headquarters", rules.has_one_headquarters(before, after))
     checks.guard_rule("every site's owner is in the book", rules.sites_have_owners(before, after))
     checks.guard_rule(

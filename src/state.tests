@@ -200,6 +200,14 @@ test "only an owner's volunteer or a coordinator can write in their log" {
   expect is_allowed(writer, db => db.notes.put(("mill", "1"), note)) == (writer == "ann")
 }
 
+test "contact details and notes are private to the owner that they're about" {
+  id = each("mill", "abbey")
+  expect is_allowed("cora", db => db.contacts.put("mill", Private(id, Contact { phone: "555" })))
+    == (id == "mill")
+  expect is_allowed("cora", db => db.notes.put(("mill", "1"), Private(id, Note { text: "Keen." })))
+    == (id == "mill")
+}
+
 test "there's at most one headquarters" {
   expect not is_allowed("cora", db => put_place(edit db, "annex", :headquarters))
 }

@@ -73,6 +73,13 @@ pub spec fn Network.is_connected(self, supposing: Supposing, id: Str) -> Bool {
   any route: List<Text> { @is_route(supposing, route) and route[route.size - 1] == id }
 }
 
+// No route to this place has fewer hops.
+pub spec fn Network.is_shortest_route(self, supposing: Supposing, route: [Text], id: Str) -> Bool {
+  @is_route(supposing, route) and route[route.size - 1] == id and every other: List<Text> {
+    if @is_route(supposing, other) and other[other.size - 1] == id { route.size <= other.size }
+  }
+}
+
 // ## The search
 
 // A route to each place that's connected, by its id.
@@ -82,6 +89,7 @@ pub type Routes = Map<Text, List<Text>>
 pub fn Network.routes(self, supposing: Supposing) -> Routes {
   claim every id, route in result { @is_route(supposing, route) and route[route.size - 1] == id }
   claim every id: Text { result.has(id) == @is_connected(supposing, id) }
+  claim every id, route in result { @is_shortest_route(supposing, route, id) }
 
   // Nobody is told to rely on a roof that its owner has taken back, or that isn't confirmed yet.
   claim if supposing is :today {
@@ -97,13 +105,22 @@ pub fn Network.routes(self, supposing: Supposing) -> Routes {
     invariant every id: Text { routes.has(id) == waiting.has(id) }
     invariant every i in 0..done { @is_followed(supposing, routes, waiting[i]) }
 
+    // Those that wait are in order of their hops, and none is two further than the next in line.
+    invariant every i in done..waiting.size {
+      every j in i..waiting.size { hops(routes, waiting[i]) <= hops(routes, waiting[j]) }
+    }
+
+    invariant every i in done..waiting.size {
+      every other: Text { hops(routes, other) <= hops(routes, waiting[i]) + 1 }
+    }
+
     id = copy waiting[done]
     if @passes_on(supposing, id) { waiting.append(@follow_links(supposing, id, edit routes)) }
     done += 1
   }
 
   prove every route: List<Text> {
-    if @is_route(supposing, route) { routes.has(route[route.size - 1]) }
+    if @is_route(supposing, route) { is_matched(routes, route) }
   } by {
     @finds_every_route(supposing, routes, route)
   }
@@ -114,7 +131,14 @@ pub fn Network.routes(self, supposing: Supposing) -> Routes {
 // Adds a route through `id` to each of its neighbors that has none yet, and returns those.
 fn Network.follow_links(self, supposing: Supposing, id: Str, edit routes: Routes) -> List<Text> {
   proved require @are_routes(supposing, routes) and routes.has(id) and @passes_on(supposing, id)
+  proved require every other: Text { hops(routes, other) <= hops(routes, id) + 1 }
   claim @are_routes(supposing, routes) and @is_followed(supposing, routes, id)
+  claim every other: Text {
+    hops(routes, other)
+      == if result.has(other) { hops(old routes, id) + 1 } else { hops(old routes, other) }
+  }
+
+  claim every other in result { not (old routes).has(other) }
   claim every other: Text {
     routes.has(other) == ((old routes).has(other) or result.has(other))
   }
@@ -127,6 +151,11 @@ fn Network.follow_links(self, supposing: Supposing, id: Str, edit routes: Routes
     invariant @are_routes(supposing, routes)
     invariant every other: Text {
       routes.has(other) == (before.has(other) or added[..done].has(other))
+    }
+
+    invariant every other: Text {
+      hops(routes, other)
+        == if added[..done].has(other) { hops(before, id) + 1 } else { hops(before, other) }
     }
 
     routes[next] = so_far + [next]
@@ -149,27 +178,37 @@ pub fn Network.passes_on(self, supposing: Supposing, id: Str) -> Bool {
   }
 }
 
-// ## Why the search misses nothing
+// ## Why the search misses nothing, and no shorter way
+
+spec fn hops(routes: Routes, id: Str) -> Int { (routes.get(id)?.size else 1) - 1 }
+
+// A route that's no longer has been found to where this one ends.
+spec fn is_matched(routes: Routes, route: [Text]) -> Bool {
+  routes.has(route[route.size - 1]) and hops(routes, route[route.size - 1]) < route.size
+}
 
 spec fn Network.are_routes(self, supposing: Supposing, routes: Routes) -> Bool {
   routes.get(headquarters_id)?.size == 1
     and every id, route in routes { @is_route(supposing, route) and route[route.size - 1] == id }
 }
 
-// If this place passes messages on, each of its neighbors has a route.
+// If this place passes messages on, each of its neighbors has a route with at most one more hop.
 spec fn Network.is_followed(self, supposing: Supposing, routes: Routes, id: Str) -> Bool {
   if id == headquarters_id or @is_host(supposing, id) {
     every next: Text {
-      if @are_linked(id, next) { routes.has(next) }
+      if @are_linked(id, next) {
+        routes.has(next) and hops(routes, next) <= hops(routes, id) + 1
+      }
     }
   }
 }
 
-// Once every place that was found has been followed, no route can lead out of them.
+// Once every place that was found has been followed, no route can lead out of them, or cut a
+// corner.
 proof fn Network.finds_every_route(self, supposing: Supposing, routes: Routes, route: [Text]) {
-  require routes.has(headquarters_id)
+  require routes.get(headquarters_id)?.size == 1
   require every id, _ in routes { @is_followed(supposing, routes, id) }
-  claim if @is_route(supposing, route) { routes.has(route[route.size - 1]) }
+  claim if @is_route(supposing, route) { is_matched(routes, route) }
 
   if route.size > 1 {
     @finds_every_route(supposing, routes, route[..route.size - 1])

@@ -178,14 +178,14 @@ fn move_and_log(edit db: State, edit tx: Tx, owner_id: Str, sites: [Site], cause
   claim is_logged(old db, db, owner_id, sites)
 
   spec before = db.places
-  connected_before = count_connected(db)
+  connected_before = ranking.count_connected(Network(db))
   move_sites(edit db.places, owner_id, sites.map(site => site.id), cause)
   entry = Entry {
     at: tx.now,
     author_id: tx.user_id,
     event: event_for(cause, sites),
     site_names: sites.map(site => site.name),
-    shelter_change: count_connected(db) - connected_before,
+    shelter_change: ranking.count_connected(Network(db)) - connected_before,
   }
 
   prove every site in sites {
@@ -201,8 +201,6 @@ fn move_and_log(edit db: State, edit tx: Tx, owner_id: Str, sites: [Site], cause
   db.log.insert((owner_id, id), entry)
   id
 }
-
-fn count_connected(db: State) -> Int { ranking.connected_shelters(Network(db), :today).size }
 
 fn event_for(cause: Cause, sites: [Site]) -> Event {
   match cause {

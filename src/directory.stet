@@ -32,14 +32,29 @@ pub data Site {
 }
 
 export query sites(_user: User, db: State) -> List<Site> {
+  spec book = Network(db)
+  claim if succeeds {
+    every it in result {
+      named.is_difference(it.dependents, book, :today, :withdrawn(it.id))
+    }
+  }
+
   network = Network(db)
-  var found = network.places.filter_map((id, _) => site(db, network, id))
+  var found = network.places.keys().filter_map(id => site(db, network, id))
+  prove every it in found {
+    named.is_difference(it.dependents, network, :today, :withdrawn(it.id))
+  }
+
   text_order.sort_by(edit found, it => it.name)
   found
 }
 
 // Returns none if the place isn't a site.
 fn site(db: State, network: Network, id: Str) -> Site? {
+  claim if succeeds and result is some(found) {
+    found.id == id and named.is_difference(found.dependents, network, :today, :withdrawn(id))
+  }
+
   place = network.places[id]
   :site(owner_id, stage) = place.kind else return none
   Site {

@@ -3,7 +3,7 @@ import server/backend { User }
 import ./answers { Standing }
 import ./history { LogItem }
 import ./named { Named }
-import ./network { Network }
+import ./network { Network, Supposing }
 import ./outlook { Shelter }
 import ./owners { Profile }
 import ./ranking
@@ -29,6 +29,15 @@ pub data Overview {
 const latest_count = 6
 
 export query get(_user: User, db: State) -> Overview {
+  spec book = Network(db)
+  claim if succeeds {
+    result.connected_count
+      == book.places.keys().count(id => ranking.is_shelter_connected(book, :today, id))
+  }
+
+  claim if succeeds { is_ranking(result.undecided, db, book) }
+  claim if succeeds { is_waiting_list(result.to_confirm, db, book) }
+
   network = Network(db)
   everyone = owners.profiles(db)
   Overview {
@@ -38,7 +47,7 @@ export query get(_user: User, db: State) -> Overview {
       none
     },
     shelter_count: network.places.count((_, place) => place.kind is :shelter),
-    connected_count: ranking.connected_shelters(network, :today).size,
+    connected_count: ranking.count_connected(network),
     site_count: network.places.count((_, place) => place.kind is :site(_, _)),
     host_count: network.places.count((_, place) => place.kind is :site(_, :confirmed)),
     link_count: db.links.all().values().count(latest => latest.worked),
@@ -49,20 +58,98 @@ export query get(_user: User, db: State) -> Overview {
   }
 }
 
+// Every undecided owner, and nobody else, with what their yes alone would connect.
+spec fn is_ranking(leads: [Lead], db: State, network: Network) -> Bool {
+  is_in_order(leads)
+    and (every id: Text {
+      has_owner(leads, id) == (db.owners.row(id) is not none and ranking.is_undecided(network, id))
+    })
+    and every lead in leads { is_true(lead, db, network, :yes_from(lead.owner.id)) }
+}
+
+// Every owner with a yes to confirm, and nobody else, with what confirming it would connect.
+spec fn is_waiting_list(leads: [Lead], db: State, network: Network) -> Bool {
+  is_in_order(leads)
+    and (every id: Text {
+      has_owner(leads, id) == (db.owners.row(id) is not none and is_waiting(db, id))
+    })
+    and every lead in leads { is_true(lead, db, network, :confirmed(lead.owner.id)) }
+}
+
+// The name, the shelters and the sites that a confirmation would be for are all the same owner's.
+spec fn is_true(lead: Lead, db: State, network: Network, supposing: Supposing) -> Bool {
+  db.owners.row(lead.owner.id)?.name == lead.owner.name
+    and lead.standing.owner_id == lead.owner.id
+    and named.is_difference(lead.shelters, network, supposing, :today)
+}
+
+spec fn is_waiting(db: State, owner_id: Str) -> Bool {
+  any id: Text { db.places.row(id)?.kind == :site(owner_id, :agreed) }
+}
+
+spec fn has_owner(leads: [Lead], id: Str) -> Bool {
+  any lead in leads { lead.owner.id == id }
+}
+
+// Nobody comes twice, or after someone who would connect fewer.
+spec fn is_in_order(leads: [Lead]) -> Bool {
+  leads.all_distinct(lead => lead.owner.id)
+    and every i in 1..leads.size { leads[i - 1].shelters.size >= leads[i].shelters.size }
+}
+
 fn undecided(db: State, network: Network, everyone: [Profile]) -> List<Lead> {
-  ranking.rank(network, everyone.map(owner => owner.id)).map(prospect => Lead {
+  proved require owners.is_everyone(everyone, db)
+  claim if succeeds { is_ranking(result, db, network) }
+
+  ids = everyone.map(owner => owner.id)
+  prospects = ranking.rank(network, ids)
+  prove ids.all_distinct(id => id)
+  prove every id: Text { ids.has(id) == (db.owners.row(id) is not none) }
+  prove every id: Text {
+    prospects.any(it => it.owner_id == id) == (ids.has(id) and ranking.is_undecided(network, id))
+  }
+
+  prove prospects.all_distinct(it => it.owner_id)
+  leads = prospects.map(prospect => Lead {
     owner: Profile(db, prospect.owner_id),
     standing: Standing(db, prospect.owner_id),
     shelters: named.places(network, prospect.shelter_ids),
   })
+
+  prove every i in 0..leads.size {
+    leads[i].owner.id == prospects[i].owner_id
+      and leads[i].shelters.size == prospects[i].shelter_ids.size
+  }
+
+  prove is_in_order(leads)
+  prove every id: Text {
+    has_owner(leads, id) == prospects.any(it => it.owner_id == id)
+  }
+
+  prove every i in 0..leads.size {
+    named.is_difference(leads[i].shelters, network, :yes_from(prospects[i].owner_id), :today)
+  }
+
+  leads
 }
 
 fn to_confirm(db: State, network: Network, everyone: [Profile]) -> List<Lead> {
+  proved require owners.is_everyone(everyone, db)
+  claim is_waiting_list(result, db, network)
+
   var leads = List<Lead>()
-  for owner in everyone {
+  for done, owner in everyone {
+    invariant leads.all_distinct(lead => lead.owner.id)
+    invariant every id: Text {
+      has_owner(leads, id) == (everyone[..done].any(it => it.id == id) and is_waiting(db, id))
+    }
+
+    invariant every lead in leads { is_true(lead, db, network, :confirmed(lead.owner.id)) }
+
     standing = Standing(db, owner.id)
     if not standing.sites.any(site => site.stage is :agreed) { continue }
     shelters = named.places(network, ranking.difference(network, :confirmed(owner.id), :today))
+    prove not has_owner(leads, owner.id)
     leads.push(Lead { owner, standing, shelters })
   }
 

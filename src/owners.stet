@@ -21,14 +21,30 @@ pub data Details { name: Name, person: Line = "", phone: Line = "", email: Line 
 pub data Profile { key id: Text, name: Text, volunteer: Named? }
 
 pub fn Profile.new(db: State, id: Str) -> Profile {
+  claim if succeeds { result.id == id and db.owners.row(id)?.name == result.name }
+
   owner = access.owner(db, id)
   volunteer = owner.volunteer_id.map(it => Named { id: it, name: account.name_of(db, it) })
   Profile { id, name: owner.name, volunteer }
 }
 
+pub spec fn is_everyone(list: [Profile], db: State) -> Bool {
+  list.all_distinct(profile => profile.id)
+    and (every profile in list { db.owners.row(profile.id)?.name == profile.name })
+    and every id: Text {
+      list.any(profile => profile.id == id) == (db.owners.row(id) is not none)
+    }
+}
+
 // Every owner, by name.
 pub fn profiles(db: State) -> List<Profile> {
-  var found = db.owners.all().keys().map(id => Profile(db, id))
+  claim if succeeds { is_everyone(result, db) }
+
+  ids = db.owners.all().keys()
+  var found = ids.map(id => Profile(db, id))
+  prove found.all_distinct(profile => profile.id)
+  prove every id: Text { ids.has(id) == (db.owners.row(id) is not none) }
+  prove every id: Text { ids.has(id) == found.any(profile => profile.id == id) }
   text_order.sort_by(edit found, profile => profile.name)
   found
 }
@@ -42,6 +58,18 @@ export query names(_user: User, db: State) -> List<Named> {
 pub data ListedOwner { profile: Profile, stages: List<Stage>, gain: Int? }
 
 export query list(_user: User, db: State) -> List<ListedOwner> {
+  spec book = Network(db)
+  claim if succeeds {
+    every it in result {
+      if ranking.is_undecided(book, it.profile.id) {
+        it.gain is some(gain)
+          and gain == ranking.count_difference(book, :yes_from(it.profile.id), :today)
+      } else {
+        it.gain is none
+      }
+    }
+  }
+
   prospects = ranking.rank(Network(db), db.owners.all().keys())
   gains = Map.of(prospects, it => (it.owner_id, Int(it.shelter_ids.size)))
   profiles(db).map(profile => ListedOwner {
@@ -65,6 +93,15 @@ pub data OwnerPage {
 }
 
 export query page(user: User, db: State, id: Text) -> OwnerPage {
+  spec book = Network(db)
+  claim if succeeds {
+    (result.yes_connects is not none) == ranking.is_undecided(book, id)
+      and (if result.yes_connects is some(shelters) {
+        named.is_difference(shelters, book, :yes_from(id), :today)
+      })
+      and named.is_difference(result.confirming_connects, book, :confirmed(id), :today)
+  }
+
   network = Network(db)
   OwnerPage {
     profile: Profile(db, id),

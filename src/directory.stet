@@ -18,7 +18,11 @@ export query names(_user: User, db: State) -> List<Named> {
   found
 }
 
-export query shelters(_user: User, db: State) -> List<Shelter> { outlook.shelters(db, Network(db)) }
+export query shelters(_user: User, db: State) -> List<Shelter> {
+  claim if succeeds { outlook.are_all(result, db, Network(db)) }
+
+  outlook.shelters(db, Network(db))
+}
 
 // `dependents` are the shelters that would be cut off if this site were withdrawn.
 pub data Site {
@@ -73,6 +77,10 @@ pub type Part = headquarters | shelter(Outlook) | site(Site)
 pub data PlacePage { profile: Profile, part: Part, may_edit: Bool, may_remove: Bool }
 
 export query page(user: User, db: State, id: Text) -> PlacePage {
+  claim if succeeds and result.part is :shelter(advice) {
+    outlook.holds(advice, db, Network(db), id)
+  }
+
   place = access.place(db, id)
   PlacePage {
     profile: Profile(id, place),

@@ -7,7 +7,12 @@ import ./state { State }
 
 pub data Named { key id: Text, name: Text }
 
-pub fn owner(db: State, id: Str) -> Named { Named { id, name: access.owner(db, id).name } }
+pub fn owner(db: State, id: Str) -> Named {
+  claim succeeds == (db.owners.row(id) is not none)
+  claim if succeeds { result.id == id and db.owners.row(id)?.name == result.name }
+
+  Named { id, name: access.owner(db, id).name }
+}
 
 pub fn place(network: Network, id: Str) -> Named { Named { id, name: network.places[id].name } }
 

@@ -1,7 +1,7 @@
 // For each shelter, how it's connected, or else what it would take.
 import extra/text_order
 import ./named { Named }
-import ./network { Network, Routes }
+import ./network { Network, Routes, Supposing }
 import ./ranking
 import ./state { State }
 
@@ -14,17 +14,119 @@ pub type Outlook =
 
 pub data Shelter { key id: Text, name: Text, address: Text, outlook: Outlook }
 
+// ## What each outlook promises
+
+pub spec fn is_true(shelter: Shelter, db: State, network: Network) -> Bool {
+  network.places.get(shelter.id) is some(place)
+    and place.kind is :shelter
+    and place.name == shelter.name
+    and holds(shelter.outlook, db, network, shelter.id)
+}
+
+// Every shelter, once each.
+pub spec fn are_all(shelters: [Shelter], db: State, network: Network) -> Bool {
+  shelters.all_distinct(it => it.id)
+    and (every shelter in shelters { is_true(shelter, db, network) })
+    and every id, place in network.places {
+      if place.kind is :shelter { shelters.any(it => it.id == id) }
+    }
+}
+
+// Each case is only given if none above it would do.
+pub spec fn holds(outlook: Outlook, db: State, network: Network, id: Str) -> Bool {
+  is_cut_off = not network.is_connected(:today, id)
+  match outlook {
+    :connected(hosts) => any route: List<Text> {
+      network.is_shortest_route(:today, route, id) and are_stops(hosts, route)
+    }
+    :needs_confirming(owners) =>
+      is_cut_off and owners.size > 0 and are_all_who(:confirm, owners, db, network, id)
+    :needs_one_yes(owners) => is_cut_off
+      and are_all_who(:confirm, [], db, network, id)
+      and owners.size > 0
+      and are_all_who(:agree, owners, db, network, id)
+    :needs_several(owners) => is_cut_off
+      and are_all_who(:confirm, [], db, network, id)
+      and are_all_who(:agree, [], db, network, id)
+      and any route: List<Text> {
+        network.is_shortest_route(:everyone_agrees, route, id)
+          and are_needed(owners, network, route)
+      }
+    :no_route => is_cut_off and not network.is_connected(:everyone_agrees, id)
+  }
+}
+
+type Step = confirm | agree
+
+// Whether these are just the owners for whom this step alone would connect the shelter.
+spec fn are_all_who(step: Step, owners: [Named], db: State, network: Network, id: Str) -> Bool {
+  every owner_id: Text {
+    named.has(owners, owner_id)
+      == (db.owners.row(owner_id) is not none and would_do(step, owner_id, network, id))
+  }
+}
+
+spec fn would_do(step: Step, owner_id: Text, network: Network, id: Str) -> Bool {
+  match step {
+    :confirm => ranking.is_shelter_connected(network, :confirmed(owner_id), id)
+    :agree => ranking.is_shelter_connected(network, :yes_from(owner_id), id)
+  }
+}
+
+spec fn are_stops(hosts: [Named], route: [Text]) -> Bool {
+  hosts.size == route.size - 2 and every i in 0..hosts.size { hosts[i].id == route[i + 1] }
+}
+
+// Whether these are just the owners of the sites on this route that aren't hosts yet.
+spec fn are_needed(owners: [Named], network: Network, route: [Text]) -> Bool {
+  every owner_id: Text {
+    named.has(owners, owner_id) == any stop in route[1..route.size - 1] {
+      network.places.get(stop)?.kind is some(:site(owner, stage))
+        and owner == owner_id
+        and stage != :confirmed
+    }
+  }
+}
+
+// Nobody is sent to ask for a yes from an owner who has already answered for all of their sites.
+pub proof fn only_the_undecided_are_asked(
+  owners: List<Named>,
+  db: State,
+  network: Network,
+  id: Text,
+) {
+  require holds(:needs_one_yes(owners), db, network, id)
+  claim every owner in owners { ranking.is_undecided(network, owner.id) } by {
+    prove would_do(:agree, owner.id, network, id) and not would_do(:confirm, owner.id, network, id)
+    prove if not ranking.is_undecided(network, owner.id) {
+      every site: Text {
+        network.is_host(:yes_from(owner.id), site) == network.is_host(:confirmed(owner.id), site)
+      }
+    }
+  }
+}
+
+// ## Working them out
+
 // Every shelter, by name.
 pub fn shelters(db: State, network: Network) -> List<Shelter> {
-  findings = Findings(db, network)
-  var found = List<Shelter>()
-  for id, place in network.places {
-    if place.kind is not :shelter { continue }
-    outlook = findings.outlook(db, network, id)
-    found.push(Shelter { id, name: place.name, address: place.address, outlook })
-  }
+  claim if succeeds { are_all(result, db, network) }
 
+  findings = Findings(db, network)
+  ids = network.places.keys().filter(id => network.places.get(id)?.kind == :shelter)
+  var found = ids.map(id => findings.shelter(db, network, id))
+  prove found.size == ids.size and every i in 0..ids.size { found[i].id == ids[i] }
+  prove ids.all_distinct(id => id)
+  prove found.all_distinct(it => it.id)
+  prove every id: Text { ids.has(id) == found.any(it => it.id == id) }
+  prove are_all(found, db, network)
+  spec unsorted = found
   text_order.sort_by(edit found, shelter => shelter.name)
+  prove is_permutation(found, unsorted)
+  proof permutation_distinct(found, unsorted, it => it.id)
+  proof permutation_has_same_items(found, unsorted)
+  prove every shelter in found { is_true(shelter, db, network) }
+  prove every id: Text { ids.has(id) == found.any(it => it.id == id) }
   found
 }
 
@@ -33,31 +135,87 @@ pub fn shelters(db: State, network: Network) -> List<Shelter> {
 type Findings {
   today: Routes,
   at_best: Routes,
-  by_confirming: Map<Text, List<Named>> = Map(),
-  by_one_yes: Map<Text, List<Named>> = Map(),
+  by_confirming: Map<Text, List<Named>>,
+  by_one_yes: Map<Text, List<Named>>,
 }
 
 fn Findings.new(db: State, network: Network) -> Findings {
-  var findings = Findings {
+  claim if succeeds { result.are_of(db, network) }
+
+  Findings {
     today: network.routes(:today),
     at_best: network.routes(:everyone_agrees),
+    by_confirming: all_who(:confirm, db, network),
+    by_one_yes: all_who(:agree, db, network),
   }
+}
 
-  for row in db.owners.all_by(it => it.name) {
-    owner = named.owner(db, row.key())
-    for id in ranking.connected_shelters(network, :confirmed(owner.id)) {
-      findings.by_confirming.get_or_insert(id, []).push(owner)
+spec fn Findings.are_of(self, db: State, network: Network) -> Bool {
+  are_best(@today, network, :today)
+    and are_best(@at_best, network, :everyone_agrees)
+    and is_each_by(:confirm, @by_confirming, db, network)
+    and is_each_by(:agree, @by_one_yes, db, network)
+}
+
+spec fn are_best(routes: Routes, network: Network, supposing: Supposing) -> Bool {
+  (every id: Text { routes.has(id) == network.is_connected(supposing, id) })
+    and every id, route in routes { network.is_shortest_route(supposing, route, id) }
+}
+
+spec fn is_each_by(step: Step, found: Map<Text, List<Named>>, db: State, network: Network) -> Bool {
+  (every _, owners in found { owners.size > 0 })
+    and every id: Text { are_all_who(step, found.get(id) else [], db, network, id) }
+}
+
+fn all_who(step: Step, db: State, network: Network) -> Map<Text, List<Named>> {
+  claim if succeeds { is_each_by(step, result, db, network) }
+
+  var found = Map<Text, List<Named>>()
+  owner_ids = db.owners.all_by(it => it.name).keys()
+  for done, owner_id in owner_ids {
+    invariant every _, owners in found { owners.size > 0 }
+    invariant every id: Text, other: Text {
+      named.has(found.get(id) else [], other)
+        == (owner_ids[..done].has(other) and would_do(step, other, network, id))
     }
 
-    for id in ranking.connected_shelters(network, :yes_from(owner.id)) {
-      findings.by_one_yes.get_or_insert(id, []).push(owner)
-    }
+    supposing: Supposing = if step is :confirm { :confirmed(owner_id) } else { :yes_from(owner_id) }
+    add_to_each(
+      edit found,
+      ranking.connected_shelters(network, supposing),
+      named.owner(db, owner_id),
+    )
   }
 
-  findings
+  found
+}
+
+fn add_to_each(edit found: Map<Text, List<Named>>, ids: Set<Text>, owner: Named) {
+  claim every id: Text {
+    found.get(id)
+      == if ids.has(id) {
+        some(((old found).get(id) else []) + [owner])
+      } else {
+        (old found).get(id)
+      }
+  }
+
+  for id in ids { found.get_or_insert(id, []).push(owner) }
+}
+
+fn Findings.shelter(self, db: State, network: Network, id: Str) -> Shelter {
+  claim if succeeds { result.id == id }
+  claim if succeeds and @are_of(db, network) and network.places.get(id)?.kind == :shelter {
+    is_true(result, db, network)
+  }
+
+  place = network.places[id]
+  Shelter { id, name: place.name, address: place.address, outlook: @outlook(db, network, id) }
 }
 
 fn Findings.outlook(self, db: State, network: Network, id: Str) -> Outlook {
+  claim if succeeds and @are_of(db, network) { holds(result, db, network, id) }
+
   if @today.get(id) is some(route) {
     return :connected(stops(route).map(it => named.place(network, it)))
   }
@@ -65,9 +223,15 @@ fn Findings.outlook(self, db: State, network: Network, id: Str) -> Outlook {
   if @by_confirming.get(id) is some(owners) { return :needs_confirming(owners) }
   if @by_one_yes.get(id) is some(owners) { return :needs_one_yes(owners) }
   route = @at_best.get(id) else return :no_route
+  :needs_several(needed_on(route, db, network))
+}
+
+fn needed_on(route: [Text], db: State, network: Network) -> List<Named> {
+  claim if succeeds { are_needed(result, network, route) }
+
   unconfirmed = stops(route).filter(it => network.places[it].stage() != :confirmed)
   owner_ids = Set.of(unconfirmed.filter_map(it => network.places[it].owner_id()))
-  :needs_several(owner_ids.keys().map(it => named.owner(db, it)))
+  owner_ids.keys().map(it => named.owner(db, it))
 }
 
 // The sites between a route's two ends.

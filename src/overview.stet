@@ -37,6 +37,7 @@ export query get(_user: User, db: State) -> Overview {
 
   claim if succeeds { is_ranking(result.undecided, db, book) }
   claim if succeeds { is_waiting_list(result.to_confirm, db, book) }
+  claim if succeeds { are_cut_off(result.cut_off, db, book) }
 
   network = Network(db)
   everyone = owners.profiles(db)
@@ -53,7 +54,7 @@ export query get(_user: User, db: State) -> Overview {
     link_count: db.links.all().values().count(latest => latest.worked),
     undecided: undecided(db, network, everyone),
     to_confirm: to_confirm(db, network, everyone),
-    cut_off: outlook.shelters(db, network).filter(it => it.outlook is not :connected(_)),
+    cut_off: cut_off(db, network),
     latest: history.latest(db, latest_count),
   }
 }
@@ -74,6 +75,15 @@ spec fn is_waiting_list(leads: [Lead], db: State, network: Network) -> Bool {
       has_owner(leads, id) == (db.owners.row(id) is not none and is_waiting(db, id))
     })
     and every lead in leads { is_true(lead, db, network, :confirmed(lead.owner.id)) }
+}
+
+// Every shelter that isn't connected, and no other, with what it would take.
+spec fn are_cut_off(shelters: [Shelter], db: State, network: Network) -> Bool {
+  (every shelter in shelters { outlook.is_true(shelter, db, network) })
+    and every id, place in network.places {
+      shelters.any(it => it.id == id)
+        == (place.kind is :shelter and not network.is_connected(:today, id))
+    }
 }
 
 // The name, the shelters and the sites that a confirmation would be for are all the same owner's.
@@ -155,4 +165,15 @@ fn to_confirm(db: State, network: Network, everyone: [Profile]) -> List<Lead> {
 
   leads.sort_by(lead => -lead.shelters.size)
   leads
+}
+
+fn cut_off(db: State, network: Network) -> List<Shelter> {
+  claim if succeeds { are_cut_off(result, db, network) }
+
+  all = outlook.shelters(db, network)
+  prove every it in all {
+    (it.outlook is :connected(_)) == network.is_connected(:today, it.id)
+  }
+
+  all.filter(it => it.outlook is not :connected(_))
 }

@@ -18,26 +18,150 @@ pub data Edge { from: Int, to: Int, signal: Signal }
 pub data Diagram { supposing: Supposing, subject: Named?, nodes: List<Node>, edges: List<Edge> }
 
 export query get(_user: User, db: State, supposing: Supposing) -> Diagram {
+  spec book = Network(db)
+  claim succeeds and result.supposing == supposing
+  claim if succeeds { draws_places(result.nodes, book, supposing) }
+  claim if succeeds { draws_links(result.edges, result.nodes, book, supposing) }
+
   network = Network(db)
   (today, then) = (on_air(network, :today), on_air(network, supposing))
-  var nodes = network.places.map((id, place) => {
+  nodes = nodes_of(network, today, then)
+  edges = edges_of(db, network, nodes, today, then)
+  Diagram { supposing, subject: subject_of(db, supposing), nodes, edges }
+}
+
+// ## What the diagram promises
+
+// Every place is drawn once, and lit just when it's on the air.
+spec fn draws_places(nodes: [Node], network: Network, supposing: Supposing) -> Bool {
+  has_each_place(nodes, network) and every node in nodes {
+    node.signal.means(is_on_air(network, :today, node.id), is_on_air(network, supposing, node.id))
+  }
+}
+
+spec fn has_each_place(nodes: [Node], network: Network) -> Bool {
+  nodes.all_distinct(node => node.id)
+    and (every id, _ in network.places { nodes.any(node => node.id == id) })
+    and every node in nodes {
+      network.places.get(node.id) is some(place)
+        and place.name == node.name
+        and place.kind == node.kind
+    }
+}
+
+// Every working link is drawn, and no other, and it's lit just when it carries messages.
+spec fn draws_links(edges: [Edge], nodes: [Node], network: Network, supposing: Supposing) -> Bool {
+  has_each_link(edges, nodes, network) and every edge in edges {
+    (a, b) = (nodes[edge.from].id, nodes[edge.to].id)
+    edge.signal.means(is_in_use(network, :today, a, b), is_in_use(network, supposing, a, b))
+  }
+}
+
+spec fn has_each_link(edges: [Edge], nodes: [Node], network: Network) -> Bool {
+  (every edge in edges {
+    0 <= edge.from < nodes.size
+      and 0 <= edge.to < nodes.size
+      and network.are_linked(nodes[edge.from].id, nodes[edge.to].id)
+  })
+    and every a: Text, b: Text {
+      if network.are_linked(a, b) { is_drawn(edges, nodes, a, b) or is_drawn(edges, nodes, b, a) }
+    }
+}
+
+spec fn is_drawn(edges: [Edge], nodes: [Node], a: Str, b: Str) -> Bool {
+  any edge in edges { nodes[edge.from].id == a and nodes[edge.to].id == b }
+}
+
+spec fn Signal.means(self, today: Bool, then: Bool) -> Bool {
+  (self is :on | :lost) == today and (self is :on | :gained) == then
+}
+
+spec fn is_on_air(network: Network, supposing: Supposing, id: Str) -> Bool {
+  network.is_connected(supposing, id)
+    and (id == headquarters_id
+      or network.is_host(supposing, id)
+      or network.places.get(id)?.kind == :shelter)
+}
+
+spec fn is_in_use(network: Network, supposing: Supposing, a: Str, b: Str) -> Bool {
+  is_on_air(network, supposing, a)
+    and is_on_air(network, supposing, b)
+    and (network.places.get(a)?.kind != :shelter or network.places.get(b)?.kind != :shelter)
+}
+
+// ## Drawing it
+
+fn nodes_of(network: Network, today: Set<Text>, then: Set<Text>) -> List<Node> {
+  claim has_each_place(result, network)
+  claim every node in result { node.signal.means(today.has(node.id), then.has(node.id)) }
+
+  var nodes = network.places.keys().map(id => {
+    place = network.places[id]
     Node { id, name: place.name, kind: place.kind, signal: signal(today.has(id), then.has(id)) }
   })
 
+  prove has_each_place(nodes, network)
   text_order.sort_by(edit nodes, node => node.name)
+  prove has_each_place(nodes, network)
   nodes.sort_by(node => node.id != headquarters_id)
-  positions = Map.of(List.filled_by(nodes.size, i => i), i => (nodes[i].id, i))
-  edges = db.links.all().keys().filter(((a, b)) => network.are_linked(a, b)).map(((a, b)) => Edge {
+  nodes
+}
+
+fn edges_of(
+  db: State,
+  network: Network,
+  nodes: [Node],
+  today: Set<Text>,
+  then: Set<Text>,
+) -> List<Edge> {
+  proved require every a: Text, b: Text {
+    if network.are_linked(a, b) {
+      db.links.row((a, b)) is not none or db.links.row((b, a)) is not none
+    }
+  }
+
+  proved require every a: Text, b: Text { network.are_linked(a, b) == network.are_linked(b, a) }
+  claim has_each_link(result, nodes, network)
+  claim every edge in result {
+    (a, b) = (nodes[edge.from].id, nodes[edge.to].id)
+    edge.signal.means(carries(network, today, a, b), carries(network, then, a, b))
+  }
+
+  positions = positions_of(nodes)
+  pairs = db.links.all().keys().filter(((a, b)) => network.are_linked(a, b))
+  edges = pairs.map(((a, b)) => Edge {
     from: positions[a],
     to: positions[b],
     signal: signal(carries(network, today, a, b), carries(network, then, a, b)),
   })
 
-  Diagram { supposing, subject: subject_of(db, supposing), nodes, edges }
+  prove every i in 0..pairs.size {
+    0 <= edges[i].from < nodes.size
+      and 0 <= edges[i].to < nodes.size
+      and nodes[edges[i].from].id == pairs[i].0
+      and nodes[edges[i].to].id == pairs[i].1
+  }
+
+  prove every pair in pairs { is_drawn(edges, nodes, pair.0, pair.1) }
+  prove every a: Text, b: Text {
+    if network.are_linked(a, b) { pairs.has((a, b)) or pairs.has((b, a)) }
+  }
+
+  edges
+}
+
+fn positions_of(nodes: [Node]) -> Map<Text, Int> {
+  claim every id, i in result { 0 <= i < nodes.size and nodes[i].id == id }
+
+  var positions = Map<Text, Int>()
+  for i, node in nodes { positions[node.id] = i }
+  positions
 }
 
 // Headquarters, and the hosts and shelters that it reaches.
 fn on_air(network: Network, supposing: Supposing) -> Set<Text> {
+  claim every id: Text { result.has(id) == is_on_air(network, supposing, id) }
+
   reached = network.routes(supposing).keys()
   Set.of(reached.filter(id => is_shelter(network, id) or network.passes_on(supposing, id)))
 }

@@ -100,6 +100,10 @@ export mutation record(user: User, edit db: State, edit tx: Tx, report: Report) 
 
 // For a test that was entered by mistake. A link that has stopped working gets a failed test.
 export mutation remove(user: User, edit db: State, seen: Seen<Link>) {
+  claim if succeeds {
+    (old db).links.row(pair_of(seen.value.from.id, seen.value.to.id))?.id == seen.value.test_id
+  }
+
   pair = pair_of(seen.value.from.id, seen.value.to.id)
   saved = access.test_to_remove(db, user, pair)
   seen.check_unchanged(Link(db, pair, saved))
@@ -141,11 +145,11 @@ pub fn removing_undoes_recording(
 }
 
 pub fn remove_all_at(edit db: State, place_id: Str) {
-  claim has_same_tests_elsewhere(old db, db, place_id)
+  claim has_same_tests_elsewhere(old db, db, place_id) and has_no_new_tests(old db, db)
 
   spec before = db
   for pair in db.links.all_with_key(it => it.end, place_id).keys() {
-    invariant has_same_tests_elsewhere(before, db, place_id)
+    invariant has_same_tests_elsewhere(before, db, place_id) and has_no_new_tests(before, db)
 
     db.links.remove(pair)
     _ = db.earlier_tests.remove_range(:under(pair))
@@ -158,6 +162,14 @@ spec fn has_same_tests_elsewhere(before: State, after: State, place_id: Str) -> 
       after.links.row((a, b)) == before.links.row((a, b))
         and after.earlier_tests.row((a, b, id)) == before.earlier_tests.row((a, b, id))
     }
+  }
+}
+
+spec fn has_no_new_tests(before: State, after: State) -> Bool {
+  every a: Text, b: Text, id: Text {
+    (after.links.row((a, b)) is none or after.links.row((a, b)) == before.links.row((a, b)))
+      and (after.earlier_tests.row((a, b, id)) is none
+        or after.earlier_tests.row((a, b, id)) == before.earlier_tests.row((a, b, id)))
   }
 }
 

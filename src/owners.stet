@@ -172,8 +172,32 @@ export mutation assign(
 
 // For a volunteer who has left, so that their owners don't seem to be looked after.
 pub fn unassign_all(edit db: State, volunteer_id: Str) {
-  for id in db.owners.all_with_key(it => it.volunteer, volunteer_id).keys() {
+  claim every id: Text {
+    db.owners.row(id) == unassigned((old db).owners.row(id), volunteer_id)
+  }
+
+  spec before = db.owners
+  ids = db.owners.all_with_key(it => it.volunteer, volunteer_id).keys()
+  for done, id in ids {
+    invariant every other: Text {
+      db.owners.row(other)
+        == if ids[..done].has(other) {
+          unassigned(before.row(other), volunteer_id)
+        } else {
+          before.row(other)
+        }
+    }
+
     _ = db.owners.update(id, owner => { owner.volunteer_id = none })
+  }
+}
+
+spec fn unassigned(saved: Owner?, volunteer_id: Str) -> Owner? {
+  owner = saved else return none
+  if owner.volunteer_id is some(id) and id == volunteer_id {
+    Owner { ..owner, volunteer_id: none }
+  } else {
+    owner
   }
 }
 

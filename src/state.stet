@@ -137,29 +137,42 @@ pub State is saved_state.Stored {
     )
     proved require kept_entries
 
-    tx.guard_rule(
+    kept_signatures = tx.keeps_rule(
       "a test is recorded in its recorder's name",
       rules.tests_are_signed(before, after, user_id),
     )
-    tx.guard_rule(
+    proved require kept_signatures
+
+    kept_nothing = tx.keeps_rule(
       "nothing is kept about an owner who is removed",
       rules.removed_owners_are_forgotten(before, after),
     )
+    proved require kept_nothing
+
     if is_coordinator { return }
 
-    tx.guard_rule(
+    kept_names = tx.keeps_rule(
       "only a coordinator can set someone else's name",
       rules.changes_only_own_name(before, after, user_id),
     )
-    tx.guard_rule(
+    proved require kept_names
+
+    kept_contacts = tx.keeps_rule(
       "only an owner's volunteer or a coordinator can change their contact details",
       rules.changes_only_own_contacts(before, after, user_id),
     )
-    tx.guard_rule(
+    proved require kept_contacts
+
+    kept_writers = tx.keeps_rule(
       "only an owner's volunteer or a coordinator can write in their log",
       rules.logs_only_for_own_owners(before, after, user_id),
     )
-    tx.guard_rule("only a coordinator can remove a place", rules.removes_no_place(before, after))
+    proved require kept_writers
+
+    kept_places =
+      tx.keeps_rule("only a coordinator can remove a place", rules.removes_no_place(before, after))
+    proved require kept_places
+
     tx.guard_rule(
       "only a coordinator can change headquarters",
       rules.leaves_headquarters(before, after),

@@ -296,6 +296,15 @@ test "a place's earlier tests go with it" {
   expect is_removed == is_forgotten
 }
 
+// The rule on the latest test now refuses this too, so this asks just the one.
+test "earlier tests are only kept for a pair that has one standing" {
+  (before, is_forgotten) = (sample_state(), each(true, false))
+  var after = copy before
+  after.links.remove(retested)
+  if is_forgotten { after.earlier_tests.remove(behind("ann")) }
+  expect rules.earlier_tests_have_links(before, after) == is_forgotten
+}
+
 test "every link joins two different places that are in the book" {
   pair: (Text, Text) =
     each(("hall", "hall"), ("hall", "agreed"), ("gone", "hall"), ("hall", "lost"))

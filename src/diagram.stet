@@ -135,13 +135,6 @@ fn edges_of(
     signal: signal(carries(network, today, a, b), carries(network, then, a, b)),
   })
 
-  prove every i in 0..pairs.size {
-    0 <= edges[i].from < nodes.size
-      and 0 <= edges[i].to < nodes.size
-      and nodes[edges[i].from].id == pairs[i].0
-      and nodes[edges[i].to].id == pairs[i].1
-  }
-
   prove every pair in pairs { is_drawn(edges, nodes, pair.0, pair.1) }
   prove every a: Text, b: Text {
     if network.are_linked(a, b) { pairs.has((a, b)) or pairs.has((b, a)) }

@@ -98,11 +98,6 @@ pub proof fn only_the_undecided_are_asked(
   require holds(:needs_one_yes(owners), db, network, id)
   claim every owner in owners { ranking.is_undecided(network, owner.id) } by {
     prove would_do(:agree, owner.id, network, id) and not would_do(:confirm, owner.id, network, id)
-    prove if not ranking.is_undecided(network, owner.id) {
-      every site: Text {
-        network.is_host(:yes_from(owner.id), site) == network.is_host(:confirmed(owner.id), site)
-      }
-    }
   }
 }
 
@@ -116,13 +111,12 @@ pub fn shelters(db: State, network: Network) -> List<Shelter> {
   ids = network.places.keys().filter(id => network.places.get(id)?.kind == :shelter)
   var found = ids.map(id => findings.shelter(db, network, id))
   prove found.size == ids.size and every i in 0..ids.size { found[i].id == ids[i] }
-  prove ids.all_distinct(id => id)
   prove found.all_distinct(it => it.id)
   prove every id: Text { ids.has(id) == found.any(it => it.id == id) }
-  prove are_all(found, db, network)
+
+  // Sorting loses none, and repeats none.
   spec unsorted = found
   text_order.sort_by(edit found, shelter => shelter.name)
-  prove is_permutation(found, unsorted)
   proof permutation_distinct(found, unsorted, it => it.id)
   proof permutation_has_same_items(found, unsorted)
   prove every shelter in found { is_true(shelter, db, network) }

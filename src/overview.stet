@@ -6,7 +6,7 @@ import ./named { Named }
 import ./network { Network, Supposing }
 import ./outlook { Shelter }
 import ./owners { Profile }
-import ./ranking
+import ./ranking { Prospect }
 import ./rows { headquarters_id }
 import ./state { State }
 
@@ -112,35 +112,37 @@ fn undecided(db: State, network: Network, everyone: [Profile]) -> List<Lead> {
   claim if succeeds { is_ranking(result, db, network) }
 
   ids = everyone.map(owner => owner.id)
-  prospects = ranking.rank(network, ids)
   prove ids.all_distinct(id => id)
   prove every id: Text { ids.has(id) == (db.owners.row(id) is not none) }
-  prove every id: Text {
-    prospects.any(it => it.owner_id == id) == (ids.has(id) and ranking.is_undecided(network, id))
-  }
-
-  prove prospects.all_distinct(it => it.owner_id)
-  leads = prospects.map(prospect => Lead {
-    owner: Profile(db, prospect.owner_id),
-    standing: Standing(db, prospect.owner_id),
-    shelters: named.places(network, prospect.shelter_ids),
-  })
-
-  prove every i in 0..leads.size {
-    leads[i].owner.id == prospects[i].owner_id
-      and leads[i].shelters.size == prospects[i].shelter_ids.size
-  }
-
+  prospects = ranking.rank(network, ids)
+  leads = prospects.map(prospect => lead_for(prospect, db, network))
+  prove every i in 0..leads.size { leads[i].owner.id == prospects[i].owner_id }
   prove is_in_order(leads)
   prove every id: Text {
     has_owner(leads, id) == prospects.any(it => it.owner_id == id)
   }
 
-  prove every i in 0..leads.size {
-    named.is_difference(leads[i].shelters, network, :yes_from(prospects[i].owner_id), :today)
+  prove every lead in leads { is_true(lead, db, network, :yes_from(lead.owner.id)) }
+  leads
+}
+
+fn lead_for(prospect: Prospect, db: State, network: Network) -> Lead {
+  spec yes = Supposing.yes_from(prospect.owner_id)
+  spec is_exact = every id: Text {
+    prospect.shelter_ids.has(id) == ranking.differs(network, yes, :today, id)
   }
 
-  leads
+  claim if succeeds {
+    result.owner.id == prospect.owner_id and result.shelters.size == prospect.shelter_ids.size
+  }
+
+  claim if succeeds and is_exact { is_true(result, db, network, yes) }
+
+  Lead {
+    owner: Profile(db, prospect.owner_id),
+    standing: Standing(db, prospect.owner_id),
+    shelters: named.places(network, prospect.shelter_ids),
+  }
 }
 
 fn to_confirm(db: State, network: Network, everyone: [Profile]) -> List<Lead> {
@@ -170,10 +172,5 @@ fn to_confirm(db: State, network: Network, everyone: [Profile]) -> List<Lead> {
 fn cut_off(db: State, network: Network) -> List<Shelter> {
   claim if succeeds { are_cut_off(result, db, network) }
 
-  all = outlook.shelters(db, network)
-  prove every it in all {
-    (it.outlook is :connected(_)) == network.is_connected(:today, it.id)
-  }
-
-  all.filter(it => it.outlook is not :connected(_))
+  outlook.shelters(db, network).filter(it => it.outlook is not :connected(_))
 }

@@ -298,25 +298,53 @@ pub spec fn is_each_standing_test_latest(db: State) -> Bool {
   }
 }
 
-// Only a removal moves a pair's date back, so only that has to go through the earlier tests.
+// Only a removal moves a pair's date back, so only that has to go through the pair's earlier tests.
 pub fn latest_tests_stand(before: State, after: State) -> Bool {
   new_rows_fit = after.earlier_tests.all_changes(before.earlier_tests, ((a, b, _), _, new_test) => {
     is_no_later(new_test else return true, after.links.get((a, b)))
   })
 
-  no_date_moves_back = after.links.all_changes(before.links, (_, old_test, new_test) => {
-    is_no_later(old_test else return true, new_test)
+  // A proof can't follow how these are found, so the next test shows it that none is left out.
+  pairs = pairs_moved_back(before, after)
+  others_move_on = after.links.all_changes(before.links, (pair, old_test, new_test) => {
+    is_no_later(old_test else return true, new_test) or pairs.has(pair)
   })
 
-  new_rows_fit and (no_date_moves_back or all_earlier_tests_fit(after))
+  new_rows_fit and others_move_on and earlier_tests_fit(after, pairs)
 }
 
-fn all_earlier_tests_fit(db: State) -> Bool {
-  claim if result { is_each_standing_test_latest(db) }
+fn pairs_moved_back(before: State, after: State) -> Set<Pair> {
+  var pairs = Set<Pair>()
+  _ = after.links.all_changes(before.links, (pair, old_test, new_test) => {
+    if old_test is some(test) and not is_no_later(test, new_test) { pairs.add(pair) }
+    true
+  })
 
-  db.earlier_tests.all()
-    .to_list()
-    .all((((a, b, _), test)) => is_no_later(test, db.links.get((a, b))))
+  pairs
+}
+
+fn earlier_tests_fit(db: State, pairs: Set<Pair>) -> Bool {
+  claim if result {
+    every pair in pairs { is_latest(db, pair) }
+  }
+
+  for pair in pairs {
+    invariant every other in pairs { _rest.has(other) or is_latest(db, other) }
+
+    standing = db.links.get(pair)
+    tests = db.earlier_tests.all().under(pair).to_list()
+    if not tests.all(((_, test)) => is_no_later(test, standing)) { return false }
+  }
+
+  true
+}
+
+spec fn is_latest(db: State, pair: Pair) -> Bool {
+  every id: Text {
+    if db.earlier_tests.row((pair.0, pair.1, id)) is some(test) {
+      is_no_later(test, db.links.row(pair))
+    }
+  }
 }
 
 fn is_no_later(test: LinkTest, standing: LinkTest?) -> Bool {

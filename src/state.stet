@@ -201,7 +201,10 @@ pub State is saved_state.Stored {
     checks.guard_rule("the test that stands is its pair's latest", are_latest)
 
     // That guard skips most rows, so this proves that it misses none that matter.
-    prove if checks.have_passed() { are_latest }
+    prove if checks.have_passed() and rules.is_each_standing_test_latest(before) {
+      are_latest or rules.is_each_standing_test_latest(after)
+    }
+
     proved require if rules.is_each_standing_test_latest(before) and checks.have_passed() {
       rules.is_each_standing_test_latest(after)
     }

@@ -11,6 +11,7 @@ Who may see and do what:
 - Only the volunteer assigned to an owner, or a coordinator, can change that owner's answer.
 - Only they can correct that owner or the owner's sites, or read the owner's contact details and the
   notes of conversations.
+- Only a coordinator can see other people's email addresses.
 - Only a coordinator can confirm an agreement, correct a confirmed site, assign an owner, set up
   headquarters, remove a place or an owner, or manage people. A volunteer who adds an owner is
   assigned to them.
@@ -29,21 +30,22 @@ The network:
 - Undecided owners are ranked by how many more shelters their yes alone would connect.
 - An owner whose sites all have a yes or a no isn't undecided. A yes that isn't confirmed counts
   toward nobody else's figure.
+- A pair's latest test stands, and decides whether its link counts.
 - Recording a test and then removing it leaves the links, the connected shelters and the ranking as
   they were.
-- Every answer and confirmation is logged with who recorded it and when. The log can't be edited,
-  and goes only when its owner is removed.
+- Every answer and confirmation is logged with what happened, to which sites, who recorded it and
+  when. The log can't be edited, and goes only when its owner is removed.
 - Removing an owner removes their contact details and notes.
 - There's at most one headquarters. Every link joins two different places that are in the book, and
   every site's owner is in the book.
 - Nobody confirms, answers for or removes something that has changed since they saw it.
 
 ## Other rules
-- A link works both ways. A pair's latest test stands, and decides whether it counts. Of two on one
-  day, the one recorded later stands.
+- A link works both ways. Of two tests on one day, the one recorded later stands.
 - Tests don't expire.
 - A test can't be dated in the future, or before the one that stands. A removed test holds nothing
   back.
+- The route that's shown for a shelter is one with the fewest hops.
 - The lists show just the test that stands for each pair, and only that one can be removed.
 - Removing a test takes away that test alone. The pair's latest remaining test then stands, with its
   own result, date, note and recorder. If none remains, the pair is untested.

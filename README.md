@@ -13,34 +13,74 @@ what to add. Invite volunteers under People: `stet run` prints each invitation i
 it. Any coordinator can demote or disable another. This and `stet test` need Node 22.15 or later.
 
 ## What's proved
-For every network:
+Whenever the server answers a screen's query, for any book:
 - A shelter counts as connected exactly when tested links lead to it from headquarters with only
-  confirmed hosts in between. So no route passes through a site that's withdrawn or unconfirmed.
-- The ranking's figure for an owner is exactly the shelters that their yes alone would add, and the
-  ranking runs from most to fewest. Of the owners that it's given, it has just the undecided ones.
-- Applying a no leaves none of the sites that it was for agreed or confirmed.
+  confirmed hosts in between. The overview's count is of just those, and the route that's given for
+  each has the fewest hops.
+- The overview ranks every undecided owner once, and nobody else, from most to fewest. Each comes
+  with exactly the shelters that their yes alone would add. Its list of yeses to confirm is exact
+  in the same way. So are those figures on the owners' screens, and what the list of sites says
+  that a withdrawal would cut off.
+- The overview lists exactly the shelters that are cut off. The advice for each, there and on the
+  shelters' screens, is the first of these that fits: everyone whose confirmation alone would
+  connect it, everyone whose yes alone would, the owners still needed on a shortest open route, or
+  that there's no such route. Nobody is named for a yes alone unless they're undecided.
+- The diagram has every place and every working link, and no others. Each is marked on, off, gained
+  or lost by whether it carries messages today and in the preview.
 
-For every change that the server can save:
-- Only an owner's assigned volunteer or a coordinator changes their answer or edits their sites.
+For an answer, a confirmation or a test that's sent:
+- An answer is accepted exactly when it's from the owner's volunteer or a coordinator, their screen
+  is up to date, and it's for some of that owner's sites. It's applied to just those sites. Unless
+  it's a yes, no route passes through them afterward.
+- A confirmation is accepted exactly when the screen is up to date and a yes is waiting, and it
+  confirms just the sites that were seen waiting.
+- Each of those adds one entry to the log, which names just those sites.
+- A test that's accepted stands, as it was sent. Its recorder can remove it straight away, and the
+  places and all the tests are then as they were.
+
+For every change that the server can save, by any route:
+- Only an owner's assigned volunteer or a coordinator changes their answer, for an old site or a
+  new one. Nobody else edits their sites or contact details, or writes in their log.
 - Only a coordinator confirms a site, and only after a yes. A new site starts with no answer.
-- A volunteer can't take over, reassign or remove an owner.
-- The log names who wrote each entry and when, and an entry is never edited.
-- While both of its places are in the book, a test is never lost or altered unless its recorder or a
-  coordinator removes it. If it had taken another's place, that one then stands, just as it was.
+- A volunteer can't take over, reassign or remove an owner, remove a place, or rename someone else.
+- Every change of a site's answer is logged. An entry names only its owner's sites, its event is
+  what happened to them, it says who wrote it and when, and it's never edited.
+- A test is recorded in its recorder's name, and isn't dated in the future or before the one that
+  it replaces. While both of its places are in the book, it's never lost or altered unless its
+  recorder or a coordinator removes it. If it had taken another's place, that one then stands.
+- A removed owner's contact details, notes and log go with them.
 
-Saved contact details and notes are only opened for the owner's volunteer or a coordinator. These
-proofs rest on Stet's store and sign-in working as documented.
+About what's confidential (src/privacy.stet):
+- Changing an owner's contact details or notes makes no difference to any query's reply or refusal,
+  for anyone but their volunteer or a coordinator. Nor does it to correcting an owner, which is the
+  only mutation that can open them. Saving them puts nothing of them elsewhere in the book.
+- The only routes that can look up an account, and so its email address, are the coordinators'
+  People list and assigning, and those for joining, signing in or out, passwords and mail.
+
+### Where the proofs stop
+- They end at what the server returns, and say nothing of the page, of timing, or of a call that
+  panics. They rest on Stet's store and sign-in working as documented, which includes keeping
+  strangers out, and volunteers off a coordinator's routes.
+- The proof about replies covers the queries that src/privacy.stet lists, which is all that a
+  volunteer can call today. A new one couldn't open a note, but it could count them.
+- The rules on changes don't cover rows that an earlier release saved. Only `State.invariants` do.
+
+## What's checked as it runs
+A change that would break one of these is refused. That no permitted change does is only tested.
+All but the last are also checked on every row when a release that has changed them first starts.
+- The test that stands is its pair's latest. It's proved that this check misses no row.
+- There's at most one headquarters, every site's owner is in the book, every link joins two
+  different places that are in the book, and no earlier test outlasts its pair's link.
+- Only a coordinator changes headquarters.
 
 ## What's only tested
-- The other rules in `State.rules` and `State.invariants`, which are also checked on every change.
-- That a permitted change goes through, that the answer that was sent is the one that's applied, and
-  the refusals of stale screens, dates and repeated names.
-- That the test that stands is its pair's latest, and that recording a test and removing it leaves
-  the connected shelters and the ranking as they were. src/retests.tests draws cases at random.
-- That each screen's query gives the proved functions the right input and passes on their answers,
-  that routes are the shortest, the order of ties, and the advice on what a cut-off shelter needs.
-- That no reply gives away contact details, notes or email addresses, and that strangers get nothing
-  from the book.
+- That queries answer, and that the other permitted changes go through. src/model.tests and
+  src/retests.tests draw steps at random, and compare the book with plain models.
+- The other refusals of stale screens, and those of repeated names.
+- The order of ties and of lists by name, the names in a shelter's advice, the overview's other
+  counts, the lists of tests and of log entries, and an entry's count of shelters gained or lost.
+- That the routes which look up accounts give no email address to a volunteer or a visitor, and
+  that strangers get nothing from the book.
 - Races, lost replies, crashes and restarts. test/county.py checks the ranking against a plain model
   on the built server, with 550 places.
 - All that the page shows, including the diagram's layout. It has only been tried in Chromium.

@@ -11,7 +11,7 @@ Who may see and do what:
 - Only the volunteer assigned to an owner, or a coordinator, can change that owner's answer.
 - Only they can correct that owner or the owner's sites, or read the owner's contact details and the
   notes of conversations.
-- Only a coordinator can see other people's email addresses.
+- Only a coordinator can see the email addresses that other people sign in with.
 - Only a coordinator can confirm an agreement, correct a confirmed site, assign an owner, set up
   headquarters, remove a place or an owner, or manage people. A volunteer who adds an owner is
   assigned to them.

@@ -32,8 +32,8 @@ For an answer, a confirmation or a test that's sent:
 - An answer is accepted exactly when it's from the owner's volunteer or a coordinator, their screen
   is up to date, and it's for some of that owner's sites. It's applied to just those sites. Unless
   it's a yes, no route passes through them afterward.
-- A confirmation is accepted exactly when the screen is up to date and a yes is waiting, and it
-  confirms just the sites that were seen waiting.
+- A coordinator's confirmation is accepted exactly when their screen is up to date and a yes is
+  waiting. It confirms just the sites that they saw waiting.
 - Each of those adds one entry to the log, which names just those sites.
 - A test that's accepted stands, as it was sent. Its recorder can remove it straight away, and the
   places and all the tests are then as they were.
@@ -54,8 +54,8 @@ About what's confidential (src/privacy.stet):
 - Changing an owner's contact details or notes makes no difference to any query's reply or refusal,
   for anyone but their volunteer or a coordinator. Nor does it to correcting an owner, which is the
   only mutation that can open them. Saving them puts nothing of them elsewhere in the book.
-- The only routes that can look up an account, and so its email address, are the coordinators'
-  People list and assigning, and those for joining, signing in or out, passwords and mail.
+- No route looks up an account, and so its email address, apart from a coordinator's and those for
+  joining, signing in or out, passwords and mail.
 
 ### Where the proofs stop
 - They end at what the server returns, and say nothing of the page, of timing, or of a call that

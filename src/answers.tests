@@ -1,3 +1,4 @@
+import calls { Edit }
 import test_tabs { css }
 import server/scenarios { anonymous, becomes_true, wait }
 import ./account { joined }
@@ -6,6 +7,7 @@ import ./helpers {
   coordinator, stages_of, standing,
 }
 import ./main { play }
+import ./owners
 import ./people { invited }
 import ./rows { headquarters_id }
 
@@ -207,5 +209,22 @@ test "the form leaves out a site that has been refused, until they all have" wit
       tab.click("Save the answer")
       expect stages_of(ann, mill) == expected
     }
+  })
+}
+
+test "an agreement isn't confirmed with someone other than the owner that the question named"
+    with test_tabs {
+  play(() => {
+    (cora, ann) = (coordinator(), joined("ann"))
+    mill = add_owner(ann, "Mill Co")
+    _ = add_site(ann, mill, "Mill roof")
+    answer(ann, mill, :yes)
+    tab = cora.open_tab(each("/", "/owners/{mill}"))
+    tab.click("Confirm Mill Co")
+    renaming = Edit.of(owners.Details { name: "Mill Co" }, owners.Details { name: "Depot Ltd" })
+    _ = ann.send(Server.owners.update(mill, renaming))
+    wait(each(0s, 15s))
+    tab.click("Confirm it")
+    expect stages_of(ann, mill) == [:agreed] and tab.has_text(css("body"), "has changed since")
   })
 }

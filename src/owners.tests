@@ -129,3 +129,23 @@ test "a coordinator assigns an owner, whose details then reach that volunteer" w
     expect office.texts(css("tbody a")) == ["Abbey"]
   })
 }
+
+test "an owner isn't removed with a phone number that came while the coordinator was being asked"
+    with test_tabs {
+  play(() => {
+    (cora, ann) = (coordinator(), joined("ann"))
+    mill = add_owner(ann, "Mill Co")
+    tab = cora.open_tab("/owners/{mill}")
+    tab.click("Remove this owner")
+    noting = Edit.of(Details { name: "Mill Co" }, Details { name: "Mill Co", phone: "555-0100" })
+    _ = ann.send(Server.owners.update(mill, noting))
+    scenarios.wait(each(0s, 15s))
+    tab.click("Remove them")
+    expect owner_page(ann, mill).details?.phone == "555-0100"
+    expect tab.has_text(css("body"), "has changed since")
+
+    tab.click("Remove this owner")
+    tab.click("Remove them")
+    expect tab.is_visible("No owners are listed yet.")
+  })
+}

@@ -128,3 +128,23 @@ test "a site isn't removed from a screen that hasn't seen its owner's yes" {
     expect cora.send(Server.places.remove(seen)) fails e and e.code == "changed_elsewhere"
   })
 }
+
+test "a place isn't removed with a test that came while the coordinator was being asked"
+    with test_tabs {
+  play(() => {
+    (cora, ann) = (coordinator(), joined("ann"))
+    add_headquarters(cora)
+    hall = helpers.add_shelter(ann, "Town Hall")
+    tab = cora.open_tab("/places/{hall}")
+    tab.click("Remove")
+    helpers.record_test(ann, hall, headquarters_id)
+    scenarios.wait(each(0s, 15s))
+    tab.click("Remove it")
+    expect ann.send(Server.links.list(none)).size == 1
+    expect tab.has_text(css("body"), "has changed since")
+
+    tab.click("Remove")
+    tab.click("Remove it")
+    expect tab.is_visible("No shelters are listed yet.")
+  })
+}

@@ -38,7 +38,8 @@ The network:
 - Removing an owner removes their contact details and notes.
 - There's at most one headquarters. Every link joins two different places that are in the book, and
   every site's owner is in the book.
-- Nobody confirms, answers for or removes something that has changed since they saw it.
+- Nobody confirms, answers for or removes something that has changed since they saw it. That includes
+  whatever would be removed with it: a place's tests, or an owner's contact details and log.
 
 ## Other rules
 - A link works both ways. Of two tests on one day, the one recorded later stands.

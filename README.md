@@ -53,7 +53,8 @@ For every change that the server can save, by any route:
 About what's confidential (src/privacy.stet):
 - Changing an owner's contact details or notes makes no difference to any query's reply or refusal,
   for anyone but their volunteer or a coordinator. Nor does it to correcting an owner, which is the
-  only mutation that can open them. Saving them puts nothing of them elsewhere in the book.
+  only volunteer's mutation that can open them. Saving them puts nothing of them elsewhere in the
+  book.
 - No route looks up an account, and so its email address, apart from a coordinator's and those for
   joining, signing in or out, passwords and mail.
 
@@ -76,7 +77,9 @@ All but the last are also checked on every row when a release that has changed t
 ## What's only tested
 - That queries answer, and that the other permitted changes go through. src/model.tests and
   src/retests.tests draw steps at random, and compare the book with plain models.
-- The other refusals of stale screens, and those of repeated names.
+- That a screen counts as stale just when what's being decided has changed. src/stale.tests tries
+  every decision after every kind of change.
+- The refusals of repeated names.
 - The order of ties and of lists by name, the names in a shelter's advice, the overview's other
   counts, the lists of tests and of log entries, and an entry's count of shelters gained or lost.
 - That the routes which look up accounts give no email address to a volunteer or a visitor, and

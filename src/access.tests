@@ -1,10 +1,10 @@
 import calls { Seen }
 import server/access_test { Customer }
-import server/scenarios { anonymous }
+import server/scenarios { TestClient, anonymous }
 import server/two_worlds
 import ./account { joined, signed_in }
 import ./answers { Reply }
-import ./helpers { add_owner, add_shelter, add_site, answer, record_test, standing }
+import ./helpers { add_owner, add_shelter, add_site, answer, owner_page, record_test, standing }
 import ./main { play }
 import ./owners
 import ./people { invited }
@@ -29,7 +29,9 @@ test "only a coordinator can tell what a volunteer's email address is" with scen
       () => admin.post_call(Server.people.invite("Ann", "amy@example.com", :volunteer)),
     )
 
-    expect helpers.confirm(bo, add_owner(bo, "Mill Co")) fails e and e.kind is :forbidden
+    mill = add_owner(bo, "Mill Co")
+    expect helpers.confirm(bo, mill) fails e and e.kind is :forbidden
+    expect remove_on_a_guess(bo, mill) fails e and e.kind is :forbidden
   })
 }
 
@@ -43,6 +45,9 @@ test "another volunteer can't tell what an owner's phone number is" with scenari
       () => ann.post_call(Server.owners.add(mill_with("555-0100"))),
       () => ann.post_call(Server.owners.add(mill_with("555-0199"))),
     )
+
+    mill = copy bo.send(Server.owners.names())[0].id
+    expect remove_on_a_guess(bo, mill) fails e and e.kind is :forbidden
   })
 }
 
@@ -64,10 +69,18 @@ test "another volunteer can't tell what was noted of a conversation" with scenar
     )
 
     expect helpers.confirm(bo, mill) fails e and e.kind is :forbidden
+    expect remove_on_a_guess(bo, mill) fails e and e.kind is :forbidden
   })
 }
 
 fn mill_with(phone: Str) -> owners.Details { owners.Details { name: "Mill Co", phone } }
+
+// A removal compares the contact details, so its refusal mustn't say whether a guess was right.
+fn remove_on_a_guess(by: TestClient, id: Text) {
+  profile = owner_page(by, id).profile
+  guess = owners.Dossier { id, profile, details: mill_with("555-0100"), entry_count: 0 }
+  by.send(Server.owners.remove(Seen.of(guess)))
+}
 
 // This is called for each of two users, on one server.
 fn set_up_users(name: Str) -> Customer {

@@ -16,7 +16,8 @@ pub data Site { key id: Text, name: Text, address: Text, stage: Stage }
 
 // An owner's sites as someone saw them when they chose to answer or confirm. `revision` counts the
 // log's entries, so that a yes, a withdrawal and a second yes don't look like no change.
-pub data Standing { key owner_id: Text, revision: Int, sites: List<Site> }
+// `owner_name` is none once they've been removed.
+pub data Standing { key owner_id: Text, owner_name: Text?, revision: Int, sites: List<Site> }
 
 pub fn Standing.new(db: State, owner_id: Str) -> Standing {
   claim result.owner_id == owner_id and result.sites.all_distinct(site => site.id)
@@ -32,7 +33,8 @@ pub fn Standing.new(db: State, owner_id: Str) -> Standing {
   })
 
   text_order.sort_by(edit sites, site => site.name)
-  Standing { owner_id, revision: db.log.count_under(owner_id), sites }
+  owner_name = db.owners.get(owner_id).map(owner => Text(owner.name))
+  Standing { owner_id, owner_name, revision: db.log.count_under(owner_id), sites }
 }
 
 spec fn is_saved(db: State, owner_id: Str, site: Site) -> Bool {

@@ -83,7 +83,7 @@ export query page(user: User, db: State, id: Text) -> PlacePage {
 
   place = access.place(db, id)
   PlacePage {
-    profile: Profile(id, place),
+    profile: Profile(db, id),
     part: part_of(db, Network(db), id),
     may_edit: access.edit_refusal(db, user, place) is none,
     may_remove: access.is_coordinator(user) and id != headquarters_id,

@@ -22,8 +22,9 @@ import ./state { database }
 // Only access.confidential can look inside what's private to an owner.
 claim never uses private_rows.read_as except [access.confidential]
 
-// And only these ask it to. privacy.stet proves that they give nothing away.
-claim never uses access.confidential except [owners.page, owners.update]
+// And only these ask it to. The last is for coordinators, and privacy.stet proves that the others
+// give nothing away.
+claim never uses access.confidential except [owners.page, owners.update, owners.remove]
 
 fn main() {
   system.private_file_modes()  // so that this machine's other users can't read what it saves

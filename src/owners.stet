@@ -79,8 +79,8 @@ export query list(_user: User, db: State) -> List<ListedOwner> {
   })
 }
 
-// `details` is none for a volunteer who isn't assigned to this owner. `yes_connects` is none unless
-// they're undecided.
+// `details` is none for a volunteer who isn't assigned to this owner, and `dossier` for any
+// volunteer. `yes_connects` is none unless the owner is undecided.
 pub data OwnerPage {
   profile: Profile,
   standing: Standing,
@@ -90,6 +90,7 @@ pub data OwnerPage {
   confirming_connects: List<Named>,
   may_answer: Bool,
   may_manage: Bool,
+  dossier: Dossier?,
 }
 
 export query page(user: User, db: State, id: Text) -> OwnerPage {
@@ -114,6 +115,7 @@ export query page(user: User, db: State, id: Text) -> OwnerPage {
     confirming_connects: named.places(network, ranking.difference(network, :confirmed(id), :today)),
     may_answer: access.speaks_for(db, user, id),
     may_manage: access.is_coordinator(user),
+    dossier: if access.is_coordinator(user) { Dossier(db, user, id) } else { none },
   }
 }
 
@@ -201,9 +203,21 @@ spec fn unassigned(saved: Owner?, volunteer_id: Str) -> Owner? {
   }
 }
 
-export mutation remove(_: Staff, edit db: State, seen: Seen<Profile>) {
+// An owner as the coordinator saw them when they chose to remove them, with all that would go too.
+pub data Dossier { key id: Text, profile: Profile, details: Details?, entry_count: Int }
+
+fn Dossier.new(db: State, user: User, id: Str) -> Dossier {
+  Dossier {
+    id,
+    profile: Profile(db, id),
+    details: details_for(db, user, id),
+    entry_count: db.log.count_under(id),
+  }
+}
+
+export mutation remove(staff: Staff, edit db: State, seen: Seen<Dossier>) {
   id = seen.value.id
-  seen.check_unchanged(Profile(db, id))
+  seen.check_unchanged(Dossier(db, User.of_staff(staff), id))
   if db.places.count_by(it => it.owner, id) > 0 {
     fail calls.invalid("Remove this owner's sites first.")
   }

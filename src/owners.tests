@@ -65,10 +65,12 @@ test "a coordinator whose screen is behind doesn't undo a newer assignment" {
   play(() => {
     (cora, (ann, ann_id)) = (coordinator(), invited("ann"))
     abbey = add_owner(cora, "Abbey")
-    seen = Seen.of(owner_page(cora, abbey).profile)
+    shown = owner_page(cora, abbey)
     helpers.assign(cora, abbey, ann_id)
-    expect cora.send(Server.owners.assign(seen, none)) fails e and e.code == "changed_elsewhere"
-    expect cora.send(Server.owners.remove(seen)) fails e and e.code == "changed_elsewhere"
+    expect cora.send(Server.owners.assign(Seen.of(shown.profile), none)) fails e
+      and e.code == "changed_elsewhere"
+    expect cora.send(Server.owners.remove(Seen.of(shown.dossier else never))) fails e
+      and e.code == "changed_elsewhere"
     expect owner_page(ann, abbey).details is not none
   })
 }
@@ -79,7 +81,7 @@ test "an owner can be removed once they have no sites, and can't then be given o
     mill = add_owner(cora, "Mill Co")
     roof = add_site(cora, mill, "Mill roof")
     answer(cora, mill, :no, note: "Never ring again.")
-    removing = Server.owners.remove(Seen.of(owner_page(cora, mill).profile))
+    removing = Server.owners.remove(Seen.of(owner_page(cora, mill).dossier else never))
     expect cora.send(removing) fails e and e.message == "Remove this owner's sites first."
     remove_place(cora, roof)
     cora.send(removing)

@@ -4,7 +4,7 @@ import unicode
 import server/backend { Staff, Tx, User }
 import ./access
 import ./links
-import ./rows { Kind, Line, Name, Notes, Place, headquarters_id }
+import ./rows { Kind, Line, Name, Notes, Pair, Place, headquarters_id }
 import ./state { State }
 
 pub data Details { name: Name, address: Line = "", notes: Notes = "" }
@@ -13,11 +13,14 @@ fn Details.new(place: Place) -> Details {
   Details { name: place.name, address: place.address, notes: place.notes }
 }
 
-// A place as the coordinator saw it when they chose to remove it.
-pub data Profile { key id: Text, details: Details, kind: Kind }
+// A place as the coordinator saw it when they chose to remove it. Its tests would go too, so
+// `test_ids` has the one that stands for each of its pairs.
+pub data Profile { key id: Text, details: Details, kind: Kind, test_ids: List<(Pair, Text)> }
 
-pub fn Profile.new(id: Str, place: Place) -> Profile {
-  Profile { id, details: Details(place), kind: place.kind }
+pub fn Profile.new(db: State, id: Str) -> Profile {
+  place = access.place(db, id)
+  test_ids = db.links.all_with_key(it => it.end, id).map(row => (row.key(), row.value().id))
+  Profile { id, details: Details(place), kind: place.kind, test_ids }
 }
 
 export mutation add_headquarters(_: Staff, edit db: State, details: Details) {
@@ -57,7 +60,7 @@ export mutation remove(_: Staff, edit db: State, seen: Seen<Profile>) {
     fail calls.invalid("Headquarters can be edited, but not removed.")
   }
 
-  seen.check_unchanged(Profile(id, access.place(db, id)))
+  seen.check_unchanged(Profile(db, id))
   links.remove_all_at(edit db, id)
   db.places.remove(id)
 }

@@ -57,7 +57,7 @@ pub fn no_query_reveals(user: User, db: State, secrets: Secrets, query: Query) -
   }
 }
 
-// This is the only mutation that opens what's confidential, as main.stet claims.
+// This is the only volunteer's mutation that opens what's confidential, as main.stet claims.
 pub fn no_correction_reveals(
   user: User,
   db: State,

@@ -102,7 +102,7 @@ fn Book.decide(self, decision: Decision, shown: Screens) {
     :answer => @cora.send(Server.answers.record(Seen.of(shown.mill.standing), withdrawal))
     :confirm => @cora.send(Server.answers.confirm(Seen.of(shown.mill.standing)))
     :assign => @cora.send(Server.owners.assign(Seen.of(shown.mill.profile), none))
-    :remove_owner => @cora.send(Server.owners.remove(Seen.of(shown.zoo.profile)))
+    :remove_owner => @cora.send(Server.owners.remove(Seen.of(shown.zoo.dossier else never)))
     :remove_place => @cora.send(Server.places.remove(Seen.of(shown.roof.profile)))
     :remove_test => @cora.send(Server.links.remove(Seen.of(shown.tests[0])))
   }
@@ -117,7 +117,7 @@ fn is_unchanged(decision: Decision, then: Screens, now: Screens) -> Bool {
     :assign => then.mill.profile == now.mill.profile
     :remove_owner => then.zoo == now.zoo
     :remove_place => then.roof.profile == now.roof.profile and then.tests == now.tests
-    :remove_test => then.tests[0] == now.tests[0]
+    :remove_test => now.tests.has(then.tests[0])
   }
 }
 

@@ -4,7 +4,7 @@ import calls
 import icons { Icon }
 import router
 import widgets/dialog
-import ../../src/owners { Details, OwnerPage, Profile }
+import ../../src/owners { Details, Dossier, OwnerPage, Profile }
 import ../../src/places
 import ./answer_form { AnswerDialog }
 import ./confirm_button { ConfirmButton }
@@ -32,8 +32,8 @@ view OwnerScreen(id: Text) at "/owners/{id}" in Shell {
     <aside class="stack">
       <ContactCard id={id} details={@page.details}/>
       <VolunteerCard profile={@page.profile} may_assign={@page.may_manage}/>
-      if @page.may_manage and @page.standing.sites.is_empty() {
-        <RemoveButton profile={@page.profile}/>
+      if @page.dossier is some(dossier) and @page.standing.sites.is_empty() {
+        <RemoveButton dossier={dossier}/>
       }
     </aside>
   </div>
@@ -182,14 +182,14 @@ view VolunteerCard(profile: Profile, may_assign: Bool) {
   }
 }
 
-view RemoveButton(profile: Profile) {
-  live decision = calls.deciding_on(profile)
+view RemoveButton(dossier: Dossier) {
+  live decision = calls.deciding_on(dossier)
 
   <button
     class="ghost"
     on.click={
       detail = "Their contact details and their log go too, and this can't be undone."
-      question = "Remove {profile.name}?"
+      question = "Remove {dossier.profile.name}?"
       if await dialog.confirm(
         question,
         detail: detail,

@@ -89,3 +89,11 @@ test "a volunteer adds their call sign to their name, but can't take another's"
     expect signed_in("admin").open_tab("/people").has_text(css("main"), "Ann W1AW")
   })
 }
+
+test "a volunteer can't sign as someone else by adding a character that doesn't show"
+    with scenarios {
+  play(() => {
+    renaming = Server.account.rename(Edit.of("ann", "Coordinator\u{200b}"))
+    expect joined("ann").send(renaming) fails e and e.message.contains("Someone else has that name")
+  })
+}

@@ -1,5 +1,5 @@
 import test_tabs { open_tab }
-import server/scenarios { TestClient, anonymous, checkpoint }
+import server/scenarios { TestClient, anonymous, checkpoint, kill, start }
 import ./account { mailed_code, signed_in }
 import ./main { play }
 import ./people
@@ -57,5 +57,32 @@ test "a coordinator can disable another, even the first, but not themselves" wit
     ann.send(Server.people.set_disabled(id_of(ann, "admin"), true))
     expect first.send(Server.people.list()) fails e and e.kind is :signed_out
     expect ann.send(Server.people.set_disabled(ann_id, true)) fails e and e.kind is :forbidden
+  })
+}
+
+test "nobody is invited under a name that someone has, but an invitation can be sent again"
+    with scenarios {
+  play(() => {
+    (cora, _) = (signed_in("admin"), invited("Ann"))
+    expect cora.send(Server.people.invite("ann", "amy@example.com", :volunteer)) fails e
+      and e.field == "name"
+
+    for name in ["Ann W1AW", "Ann W1AW", "ann w1aw"] {
+      cora.send(Server.people.invite(name, "amy@example.com", :volunteer))
+    }
+
+    expect cora.send(Server.people.list()).map(it => it.name) == ["Coordinator", "Ann", "ann w1aw"]
+  })
+}
+
+test "each coordinator that the settings add has a name of their own" with scenarios {
+  play(() => {
+    for login in ["second", "third"] {
+      kill()
+      start(["ADMIN_EMAIL={login}@example.com"])
+    }
+
+    expect signed_in("third").send(Server.people.list()).map(it => it.name)
+      == ["Coordinator", "Coordinator 2", "Coordinator 3"]
   })
 }

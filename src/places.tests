@@ -148,3 +148,17 @@ test "a place isn't removed with a test that came while the coordinator was bein
     expect tab.is_visible("No shelters are listed yet.")
   })
 }
+
+test "a doubled space doesn't make a second place or owner, and a name has to show" {
+  play(() => {
+    ann = joined("ann")
+    _ = (helpers.add_shelter(ann, "Town Hall"), add_owner(ann, "Town Hall"))
+    (name, refusal) = each(
+      ("Town  Hall", "“Town Hall” is already in the book."),
+      ("\u{200b}", "Enter a name of up to 80 characters."),
+    )
+
+    expect helpers.add_shelter(ann, name) fails e and e.message == refusal
+    expect add_owner(ann, name) fails e and e.message == refusal
+  })
+}

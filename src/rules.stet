@@ -2,7 +2,8 @@
 // Those that take a `user_id` say what that volunteer may do, and coordinators aren't held to them.
 import time
 import ../share/stages { Stage }
-import ./rows { Entry, Event, LinkTest, Pair, Place, headquarters_id }
+import ./names
+import ./rows { Entry, Event, LinkTest, Name, Pair, Place, headquarters_id }
 import ./state { Places, State }
 
 // ## What a volunteer may change
@@ -73,6 +74,33 @@ fn may_become(old_kind: rows.Kind?, kind: rows.Kind) -> Bool {
       owner == old_owner and (stage is not :confirmed or old_stage.is_promised())
     (some(other), _) => other == kind
   }
+}
+
+// An earlier release may have saved two names that read the same, and those can stay as they are.
+pub fn new_names_are_distinct(before: State, after: State) -> Bool {
+  of_people = after.names.all_changes(before.names, (_, old_name, name) => {
+    is_distinct(old_name, name else return true, key => {
+      after.names.all().values().count(other => names.key(other) == key)
+    })
+  })
+
+  of_places = after.places.all_changes(before.places, (_, old_place, place) => {
+    is_distinct(old_place?.name, place?.name else return true, key => {
+      after.places.count_by(it => it.name_key, key)
+    })
+  })
+
+  of_owners = after.owners.all_changes(before.owners, (_, old_owner, owner) => {
+    is_distinct(old_owner?.name, owner?.name else return true, key => {
+      after.owners.count_by(it => it.name_key, key)
+    })
+  })
+
+  of_people and of_places and of_owners
+}
+
+fn is_distinct(old_name: Name?, name: Name, count_holders: fn(Text) -> Int) -> Bool {
+  old_name == name or (not names.key(name).is_empty() and count_holders(names.key(name)) == 1)
 }
 
 // A test that only moves between the two tables keeps its recorder.

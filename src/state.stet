@@ -149,6 +149,11 @@ pub State is saved_state.Stored {
     )
     proved require kept_nothing
 
+    tx.guard_rule(
+      "a new name shows, and doesn't read the same as another of its kind",
+      rules.new_names_are_distinct(before, after),
+    )
+
     if is_coordinator { return }
 
     kept_names = tx.keeps_rule(

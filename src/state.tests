@@ -79,6 +79,29 @@ test "only a coordinator can set someone else's name" {
   expect not is_allowed("bo", db => db.names.put("ann", "Ann"))
 }
 
+type Bearer = person | place | owner
+
+fn put_name(edit db: State, bearer: Bearer, id: Str, name: Name, address: Str = "") {
+  match bearer {
+    :person => db.names.put(id, name)
+    :place => db.places.put(id, Place { name, address, notes: "", kind: :shelter })
+    :owner => db.owners.put(id, Owner { name, volunteer_id: none })
+  }
+}
+
+test "a new name shows, and doesn't read the same as another of its kind" {
+  (bearer, name) = (each(Bearer.all), each("Elm  Lodge", "Elm Lodge\u{200b}", "\u{200b}", "Elm"))
+  var before = sample_state()
+  put_name(edit before, bearer, "first", "Elm Lodge")
+  put_name(edit before, bearer, "second", "Oak Lodge")
+  expect is_allowed(
+    "cora",
+    before: before,
+    db => put_name(edit db, bearer, each("second", "new"), name),
+  ) == (name == "Elm")
+  expect is_allowed("cora", before: before, db => put_name(edit db, bearer, "first", "ELM LODGE"))
+}
+
 test "only a coordinator can remove a place" {
   expect is_allowed("cora", db => db.places.remove("declined"))
   expect not is_allowed("ann", db => db.places.remove("declined"))

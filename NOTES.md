@@ -57,9 +57,11 @@ The network:
 - An owner's figure supposes a yes for all of their sites, except any they've refused or withdrawn.
   A site that any volunteer adds puts its owner back among the undecided, and changes no answer.
 - Owners with the same figure are ranked by name. Those who would connect nothing are listed last.
-- No two places have the same name, and no two owners do, ignoring capitals.
+- No place, owner or person can be given a name that another of their kind has, ignoring capitals,
+  spacing and characters that don't show. Something has to show. A name that's saved can stay.
 - Removing a place removes all of its tests, earlier ones too.
 - An owner can be removed once they have no sites.
 - There can be several coordinators.
 - Disabling someone, or canceling their invitation, leaves their owners unassigned.
-- People can change their own name, but not to one that someone else has.
+- People can change their own name. A coordinator who's added by ADMIN_EMAIL starts as "Coordinator",
+  with a number if that's taken.

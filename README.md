@@ -68,18 +68,19 @@ About what's confidential (src/privacy.stet):
 
 ## What's checked as it runs
 A change that would break one of these is refused. That no permitted change does is only tested.
-All but the last are also checked on every row when a release that has changed them first starts.
+The first two are also checked on every row when a release that has changed them first starts.
 - The test that stands is its pair's latest. It's proved that this check misses no row.
 - There's at most one headquarters, every site's owner is in the book, every link joins two
   different places that are in the book, and no earlier test outlasts its pair's link.
 - Only a coordinator changes headquarters.
+- A new name shows, and doesn't read the same as another of its kind.
 
 ## What's only tested
 - That queries answer, and that the other permitted changes go through. src/model.tests and
   src/retests.tests draw steps at random, and compare the book with plain models.
 - That a screen counts as stale just when what's being decided has changed. src/stale.tests tries
   every decision after every kind of change.
-- The refusals of repeated names.
+- Which names count as reading the same.
 - The order of ties and of lists by name, the names in a shelter's advice, the overview's other
   counts, the lists of tests and of log entries, and an entry's count of shelters gained or lost.
 - That the routes which look up accounts give no email address to a volunteer or a visitor, and

@@ -1,9 +1,10 @@
 // Joining, signing in, and a user's own account.
 import calls { Edit }
-import unicode
+import error
 import server/backend { Password, Session, User }
 import ../share/joining { anyone_may_join }
 import ./account_mail
+import ./names
 import ./roles
 import ./rows { Name }
 import ./state { database, State }
@@ -18,12 +19,7 @@ export query me(user: User, db: State) -> Me {
 
 export mutation rename(user: User, edit db: State, change: Edit<Name>) -> Name {
   name = change.over(db.names.get(user.id) else panic("every account has a name"))
-  if db.names.all()
-      .to_map()
-      .any((id, other) => id != user.id and unicode.name_key(other) == unicode.name_key(name)) {
-    fail calls.invalid("Someone else has that name, so the log couldn't tell you apart.")
-  }
-
+  names.check_for_person(db, user.id, name)
   db.names.put(user.id, name)
   name
 }
@@ -47,6 +43,10 @@ export mutation join(
   if not anyone_may_join { fail calls.forbidden("You need an invitation to join.") }
   account_mail.check_can_send()
   backend.sign_up_with_code(edit session, email, password, code, database, (draft, user) => {
+    names.check_for_person(draft.state, user.id, name) catch _ {
+      fail error.new(400, "Choose another name.")
+    }
+
     draft.state.names.insert(user.id, name)
   })
 }

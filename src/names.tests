@@ -12,3 +12,15 @@ test "names that read differently are kept apart" {
   different = ["Café roof", "Cafe roof", "Caféroof", "Café roof 2", "Café-roof", "屋根", "📡"]
   expect Set.of(different.map(name => key(name))).size == different.size
 }
+
+test "a name that an earlier release let in can stay, but nobody else can take it" {
+  name: Name = each("Elm  Lodge", "\u{200b}")
+  var db = State {}
+  for (id, saved) in [("first", Name("Elm Lodge")), ("second", name)] {
+    db.places.put(id, rows.Place { name: saved, address: "", notes: "", kind: :shelter })
+  }
+
+  expect check_for_place(db, "second", name) succeeds
+  expect check_for_place(db, each("first", "new"), name) fails _
+  expect check_for_place(db, "second", "Elm Lodge") fails _
+}

@@ -1,6 +1,5 @@
 // Building owners, how to reach them, and which volunteer looks after each.
 import calls { Edit, Seen }
-import unicode
 import extra/text_order
 import server/backend { Staff, Tx, User }
 import server/private_rows { Private }
@@ -10,6 +9,7 @@ import ./account
 import ./answers { Standing }
 import ./history { LogItem }
 import ./named { Named }
+import ./names { check_for_owner }
 import ./network { Network }
 import ./ranking
 import ./rows { Contact, Line, Name, Owner }
@@ -128,7 +128,7 @@ fn details_for(db: State, user: User, id: Str) -> Details? {
 export mutation add(user: User, edit db: State, edit tx: Tx, details: Details) -> Text {
   id = tx.new_id()
   volunteer_id: Text? = if access.is_coordinator(user) { none } else { user.id }
-  check_name_is_free(db, id, details.name)
+  check_for_owner(db, id, details.name)
   db.owners.insert(id, Owner { name: details.name, volunteer_id })
   save_contact(edit db, id, details)
   id
@@ -137,17 +137,10 @@ export mutation add(user: User, edit db: State, edit tx: Tx, details: Details) -
 export mutation update(user: User, edit db: State, id: Text, change: Edit<Details>) -> Details {
   owner = access.owner_to_change(db, user, id)
   details = change.over(details_for(db, user, id) else panic("every owner has a contact row"))
-  check_name_is_free(db, id, details.name)
+  check_for_owner(db, id, details.name)
   db.owners.put(id, Owner { ..owner, name: details.name })
   save_contact(edit db, id, details)
   details
-}
-
-fn check_name_is_free(db: State, id: Str, name: Str) {
-  if db.owners.find(it => it.name, unicode.name_key(name)) is some((other_id, other))
-      and other_id != id {
-    fail calls.invalid("“{other.name}” is already in the book.", field: "name")
-  }
 }
 
 fn save_contact(edit db: State, id: Str, details: Details) {

@@ -8,6 +8,7 @@ import server/members
 import server/password_reset
 import ./account
 import ./account_mail
+import ./names
 import ./owners
 import ./roles
 import ./roles { Role }
@@ -22,8 +23,20 @@ pub fn add_first_coordinator() {
     "ADMIN_PASSWORD",
     database,
     Role.coordinator.rank(),
-    (draft, member) => { draft.state.names.insert(member.id, "Coordinator") },
+    (draft, member) => {
+      draft.state.names.insert(member.id, free_coordinator_name(draft.state))
+    },
   )
+}
+
+fn free_coordinator_name(db: State) -> Name {
+  var name: Name = "Coordinator", number = 1
+  while not names.people_named(db, name).is_empty() {
+    number += 1
+    name = "Coordinator {number}"
+  }
+
+  name
 }
 
 pub data Person {
@@ -62,6 +75,7 @@ Invitation is backend.Change {
   fn save(self, staff: Staff, edit db: State, edit tx: Tx) {
     member = password_reset.invite(edit tx, @email, members.as_staff(staff), database)
     members.set_role(edit tx, member.id, @role.rank(), members.as_staff(staff), database)
+    names.check_for_person(db, member.id, @name)
     db.names.put(member.id, @name)
   }
 }

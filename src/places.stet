@@ -1,9 +1,9 @@
 // Adding, correcting and removing places.
 import calls { Edit, Seen }
-import unicode
 import server/backend { Staff, Tx, User }
 import ./access
 import ./links
+import ./names
 import ./rows { Kind, Line, Name, Notes, Pair, Place, headquarters_id }
 import ./state { State }
 
@@ -68,10 +68,6 @@ export mutation remove(_: Staff, edit db: State, seen: Seen<Profile>) {
 // Makes the row to save under `id`, unless another place has its name.
 fn checked(db: State, id: Str, details: Details, kind: Kind) -> Place {
   Details { name, address, notes } = details
-  if db.places.find(it => it.name, unicode.name_key(name)) is some((other_id, other))
-      and other_id != id {
-    fail calls.invalid("“{other.name}” is already in the book.", field: "name")
-  }
-
+  names.check_for_place(db, id, name)
   Place { name, address, notes, kind }
 }

@@ -16,12 +16,12 @@ pub type Notes = Text where it.char_count() <= 2_000, "Keep this to 2,000 charac
 
 pub data Owner { name: Name, volunteer_id: Text? }
 
-pub data OwnerIndexes { name: store.Index<Text>, name_key: store.Index<Text>, volunteer: store.Index<Text> }
+// A rule keeps new names apart. A unique index would refuse a book that has two alike already.
+pub data OwnerIndexes { name: store.Index<Text>, volunteer: store.Index<Text> }
 
 pub OwnerIndexes is store.Indexes<Text, Owner> {
   fn add_keys(edit self, _id: Text, owner: Owner) {
-    @name.add_unique(unicode.name_key(owner.name))
-    @name_key.add(names.key(owner.name))
+    @name.add(names.key(owner.name))
     if owner.volunteer_id is some(volunteer_id) { @volunteer.add(volunteer_id) }
   }
 }
@@ -45,12 +45,11 @@ pub fn Place.stage(self) -> Stage? {
   if @kind is :site(_, stage) { stage } else { none }
 }
 
-pub data PlaceIndexes { name: store.Index<Text>, name_key: store.Index<Text>, owner: store.Index<Text> }
+pub data PlaceIndexes { name: store.Index<Text>, owner: store.Index<Text> }
 
 pub PlaceIndexes is store.Indexes<Text, Place> {
   fn add_keys(edit self, _id: Text, place: Place) {
-    @name.add_unique(unicode.name_key(place.name))
-    @name_key.add(names.key(place.name))
+    @name.add(names.key(place.name))
     if place.kind is :site(owner_id, _) { @owner.add(owner_id) }
   }
 }

@@ -86,13 +86,13 @@ pub fn new_names_are_distinct(before: State, after: State) -> Bool {
 
   of_places = after.places.all_changes(before.places, (_, old_place, place) => {
     is_distinct(old_place?.name, place?.name else return true, key => {
-      after.places.count_by(it => it.name_key, key)
+      after.places.count_by(it => it.name, key)
     })
   })
 
   of_owners = after.owners.all_changes(before.owners, (_, old_owner, owner) => {
     is_distinct(old_owner?.name, owner?.name else return true, key => {
-      after.owners.count_by(it => it.name_key, key)
+      after.owners.count_by(it => it.name, key)
     })
   })
 

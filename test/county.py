@@ -16,6 +16,7 @@ import urllib.request
 import uuid
 
 OWNERS, SITES, SHELTERS, LINKS_EACH = 300, 400, 150, 3
+CROWD = 1000
 SLOWEST_QUERY_SECONDS = 5
 LOGIN = {"email": "cora@example.com", "password": "a-long-password"}
 
@@ -106,7 +107,7 @@ def timed(export, **arguments):
     return result
 
 
-def check():
+def check_county():
     dice = random.Random(1)
     shelters, sites_of = add_places()
     all_sites = [site for sites in sites_of.values() for site in sites]
@@ -137,14 +138,32 @@ def check():
     timed("diagram/get", supposing="today")
 
 
-with tempfile.TemporaryDirectory() as data:
-    settings = {"ADMIN_EMAIL": LOGIN["email"], "ADMIN_PASSWORD": LOGIN["password"], "DATA": data}
-    server = subprocess.Popen(
-        [os.environ["PROGRAM"]], env=os.environ | settings, stderr=subprocess.DEVNULL
-    )
-    try:
-        sign_in()
-        check()
-    finally:
-        server.terminate()
-        server.wait()
+def check_crowd():
+    """Many owners and many connected shelters, none of which has anything to do with another."""
+    call("places/add_headquarters", details={"name": "Headquarters"})
+    for n in range(CROWD):
+        call("owners/add", details={"name": f"Owner {n} ".ljust(80, "x")})
+        hall = call("places/add_shelter", details={"name": f"Hall {n}"})
+        report = {"from": hall, "to": "headquarters", "worked": True, "tested_on": "2024-05-01"}
+        call("links/record", report=report)
+
+    assert timed("overview/get")["connected_count"] == CROWD
+    assert len(timed("directory/shelters")) == CROWD
+    timed("directory/page", id=hall)
+
+
+def on_a_new_server(check):
+    with tempfile.TemporaryDirectory() as data:
+        admin = {"ADMIN_EMAIL": LOGIN["email"], "ADMIN_PASSWORD": LOGIN["password"]}
+        settings = os.environ | admin | {"DATA": data}
+        server = subprocess.Popen([os.environ["PROGRAM"]], env=settings, stderr=subprocess.DEVNULL)
+        try:
+            sign_in()
+            check()
+        finally:
+            server.terminate()
+            server.wait()
+
+
+on_a_new_server(check_county)
+on_a_new_server(check_crowd)

@@ -136,6 +136,13 @@ type Findings {
 fn Findings.new(db: State, network: Network) -> Findings {
   claim if succeeds { result.are_of(db, network) }
 
+  // Anyone's yes leaves a connected shelter connected, so its lists would have every owner.
+  claim if succeeds {
+    every id, _ in result.today {
+      not result.by_confirming.has(id) and not result.by_one_yes.has(id)
+    }
+  }
+
   Findings {
     today: network.routes(:today),
     at_best: network.routes(:everyone_agrees),

@@ -125,7 +125,7 @@ pub fn shelters(db: State, network: Network) -> List<Shelter> {
 }
 
 // The searches that all of the shelters share. Both maps give the owners who could each connect a
-// shelter, by its id.
+// shelter that's cut off, by its id.
 type Findings {
   today: Routes,
   at_best: Routes,
@@ -143,19 +143,17 @@ fn Findings.new(db: State, network: Network) -> Findings {
     }
   }
 
-  Findings {
-    today: network.routes(:today),
-    at_best: network.routes(:everyone_agrees),
-    by_confirming: all_who(:confirm, db, network),
-    by_one_yes: all_who(:agree, db, network),
-  }
+  today = network.routes(:today)
+  by_confirming = all_who(:confirm, db, network, today)
+  by_one_yes = all_who(:agree, db, network, today)
+  Findings { today, at_best: network.routes(:everyone_agrees), by_confirming, by_one_yes }
 }
 
 spec fn Findings.are_of(self, db: State, network: Network) -> Bool {
   are_best(@today, network, :today)
     and are_best(@at_best, network, :everyone_agrees)
-    and is_each_by(:confirm, @by_confirming, db, network)
-    and is_each_by(:agree, @by_one_yes, db, network)
+    and is_each_by(:confirm, @by_confirming, db, network, @today)
+    and is_each_by(:agree, @by_one_yes, db, network, @today)
 }
 
 spec fn are_best(routes: Routes, network: Network, supposing: Supposing) -> Bool {
@@ -163,29 +161,28 @@ spec fn are_best(routes: Routes, network: Network, supposing: Supposing) -> Bool
     and every id, route in routes { network.is_shortest_route(supposing, route, id) }
 }
 
-spec fn is_each_by(step: Step, found: Map<Text, List<Named>>, db: State, network: Network) -> Bool {
+spec fn is_each_by(step: Step, found: Map<Text, List<Named>>, db: State, network: Network, today: Routes) -> Bool {
   (every _, owners in found { owners.size > 0 })
-    and every id: Text { are_all_who(step, found.get(id) else [], db, network, id) }
+    and every id: Text {
+      if today.has(id) { not found.has(id) } else { are_all_who(step, found.get(id) else [], db, network, id) }
+    }
 }
 
-fn all_who(step: Step, db: State, network: Network) -> Map<Text, List<Named>> {
-  claim if succeeds { is_each_by(step, result, db, network) }
+fn all_who(step: Step, db: State, network: Network, today: Routes) -> Map<Text, List<Named>> {
+  claim if succeeds { is_each_by(step, result, db, network, today) }
 
   var found = Map<Text, List<Named>>()
   owner_ids = db.owners.all_by(it => it.name).keys()
   for done, owner_id in owner_ids {
-    invariant every _, owners in found { owners.size > 0 }
+    invariant every id, owners in found { owners.size > 0 and not today.has(id) }
     invariant every id: Text, other: Text {
       named.has(found.get(id) else [], other)
-        == (owner_ids[..done].has(other) and would_do(step, other, network, id))
+        == (not today.has(id) and owner_ids[..done].has(other) and would_do(step, other, network, id))
     }
 
     supposing: Supposing = if step is :confirm { :confirmed(owner_id) } else { :yes_from(owner_id) }
-    add_to_each(
-      edit found,
-      ranking.connected_shelters(network, supposing),
-      named.owner(db, owner_id),
-    )
+    gained = ranking.connected_shelters(network, supposing).keys().filter(id => not today.has(id))
+    add_to_each(edit found, Set.of(gained), named.owner(db, owner_id))
   }
 
   found

@@ -119,3 +119,19 @@ test "a test with a place that isn't listed is explained, and what was typed sta
     expect tab.is_visible("Choose a place that's in the book.") and tab.value("To") == "The moon"
   })
 }
+
+test "a place can be chosen by its name, though a hundred others have that in theirs"
+    with test_tabs {
+  set_time_limit(2m)
+  play(() => {
+    ann = joined("ann")
+    for i in 0..100 { _ = add_shelter(ann, "District {i} School") }
+    (school, gym) = (add_shelter(ann, "School"), add_shelter(ann, "Gym"))
+    tab = ann.open_tab("/places/{gym}")
+    tab.click("Record a test")
+    tab.type("To", "School")
+    tab.press("tab")
+    tab.click("Save the test")
+    expect ann.send(Server.links.list(school)).size == 1
+  })
+}

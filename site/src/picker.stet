@@ -33,6 +33,9 @@ pub view Picker(
 
 fn options_for(choices: [Named], typed: Str) -> List<Option> {
   var matches = choices.filter(it => text_search.contains(it.name, typed))
+
+  // A name that's typed in full goes first, since typing more wouldn't bring it into the list.
+  matches.sort_by(it => not text_search.equals_no_case(it.name.trim(), typed.trim()))
   matches.truncate(most_options)
   matches.map(it => option_of(it))
 }

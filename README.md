@@ -44,7 +44,7 @@ For every change that the server can save, by any route:
 - Only a coordinator confirms a site, and only after a yes. A new site starts with no answer.
 - A volunteer can't take over, reassign or remove an owner, remove a place, or rename someone else.
 - Every change of a site's answer is logged. An entry names only its owner's sites, its event is
-  what happened to them, it says who wrote it and when, and it's never edited.
+  what happened to them, it says who wrote it and when, and it's never edited. Nor is its note.
 - A test is recorded in its recorder's name, and isn't dated in the future or before the one that
   it replaces. While both of its places are in the book, it's never lost or altered unless its
   recorder or a coordinator removes it. If it had taken another's place, that one then stands.

@@ -176,6 +176,14 @@ pub fn log_is_honest(before: State, after: State, user_id: Str, now: Moment) -> 
   })
 }
 
+// A note is shown as part of its entry, so it comes with that and is as fixed.
+pub fn notes_are_fixed(before: State, after: State) -> Bool {
+  after.notes.all_changes(before.notes, (key, old_note, new_note) => match new_note {
+    some(_) => old_note is none and not before.log.has(key) and after.log.has(key)
+    none => not after.owners.has(key.0)
+  })
+}
+
 // A site whose answer changes is named in a new entry of its owner's, which tells of that change.
 pub fn answers_are_logged(before: State, after: State) -> Bool {
   after.places.all_changes(before.places, (_, old_place, new_place) => {

@@ -116,6 +116,12 @@ pub State is saved_state.Stored {
     )
     proved require kept_log
 
+    kept_notes = tx.keeps_rule(
+      "a note is written with its entry, and can't be edited",
+      rules.notes_are_fixed(before, after),
+    )
+    proved require kept_notes
+
     kept_tests = tx.keeps_rule(
       "a test is never lost or altered, unless its recorder or a coordinator removes it",
       rules.tests_are_kept(before, after, user_id, is_coordinator),

@@ -218,17 +218,32 @@ test "the log says truly who wrote each entry and when, and can't be edited" {
 
 test "only an owner's volunteer or a coordinator can write in their log" {
   writer = each("ann", "bo")
-  note = Private("mill", Note { text: "Keen." })
   expect is_allowed(writer, db => db.log.put(("mill", "2"), entry_by(writer))) == (writer == "ann")
-  expect is_allowed(writer, db => db.notes.put(("mill", "1"), note)) == (writer == "ann")
+
+  // A note needs an entry, so this asks just the one rule about a note by itself.
+  before = sample_state()
+  var after = copy before
+  after.notes.put(("mill", "1"), Private("mill", Note { text: "Keen." }))
+  expect rules.logs_only_for_own_owners(before, after, writer) == (writer == "ann")
+}
+
+fn log_with_note(edit db: State, private_to: Str) {
+  db.log.put(("mill", "2"), entry_by("cora"))
+  db.notes.put(("mill", "2"), Private(private_to, Note { text: "Keen." }))
+}
+
+test "a note is written with its entry, and can't be edited" {
+  expect is_allowed("cora", db => log_with_note(edit db, "mill"))
+  key: (Text, Text) = each(("mill", "1"), ("mill", "2"), ("zoo", "1"))
+  expect not is_allowed("cora", db => db.notes.put(key, Private(key.0, Note { text: "Keen." })))
+  expect not is_allowed("cora", db => db.notes.remove(("zoo", "1")))
 }
 
 test "contact details and notes are private to the owner that they're about" {
   id = each("mill", "abbey")
   expect is_allowed("cora", db => db.contacts.put("mill", Private(id, Contact { phone: "555" })))
     == (id == "mill")
-  expect is_allowed("cora", db => db.notes.put(("mill", "1"), Private(id, Note { text: "Keen." })))
-    == (id == "mill")
+  expect is_allowed("cora", db => log_with_note(edit db, id)) == (id == "mill")
 }
 
 test "there's at most one headquarters" {

@@ -1,12 +1,13 @@
 // What happens when several people act at once, or the server fails in the middle of a change.
 import calls { Seen }
 import tasks
+import time
 import server/scenarios { TestClient, kill, start }
 import ./account { joined }
 import ./answers { Reply }
 import ./helpers {
-  add_owner, add_shelter, add_site, answer, coordinator, owner_page, record_test, stages_of,
-  standing,
+  add_owner, add_shelter, add_site, answer, coordinator, owner_page, place_page, record_test,
+  stages_of, standing,
 }
 import ./links
 import ./main { play }
@@ -38,6 +39,28 @@ test "of a withdrawal and a confirmation that race, one is saved and the other i
       expect replies[if is_withdrawn { 1 } else { 0 }].contains("changed since you saw it")
       expect stages_of(ann, mill) == [if is_withdrawn { :withdrawn } else { :confirmed }]
       expect owner_page(ann, mill).log.size == 2
+    })
+  })
+}
+
+test "of a place's removal and a test of it that race, just one is saved" {
+  set_time_limit(2m)
+  play(() => {
+    (cora, ann) = (coordinator(), joined("ann"))
+    (hall, gym) = (add_shelter(ann, "Hall"), add_shelter(ann, "Gym"))
+    removing = Server.places.remove(Seen.of(place_page(cora, hall).profile))
+    tested_on = time.Date.parse("2027-02-27") else never
+    recording = Server.links.record(links.Report { from: hall, to: gym, worked: true, tested_on })
+    simulate(only: [], () => {
+      replies = tasks.map_index(2, i => match i {
+        0 => ann.post_call(recording)
+        else => cora.post_call(removing)
+      })
+
+      is_recorded = replies[0].status() == 200
+      expect replies[1].contains("changed since you saw it") == is_recorded
+      expect ann.send(Server.links.list(none)).is_empty() != is_recorded
+      expect ann.send(Server.directory.names()).size == if is_recorded { 2 } else { 1 }
     })
   })
 }

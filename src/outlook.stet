@@ -161,11 +161,20 @@ spec fn are_best(routes: Routes, network: Network, supposing: Supposing) -> Bool
     and every id, route in routes { network.is_shortest_route(supposing, route, id) }
 }
 
-spec fn is_each_by(step: Step, found: Map<Text, List<Named>>, db: State, network: Network, today: Routes) -> Bool {
-  (every _, owners in found { owners.size > 0 })
-    and every id: Text {
-      if today.has(id) { not found.has(id) } else { are_all_who(step, found.get(id) else [], db, network, id) }
+spec fn is_each_by(
+  step: Step,
+  found: Map<Text, List<Named>>,
+  db: State,
+  network: Network,
+  today: Routes,
+) -> Bool {
+  (every _, owners in found { owners.size > 0 }) and every id: Text {
+    if today.has(id) {
+      not found.has(id)
+    } else {
+      are_all_who(step, found.get(id) else [], db, network, id)
     }
+  }
 }
 
 fn all_who(step: Step, db: State, network: Network, today: Routes) -> Map<Text, List<Named>> {
@@ -177,7 +186,9 @@ fn all_who(step: Step, db: State, network: Network, today: Routes) -> Map<Text, 
     invariant every id, owners in found { owners.size > 0 and not today.has(id) }
     invariant every id: Text, other: Text {
       named.has(found.get(id) else [], other)
-        == (not today.has(id) and owner_ids[..done].has(other) and would_do(step, other, network, id))
+        == (not today.has(id)
+          and owner_ids[..done].has(other)
+          and would_do(step, other, network, id))
     }
 
     supposing: Supposing = if step is :confirm { :confirmed(owner_id) } else { :yes_from(owner_id) }

@@ -1,7 +1,21 @@
 # Notes
 
 ## Open questions
-There are none.
+1. Which time zone is the network in? The server doesn't know, so it takes any date that has come
+   somewhere, which is often tomorrow's. A device with a wrong clock can so record a test that
+   "worked" tomorrow. Today's failed test is then refused, and the link counts until tomorrow or
+   until that test is removed. With a zone as a setting, the server could refuse that date.
+2. Should a correction undo what rested on the old details? Any volunteer can give a connected
+   shelter a new address, and it stays connected by the tests made at the old one. An owner's
+   volunteer can rename the owner, and their hosts stay confirmed. Neither is logged. That suits a
+   typo, but not a move or a sale. The alternative is to leave both to a coordinator, as for a
+   confirmed site.
+3. Should one no for several sites make two entries? If only some had a yes, the log says "Withdrew"
+   of them all, though the others are rightly marked as declined.
+4. Should only a coordinator change a person's name? A volunteer who means to can still pass for
+   someone else in the log, with a look-alike letter from another alphabet or with reversed text.
+5. Should there be a limit on what one volunteer can add? There's none, so one who scripts thousands
+   of rows can make the overview slow or fail for everyone. README.md has the sizes.
 
 ## Rules that must always hold
 Who may see and do what:
@@ -26,7 +40,8 @@ The network:
 - A site is confirmed only while its owner's answer for it is yes. A yes after a withdrawal has to
   be confirmed again.
 - Answers are for each site, so an owner with several may answer differently for each.
-- A new site starts with no answer, whatever its owner has said about others. It never changes owner.
+- A new site starts with no answer, whatever its owner has said about others. It never changes
+  owner.
 - Undecided owners are ranked by how many more shelters their yes alone would connect.
 - An owner whose sites all have a yes or a no isn't undecided. A yes that isn't confirmed counts
   toward nobody else's figure.
@@ -38,14 +53,16 @@ The network:
 - Removing an owner removes their contact details and notes.
 - There's at most one headquarters. Every link joins two different places that are in the book, and
   every site's owner is in the book.
-- Nobody confirms, answers for or removes something that has changed since they saw it. That includes
-  whatever would be removed with it: a place's tests, or an owner's contact details and log.
+- Nobody confirms, answers for or removes something that has changed since they saw it. That
+  includes whatever would be removed with it: a place's tests, or an owner's contact details and
+  log.
 
 ## Other rules
 - A link works both ways. Of two tests on one day, the one recorded later stands.
 - Tests don't expire.
-- A test can't be dated in the future, or before the one that stands. A removed test holds nothing
-  back.
+- A test can't have a date that hasn't come anywhere yet, or one before that of the test that
+  stands. A removed test holds nothing back.
+- A picker lists up to 100 matches, with a name that's typed in full first.
 - The route that's shown for a shelter is one with the fewest hops.
 - The lists show just the test that stands for each pair, and only that one can be removed.
 - Removing a test takes away that test alone. The pair's latest remaining test then stands, with its
@@ -63,5 +80,5 @@ The network:
 - An owner can be removed once they have no sites.
 - There can be several coordinators.
 - Disabling someone, or canceling their invitation, leaves their owners unassigned.
-- People can change their own name. A coordinator who's added by ADMIN_EMAIL starts as "Coordinator",
-  with a number if that's taken.
+- People can change their own name. A coordinator who's added by ADMIN_EMAIL starts as
+  "Coordinator", with a number if that's taken.

@@ -44,10 +44,12 @@ For every change that the server can save, by any route:
 - Only a coordinator confirms a site, and only after a yes. A new site starts with no answer.
 - A volunteer can't take over, reassign or remove an owner, remove a place, or rename someone else.
 - Every change of a site's answer is logged. An entry names only its owner's sites, its event is
-  what happened to them, it says who wrote it and when, and it's never edited. Nor is its note.
-- A test is recorded in its recorder's name, and isn't dated in the future or before the one that
-  it replaces. While both of its places are in the book, it's never lost or altered unless its
-  recorder or a coordinator removes it. If it had taken another's place, that one then stands.
+  what happened to them, it says who wrote it and when, and it's never edited. Nor is its note. A no
+  for several sites counts as a withdrawal if any one of them had a yes.
+- A test is recorded in its recorder's name, and isn't dated before the one that it replaces, or
+  after today in the furthest time zone. While both of its places are in the book, it's never lost
+  or altered unless its recorder or a coordinator removes it. If it had taken another's place, that
+  one then stands.
 - A removed owner's contact details, notes and log go with them.
 
 About what's confidential (src/privacy.stet):
@@ -64,6 +66,9 @@ About what's confidential (src/privacy.stet):
   strangers out, and volunteers off a coordinator's routes.
 - The proof about replies covers the queries that src/privacy.stet lists, which is all that a
   volunteer can call today. A new one couldn't open a note, but it could count them.
+- They're about the book's rows. What's removed can stay in the store's files for a day, and in
+  backups. So can the reply to a correction, with its contact details, which only its sender can get
+  again.
 - The rules on changes don't cover rows that an earlier release saved. Only `State.invariants` do.
 
 ## What's checked as it runs
@@ -87,11 +92,15 @@ The first two are also checked on every row when a release that has changed them
   that strangers get nothing from the book.
 - Races, lost replies, crashes and restarts. test/county.py checks the ranking against a plain model
   on the built server, with 550 places.
+- Speed and memory. With 1,000 owners and 1,000 connected shelters, the overview takes 0.3 s. That
+  grows with their product, to 8 s at 5,000 of each. A route of 3,000 hops is too long for a
+  request's memory, and the overview then fails.
 - All that the page shows, including the diagram's layout. It has only been tried in Chromium.
 
 ## Finding your way
-- src/rows.stet and src/state.stet have the saved data, src/rules.stet the rules on every change, and
-  src/access.stet who may do what. src/network.stet and src/ranking.stet work out what's connected.
+- src/rows.stet and src/state.stet have the saved data, src/rules.stet the rules on every change,
+  and src/access.stet who may do what. src/network.stet and src/ranking.stet work out what's
+  connected.
 - site/ is the page, which starts in site/src/app.stet. src/town.tests is the town that scenes use.
 - The page uses Stet's look, data_table, zoomable, dialog, menus, combobox, toasts and tooltips. It
   leaves tabs, since each list has an address of its own, and panes, since the diagram scales to fit
@@ -99,6 +108,7 @@ The first two are also checked on every row when a release that has changed them
   draws a graph, so site/src/placement.stet lays the diagram out.
 - `State.links` has the test that stands for each pair, and is all that the network is made from.
   The rest wait in `State.earlier_tests`.
+- src/names.stet says when two names read the same, and checks each new one.
 - After a saved type changes, run `stet accept`.
 
 ## Putting it online

@@ -7,6 +7,7 @@ import ./access
 import ./account
 import ./named { Named }
 import ./rows { Line, LinkTest, Pair }
+import ./rules { is_each_standing_test_latest }
 import ./state { State }
 
 // A pair, and the test that stands for it.
@@ -146,10 +147,12 @@ pub fn removing_undoes_recording(
 
 pub fn remove_all_at(edit db: State, place_id: Str) {
   claim has_same_tests_elsewhere(old db, db, place_id) and has_no_new_tests(old db, db)
+  claim if is_each_standing_test_latest(old db) { is_each_standing_test_latest(db) }
 
   spec before = db
   for pair in db.links.all_with_key(it => it.end, place_id).keys() {
     invariant has_same_tests_elsewhere(before, db, place_id) and has_no_new_tests(before, db)
+    invariant if is_each_standing_test_latest(before) { is_each_standing_test_latest(db) }
 
     db.links.remove(pair)
     _ = db.earlier_tests.remove_range(:under(pair))

@@ -1,0 +1,74 @@
+// A small book for scenes to work in, with one shelter connected:
+//
+//   HQ ── MILL ROOF ── Elm School
+//
+// Mill Co is Ann's owner. Its roof is a confirmed host, and its shed has no answer and no test.
+import calls { Edit, Seen }
+import server/scenarios { TestClient }
+import ../share/stages { Answer }
+import ./answers { Reply }
+import ./helpers {
+  add_headquarters, add_owner, add_site, answer, confirm, coordinator, owner_page, place_page,
+  record_test, standing,
+}
+import ./overview
+import ./owners
+import ./people { invited }
+import ./places { Details }
+import ./rows { headquarters_id }
+
+pub data Mill {
+  cora: TestClient,
+  ann: TestClient,
+  bo: TestClient,
+  owner: Text,
+  roof: Text,
+  shed: Text,
+  school: Text,
+}
+
+pub fn Mill.new() -> Mill {
+  (cora, ann, bo) = (coordinator(), invited("Ann").0, invited("Bo").0)
+  add_headquarters(cora)
+  owner = add_owner(ann, "Mill Co")
+  roof = add_site(ann, owner, "Mill Roof")
+  answer(ann, owner, :yes)
+  confirm(cora, owner)
+  shed = ann.send(Server.places.add_site(owner, Details { name: "Mill Shed", address: "1 Mill St" }))
+  school = bo.send(Server.places.add_shelter(Details { name: "Elm School", address: "4 Elm St" }))
+  for end in [Text(headquarters_id), school] { record_test(bo, roof, end, on: "2027-01-01") }
+  Mill { cora, ann, bo, owner, roof, shed, school }
+}
+
+pub fn Mill.connected_count(self) -> Int { @bo.send(Server.overview.get()).connected_count }
+
+// Ann gives one answer for these sites.
+pub fn Mill.answer(self, given: Answer, site_ids: [Text], note: Str = "") {
+  reply = Reply { answer: given, site_ids, note }
+  @ann.send(Server.answers.record(Seen.of(standing(@ann, @owner)), reply))
+}
+
+// Each of these sends a correction from a form that's up to date. What's left out stays as it is.
+
+pub fn correct_place(
+  by: TestClient,
+  id: Str,
+  name: Str? = none,
+  address: Str? = none,
+  notes: Str? = none,
+) {
+  was = place_page(by, id).profile.details
+  now = Details {
+    name: name else was.name,
+    address: address else was.address,
+    notes: notes else was.notes,
+  }
+
+  _ = by.send(Server.places.update(id, Edit.of(was, now)))
+}
+
+pub fn correct_owner(by: TestClient, id: Str, name: Str? = none, phone: Str? = none) {
+  was = owner_page(by, id).details else panic("they may not see this owner's details")
+  now = owners.Details { ..was, name: name else was.name, phone: phone else was.phone }
+  _ = by.send(Server.owners.update(id, Edit.of(was, now)))
+}

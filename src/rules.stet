@@ -52,6 +52,23 @@ pub fn removes_no_place(before: State, after: State) -> Bool {
   after.places.all_changes(before.places, (_, _, place) => place is not none)
 }
 
+// A new name or address could make it a building that nobody has tested or offered.
+pub fn keeps_places_relied_on(before: State, after: State) -> Bool {
+  after.places.all_changes(before.places, (id, old_place, new_place) => {
+    (some(was), some(place)) = (old_place, new_place) else return true
+    is_same = place.name == was.name and (place.address == was.address or was.address.is_blank())
+    is_same or not before.has_test_or_yes(id)
+  })
+}
+
+// A new name could make them someone who has never said yes.
+pub fn keeps_owners_relied_on(before: State, after: State) -> Bool {
+  after.owners.all_changes(before.owners, (id, old_owner, new_owner) => {
+    (some(was), some(owner)) = (old_owner, new_owner) else return true
+    owner.name == was.name or not before.has_yes_from(id)
+  })
+}
+
 pub fn leaves_headquarters(before: State, after: State) -> Bool {
   after.places.all_changes(before.places, (id, _, _) => id != headquarters_id)
 }

@@ -50,6 +50,30 @@ pub fn State.test_before(self, pair: Pair, test: LinkTest) -> LinkTest? {
   @earlier_tests.get((pair.0, pair.1, test.id))
 }
 
+// Whether a test, worked or failed, or an owner's yes rests on this place being the building that
+// it is. A pair that has earlier tests always has one standing.
+pub fn State.has_test_or_yes(self, place_id: Str) -> Bool {
+  // The rules and the code both call this, and the next.
+  spec is_tested = any a: Text, b: Text {
+    @links.row((a, b)) is not none and (a == place_id or b == place_id)
+  }
+
+  claim result == (is_tested or @places.row(place_id)?.kind is some(:site(_, :agreed | :confirmed)))
+
+  @links.count_by(it => it.end, place_id) > 0
+    or (@places.get(place_id)?.stage() is some(stage) and stage.is_promised())
+}
+
+// Whether any of this owner's sites has a yes, confirmed or not.
+pub fn State.has_yes_from(self, owner_id: Str) -> Bool {
+  claim result == any id: Text {
+    @places.row(id)?.kind is some(:site(owner, :agreed | :confirmed)) and owner == owner_id
+  }
+
+  sites = @places.all_with_key(it => it.owner, owner_id).values()
+  sites.any(site => site.stage() is some(stage) and stage.is_promised())
+}
+
 pub State is store.Tables
 
 pub const database = saved_state.Database<State>.new()
@@ -183,6 +207,18 @@ pub State is saved_state.Stored {
     kept_places =
       tx.keeps_rule("only a coordinator can remove a place", rules.removes_no_place(before, after))
     proved require kept_places
+
+    kept_buildings = tx.keeps_rule(
+      "only a coordinator can rename or move a place that has a test or a yes",
+      rules.keeps_places_relied_on(before, after),
+    )
+    proved require kept_buildings
+
+    kept_promisers = tx.keeps_rule(
+      "only a coordinator can rename an owner who has a yes standing",
+      rules.keeps_owners_relied_on(before, after),
+    )
+    proved require kept_promisers
 
     tx.guard_rule(
       "only a coordinator can change headquarters",

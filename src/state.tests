@@ -122,9 +122,44 @@ test "a volunteer can only add or correct their own owners, and can't reassign o
   expect not is_allowed(each("ann", "bo"), db => put_owner(edit db, "mill", "bo"))
   expect not is_allowed("ann", db => db.owners.remove("mill"))
 
-  renamed = Owner { name: "Mill Ltd", volunteer_id: "ann" }
-  expect is_allowed("ann", db => db.owners.put("mill", renamed))
-  expect not is_allowed("bo", db => db.owners.put("mill", renamed))
+  renamed = Owner { name: "Old Abbey", volunteer_id: "bo" }
+  expect is_allowed("bo", db => db.owners.put("abbey", renamed))
+  expect not is_allowed("ann", db => db.owners.put("abbey", renamed))
+}
+
+test "only a coordinator can rename or move a place that has a test or a yes" {
+  (kind, tested_with) = (
+    each(Kind.shelter, Kind.site("mill", :considering), Kind.site("mill", :agreed)),
+    each("nothing", "agreed", "hall"),
+  )
+
+  var before = sample_state()
+  put_place(edit before, "barn", kind, each("", " ", "1 High St"))
+  pair: Pair = if tested_with < "barn" { (tested_with, "barn") } else { ("barn", tested_with) }
+  if tested_with != "nothing" {
+    before.links.put(pair, LinkTest { ..test_by("bo"), worked: each(true, false) })
+  }
+
+  was = before.places.get("barn") else never
+  is_free = tested_with == "nothing" and kind != :site("mill", :agreed)
+  for (place, is_open_to_ann) in [
+    (Place { ..was, name: "Barn" }, is_free),
+    (Place { ..was, address: "2 High St" }, is_free or was.address != "1 High St"),
+    (Place { ..was, address: "" }, is_free or was.address != "1 High St"),
+    (Place { ..was, notes: "Side door." }, true),
+  ] {
+    expect is_allowed("ann", before: before, db => db.places.put("barn", place)) == is_open_to_ann
+    expect is_allowed("cora", before: before, db => db.places.put("barn", place))
+  }
+}
+
+test "only a coordinator can rename an owner who has a yes standing" {
+  (stage, user_id) = (each(Stage.all), each("bo", "cora"))
+  var before = sample_state()
+  put_place(edit before, "tower", :site("abbey", stage))
+  renamed = Owner { name: "Old Abbey", volunteer_id: "bo" }
+  expect is_allowed(user_id, before: before, db => db.owners.put("abbey", renamed))
+    == (user_id == "cora" or stage is not (:agreed | :confirmed))
 }
 
 test "only an owner's volunteer or a coordinator can change their contact details" {

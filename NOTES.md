@@ -5,16 +5,11 @@
    somewhere, which is often tomorrow's. A device with a wrong clock can so record a test that
    "worked" tomorrow. Today's failed test is then refused, and the link counts until tomorrow or
    until that test is removed. With a zone as a setting, the server could refuse that date.
-2. Should a correction undo what rested on the old details? Any volunteer can give a connected
-   shelter a new address, and it stays connected by the tests made at the old one. An owner's
-   volunteer can rename the owner, and their hosts stay confirmed. Neither is logged. That suits a
-   typo, but not a move or a sale. The alternative is to leave both to a coordinator, as for a
-   confirmed site.
-3. Should one no for several sites make two entries? If only some had a yes, the log says "Withdrew"
+2. Should one no for several sites make two entries? If only some had a yes, the log says "Withdrew"
    of them all, though the others are rightly marked as declined.
-4. Should only a coordinator change a person's name? A volunteer who means to can still pass for
+3. Should only a coordinator change a person's name? A volunteer who means to can still pass for
    someone else in the log, with a look-alike letter from another alphabet or with reversed text.
-5. Should there be a limit on what one volunteer can add? There's none, so one who scripts thousands
+4. Should there be a limit on what one volunteer can add? There's none, so one who scripts thousands
    of rows can make the overview slow or fail for everyone. README.md has the sizes.
 
 ## Rules that must always hold
@@ -25,6 +20,9 @@ Who may see and do what:
 - Only the volunteer assigned to an owner, or a coordinator, can change that owner's answer.
 - Only they can correct that owner or the owner's sites, or read the owner's contact details and the
   notes of conversations.
+- A volunteer can't change the name or a filled-in address of a place that has a test, worked or
+  failed, or a yes. Nor can they rename an owner while any of their sites has a yes, confirmed or
+  not. What counts is how things stand when they save, and a refused correction saves nothing.
 - Only a coordinator can see the email addresses that other people sign in with.
 - Only a coordinator can confirm an agreement, correct a confirmed site, assign an owner, set up
   headquarters, remove a place or an owner, or manage people. A volunteer who adds an owner is
@@ -76,6 +74,8 @@ The network:
 - Owners with the same figure are ranked by name. Those who would connect nothing are listed last.
 - No place, owner or person can be given a name that another of their kind has, ignoring capitals,
   spacing and characters that don't show. Something has to show. A name that's saved can stay.
+- A coordinator's correction keeps the tests and answers. Corrections aren't logged.
+- An address that's only spaces counts as blank. A change of capitals or spacing is still a change.
 - Removing a place removes all of its tests, earlier ones too.
 - An owner can be removed once they have no sites.
 - There can be several coordinators.

@@ -43,6 +43,8 @@ For every change that the server can save, by any route:
   new one. Nobody else edits their sites or contact details, or writes in their log.
 - Only a coordinator confirms a site, and only after a yes. A new site starts with no answer.
 - A volunteer can't take over, reassign or remove an owner, remove a place, or rename someone else.
+- A volunteer can't change the name or a filled-in address of a place that has a test or a yes, or
+  the name of an owner who has a yes standing.
 - Every change of a site's answer is logged. An entry names only its owner's sites, its event is
   what happened to them, it says who wrote it and when, and it's never edited. Nor is its note. A no
   for several sites counts as a withdrawal if any one of them had a yes.

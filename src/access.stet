@@ -27,6 +27,11 @@ pub fn owner_to_change(db: State, user: User, id: Str) -> Owner {
   saved
 }
 
+// A new name could make them someone who has never said yes.
+pub fn is_owner_name_locked(db: State, user: User, id: Str) -> Bool {
+  not is_coordinator(user) and db.has_yes_from(id)
+}
+
 const not_your_owner = "Only the volunteer assigned to this owner, or a coordinator, can do that."
 
 // Opens a row that's private to an owner, or returns none if `user` may not read it.
@@ -61,6 +66,15 @@ pub fn place_to_edit(db: State, user: User, id: Str) -> Place {
   saved = place(db, id)
   if edit_refusal(db, user, saved) is some(reason) { fail calls.forbidden(reason) }
   saved
+}
+
+// The parts of a place that someone who may otherwise correct it has to leave as they are.
+pub data Locks { name: Bool, address: Bool }
+
+// A new name or address could make it a building that nobody has tested or offered.
+pub fn place_locks(db: State, user: User, id: Str, saved: Place) -> Locks {
+  is_locked = not is_coordinator(user) and db.has_test_or_yes(id)
+  Locks { name: is_locked, address: is_locked and not saved.address.is_blank() }
 }
 
 // ## Links

@@ -222,7 +222,7 @@ test "an agreement isn't confirmed with someone other than the owner that the qu
     tab = cora.open_tab(each("/", "/owners/{mill}"))
     tab.click("Confirm Mill Co")
     renaming = Edit.of(owners.Details { name: "Mill Co" }, owners.Details { name: "Depot Ltd" })
-    _ = ann.send(Server.owners.update(mill, renaming))
+    _ = cora.send(Server.owners.update(mill, renaming))
     wait(each(0s, 15s))
     tab.click("Confirm it")
     expect stages_of(ann, mill) == [:agreed] and tab.has_text(css("body"), "has changed since")

@@ -34,7 +34,8 @@ pub fn Mill.new() -> Mill {
   roof = add_site(ann, owner, "Mill Roof")
   answer(ann, owner, :yes)
   confirm(cora, owner)
-  shed = ann.send(Server.places.add_site(owner, Details { name: "Mill Shed", address: "1 Mill St" }))
+  shed =
+    ann.send(Server.places.add_site(owner, Details { name: "Mill Shed", address: "1 Mill St" }))
   school = bo.send(Server.places.add_shelter(Details { name: "Elm School", address: "4 Elm St" }))
   for end in [Text(headquarters_id), school] { record_test(bo, roof, end, on: "2027-01-01") }
   Mill { cora, ann, bo, owner, roof, shed, school }

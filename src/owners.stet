@@ -137,6 +137,12 @@ export mutation add(user: User, edit db: State, edit tx: Tx, details: Details) -
 export mutation update(user: User, edit db: State, id: Text, change: Edit<Details>) -> Details {
   owner = access.owner_to_change(db, user, id)
   details = change.over(details_for(db, user, id) else panic("every owner has a contact row"))
+  if details.name != owner.name and access.is_owner_name_locked(db, user, id) {
+    fail calls.forbidden(
+      "This owner has said yes, so only a coordinator can change their name from “{owner.name}”."
+    )
+  }
+
   check_for_owner(db, id, details.name)
   db.owners.put(id, Owner { ..owner, name: details.name })
   save_contact(edit db, id, details)

@@ -50,8 +50,17 @@ export mutation add_site(
 export mutation update(user: User, edit db: State, id: Text, change: Edit<Details>) -> Details {
   saved = access.place_to_edit(db, user, id)
   details = change.over(Details(saved))
+  locks = access.place_locks(db, user, id, saved)
+  if locks.name and details.name != saved.name { fail locked("name", saved.name) }
+  if locks.address and details.address != saved.address { fail locked("address", saved.address) }
   db.places.put(id, checked(db, id, details, saved.kind))
   details
+}
+
+fn locked(part: Str, saved: Str) -> calls.CallError {
+  calls.forbidden(
+    "This place has a test or a yes, so only a coordinator can change its {part} from “{saved}”."
+  )
 }
 
 export mutation remove(_: Staff, edit db: State, seen: Seen<Profile>) {

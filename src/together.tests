@@ -1,5 +1,5 @@
 // What happens when several people act at once, or the server fails in the middle of a change.
-import calls { Seen }
+import calls { Edit, Seen }
 import tasks
 import time
 import server/scenarios { TestClient, kill, start }
@@ -61,6 +61,25 @@ test "of a place's removal and a test of it that race, just one is saved" {
       expect replies[1].contains("changed since you saw it") == is_recorded
       expect ann.send(Server.links.list(none)).is_empty() != is_recorded
       expect ann.send(Server.directory.names()).size == if is_recorded { 2 } else { 1 }
+    })
+  })
+}
+
+test "of a shelter's move and a test of it that race, the move is only saved if it came first" {
+  set_time_limit(2m)
+  play(() => {
+    (ann, bo) = (joined("ann"), joined("bo"))
+    was = places.Details { name: "Gym", address: "2 Park Rd" }
+    (hall, gym) = (add_shelter(ann, "Hall"), ann.send(Server.places.add_shelter(was)))
+    moving = Server.places.update(gym, Edit.of(was, places.Details { ..was, address: "3 Park Rd" }))
+    simulate(only: [], () => {
+      addresses = tasks.map_index(2, i => {
+        if i == 0 { record_test(ann, hall, gym) } else { _ = bo.post_call(moving) }
+        place_page(ann, gym).profile.details.address
+      })
+
+      // Whatever the address was once the test had been saved, it stays.
+      expect place_page(ann, gym).profile.details.address == addresses[0]
     })
   })
 }

@@ -75,6 +75,8 @@ The network:
 - No place, owner or person can be given a name that another of their kind has, ignoring capitals,
   spacing and characters that don't show. Something has to show. A name that's saved can stay.
 - A coordinator's correction keeps the tests and answers. Corrections aren't logged.
+- A correction's form says what's locked, or tells a coordinator what will stay. If a lock comes
+  while it's open, what was typed stays, and is refused until it's put back.
 - An address that's only spaces counts as blank. A change of capitals or spacing is still a change.
 - Removing a place removes all of its tests, earlier ones too.
 - An owner can be removed once they have no sites.

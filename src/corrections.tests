@@ -1,6 +1,7 @@
 // What a volunteer can still correct once a test or a yes rests on a place or an owner.
 import calls { Edit }
-import server/scenarios { TestClient }
+import test_tabs { BrowserTab, css }
+import server/scenarios { TestClient, wait }
 import ./helpers { add_shelter, owner_page, place_page, record_test, remove_test }
 import ./main { play }
 import ./mill { Mill, correct_owner, correct_place }
@@ -74,5 +75,118 @@ test "only a coordinator can rename the owner of a confirmed host" {
     expect correct_owner(m.ann, m.owner, name: "Acme Ltd") fails e and e.kind is :forbidden
     correct_owner(m.cora, m.owner, name: "Mill Ltd")
     expect owner_page(m.bo, m.owner).profile.name == "Mill Ltd" and m.connected_count() == 1
+  })
+}
+
+// ## Through the page
+
+fn caution(tab: BrowserTab) -> List<Text> { tab.texts(css("dialog .alert")) }
+
+fn locked_fields(tab: BrowserTab) -> List<Text> { tab.texts(css("dialog label:has([readonly])")) }
+
+const place_is_held = "This place has a test or a yes, so"
+
+test "a volunteer's form shows what's locked, and still saves the notes" with test_tabs {
+  play(() => {
+    m = Mill()
+    m.answer(:yes, [m.shed])
+    tab = m.ann.open_tab("/places/{each(m.school, m.shed)}")
+    tab.click("Edit")
+    expect caution(tab)
+      == ["{place_is_held} you can't change its name or address. Ask a coordinator."]
+    expect locked_fields(tab) == ["Name", "Address"]
+    tab.type("Notes for every volunteer", "Side door.")
+    tab.click("Save")
+    expect tab.texts(css("aside .notes")) == ["Side door."]
+  })
+}
+
+test "a coordinator's form says that the tests will stay, if there are any" with test_tabs {
+  play(() => {
+    m = Mill()
+    tab = m.cora.open_tab("/places/{m.shed}")
+    tab.click("Edit")
+    expect caution(tab).is_empty()
+    tab.click("Cancel")
+
+    tab.visit("/places/{m.school}")
+    tab.click("Edit")
+    expect caution(tab) == [
+      "This place's tests and answers will stay. If it's a different building, add it as a new place.",
+    ]
+    expect locked_fields(tab).is_empty()
+    tab.type("Address", "4 Elm Street")
+    tab.click("Save")
+    expect tab.is_visible("Shelter at 4 Elm Street") and m.connected_count() == 1
+  })
+}
+
+test "a new name is refused if a test came while the form was open, and the rest can still be saved"
+    with test_tabs {
+  play(() => {
+    m = Mill()
+    gym = add_shelter(m.bo, "Town Gym")
+    tab = m.bo.open_tab("/places/{gym}")
+    tab.click("Edit")
+    expect caution(tab).is_empty() and locked_fields(tab).is_empty()
+    tab.type("Name", "Old Gym")
+    tab.type("Address", "2 Park Rd")
+    record_test(m.ann, gym, headquarters_id, worked: false)
+    wait(each(0s, 15s))
+    tab.click("Save")
+    expect tab.is_visible("{place_is_held} only a coordinator can change its name from “Town Gym”.")
+    expect details_of(m.bo, gym) == Details { name: "Town Gym" }
+
+    wait(15s)
+    expect caution(tab) == [
+      "{place_is_held} you can't change its name, or its address once that's saved. Ask a coordinator.",
+    ]
+    if each(true, false) {
+      tab.type("Name", "Town Gym")
+    } else {
+      tab.click("Cancel")
+      tab.click("Edit")
+      tab.type("Address", "2 Park Rd")
+    }
+
+    expect locked_fields(tab) == ["Name"]
+    tab.click("Save")
+    expect details_of(m.bo, gym) == Details { name: "Town Gym", address: "2 Park Rd" }
+
+    tab.click("Edit")
+    expect locked_fields(tab) == ["Name", "Address"]
+    remove_test(m.ann, gym, headquarters_id)
+    wait(15s)
+    expect caution(tab).is_empty() and locked_fields(tab).is_empty()
+  })
+}
+
+test "an owner's form locks the name for their volunteer, and warns a coordinator, while a yes stands"
+    with test_tabs {
+  play(() => {
+    m = Mill()
+    (tab, office) = (m.ann.open_tab("/owners/{m.owner}"), m.cora.open_tab("/owners/{m.owner}"))
+    tab.click("Edit")
+    expect caution(tab)
+      == ["This owner has said yes, so you can't change their name. Ask a coordinator."]
+    expect locked_fields(tab) == ["Name"]
+    tab.type("Phone", "555-0100")
+    tab.click("Save")
+    expect tab.is_visible("555-0100")
+
+    wait(15s)
+    office.click("Edit")
+    expect caution(office) == [
+      "This owner's answers and their sites' tests will stay. If it's a different owner, add them as a new one.",
+    ]
+    expect locked_fields(office).is_empty()
+
+    m.answer(:no, [m.roof])
+    wait(15s)
+    tab.click("Edit")
+    expect caution(tab).is_empty() and caution(office).is_empty()
+    tab.type("Name", "Acme Ltd")
+    tab.click("Save")
+    expect tab.texts(css("h1")) == ["Acme Ltd"]
   })
 }

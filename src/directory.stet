@@ -2,7 +2,7 @@
 import extra/text_order
 import server/backend { User }
 import ../share/stages { Stage }
-import ./access
+import ./access { Locks }
 import ./named { Named }
 import ./network { Network }
 import ./outlook { Outlook, Shelter }
@@ -74,7 +74,14 @@ fn site(db: State, network: Network, id: Str) -> Site? {
 
 pub type Part = headquarters | shelter(Outlook) | site(Site)
 
-pub data PlacePage { profile: Profile, part: Part, may_edit: Bool, may_remove: Bool }
+pub data PlacePage {
+  profile: Profile,
+  part: Part,
+  has_test_or_yes: Bool,
+  may_edit: Bool,
+  locks: Locks,
+  may_remove: Bool,
+}
 
 export query page(user: User, db: State, id: Text) -> PlacePage {
   claim if succeeds and result.part is :shelter(advice) {
@@ -85,7 +92,9 @@ export query page(user: User, db: State, id: Text) -> PlacePage {
   PlacePage {
     profile: Profile(db, id),
     part: part_of(db, Network(db), id),
+    has_test_or_yes: db.has_test_or_yes(id),
     may_edit: access.edit_refusal(db, user, place) is none,
+    locks: access.place_locks(db, user, id, place),
     may_remove: access.is_coordinator(user) and id != headquarters_id,
   }
 }

@@ -88,6 +88,8 @@ pub data OwnerPage {
   log: List<LogItem>,
   yes_connects: List<Named>?,
   confirming_connects: List<Named>,
+  has_yes: Bool,
+  is_name_locked: Bool,
   may_answer: Bool,
   may_manage: Bool,
   dossier: Dossier?,
@@ -113,6 +115,8 @@ export query page(user: User, db: State, id: Text) -> OwnerPage {
       .first()
       .map(it => named.places(network, it.shelter_ids)),
     confirming_connects: named.places(network, ranking.difference(network, :confirmed(id), :today)),
+    has_yes: db.has_yes_from(id),
+    is_name_locked: access.is_owner_name_locked(db, user, id),
     may_answer: access.speaks_for(db, user, id),
     may_manage: access.is_coordinator(user),
     dossier: if access.is_coordinator(user) { Dossier(db, user, id) } else { none },

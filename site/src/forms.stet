@@ -22,3 +22,9 @@ pub view FormButtons(submit: Str, on.cancel) {
     <button class="primary">{submit}</button>
   </footer>
 }
+
+// If a field's lock comes after something was typed in it, it stays open until that's put back,
+// since the form couldn't be saved otherwise.
+pub fn is_read_only(is_locked: Bool, typed: Str, saved: Str) -> Bool {
+  is_locked and typed == saved
+}

@@ -1,9 +1,9 @@
 // The dialogs that add an owner, correct one, and assign one to a volunteer.
 import editing { Draft }
 import router
-import ../../src/owners { Details, Profile }
+import ../../src/owners { Details, OwnerPage, Profile }
 import ../../src/people
-import ./forms { Field, FormButtons, FormDialog }
+import ./forms { Field, FormButtons, FormDialog, is_read_only }
 
 pub view NewOwnerDialog(on.close) {
   var draft = Draft<Details>.blank()
@@ -17,32 +17,51 @@ pub view NewOwnerDialog(on.close) {
         router.push("/owners/{id}")
       }
     >
-      <OwnerFields owner={edit @draft}/>
+      <Field label="Name" value={edit @draft.name} required autofocus autocomplete="off"/>
+      <ContactFields owner={edit @draft}/>
       <FormButtons submit="Add" on.cancel={on.close()}/>
     </form>
   </FormDialog>
 }
 
-pub view OwnerEditor(id: Text, details: Details, on.close) {
+pub view OwnerEditor(page: OwnerPage, details: Details, on.close) {
   var draft = Draft.of(details)
 
   <FormDialog title="Edit this owner" on.close={on.close()}>
     <form
       edits={edit @draft}
-      key={id}
+      key={page.profile.id}
       on.submit={
-        await Server.owners.update(id, form)
+        await Server.owners.update(page.profile.id, form)
         await on.close()
       }
     >
-      <OwnerFields owner={edit @draft}/>
+      if page.has_yes {
+        <div class="alert" role="status">{caution_for(page.is_name_locked)}</div>
+      }
+      <Field
+        label="Name"
+        value={edit @draft.name}
+        readonly={is_read_only(page.is_name_locked, @draft.name.text(), details.name)}
+        required
+        autofocus
+        autocomplete="off"
+      />
+      <ContactFields owner={edit @draft}/>
       <FormButtons submit="Save" on.cancel={on.close()}/>
     </form>
   </FormDialog>
 }
 
-view OwnerFields(edit owner: Draft<Details>) {
-  <Field label="Name" value={edit @owner.name} required autofocus autocomplete="off"/>
+fn caution_for(is_name_locked: Bool) -> Str {
+  if is_name_locked {
+    "This owner has said yes, so you can't change their name. Ask a coordinator."
+  } else {
+    "This owner's answers and their sites' tests will stay. If it's a different owner, add them as a new one."
+  }
+}
+
+view ContactFields(edit owner: Draft<Details>) {
   <p class="muted">"Only this owner's volunteer and the coordinators can see the rest."</p>
   <Field label="Person to speak to" value={edit @owner.person} autocomplete="off"/>
   <Field label="Phone" type="tel" value={edit @owner.phone} autocomplete="off"/>

@@ -30,7 +30,7 @@ view OwnerScreen(id: Text) at "/owners/{id}" in Shell {
       <section class="panel"><h2>"Log"</h2><LogList items={@page.log}/></section>
     </div>
     <aside class="stack">
-      <ContactCard id={id} details={@page.details}/>
+      <ContactCard page={@page}/>
       <VolunteerCard profile={@page.profile} may_assign={@page.may_manage}/>
       if @page.dossier is some(dossier) and @page.standing.sites.is_empty() {
         <RemoveButton dossier={dossier}/>
@@ -113,27 +113,27 @@ view Sites(page: OwnerPage) {
   }
 }
 
-view ContactCard(id: Text, details: Details?) {
+view ContactCard(page: OwnerPage) {
   var is_editing = false
 
   <section id="contact" class="panel">
     <header>
       <h2>"Contact"</h2>
-      if details is not none {
+      if page.details is not none {
         <button class="small ghost" on.click={@is_editing = true}>"Edit"</button>
       }
     </header>
-    if details is some(known) {
+    if page.details is some(known) {
       <ContactLines details={known}/>
-      if @is_editing {
-        <OwnerEditor id={id} details={known} on.close={@is_editing = false}/>
-      }
     } else {
       <p class="muted">
         "Only this owner's volunteer and the coordinators can see how to reach them."
       </p>
     }
   </section>
+  if @is_editing and page.details is some(known) {
+    <OwnerEditor page={page} details={known} on.close={@is_editing = false}/>
+  }
 }
 
 view ContactLines(details: Details) {

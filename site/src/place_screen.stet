@@ -54,7 +54,7 @@ view PlaceScreen(id: Text) at "/places/{id}" in Shell {
     </aside>
   </div>
   if @is_editing {
-    <PlaceEditor profile={@page.profile} on.close={@is_editing = false}/>
+    <PlaceEditor page={@page} on.close={@is_editing = false}/>
   }
 }
 

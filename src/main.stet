@@ -1,5 +1,5 @@
 // Starts the server, which embeds the built page. Its settings are HOST, PORT, HOSTS, DATA,
-// STET_BEHIND_PROXY, ADMIN_EMAIL, ADMIN_PASSWORD and those in mail_settings.stet.
+// STET_BEHIND_PROXY, ADMIN_EMAIL, ADMIN_PASSWORD, TIME_ZONE and those in mail_settings.stet.
 
 import cores
 import settings
@@ -11,6 +11,7 @@ import server/config
 import server/earlier_pages
 import server/http
 import server/private_rows
+import server/rules
 import server/saved_state
 import ./access
 import ./owners
@@ -18,6 +19,7 @@ import ./people
 import ./privacy
 import ./routes
 import ./state { database }
+import ./time_zone
 
 // Only access.confidential can look inside what's private to an owner.
 claim never uses private_rows.read_as except [access.confidential]
@@ -31,10 +33,12 @@ fn main() {
   host = settings.host("HOST") else "127.0.0.1"
   port = settings.port("PORT") else 8080
   routes.config().validate(host)  // so that a bad setting stops it before it upgrades the data
+  network_zone = time_zone.from_settings()
   var page = built_page.load()
   with saved_state.Store = database.open(state.store_options) {
     // After a deploy, a returning visitor then downloads only what has changed in the scripts.
     earlier_pages.remember(edit page, database.upload_folder().path)
+    database.change(rules.no_caller(), (db, _) => db.set_time_zone(network_zone))
     people.add_first_coordinator()
 
     // Up to four cores serve requests. They share what's provided above, and each has its own

@@ -15,7 +15,7 @@ test "names that read differently are kept apart" {
 
 test "a name that an earlier release let in can stay, but nobody else can take it" {
   name: Name = each("Elm  Lodge", "\u{200b}")
-  var db = State {}
+  var db = state.empty_state()
   for (id, saved) in [("first", Name("Elm Lodge")), ("second", name)] {
     db.places.put(id, rows.Place { name: saved, address: "", notes: "", kind: :shelter })
   }

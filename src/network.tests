@@ -5,7 +5,7 @@ import ./rows { Kind, LinkTest }
 // Builds a network from its sites, as (id, owner, stage), and its links, as "a-b c-d". "hq" is
 // headquarters, any other place is a shelter, and a test that's written "a/b" has failed.
 pub fn sketch(sites: [(Text, Text, Stage)], links: Str) -> Network {
-  var db = State {}
+  var db = state.empty_state()
   add_place(edit db, headquarters_id, :headquarters)
   for (id, owner_id, stage) in sites { add_place(edit db, id, :site(owner_id, stage)) }
   for link in links.replace("hq", headquarters_id).words() {
@@ -49,4 +49,4 @@ test "the shortest route is given, and the next if a host on it withdraws" {
   expect route_to(network, "gym", :withdrawn("c")) == "a b gym"
 }
 
-expect Network(State {}).routes(:today).keys() == [headquarters_id]
+expect Network(state.empty_state()).routes(:today).keys() == [headquarters_id]

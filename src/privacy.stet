@@ -119,6 +119,7 @@ pub fn added_contact_stays_apart(
     trial(copy db, copy tx, (edit it, edit its_tx) => owners.add(user, edit it, edit its_tx, one))
   second =
     trial(copy db, copy tx, (edit it, edit its_tx) => owners.add(user, edit it, edit its_tx, other))
+  prove identical(first.outcome, second.outcome)
   proof_only(shows_the_same(first.db, second.db))
 }
 
@@ -190,8 +191,8 @@ fn trial<T, E>(
 }
 
 spec fn shows_the_same(one: State, other: State) -> Bool {
-  // A new table won't compile until it's listed here.
-  State { names, places, owners, links, earlier_tests, contacts: _, log, notes: _ } = one
+  // A new table won't compile until it's listed here. No change can set the time zone.
+  State { names, places, owners, links, earlier_tests, contacts: _, log, notes: _, time_zone: _ } = one
   identical(names.contents(), other.names.contents())
     and identical(places.contents(), other.places.contents())
     and identical(owners.contents(), other.owners.contents())

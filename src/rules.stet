@@ -1,6 +1,5 @@
 // The tests behind `State.rules`. Each compares the book before a change with the book after it.
 // Those that take a `user_id` say what that volunteer may do, and coordinators aren't held to them.
-import time
 import ../share/stages { Stage }
 import ./names
 import ./rows { Entry, Event, LinkTest, Name, Pair, Place, headquarters_id }
@@ -157,7 +156,7 @@ pub fn tests_are_kept(before: State, after: State, user_id: Str, is_coordinator:
   standing_are_kept and earlier_are_kept
 }
 
-// The server doesn't know the volunteer's time zone, so today is the latest date anywhere.
+// A test that only stands again after a removal isn't new, whatever its date.
 pub fn tests_are_dated_in_order(before: State, after: State, now: Moment) -> Bool {
   after.links.all_changes(before.links, (pair, old_test, new_test) => {
     test = new_test else return true
@@ -166,7 +165,7 @@ pub fn tests_are_dated_in_order(before: State, after: State, now: Moment) -> Boo
       if test.tested_on < replaced.tested_on { return false }
     }
 
-    test.tested_on <= time.date(now + 14h)
+    test.tested_on <= before.today(now)
   })
 }
 

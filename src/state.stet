@@ -1,5 +1,7 @@
 // What the server saves, and the rules that it follows. Rows are held in memory, and each change is
 // synced to a log on disk before the reply is sent.
+import time
+import zone { Zone }
 import server/members
 import server/private_rows { Private }
 import server/saved_state
@@ -32,6 +34,20 @@ pub type State {
   // Both are by the owner's id and the entry's, so each owner's are together and in order.
   pub log: store.Table<(Text, Text), Entry, store.InMemory, EntryIndexes> = store.Table(),
   pub notes: store.Table<(Text, Text), Private<Note>> = store.Table(),
+
+  // This has one row, which comes from the settings at each start. It's here for the rules to read.
+  pub readonly time_zone: store.Table<Text, Zone, store.Unsaved> = store.Table(),
+}
+
+const zone_key = "network"
+
+// Panics if it has been set already, so no route can change what day it is.
+pub fn State.set_time_zone(edit self, take zone: Zone) { @time_zone.insert(zone_key, zone) }
+
+// The date in the network's time zone.
+pub fn State.today(self, now: Moment) -> time.Date {
+  network_zone = @time_zone.get(zone_key) else panic("main sets the zone before it serves")
+  network_zone.to_local(now).date
 }
 
 pub fn State.is_assigned(self, user_id: Str, owner_id: Str) -> Bool {
@@ -106,6 +122,7 @@ pub State is saved_state.Stored {
       contacts: _,
       log: _,
       notes: _,
+      time_zone: _,
     } = after
 
     (user_id, is_coordinator) = (tx.user_id, roles.is_coordinator(tx.role))
@@ -153,7 +170,7 @@ pub State is saved_state.Stored {
     proved require kept_tests
 
     kept_dates = tx.keeps_rule(
-      "a new test isn't dated in the future, or before the one that it replaces",
+      "a new test isn't dated after the network's today, or before the one that it replaces",
       rules.tests_are_dated_in_order(before, after, tx.now),
     )
     proved require kept_dates

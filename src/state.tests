@@ -2,14 +2,18 @@
 // rule were weakened or removed.
 
 import time
+import tzdata
 import ../share/stages { Stage }
 import ./rows { Event, Kind, headquarters_id }
+
+pub fn empty_state() -> State { State {} }
 
 // Ann looks after the mill's owner, who has a site at each stage, under that stage's name. Bo looks
 // after the abbey, which has declined its spire, and the zoo has no sites left. Bo tested the
 // withdrawn site with the hall, and then Ann did.
-fn sample_state() -> State {
-  var db = State {}
+fn sample_state(zone_name: Str = "UTC") -> State {
+  var db = empty_state()
+  db.set_time_zone(tzdata.load(zone_name) else never)
   put_place(edit db, headquarters_id, :headquarters)
   put_place(edit db, "hall", :shelter)
   put_owner(edit db, "mill", "ann")
@@ -26,7 +30,7 @@ fn sample_state() -> State {
   db
 }
 
-// It's 09:00 UTC, so it isn't tomorrow anywhere yet.
+// It's 09:00 UTC on 31 January 1970.
 const now: Moment = Moment.epoch() + 24h * 30 + 9h
 
 // Its id is its recorder's.
@@ -327,6 +331,26 @@ test "a new test isn't dated in the future, or before the one that it replaces" 
   after.links.put(retested, test)
   expect rules.tests_are_dated_in_order(before, after, now) == (0 <= days_ago <= 5)
   expect rules.latest_tests_stand(before, after) == (days_ago <= 5)
+}
+
+test "the future begins with tomorrow in the network's zone" {
+  (zone_name, today) = each(("Pacific/Honolulu", 1), ("UTC", 0), ("Asia/Tokyo", 0))
+  days_ago = each(-1, 0, 1, 2)
+  is_recorded = is_allowed("cora", before: sample_state(zone_name: zone_name), db => {
+    db.links.put(("confirmed", "hall"), test_by("cora", days_ago: days_ago))
+  })
+
+  expect is_recorded == (days_ago >= today)
+}
+
+test "a test that's already saved with tomorrow's date can stand again" {
+  var before = sample_state()
+  before.earlier_tests.put(behind("ann"), test_by("bo", days_ago: -1))
+  before.links.put(retested, test_by("ann", days_ago: -1))
+  expect is_allowed("ann", before: before, db => {
+    db.earlier_tests.remove(behind("ann"))
+    db.links.put(retested, test_by("bo", days_ago: -1))
+  })
 }
 
 test "a removal can't leave a test standing while a later one waits" {

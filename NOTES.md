@@ -1,15 +1,11 @@
 # Notes
 
 ## Open questions
-1. Which time zone is the network in? The server doesn't know, so it takes any date that has come
-   somewhere, which is often tomorrow's. A device with a wrong clock can so record a test that
-   "worked" tomorrow. Today's failed test is then refused, and the link counts until tomorrow or
-   until that test is removed. With a zone as a setting, the server could refuse that date.
-2. Should one no for several sites make two entries? If only some had a yes, the log says "Withdrew"
+1. Should one no for several sites make two entries? If only some had a yes, the log says "Withdrew"
    of them all, though the others are rightly marked as declined.
-3. Should only a coordinator change a person's name? A volunteer who means to can still pass for
+2. Should only a coordinator change a person's name? A volunteer who means to can still pass for
    someone else in the log, with a look-alike letter from another alphabet or with reversed text.
-4. Should there be a limit on what one volunteer can add? There's none, so one who scripts thousands
+3. Should there be a limit on what one volunteer can add? There's none, so one who scripts thousands
    of rows can make the overview slow or fail for everyone. README.md has the sizes.
 
 ## Rules that must always hold
@@ -43,6 +39,7 @@ The network:
 - Undecided owners are ranked by how many more shelters their yes alone would connect.
 - An owner whose sites all have a yes or a no isn't undecided. A yes that isn't confirmed counts
   toward nobody else's figure.
+- No test is accepted with a date that hasn't come in the network's time zone.
 - A pair's latest test stands, and decides whether its link counts.
 - Recording a test and then removing it leaves the links, the connected shelters and the ranking as
   they were.
@@ -58,8 +55,11 @@ The network:
 ## Other rules
 - A link works both ways. Of two tests on one day, the one recorded later stands.
 - Tests don't expire.
-- A test can't have a date that hasn't come anywhere yet, or one before that of the test that
-  stands. A removed test holds nothing back.
+- A test can't be dated before the one that stands. A removed test holds nothing back.
+- The refusal of a future date gives today's. The form starts at the network's today and offers no
+  later day. If it's open at midnight it moves on too, unless a date has been entered.
+- A saved test keeps its date, even one that hasn't come, as after a change of TIME_ZONE. Until that
+  day, it has to be removed before its pair can be tested again.
 - A picker lists up to 100 matches, with a name that's typed in full first.
 - The route that's shown for a shelter is one with the fewest hops.
 - The lists show just the test that stands for each pair, and only that one can be removed.

@@ -49,7 +49,7 @@ For every change that the server can save, by any route:
   what happened to them, it says who wrote it and when, and it's never edited. Nor is its note. A no
   for several sites counts as a withdrawal if any one of them had a yes.
 - A test is recorded in its recorder's name, and isn't dated before the one that it replaces, or
-  after today in the furthest time zone. While both of its places are in the book, it's never lost
+  after today in the network's time zone. While both of its places are in the book, it's never lost
   or altered unless its recorder or a coordinator removes it. If it had taken another's place, that
   one then stands.
 - A removed owner's contact details, notes and log go with them.
@@ -87,6 +87,8 @@ The first two are also checked on every row when a release that has changed them
   src/retests.tests draw steps at random, and compare the book with plain models.
 - That a screen counts as stale just when what's being decided has changed. src/stale.tests tries
   every decision after every kind of change.
+- That TIME_ZONE, or the machine's zone, gives the right date for today. The proofs start from that
+  date. The form gets it from the server, and no test has a device whose clock is wrong.
 - Which names count as reading the same.
 - The order of ties and of lists by name, the names in a shelter's advice, the overview's other
   counts, the lists of tests and of log entries, and an entry's count of shelters gained or lost.
@@ -110,6 +112,7 @@ The first two are also checked on every row when a release that has changed them
   draws a graph, so site/src/placement.stet lays the diagram out.
 - `State.links` has the test that stands for each pair, and is all that the network is made from.
   The rest wait in `State.earlier_tests`.
+- src/time_zone.stet reads the network's zone, and `State.today` gives the date there.
 - src/names.stet says when two names read the same, and checks each new one.
 - After a saved type changes, run `stet accept`.
 
@@ -121,4 +124,5 @@ For a hosting service, run `stet release --verify --target x86_64-linux-gnu` and
 - STET_BEHIND_PROXY=https says that a proxy in front of it handles TLS. With no proxy, as on a local network, set it to `none`. Passwords and cookies then travel unencrypted.
 - DATA is the folder that it saves in, which has to be on a disk that lasts. After the first start, set DATA_THERE=1, so that it won't start empty if that disk is missing. Back it up with `out/backup --from FOLDER --to NEW_FOLDER`, and never with cp.
 - ADMIN_EMAIL and ADMIN_PASSWORD add a coordinator. Use an address that's yours, since its mail can reset the password. If no coordinator can sign in, a new address adds another.
+- TIME_ZONE is the network's time zone, by a name such as America/Chicago. It decides what day it is, and so the latest date that a test can have. Without it the server uses its machine's zone, which in a container is usually UTC. An unknown name stops it from starting. The zones' rules are built in, so if your country changes its clocks, release again with a newer Stet.
 - SMTP is the mail relay's HOST:PORT, and SMTP_LOGIN is user:password@HOST if it needs a login. MAIL_FROM is the sender's address, and SITE_URL is where a mail's links lead.

@@ -2,7 +2,7 @@
 // kept in case it's removed.
 import calls { Seen }
 import time
-import server/backend { Tx, User }
+import server/backend { Now, Tx, User }
 import ./access
 import ./account
 import ./named { Named }
@@ -59,10 +59,12 @@ export query list(user: User, db: State, place_id: Text?) -> List<ListedLink> {
 
 pub data Report { from: Text, to: Text, worked: Bool, tested_on: time.Date, note: Line = "" }
 
-// The server doesn't know the volunteer's time zone, and none is further ahead of UTC than this.
-const furthest_zone = 14h
+// The latest date that a test can have. A device's own clock and zone may say otherwise.
+export query today(_user: User, db: State, now: Now) -> time.Date { db.today(now) }
 
 export mutation record(user: User, edit db: State, edit tx: Tx, report: Report) {
+  claim if succeeds { report.tested_on <= (old db).today(tx.now) }
+
   // The test that was sent stands, even if the one before it has the same date.
   claim if succeeds {
     every a: Text, b: Text {
@@ -82,8 +84,9 @@ export mutation record(user: User, edit db: State, edit tx: Tx, report: Report) 
     fail calls.invalid("Choose two different places.", field: "to")
   }
 
-  if tested_on > time.date(tx.now + furthest_zone) {
-    fail calls.invalid("A test can't be dated in the future.", field: "tested_on")
+  if tested_on > db.today(tx.now) {
+    message = "A test can't be dated after today, which is {db.today(tx.now)}."
+    fail calls.invalid(message, field: "tested_on")
   }
 
   (pair, id) = (pair_of(from, to), tx.new_id())

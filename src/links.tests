@@ -34,11 +34,12 @@ test "a test needs two different places that are in the book, and a day that has
     expect record_test(ann, hall, hall) fails e and e.message == "Choose two different places."
     expect record_test(ann, hall, "gone") fails e and e.message == "That place isn't in the book."
     expect record_test(ann, hall, gym, on: each("2027-03-02", "9999-12-31")) fails e
-      and e.message == "A test can't be dated in the future."
+      and e.message == "A test can't be dated after today, which is 2027-03-01."
 
-    // At noon in London, it's already tomorrow in New Zealand.
+    // It's noon in UTC, which is this server's zone, though it's already tomorrow in New Zealand.
     scenarios.wait(3h)
-    record_test(ann, hall, gym, on: "2027-03-02")
+    expect record_test(ann, hall, gym, on: "2027-03-02") fails e and e.kind is :invalid
+    record_test(ann, hall, gym, on: "2027-03-01")
   })
 }
 

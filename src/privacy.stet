@@ -1,7 +1,7 @@
 // Proves that nothing a volunteer is sent depends on the contact details or notes of an owner who
 // isn't theirs. Nothing calls this code, so read each function's body to see what's proved.
 import calls { Edit, Seen }
-import server/backend { Tx, User }
+import server/backend { Now, Tx, User }
 import server/private_rows { Private }
 import ./account
 import ./answers { Reply, Standing }
@@ -30,6 +30,7 @@ pub type Query =
   | sites
   | place(id: Text)
   | links(place_id: Text?)
+  | today(Now)
   | overview
   | owner_names
   | owners
@@ -50,6 +51,7 @@ pub fn no_query_reveals(user: User, db: State, secrets: Secrets, query: Query) -
     :sites => agree(db, other, it => directory.sites(user, it))
     :place(id) => agree(db, other, it => directory.page(user, it, id))
     :links(place_id) => agree(db, other, it => links.list(user, it, place_id))
+    :today(now) => agree(db, other, it => links.today(user, it, now))
     :overview => agree(db, other, it => overview.get(user, it))
     :owner_names => agree(db, other, it => owners.names(user, it))
     :owners => agree(db, other, it => owners.list(user, it))
@@ -192,7 +194,8 @@ fn trial<T, E>(
 
 spec fn shows_the_same(one: State, other: State) -> Bool {
   // A new table won't compile until it's listed here. No change can set the time zone.
-  State { names, places, owners, links, earlier_tests, contacts: _, log, notes: _, time_zone: _ } = one
+  State { names, places, owners, links, earlier_tests, contacts: _, log, notes: _, time_zone: _ } =
+    one
   identical(names.contents(), other.names.contents())
     and identical(places.contents(), other.places.contents())
     and identical(owners.contents(), other.owners.contents())

@@ -1,11 +1,13 @@
 // Which day it is for the network, and so the latest day that a test can be dated.
 import test_tabs { BrowserTab, css, open_blank_tab }
 import time
-import server/scenarios { checkpoint, kill, move_clock, run_command, start, wait }
+import server/scenarios { checkpoint, kill, move_clock, run_command, set_disk_fault, start, wait }
 import ./account { joined }
 import ./helpers { record_test }
 import ./main { play }
 import ./mill { Mill }
+import ./links
+import ./places
 
 with scenarios
 
@@ -48,6 +50,38 @@ test "a day comes at midnight in TIME_ZONE, or without that in the machine's zon
     expect m.test_school(true, "2027-01-09") fails e and e.message == not_yet
     wait(1m)
     m.test_school(true, "2027-01-09")
+  })
+}
+
+test "a restart in another zone changes what day it is, and leaves the saved tests" {
+  play(() => {
+    start_at("2027-01-08T21:30:00Z", ["TIME_ZONE=Pacific/Auckland"])
+    m = Mill()
+    m.test_school(true, "2027-01-09")
+    saved = m.bo.send(Server.links.list(none))
+    start(["TIME_ZONE=America/Chicago"])
+    expect m.test_school(false, "2027-01-09") fails e and e.message == not_yet
+    expect m.bo.send(Server.links.list(none)) == saved
+  })
+}
+
+test "the server still knows what day it is after a crash or a disk failure" {
+  set_time_limit(3m)
+  play(() => {
+    start_at("2027-01-09T03:00:00Z", ["TIME_ZONE=America/Chicago"])
+    ann = joined("ann")
+    _ = simulate(() => ann.post_call(Server.places.add_shelter(places.Details { name: "Gym" })))
+    expect "{ann.send(Server.links.today())}" == "2027-01-08"
+  })
+}
+
+test "the server starts on a full disk, since the zone isn't saved" {
+  play(() => {
+    ann = joined("ann")
+    kill()
+    set_disk_fault(:full, optional: true)
+    start(["TIME_ZONE=Pacific/Honolulu"])
+    expect "{ann.send(Server.links.today())}" == "2027-02-28"
   })
 }
 

@@ -12,7 +12,7 @@ import ./picker { Picker }
 // `from` fills in the first place.
 pub view TestDialog(from: Named? = none, on.close) {
   live places = Server.directory.names()
-  var today = locale.local_date(Clock.now())
+  live today = Server.links.today()
 
   <FormDialog title="New test" on.close={on.close()}>
     // allow(unchecked-edit): the defaults are the open place and today, and not a saved test.
@@ -29,7 +29,11 @@ pub view TestDialog(from: Named? = none, on.close) {
         <label><input type="radio" name="worked" value="true" checked/>"It worked"</label>
         <label><input type="radio" name="worked" value="false"/>"It failed"</label>
       </fieldset>
-      <Field label="Tested on" name="tested_on" type="date" value={@today} max={@today} required/>
+      if @today is some(today) {
+        <Field label="Tested on" name="tested_on" type="date" value={today} max={today} required/>
+      } else {
+        <p class="muted">"Loading…"</p>
+      }
       <Field
         label="Note"
         name="note"

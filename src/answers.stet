@@ -194,10 +194,6 @@ fn move_and_log(edit db: State, edit tx: Tx, owner_id: Str, sites: [Site], cause
     rules.is_told(before.row(site.id), db.places.row(site.id), owner_id, site.name, entry.event)
   }
 
-  prove every site in sites {
-    if site.stage.is_promised() { rules.had_a_yes(before.row(site.id), owner_id, site.name) }
-  }
-
   prove rules.is_true(entry, owner_id, before, db.places)
   id = tx.new_id()
   db.log.insert((owner_id, id), entry)

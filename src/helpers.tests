@@ -54,6 +54,11 @@ pub fn answer(by: TestClient, owner_id: Str, given: Answer, note: Str = "") {
   by.send(Server.answers.record(Seen.of(seen), reply))
 }
 
+pub fn answer_for(by: TestClient, owner_id: Str, given: Answer, site_ids: [Text], note: Str = "") {
+  reply = Reply { answer: given, site_ids, note }
+  by.send(Server.answers.record(Seen.of(standing(by, owner_id)), reply))
+}
+
 pub fn confirm(by: TestClient, owner_id: Str) {
   by.send(Server.answers.confirm(Seen.of(standing(by, owner_id))))
 }

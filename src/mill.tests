@@ -3,13 +3,12 @@
 //   HQ ── MILL ROOF ── Elm School
 //
 // Mill Co is Ann's owner. Its roof is a confirmed host, and its shed has no answer and no test.
-import calls { Edit, Seen }
+import calls { Edit }
 import server/scenarios { TestClient }
 import ../share/stages { Answer }
-import ./answers { Reply }
 import ./helpers {
-  add_headquarters, add_owner, add_site, answer, confirm, coordinator, owner_page, place_page,
-  record_test, standing,
+  add_headquarters, add_owner, add_site, answer, answer_for, confirm, coordinator, owner_page, place_page,
+  record_test,
 }
 import ./overview
 import ./owners
@@ -45,8 +44,7 @@ pub fn Mill.connected_count(self) -> Int { @bo.send(Server.overview.get()).conne
 
 // Ann gives one answer for these sites.
 pub fn Mill.answer(self, given: Answer, site_ids: [Text], note: Str = "") {
-  reply = Reply { answer: given, site_ids, note }
-  @ann.send(Server.answers.record(Seen.of(standing(@ann, @owner)), reply))
+  answer_for(@ann, @owner, given, site_ids, note: note)
 }
 
 // Each of these sends a correction from a form that's up to date. What's left out stays as it is.

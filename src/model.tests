@@ -20,7 +20,7 @@ import ./directory
 const owner_names: List<Text> = ["Zoo", "abbey", "Mill", "Depot"]
 
 // People and owners are given by their position. The first person is the coordinator.
-data Owner { id: Text, volunteer: Int = 0 }
+data Owner { id: Text, volunteer: Int = 0, entry_count: Int = 0 }
 data Site { id: Text, name: Text, owner: Int, stage: Stage = :not_asked }
 
 data Model {
@@ -113,14 +113,16 @@ fn Model.answer(edit self, by: Int, owner: Int, answer: Answer, chosen: [Site]) 
   }
 
   client.send(call)
-  had_said_yes = chosen.any(site => site.stage is :agreed | :confirmed)
-  event: Event = match answer {
-    :considering => :considering
-    :yes => :yes
-    :no => if had_said_yes { :withdrawal } else { :no }
+  entries: List<(Event, List<Site>)> = match answer {
+    :considering => [(:considering, chosen)]
+    :yes => [(:yes, chosen)]
+    :no => [
+      (:withdrawal, chosen.filter(site => site.stage is :agreed | :confirmed)),
+      (:no, chosen.filter(site => site.stage is not (:agreed | :confirmed))),
+    ]
   }
 
-  @move(owner, chosen, event, stage => match answer {
+  @move(owner, entries.filter(((_, sites)) => not sites.is_empty()), stage => match answer {
     :considering => :considering
     :yes => if stage is :confirmed { :confirmed } else { :agreed }
     :no => if stage is :agreed | :confirmed | :withdrawn { :withdrawn } else { :declined }
@@ -135,19 +137,23 @@ fn Model.confirm(edit self, owner: Int) {
   }
 
   helpers.confirm(@cora(), @owners[owner].id)
-  @move(owner, waiting, :confirmation, _ => :confirmed)
+  @move(owner, [(:confirmation, waiting)], _ => :confirmed)
 }
 
-// Moves the model's sites, and expects the book's newest entry to tell of that.
-fn Model.move(edit self, owner: Int, chosen: [Site], event: Event, next: fn(Stage) -> Stage) {
-  before = @connected().size
-  for edit site in @sites {
-    if chosen.any(it => it.id == site.id) { site.stage = next(site.stage) }
-  }
+// Moves the model's sites, and expects the log to have gained just these entries, newest first.
+fn Model.move(edit self, owner: Int, entries: [(Event, List<Site>)], next: fn(Stage) -> Stage) {
+  log = owner_page(@cora(), @owners[owner].id).log
+  @owners[owner].entry_count += entries.size
+  expect log.size == @owners[owner].entry_count
+  for i, (event, chosen) in entries {
+    before = @connected().size
+    for edit site in @sites {
+      if chosen.any(it => it.id == site.id) { site.stage = next(site.stage) }
+    }
 
-  entry = owner_page(@cora(), @owners[owner].id).log[0]
-  expect (entry.event, entry.site_names) == (event, chosen.map(site => site.name).sorted())
-  expect entry.shelter_change == @connected().size - before
+    expect (log[i].event, log[i].site_names) == (event, chosen.map(site => site.name).sorted())
+    expect log[i].shelter_change == @connected().size - before
+  }
 }
 
 fn Model.take_step(edit self, edit dice: random.Rng) {

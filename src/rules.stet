@@ -223,8 +223,7 @@ pub fn entries_are_true(before: State, after: State) -> Bool {
   })
 }
 
-// An entry names only its owner's sites, and tells what became of each. It's only a withdrawal if
-// one of them had a yes.
+// An entry names only its owner's sites, and tells what became of each.
 pub spec fn is_true(entry: Entry, owner_id: Str, before: Places, after: Places) -> Bool {
   is_each_told = every name in entry.site_names {
     any id: Text {
@@ -232,13 +231,7 @@ pub spec fn is_true(entry: Entry, owner_id: Str, before: Places, after: Places) 
     }
   }
 
-  takes_back_a_yes = any name in entry.site_names {
-    any id: Text { had_a_yes(before.row(id), owner_id, name) }
-  }
-
-  entry.site_names.size > 0
-    and is_each_told
-    and (entry.event is not :withdrawal or takes_back_a_yes)
+  entry.site_names.size > 0 and is_each_told
 }
 
 fn check_entry(entry: Entry, owner_id: Str, before: Places, after: Places) -> Bool {
@@ -253,12 +246,7 @@ fn check_entry(entry: Entry, owner_id: Str, before: Places, after: Places) -> Bo
     ids.any(id => is_told(before.get(id), after.get(id), owner_id, name, entry.event))
   })
 
-  takes_back_a_yes =
-    entry.site_names.any(name => { ids.any(id => had_a_yes(before.get(id), owner_id, name)) })
-
-  entry.site_names.size > 0
-    and is_each_told
-    and (entry.event is not :withdrawal or takes_back_a_yes)
+  entry.site_names.size > 0 and is_each_told
 }
 
 pub fn is_told(
@@ -273,11 +261,6 @@ pub fn is_told(
   owner == owner_id and was.name == name and tells_of(event, from, to)
 }
 
-pub fn had_a_yes(place: Place?, owner_id: Str, name: Str) -> Bool {
-  site = place else return false
-  site.name == name and site.kind is :site(owner, :agreed | :confirmed) and owner == owner_id
-}
-
 // This is written apart from `Stage.after`, so that a mistake there can't change it too.
 table tells_of(event: Event, from: Stage, to: Stage) -> Bool {
   :considering       | _                                       | :considering => true
@@ -286,9 +269,15 @@ table tells_of(event: Event, from: Stage, to: Stage) -> Bool {
   :yes               | _                                       | :agreed      => true
   :confirmation      | :agreed                                 | :confirmed   => true
   :withdrawal        | :agreed or :confirmed                   | :withdrawn   => true
-  :no or :withdrawal | :withdrawn                              | :withdrawn   => true
-  :no or :withdrawal | :not_asked or :considering or :declined | :declined    => true
+  :no | :withdrawn                              | :withdrawn   => true
+  :no | :not_asked or :considering or :declined | :declined    => true
   _                  | _                                       | _            => false
+}
+
+// Nobody is said to have withdrawn what they hadn't offered, and no yes is taken back by a plain no.
+claim every from: Stage, to: Stage {
+  had_a_yes = from is :agreed | :confirmed
+  (had_a_yes or not tells_of(:withdrawal, from, to)) and not (had_a_yes and tells_of(:no, from, to))
 }
 
 // ## How rows agree with each other

@@ -223,22 +223,34 @@ test "an entry has the event that happened" {
     }
 }
 
-// The mill takes back its yes for one site, and declines another.
-fn may_log_no(owner_id: Str, site_names: Str, event: Event = :withdrawal) -> Bool {
+// The mill takes back its yes for one site, and declines another. The log gets an entry for each of
+// these lists of names, unless it's empty.
+fn may_log_no(withdrew: Str, said_no: Str, owner_id: Str = "mill") -> Bool {
   is_allowed("cora", db => {
     put_place(edit db, "agreed", :site("mill", :withdrawn))
     put_place(edit db, "not_asked", :site("mill", :declined))
-    names = site_names.words().map(name => Text(name))
-    db.log.put((owner_id, "2"), entry_by("cora", event: event, site_names: names))
+    for (event, site_names) in [(Event.withdrawal, withdrew), (Event.no, said_no)] {
+      names = site_names.words().map(name => Text(name))
+      if names.is_empty() { continue }
+      db.log.put((owner_id, event.name), entry_by("cora", event: event, site_names: names))
+    }
   })
 }
 
-test "an entry names every site that changed, and none that its event isn't true of" {
-  expect may_log_no("mill", each("agreed not_asked", "agreed not_asked declined withdrawn"))
-  expect not may_log_no("mill", each("", "agreed", "not_asked"))
-  expect not may_log_no("mill", "agreed not_asked {each("confirmed", "hall", "spire", "gone")}")
-  expect not may_log_no("mill", "agreed not_asked", event: :no)
-  expect not may_log_no(each("zoo", "abbey"), "agreed not_asked")
+test "entries name every site that changed, and none that their event isn't true of" {
+  expect may_log_no("agreed", each("not_asked", "not_asked declined withdrawn"))
+  expect not may_log_no("", each("", "not_asked", "agreed not_asked"))
+  expect not may_log_no(each("agreed", "agreed not_asked"), "")
+  expect not may_log_no(
+    "agreed",
+    "not_asked {each("agreed", "confirmed", "hall", "spire", "gone")}",
+  )
+  expect not may_log_no("agreed", "not_asked", owner_id: each("zoo", "abbey"))
+}
+
+test "a withdrawal names no site but those whose yes it took back" {
+  other = each("not_asked", "declined", "withdrawn", "confirmed", "hall", "spire", "gone")
+  expect not may_log_no("agreed {other}", "not_asked")
 }
 
 test "nothing is logged that didn't happen" {

@@ -1,9 +1,13 @@
 // What the log says of one no for several sites.
 import test_tabs { css }
 import server/scenarios { TestClient }
-import ./helpers { owner_page, stages_of }
+import ../share/stages { Answer, Stage }
+import ./helpers {
+  add_owner, add_site, answer, answer_for, confirm, coordinator, owner_page, stages_of,
+}
 import ./main { play }
 import ./mill { Mill }
+import ./rows { Event }
 
 with scenarios
 
@@ -49,6 +53,48 @@ test "a site that has been withdrawn already isn't withdrawn again along with an
     m.answer(:no, [m.roof, m.shed])
     expect new_entries(m.ann, m.owner)[..2] == ["withdrawal Mill Shed 0 -", "no Mill Roof 0 -"]
   })
+}
+
+test "whatever stages two sites are at, a no withdraws just those that had a yes" {
+  set_time_limit(2m)
+  play(() => {
+    cora = coordinator()
+    owner = add_owner(cora, "Mill Co")
+
+    // A confirmation covers every yes that's waiting, so a host is set up first.
+    stages = [each(Stage.all), each(Stage.all)].sorted_by(stage => stage is not :confirmed)
+    for i, stage in stages { add_site_at(cora, owner, "Roof {i}", stage) }
+    expect stages_of(cora, owner) == stages
+    size_before = owner_page(cora, owner).log.size
+    answer(cora, owner, :no)
+
+    log = owner_page(cora, owner).log
+    entries = log[..log.size - size_before]
+    told = entries.flat_map(it => it.site_names.map(name => (name, it.event)))
+    expected = List.filled_by(2, i => {
+      (
+        Text("Roof {i}"),
+        if stages[i] is :agreed | :confirmed { Event.withdrawal } else { Event.no },
+      )
+    })
+
+    expect told.sorted_by(it => it.0) == expected
+    expect entries.size == if expected[0].1 == expected[1].1 { 1 } else { 2 }
+  })
+}
+
+fn add_site_at(cora: TestClient, owner_id: Str, name: Str, stage: Stage) {
+  id = add_site(cora, owner_id, name)
+  steps: List<Answer> = match stage {
+    :not_asked => []
+    :considering => [:considering]
+    :agreed | :confirmed => [:yes]
+    :declined => [:no]
+    :withdrawn => [:yes, :no]
+  }
+
+  for given in steps { answer_for(cora, owner_id, given, [id]) }
+  if stage is :confirmed { confirm(cora, owner_id) }
 }
 
 test "the screens show both entries of such a no" with test_tabs {

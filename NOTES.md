@@ -1,11 +1,9 @@
 # Notes
 
 ## Open questions
-1. Should one no for several sites make two entries? If only some had a yes, the log says "Withdrew"
-   of them all, though the others are rightly marked as declined.
-2. Should only a coordinator change a person's name? A volunteer who means to can still pass for
+1. Should only a coordinator change a person's name? A volunteer who means to can still pass for
    someone else in the log, with a look-alike letter from another alphabet or with reversed text.
-3. Should there be a limit on what one volunteer can add? There's none, so one who scripts thousands
+2. Should there be a limit on what one volunteer can add? There's none, so one who scripts thousands
    of rows can make the overview slow or fail for everyone. README.md has the sizes.
 
 ## Rules that must always hold
@@ -45,6 +43,7 @@ The network:
   they were.
 - Every answer and confirmation is logged with what happened, to which sites, who recorded it and
   when. The log can't be edited, and goes only when its owner is removed.
+- A new entry says "Withdrew" of exactly those sites in the no that had a yes.
 - Removing an owner removes their contact details and notes.
 - There's at most one headquarters. Every link joins two different places that are in the book, and
   every site's owner is in the book.
@@ -69,6 +68,11 @@ The network:
   afterward, or says that none would.
 - A no for a site that was agreed or confirmed is a withdrawal. "Thinking it over" also ends a
   confirmation, and a repeated yes doesn't.
+- If only some of a no's sites had a yes, it makes two entries, with the same author and time.
+  "Withdrew" is listed above, with the note and the count of shelters cut off. "Said no to" names
+  the others, including any that were withdrawn already. Every other answer makes one entry.
+- Entries that an earlier release saved stay as they are, so an old "Withdrew" may name a site that
+  never had a yes.
 - An owner's figure supposes a yes for all of their sites, except any they've refused or withdrawn.
   A site that any volunteer adds puts its owner back among the undecided, and changes no answer.
 - Owners with the same figure are ranked by name. Those who would connect nothing are listed last.

@@ -34,7 +34,8 @@ For an answer, a confirmation or a test that's sent:
   it's a yes, no route passes through them afterward.
 - A coordinator's confirmation is accepted exactly when their screen is up to date and a yes is
   waiting. It confirms just the sites that they saw waiting.
-- Each of those adds one entry to the log, which names just those sites.
+- Each of those adds one entry to the log, which names just those sites. But if only some of a no's
+  sites had a yes, it adds two: a withdrawal of just those, and a no for the others.
 - A test that's accepted stands, as it was sent. Its recorder can remove it straight away, and the
   places and all the tests are then as they were.
 
@@ -47,7 +48,7 @@ For every change that the server can save, by any route:
   the name of an owner who has a yes standing.
 - Every change of a site's answer is logged. An entry names only its owner's sites, its event is
   what happened to them, it says who wrote it and when, and it's never edited. Nor is its note. A no
-  for several sites counts as a withdrawal if any one of them had a yes.
+  is logged as a withdrawal of exactly the sites that had a yes.
 - A test is recorded in its recorder's name, and isn't dated before the one that it replaces, or
   after today in the network's time zone. While both of its places are in the book, it's never lost
   or altered unless its recorder or a coordinator removes it. If it had taken another's place, that
@@ -91,7 +92,8 @@ The first two are also checked on every row when a release that has changed them
   date. The form gets it from the server, and no test has a device whose clock is wrong.
 - Which names count as reading the same.
 - The order of ties and of lists by name, the names in a shelter's advice, the overview's other
-  counts, the lists of tests and of log entries, and an entry's count of shelters gained or lost.
+  counts, the lists of tests and of log entries, an entry's count of shelters gained or lost, and
+  which of a no's two entries has the note.
 - That the routes which look up accounts give no email address to a volunteer or a visitor, and
   that strangers get nothing from the book.
 - Races, lost replies, crashes and restarts. test/county.py checks the ranking against a plain model

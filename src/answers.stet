@@ -86,7 +86,15 @@ export mutation record(
 
   // It's logged even if it changes nothing, as when a yes is repeated.
   spec chosen = seen.value.sites.filter(site => reply.site_ids.has(site.id))
-  claim if succeeds { is_logged(old db, db, seen.value.owner_id, chosen) }
+  claim if succeeds {
+    if reply.answer is :no and is_mixed(chosen) {
+      is_logged_in_two(old db, db, seen.value.owner_id, chosen)
+    } else {
+      is_logged(old db, db, seen.value.owner_id, chosen)
+    }
+  }
+
+  claim if succeeds { is_each_change_told(old db, db, seen.value.owner_id) }
 
   Reply { answer, site_ids, note } = reply
   owner_id = seen.value.owner_id
@@ -154,11 +162,52 @@ export mutation confirm(_: Staff, edit db: State, edit tx: Tx, seen: Seen<Standi
 // The log has gained one entry, which is true and names just these sites.
 spec fn is_logged(before: State, after: State, owner_id: Str, sites: [Site]) -> Bool {
   any id: Text {
-    before.log.row((owner_id, id)) is none
-      and after.log.differs_only_at(before.log, (owner_id, id))
-      and after.log.row((owner_id, id)) is some(entry)
-      and entry.site_names == sites.map(site => site.name)
-      and rules.is_true(entry, owner_id, before.places, after.places)
+    after.log.differs_only_at(before.log, (owner_id, id))
+      and is_new_entry(before, after, (owner_id, id), sites)
+  }
+}
+
+// Some of these sites have a yes, and some don't.
+spec fn is_mixed(sites: [Site]) -> Bool {
+  sites.any(site => site.stage is :agreed | :confirmed)
+    and sites.any(site => site.stage is not (:agreed | :confirmed))
+}
+
+// The log has gained just two entries: a withdrawal of the sites that had a yes, and a no for the
+// others.
+spec fn is_logged_in_two(before: State, after: State, owner_id: Str, sites: [Site]) -> Bool {
+  withdrawn = sites.filter(site => site.stage is :agreed | :confirmed)
+  others = sites.filter(site => site.stage is not (:agreed | :confirmed))
+  any withdrawal_id: Text, no_id: Text {
+    is_new_entry(before, after, (owner_id, withdrawal_id), withdrawn)
+      and after.log.row((owner_id, withdrawal_id))?.event is some(:withdrawal)
+      and is_new_entry(before, after, (owner_id, no_id), others)
+      and after.log.row((owner_id, no_id))?.event is some(:no)
+      and every owner: Text, id: Text {
+        (owner == owner_id and (id == withdrawal_id or id == no_id))
+          or after.log.row((owner, id)) == before.log.row((owner, id))
+      }
+  }
+}
+
+spec fn is_new_entry(before: State, after: State, key: (Text, Text), sites: [Site]) -> Bool {
+  before.log.row(key) is none
+    and after.log.row(key) is some(entry)
+    and entry.site_names == sites.map(site => site.name)
+    and rules.is_true(entry, key.0, before.places, after.places)
+}
+
+// Each site that has changed is in a new entry, which is true of that site and not just a namesake.
+spec fn is_each_change_told(before: State, after: State, owner_id: Str) -> Bool {
+  every site_id: Text {
+    if before.places.row(site_id) is some(was) and after.places.row(site_id) != was {
+      any id: Text {
+        before.log.row((owner_id, id)) is none
+          and after.log.row((owner_id, id)) is some(entry)
+          and entry.site_names.has(was.name)
+          and rules.is_told(was, after.places.row(site_id), owner_id, was.name, entry.event)
+      }
+    }
   }
 }
 
@@ -170,34 +219,65 @@ fn unchanged_sites(db: State, seen: Seen<Standing>) -> List<Site> {
 
 type Cause = answer(Answer) | confirmation
 
-// Returns the id of the log's new entry.
+// Returns the id of the log's newest entry, which is the one that a note goes with.
 fn move_and_log(edit db: State, edit tx: Tx, owner_id: Str, sites: [Site], cause: Cause) -> Text {
   proved require sites.size > 0 and every site in sites { is_saved(db, owner_id, site) }
   proved require if cause is :confirmation {
     every site in sites { site.stage is :agreed }
   }
 
-  claim is_logged(old db, db, owner_id, sites)
+  spec site_ids = sites.map(site => site.id)
+  claim every id: Text {
+    is_moved((old db).places.row(id), db.places.row(id), site_ids.has(id), owner_id, cause)
+  }
+
+  // The proof that every answer is logged needs both of these.
+  claim is_each_change_told(old db, db, owner_id)
+  claim db.log.has_same_origin((old db).log)
+
+  claim if cause is :answer(:no) and is_mixed(sites) {
+    is_logged_in_two(old db, db, owner_id, sites)
+  } else {
+    is_logged(old db, db, owner_id, sites)
+  }
 
   spec before = db.places
   connected_before = ranking.count_connected(Network(db))
   move_sites(edit db.places, owner_id, sites.map(site => site.id), cause)
-  entry = Entry {
-    at: tx.now,
-    author_id: tx.user_id,
-    event: event_for(cause, sites),
-    site_names: sites.map(site => site.name),
-    shelter_change: ranking.count_connected(Network(db)) - connected_before,
+  shelter_change = ranking.count_connected(Network(db)) - connected_before
+
+  // A no is only a withdrawal of the sites that had a yes, so any others get an entry of their own.
+  event = event_for(cause, sites)
+  (told, others) = if event is :withdrawal {
+    (sites.filter(it => it.stage.is_promised()), sites.filter(it => not it.stage.is_promised()))
+  } else {
+    (sites, List<Site>())
   }
 
-  prove every site in sites {
-    rules.is_told(before.row(site.id), db.places.row(site.id), owner_id, site.name, entry.event)
+  if not others.is_empty() {
+    refusal = entry_for(tx, :no, others, 0)
+    prove every site in others {
+      rules.is_told(before.row(site.id), db.places.row(site.id), owner_id, site.name, :no)
+    }
+
+    prove rules.is_true(refusal, owner_id, before, db.places)
+    db.log.insert((owner_id, tx.new_id()), refusal)
+  }
+
+  entry = entry_for(tx, event, told, shelter_change)
+  prove every site in told {
+    rules.is_told(before.row(site.id), db.places.row(site.id), owner_id, site.name, event)
   }
 
   prove rules.is_true(entry, owner_id, before, db.places)
   id = tx.new_id()
   db.log.insert((owner_id, id), entry)
   id
+}
+
+fn entry_for(tx: Tx, event: Event, sites: [Site], shelter_change: Int) -> Entry {
+  site_names = sites.map(site => site.name)
+  Entry { at: tx.now, author_id: tx.user_id, event, site_names, shelter_change }
 }
 
 fn event_for(cause: Cause, sites: [Site]) -> Event {

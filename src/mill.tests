@@ -7,8 +7,8 @@ import calls { Edit }
 import server/scenarios { TestClient }
 import ../share/stages { Answer }
 import ./helpers {
-  add_headquarters, add_owner, add_site, answer, answer_for, confirm, coordinator, owner_page, place_page,
-  record_test,
+  add_headquarters, add_owner, add_site, answer, answer_for, confirm, coordinator, owner_page,
+  place_page, record_test,
 }
 import ./overview
 import ./owners

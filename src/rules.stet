@@ -263,18 +263,19 @@ pub fn is_told(
 
 // This is written apart from `Stage.after`, so that a mistake there can't change it too.
 table tells_of(event: Event, from: Stage, to: Stage) -> Bool {
-  :considering       | _                                       | :considering => true
-  :yes               | :confirmed                              | :confirmed   => true
-  :yes               | :confirmed                              | _            => false
-  :yes               | _                                       | :agreed      => true
-  :confirmation      | :agreed                                 | :confirmed   => true
-  :withdrawal        | :agreed or :confirmed                   | :withdrawn   => true
-  :no | :withdrawn                              | :withdrawn   => true
-  :no | :not_asked or :considering or :declined | :declined    => true
-  _                  | _                                       | _            => false
+  :considering  | _                                       | :considering => true
+  :yes          | :confirmed                              | :confirmed   => true
+  :yes          | :confirmed                              | _            => false
+  :yes          | _                                       | :agreed      => true
+  :confirmation | :agreed                                 | :confirmed   => true
+  :withdrawal   | :agreed or :confirmed                   | :withdrawn   => true
+  :no           | :withdrawn                              | :withdrawn   => true
+  :no           | :not_asked or :considering or :declined | :declined    => true
+  _             | _                                       | _            => false
 }
 
-// Nobody is said to have withdrawn what they hadn't offered, and no yes is taken back by a plain no.
+// Nobody is said to have withdrawn what they hadn't offered, and no yes is taken back by a plain
+// no.
 claim every from: Stage, to: Stage {
   had_a_yes = from is :agreed | :confirmed
   (had_a_yes or not tells_of(:withdrawal, from, to)) and not (had_a_yes and tells_of(:no, from, to))

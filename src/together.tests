@@ -11,6 +11,7 @@ import ./helpers {
 }
 import ./links
 import ./main { play }
+import ./mill { Mill }
 import ./places
 import ./town
 import ./overview
@@ -141,6 +142,22 @@ test "a withdrawal is saved once, even if the server crashes or its disk fails" 
     same_call.send(withdrawing)
     expect owner_page(t.ann, district).log.map(it => it.note) == [some("New paint."), none, none]
     expect connected_count(t.ann) == 1
+  })
+}
+
+test "a no's two entries are saved together and once, even if the server crashes or its disk fails" {
+  set_time_limit(3m)
+  play(() => {
+    m = Mill()
+    reply = Reply { answer: :no, site_ids: [m.roof, m.shed] }
+    refusing = Server.answers.record(Seen.of(standing(m.ann, m.owner)), reply)
+    same_call = m.ann.with_header("idempotency-key", "no")
+    _ = simulate(() => same_call.post_call(refusing))
+    is_saved = stages_of(m.ann, m.owner) == [:withdrawn, :declined]
+    expect owner_page(m.ann, m.owner).log.size == if is_saved { 4 } else { 2 }
+    same_call.send(refusing)
+    expect owner_page(m.ann, m.owner).log.map(it => it.event)
+      == [:withdrawal, :no, :confirmation, :yes]
   })
 }
 

@@ -1,10 +1,7 @@
 # Notes
 
 ## Open questions
-1. Should only a coordinator change a person's name? A volunteer who means to can still pass for
-   someone else in the log, with a look-alike letter from another alphabet or with reversed text.
-2. Should there be a limit on what one volunteer can add? There's none, so one who scripts thousands
-   of rows can make the overview slow or fail for everyone. README.md has the sizes.
+None.
 
 ## Rules that must always hold
 Who may see and do what:

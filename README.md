@@ -12,6 +12,13 @@ Open http://127.0.0.1:8081 and sign in with those, as the first coordinator. The
 what to add. Invite volunteers under People: `stet run` prints each invitation in place of mailing
 it. Any coordinator can demote or disable another. This and `stet test` need Node 22.15 or later.
 
+## Where it trusts volunteers
+A coordinator invites each volunteer and can disable them, so two things are left open on purpose.
+- People change their own names. Two names can't read the same, but one who means to can still pass
+  for someone else in the log, with a look-alike letter from another alphabet or with reversed text.
+- There's no limit on what a volunteer adds. One who scripts thousands of rows can make the overview
+  slow or fail for everyone. "What's only tested" has the sizes.
+
 ## What's proved
 Whenever the server answers a screen's query, for any book:
 - A shelter counts as connected exactly when tested links lead to it from headquarters with only

@@ -48,6 +48,20 @@ The network:
   includes whatever would be removed with it: a place's tests, or an owner's contact details and
   log.
 
+Groups and plans:
+- An owner is *open* if any of their sites has no answer, is being thought over, or has an
+  unconfirmed yes.
+- Some owners' *gain* is the shelters, cut off today, that would be connected if all of their sites
+  were confirmed, except any refused or withdrawn. Nobody else's unconfirmed yes counts.
+- Every group or plan is shown with exactly its gain, and never relies on a refused or withdrawn
+  site.
+- A *group* is two or three open owners. Every group that's shown has a shelter that needs all of
+  its members: leave any one out, and it stays cut off.
+- Groups are ranked by their whole gain per owner, highest first and unrounded. Ties go to the
+  smaller group, and then by members' names, first against first.
+- No group is missing from a list where it belongs while one that ranks below it is shown. A partial
+  search is never shown as the ranking.
+
 ## Other rules
 - A link works both ways. Of two tests on one day, the one recorded later stands.
 - Tests don't expire.
@@ -73,6 +87,22 @@ The network:
 - An owner's figure supposes a yes for all of their sites, except any they've refused or withdrawn.
   A site that any volunteer adds puts its owner back among the undecided, and changes no answer.
 - Owners with the same figure are ranked by name. Those who would connect nothing are listed last.
+- The Network screen shows the first five groups, offers the first 20, and says if there are more,
+  or none. An owner's page shows the first five that they're in, from the whole ranking.
+- A group lists its members by name, each with their volunteer, and marks one who isn't undecided
+  "Said yes". Names are in the ranking's order, which ignores capitals and puts Farm 2 before Farm 10.
+- A shelter that needs several agreements names the smallest group that would connect it, and of
+  those the highest ranked. If none would, it names the owners on a shortest open route, in that
+  route's order, and says that more than three are needed.
+- If there are too many groups to work out, the screens say so in their place, and such a shelter
+  names that route's owners without "more than three". An owner who isn't open is still in no group.
+- Anyone can add open owners to the diagram's plan, or take owners out, with no limit. The plan is
+  in the page's address, and isn't saved. A repeated owner counts once, a removed one is ignored,
+  and with nobody left the diagram shows today.
+- An owner who stops being open stays in a plan until they're taken out. They add nothing, and are
+  marked "no open site".
+- A plan can start from today, or from any preview but a withdrawal's. If it starts from a
+  confirmation's, adding someone supposes a yes for the first owner's other open sites too.
 - No place, owner or person can be given a name that another of their kind has, ignoring capitals,
   spacing and characters that don't show. Something has to show. A name that's saved can stay.
 - A coordinator's correction keeps the tests and answers. Corrections aren't logged.

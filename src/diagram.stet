@@ -1,4 +1,4 @@
-// What the diagram draws: each place and working link, today or in a preview of one change.
+// What the diagram draws: each place and working link, today or in a preview.
 import extra/text_order
 import server/backend { User }
 import ./named { Named }
@@ -14,8 +14,14 @@ pub data Node { key id: Text, name: Text, kind: Kind, signal: Signal }
 // `from` and `to` are positions in `nodes`.
 pub data Edge { from: Int, to: Int, signal: Signal }
 
-// Headquarters is the first node. `subject` is the owner or the site that a preview is about.
-pub data Diagram { supposing: Supposing, subject: Named?, nodes: List<Node>, edges: List<Edge> }
+// Headquarters is the first node. `subjects` are the owners or the site that a preview is about, by
+// name, without any that have been removed.
+pub data Diagram {
+  supposing: Supposing,
+  subjects: List<Named>,
+  nodes: List<Node>,
+  edges: List<Edge>,
+}
 
 export query get(_user: User, db: State, supposing: Supposing) -> Diagram {
   spec book = Network(db)
@@ -27,7 +33,7 @@ export query get(_user: User, db: State, supposing: Supposing) -> Diagram {
   (today, then) = (on_air(network, :today), on_air(network, supposing))
   nodes = nodes_of(network, today, then)
   edges = edges_of(db, network, nodes, today, then)
-  Diagram { supposing, subject: subject_of(db, supposing), nodes, edges }
+  Diagram { supposing, subjects: subjects_of(db, supposing), nodes, edges }
 }
 
 // ## What the diagram promises
@@ -175,10 +181,18 @@ table signal(today: Bool, then: Bool) -> Signal {
   true  | false => :lost
 }
 
-fn subject_of(db: State, supposing: Supposing) -> Named? {
+fn subjects_of(db: State, supposing: Supposing) -> List<Named> {
   match supposing {
-    :yes_from(id) | :confirmed(id) => Named { id, name: try db.owners.get(id)?.name }
-    :withdrawn(id) => Named { id, name: try db.places.get(id)?.name }
-    :today | :everyone_agrees => none
+    :yes_from(ids) => owners_among(db, ids)
+    :confirmed(id) => owners_among(db, [id])
+    :withdrawn(id) => [Named { id, name: db.places.get(id)?.name else return [] }]
+    :today | :everyone_agrees => []
   }
+}
+
+fn owners_among(db: State, ids: [Text]) -> List<Named> {
+  var found =
+    Set.of(ids).keys().filter_map(id => db.owners.get(id).map(it => Named { id, name: it.name }))
+  text_order.sort_by(edit found, owner => owner.name)
+  found
 }

@@ -38,11 +38,11 @@ pub fn Network.are_linked(self, a: Str, b: Str) -> Bool {
   @neighbors.get(a) is some(others) and others.has(b)
 }
 
-// `yes_from` has an owner agree to every site that they haven't refused, and has that confirmed.
-// `confirmed` only confirms the yes that they've already given.
+// `yes_from` has each owner agree to every site that they haven't refused, and has that confirmed.
+// `confirmed` only confirms the yes that an owner has already given.
 pub type Supposing =
   | today
-  | yes_from(owner_id: Text)
+  | yes_from(owner_ids: List<Text>)
   | confirmed(owner_id: Text)
   | withdrawn(site_id: Text)
   | everyone_agrees
@@ -54,7 +54,7 @@ pub spec fn Network.is_host(self, supposing: Supposing, id: Str) -> Bool {
   is_open = stage != :declined and stage != :withdrawn
   match supposing {
     :today => stage == :confirmed
-    :yes_from(owner_id) => stage == :confirmed or (owner == owner_id and is_open)
+    :yes_from(owner_ids) => stage == :confirmed or (owner_ids.has(owner) and is_open)
     :confirmed(owner_id) => stage == :confirmed or (owner == owner_id and stage == :agreed)
     :withdrawn(site_id) => stage == :confirmed and id != site_id
     :everyone_agrees => is_open
@@ -171,7 +171,7 @@ pub fn Network.passes_on(self, supposing: Supposing, id: Str) -> Bool {
   some(:site(owner_id, stage)) = @places.get(id)?.kind else return false
   match supposing {
     :withdrawn(site_id) if site_id == id => false
-    :yes_from(asked) if asked == owner_id => not stage.is_refused()
+    :yes_from(asked) if asked.has(owner_id) => not stage.is_refused()
     :confirmed(asked) if asked == owner_id => stage.is_promised()
     :everyone_agrees => not stage.is_refused()
     else => stage is :confirmed

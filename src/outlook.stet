@@ -69,7 +69,7 @@ spec fn are_all_who(step: Step, owners: [Named], db: State, network: Network, id
 spec fn would_do(step: Step, owner_id: Text, network: Network, id: Str) -> Bool {
   match step {
     :confirm => ranking.is_shelter_connected(network, :confirmed(owner_id), id)
-    :agree => ranking.is_shelter_connected(network, :yes_from(owner_id), id)
+    :agree => ranking.is_shelter_connected(network, :yes_from([owner_id]), id)
   }
 }
 
@@ -191,7 +191,12 @@ fn all_who(step: Step, db: State, network: Network, today: Routes) -> Map<Text, 
           and would_do(step, other, network, id))
     }
 
-    supposing: Supposing = if step is :confirm { :confirmed(owner_id) } else { :yes_from(owner_id) }
+    supposing: Supposing = if step is :confirm {
+      :confirmed(owner_id)
+    } else {
+      :yes_from([owner_id])
+    }
+
     gained = ranking.connected_shelters(network, supposing).keys().filter(id => not today.has(id))
     add_to_each(edit found, Set.of(gained), named.owner(db, owner_id))
   }

@@ -65,7 +65,7 @@ spec fn is_ranking(leads: [Lead], db: State, network: Network) -> Bool {
     and (every id: Text {
       has_owner(leads, id) == (db.owners.row(id) is not none and ranking.is_undecided(network, id))
     })
-    and every lead in leads { is_true(lead, db, network, :yes_from(lead.owner.id)) }
+    and every lead in leads { is_true(lead, db, network, :yes_from([lead.owner.id])) }
 }
 
 // Every owner with a yes to confirm, and nobody else, with what confirming it would connect.
@@ -122,12 +122,12 @@ fn undecided(db: State, network: Network, everyone: [Profile]) -> List<Lead> {
     has_owner(leads, id) == prospects.any(it => it.owner_id == id)
   }
 
-  prove every lead in leads { is_true(lead, db, network, :yes_from(lead.owner.id)) }
+  prove every lead in leads { is_true(lead, db, network, :yes_from([lead.owner.id])) }
   leads
 }
 
 fn lead_for(prospect: Prospect, db: State, network: Network) -> Lead {
-  spec yes = Supposing.yes_from(prospect.owner_id)
+  spec yes = Supposing.yes_from([prospect.owner_id])
   spec is_exact = every id: Text {
     prospect.shelter_ids.has(id) == ranking.differs(network, yes, :today, id)
   }

@@ -63,7 +63,7 @@ export query list(_user: User, db: State) -> List<ListedOwner> {
     every it in result {
       if ranking.is_undecided(book, it.profile.id) {
         it.gain is some(gain)
-          and gain == ranking.count_difference(book, :yes_from(it.profile.id), :today)
+          and gain == ranking.count_difference(book, :yes_from([it.profile.id]), :today)
       } else {
         it.gain is none
       }
@@ -100,7 +100,7 @@ export query page(user: User, db: State, id: Text) -> OwnerPage {
   claim if succeeds {
     (result.yes_connects is not none) == ranking.is_undecided(book, id)
       and (if result.yes_connects is some(shelters) {
-        named.is_difference(shelters, book, :yes_from(id), :today)
+        named.is_difference(shelters, book, :yes_from([id]), :today)
       })
       and named.is_difference(result.confirming_connects, book, :confirmed(id), :today)
   }

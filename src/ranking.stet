@@ -90,20 +90,20 @@ pub fn rank(network: Network, owner_ids: [Text]) -> List<Prospect> {
   claim every prospect in result {
     every id: Text {
       prospect.shelter_ids.has(id)
-        == (is_shelter_connected(network, :yes_from(prospect.owner_id), id)
+        == (is_shelter_connected(network, :yes_from([prospect.owner_id]), id)
           and not is_shelter_connected(network, :today, id))
     }
   }
 
   claim every prospect in result {
-    prospect.shelter_ids.size == count_difference(network, :yes_from(prospect.owner_id), :today)
+    prospect.shelter_ids.size == count_difference(network, :yes_from([prospect.owner_id]), :today)
   }
 
   claim every i in 1..result.size { result[i - 1].shelter_ids.size >= result[i].shelter_ids.size }
 
   undecided = owner_ids.filter(id => is_undecided(network, id))
   var prospects = undecided.map(owner_id => {
-    Prospect { owner_id, shelter_ids: difference(network, :yes_from(owner_id), :today) }
+    Prospect { owner_id, shelter_ids: difference(network, :yes_from([owner_id]), :today) }
   })
 
   prospects.sort_by(prospect => -prospect.shelter_ids.size)

@@ -5,13 +5,14 @@ import ../../src/network { Supposing }
 import ./diagram_view { NetworkPicture }
 import ./parts
 
-// The address has one of these, and the id of the owner or the site that it's about.
+// The address has one of these, and the ids of the owners or the site that it's about.
 pub type Preview = off | yes | confirmation | withdrawal
 
-pub fn Preview.of(self, id: Str) -> Supposing {
+pub fn Preview.of(self, ids: [Text]) -> Supposing {
+  id = ids.first() else return :today
   match self {
     :off => :today
-    :yes => :yes_from(id)
+    :yes => :yes_from(ids)
     :confirmation => :confirmed(id)
     :withdrawal => :withdrawn(id)
   }
@@ -24,10 +25,10 @@ pub view PreviewLink(preview: Preview, id: Str) {
 }
 
 pub view DiagramPanel(diagram: Diagram, on.end_preview) {
-  <section id="diagram" class="panel" class.previewing={diagram.subject is not none}>
+  <section id="diagram" class="panel" class.previewing={not diagram.subjects.is_empty()}>
     <header>
       <h2 aria-live="polite">{heading(diagram)}</h2>
-      if diagram.subject is not none {
+      if not diagram.subjects.is_empty() {
         <button class="small" on.click={on.end_preview()}>"Back to today"</button>
       }
     </header>
@@ -48,10 +49,14 @@ pub view DiagramPanel(diagram: Diagram, on.end_preview) {
 }
 
 fn heading(diagram: Diagram) -> Text {
-  name = diagram.subject?.name else return "The network today"
+  names = diagram.subjects.map(it => it.name)
+  name = names.last() else return "The network today"
+  others = names[..names.size - 1].join(", ")
   match diagram.supposing {
     :withdrawn(_) => "If {name} is withdrawn: {shelters_that(diagram, :lost)} cut off"
     :confirmed(_) => "If {name} is confirmed: {shelters_that(diagram, :gained)} gained"
+    _ if names.size > 1 =>
+      "If {others} and {name} say yes: {shelters_that(diagram, :gained)} gained"
     else => "If {name} says yes: {shelters_that(diagram, :gained)} gained"
   }
 }

@@ -23,7 +23,7 @@ pub view Ranking(leads: [Lead], me: Me, shown: Supposing, on.preview: Text) {
         <LeadRow
           lead={lead}
           me={me}
-          is_shown={shown == :yes_from(lead.owner.id)}
+          is_shown={shown == :yes_from([lead.owner.id])}
           on.preview={on.preview(lead.owner.id)}
         />
       }

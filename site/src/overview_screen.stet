@@ -11,14 +11,15 @@ import ./log_list { LogList }
 import ./outlook_text { OutlookText }
 import ./parts
 
-view OverviewScreen(edit preview: Preview = :off, edit of: Text = "") at "/" in Shell {
+view OverviewScreen(edit preview: Preview = :off, edit of: List<Text> = []) at "/" in Shell {
   live me = await Server.account.me()
   live overview = await Server.overview.get()
   live diagram = await Server.diagram.get(@preview.of(@of))
 
   // Choosing the preview that's showing ends it.
-  fn toggle(chosen: Preview, id: Text) {
-    (@preview, @of) = if (chosen, id) == (@preview, @of) { (:off, "") } else { (chosen, id) }
+  fn toggle(chosen: Preview, ids: List<Text>) {
+    is_showing = chosen == @preview and Set.of(ids) == Set.of(@of)
+    (@preview, @of) = if is_showing { (:off, []) } else { (chosen, ids) }
     Window.scroll_into_view("diagram")
   }
 
@@ -31,16 +32,16 @@ view OverviewScreen(edit preview: Preview = :off, edit of: Text = "") at "/" in 
         leads={@overview.undecided}
         me={@me}
         shown={@diagram.supposing}
-        on.preview={toggle(:yes, value)}
+        on.preview={toggle(:yes, [value])}
       />
       <ToConfirm
         leads={@overview.to_confirm}
         me={@me}
         shown={@diagram.supposing}
-        on.preview={toggle(:confirmation, value)}
+        on.preview={toggle(:confirmation, [value])}
       />
     </div>
-    <DiagramPanel diagram={@diagram} on.end_preview={toggle(:off, "")}/>
+    <DiagramPanel diagram={@diagram} on.end_preview={toggle(:off, [])}/>
   </div>
   <div class="halves">
     <CutOff shelters={@overview.cut_off}/>

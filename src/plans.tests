@@ -1,14 +1,26 @@
 // Trying several owners' yeses together on the diagram.
+import calls { Seen }
 import test_tabs { BrowserTab, css }
-import server/scenarios
-import ./helpers { answer, answer_for }
+import server/scenarios { becomes_true }
+import ./helpers { answer, answer_for, owner_page, remove_place }
 import ./main { play }
+import ./owners
 import ./valley { Valley }
 
 with scenarios, test_tabs
 
 fn heading(tab: BrowserTab) -> Text { tab.texts(css("#diagram h2")).join("") }
 fn gained(tab: BrowserTab) -> List<Text> { tab.texts(css(".node.shelter.gained .name")) }
+
+fn add(tab: BrowserTab, name: Str) {
+  tab.type("Try a yes from", name)
+  tab.click(css("[role=option]", text: name))
+}
+
+fn take_out(tab: BrowserTab, name: Str) {
+  at = tab.texts(css(".planned")).find(name) else panic("they aren't in the plan")
+  tab.click(css("#plan .chip:nth-child({at + 1}) .chip-remove"))
+}
 
 fn address_of(ids: [Text]) -> Text { "/?preview=yes" + ids.map(id => "&of={id}").join("") }
 
@@ -35,5 +47,64 @@ test "a plan doesn't count on a site that's refused or withdrawn, or on anyone e
     tab = v.bo.open_tab(address_of([v.id("Abbey"), v.id("Dairy"), v.id("Estate")]))
     expect heading(tab) == "If Abbey, Dairy and Estate say yes: 1 shelter gained"
     expect tab.texts(css(".node.gained .name")) == ["Barn", "Lodge", "School", "Spire", "Tower"]
+  })
+}
+
+test "a plan starts from today, outlasts a removed owner, and ends when nobody is left" {
+  play(() => {
+    v = Valley()
+    tab = v.bo.open_tab("/")
+    for name in ["Estate", "Abbey", "Dairy"] { add(tab, name) }
+    expect heading(tab) == "If Abbey, Dairy and Estate say yes: 2 shelters gained"
+    expect gained(tab) == ["Clinic", "School"]
+
+    remove_place(v.cora, v.id("Lodge"))
+    dossier = owner_page(v.cora, v.id("Estate")).dossier else panic("a coordinator gets one")
+    v.cora.send(Server.owners.remove(Seen.of(dossier)))
+    tab.reload()
+    expect heading(tab) == "If Abbey and Dairy say yes: 1 shelter gained"
+    expect gained(tab) == ["School"] and tab.texts(css(".planned")) == ["Abbey", "Dairy"]
+
+    for name in ["Dairy", "Abbey"] { take_out(tab, name) }
+    expect heading(tab) == "The network today" and tab.address() == "/"
+  })
+}
+
+test "only the open owners who aren't in the plan are offered" {
+  play(() => {
+    v = Valley()
+    answer(v.ann, v.id("Bank"), :yes)
+    answer(v.ann, v.id("Co-op"), :no)
+    answer(v.ann, v.id("Estate"), :considering)
+    answer_for(v.ann, v.id("Dairy"), :no, [v.id("Tank")])
+    tab = v.bo.open_tab("/")
+    tab.click("Show Abbey on the diagram")
+    tab.press_in("Try a yes from", "down")
+    expect tab.texts(css("[role=option]")) == ["Bank", "Dairy", "Estate"]
+  })
+}
+
+test "a plan can start from a confirmation's preview, but not from a withdrawal's" {
+  play(() => {
+    v = Valley()
+    answer(v.ann, v.id("Abbey"), :yes)
+    tab = v.bo.open_tab("/")
+    tab.click("Show Abbey on the diagram")
+    expect heading(tab) == "If Abbey is confirmed: 1 shelter gained"
+    add(tab, "Bank")
+    expect heading(tab) == "If Abbey and Bank say yes: 3 shelters gained"
+
+    tab.visit("/?preview=withdrawal&of={v.id("Tower")}")
+    expect not tab.is_visible(css("#plan"))
+  })
+}
+
+test "an owner who is added before the diagram has come doesn't undo the one before" {
+  play(() => {
+    tab = Valley().bo.open_tab("/")
+    tab.set_network(:offline)
+    for name in ["Abbey", "Bank"] { add(tab, name) }
+    tab.set_network(:ok)
+    expect becomes_true(20s, () => heading(tab) == "If Abbey and Bank say yes: 3 shelters gained")
   })
 }

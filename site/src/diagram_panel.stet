@@ -24,7 +24,8 @@ pub view PreviewLink(preview: Preview, id: Str) {
   </a>
 }
 
-pub view DiagramPanel(diagram: Diagram, on.end_preview) {
+// `children` goes above the picture.
+pub view DiagramPanel(diagram: Diagram, on.end_preview, children: view()) {
   <section id="diagram" class="panel" class.previewing={not diagram.subjects.is_empty()}>
     <header>
       <h2 aria-live="polite">{heading(diagram)}</h2>
@@ -32,6 +33,7 @@ pub view DiagramPanel(diagram: Diagram, on.end_preview) {
         <button class="small" on.click={on.end_preview()}>"Back to today"</button>
       }
     </header>
+    children()
     if diagram.nodes.is_empty() {
       <p class="empty">"Headquarters, shelters and sites are drawn here as they're added."</p>
     } else {

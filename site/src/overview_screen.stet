@@ -3,6 +3,7 @@ import ../../src/account
 import ../../src/diagram
 import ../../src/outlook { Shelter }
 import ../../src/overview { Overview }
+import ../../src/owners
 import ./diagram_panel { DiagramPanel, Preview }
 import ./first_steps { FirstSteps }
 import ./layout { Shell }
@@ -10,16 +11,23 @@ import ./leads { Ranking, ToConfirm }
 import ./log_list { LogList }
 import ./outlook_text { OutlookText }
 import ./parts
+import ./plan_picker { PlanPicker }
 
 view OverviewScreen(edit preview: Preview = :off, edit of: List<Text> = []) at "/" in Shell {
   live me = await Server.account.me()
   live overview = await Server.overview.get()
   live diagram = await Server.diagram.get(@preview.of(@of))
+  live everyone = await Server.owners.names()
+  live open_ids = Set.of((@overview.undecided + @overview.to_confirm).map(lead => lead.owner.id))
+
+  fn show(chosen: Preview, ids: List<Text>) {
+    (@preview, @of) = (if ids.is_empty() { :off } else { chosen }, ids)
+  }
 
   // Choosing the preview that's showing ends it.
   fn toggle(chosen: Preview, ids: List<Text>) {
     is_showing = chosen == @preview and Set.of(ids) == Set.of(@of)
-    (@preview, @of) = if is_showing { (:off, []) } else { (chosen, ids) }
+    show(chosen, if is_showing { [] } else { ids })
     Window.scroll_into_view("diagram")
   }
 
@@ -41,7 +49,17 @@ view OverviewScreen(edit preview: Preview = :off, edit of: List<Text> = []) at "
         on.preview={toggle(:confirmation, [value])}
       />
     </div>
-    <DiagramPanel diagram={@diagram} on.end_preview={toggle(:off, [])}/>
+    <DiagramPanel diagram={@diagram} on.end_preview={toggle(:off, [])}>
+      is_today = @diagram.subjects.is_empty()
+      if not @everyone.is_empty() and (is_today or @preview is not :withdrawal) {
+        <PlanPicker
+          everyone={@everyone}
+          open_ids={@open_ids}
+          plan={if @preview is :yes | :confirmation { @of } else { [] }}
+          on.change={show(:yes, value)}
+        />
+      }
+    </DiagramPanel>
   </div>
   <div class="halves">
     <CutOff shelters={@overview.cut_off}/>

@@ -31,7 +31,7 @@ pub view Picker(
   </div>
 }
 
-fn options_for(choices: [Named], typed: Str) -> List<Option> {
+pub fn options_for(choices: [Named], typed: Str) -> List<Option> {
   var matches = choices.filter(it => text_search.contains(it.name, typed))
 
   // A name that's typed in full goes first, since typing more wouldn't bring it into the list.
@@ -40,4 +40,4 @@ fn options_for(choices: [Named], typed: Str) -> List<Option> {
   matches.map(it => option_of(it))
 }
 
-fn option_of(choice: Named) -> Option { Option { value: choice.id, label: choice.name } }
+pub fn option_of(choice: Named) -> Option { Option { value: choice.id, label: choice.name } }

@@ -38,6 +38,8 @@ pub fn Network.are_linked(self, a: Str, b: Str) -> Bool {
   @neighbors.get(a) is some(others) and others.has(b)
 }
 
+pub fn Network.neighbors_of(self, id: Str) -> List<Text> { @neighbors.get(id)?.keys() else [] }
+
 // `yes_from` has each owner agree to every site that they haven't refused, and has that confirmed.
 // `confirmed` only confirms the yes that an owner has already given.
 pub type Supposing =

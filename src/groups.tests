@@ -1,0 +1,116 @@
+import random
+import ../share/stages { Stage }
+import ./network { sketch }
+import ./state
+
+// ## A plain model of the ticket's rules, which tries every two and every three owners
+
+// An owner's id is their name. Any place that isn't "hq" or a site is a shelter.
+data Book {
+  owners: List<Text>,
+  sites: List<(Text, Text, Stage)>,
+  shelters: List<Text>,
+  links: List<(Text, Text)>,
+}
+
+// Sites are linked to those just before them, so that routes need several owners.
+fn Book.new(seed: Int) -> Book {
+  var dice = random.new(seed)
+  owners = List.filled_by(4 + dice.below(5), i => "o{i}")
+  stages = Stage.all[..] + [Stage.not_asked, :not_asked, :not_asked, :not_asked, :confirmed]
+  sites = List.filled_by(14, i => {
+    ("s{i}", owners[dice.below(owners.size)], stages[dice.below(stages.size)])
+  })
+
+  shelters = List.filled_by(8, i => "t{i}")
+  var links = List<(Text, Text)>()
+  for i in 0..sites.size {
+    for _ in 0..2 {
+      before = i - 1 - dice.below(5)
+      links.push((if before < 0 { "hq" } else { "s{before}" }, "s{i}"))
+    }
+  }
+
+  for shelter in shelters {
+    for _ in 0..=dice.below(2) { links.push((shelter, "s{dice.below(sites.size)}")) }
+  }
+
+  Book { owners, sites, shelters, links }
+}
+
+fn Book.network(self) -> Network { sketch(@sites, @links.map(((a, b)) => "{a}-{b}").join(" ")) }
+
+fn Book.connected(self, agreeing: [Text]) -> List<Text> {
+  var reached: List<Text> = ["hq"], done = 0
+  while done < reached.size {
+    from = copy reached[done]
+    done += 1
+    is_host = @sites.any(((id, owner, stage)) => {
+      id == from
+        and (stage is :confirmed or (agreeing.has(owner) and stage is not (:declined | :withdrawn)))
+    })
+
+    if from != "hq" and not is_host { continue }
+    for (a, b) in @links {
+      if a == from and not reached.has(b) { reached.push(b) }
+      if b == from and not reached.has(a) { reached.push(a) }
+    }
+  }
+
+  @shelters.filter(id => reached.has(id))
+}
+
+fn Book.gain(self, members: [Text]) -> List<Text> {
+  today = @connected([])
+  @connected(members).filter(id => not today.has(id))
+}
+
+fn Book.is_group(self, members: [Text]) -> Bool {
+  by_the_rest = members.map(left_out => @connected(members.filter(it => it != left_out)))
+  @gain(members).any(id => by_the_rest.all(shelters => not shelters.has(id)))
+}
+
+// Each group's members and gain.
+fn Book.ranking(self) -> List<(List<Text>, List<Text>)> {
+  open = @owners.filter(it => {
+    @sites.any(((_, owner, stage)) => owner == it and stage is :not_asked | :considering | :agreed)
+  })
+
+  var sets = List<List<Text>>()
+  for i, a in open {
+    for j in i + 1..open.size {
+      sets.push([a, open[j]])
+      for c in open[j + 1..] { sets.push([a, open[j], c]) }
+    }
+  }
+
+  sets
+    .filter(members => @is_group(members))
+    .map(members => (members, @gain(members)))
+    .sorted_by(((members, gain)) => (-F64(gain.size) / F64(members.size), members.size, members))
+}
+
+test "the search finds and ranks the groups that a plain model does" (seed: Int) {
+  book = Book(seed)
+  Groups { graph, ranked } = find(book.network(), book.owners) else panic("this book is small")
+  expect ranked.map(it => (graph.ids_of(it.team), it.figure))
+    == book.ranking().map(((members, gain)) => (members, Int(gain.size)))
+}
+
+// ## The limit
+
+test "under any limit, the search gives the whole ranking or none of it" (seed: Int, limit: u8) {
+  book = Book(seed)
+  found = find(book.network(), book.owners, work_limit: Int(limit) * 8)
+  expect found is none or found?.ranked == find(book.network(), book.owners)?.ranked
+}
+
+test "the limit is on the teams of one size, times the places and working links" {
+  sites = ["a", "b", "c"].map(id => (Text(id), Text(id), Stage.not_asked))
+  network = sketch(sites, "hq-a a-b a-c b-gym c-gym hq/gym")
+  expect find(network, ["a", "b", "c"], work_limit: 2 * (5 + 5))?.ranked
+    == some([Group { team: [0, 1], figure: 1 }, Group { team: [0, 2], figure: 1 }])
+  expect find(network, ["a", "b", "c"], work_limit: 2 * (5 + 5) - 1) is none
+}
+
+expect find(Network(state.empty_state()), [])?.ranked.size == 0

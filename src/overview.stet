@@ -8,6 +8,7 @@ import ./outlook { Shelter }
 import ./owners { Profile }
 import ./ranking { Prospect }
 import ./rows { headquarters_id }
+import ./shortlist { Shortlist }
 import ./state { State }
 
 // An owner, and the shelters that their yes, or its confirmation, would connect.
@@ -22,11 +23,13 @@ pub data Overview {
   link_count: Int,
   undecided: List<Lead>,  // most shelters first, as are those to confirm
   to_confirm: List<Lead>,
+  groups: Shortlist,
   cut_off: List<Shelter>,
   latest: List<LogItem>,
 }
 
 const latest_count = 6
+const group_count = 20
 
 export query get(_user: User, db: State) -> Overview {
   spec book = Network(db)
@@ -41,6 +44,7 @@ export query get(_user: User, db: State) -> Overview {
 
   network = Network(db)
   everyone = owners.profiles(db)
+  groups = shortlist.search(db, network)
   Overview {
     headquarters: if db.places.has(headquarters_id) {
       named.place(network, headquarters_id)
@@ -54,6 +58,7 @@ export query get(_user: User, db: State) -> Overview {
     link_count: db.links.all().values().count(latest => latest.worked),
     undecided: undecided(db, network, everyone),
     to_confirm: to_confirm(db, network, everyone),
+    groups: shortlist.of_everyone(db, network, groups, group_count),
     cut_off: cut_off(db, network),
     latest: history.latest(db, latest_count),
   }

@@ -108,3 +108,32 @@ test "an owner who is added before the diagram has come doesn't undo the one bef
     expect becomes_true(20s, () => heading(tab) == "If Abbey and Bank say yes: 3 shelters gained")
   })
 }
+
+test "a group's preview grows into a plan, which can be sent, and which follows the book" {
+  play(() => {
+    var v = Valley()
+    v.add_island()
+    bo = v.bo.open_tab("/")
+    expect bo.texts(css("#groups .gain")) == ["+3", "+4", "+1"]
+    bo.click("Show Abbey, Bank and Co-op on the diagram")
+    expect heading(bo) == "If Abbey, Bank and Co-op say yes: 4 shelters gained"
+    expect bo.texts(css("#groups .shown .title")) == ["Abbey", "Bank", "Co-op"]
+    add(bo, "Ferry")
+    ann = v.ann.open_tab(bo.address())
+    for tab in [bo, ann] {
+      expect heading(tab) == "If Abbey, Bank, Co-op and Ferry say yes: 5 shelters gained"
+      expect gained(tab) == ["Camp", "Gym", "Hall", "Island", "School"]
+      expect tab.texts(css("h1")) == ["0 of 6 shelters connected"]
+    }
+
+    take_out(bo, "Bank")
+    expect heading(bo) == "If Abbey, Co-op and Ferry say yes: 1 shelter gained"
+    expect gained(bo) == ["School"]
+
+    answer(v.ann, v.id("Co-op"), :no)
+    expect becomes_true(15s, () => gained(ann) == ["Gym", "Hall", "School"])
+    expect heading(ann) == "If Abbey, Bank, Co-op and Ferry say yes: 3 shelters gained"
+    expect ann.texts(css(".planned")) == ["Abbey", "Bank", "Co-op (no open site)", "Ferry"]
+    for tab in [bo, ann] { expect tab.texts(css("h1")) == ["0 of 6 shelters connected"] }
+  })
+}

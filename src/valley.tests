@@ -58,3 +58,11 @@ pub fn Valley.add_island(edit self) {
   @ids["Island"] = add_shelter(@ann, "Island")
   @link(["Silo", "Mast", "Island"])
 }
+
+// Adds Farm 01 and so on, each with a site between Spire and Gym.
+pub fn Valley.add_farms(edit self, count: Int) {
+  for n in reverse 1..count + 1 {
+    @add_owner("Farm {n.zero_pad(2)}", ["Field {n}"])
+    @link(["Spire", "Field {n}", "Gym"])
+  }
+}

@@ -51,15 +51,13 @@ pub view DiagramPanel(diagram: Diagram, on.end_preview, children: view()) {
 }
 
 fn heading(diagram: Diagram) -> Text {
-  names = diagram.subjects.map(it => it.name)
-  name = names.last() else return "The network today"
-  others = names[..names.size - 1].join(", ")
+  if diagram.subjects.is_empty() { return "The network today" }
+  name = parts.all_of(diagram.subjects.map(it => it.name))
+  says = if diagram.subjects.size == 1 { "says" } else { "say" }
   match diagram.supposing {
     :withdrawn(_) => "If {name} is withdrawn: {shelters_that(diagram, :lost)} cut off"
     :confirmed(_) => "If {name} is confirmed: {shelters_that(diagram, :gained)} gained"
-    _ if names.size > 1 =>
-      "If {others} and {name} say yes: {shelters_that(diagram, :gained)} gained"
-    else => "If {name} says yes: {shelters_that(diagram, :gained)} gained"
+    else => "If {name} {says} yes: {shelters_that(diagram, :gained)} gained"
   }
 }
 

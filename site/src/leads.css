@@ -24,3 +24,5 @@ li > div { display: grid; flex: 1; min-width: 0; justify-items: start }
   font-weight: 700;
 }
 .gain.nothing { background: var(--muted); color: var(--muted-foreground); font-weight: 500 }
+
+.member { display: flex; flex-wrap: wrap; column-gap: 0.5rem; align-items: baseline }

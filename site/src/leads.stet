@@ -1,9 +1,12 @@
-// The overview's two lists of owners: those to ask, and those whose yes is waiting.
+// The lists of owners: those to ask, alone or together, and those whose yes is waiting.
 import icons { Icon }
 import ../../src/account { Me }
 import ../../src/network { Supposing }
 import ../../src/overview { Lead }
+import ../../src/owners { Profile }
+import ../../src/shortlist { ListedGroup, Shortlist }
 import ./confirm_button { ConfirmButton }
+import ./parts
 
 const usual_count = 5
 
@@ -62,6 +65,63 @@ pub view ToConfirm(leads: [Lead], me: Me, shown: Supposing, on.preview: Text) {
   }
 }
 
+// `on.preview` is given the ids of a group's members.
+pub view GroupRanking(list: Shortlist, me: Me, shown: Supposing, on.preview: List<Text>) {
+  <section id="groups" class="panel">
+    <hgroup>
+      <h2>"Who to ask together"</h2>
+      <p>"Groups of two or three, by the shelters they'd connect per owner."</p>
+    </hgroup>
+    match list {
+      :too_many => <p class="muted">"This book has too many possible groups to work out."</p>
+      :first([], _) => <p class="muted">"There are no groups to ask."</p>
+      :first(groups, has_more) => <GroupList
+        groups={groups}
+        has_more={has_more}
+        me={me}
+        shown={shown}
+        on.preview={on.preview(value)}
+      />
+    }
+  </section>
+}
+
+view GroupList(
+  groups: [ListedGroup],
+  has_more: Bool,
+  me: Me,
+  shown: Supposing,
+  on.preview: List<Text>,
+) {
+  var shows_all = false
+  live count = if @shows_all { groups.size } else { min(groups.size, usual_count) }
+
+  <ol class="leads">
+    for group in groups[..@count] key member_ids(group) {
+      <GroupRow
+        group={group}
+        me={me}
+        is_shown={shown is :yes_from(ids) and Set.of(ids) == Set.of(member_ids(group))}
+        on.preview={on.preview(member_ids(group))}
+      />
+    }
+  </ol>
+  if has_more {
+    <p class="muted">"There are more than {groups.size} groups."</p>
+  }
+  if groups.size > usual_count {
+    <button class="small" on.click={@shows_all = not @shows_all}>
+      if @shows_all {
+        "Show fewer groups"
+      } else if has_more {
+        "Show the first {groups.size} groups"
+      } else {
+        "Show all {groups.size} groups"
+      }
+    </button>
+  }
+}
+
 view LeadRow(lead: Lead, me: Me, is_shown: Bool, on.preview, children: view()) {
   live gain = lead.shelters.size
 
@@ -78,22 +138,47 @@ view LeadRow(lead: Lead, me: Me, is_shown: Bool, on.preview, children: view()) {
           "{lead.shelters.map(it => it.name).join(", ")}"
         }
       </small>
-      <small class="muted who">{caretaker(lead, me)}</small>
+      <small class="muted who">{caretaker(lead.owner, me)}</small>
     </div>
     children()
-    <button
-      class="ghost icon"
-      aria-label="Show {lead.owner.name} on the diagram"
-      data-tip="Show on the diagram"
-      aria-pressed={is_shown}
-      on.click={on.preview()}
-    >
-      <Icon name={icons.eye}/>
-    </button>
+    <PreviewButton subject={lead.owner.name} is_shown={is_shown} on.preview={on.preview()}/>
   </li>
 }
 
-fn caretaker(lead: Lead, me: Me) -> Text {
-  volunteer = lead.owner.volunteer else return "Unassigned"
+view GroupRow(group: ListedGroup, me: Me, is_shown: Bool, on.preview) {
+  live names = parts.all_of(group.members.map(it => it.profile.name))
+
+  <li class.shown={is_shown}>
+    <span class="gain">"+{group.shelters.size}"</span>
+    <div>
+      for member in group.members key member.profile.id {
+        <div class="member">
+          <a class="title" href="/owners/{member.profile.id}">{member.profile.name}</a>
+          if member.has_said_yes { <span class="badge primary">"Said yes"</span> }
+          <small class="muted who">{caretaker(member.profile, me)}</small>
+        </div>
+      }
+      <small class="reach">{group.shelters.map(it => it.name).join(", ")}</small>
+    </div>
+    <PreviewButton subject={@names} is_shown={is_shown} on.preview={on.preview()}/>
+  </li>
+}
+
+view PreviewButton(subject: Str, is_shown: Bool, on.preview) {
+  <button
+    class="ghost icon"
+    aria-label="Show {subject} on the diagram"
+    data-tip="Show on the diagram"
+    aria-pressed={is_shown}
+    on.click={on.preview()}
+  >
+    <Icon name={icons.eye}/>
+  </button>
+}
+
+fn member_ids(group: ListedGroup) -> List<Text> { group.members.map(it => it.profile.id) }
+
+fn caretaker(owner: Profile, me: Me) -> Text {
+  volunteer = owner.volunteer else return "Unassigned"
   if volunteer.id == me.id { "Assigned to you" } else { "Assigned to {volunteer.name}" }
 }

@@ -7,7 +7,7 @@ import ../../src/owners
 import ./diagram_panel { DiagramPanel, Preview }
 import ./first_steps { FirstSteps }
 import ./layout { Shell }
-import ./leads { Ranking, ToConfirm }
+import ./leads { GroupRanking, Ranking, ToConfirm }
 import ./log_list { LogList }
 import ./outlook_text { OutlookText }
 import ./parts
@@ -41,6 +41,12 @@ view OverviewScreen(edit preview: Preview = :off, edit of: List<Text> = []) at "
         me={@me}
         shown={@diagram.supposing}
         on.preview={toggle(:yes, [value])}
+      />
+      <GroupRanking
+        list={@overview.groups}
+        me={@me}
+        shown={@diagram.supposing}
+        on.preview={toggle(:yes, value)}
       />
       <ToConfirm
         leads={@overview.to_confirm}

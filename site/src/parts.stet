@@ -48,3 +48,9 @@ pub view Gain(shelters: [Named]) {
 }
 
 pub fn shelters(count: Int) -> Text { count.with_noun("shelter", "shelters") }
+
+// Such as "Abbey, Bank and Co-op".
+pub fn all_of(names: [Text]) -> Text {
+  if names.size <= 2 { return names.join(" and ") }
+  "{names[..names.size - 1].join(", ")} and {names[names.size - 1]}"
+}

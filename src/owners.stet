@@ -13,6 +13,7 @@ import ./names { check_for_owner }
 import ./network { Network }
 import ./ranking
 import ./rows { Contact, Line, Name, Owner }
+import ./shortlist { Shortlist }
 import ./state { State }
 
 pub data Details { name: Name, person: Line = "", phone: Line = "", email: Line = "" }
@@ -88,12 +89,15 @@ pub data OwnerPage {
   log: List<LogItem>,
   yes_connects: List<Named>?,
   confirming_connects: List<Named>,
+  groups: Shortlist,
   has_yes: Bool,
   is_name_locked: Bool,
   may_answer: Bool,
   may_manage: Bool,
   dossier: Dossier?,
 }
+
+const group_count = 5
 
 export query page(user: User, db: State, id: Text) -> OwnerPage {
   spec book = Network(db)
@@ -115,6 +119,7 @@ export query page(user: User, db: State, id: Text) -> OwnerPage {
       .first()
       .map(it => named.places(network, it.shelter_ids)),
     confirming_connects: named.places(network, ranking.difference(network, :confirmed(id), :today)),
+    groups: shortlist.of_owner(db, network, id, group_count),
     has_yes: db.has_yes_from(id),
     is_name_locked: access.is_owner_name_locked(db, user, id),
     may_answer: access.speaks_for(db, user, id),

@@ -73,6 +73,13 @@ pub fn is_undecided(network: Network, owner_id: Str) -> Bool {
   })
 }
 
+// Whether any of their sites could still become a host.
+pub fn is_open(network: Network, owner_id: Str) -> Bool {
+  network.places.any((_, place) => {
+    place.kind is :site(owner, :not_asked | :considering | :agreed) and owner == owner_id
+  })
+}
+
 // An undecided owner, and the shelters that their yes alone would connect.
 pub data Prospect { owner_id: Text, shelter_ids: Set<Text> }
 

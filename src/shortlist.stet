@@ -26,6 +26,14 @@ pub fn of_everyone(db: State, network: Network, found: Groups?, count: Size) -> 
   first_of(db, network, all.graph, all.ranked, count)
 }
 
+// The first groups that this owner is in.
+pub fn of_owner(db: State, network: Network, id: Str, count: Size) -> Shortlist {
+  if not ranking.is_open(network, id) { return :first([], false) }
+  all = search(db, network) else return :too_many
+  theirs = all.ranked.filter(group => all.graph.ids_of(group.team).has(id))
+  first_of(db, network, all.graph, theirs, count)
+}
+
 fn first_of(db: State, network: Network, graph: Graph, ranked: [Group], count: Size) -> Shortlist {
   shown = ranked[..min(count, ranked.size)]
   :first(shown.map(it => ListedGroup(db, network, graph.ids_of(it.team))), ranked.size > count)

@@ -113,3 +113,32 @@ test "with just 20 groups, it doesn't say that there are more" {
     expect remarks_in(tab) == ["Show fewer groups"]
   })
 }
+
+fn page_of(v: Valley, owner: Str) -> BrowserTab { v.bo.open_tab("/owners/{v.id(owner)}") }
+
+test "an owner's page has the groups that they're in, and each leads to its preview" {
+  play(() => {
+    v = Valley()
+    water = page_of(v, "Water")
+    expect groups_in(water) == [] and remarks_in(water) == ["This owner isn't in any group."]
+
+    bank = page_of(v, "Bank")
+    expect groups_in(bank) == first_two and remarks_in(bank) == []
+    answer(v.ann, v.id("Bank"), :yes)
+    expect becomes_true(15s, () => bank.texts(css("#groups .badge")) == ["Said yes", "Said yes"])
+    bank.click("Show Abbey, Bank and Co-op on the diagram")
+    expect bank.texts(css("#diagram h2")) == ["If Abbey, Bank and Co-op say yes: 4 shelters gained"]
+  })
+}
+
+test "an owner's first five groups come from the whole ranking" {
+  play(() => {
+    var v = Valley()
+    v.add_farms(25)
+    expect groups_in(page_of(v, "Farm 25")) == ["+2|Abbey|Farm 25|Gym, School"]
+    expect groups_in(page_of(v, "Estate")) == ["+1|Dairy|Estate|Clinic"]
+    abbey = page_of(v, "Abbey")
+    expect groups_in(abbey) == first_two + farm_groups(3)
+    expect remarks_in(abbey) == ["There are more than 5 groups."]
+  })
+}

@@ -18,8 +18,13 @@ pub fn Preview.of(self, ids: [Text]) -> Supposing {
   }
 }
 
+pub fn Preview.address(self, ids: [Text]) -> Href {
+  query = ids.map(id => "&of={id}").join("")
+  Href.on_this_site("/?preview={@name}{query}#diagram") else panic("an id is safe in an address")
+}
+
 pub view PreviewLink(preview: Preview, id: Str) {
-  <a class="button small" href="/?preview={preview.name}&of={id}#diagram">
+  <a class="button small" href={preview.address([id])}>
     <Icon name={icons.eye}/>"See it on the diagram"
   </a>
 }

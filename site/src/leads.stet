@@ -65,8 +65,14 @@ pub view ToConfirm(leads: [Lead], me: Me, shown: Supposing, on.preview: Text) {
   }
 }
 
-// `on.preview` is given the ids of a group's members.
-pub view GroupRanking(list: Shortlist, me: Me, shown: Supposing, on.preview: List<Text>) {
+// `empty` says that there are none, and `on.preview` is given the ids of a group's members.
+pub view GroupRanking(
+  list: Shortlist,
+  empty: Str,
+  me: Me,
+  shown: Supposing,
+  on.preview: List<Text>,
+) {
   <section id="groups" class="panel">
     <hgroup>
       <h2>"Who to ask together"</h2>
@@ -74,7 +80,7 @@ pub view GroupRanking(list: Shortlist, me: Me, shown: Supposing, on.preview: Lis
     </hgroup>
     match list {
       :too_many => <p class="muted">"This book has too many possible groups to work out."</p>
-      :first([], _) => <p class="muted">"There are no groups to ask."</p>
+      :first([], _) => <p class="muted">{empty}</p>
       :first(groups, has_more) => <GroupList
         groups={groups}
         has_more={has_more}

@@ -44,6 +44,7 @@ view OverviewScreen(edit preview: Preview = :off, edit of: List<Text> = []) at "
       />
       <GroupRanking
         list={@overview.groups}
+        empty="There are no groups to ask."
         me={@me}
         shown={@diagram.supposing}
         on.preview={toggle(:yes, value)}

@@ -4,18 +4,21 @@ import calls
 import icons { Icon }
 import router
 import widgets/dialog
+import ../../src/account
 import ../../src/owners { Details, Dossier, OwnerPage, Profile }
 import ../../src/places
 import ./answer_form { AnswerDialog }
 import ./confirm_button { ConfirmButton }
-import ./diagram_panel { PreviewLink }
+import ./diagram_panel { Preview, PreviewLink }
 import ./layout { Shell }
+import ./leads { GroupRanking }
 import ./log_list { LogList }
 import ./owner_forms { AssignDialog, OwnerEditor }
 import ./parts { Gain, StageBadge }
 import ./place_forms { NewPlaceDialog }
 
 view OwnerScreen(id: Text) at "/owners/{id}" in Shell {
+  live me = await Server.account.me()
   live page = await Server.owners.page(id)
 
   <title>{@page.profile.name}</title>
@@ -26,6 +29,13 @@ view OwnerScreen(id: Text) at "/owners/{id}" in Shell {
   <div class="with-aside">
     <div class="stack roomy">
       <Stakes page={@page}/>
+      <GroupRanking
+        list={@page.groups}
+        empty="This owner isn't in any group."
+        me={@me}
+        shown={:today}
+        on.preview={router.push(Preview.yes.address(value))}
+      />
       <Sites page={@page}/>
       <section class="panel"><h2>"Log"</h2><LogList items={@page.log}/></section>
     </div>

@@ -9,6 +9,7 @@ import ./outlook { Outlook, Shelter }
 import ./places { Profile }
 import ./ranking
 import ./rows { headquarters_id }
+import ./shortlist
 import ./state { State }
 
 // Every place, by name, for choosing one.
@@ -21,7 +22,8 @@ export query names(_user: User, db: State) -> List<Named> {
 export query shelters(_user: User, db: State) -> List<Shelter> {
   claim if succeeds { outlook.are_all(result, db, Network(db)) }
 
-  outlook.shelters(db, Network(db))
+  network = Network(db)
+  outlook.shelters(db, network, shortlist.search(db, network))
 }
 
 // `dependents` are the shelters that would be cut off if this site were withdrawn.
@@ -101,6 +103,8 @@ export query page(user: User, db: State, id: Text) -> PlacePage {
 
 fn part_of(db: State, network: Network, id: Str) -> Part {
   if site(db, network, id) is some(found) { return :site(found) }
-  shelter = outlook.shelters(db, network).first_where(it => it.id == id) else return :headquarters
+  if network.places[id].kind is :headquarters { return :headquarters }
+  all = outlook.shelters(db, network, shortlist.search(db, network))
+  shelter = all.first_where(it => it.id == id) else panic("any other place is a shelter")
   :shelter(shelter.outlook)
 }

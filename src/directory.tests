@@ -13,7 +13,7 @@ test "each shelter is listed with its route, or with what it would take" {
       "Connected: Reaches headquarters directly",
       "Connected: Through Water tower",
       "Cut off: No tested route is open, so it needs a new link or site",
-      "Cut off: Needs several agreements, such as with St Anne's and Ferry Company",
+      "Cut off: Needs several agreements, such as with Ferry Company and St Anne's",
       "Cut off: Needs a yes from Valley Mill",
       "Cut off: No tested route is open, so it needs a new link or site",
       "Cut off: Needs a yes from Valley Mill",
@@ -79,6 +79,6 @@ test "a shelter that needs several agreements doesn't name the hosts that it has
     record_test(t.ann, t.id("Ferry mast"), hut)
     answer(t.bo, t.id("St Anne's"), :no)
     expect t.ann.open_tab("/places/{hut}").texts(css("#status p"))
-      == ["Needs several agreements, such as with Valley Mill and Ferry Company"]
+      == ["Needs several agreements, such as with Ferry Company and Valley Mill"]
   })
 }

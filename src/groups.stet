@@ -9,8 +9,11 @@ const most_work = 100_000_000
 // `figure` is how many more shelters they would connect.
 pub data Group { team: Team, figure: Int }
 
-// Every group that there is, highest ranked first.
-pub data Groups { graph: Graph, ranked: List<Group> }
+pub data Groups {
+  graph: Graph,
+  ranked: List<Group>,  // every group that there is, highest first
+  best: List<Int?>,     // for each place, where in `ranked` the group to advise is
+}
 
 // `owner_ids` has every owner, by name. Returns none if there are too many teams to try.
 pub fn find(network: Network, owner_ids: [Text], work_limit: Int = most_work) -> Groups? {
@@ -21,7 +24,8 @@ pub fn find(network: Network, owner_ids: [Text], work_limit: Int = most_work) ->
   triples = try widen(graph, pairs, most_teams)
   var ranked = (pairs + triples).filter_map(team => as_group(graph, team))
   ranked.sort_by(group => (-group.sixths_each(), group.team.size, group.team[..]))
-  Groups { graph, ranked }
+  best = best_for_each(graph, ranked)
+  Groups { graph, ranked, best }
 }
 
 // The teams with one more member that are worth trying. A team only reaches somewhere new if one of
@@ -51,4 +55,22 @@ fn as_group(graph: Graph, team: Team) -> Group? {
 // The figure per owner, counted in sixths so that nothing is rounded.
 fn Group.sixths_each(self) -> Int {
   if @team.size == 2 { @figure * 3 } else { @figure * 2 }
+}
+
+// The members of the smallest group that would connect a shelter, and of those the highest ranked.
+pub fn Groups.best_for(self, id: Str) -> List<Text>? {
+  at = try @graph.place_ids.find(id)
+  @graph.ids_of(@ranked[try @best[at]].team)
+}
+
+fn best_for_each(graph: Graph, ranked: [Group]) -> List<Int?> {
+  var best: List<Int?> = List.filled(graph.place_ids.size, none)
+  for rank, group in ranked {
+    for at in graph.gain(group.team) {
+      if best[at] is some(earlier) and ranked[earlier].team.size <= group.team.size { continue }
+      best[at] = rank
+    }
+  }
+
+  best
 }

@@ -92,9 +92,21 @@ fn Book.ranking(self) -> List<(List<Text>, List<Text>)> {
 
 test "the search finds and ranks the groups that a plain model does" (seed: Int) {
   book = Book(seed)
-  Groups { graph, ranked } = find(book.network(), book.owners) else panic("this book is small")
+  Groups { graph, ranked, .. } = find(book.network(), book.owners) else panic("this book is small")
   expect ranked.map(it => (graph.ids_of(it.team), it.figure))
     == book.ranking().map(((members, gain)) => (members, Int(gain.size)))
+}
+
+test "a shelter's best group is the model's first pair for it, or else its first three" (
+  seed: Int,
+) {
+  book = Book(seed)
+  found = find(book.network(), book.owners) else panic("this book is small")
+  ranking = book.ranking()
+  for id in book.shelters {
+    able = ranking.filter(((_, gain)) => gain.has(id)).map(((members, _)) => members)
+    expect found.best_for(id) == (able.filter(it => it.size == 2) + able).first()
+  }
 }
 
 // ## The limit

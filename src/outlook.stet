@@ -1,5 +1,6 @@
 // For each shelter, how it's connected, or else what it would take.
 import extra/text_order
+import ./groups { Groups }
 import ./named { Named }
 import ./network { Network, Routes, Supposing }
 import ./ranking
@@ -9,7 +10,9 @@ pub type Outlook =
   | connected(hosts: List<Named>)          // in order from headquarters
   | needs_confirming(owners: List<Named>)  // any one of them
   | needs_one_yes(owners: List<Named>)     // from any one of them
-  | needs_several(owners: List<Named>)     // all of them, on the shortest route that's still open
+  | needs_group(owners: List<Named>)       // all of them, by name
+  | needs_over_three(owners: List<Named>)  // all of them, on the shortest route that's still open
+  | needs_several(owners: List<Named>)     // the same, when there are too many groups to work out
   | no_route
 
 pub data Shelter { key id: Text, name: Text, address: Text, outlook: Outlook }
@@ -45,7 +48,11 @@ pub spec fn holds(outlook: Outlook, db: State, network: Network, id: Str) -> Boo
       and are_all_who(:confirm, [], db, network, id)
       and owners.size > 0
       and are_all_who(:agree, owners, db, network, id)
-    :needs_several(owners) => is_cut_off
+    :needs_group(owners) => is_cut_off
+      and are_all_who(:confirm, [], db, network, id)
+      and are_all_who(:agree, [], db, network, id)
+      and network.is_connected(:yes_from(owners.map(it => it.id)), id)
+    :needs_over_three(owners) | :needs_several(owners) => is_cut_off
       and are_all_who(:confirm, [], db, network, id)
       and are_all_who(:agree, [], db, network, id)
       and any route: List<Text> {
@@ -103,13 +110,13 @@ pub proof fn only_the_undecided_are_asked(
 
 // ## Working them out
 
-// Every shelter, by name.
-pub fn shelters(db: State, network: Network) -> List<Shelter> {
+// Every shelter, by name. `together` is none if there are too many groups to work out.
+pub fn shelters(db: State, network: Network, together: Groups?) -> List<Shelter> {
   claim if succeeds { are_all(result, db, network) }
 
   findings = Findings(db, network)
   ids = network.places.keys().filter(id => network.places.get(id)?.kind == :shelter)
-  var found = ids.map(id => findings.shelter(db, network, id))
+  var found = ids.map(id => findings.shelter(db, network, together, id))
   prove found.size == ids.size and every i in 0..ids.size { found[i].id == ids[i] }
   prove found.all_distinct(it => it.id)
   prove every id: Text { ids.has(id) == found.any(it => it.id == id) }
@@ -217,17 +224,22 @@ fn add_to_each(edit found: Map<Text, List<Named>>, ids: Set<Text>, owner: Named)
   for id in ids { found.get_or_insert(id, []).push(owner) }
 }
 
-fn Findings.shelter(self, db: State, network: Network, id: Str) -> Shelter {
+fn Findings.shelter(self, db: State, network: Network, together: Groups?, id: Str) -> Shelter {
   claim if succeeds { result.id == id }
   claim if succeeds and @are_of(db, network) and network.places.get(id)?.kind == :shelter {
     is_true(result, db, network)
   }
 
   place = network.places[id]
-  Shelter { id, name: place.name, address: place.address, outlook: @outlook(db, network, id) }
+  Shelter {
+    id,
+    name: place.name,
+    address: place.address,
+    outlook: @outlook(db, network, together, id),
+  }
 }
 
-fn Findings.outlook(self, db: State, network: Network, id: Str) -> Outlook {
+fn Findings.outlook(self, db: State, network: Network, together: Groups?, id: Str) -> Outlook {
   claim if succeeds and @are_of(db, network) { holds(result, db, network, id) }
 
   if @today.get(id) is some(route) {
@@ -237,7 +249,9 @@ fn Findings.outlook(self, db: State, network: Network, id: Str) -> Outlook {
   if @by_confirming.get(id) is some(owners) { return :needs_confirming(owners) }
   if @by_one_yes.get(id) is some(owners) { return :needs_one_yes(owners) }
   route = @at_best.get(id) else return :no_route
-  :needs_several(needed_on(route, db, network))
+  all = together else return :needs_several(needed_on(route, db, network))
+  owner_ids = all.best_for(id) else return :needs_over_three(needed_on(route, db, network))
+  :needs_group(owner_ids.map(it => named.owner(db, it)))
 }
 
 fn needed_on(route: [Text], db: State, network: Network) -> List<Named> {

@@ -1,6 +1,7 @@
 // The state of the whole network, and what to do next. It's the same for everyone.
 import server/backend { User }
 import ./answers { Standing }
+import ./groups { Groups }
 import ./history { LogItem }
 import ./named { Named }
 import ./network { Network, Supposing }
@@ -44,7 +45,7 @@ export query get(_user: User, db: State) -> Overview {
 
   network = Network(db)
   everyone = owners.profiles(db)
-  groups = shortlist.search(db, network)
+  together = shortlist.search(db, network)
   Overview {
     headquarters: if db.places.has(headquarters_id) {
       named.place(network, headquarters_id)
@@ -58,8 +59,8 @@ export query get(_user: User, db: State) -> Overview {
     link_count: db.links.all().values().count(latest => latest.worked),
     undecided: undecided(db, network, everyone),
     to_confirm: to_confirm(db, network, everyone),
-    groups: shortlist.of_everyone(db, network, groups, group_count),
-    cut_off: cut_off(db, network),
+    groups: shortlist.of_everyone(db, network, together, group_count),
+    cut_off: cut_off(db, network, together),
     latest: history.latest(db, latest_count),
   }
 }
@@ -174,8 +175,8 @@ fn to_confirm(db: State, network: Network, everyone: [Profile]) -> List<Lead> {
   leads
 }
 
-fn cut_off(db: State, network: Network) -> List<Shelter> {
+fn cut_off(db: State, network: Network, together: Groups?) -> List<Shelter> {
   claim if succeeds { are_cut_off(result, db, network) }
 
-  outlook.shelters(db, network).filter(it => it.outlook is not :connected(_))
+  outlook.shelters(db, network, together).filter(it => it.outlook is not :connected(_))
 }

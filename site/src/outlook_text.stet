@@ -23,8 +23,12 @@ pub view OutlookText(outlook: Outlook) {
     :needs_one_yes(owners) => {
       "Needs a yes from " <Owners owners={owners} joined_by="or"/>
     }
-    :needs_several(owners) => {
+    :needs_group(owners) | :needs_several(owners) => {
       "Needs several agreements, such as with " <Owners owners={owners} joined_by="and"/>
+    }
+    :needs_over_three(owners) => {
+      "Needs several agreements (more than three), such as with "
+      <Owners owners={owners} joined_by="and"/>
     }
     :no_route => "No tested route is open, so it needs a new link or site"
   }

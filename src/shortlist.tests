@@ -1,6 +1,6 @@
 import test_tabs { BrowserTab, css }
 import server/scenarios { becomes_true }
-import ./helpers { answer, answer_for, confirm, record_test }
+import ./helpers { add_shelter, answer, answer_for, confirm, record_test }
 import ./main { play }
 import ./town
 import ./valley { Valley }
@@ -140,5 +140,45 @@ test "an owner's first five groups come from the whole ranking" {
     abbey = page_of(v, "Abbey")
     expect groups_in(abbey) == first_two + farm_groups(3)
     expect remarks_in(abbey) == ["There are more than 5 groups."]
+  })
+}
+
+// Any one owner from each of three rows of 60 would connect Depot, which makes 216,000 groups.
+fn crowded_valley() -> Valley {
+  var v = Valley()
+  v.add_island()
+  v.add_owner("Grid", ["Near pylon", "Far pylon"])
+  answer(v.ann, v.id("Grid"), :yes)
+  confirm(v.cora, v.id("Grid"))
+  v.ids["Depot"] = add_shelter(v.ann, "Depot")
+  stops = ["HQ", "Near pylon", "Far pylon", "Depot"]
+  for n in 0..180 {
+    v.add_owner("Shop {n}", ["Roof {n}"])
+    v.link([stops[n % 3], "Roof {n}", stops[n % 3 + 1]])
+  }
+
+  v
+}
+
+test "with too many groups, each screen says so, gives a route's advice, and goes on working" {
+  set_time_limit(5m)
+  play(() => {
+    v = crowded_valley()
+    v.link(["Tank", "Camp"])
+    tab = v.bo.open_tab("/")
+    too_many: List<Text> = ["This book has too many possible groups to work out."]
+    expect groups_in(tab) == [] and remarks_in(tab) == too_many
+    expect tab.texts(css("#cut-off small"))[0]
+      == "Needs several agreements, such as with Abbey, Bank and Co-op"
+    expect not tab.has_text(css("#cut-off"), "more than three")
+    tab.click("Show Abbey on the diagram")
+    expect tab.texts(css("#diagram h2")) == ["If Abbey says yes: 1 shelter gained"]
+
+    tab.visit("/places/{v.id("Island")}")
+    expect tab.texts(css("#status p"))
+      == ["Needs several agreements, such as with Abbey, Bank, Co-op and Ferry"]
+    tab.click("Bank")
+    expect groups_in(tab) == [] and remarks_in(tab) == too_many
+    expect remarks_in(page_of(v, "Water")) == ["This owner isn't in any group."]
   })
 }

@@ -5,6 +5,7 @@ This is far more than one group of volunteers would have, so it also shows that 
 is slow.
 """
 import http.cookiejar
+import itertools
 import json
 import os
 import random
@@ -16,8 +17,10 @@ import urllib.request
 import uuid
 
 OWNERS, SITES, SHELTERS, LINKS_EACH = 300, 400, 150, 3
+NEAR_PAIRS = 1500
 CROWD = 1000
 SLOWEST_QUERY_SECONDS = 5
+SLOWEST_SCREEN_SECONDS = 1
 LOGIN = {"email": "cora@example.com", "password": "a-long-password"}
 
 browser = urllib.request.build_opener(
@@ -90,10 +93,10 @@ def add_hosts(owners, sites_of):
         call("answers/confirm", seen=call("owners/page", id=owner)["standing"])
 
 
-def reached(links, hosts):
-    found, size = {"headquarters"}, 0
+def reached(links, hosts, start="headquarters"):
+    found, size = {start}, 0
     while len(found) > size:
-        size, senders = len(found), found & hosts | {"headquarters"}
+        size, senders = len(found), found & hosts | {start}
         found |= {end for link in links if senders.intersection(link) for end in link}
     return found
 
@@ -138,6 +141,119 @@ def check_county():
     timed("diagram/get", supposing="today")
 
 
+def add_near_pairs(dice, places):
+    """Scatters the places, and records working tests between each and some of its 20 nearest."""
+    spots = {place: complex(dice.random(), dice.random()) for place in places}
+    spots["headquarters"] = complex(0.5, 0.5)
+    near = {}
+    for place, spot in spots.items():
+        for other in sorted(spots, key=lambda other: abs(spots[other] - spot))[1:21]:
+            near[frozenset((place, other))] = (place, other)
+    links = dice.sample(list(near.values()), NEAR_PAIRS)
+    for a, b in links:
+        call("links/record", report={"from": a, "to": b, "worked": True, "tested_on": "2024-05-01"})
+    return links
+
+
+def plain_groups(links, hosts, shelters, sites_of):
+    """Tries every two and every three open owners. Returns each group and its gain, in order."""
+    def bits(places):
+        return sum(bit.get(place, 0) for place in places)
+
+    def gain(owners):
+        found, before = today, None
+        while found != before:
+            before = found
+            for site in (site for owner in owners for site in sites_of[owner]):
+                if found & bit.get(site, 0):
+                    found |= beyond[site]
+        return found & cut_off
+
+    bit = {place: 1 << n for n, place in enumerate({end for link in links for end in link})}
+    today = bits(reached(links, hosts))
+    cut_off = bits(shelters) & ~today
+    beyond = {
+        site: 0 if site in hosts else bits(reached(links, hosts, start=site))
+        for sites in sites_of.values()
+        for site in sites
+    }
+
+    # The owners were added in the order of their names, and ties keep their order.
+    open_owners = [owner for owner, sites in sites_of.items() if set(sites) - hosts]
+    in_reach = {owner for owner in open_owners if bits(set(sites_of[owner]) - hosts) & today}
+    gains, groups = {(owner,): gain([owner]) for owner in open_owners}, []
+    for size in (2, 3):
+        for owners in itertools.combinations(open_owners, size):
+            if in_reach.isdisjoint(owners):
+                continue
+            needing_all = whole = gain(owners)
+            if size == 2:
+                gains[owners] = whole
+            for rest in itertools.combinations(owners, size - 1):
+                needing_all &= ~gains.get(rest, 0)
+            if needing_all:
+                groups.append((owners, {it for it in shelters if bit.get(it, 0) & whole}))
+    return sorted(groups, key=lambda group: -len(group[1]) / len(group[0]))
+
+
+def screen(*queries):
+    """Returns the first query's result, if all of a screen's data comes in time."""
+    start = time.monotonic()
+    results = [timed(export, **arguments) for export, arguments in queries]
+    assert time.monotonic() - start < SLOWEST_SCREEN_SECONDS, f"{queries[0][0]} is too slow"
+    return results[0]
+
+
+def check_shortlist(shortlist, groups, count):
+    listed, has_more = shortlist["first"]
+    assert has_more == (len(groups) > count)
+    members = [tuple(it["profile"]["id"] for it in group["members"]) for group in listed]
+    gains = [{it["id"] for it in group["shelters"]} for group in listed]
+    assert list(zip(members, gains)) == groups[:count]
+
+
+def check_groups(links, hosts, shelters, sites_of):
+    groups = plain_groups(links, hosts, shelters, sites_of)
+    print(f"{len(hosts)} hosts, {len(groups)} groups")
+    assert len(groups) > 20, "this network tests too little"
+
+    overview = screen(
+        ("overview/get", {}),
+        ("diagram/get", {"supposing": {"yes_from": list(sites_of)}}),
+        ("owners/names", {}),
+    )
+    check_shortlist(overview["groups"], groups, 20)
+    for owner in groups[0][0] + groups[-1][0]:
+        theirs = [group for group in groups if owner in group[0]]
+        check_shortlist(screen(("owners/page", {"id": owner}))["groups"], theirs, 5)
+
+    for shelter in screen(("directory/shelters", {})):
+        able = [owners for owners, gain in groups if shelter["id"] in gain]
+        if "needs_group" in shelter["outlook"]:
+            named = shelter["outlook"]["needs_group"]
+            assert tuple(it["id"] for it in named) == min(able, key=len)
+        assert not ("needs_over_three" in shelter["outlook"] and able)
+        assert "needs_several" not in shelter["outlook"]
+
+    screen(("directory/page", {"id": min(groups[0][1])}))
+    for export in ["owners/list", "directory/sites", "links/list"]:
+        screen((export, {}))
+
+
+def check_near_neighbors():
+    """The groups with none of the sites confirmed, and then with half."""
+    dice = random.Random(1)
+    shelters, sites_of = add_places()
+    all_sites = [site for sites in sites_of.values() for site in sites]
+    links = add_near_pairs(dice, sorted(shelters) + all_sites)
+    check_groups(links, set(), shelters, sites_of)
+
+    hosts = set(dice.sample(all_sites, SITES // 2))
+    hosts_of = {owner: sorted(hosts.intersection(sites)) for owner, sites in sites_of.items()}
+    add_hosts([owner for owner in hosts_of if hosts_of[owner]], hosts_of)
+    check_groups(links, hosts, shelters, sites_of)
+
+
 def check_crowd():
     """Many owners and many connected shelters, none of which has anything to do with another."""
     call("places/add_headquarters", details={"name": "Headquarters"})
@@ -166,4 +282,5 @@ def on_a_new_server(check):
 
 
 on_a_new_server(check_county)
+on_a_new_server(check_near_neighbors)
 on_a_new_server(check_crowd)

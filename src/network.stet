@@ -38,7 +38,11 @@ pub fn Network.are_linked(self, a: Str, b: Str) -> Bool {
   @neighbors.get(a) is some(others) and others.has(b)
 }
 
-pub fn Network.neighbors_of(self, id: Str) -> List<Text> { @neighbors.get(id)?.keys() else [] }
+pub fn Network.neighbors_of(self, id: Str) -> List<Text> {
+  claim every other: Text { result.has(other) == @are_linked(id, other) }
+
+  @neighbors.get(id)?.keys() else []
+}
 
 // `yes_from` has each owner agree to every site that they haven't refused, and has that confirmed.
 // `confirmed` only confirms the yes that an owner has already given.
@@ -214,5 +218,80 @@ proof fn Network.finds_every_route(self, supposing: Supposing, routes: Routes, r
 
   if route.size > 1 {
     @finds_every_route(supposing, routes, route[..route.size - 1])
+  }
+}
+
+// ## What another search can rely on
+
+// Whether a message from headquarters gets to one place, and is sent on from there to the other.
+pub spec fn Network.sends(self, supposing: Supposing, from: Str, to: Str) -> Bool {
+  @is_connected(supposing, from)
+    and (from == headquarters_id or @is_host(supposing, from))
+    and @are_linked(from, to)
+}
+
+pub proof fn Network.sending_connects(self, supposing: Supposing, from: Text, to: Text) {
+  require @sends(supposing, from, to)
+  claim @is_connected(supposing, to)
+
+  prove if from == headquarters_id { @is_route(supposing, [from, to]) }
+  prove every route: List<Text> {
+    if @is_route(supposing, route) and route[route.size - 1] == from and from != headquarters_id {
+      @is_connected(supposing, to)
+    }
+  } by {
+    @route_connects(supposing, route + [to])
+  }
+}
+
+// A List's size has a limit, and a route that's over it must have a loop that can be cut out.
+proof fn Network.route_connects(self, supposing: Supposing, route: List<Text>) {
+  require @is_route(supposing, route)
+  decreases route.size
+  claim @is_connected(supposing, route[route.size - 1])
+
+  if route.size > @places.size + 2 {
+    stops = route[1..route.size - 1]
+    if stops.all_distinct(id => id) { pigeonhole(stops, id => id, @places.keys()) }
+    prove every j in 1..route.size - 1 {
+      every i in 1..j {
+        if route[i] == route[j] { @is_connected(supposing, route[route.size - 1]) }
+      }
+    } by {
+      @route_connects(supposing, route[..i] + route[j..])
+    }
+  }
+}
+
+pub proof fn Network.more_hosts_connect_more(self, fewer: Supposing, more: Supposing) {
+  require every id: Text {
+    if @is_host(fewer, id) { @is_host(more, id) }
+  }
+
+  claim every id: Text {
+    if @is_connected(fewer, id) { @is_connected(more, id) }
+  }
+}
+
+// If no message leaves some part of the network, nothing outside it is connected.
+pub proof fn Network.stays_within(self, supposing: Supposing, is_inside: fn(Text) -> Bool) {
+  require is_inside(headquarters_id)
+  require every from: Text, to: Text {
+    if is_inside(from) and @sends(supposing, from, to) { is_inside(to) }
+  }
+
+  claim every id: Text {
+    if @is_connected(supposing, id) { is_inside(id) }
+  }
+
+  prove every route: List<Text> {
+    if @is_route(supposing, route) { is_inside(route[route.size - 1]) }
+  } by {
+    prove every i in 0..route.size { @is_route(supposing, route[..i + 1]) }
+    prove every i in 1..route.size { @sends(supposing, route[i - 1], route[i]) } by {
+      prove @is_route(supposing, route[..i])
+    }
+
+    prove every i in 0..route.size { is_inside(route[i]) }
   }
 }

@@ -10,6 +10,10 @@ pub type Team = List<Int>
 // A site is open if it's neither confirmed nor refused.
 pub type Part = host | open(owner: Int) | shelter | other
 
+pub fn Part.open_owner(self) -> Int? {
+  if self is :open(owner) { owner } else { none }
+}
+
 // A place is given by its position in `place_ids`.
 pub type Graph {
   pub readonly owner_ids: List<Text>,

@@ -93,7 +93,7 @@ fn Book.ranking(self) -> List<(List<Text>, List<Text>)> {
 test "the search finds and ranks the groups that a plain model does" (seed: Int) {
   book = Book(seed)
   Groups { graph, ranked, .. } = find(book.network(), book.owners) else panic("this book is small")
-  expect ranked.map(it => (graph.ids_of(it.team), it.figure))
+  expect ranked.map(it => (graph.ids_of(it.team), Int(it.figure)))
     == book.ranking().map(((members, gain)) => (members, Int(gain.size)))
 }
 

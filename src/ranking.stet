@@ -75,6 +75,10 @@ pub fn is_undecided(network: Network, owner_id: Str) -> Bool {
 
 // Whether any of their sites could still become a host.
 pub fn is_open(network: Network, owner_id: Str) -> Bool {
+  claim result
+    == (is_undecided(network, owner_id)
+      or any _, place in network.places { place.kind == :site(owner_id, :agreed) })
+
   network.places.any((_, place) => {
     place.kind is :site(owner, :not_asked | :considering | :agreed) and owner == owner_id
   })

@@ -3,13 +3,13 @@ import extra/text_order
 import server/backend { User }
 import ../share/stages { Stage }
 import ./access { Locks }
+import ./groups
 import ./named { Named }
 import ./network { Network }
 import ./outlook { Outlook, Shelter }
 import ./places { Profile }
 import ./ranking
 import ./rows { headquarters_id }
-import ./shortlist
 import ./state { State }
 
 // Every place, by name, for choosing one.
@@ -23,7 +23,7 @@ export query shelters(_user: User, db: State) -> List<Shelter> {
   claim if succeeds { outlook.are_all(result, db, Network(db)) }
 
   network = Network(db)
-  outlook.shelters(db, network, shortlist.search(db, network))
+  outlook.shelters(db, network, groups.search(db, network))
 }
 
 // `dependents` are the shelters that would be cut off if this site were withdrawn.
@@ -104,7 +104,7 @@ export query page(user: User, db: State, id: Text) -> PlacePage {
 fn part_of(db: State, network: Network, id: Str) -> Part {
   if site(db, network, id) is some(found) { return :site(found) }
   if network.places[id].kind is :headquarters { return :headquarters }
-  all = outlook.shelters(db, network, shortlist.search(db, network))
+  all = outlook.shelters(db, network, groups.search(db, network))
   shelter = all.first_where(it => it.id == id) else panic("any other place is a shelter")
   :shelter(shelter.outlook)
 }

@@ -1,7 +1,9 @@
 // Which two or three owners would connect a shelter that needs all of them.
+import extra/text_order
 import ./graph { Graph, Team, without }
 import ./network { Network, Supposing }
 import ./ranking
+import ./state { State }
 
 part proofs/groups
 
@@ -22,6 +24,20 @@ pub data Groups {
 
 // A network and its owners, by name. A team has positions in that list.
 pub data Roster { network: Network, owner_ids: List<Text> }
+
+pub spec fn Roster.of(db: State, network: Network) -> Roster {
+  Roster { network, owner_ids: owners_by_name(db) }
+}
+
+pub fn owners_by_name(db: State) -> List<Text> {
+  claim result.all_distinct(id => id)
+  claim every id: Text { result.has(id) == (db.owners.row(id) is not none) }
+
+  owners = db.owners.all().to_map()
+  var ids = owners.keys()
+  text_order.sort_by(edit ids, id => owners[id].name)
+  ids
+}
 
 pub spec fn Roster.is_team(self, team: Team) -> Bool {
   (every owner in team { 0 <= owner < @owner_ids.size }) and team.strictly_sorted((a, b) => a < b)
@@ -95,8 +111,15 @@ pub spec fn Groups.are_of(self, roster: Roster) -> Bool {
 
 // ## The search
 
+// Returns none if there are too many to work out.
+pub fn search(db: State, network: Network) -> Groups? {
+  claim if result is some(found) { found.are_of(Roster.of(db, network)) }
+
+  find(network, owners_by_name(db))
+}
+
 // `owner_ids` has every owner, by name. Returns none if there are too many teams to try.
-pub fn find(network: Network, owner_ids: [Text], work_limit: Int = most_work) -> Groups? {
+fn find(network: Network, owner_ids: [Text], work_limit: Int = most_work) -> Groups? {
   proved require owner_ids.all_distinct(id => id)
   claim if result is some(found) { found.are_of(Roster { network, owner_ids }) }
 

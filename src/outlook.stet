@@ -1,6 +1,7 @@
 // For each shelter, how it's connected, or else what it would take.
 import extra/text_order
-import ./groups { Groups }
+import ./graph { Team }
+import ./groups { Groups, Roster }
 import ./named { Named }
 import ./network { Network, Routes, Supposing }
 import ./ranking
@@ -37,6 +38,7 @@ pub spec fn are_all(shelters: [Shelter], db: State, network: Network) -> Bool {
 
 // Each case is only given if none above it would do.
 pub spec fn holds(outlook: Outlook, db: State, network: Network, id: Str) -> Bool {
+  roster = Roster.of(db, network)
   is_cut_off = not network.is_connected(:today, id)
   match outlook {
     :connected(hosts) => any route: List<Text> {
@@ -48,18 +50,28 @@ pub spec fn holds(outlook: Outlook, db: State, network: Network, id: Str) -> Boo
       and are_all_who(:confirm, [], db, network, id)
       and owners.size > 0
       and are_all_who(:agree, owners, db, network, id)
-    :needs_group(owners) => is_cut_off
-      and are_all_who(:confirm, [], db, network, id)
-      and are_all_who(:agree, [], db, network, id)
-      and network.is_connected(:yes_from(owners.map(it => it.id)), id)
-    :needs_over_three(owners) | :needs_several(owners) => is_cut_off
-      and are_all_who(:confirm, [], db, network, id)
-      and are_all_who(:agree, [], db, network, id)
-      and any route: List<Text> {
-        network.is_shortest_route(:everyone_agrees, route, id)
-          and are_needed(owners, network, route)
-      }
+    :needs_group(owners) => takes_several(db, network, id) and any team: Team {
+      roster.is_best_for(team, id) and roster.members(team) == owners.map(it => it.id)
+    }
+    :needs_over_three(owners) => takes_several(db, network, id)
+      and are_on_a_shortest_route(owners, network, id)
+      and every team: Team { not (roster.is_group(team) and roster.gains(team, id)) }
+    :needs_several(owners) =>
+      takes_several(db, network, id) and are_on_a_shortest_route(owners, network, id)
     :no_route => is_cut_off and not network.is_connected(:everyone_agrees, id)
+  }
+}
+
+// It's cut off, and no one owner could change that.
+spec fn takes_several(db: State, network: Network, id: Str) -> Bool {
+  not network.is_connected(:today, id)
+    and are_all_who(:confirm, [], db, network, id)
+    and are_all_who(:agree, [], db, network, id)
+}
+
+spec fn are_on_a_shortest_route(owners: [Named], network: Network, id: Str) -> Bool {
+  any route: List<Text> {
+    network.is_shortest_route(:everyone_agrees, route, id) and are_needed(owners, network, route)
   }
 }
 
@@ -111,12 +123,13 @@ pub proof fn only_the_undecided_are_asked(
 // ## Working them out
 
 // Every shelter, by name. `together` is none if there are too many groups to work out.
-pub fn shelters(db: State, network: Network, together: Groups?) -> List<Shelter> {
+pub fn shelters(db: State, network: Network, take together: Groups?) -> List<Shelter> {
+  proved require if together is some(all) { all.are_of(Roster.of(db, network)) }
   claim if succeeds { are_all(result, db, network) }
 
-  findings = Findings(db, network)
+  findings = Findings(db, network, together)
   ids = network.places.keys().filter(id => network.places.get(id)?.kind == :shelter)
-  var found = ids.map(id => findings.shelter(db, network, together, id))
+  var found = ids.map(id => findings.shelter(db, network, id))
   prove found.size == ids.size and every i in 0..ids.size { found[i].id == ids[i] }
   prove found.all_distinct(it => it.id)
   prove every id: Text { ids.has(id) == found.any(it => it.id == id) }
@@ -138,9 +151,11 @@ type Findings {
   at_best: Routes,
   by_confirming: Map<Text, List<Named>>,
   by_one_yes: Map<Text, List<Named>>,
+  together: Groups?,
 }
 
-fn Findings.new(db: State, network: Network) -> Findings {
+fn Findings.new(db: State, network: Network, take together: Groups?) -> Findings {
+  proved require if together is some(all) { all.are_of(Roster.of(db, network)) }
   claim if succeeds { result.are_of(db, network) }
 
   // Anyone's yes leaves a connected shelter connected, so its lists would have every owner.
@@ -153,7 +168,7 @@ fn Findings.new(db: State, network: Network) -> Findings {
   today = network.routes(:today)
   by_confirming = all_who(:confirm, db, network, today)
   by_one_yes = all_who(:agree, db, network, today)
-  Findings { today, at_best: network.routes(:everyone_agrees), by_confirming, by_one_yes }
+  Findings { today, at_best: network.routes(:everyone_agrees), by_confirming, by_one_yes, together }
 }
 
 spec fn Findings.are_of(self, db: State, network: Network) -> Bool {
@@ -161,6 +176,7 @@ spec fn Findings.are_of(self, db: State, network: Network) -> Bool {
     and are_best(@at_best, network, :everyone_agrees)
     and is_each_by(:confirm, @by_confirming, db, network, @today)
     and is_each_by(:agree, @by_one_yes, db, network, @today)
+    and if @together is some(all) { all.are_of(Roster.of(db, network)) }
 }
 
 spec fn are_best(routes: Routes, network: Network, supposing: Supposing) -> Bool {
@@ -224,22 +240,17 @@ fn add_to_each(edit found: Map<Text, List<Named>>, ids: Set<Text>, owner: Named)
   for id in ids { found.get_or_insert(id, []).push(owner) }
 }
 
-fn Findings.shelter(self, db: State, network: Network, together: Groups?, id: Str) -> Shelter {
+fn Findings.shelter(self, db: State, network: Network, id: Str) -> Shelter {
   claim if succeeds { result.id == id }
   claim if succeeds and @are_of(db, network) and network.places.get(id)?.kind == :shelter {
     is_true(result, db, network)
   }
 
   place = network.places[id]
-  Shelter {
-    id,
-    name: place.name,
-    address: place.address,
-    outlook: @outlook(db, network, together, id),
-  }
+  Shelter { id, name: place.name, address: place.address, outlook: @outlook(db, network, id) }
 }
 
-fn Findings.outlook(self, db: State, network: Network, together: Groups?, id: Str) -> Outlook {
+fn Findings.outlook(self, db: State, network: Network, id: Str) -> Outlook {
   claim if succeeds and @are_of(db, network) { holds(result, db, network, id) }
 
   if @today.get(id) is some(route) {
@@ -249,7 +260,7 @@ fn Findings.outlook(self, db: State, network: Network, together: Groups?, id: St
   if @by_confirming.get(id) is some(owners) { return :needs_confirming(owners) }
   if @by_one_yes.get(id) is some(owners) { return :needs_one_yes(owners) }
   route = @at_best.get(id) else return :no_route
-  all = together else return :needs_several(needed_on(route, db, network))
+  all = @together else return :needs_several(needed_on(route, db, network))
   owner_ids = all.best_for(id) else return :needs_over_three(needed_on(route, db, network))
   :needs_group(owner_ids.map(it => named.owner(db, it)))
 }

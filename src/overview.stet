@@ -1,7 +1,7 @@
 // The state of the whole network, and what to do next. It's the same for everyone.
 import server/backend { User }
 import ./answers { Standing }
-import ./groups { Groups }
+import ./groups { Groups, Roster }
 import ./history { LogItem }
 import ./named { Named }
 import ./network { Network, Supposing }
@@ -41,11 +41,12 @@ export query get(_user: User, db: State) -> Overview {
 
   claim if succeeds { is_ranking(result.undecided, db, book) }
   claim if succeeds { is_waiting_list(result.to_confirm, db, book) }
+  claim if succeeds { result.groups.is_top(20, Roster.of(db, book), none) }
   claim if succeeds { are_cut_off(result.cut_off, db, book) }
 
   network = Network(db)
   everyone = owners.profiles(db)
-  together = shortlist.search(db, network)
+  together = groups.search(db, network)
   Overview {
     headquarters: if db.places.has(headquarters_id) {
       named.place(network, headquarters_id)
@@ -175,7 +176,8 @@ fn to_confirm(db: State, network: Network, everyone: [Profile]) -> List<Lead> {
   leads
 }
 
-fn cut_off(db: State, network: Network, together: Groups?) -> List<Shelter> {
+fn cut_off(db: State, network: Network, take together: Groups?) -> List<Shelter> {
+  proved require if together is some(all) { all.are_of(Roster.of(db, network)) }
   claim if succeeds { are_cut_off(result, db, network) }
 
   outlook.shelters(db, network, together).filter(it => it.outlook is not :connected(_))

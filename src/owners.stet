@@ -7,6 +7,7 @@ import ../share/stages { Stage }
 import ./access
 import ./account
 import ./answers { Standing }
+import ./groups { Roster }
 import ./history { LogItem }
 import ./named { Named }
 import ./names { check_for_owner }
@@ -108,6 +109,8 @@ export query page(user: User, db: State, id: Text) -> OwnerPage {
       })
       and named.is_difference(result.confirming_connects, book, :confirmed(id), :today)
   }
+
+  claim if succeeds { result.groups.is_top(5, Roster.of(db, book), id) }
 
   network = Network(db)
   OwnerPage {

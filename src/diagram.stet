@@ -1,6 +1,7 @@
 // What the diagram draws: each place and working link, today or in a preview.
 import extra/text_order
 import server/backend { User }
+import ./groups
 import ./named { Named }
 import ./network { Network, Supposing }
 import ./rows { Kind, headquarters_id }
@@ -28,6 +29,16 @@ export query get(_user: User, db: State, supposing: Supposing) -> Diagram {
   claim succeeds and result.supposing == supposing
   claim if succeeds { draws_places(result.nodes, book, supposing) }
   claim if succeeds { draws_links(result.edges, result.nodes, book, supposing) }
+  claim if succeeds and supposing is :yes_from(ids) { names_plan(result.subjects, db, ids) }
+
+  // No plan lights a site that its owner has refused or withdrawn.
+  claim if succeeds {
+    every node in result.nodes {
+      if node.id != headquarters_id and node.kind is :site(_, :declined | :withdrawn) {
+        node.signal is :off
+      }
+    }
+  }
 
   network = Network(db)
   (today, then) = (on_air(network, :today), on_air(network, supposing))
@@ -93,6 +104,15 @@ spec fn is_in_use(network: Network, supposing: Supposing, a: Str, b: Str) -> Boo
   is_on_air(network, supposing, a)
     and is_on_air(network, supposing, b)
     and (network.places.get(a)?.kind != :shelter or network.places.get(b)?.kind != :shelter)
+}
+
+// Each of a plan's owners who is still in the book is named once, and nobody else is.
+spec fn names_plan(subjects: [Named], db: State, ids: [Text]) -> Bool {
+  subjects.all_distinct(it => it.id)
+    and (every it in subjects { db.owners.row(it.id)?.name == it.name })
+    and every id: Text {
+      named.has(subjects, id) == (ids.has(id) and db.owners.row(id) is not none)
+    }
 }
 
 // ## Drawing it
@@ -191,8 +211,8 @@ fn subjects_of(db: State, supposing: Supposing) -> List<Named> {
 }
 
 fn owners_among(db: State, ids: [Text]) -> List<Named> {
-  var found =
-    Set.of(ids).keys().filter_map(id => db.owners.get(id).map(it => Named { id, name: it.name }))
-  text_order.sort_by(edit found, owner => owner.name)
-  found
+  claim succeeds and names_plan(result, db, ids)
+
+  wanted = Set.of(ids)
+  groups.owners_by_name(db).filter(id => wanted.has(id)).map(id => named.owner(db, id))
 }

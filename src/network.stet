@@ -104,6 +104,13 @@ pub fn Network.routes(self, supposing: Supposing) -> Routes {
     }
   }
 
+  // Whoever is supposed to say yes, a site that's refused or withdrawn is on no route.
+  claim every _, route in result {
+    every i in 1..route.size - 1 {
+      @places.get(route[i])?.kind is not some(:site(_, :declined | :withdrawn))
+    }
+  }
+
   var routes = Routes(), waiting: List<Text> = [headquarters_id], done = 0
   routes[headquarters_id] = [headquarters_id]
   while done < waiting.size {

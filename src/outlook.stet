@@ -120,6 +120,42 @@ pub proof fn only_the_undecided_are_asked(
   }
 }
 
+// Nobody is told that a shelter needs more than three owners if any three or fewer would do.
+pub proof fn three_would_not_do(
+  owners: List<Named>,
+  db: State,
+  network: Network,
+  id: Text,
+  team: Team,
+) {
+  require holds(:needs_over_three(owners), db, network, id)
+  require Roster.of(db, network).is_team(team) and team.size <= 3
+  decreases team.size
+  claim not Roster.of(db, network).gains(team, id)
+
+  roster = Roster.of(db, network)
+  members = roster.members(team)
+  if team.size == 0 {
+    network.more_hosts_connect_more(:yes_from(members), :today)
+  } else if team.size == 1 {
+    prove members == [members[0]] and not would_do(:agree, members[0], network, id)
+  } else {
+    prove every owner in team { not roster.gains(team.filter(it => it != owner), id) } by {
+      three_would_not_do(owners, db, network, id, team.filter(it => it != owner))
+    }
+
+    prove every owner in team {
+      if roster.gains(team, id) { ranking.is_open(network, roster.owner_ids[owner]) }
+    } by {
+      if not ranking.is_open(network, roster.owner_ids[owner]) {
+        roster.closed_owner_adds_nothing(team, owner)
+      }
+    }
+
+    prove if roster.gains(team, id) { roster.needs_all(team, id) and roster.is_group(team) }
+  }
+}
+
 // ## Working them out
 
 // Every shelter, by name. `together` is none if there are too many groups to work out.

@@ -59,25 +59,28 @@ proof fn groups_match(graph: Graph, team: Team) {
     roster.needs_all(team, id) == (graph.parts[at] is :shelter and graph.needs_all(team, at))
   }
 
-  prove every at: Int {
-    if graph.needs_all(team, at) {
-      every owner in team { ranking.is_open(graph.network, graph.owner_ids[owner]) }
+  prove every owner in team {
+    if not ranking.is_open(graph.network, graph.owner_ids[owner]) {
+      every at: Int { not graph.needs_all(team, at) }
     }
   } by {
-    the_needed_are_open(graph, team, at)
+    roster.closed_owner_adds_nothing(team, owner)
   }
 }
 
-// An owner who isn't open adds no host, so no place needs them.
-proof fn the_needed_are_open(graph: Graph, team: Team, at: Int) {
-  require graph.needs_all(team, at)
-  claim every owner in team { ranking.is_open(graph.network, graph.owner_ids[owner]) } by {
-    if not ranking.is_open(graph.network, graph.owner_ids[owner]) {
-      (all, rest) = (graph.members(team), graph.members(without(team, owner)))
-      prove every id in all { id == graph.owner_ids[owner] or rest.has(id) }
-      graph.network.more_hosts_connect_more(:yes_from(all), :yes_from(rest))
+// An owner who isn't open adds no host.
+pub proof fn Roster.closed_owner_adds_nothing(self, team: Team, owner: Int) {
+  require @is_team(team) and team.size <= 3 and team.has(owner)
+  require not ranking.is_open(@network, @owner_ids[owner])
+  claim every id: Text {
+    if @network.is_connected(:yes_from(@members(team)), id) {
+      @network.is_connected(:yes_from(@members(team.filter(it => it != owner))), id)
     }
   }
+
+  (all, rest) = (@members(team), @members(team.filter(it => it != owner)))
+  prove every id in all { id == @owner_ids[owner] or rest.has(id) }
+  @network.more_hosts_connect_more(:yes_from(all), :yes_from(rest))
 }
 
 proof fn figures_match(graph: Graph, team: Team, gain: [Int]) {

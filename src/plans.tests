@@ -137,3 +137,22 @@ test "a group's preview grows into a plan, which can be sent, and which follows 
     for tab in [bo, ann] { expect tab.texts(css("h1")) == ["0 of 6 shelters connected"] }
   })
 }
+
+test "on a phone, groups and plans fit the screen, even with the longest name" {
+  play(() => {
+    var v = Valley()
+    long = "W".repeat(80)
+    v.add_owner(long, ["Turret"])
+    v.link(["Spire", "Turret", "Clinic"])
+    tab = v.bo.open_tab("/owners/{v.id(long)}")
+    tab.resize(360, 740)
+    expect not tab.overflows_horizontally(css("#groups"))
+    tab.click("Show Abbey and {long} on the diagram")
+    expect 0.0 <= tab.bounding_box(css("#diagram h2")).y < 370.0
+    add(tab, "Bank")
+    expect gained(tab) == ["Clinic", "Gym", "Hall", "School"]
+    for part in ["#groups", "#plan", "main"] { expect not tab.overflows_horizontally(css(part)) }
+    take_out(tab, long)
+    expect heading(tab) == "If Abbey and Bank say yes: 3 shelters gained"
+  })
+}

@@ -3,7 +3,8 @@
 An emergency radio network's book of possible antenna hosts. Volunteers list shelters and sites,
 record which pairs have been tested, and log what each building's owner says. The coordinator
 confirms agreements. Everyone sees the network as a diagram, and a ranking of whose yes would
-connect the most shelters that are still cut off. NOTES.md has the rules.
+connect the most shelters that are still cut off. Where it takes two or three owners, it ranks those
+groups too, and anyone can try a plan of several yeses on the diagram. NOTES.md has the rules.
 
 ## Starting it
     ADMIN_EMAIL=you@example.com ADMIN_PASSWORD=a-long-password stet run --watch
@@ -19,6 +20,15 @@ A coordinator invites each volunteer and can disable them, so two things are lef
 - There's no limit on what a volunteer adds. One who scripts thousands of rows can make the overview
   slow or fail for everyone. "What's only tested" has the sizes.
 
+## The limit on groups
+The search tries single owners, then pairs, then threes. It only adds an owner to a set if it takes
+the whole set to reach one of their open sites. It gives up if **the sets of any one size, times the
+book's places plus working links, would pass 100 million.** The screens then say that there are too
+many possible groups, and the rest of each goes on working.
+
+With 400 sites, 150 shelters and 1,500 links, that allows about 48,000 sets. No simulated county of
+that size needed 10,000. The same places can pass the limit with 6,000 links between random pairs.
+
 ## What's proved
 Whenever the server answers a screen's query, for any book:
 - A shelter counts as connected exactly when tested links lead to it from headquarters with only
@@ -30,10 +40,17 @@ Whenever the server answers a screen's query, for any book:
   that a withdrawal would cut off.
 - The overview lists exactly the shelters that are cut off. The advice for each, there and on the
   shelters' screens, is the first of these that fits: everyone whose confirmation alone would
-  connect it, everyone whose yes alone would, the owners still needed on a shortest open route, or
-  that there's no such route. Nobody is named for a yes alone unless they're undecided.
+  connect it, everyone whose yes alone would, the highest ranked of the smallest groups that would,
+  the owners still needed on a shortest open route, or that there's no such route. The group is
+  skipped if the search gave up. Nobody is named for a yes alone unless they're undecided, and it
+  only says "more than three" if no three or fewer owners would do.
+- A list of groups either says that there are too many, or is exactly the top of the whole ranking:
+  the first 20 in the overview, and an owner's first five on their page. It says truly whether there
+  are more. Each group is two or three open owners with a shelter that needs them all. It comes with
+  exactly its gain, and marks just the members who aren't undecided.
 - The diagram has every place and every working link, and no others. Each is marked on, off, gained
-  or lost by whether it carries messages today and in the preview.
+  or lost by whether it carries messages today and in the preview. A plan names each of its owners
+  who is still in the book, once. No preview or gain relies on a refused or withdrawn site.
 
 For an answer, a confirmation or a test that's sent:
 - An answer is accepted exactly when it's from the owner's volunteer or a coordinator, their screen
@@ -98,13 +115,18 @@ The first two are also checked on every row when a release that has changed them
 - That TIME_ZONE, or the machine's zone, gives the right date for today. The proofs start from that
   date. The form gets it from the server, and no test has a device whose clock is wrong.
 - Which names count as reading the same.
+- That the search for groups only gives up past its limit, and each member's name and volunteer.
+  The proofs break ties between groups by the list of owners, and that it's in order of name is only
+  tested. src/groups.tests compares the search with trying every two and three owners.
 - The order of ties and of lists by name, the names in a shelter's advice, the overview's other
   counts, the lists of tests and of log entries, an entry's count of shelters gained or lost, and
   which of a no's two entries has the note.
 - That the routes which look up accounts give no email address to a volunteer or a visitor, and
   that strangers get nothing from the book.
-- Races, lost replies, crashes and restarts. test/county.py checks the ranking against a plain model
-  on the built server, with 550 places.
+- Races, lost replies, crashes and restarts. test/county.py checks the ranking and the groups
+  against plain models on the built server, with 550 places.
+- That each screen's data comes within a second for 300 owners, 550 places and 1,500 links. The
+  slowest takes about 0.2 s. A search for groups that's just under its limit takes about a second.
 - Speed and memory. With 1,000 owners and 1,000 connected shelters, the overview takes 0.3 s. That
   grows with their product, to 8 s at 5,000 of each. A route of 3,000 hops is too long for a
   request's memory, and the overview then fails.
@@ -114,7 +136,10 @@ The first two are also checked on every row when a release that has changed them
 - src/rows.stet and src/state.stet have the saved data, src/rules.stet the rules on every change,
   and src/access.stet who may do what. src/network.stet and src/ranking.stet work out what's
   connected.
-- site/ is the page, which starts in site/src/app.stet. src/town.tests is the town that scenes use.
+- src/groups.stet says what a group is and finds them all, on the numbered copy of the network in
+  src/graph.stet. Their lemmas are in src/proofs/. src/shortlist.stet makes the screens' lists.
+- site/ is the page, which starts in site/src/app.stet. src/town.tests is the town that scenes use,
+  and src/valley.tests is a book whose shelters need groups.
 - The page uses Stet's look, data_table, zoomable, dialog, menus, combobox, toasts and tooltips. It
   leaves tabs, since each list has an address of its own, and panes, since the diagram scales to fit
   its column. The ranking, the log and People are short lists and not tables. There's no part that

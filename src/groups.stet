@@ -208,7 +208,6 @@ fn rank(graph: Graph, teams: [Team]) -> List<Group> {
 
   var ranked = List<Group>()
   for done, team in teams {
-    invariant ranked.all_distinct(group => group.team)
     invariant every it in ranked {
       teams[..done].has(it.team)
         and roster.is_group(it.team)
@@ -310,12 +309,10 @@ fn best_for_each(graph: Graph, ranked: [Group]) -> List<Int?> {
 
   var best: List<Int?> = List.filled(graph.place_ids.size, none)
   for position, group in ranked {
-    invariant best.size == graph.place_ids.size
     invariant every at in 0..best.size { is_best_of(position, best[at], graph, ranked, at) }
 
     gain = graph.gain(group.team)
     for done, at in gain {
-      invariant best.size == graph.place_ids.size
       invariant every other in 0..best.size {
         is_best_of(
           if gain[..done].has(other) { position + 1 } else { position },

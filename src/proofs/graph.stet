@@ -50,7 +50,6 @@ pub proof fn Graph.hosts_match(self, team: Team) {
 proof fn Graph.reaches_neighbors(self, team: Team, at: Int) {
   require @reaches(team, at) and @is_host(team, at)
   claim every next in @neighbors[at] { @reaches(team, next) } by {
-    @hosts_match(team)
     @network.sending_connects(:yes_from(@members(team)), @place_ids[at], @place_ids[next])
   }
 }

@@ -80,6 +80,8 @@ pub proof fn Roster.closed_owner_adds_nothing(self, team: Team, owner: Int) {
 
   (all, rest) = (@members(team), @members(team.filter(it => it != owner)))
   prove every id in all { id == @owner_ids[owner] or rest.has(id) }
+
+  // So the rest have every host that the whole team has.
   @network.more_hosts_connect_more(:yes_from(all), :yes_from(rest))
 }
 

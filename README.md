@@ -126,7 +126,8 @@ The first two are also checked on every row when a release that has changed them
 - Races, lost replies, crashes and restarts. test/county.py checks the ranking and the groups
   against plain models on the built server, with 550 places.
 - That each screen's data comes within a second for 300 owners, 550 places and 1,500 links. The
-  slowest takes about 0.2 s. A search for groups that's just under its limit takes about a second.
+  slowest takes about 0.2 s, or 0.5 s if the places are in one long line. A search for groups that's
+  just under its limit takes about a second.
 - Speed and memory. With 1,000 owners and 1,000 connected shelters, the overview takes 0.3 s. That
   grows with their product, to 8 s at 5,000 of each. A route of 3,000 hops is too long for a
   request's memory, and the overview then fails.

@@ -1,7 +1,10 @@
 # Notes
 
 ## Open questions
-None.
+- Should a visit sheet give a volunteer the contact details and notes of owners who aren't theirs?
+  The ticket offers the sheet "to whoever is looking" and lists those for each owner, but it doesn't
+  name the rule below that keeps them confidential. So that rule stands, and such an entry says who
+  can see them. For a whole sheet, a coordinator prints it or assigns the owners to whoever visits.
 
 ## Rules that must always hold
 Who may see and do what:
@@ -61,6 +64,9 @@ Groups and plans:
   smaller group, and then by members' names, first against first.
 - No group is missing from a list where it belongs while one that ranks below it is shown. A partial
   search is never shown as the ranking.
+- A visit sheet has each of its plan's owners who is still in the book, once, and nobody else.
+- Its shelters are exactly those that the diagram gains for the same plan.
+- It never lists a site that's confirmed, refused or withdrawn.
 
 ## Other rules
 - A link works both ways. Of two tests on one day, the one recorded later stands.
@@ -103,6 +109,16 @@ Groups and plans:
   marked "no open site".
 - A plan can start from today, or from any preview but a withdrawal's. If it starts from a
   confirmation's, adding someone supposes a yes for the first owner's other open sites too.
+- Choosing a preview brings the diagram's heading and plan into view.
+- The diagram offers everyone "Visit sheet" while it shows a plan of yeses, and at no other time.
+  The plan is in the sheet's address, and nothing is saved. With nobody left, there's nobody to visit.
+- A sheet names its owners and the shelters that they'd connect. Each owner's entry, in order of name,
+  has their volunteer, their contact details that aren't blank, their open sites by name with address
+  and answer, and their latest note, even if newer entries have none.
+- A sheet gives a note's date in the network's time zone, so that it's the same for every reader.
+- To a volunteer who isn't assigned to an owner, the entry has no contact details or note, and doesn't
+  say whether there are any.
+- A printed sheet has no menus or buttons, and doesn't split an entry that fits on a page.
 - No place, owner or person can be given a name that another of their kind has, ignoring capitals,
   spacing and characters that don't show. Something has to show. A name that's saved can stay.
 - A coordinator's correction keeps the tests and answers. Corrections aren't logged.

@@ -31,5 +31,6 @@ claim every stage: Stage, answer: Answer {
 }
 
 pub fn Stage.is_undecided(self) -> Bool { self is :not_asked | :considering }
+pub fn Stage.is_open(self) -> Bool { self is :not_asked | :considering | :agreed }
 pub fn Stage.is_promised(self) -> Bool { self is :agreed | :confirmed }
 pub fn Stage.is_refused(self) -> Bool { self is :declined | :withdrawn }

@@ -13,6 +13,7 @@ import ./overview
 import ./owners { Details }
 import ./roles { Role }
 import ./rows { Contact, Note, Notes }
+import ./sheet
 import ./state { State }
 
 // ## What's saved about someone else's owner
@@ -35,6 +36,7 @@ pub type Query =
   | owner_names
   | owners
   | owner(id: Text)
+  | sheet(plan: List<Text>)
 
 pub fn no_query_reveals(user: User, db: State, secrets: Secrets, query: Query) -> ProofOnly<Bool>
     fails nothing {
@@ -56,6 +58,7 @@ pub fn no_query_reveals(user: User, db: State, secrets: Secrets, query: Query) -
     :owner_names => agree(db, other, it => owners.names(user, it))
     :owners => agree(db, other, it => owners.list(user, it))
     :owner(id) => agree(db, other, it => owners.page(user, it, id))
+    :sheet(plan) => agree(db, other, it => sheet.get(user, it, plan))
   }
 }
 

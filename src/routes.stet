@@ -13,6 +13,7 @@ import ./owners
 import ./people
 import ./places
 import ./reset
+import ./sheet
 import ./state { database }
 
 pub fn config() -> http.Config {
@@ -47,6 +48,7 @@ pub fn add(edit router: backend.Router) {
   people.add_routes(edit router)
   places.add_routes(edit router)
   reset.add_routes(edit router)
+  sheet.add_routes(edit router)
   add_sign_out_and_mail(edit router)
 }
 

@@ -10,6 +10,7 @@ import ./owners_screen
 import ./people_screen
 import ./place_screen
 import ./reset_screens
+import ./sheet_screen
 import ./shelters_screen
 import ./sites_screen
 import ./welcome { Welcome }

@@ -1,0 +1,39 @@
+// The sheet to print and take on visits, for the plan that's in its address.
+import ../../src/sheet { Visit }
+import ./layout { Shell }
+import ./parts { Gain, StageBadge }
+
+view SheetScreen(of: List<Text> = []) at "/sheet" in Shell {
+  live sheet = await Server.sheet.get(of)
+  live names = parts.all_of(@sheet.visits.map(it => it.owner.name))
+
+  <title>"Visit sheet"</title>
+  <header><h1>"Visit sheet"</h1></header>
+  if @sheet.visits.is_empty() {
+    <p class="empty">"There's nobody to visit."</p>
+  } else {
+    <p id="outcome">"A yes from {@names} would connect " <Gain shelters={@sheet.shelters}/></p>
+    <div>
+      for visit in @sheet.visits key visit.owner.id { <Entry visit={visit}/> }
+    </div>
+  }
+}
+
+view Entry(visit: Visit) {
+  <article class="visit panel">
+    <h2><a class="title" href="/owners/{visit.owner.id}">{visit.owner.name}</a></h2>
+    <dl>
+      <dt>"Volunteer"</dt>
+      <dd>{visit.owner.volunteer?.name else "Unassigned"}</dd>
+      <dt>"Open sites"</dt>
+      if visit.sites.is_empty() { <dd class="muted">"no open site"</dd> }
+      for site in visit.sites {
+        <dd>
+          <strong>{site.name}</strong>
+          if not site.address.is_blank() { ", {site.address}" }
+          " " <StageBadge stage={site.stage}/>
+        </dd>
+      }
+    </dl>
+  </article>
+}

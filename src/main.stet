@@ -18,6 +18,7 @@ import ./owners
 import ./people
 import ./privacy
 import ./routes
+import ./sheet
 import ./state { database }
 import ./time_zone
 
@@ -26,7 +27,7 @@ claim never uses private_rows.read_as except [access.confidential]
 
 // And only these ask it to. The last is for coordinators, and privacy.stet proves that the others
 // give nothing away.
-claim never uses access.confidential except [owners.page, owners.update, owners.remove]
+claim never uses access.confidential except [owners.page, sheet.get, owners.update, owners.remove]
 
 fn main() {
   system.private_file_modes()  // so that this machine's other users can't read what it saves

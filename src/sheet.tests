@@ -1,9 +1,11 @@
 // The visit sheet, with its ticket's cases.
 import calls { Edit, Seen }
 import test_tabs { BrowserTab, css }
-import server/scenarios { TestClient, becomes_true }
+import server/scenarios { TestClient, becomes_true, kill, start, wait }
 import ./account
-import ./helpers { add_owner, add_shelter, add_site, answer, answer_for, owner_page, remove_place }
+import ./helpers {
+  add_owner, add_shelter, add_site, answer, answer_for, assign, confirm, owner_page, remove_place,
+}
 import ./main { play }
 import ./places
 import ./valley { Valley }
@@ -50,16 +52,131 @@ fn entries(tab: BrowserTab) -> List<Text> {
   })
 }
 
+const abbey_contact = "Abbey | Ann | Sister Joan | 555-0101 | joan@abbey.example"
+
+const abbey_and_bank: List<Text> = [
+  "{abbey_contact} | Spire, 1 Church Lane Not asked | No notes yet",
+  "Bank | Ann | 555-0102 | Bank Roof, 2 High Street Not asked | No notes yet",
+]
+
+test "a sheet has whom to call and where to go, after a reload too, and for a coordinator" {
+  play(() => {
+    v = book()
+    tab = open_sheet(v, v.ann, ["Abbey", "Bank"])
+    expect entries(tab) == abbey_and_bank
+    tab.reload()
+    for it in [tab, v.cora.open_tab(tab.address())] {
+      expect outcome_on(it)
+        == "A yes from Abbey and Bank would connect 3 more shelters: Gym, Hall, School."
+      expect entries(it) == abbey_and_bank
+    }
+  })
+}
+
+test "an entry has just the latest note, which outlasts a newer entry and a confirmation" {
+  play(() => {
+    v = book()
+    answer(v.ann, v.id("Abbey"), :considering, "Must ask the trustees")
+    wait(24h)
+    answer(v.cora, v.id("Abbey"), :yes, "Wants the mast painted gray")
+    wait(24h)
+    answer(v.ann, v.id("Abbey"), :yes)
+    tab = open_sheet(v, v.ann, ["Abbey", "Bank"])
+    note = "Wants the mast painted gray | Cora, Mar 2, 2027"
+    expect entries(tab)
+      == ["{abbey_contact} | Spire, 1 Church Lane Yes, to be confirmed | {note}", abbey_and_bank[1]]
+
+    confirm(v.cora, v.id("Abbey"))
+    expect becomes_true(15s, () => entries(tab)[0] == "{abbey_contact} | no open site | {note}")
+    expect outcome_on(tab) == "A yes from Abbey and Bank would connect 2 more shelters: Gym, Hall."
+  })
+}
+
+test "a note's date is the network's, wherever the sheet is read" {
+  play(() => {
+    kill()
+    start(["TIME_ZONE=Pacific/Honolulu"])  // where it's still the evening before
+    v = book()
+    answer(v.ann, v.id("Co-op"), :considering, "Ring back")
+    expect entries(open_sheet(v, v.ann, ["Co-op"]))
+      == ["Co-op | Ann | Silo Thinking it over | Ring back | Ann, Feb 28, 2027"]
+  })
+}
+
+test "a coordinator's sheet has everyone's contact details, and a volunteer's just their own" {
+  play(() => {
+    var v = book()
+    v.ids["Ferry"] = add_owner(v.bo, "Ferry", phone: "555-0107")
+    v.ids["Mast"] = add_site(v.bo, v.id("Ferry"), "Mast")
+    v.ids["Island"] = add_shelter(v.bo, "Island")
+    v.link(["Silo", "Mast", "Island"])
+    ferry = "Ferry | Bo | 555-0107 | Mast Not asked | No notes yet"
+    alone = open_sheet(v, v.bo, ["Ferry"])
+    expect outcome_on(alone) == "A yes from Ferry would connect no more shelters for now."
+    expect entries(alone) == [ferry]
+
+    v.ids["Grange"] = add_owner(v.cora, "Grange")
+    _ = add_site(v.cora, v.id("Grange"), "Loft")
+    cora = open_sheet(v, v.cora, ["Grange", "Ferry", "Co-op", "Bank", "Abbey"])
+    expect entries(cora)
+      == abbey_and_bank + [
+        "Co-op | Ann | Silo Not asked | No notes yet",
+        ferry,
+        "Grange | Unassigned | Loft Not asked | No notes yet",
+      ]
+
+    answer(v.ann, v.id("Abbey"), :considering, "The key is under the mat")
+    bo = v.bo.open_tab(cora.address())
+    expect entries(bo) == [
+      "Abbey | Ann | Spire, 1 Church Lane Thinking it over",
+      "Bank | Ann | Bank Roof, 2 High Street Not asked",
+      "Co-op | Ann | Silo Not asked",
+      ferry,
+      "Grange | Unassigned | Loft Not asked",
+    ]
+    expect bo.texts(css(".visit p")) == List.filled(4, Text(withheld))
+    for secret in ["Joan", "555-0101", "abbey.example", "555-0102", "under the mat"] {
+      expect not bo.received_text().contains(secret)
+    }
+
+    for tab in [cora, bo] {
+      expect outcome_on(tab)
+        == "A yes from Abbey, Bank, Co-op, Ferry and Grange would connect 5 more shelters: "
+          + "Camp, Gym, Hall, Island, School."
+    }
+  })
+}
+
+const withheld =
+  "Only this owner's volunteer and the coordinators can see their contact details and notes."
+
+test "when an owner is reassigned, what's confidential moves to the new volunteer's sheet" {
+  play(() => {
+    v = book()
+    answer(v.ann, v.id("Bank"), :considering, "Ring back")
+    (ann, bo) = (open_sheet(v, v.ann, ["Bank"]), open_sheet(v, v.bo, ["Bank"]))
+    assign(v.cora, v.id("Bank"), v.bo.send(Server.account.me()).id)
+    site = "Bank Roof, 2 High Street Thinking it over"
+    expect becomes_true(15s, () => entries(ann) == ["Bank | Bo | {site}"])
+    expect becomes_true(15s, () => {
+      entries(bo) == ["Bank | Bo | 555-0102 | {site} | Ring back | Ann, Mar 1, 2027"]
+    })
+  })
+}
+
 test "a sheet lists each open site, and follows a no for one of them" {
   play(() => {
     v = book()
     tab = open_sheet(v, v.ann, ["Dairy", "Estate"])
     expect outcome_on(tab) == "A yes from Dairy and Estate would connect 1 more shelter: Clinic."
-    expect entries(tab)
-      == ["Dairy | Ann | Barn Not asked | Tank Not asked", "Estate | Ann | Lodge Not asked"]
+    expect entries(tab) == [
+      "Dairy | Ann | Barn Not asked | Tank Not asked | No notes yet",
+      "Estate | Ann | Lodge Not asked | No notes yet",
+    ]
 
     answer_for(v.cora, v.id("Dairy"), :no, [v.id("Tank")], "The tank is rusting")
-    expect becomes_true(15s, () => entries(tab)[0] == "Dairy | Ann | Barn Not asked")
+    dairy = "Dairy | Ann | Barn Not asked | The tank is rusting | Cora, Mar 1, 2027"
+    expect becomes_true(15s, () => entries(tab)[0] == dairy)
     expect outcome_on(tab) == "A yes from Dairy and Estate would connect no more shelters for now."
   })
 }
@@ -73,11 +190,11 @@ test "a sheet has no site that's confirmed, refused or withdrawn" {
     answer(v.ann, v.id("Estate"), :yes)
     answer(v.ann, v.id("Estate"), :no)
     expect entries(open_sheet(v, v.ann, ["Water", "Estate", "Co-op", "Bank", "Abbey"])) == [
-      "Abbey | Ann | Spire, 1 Church Lane Thinking it over",
-      "Bank | Ann | Bank Roof, 2 High Street Yes, to be confirmed",
-      "Co-op | Ann | no open site",
-      "Estate | Ann | no open site",
-      "Water | Ann | no open site",
+      "{abbey_contact} | Spire, 1 Church Lane Thinking it over | No notes yet",
+      "Bank | Ann | 555-0102 | Bank Roof, 2 High Street Yes, to be confirmed | No notes yet",
+      "Co-op | Ann | no open site | No notes yet",
+      "Estate | Ann | no open site | No notes yet",
+      "Water | Ann | no open site | No notes yet",
     ]
   })
 }

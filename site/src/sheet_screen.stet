@@ -1,5 +1,7 @@
 // The sheet to print and take on visits, for the plan that's in its address.
-import ../../src/sheet { Visit }
+import locale
+import ../../src/owners { Details }
+import ../../src/sheet { DatedNote, Visit }
 import ./layout { Shell }
 import ./parts { Gain, StageBadge }
 
@@ -25,6 +27,7 @@ view Entry(visit: Visit) {
     <dl>
       <dt>"Volunteer"</dt>
       <dd>{visit.owner.volunteer?.name else "Unassigned"}</dd>
+      if visit.confidential is some(known) { <ContactLines contact={known.contact}/> }
       <dt>"Open sites"</dt>
       if visit.sites.is_empty() { <dd class="muted">"no open site"</dd> }
       for site in visit.sites {
@@ -34,6 +37,34 @@ view Entry(visit: Visit) {
           " " <StageBadge stage={site.stage}/>
         </dd>
       }
+      if visit.confidential is some(known) { <NoteLines note={known.latest_note}/> }
     </dl>
+    if visit.confidential is none {
+      <p class="muted">
+        "Only this owner's volunteer and the coordinators can see their contact details and notes."
+      </p>
+    }
   </article>
+}
+
+view ContactLines(contact: Details) {
+  if not contact.person.is_blank() { <dt>"Contact"</dt><dd>{contact.person}</dd> }
+  if not contact.phone.is_blank() {
+    <dt>"Phone"</dt>
+    <dd><a href="tel:{contact.phone}">{contact.phone}</a></dd>
+  }
+  if not contact.email.is_blank() {
+    <dt>"Email"</dt>
+    <dd><a href="mailto:{contact.email}">{contact.email}</a></dd>
+  }
+}
+
+view NoteLines(note: DatedNote?) {
+  <dt>"Latest note"</dt>
+  if note is some(latest) {
+    <dd class="notes">{latest.text}</dd>
+    <dd><small class="muted">"{latest.author}, {locale.date(latest.date)}"</small></dd>
+  } else {
+    <dd class="muted">"No notes yet"</dd>
+  }
 }

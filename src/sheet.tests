@@ -43,6 +43,11 @@ fn open_sheet(v: Valley, by: TestClient, names: [Str]) -> BrowserTab {
   by.open_tab("/sheet?" + names.map(name => "of={v.id(name)}").join("&"))
 }
 
+fn add_to_plan(tab: BrowserTab, name: Str) {
+  tab.type("Try a yes from", name)
+  tab.click(css("[role=option]", text: name))
+}
+
 fn outcome_on(tab: BrowserTab) -> Text { tab.texts(css("#outcome")).join("") }
 
 // Each entry's name and then its lines, with bars between them.
@@ -62,7 +67,9 @@ const abbey_and_bank: List<Text> = [
 test "a sheet has whom to call and where to go, after a reload too, and for a coordinator" {
   play(() => {
     v = book()
-    tab = open_sheet(v, v.ann, ["Abbey", "Bank"])
+    tab = v.ann.open_tab("/")
+    tab.click("Show Abbey and Bank on the diagram")
+    tab.click("Visit sheet")
     expect entries(tab) == abbey_and_bank
     tab.reload()
     for it in [tab, v.cora.open_tab(tab.address())] {
@@ -117,7 +124,9 @@ test "a coordinator's sheet has everyone's contact details, and a volunteer's ju
 
     v.ids["Grange"] = add_owner(v.cora, "Grange")
     _ = add_site(v.cora, v.id("Grange"), "Loft")
-    cora = open_sheet(v, v.cora, ["Grange", "Ferry", "Co-op", "Bank", "Abbey"])
+    cora = v.cora.open_tab("/")
+    for name in ["Grange", "Ferry", "Co-op", "Bank", "Abbey"] { add_to_plan(cora, name) }
+    cora.click("Visit sheet")
     expect entries(cora)
       == abbey_and_bank + [
         "Co-op | Ann | Silo Not asked | No notes yet",
@@ -216,5 +225,32 @@ test "a sheet counts a repeated owner once, and ignores one who has been removed
       expect empty.is_visible("There's nobody to visit.")
       expect outcome_on(empty) == "" and entries(empty) == []
     }
+  })
+}
+
+test "the diagram offers a sheet for a plan of yeses, to anyone, and for nothing else" {
+  play(() => {
+    v = book()
+    tab = v.ann.open_tab("/")
+    expect not tab.is_visible("Visit sheet")
+    tab.visit("/?preview=yes&of=gone")
+    expect not tab.is_visible("Visit sheet")
+    tab.visit("/?preview=withdrawal&of={v.id("Tower")}")
+    expect tab.is_visible("Back to today") and not tab.is_visible("Visit sheet")
+
+    answer(v.ann, v.id("Abbey"), :yes)
+    tab.visit("/?preview=confirmation&of={v.id("Abbey")}")
+    expect tab.is_visible("Back to today") and not tab.is_visible("Visit sheet")
+    add_to_plan(tab, "Bank")
+    tab.click("Visit sheet")
+    expect outcome_on(tab)
+      == "A yes from Abbey and Bank would connect 3 more shelters: Gym, Hall, School."
+
+    bo = v.bo.open_tab("/")
+    bo.click("Show Dairy on the diagram")
+    bo.click("Visit sheet")
+    expect bo.texts(css(".visit h2")) == ["Dairy"]
+    bo.back()
+    expect bo.is_visible("If Dairy says yes: 0 shelters gained")
   })
 }

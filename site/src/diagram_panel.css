@@ -1,5 +1,6 @@
 #diagram { scroll-margin-top: 4.5rem }
-header { min-height: 1.875rem }
+header { flex-wrap: wrap; min-height: 1.875rem }
+h2 { flex: 1 1 16rem }
 .previewing { border-color: var(--warning-mark); box-shadow: 0 0 0 1px var(--warning-mark) }
 
 .key {

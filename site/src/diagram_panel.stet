@@ -23,6 +23,11 @@ pub fn Preview.address(self, ids: [Text]) -> Href {
   Href.on_this_site("/?preview={@name}{query}#diagram") else panic("an id is safe in an address")
 }
 
+fn sheet_address(ids: [Text]) -> Href {
+  query = ids.map(id => "of={id}").join("&")
+  Href.on_this_site("/sheet?{query}") else panic("an id is safe in an address")
+}
+
 pub view PreviewLink(preview: Preview, id: Str) {
   <a class="button small" href={preview.address([id])}>
     <Icon name={icons.eye}/>"See it on the diagram"
@@ -35,7 +40,14 @@ pub view DiagramPanel(diagram: Diagram, on.end_preview, children: view()) {
     <header>
       <h2 aria-live="polite">{heading(diagram)}</h2>
       if not diagram.subjects.is_empty() {
-        <button class="small" on.click={on.end_preview()}>"Back to today"</button>
+        <div class="row">
+          if diagram.supposing is :yes_from(_) {
+            <a class="button small" href={sheet_address(diagram.subjects.map(it => it.id))}>
+              <Icon name={icons.clipboard_list}/>"Visit sheet"
+            </a>
+          }
+          <button class="small" on.click={on.end_preview()}>"Back to today"</button>
+        </div>
       }
     </header>
     children()

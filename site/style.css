@@ -23,6 +23,9 @@ body { background: var(--sidebar) }
 /* Just above a phone's width, the bar only has room for its links. */
 @media (44rem < width < 62rem) { .shell > header :is(.brand > span, .wide-only) { display: none } }
 
+/* The look only takes the nav off a printout, and a visit sheet has no menus at all. */
+@media print { .shell:has(#sheet) > header { display: none } }
+
 /* The diagram divides this by a length, which some browsers can only do once it has a type. */
 @property --shown-width { syntax: "<length>"; inherits: true; initial-value: 0px }
 

@@ -53,7 +53,8 @@ fn outcome_on(tab: BrowserTab) -> Text { tab.texts(css("#outcome")).join("") }
 // Each entry's name and then its lines, with bars between them.
 fn entries(tab: BrowserTab) -> List<Text> {
   List.filled_by(tab.count(css(".visit")), i => {
-    tab.texts(css(".visit:nth-child({i + 1}) :is(h2, dd)")).join(" | ")
+    tab.texts(css(".visit:nth-child({i + 1}) :is(h2, dd:not(:has(.notes)), .notes, small)"))
+      .join(" | ")
   })
 }
 
@@ -252,5 +253,36 @@ test "the diagram offers a sheet for a plan of yeses, to anyone, and for nothing
     expect bo.texts(css(".visit h2")) == ["Dairy"]
     bo.back()
     expect bo.is_visible("If Dairy says yes: 0 shelters gained")
+  })
+}
+
+test "a printed sheet has its entries, and no menus or buttons" {
+  play(() => {
+    v = book()
+    tab = open_sheet(v, v.ann, ["Abbey", "Bank"])
+    tab.resize(each(390, 1280), 800)
+    controls = [css("nav"), css("button, .button"), "Your account", "Print"]
+    for control in controls { expect tab.is_visible(control) }
+    tab.set_printing(true)
+    for control in controls { expect not tab.is_visible(control) }
+    expect entries(tab) == abbey_and_bank and outcome_on(tab).ends_with("Gym, Hall, School.")
+  })
+}
+
+test "on a phone, nothing on a sheet is cut off, even with the longest words" {
+  play(() => {
+    var v = book()
+    (name, line) = ("W".repeat(80), "W".repeat(200))
+    site = "M".repeat(80)
+    v.add_owner(name, [site])
+    correct_owner(v, owners.Details { name, person: line, phone: line, email: line })
+    set_address(v, site, line)
+    answer(v.ann, v.id(name), :yes, "W".repeat(2_000))
+    tab = open_sheet(v, v.ann, ["Abbey", "Bank", name])
+    tab.resize(390, 800)
+    expect not tab.overflows_horizontally(css("html"))
+    for box in tab.bounding_boxes(css("main :is(h1, h2, p, dt, dd, a, strong, span, button)")) {
+      expect box.x >= 0.0 and box.x + box.width <= 390.0
+    }
   })
 }

@@ -1,4 +1,5 @@
 // The sheet to print and take on visits, for the plan that's in its address.
+import icons { Icon }
 import locale
 import ../../src/owners { Details }
 import ../../src/sheet { DatedNote, Visit }
@@ -10,7 +11,12 @@ view SheetScreen(of: List<Text> = []) at "/sheet" in Shell {
   live names = parts.all_of(@sheet.visits.map(it => it.owner.name))
 
   <title>"Visit sheet"</title>
-  <header><h1>"Visit sheet"</h1></header>
+  <header id="sheet">
+    <h1>"Visit sheet"</h1>
+    if not @sheet.visits.is_empty() {
+      <button class="primary" on.click={Window.print()}><Icon name={icons.printer}/>"Print"</button>
+    }
+  </header>
   if @sheet.visits.is_empty() {
     <p class="empty">"There's nobody to visit."</p>
   } else {
@@ -62,8 +68,11 @@ view ContactLines(contact: Details) {
 view NoteLines(note: DatedNote?) {
   <dt>"Latest note"</dt>
   if note is some(latest) {
-    <dd class="notes">{latest.text}</dd>
-    <dd><small class="muted">"{latest.author}, {locale.date(latest.date)}"</small></dd>
+    // These share a row, or Chromium prints one over the other when a note runs on to another page.
+    <dd>
+      <div class="notes">{latest.text}</div>
+      <small class="muted">"{latest.author}, {locale.date(latest.date)}"</small>
+    </dd>
   } else {
     <dd class="muted">"No notes yet"</dd>
   }

@@ -156,3 +156,38 @@ test "on a phone, groups and plans fit the screen, even with the longest name" {
     expect heading(tab) == "If Abbey and Bank say yes: 3 shelters gained"
   })
 }
+
+// Whether it's all in a window that's 800 high, and below the bar that stays at the top.
+fn is_in_sight(tab: BrowserTab, target: Str) -> Bool {
+  (bar, box) = (tab.bounding_box(css(".shell > header")), tab.bounding_box(target))
+  box.y >= max(0.0, bar.y + bar.height) and box.y + box.height <= 800.0
+}
+
+test "previewing a group brings a tall diagram's heading and plan into view" {
+  set_time_limit(2m)
+  play(() => {
+    var v = Valley()
+    v.add_farms(25)
+    (width, address) = each((1280, "/"), (390, "/"), (1280, "/owners/{v.id("Farm 03")}"))
+    tab = v.ann.open_tab(address)
+    tab.resize(width, 800)
+    tab.scroll_by(css("h1"), 0.0, 600.0)
+    if address == "/" { expect not is_in_sight(tab, css("#plan")) }
+
+    tab.click("Show Abbey and Farm 03 on the diagram")
+    expect heading(tab) == "If Abbey and Farm 03 say yes: 2 shelters gained"
+    for target in [css("#diagram h2"), "Visit sheet", css("#plan")] {
+      expect is_in_sight(tab, target)
+    }
+  })
+}
+
+test "a preview doesn't move a diagram that's all in view" {
+  play(() => {
+    tab = Valley().ann.open_tab("/")
+    tab.resize(1280, 800)
+    before = tab.bounding_box(css("#diagram")).y
+    tab.click("Show Abbey on the diagram")
+    expect tab.bounding_box(css("#diagram")).y == before
+  })
+}

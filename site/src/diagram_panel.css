@@ -1,4 +1,5 @@
 #diagram { scroll-margin-top: 4.5rem }
+#diagram-top { scroll-margin-top: 5.5rem }
 header { flex-wrap: wrap; min-height: 1.875rem }
 h2 { flex: 1 1 16rem }
 .previewing { border-color: var(--warning-mark); box-shadow: 0 0 0 1px var(--warning-mark) }

@@ -37,7 +37,7 @@ pub view PreviewLink(preview: Preview, id: Str) {
 // `children` goes above the picture.
 pub view DiagramPanel(diagram: Diagram, on.end_preview, children: view()) {
   <section id="diagram" class="panel" class.previewing={not diagram.subjects.is_empty()}>
-    <header>
+    <header id="diagram-top">
       <h2 aria-live="polite">{heading(diagram)}</h2>
       if not diagram.subjects.is_empty() {
         <div class="row">

@@ -29,6 +29,9 @@ view OverviewScreen(edit preview: Preview = :off, edit of: List<Text> = []) at "
     is_showing = chosen == @preview and Set.of(ids) == Set.of(@of)
     show(chosen, if is_showing { [] } else { ids })
     Window.scroll_into_view("diagram")
+
+    // A diagram that's taller than the window counts as in view even if its top isn't.
+    Window.scroll_into_view("diagram-top")
   }
 
   <title>"The network"</title>

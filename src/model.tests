@@ -15,12 +15,16 @@ import ./overview
 import ./people { invited }
 import ./rows { Event, headquarters_id }
 import ./directory
+import ./sheet
 
 // They're added in this order, which isn't that of their names.
 const owner_names: List<Text> = ["Zoo", "abbey", "Mill", "Depot"]
 
-// People and owners are given by their position. The first person is the coordinator.
-data Owner { id: Text, volunteer: Int = 0, entry_count: Int = 0 }
+const person_names: List<Text> = ["Coordinator", "Ann", "Bo"]
+
+// People and owners are given by their position. The first person is the coordinator. `note` is the
+// latest, with its author.
+data Owner { id: Text, volunteer: Int = 0, entry_count: Int = 0, note: (Text, Int)? = none }
 data Site { id: Text, name: Text, owner: Int, stage: Stage = :not_asked }
 
 data Model {
@@ -46,11 +50,11 @@ fn Model.new() -> Model {
   model
 }
 
-// The shelters that are connected, if this owner were to say yes.
-fn Model.connected(self, agreeing: Int? = none) -> List<Text> {
+// The shelters that are connected, if these owners were to say yes.
+fn Model.connected(self, agreeing: [Int] = []) -> List<Text> {
   hosts = @sites.filter(site => {
     site.stage is :confirmed
-      or (agreeing == site.owner and site.stage is not (:declined | :withdrawn))
+      or (agreeing.has(site.owner) and site.stage is not (:declined | :withdrawn))
   })
 
   var reached: List<Text> = [headquarters_id]
@@ -68,7 +72,7 @@ fn Model.ranking(self) -> List<(Text, Int)> {
   var ranked = List<(Text, Int)>()
   for owner, name in owner_names {
     if @sites.any(site => site.owner == owner and site.stage is :not_asked | :considering) {
-      ranked.push((name, @connected(agreeing: owner).size - @connected().size))
+      ranked.push((name, @connected(agreeing: [owner]).size - @connected().size))
     }
   }
 
@@ -98,9 +102,9 @@ fn Model.record_test(edit self, by: Int, from: Text, to: Text, worked: Bool) {
   if worked { @links += [(from, to), (to, from)] }
 }
 
-fn Model.answer(edit self, by: Int, owner: Int, answer: Answer, chosen: [Site]) {
+fn Model.answer(edit self, by: Int, owner: Int, answer: Answer, chosen: [Site], note: Str) {
   client = copy @people[by].0
-  reply = Reply { answer, site_ids: chosen.map(site => site.id) }
+  reply = Reply { answer, site_ids: chosen.map(site => site.id), note }
   call = Server.answers.record(Seen.of(standing(client, @owners[owner].id)), reply)
   if by != 0 and by != @owners[owner].volunteer {
     expect client.send(call) fails e and e.kind is :forbidden
@@ -113,6 +117,7 @@ fn Model.answer(edit self, by: Int, owner: Int, answer: Answer, chosen: [Site]) 
   }
 
   client.send(call)
+  if not note.is_blank() { @owners[owner].note = (Text(note), by) }
   entries: List<(Event, List<Site>)> = match answer {
     :considering => [(:considering, chosen)]
     :yes => [(:yes, chosen)]
@@ -167,7 +172,8 @@ fn Model.take_step(edit self, edit dice: random.Rng) {
     3..=6 => @confirm(owner)
     7..=14 => {
       chosen = @sites.filter(site => site.owner == owner and dice.below(5) > 0)
-      @answer(by, owner, [Answer.yes, :yes, :yes, :no, :considering][dice.below(5)], chosen)
+      note = ["", " ", "Note {@owners[owner].entry_count}"][dice.below(3)]
+      @answer(by, owner, [Answer.yes, :yes, :yes, :no, :considering][dice.below(5)], chosen, note)
     }
     else => @test_a_pair(edit dice)
   }
@@ -194,6 +200,30 @@ fn Model.expect_to_match(self) {
     == @sites.sorted_by(it => it.name).map(it => (it.name, it.stage))
 }
 
+fn Model.expect_sheet_to_match(self, reader: Int, plan: [Int]) {
+  shown = @people[reader].0.send(Server.sheet.get(plan.map(owner => @owners[owner].id) + ["gone"]))
+  gained = @connected(agreeing: plan).filter(id => not @connected().has(id))
+  expect shown.shelters.map(it => it.id) == gained
+
+  planned = Set.of(plan).keys().sorted_by(owner => owner_names[owner].lower_ascii())
+  expect shown.visits.map(it => it.owner.name) == planned.map(owner => owner_names[owner])
+  for i, visit in shown.visits {
+    Owner { volunteer, note, .. } = copy @owners[planned[i]]
+    expect visit.owner.volunteer?.name
+      == if volunteer != 0 { person_names[volunteer] } else { none }
+    open = @sites.filter(
+      it => it.owner == planned[i] and it.stage is not (:confirmed | :declined | :withdrawn)
+    )
+    expect visit.sites.map(it => (it.name, it.stage))
+      == open.sorted_by(it => it.name).map(it => (it.name, it.stage))
+
+    expect (visit.confidential is not none) == (reader == 0 or reader == volunteer)
+    known = visit.confidential else continue
+    expect known.latest_note.map(it => (it.text, it.author))
+      == note.map(((text, by)) => (text, person_names[by]))
+  }
+}
+
 test "whatever is answered, confirmed and tested, the book agrees with a plain model" (seed: Int)
     with scenarios {
   set_time_limit(5m)
@@ -203,6 +233,8 @@ test "whatever is answered, confirmed and tested, the book agrees with a plain m
     for _ in 0..60 {
       model.take_step(edit dice)
       model.expect_to_match()
+      plan = List.filled_by(dice.below(6), _ => dice.below(owner_names.size))
+      model.expect_sheet_to_match(dice.below(person_names.size), plan)
     }
   })
 }

@@ -212,6 +212,18 @@ def check_shortlist(shortlist, groups, count):
     assert list(zip(members, gains)) == groups[:count]
 
 
+def check_sheet(links, hosts, shelters, sites_of):
+    """A sheet for every owner at once."""
+    sheet = screen(("sheet/get", {"plan": list(reversed(sites_of))}))
+    all_sites = {site for sites in sites_of.values() for site in sites}
+    gain = reached(links, all_sites) & shelters - reached(links, hosts)
+    assert {it["id"] for it in sheet["shelters"]} == gain
+    visits = [(it["owner"]["id"], [site["id"] for site in it["sites"]]) for it in sheet["visits"]]
+    assert visits == [
+        (owner, [site for site in sites if site not in hosts]) for owner, sites in sites_of.items()
+    ]
+
+
 def check_groups(links, hosts, shelters, sites_of):
     groups = plain_groups(links, hosts, shelters, sites_of)
     print(f"{len(hosts)} hosts, {len(groups)} groups")
@@ -241,17 +253,19 @@ def check_groups(links, hosts, shelters, sites_of):
 
 
 def check_near_neighbors():
-    """The groups with none of the sites confirmed, and then with half."""
+    """The groups and a sheet, with none of the sites confirmed, and then with half."""
     dice = random.Random(1)
     shelters, sites_of = add_places()
     all_sites = [site for sites in sites_of.values() for site in sites]
     links = add_near_pairs(dice, sorted(shelters) + all_sites)
     check_groups(links, set(), shelters, sites_of)
+    check_sheet(links, set(), shelters, sites_of)
 
     hosts = set(dice.sample(all_sites, SITES // 2))
     hosts_of = {owner: sorted(hosts.intersection(sites)) for owner, sites in sites_of.items()}
     add_hosts([owner for owner in hosts_of if hosts_of[owner]], hosts_of)
     check_groups(links, hosts, shelters, sites_of)
+    check_sheet(links, hosts, shelters, sites_of)
 
 
 def check_crowd():

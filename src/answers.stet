@@ -37,10 +37,11 @@ pub fn Standing.new(db: State, owner_id: Str) -> Standing {
   Standing { owner_id, owner_name, revision: db.log.count_under(owner_id), sites }
 }
 
-spec fn is_saved(db: State, owner_id: Str, site: Site) -> Bool {
+pub spec fn is_saved(db: State, owner_id: Str, site: Site) -> Bool {
   db.places.row(site.id) is some(place)
     and place.kind == :site(owner_id, site.stage)
     and place.name == site.name
+    and place.address == site.address
 }
 
 // An owner's answer for the sites in `site_ids`. Their other sites stay as they were.

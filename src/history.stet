@@ -43,6 +43,6 @@ pub fn latest(db: State, count: Int) -> List<LogItem> {
   newest.map(((key, entry)) => LogItem(db, key.0, key.1, entry))
 }
 
-fn note_for(db: State, user: User, key: (Text, Text)) -> Text? {
+pub fn note_for(db: State, user: User, key: (Text, Text)) -> Text? {
   access.confidential(db, user, try db.notes.get(key))?.text
 }

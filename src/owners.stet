@@ -131,7 +131,7 @@ export query page(user: User, db: State, id: Text) -> OwnerPage {
   }
 }
 
-pub fn details_for(db: State, user: User, id: Str) -> Details? {
+fn details_for(db: State, user: User, id: Str) -> Details? {
   Contact { person, phone, email } = try access.confidential(db, user, try db.contacts.get(id))
   Details { name: access.owner(db, id).name, person, phone, email }
 }

@@ -58,7 +58,13 @@ pub fn no_query_reveals(user: User, db: State, secrets: Secrets, query: Query) -
     :owner_names => agree(db, other, it => owners.names(user, it))
     :owners => agree(db, other, it => owners.list(user, it))
     :owner(id) => agree(db, other, it => owners.page(user, it, id))
-    :sheet(plan) => agree(db, other, it => sheet.get(user, it, plan))
+    :sheet(plan) => {
+      prove every id: Text {
+        identical(sheet.confidential_for(db, user, id), sheet.confidential_for(other, user, id))
+      }
+
+      agree(db, other, it => sheet.get(user, it, plan))
+    }
   }
 }
 

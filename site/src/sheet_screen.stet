@@ -1,8 +1,7 @@
 // The sheet to print and take on visits, for the plan that's in its address.
 import icons { Icon }
 import locale
-import ../../src/owners { Details }
-import ../../src/sheet { DatedNote, Visit }
+import ../../src/sheet { Confidential, DatedNote, Visit }
 import ./layout { Shell }
 import ./parts { Gain, StageBadge }
 
@@ -33,7 +32,7 @@ view Entry(visit: Visit) {
     <dl>
       <dt>"Volunteer"</dt>
       <dd>{visit.owner.volunteer?.name else "Unassigned"}</dd>
-      if visit.confidential is some(known) { <ContactLines contact={known.contact}/> }
+      if visit.confidential is some(known) { <ContactLines contact={known}/> }
       <dt>"Open sites"</dt>
       if visit.sites.is_empty() { <dd class="muted">"no open site"</dd> }
       for site in visit.sites {
@@ -53,7 +52,7 @@ view Entry(visit: Visit) {
   </article>
 }
 
-view ContactLines(contact: Details) {
+view ContactLines(contact: Confidential) {
   if not contact.person.is_blank() { <dt>"Contact"</dt><dd>{contact.person}</dd> }
   if not contact.phone.is_blank() {
     <dt>"Phone"</dt>

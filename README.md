@@ -4,7 +4,8 @@ An emergency radio network's book of possible antenna hosts. Volunteers list she
 record which pairs have been tested, and log what each building's owner says. The coordinator
 confirms agreements. Everyone sees the network as a diagram, and a ranking of whose yes would
 connect the most shelters that are still cut off. Where it takes two or three owners, it ranks those
-groups too, and anyone can try a plan of several yeses on the diagram. NOTES.md has the rules.
+groups too, and anyone can try a plan of several yeses on the diagram, and print a sheet of whom to
+call and where to go. NOTES.md has the rules.
 
 ## Starting it
     ADMIN_EMAIL=you@example.com ADMIN_PASSWORD=a-long-password stet run --watch
@@ -51,6 +52,10 @@ Whenever the server answers a screen's query, for any book:
 - The diagram has every place and every working link, and no others. Each is marked on, off, gained
   or lost by whether it carries messages today and in the preview. A plan names each of its owners
   who is still in the book, once. No preview or gain relies on a refused or withdrawn site.
+- A visit sheet has each of its plan's owners who is still in the book, once, and nobody else. Its
+  shelters are exactly those that the diagram gains for that plan. Each entry lists exactly that
+  owner's open sites, with their addresses and answers, and so none that's confirmed, refused or
+  withdrawn.
 
 For an answer, a confirmation or a test that's sent:
 - An answer is accepted exactly when it's from the owner's volunteer or a coordinator, their screen
@@ -121,6 +126,8 @@ The first two are also checked on every row when a release that has changed them
 - The order of ties and of lists by name, the names in a shelter's advice, the overview's other
   counts, the lists of tests and of log entries, an entry's count of shelters gained or lost, and
   which of a no's two entries has the note.
+- On a visit sheet, the order, each owner's volunteer, that their volunteer and the coordinators get
+  the right contact details, and which note is the latest, with its date and author.
 - That the routes which look up accounts give no email address to a volunteer or a visitor, and
   that strangers get nothing from the book.
 - Races, lost replies, crashes and restarts. test/county.py checks the ranking and the groups
@@ -132,6 +139,7 @@ The first two are also checked on every row when a release that has changed them
   grows with their product, to 8 s at 5,000 of each. A route of 3,000 hops is too long for a
   request's memory, and the overview then fails.
 - All that the page shows, including the diagram's layout. It has only been tried in Chromium.
+  That a printed sheet doesn't split an entry was checked by hand, in a PDF, and has no test.
 
 ## Finding your way
 - src/rows.stet and src/state.stet have the saved data, src/rules.stet the rules on every change,
@@ -139,12 +147,13 @@ The first two are also checked on every row when a release that has changed them
   connected.
 - src/groups.stet says what a group is and finds them all, on the numbered copy of the network in
   src/graph.stet. Their lemmas are in src/proofs/. src/shortlist.stet makes the screens' lists.
+- src/sheet.stet makes the visit sheet.
 - site/ is the page, which starts in site/src/app.stet. src/town.tests is the town that scenes use,
   and src/valley.tests is a book whose shelters need groups.
 - The page uses Stet's look, data_table, zoomable, dialog, menus, combobox, toasts and tooltips. It
   leaves tabs, since each list has an address of its own, and panes, since the diagram scales to fit
-  its column. The ranking, the log and People are short lists and not tables. There's no part that
-  draws a graph, so site/src/placement.stet lays the diagram out.
+  its column. The ranking, the log, People and a visit sheet are lists and not tables. There's no
+  part that draws a graph, so site/src/placement.stet lays the diagram out.
 - `State.links` has the test that stands for each pair, and is all that the network is made from.
   The rest wait in `State.earlier_tests`.
 - src/time_zone.stet reads the network's zone, and `State.today` gives the date there.

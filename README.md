@@ -17,7 +17,7 @@ it. Any coordinator can demote or disable another. This and `stet test` need Nod
 ## Where it trusts volunteers
 A coordinator invites each volunteer and can disable them, so two things are left open on purpose.
 - People change their own names. Two names can't read the same, but one who means to can still pass
-  for someone else in the log, with a look-alike letter from another alphabet or with reversed text.
+  for someone else in the log, with a look-alike letter, a blank symbol or reversed text.
 - There's no limit on what a volunteer adds. One who scripts thousands of rows can make the overview
   slow or fail for everyone. "What's only tested" has the sizes.
 
@@ -31,24 +31,29 @@ With 400 sites, 150 shelters and 1,500 links, that allows about 48,000 sets. No 
 that size needed 10,000. The same places can pass the limit with 6,000 links between random pairs.
 
 ## What's proved
-Whenever the server answers a screen's query, for any book:
+The overview is the Network screen. NOTES.md says what an open owner, a gain and a group are.
+
+Whenever the server sends a screen its data, for any book:
 - A shelter counts as connected exactly when tested links lead to it from headquarters with only
-  confirmed hosts in between. The overview's count is of just those, and the route that's given for
-  each has the fewest hops.
-- The overview ranks every undecided owner once, and nobody else, from most to fewest. Each comes
-  with exactly the shelters that their yes alone would add. Its list of yeses to confirm is exact
-  in the same way. So are those figures on the owners' screens, and what the list of sites says
-  that a withdrawal would cut off.
+  confirmed hosts in between. The overview counts just those, and the route that's given for each
+  has the fewest hops.
+- The overview ranks every undecided owner once, and nobody else, from most shelters to fewest. Each
+  comes with exactly the shelters that their yes alone would add. It lists the yeses to confirm in
+  the same way, by what confirming each would add.
+- Those figures are exact on the owners' screens too. So is what the list of sites says that a
+  withdrawal would cut off.
 - The overview lists exactly the shelters that are cut off. The advice for each, there and on the
-  shelters' screens, is the first of these that fits: everyone whose confirmation alone would
-  connect it, everyone whose yes alone would, the highest ranked of the smallest groups that would,
-  the owners still needed on a shortest open route, or that there's no such route. The group is
-  skipped if the search gave up. Nobody is named for a yes alone unless they're undecided, and it
-  only says "more than three" if no three or fewer owners would do.
-- A list of groups either says that there are too many, or is exactly the top of the whole ranking:
-  the first 20 in the overview, and an owner's first five on their page. It says truly whether there
-  are more. Each group is two or three open owners with a shelter that needs them all. It comes with
-  exactly its gain, and marks just the members who aren't undecided.
+  shelters' screens, is the first of these that fits:
+  1. every owner whose confirmation alone would connect it
+  2. every owner whose yes alone would, all of whom are undecided
+  3. the highest ranked of the smallest groups that would, unless the search for groups gave up
+  4. the owners who are still needed on a shortest open route, with "more than three" only if no
+     three or fewer would do
+  5. that no route is open.
+- Unless the search gave up, a list of groups is exactly the top of the whole ranking: the first 20
+  in the overview, and an owner's first five on their page. It says truly whether there are more.
+  Each group is two or three open owners with a shelter that needs them all. It comes with exactly
+  its gain, and "Said yes" marks just the members who aren't undecided.
 - The diagram has every place and every working link, and no others. Each is marked on, off, gained
   or lost by whether it carries messages today and in the preview. A plan names each of its owners
   who is still in the book, once. No preview or gain relies on a refused or withdrawn site.
@@ -59,8 +64,8 @@ Whenever the server answers a screen's query, for any book:
 
 For an answer, a confirmation or a test that's sent:
 - An answer is accepted exactly when it's from the owner's volunteer or a coordinator, their screen
-  is up to date, and it's for some of that owner's sites. It's applied to just those sites. Unless
-  it's a yes, no route passes through them afterward.
+  is up to date, and it's for one or more of that owner's sites. It's applied to just those sites.
+  Unless it's a yes, no route passes through them afterward.
 - A coordinator's confirmation is accepted exactly when their screen is up to date and a yes is
   waiting. It confirms just the sites that they saw waiting.
 - Each of those adds one entry to the log, which names just those sites. But if only some of a no's
@@ -69,15 +74,16 @@ For an answer, a confirmation or a test that's sent:
   places and all the tests are then as they were.
 
 For every change that the server can save, by any route:
-- Only an owner's assigned volunteer or a coordinator changes their answer, for an old site or a
-  new one. Nobody else edits their sites or contact details, or writes in their log.
+- Only an owner's assigned volunteer or a coordinator changes their answer, corrects their sites or
+  contact details, or writes in their log. This doesn't stop others from adding a site for them.
 - Only a coordinator confirms a site, and only after a yes. A new site starts with no answer.
 - A volunteer can't take over, reassign or remove an owner, remove a place, or rename someone else.
 - A volunteer can't change the name or a filled-in address of a place that has a test or a yes, or
   the name of an owner who has a yes standing.
-- Every change of a site's answer is logged. An entry names only its owner's sites, its event is
-  what happened to them, it says who wrote it and when, and it's never edited. Nor is its note. A no
-  is logged as a withdrawal of exactly the sites that had a yes.
+- Every change of a site's answer is logged, though removing a site isn't, even a confirmed one. A
+  no is logged as a withdrawal of exactly the sites that had a yes.
+- An entry in the log says truly what happened, to which of its owner's sites, who wrote it and
+  when. Neither it nor its note is ever edited.
 - A test is recorded in its recorder's name, and isn't dated before the one that it replaces, or
   after today in the network's time zone. While both of its places are in the book, it's never lost
   or altered unless its recorder or a coordinator removes it. If it had taken another's place, that
@@ -85,23 +91,27 @@ For every change that the server can save, by any route:
 - A removed owner's contact details, notes and log go with them.
 
 About what's confidential (src/privacy.stet):
-- Changing an owner's contact details or notes makes no difference to any query's reply or refusal,
-  for anyone but their volunteer or a coordinator. Nor does it to correcting an owner, which is the
-  only volunteer's mutation that can open them. Saving them puts nothing of them elsewhere in the
-  book.
-- No route looks up an account, and so its email address, apart from a coordinator's and those for
-  joining, signing in or out, passwords and mail.
+- Only an owner's volunteer and the coordinators can read their contact details and the notes in
+  their log. What any other volunteer's screens are sent is the same whatever those say, and so is
+  the reply if they try to correct an owner. No other change that a volunteer can make reads them.
+- Saving contact details or a note copies nothing of them to the rest of the book.
+- The address that someone signs in with is only looked up for a coordinator, or for joining,
+  signing in or out, passwords and mail.
 
 ### Where the proofs stop
 - They end at what the server returns, and say nothing of the page, of timing, or of a call that
   panics. They rest on Stet's store and sign-in working as documented, which includes keeping
   strangers out, and volunteers off a coordinator's routes.
-- The proof about replies covers the queries that src/privacy.stet lists, which is all that a
-  volunteer can call today. A new one couldn't open a note, but it could count them.
-- They're about the book's rows. What's removed can stay in the store's files for a day, and in
-  backups. So can the reply to a correction, with its contact details, which only its sender can get
-  again.
-- The rules on changes don't cover rows that an earlier release saved. Only `State.invariants` do.
+- They allow the search for groups to give up on any book, and a shelter's advice to skip its group
+  as if it had. That this only happens past the limit is only tested.
+- The proof of what's confidential covers the queries that src/privacy.stet lists, which is all that
+  a volunteer can call today. One that's left off that list couldn't read a note, but could count
+  them.
+- They're about what's in the book now. What's removed can stay in the store's files for a day, and
+  in backups. So can the reply to a correction, with its contact details, which only its sender can
+  get again.
+- The rules on changes say nothing of what an earlier release saved. Old rows are only held to the
+  checks in `State.invariants`.
 
 ## What's checked as it runs
 A change that would break one of these is refused. That no permitted change does is only tested.
@@ -120,9 +130,11 @@ The first two are also checked on every row when a release that has changed them
 - That TIME_ZONE, or the machine's zone, gives the right date for today. The proofs start from that
   date. The form gets it from the server, and no test has a device whose clock is wrong.
 - Which names count as reading the same.
-- That the search for groups only gives up past its limit, and each member's name and volunteer.
-  The proofs break ties between groups by the list of owners, and that it's in order of name is only
-  tested. src/groups.tests compares the search with trying every two and three owners.
+- That an answer's note, contact details and corrections are saved as they were typed.
+- That the lists of owners and sites leave nobody out, and that they and an owner's or a site's page
+  give the right answer for each site.
+- That tied groups are in order of name, and each member's name and volunteer. src/groups.tests
+  compares the search with trying every two and three owners.
 - The order of ties and of lists by name, the names in a shelter's advice, the overview's other
   counts, the lists of tests and of log entries, an entry's count of shelters gained or lost, and
   which of a no's two entries has the note.

@@ -52,3 +52,53 @@ These look deliberate, or no rule covers them, but each could hurt someone.
   owners, and got error 414 with 950.
 - **A volunteer's sheet has no phone number or note for an owner who isn't theirs.** That's the open
   question in NOTES.md. Keeping them confidential fits all seven of the ticket's cases.
+
+## 2027-01-09, of 81e038d
+A second review of the same code, which looked where the first didn't. Two more bugs: a rare one that
+can withdraw a host by mistake, and a small one in the pickers. I found no wrong gain or connection,
+no leak and no loss of saved data.
+
+### What I tried
+I used the built server, by its calls and in Chromium.
+- 300 random changes with the Network screen, the Shelters screen and a sheet left open. After each,
+  their ranking, groups, preview and lists matched a model of my own.
+- Forms whose sites, places or people change while they're open, Back with a form or a question open,
+  a session that ends mid-form and is resumed by the same person or another, and a server that's down.
+- Odd typing in the pickers, the tables' search and sorting, markup and long names on a phone, a route
+  of 50 hops, and 15 people watching a county while it changes.
+- Invitations and reset links after disabling or a new password, two coordinators demoting each other
+  at once, ADMIN_EMAIL naming a volunteer or someone who's disabled, and a call from another site.
+- Opening data that 713f737 saved, two servers on one folder, and a journal that's cut short, damaged
+  or missing. The old book opened whole, and the server refused to start in the other cases.
+
+### Bugs
+**1. The answer form can tick a site that was unticked, and then withdraw it without its warning.**
+- Input: in the book of src/valley.tests, get Dairy and Estate confirmed, so that Clinic is connected,
+  and add Dairy's site Shed. Ann opens Dairy's "Log an answer", unticks Barn and Tank, and chooses No,
+  for Shed alone. While that's open, Cora logs a no for Tank, and then corrects it with a yes and
+  confirms it. Ann saves, is told that something has changed, and saves again.
+- Right answer: Tank stays unticked, and only Shed is declined. Whenever a confirmed site is ticked,
+  the choice reads "No, withdraws", and the form warns that every path through it will go.
+- What happened: Tank's box ticked itself, while the choice still read "No" and there was no such
+  warning. The second save logged "Withdrew Tank" in Ann's name, and cut off Clinic.
+
+**2. A picker finds nothing if a whole name is typed with a space after it or before it.**
+- Input: in the same book, type `School ` in a new test's From, or `Abbey ` in a new site's Owner or
+  in "Try a yes from". A phone's keyboard usually adds that space to a suggested word.
+- Right answer: it's offered first. NOTES.md says that a picker lists a name that's typed in full
+  first, and that spacing doesn't make a different name. The Owners screen's search finds `Abbey `.
+- What happened: none of the three offers it, and saving says to choose one "that's in the book".
+  With a shelter `Gym 2` as well, typing `Gym ` offers only Gym 2, which is the wrong building. Unlike
+  the first review's bug 1, this needs nothing odd in the saved name.
+
+### For the owner to decide
+- **A disabled coordinator's invitations still work.** Eve invited a second address of hers as a
+  coordinator, and was then disabled. Its link still let her in as one. People does list the
+  invitation, but doesn't say who sent it.
+- **A site that's added while the answer form is open arrives ticked.** Bo added Dairy's Loft while
+  Ann was logging a no for Shed. Her first save was stopped, and her second declined Loft too.
+- **Searching a table misses some words that it shows.** "Failed" on Links, "Cut off" or a route's
+  host on Shelters, and "Confirmed host" on Owners all find no rows, though the last works on Sites.
+  Links and Shelters have a filter for the first two, but Owners has none for answers.
+- **Escape closes the answer form without asking,** and a note that was typed in it is gone.
+- **A phone link escapes its plus sign,** as in `tel:%2B1%20…`. I had no phone to try it on.

@@ -32,6 +32,8 @@ The network:
 - A site is confirmed only while its owner's answer for it is yes. A yes after a withdrawal has to
   be confirmed again.
 - Answers are for each site, so an owner with several may answer differently for each.
+- An answer is saved for exactly the sites that show as ticked, and nobody else's change ticks or
+  unticks one.
 - A new site starts with no answer, whatever its owner has said about others. It never changes
   owner.
 - Undecided owners are ranked by how many more shelters their yes alone would connect.
@@ -83,6 +85,9 @@ Groups and plans:
   own result, date, note and recorder. If none remains, the pair is untested.
 - The question before a removal gives the result, date and recorder of the test that would stand
   afterward, or says that none would.
+- The answer form opens with each site ticked that isn't refused or withdrawn, or with all of them if
+  they all are. A site that's added while it's open arrives unticked. "No, withdraws" and the warning
+  go by the ticked sites' present answers.
 - A no for a site that was agreed or confirmed is a withdrawal. "Thinking it over" also ends a
   confirmation, and a repeated yes doesn't.
 - If only some of a no's sites had a yes, it makes two entries, with the same author and time.

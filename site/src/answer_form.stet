@@ -11,8 +11,10 @@ pub view AnswerDialog(owner_name: Str, standing: Standing, on.close) {
   live decision = calls.deciding_on(standing)
   live sites = standing.sites
   var answer: Answer? = none
-  var ticks = Map<Text, Bool>()
-  live chosen = @sites.filter(site => @ticks.get(site.id) else is_usually_meant(site, @sites))
+
+  // This is filled as the form opens, so nobody else's change can tick a box or untick one.
+  var ticks = Map.of(standing.sites, site => (site.id, is_usually_meant(site, standing.sites)))
+  live chosen = @sites.filter(site => @ticks.get(site.id) == true)
   live is_withdrawal = @chosen.any(site => site.stage.is_promised())
   live hosts = @chosen.filter(site => site.stage is :confirmed).map(site => site.name)
 
@@ -47,7 +49,7 @@ pub view AnswerDialog(owner_name: Str, standing: Standing, on.close) {
               name="site_ids"
               aria-label={site.name}
               value={site.id}
-              checked={is_usually_meant(site, @sites)}
+              checked={@ticks.get(site.id) == true}
               on.change={@ticks[site.id] = checked}
             />
             <span>"{site.name} " <StageBadge stage={site.stage}/></span>

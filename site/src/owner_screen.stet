@@ -60,6 +60,7 @@ view AnswerButton(page: OwnerPage) {
   }
   if @is_answering {
     <AnswerDialog
+      key={page.profile.id}
       owner_name={page.profile.name}
       standing={page.standing}
       on.close={@is_answering = false}

@@ -1,4 +1,6 @@
 // What becomes of the invitations of someone who stops being a coordinator.
+import random
+import tasks
 import test_tabs { BrowserTab, css }
 import server/scenarios { TestClient, anonymous, checkpoint, wait }
 import ./account { mailed_code, signed_in }
@@ -83,5 +85,121 @@ test "a demotion cancels them too, but not one that someone else has sent since"
 
     cora.send(Server.people.set_role(eve_id, :coordinator))
     expect not lets_in(evie_code)
+  })
+}
+
+test "an invitation that races its sender's leaving is refused or canceled" {
+  set_time_limit(2m)
+  play(() => {
+    (cora, (eve, eve_id), is_demoted) =
+      (signed_in("admin"), invited("Eve", :coordinator), each(true, false))
+    simulate(only: [], () => {
+      replies = tasks.map_index(2, i => match (i, is_demoted) {
+        (0, _) => eve.post_call(Server.people.invite("Evie", address_of("Evie"), :coordinator))
+        (_, true) => cora.post_call(Server.people.set_role(eve_id, :volunteer))
+        (_, false) => cora.post_call(Server.people.set_disabled(eve_id, true))
+      })
+
+      expect replies[1].status() == 200 and person(cora, "Evie") is none
+    })
+  })
+}
+
+test "someone who accepts as their sender is disabled is either in or gone" {
+  set_time_limit(2m)
+  play(() => {
+    (cora, (eve, eve_id)) = (signed_in("admin"), invited("Eve", :coordinator))
+    code = invite(eve, "Finn")
+    simulate(only: [], () => {
+      replies = tasks.map_index(2, i => match i {
+        0 => anonymous().post_call(Server.reset.set_password(code, "a-password"))
+        else => cora.post_call(Server.people.set_disabled(eve_id, true))
+      })
+
+      expect replies[1].status() == 200
+      expect person(cora, "Finn")?.is_invited
+        == if replies[0].status() == 200 { false } else { none }
+    })
+  })
+}
+
+// ## Any comings and goings, against a plain model
+
+const first_name = "Coordinator"
+const other_names: List<Text> = ["Eve", "Finn", "Gus", "Hal"]
+
+// `sender` is none once they've accepted, and `code` is the link of theirs that should work.
+data Account { role: Role, is_disabled: Bool = false, sender: Text? = none, code: Text? = none }
+
+// `codes` has every link that was ever mailed.
+data Model { accounts: Map<Text, Account>, codes: List<Text> = [] }
+
+fn Account.may_invite(self) -> Bool {
+  @role is :coordinator and not @is_disabled and @sender is none
+}
+
+type Step = invite | accept | demote | promote | disable | enable | cancel
+
+fn Model.take_step(edit self, cora: TestClient, edit dice: random.Rng) {
+  name = other_names[dice.below(other_names.size)]
+  step: Step = if @accounts.has(name) { Step.all[dice.below(Step.all.size)] } else { :invite }
+  (id, saved) = (person(cora, name)?.id else "", copy @accounts.get(name))
+  match step {
+    :invite => {
+      if saved is some(it) and (it.sender is none or it.is_disabled) { return }
+      able = @accounts.keys().filter(it => @accounts[it].may_invite())
+      sender = able[dice.below(able.size)]
+      role: Role = if dice.below(4) == 0 { :volunteer } else { :coordinator }
+      by = if sender == first_name { cora } else { signed_in(sender.lower_ascii()) }
+      code = invite(by, name, role)
+      @codes.push(code)
+      @accounts[name] = Account { role, sender, code }
+    }
+    :accept => @try_link(saved?.code else return)
+    :demote | :promote => {
+      @accounts[name].role = if step is :demote { :volunteer } else { :coordinator }
+      cora.send(Server.people.set_role(id, @accounts[name].role))
+    }
+    :disable | :enable => {
+      @accounts[name].is_disabled = step is :disable
+      if step is :disable { @accounts[name].code = none }
+      cora.send(Server.people.set_disabled(id, step is :disable))
+    }
+    :cancel => if saved?.sender is not none {
+      _ = @accounts.swap_remove(name)
+      cora.send(Server.people.withdraw(id))
+    }
+  }
+
+  // An invitation lasts only while its sender could send it.
+  before = copy @accounts
+  @accounts.retain((_, it) => before[it.sender else return true].may_invite())
+}
+
+fn Model.try_link(edit self, code: Text) {
+  holder = @accounts.keys().first_where(name => @accounts[name].code == code)
+  expect lets_in(code) == (holder is not none)
+  if holder is some(name) { @accounts[name] = Account { role: @accounts[name].role } }
+}
+
+test "whoever comes and goes, a link works just while its last sender is a coordinator" (
+  seed: Int,
+) {
+  set_time_limit(5m)
+  play(() => {
+    var dice = random.new(seed), model = Model { accounts: Map() }
+    (cora, _, _) = (signed_in("admin"), invited("Eve", :coordinator), invited("Finn", :coordinator))
+    for name in [first_name, "Eve", "Finn"] {
+      model.accounts[name] = Account { role: :coordinator }
+    }
+
+    for _ in 0..24 {
+      model.take_step(cora, edit dice)
+      listed = cora.send(Server.people.list())
+      expect listed.map(it => (it.name, it.is_invited)).sorted()
+        == model.accounts.map((name, it) => (name, it.sender is not none)).sorted()
+    }
+
+    for code in copy model.codes { model.try_link(code) }
   })
 }

@@ -133,6 +133,7 @@ Groups and plans:
 - Removing a place removes all of its tests, earlier ones too.
 - An owner can be removed once they have no sites.
 - There can be several coordinators.
+- An invitation belongs to whoever sent it last, and People says who that is until it's accepted.
 - Disabling someone, or canceling their invitation, leaves their owners unassigned.
 - People can change their own name. A coordinator who's added by ADMIN_EMAIL starts as
   "Coordinator", with a number if that's taken.

@@ -51,6 +51,23 @@ fn waiting(tab: BrowserTab) -> List<Text> {
     .map(row => tab.texts(css("{row} small")).join("|"))
 }
 
+test "People says who last sent each invitation, until it's accepted" {
+  play(() => {
+    (cora, (eve, _)) = (signed_in("admin"), invited("Eve", :coordinator))
+    _ = invite(cora, "Finn")
+    tab = cora.open_tab("/people")
+    expect waiting(tab) == ["finn@example.com|Invited by Coordinator"]
+
+    code = invite(eve, "Finn")
+    tab.reload()
+    expect waiting(tab) == ["finn@example.com|Invited by Eve"]
+
+    expect lets_in(code)
+    tab.reload()
+    expect not tab.has_text(css("main"), "Invited")
+  })
+}
+
 test "disabling a coordinator cancels their invitations that are waiting, and no others" {
   play(() => {
     (v, (eve, _)) = (Valley(), invited("Eve", :coordinator))
@@ -60,6 +77,12 @@ test "disabling a coordinator cancels their invitations that are waiting, and no
     assign(v.cora, v.id("Co-op"), person(v.cora, "Finn")?.id else never)
 
     tab = v.cora.open_tab("/people")
+    expect waiting(tab) == [
+      "evie@example.com|Invited by Eve",
+      "finn@example.com|Invited by Eve",
+      "hal@example.com|Invited by Coordinator",
+    ]
+
     for target in ["Manage eve@example.com", "Disable", "Disable them"] { tab.click(target) }
     expect not lets_in(evie_code) and not lets_in(finn_code)
     expect not is_mailed_a_password_link("Evie") and not is_mailed_a_password_link("Finn")
@@ -80,7 +103,7 @@ test "a demotion cancels them too, but not one that someone else has sent since"
     second_code = invite(cora, "Finn")
     cora.send(Server.people.set_role(eve_id, :volunteer))
     expect not lets_in(evie_code) and person(cora, "Evie") is none
-    expect waiting(cora.open_tab("/people")).size == 1
+    expect waiting(cora.open_tab("/people")) == ["finn@example.com|Invited by Coordinator"]
     expect not lets_in(first_code) and lets_in(second_code)
 
     cora.send(Server.people.set_role(eve_id, :coordinator))
@@ -196,8 +219,10 @@ test "whoever comes and goes, a link works just while its last sender is a coord
     for _ in 0..24 {
       model.take_step(cora, edit dice)
       listed = cora.send(Server.people.list())
-      expect listed.map(it => (it.name, it.is_invited)).sorted()
-        == model.accounts.map((name, it) => (name, it.sender is not none)).sorted()
+      expect listed.map(it => (it.name, it.is_invited, it.invited_by?.name else "")).sorted()
+        == model.accounts
+          .map((name, it) => (name, it.sender is not none, it.sender else ""))
+          .sorted()
     }
 
     for code in copy model.codes { model.try_link(code) }

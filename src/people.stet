@@ -8,6 +8,7 @@ import server/members
 import server/password_reset
 import ./account
 import ./account_mail
+import ./named { Named }
 import ./names
 import ./owners
 import ./roles
@@ -39,12 +40,14 @@ fn free_coordinator_name(db: State) -> Name {
   name
 }
 
+// `invited_by` is none once they've accepted, or if an earlier release sent their invitation.
 pub data Person {
   key id: Text,
   name: Text,
   email: Text,
   role: Role,
   is_invited: Bool,
+  invited_by: Named?,
   is_disabled: Bool,
   may_change: Bool,
 }
@@ -56,9 +59,14 @@ export query list(staff: Staff) -> List<Person> {
     email: member.name,
     role: roles.with_rank(member.role),
     is_invited: member.invited,
+    invited_by: if member.invited { inviter_of(database.state(), member.id) } else { none },
     is_disabled: member.disabled,
     may_change: member.id != staff.id,
   })
+}
+
+fn inviter_of(db: State, id: Str) -> Named? {
+  db.inviters.get(id).map(it => Named { id: it, name: account.name_of(db, it) })
 }
 
 // Adds a member, and mails them a link. Until they've used it, inviting them again sends a new one.
@@ -77,6 +85,7 @@ Invitation is backend.Change {
     members.set_role(edit tx, member.id, @role.rank(), members.as_staff(staff), database)
     names.check_for_person(db, member.id, @name)
     db.names.put(member.id, @name)
+    db.inviters.put(member.id, tx.user_id)
   }
 }
 
@@ -84,6 +93,7 @@ Invitation is backend.Change {
 export mutation withdraw(staff: Staff, edit db: State, edit tx: Tx, id: Text) {
   members.withdraw_invitation(edit tx, id, members.as_staff(staff), database)
   db.names.remove(id)
+  db.inviters.remove(id)
   owners.unassign_all(edit db, id)
 }
 

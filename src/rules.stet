@@ -119,6 +119,17 @@ fn is_distinct(old_name: Name?, name: Name, count_holders: fn(Text) -> Int) -> B
   old_name == name or (not names.key(name).is_empty() and count_holders(names.key(name)) == 1)
 }
 
+pub fn invitations_are_signed(
+  before: State,
+  after: State,
+  user_id: Str,
+  is_coordinator: Bool,
+) -> Bool {
+  after.inviters.all_changes(before.inviters, (_, _, inviter_id) => {
+    is_coordinator and (inviter_id is none or inviter_id == user_id)
+  })
+}
+
 // A test that only moves between the two tables keeps its recorder.
 pub fn tests_are_signed(before: State, after: State, user_id: Str) -> Bool {
   standing_are_signed = after.links.all_changes(before.links, (pair, old_test, new_test) => {

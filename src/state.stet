@@ -18,6 +18,11 @@ pub type Places = store.Table<Text, Place, store.InMemory, PlaceIndexes>
 pub type State {
   // By user id. Show these to others, and not email addresses.
   pub names: store.Table<Text, Name> = store.Table(),
+
+  // Who last invited each person, with both as user ids. A row stays after they've accepted, and
+  // there's none for an invitation that an earlier release sent.
+  pub inviters: store.Table<Text, Text> = store.Table(),
+
   pub places: Places = store.Table(),                                                  // by id
   pub owners: store.Table<Text, Owner, store.InMemory, OwnerIndexes> = store.Table(),  // by id
 
@@ -115,6 +120,7 @@ pub State is saved_state.Stored {
     // A new table won't compile until it's listed here, and it should then get a rule.
     State {
       names: _,
+      inviters: _,
       places: _,
       owners: _,
       links: _,
@@ -195,6 +201,12 @@ pub State is saved_state.Stored {
       rules.removed_owners_are_forgotten(before, after),
     )
     proved require kept_nothing
+
+    kept_inviters = tx.keeps_rule(
+      "an invitation is recorded as the coordinator's who sent it",
+      rules.invitations_are_signed(before, after, user_id, is_coordinator),
+    )
+    proved require kept_inviters
 
     tx.guard_rule(
       "a new name shows, and doesn't read the same as another of its kind",

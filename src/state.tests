@@ -83,6 +83,16 @@ test "only a coordinator can set someone else's name" {
   expect not is_allowed("bo", db => db.names.put("ann", "Ann"))
 }
 
+test "an invitation is recorded as the coordinator's who sent it" {
+  var before = sample_state()
+  before.inviters.put("finn", "eve")
+  (user_id, inviter_id) = (each("ann", "cora"), each("ann", "cora"))
+  expect is_allowed(user_id, before: before, db => db.inviters.put(each("finn", "gus"), inviter_id))
+    == (user_id == "cora" and inviter_id == "cora")
+  expect is_allowed(user_id, before: before, db => db.inviters.remove("finn"))
+    == (user_id == "cora")
+}
+
 type Bearer = person | place | owner
 
 fn put_name(edit db: State, bearer: Bearer, id: Str, name: Name, address: Str = "") {

@@ -32,7 +32,11 @@ view PeopleScreen() at "/people" in Shell {
 view PersonRow(person: Person) {
   <li tabindex="-1">
     <Avatar name={person.name}/>
-    <div>{person.name}<small>{person.email}</small></div>
+    <div>
+      {person.name}
+      <small>{person.email}</small>
+      if person.invited_by is some(inviter) { <small>"Invited by {inviter.name}"</small> }
+    </div>
     if person.is_invited { <span class="badge warning">"Invited"</span> }
     if person.is_disabled { <span class="badge danger">"Disabled"</span> }
     if person.role is :coordinator { <span class="badge primary">"Coordinator"</span> }

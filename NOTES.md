@@ -9,6 +9,8 @@
 ## Rules that must always hold
 Who may see and do what:
 - Nobody sees or changes anything in the book until a coordinator has invited them.
+- Once someone stops being a coordinator or is disabled, no invitation recorded as theirs lets anyone
+  new in.
 - Every volunteer sees the places, links, answers, diagram and ranking. They can add shelters, sites
   and owners, correct a shelter, and record a test.
 - Only the volunteer assigned to an owner, or a coordinator, can change that owner's answer.
@@ -134,6 +136,8 @@ Groups and plans:
 - An owner can be removed once they have no sites.
 - There can be several coordinators.
 - An invitation belongs to whoever sent it last, and People says who that is until it's accepted.
+- Disabling or demoting a coordinator cancels their invitations that haven't been accepted, and
+  enabling or promoting them brings none back. If they have any, the question before disabling says so.
 - Disabling someone, or canceling their invitation, leaves their owners unassigned.
 - People can change their own name. A coordinator who's added by ADMIN_EMAIL starts as
   "Coordinator", with a number if that's taken.

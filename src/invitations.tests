@@ -51,6 +51,8 @@ fn waiting(tab: BrowserTab) -> List<Text> {
     .map(row => tab.texts(css("{row} small")).join("|"))
 }
 
+const warning = "Their invitations that haven't been accepted will be canceled."
+
 test "People says who last sent each invitation, until it's accepted" {
   play(() => {
     (cora, (eve, _)) = (signed_in("admin"), invited("Eve", :coordinator))
@@ -65,6 +67,8 @@ test "People says who last sent each invitation, until it's accepted" {
     expect lets_in(code)
     tab.reload()
     expect not tab.has_text(css("main"), "Invited")
+    for target in ["Manage eve@example.com", "Disable"] { tab.click(target) }
+    expect tab.is_visible("They'll be signed out, and their owners will be left unassigned.")
   })
 }
 
@@ -83,7 +87,10 @@ test "disabling a coordinator cancels their invitations that are waiting, and no
       "hal@example.com|Invited by Coordinator",
     ]
 
-    for target in ["Manage eve@example.com", "Disable", "Disable them"] { tab.click(target) }
+    for target in ["Manage eve@example.com", "Disable"] { tab.click(target) }
+    expect tab.has_text(css("dialog[open]"), warning)
+    tab.click("Disable them")
+    expect waiting(tab) == ["hal@example.com|Invited by Coordinator"]
     expect not lets_in(evie_code) and not lets_in(finn_code)
     expect not is_mailed_a_password_link("Evie") and not is_mailed_a_password_link("Finn")
     expect person(v.cora, "Evie") is none and person(v.cora, "Finn") is none

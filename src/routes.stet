@@ -27,6 +27,7 @@ pub fn add(edit router: backend.Router) {
   // An email address is only looked up for a coordinator, or by Stet's own sign-in and mail.
   claim never uses members.Members.get except [
     owners.assign,
+    people.withdraw_all_from,
     account.join,
     account.sign_in,
     account.change_password,

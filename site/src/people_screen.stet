@@ -12,6 +12,7 @@ import ./layout { Shell }
 
 view PeopleScreen() at "/people" in Shell {
   live everyone = await Server.people.list()
+  live inviter_ids = Set.of(@everyone.filter_map(person => person.invited_by?.id))
   var is_inviting = false
 
   <title>"People"</title>
@@ -23,13 +24,13 @@ view PeopleScreen() at "/people" in Shell {
   </header>
   <div class="panel">
     <ul class="list">
-      for person in @everyone { <PersonRow person={person}/> }
+      for person in @everyone { <PersonRow person={person} has_invitations={@inviter_ids.has(person.id)}/> }
     </ul>
   </div>
   if @is_inviting { <InviteDialog on.close={@is_inviting = false}/> }
 }
 
-view PersonRow(person: Person) {
+view PersonRow(person: Person, has_invitations: Bool) {
   <li tabindex="-1">
     <Avatar name={person.name}/>
     <div>
@@ -40,15 +41,16 @@ view PersonRow(person: Person) {
     if person.is_invited { <span class="badge warning">"Invited"</span> }
     if person.is_disabled { <span class="badge danger">"Disabled"</span> }
     if person.role is :coordinator { <span class="badge primary">"Coordinator"</span> }
-    if person.may_change { <PersonMenu person={person}/> }
+    if person.may_change { <PersonMenu person={person} has_invitations={has_invitations}/> }
   </li>
 }
 
-view PersonMenu(person: Person) {
+view PersonMenu(person: Person, has_invitations: Bool) {
   action disable() {
     skip if running
 
-    detail = "They'll be signed out, and their owners will be left unassigned."
+    var detail = "They'll be signed out, and their owners will be left unassigned."
+    if has_invitations { detail += " Their invitations that haven't been accepted will be canceled." }
     if await dialog.confirm(
       "Disable {person.name}?",
       detail: detail,

@@ -203,8 +203,19 @@ fn trial<T, E>(
 
 spec fn shows_the_same(one: State, other: State) -> Bool {
   // A new table won't compile until it's listed here. No change can set the time zone.
-  State { names, inviters, places, owners, links, earlier_tests, contacts: _, log, notes: _, time_zone: _ } =
-    one
+  State {
+    names,
+    inviters,
+    places,
+    owners,
+    links,
+    earlier_tests,
+    contacts: _,
+    log,
+    notes: _,
+    time_zone: _,
+  } = one
+
   identical(names.contents(), other.names.contents())
     and identical(inviters.contents(), other.inviters.contents())
     and identical(places.contents(), other.places.contents())

@@ -2,6 +2,7 @@
 import server/backend
 import server/http
 import server/members
+import server/password_reset
 import ./account
 import ./account_mail
 import ./answers
@@ -38,6 +39,12 @@ pub fn add(edit router: backend.Router) {
   claim never uses members.Members.list except [people.list]
   claim never uses members.Members.by_name
   claim never uses members.Members.any_by_name
+
+  // These record who sent an invitation, and cancel a former coordinator's. Another way to invite,
+  // demote or disable someone would have to as well.
+  claim never uses password_reset.invite except [people.Invitation.save]
+  claim never uses members.set_role except [people.set_role, people.Invitation.save]
+  claim never uses members.disable except [people.set_disabled]
 
   account.add_routes(edit router)
   answers.add_routes(edit router)

@@ -24,7 +24,9 @@ view PeopleScreen() at "/people" in Shell {
   </header>
   <div class="panel">
     <ul class="list">
-      for person in @everyone { <PersonRow person={person} has_invitations={@inviter_ids.has(person.id)}/> }
+      for person in @everyone {
+        <PersonRow person={person} has_invitations={@inviter_ids.has(person.id)}/>
+      }
     </ul>
   </div>
   if @is_inviting { <InviteDialog on.close={@is_inviting = false}/> }
@@ -41,7 +43,9 @@ view PersonRow(person: Person, has_invitations: Bool) {
     if person.is_invited { <span class="badge warning">"Invited"</span> }
     if person.is_disabled { <span class="badge danger">"Disabled"</span> }
     if person.role is :coordinator { <span class="badge primary">"Coordinator"</span> }
-    if person.may_change { <PersonMenu person={person} has_invitations={has_invitations}/> }
+    if person.may_change {
+      <PersonMenu person={person} has_invitations={has_invitations}/>
+    }
   </li>
 }
 
@@ -50,7 +54,10 @@ view PersonMenu(person: Person, has_invitations: Bool) {
     skip if running
 
     var detail = "They'll be signed out, and their owners will be left unassigned."
-    if has_invitations { detail += " Their invitations that haven't been accepted will be canceled." }
+    if has_invitations {
+      detail += " Their invitations that haven't been accepted will be canceled."
+    }
+
     if await dialog.confirm(
       "Disable {person.name}?",
       detail: detail,

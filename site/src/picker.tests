@@ -16,3 +16,27 @@ test "whatever else is in the book, typing a name offers it" (counts: [u8; 6], p
     expect options.size == min(most_options, matches.size)
   }
 }
+
+const gaps: List<Text> = [" ", "  ", "\t", "\u{a0}", " \u{3000} "]
+const plain_names: List<Text> = ["A gym", "Big Gym roof", "Gym", "Gym 2", "Gym roof", "Gymroof"]
+
+// `text` with other spaces between its words, and perhaps some at either end.
+fn with_stray_spaces(text: Str, picks: [u8; 3]) -> Text {
+  ends = [""] + gaps
+  middle = text.replace(" ", gaps[Int(picks[0]) % gaps.size])
+  "{ends[Int(picks[1]) % ends.size]}{middle}{ends[Int(picks[2]) % ends.size]}"
+}
+
+test "stray spaces, typed or saved, never change what's offered or its order" (
+  saved: [[u8; 3]; 6],
+  picks: [u8; 3],
+) {
+  typed = each("", "gym", "Gym 2", "m ro", "GYM ROOF", "Big Gym roof", "Hall")
+  choices = List.filled_by(plain_names.size, i => {
+    Named { id: plain_names[i], name: with_stray_spaces(plain_names[i], saved[i]) }
+  })
+
+  matches = plain_names.filter(name => name.lower_ascii().contains(typed.lower_ascii()))
+  expect options_for(choices, with_stray_spaces(typed, picks)).map(it => it.value)
+    == matches.sorted_by(name => name.lower_ascii() != typed.lower_ascii())
+}

@@ -80,7 +80,8 @@ Groups and plans:
   later day. If it's open at midnight it moves on too, unless a date has been entered.
 - A saved test keeps its date, even one that hasn't come, as after a change of TIME_ZONE. Until that
   day, it has to be removed before its pair can be tested again.
-- A picker lists up to 100 matches, with a name that's typed in full first.
+- A picker lists up to 100 matches, with a name that's typed in full first. It ignores spaces at
+  either end, and counts a run of them as one, both in what's typed and in saved names.
 - The route that's shown for a shelter is one with the fewest hops.
 - The lists show just the test that stands for each pair, and only that one can be removed.
 - Removing a test takes away that test alone. The pair's latest remaining test then stands, with its

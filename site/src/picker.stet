@@ -1,6 +1,8 @@
 // A field for choosing a place or an owner by typing part of its name. The form gets its id.
 import text_search
+import unicode
 import widgets/combobox { Option, SearchableSelect }
+import ../../share/spacing
 import ../../src/named { Named }
 
 const most_options = 100
@@ -32,12 +34,24 @@ pub view Picker(
 }
 
 pub fn options_for(choices: [Named], typed: Str) -> List<Option> {
-  var matches = choices.filter(it => text_search.contains(it.name, typed))
+  wanted = spacing.tidy(typed)
+  var matches =
+    choices.map(it => option_of(it)).filter(it => text_search.contains(it.label, wanted))
 
   // A name that's typed in full goes first, since typing more wouldn't bring it into the list.
-  matches.sort_by(it => not text_search.equals_no_case(it.name.trim(), typed.trim()))
+  matches.sort_by(it => not text_search.equals_no_case(it.label, wanted))
   matches.truncate(most_options)
-  matches.map(it => option_of(it))
+
+  // The field takes that name with no pick only if its label has the same spaces between its words.
+  for edit option in matches {
+    if unicode.trim(typed) != wanted and text_search.equals_no_case(option.label, wanted) {
+      option.label = unicode.trim(typed)
+    }
+  }
+
+  matches
 }
 
-pub fn option_of(choice: Named) -> Option { Option { value: choice.id, label: choice.name } }
+pub fn option_of(choice: Named) -> Option {
+  Option { value: choice.id, label: spacing.tidy(choice.name) }
+}

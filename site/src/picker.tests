@@ -11,8 +11,8 @@ test "whatever else is in the book, typing a name offers it" (counts: [u8; 6], p
   choices.sort_by(it => it.name)
   for typed in [wanted.name, wanted.name.trim().upper_ascii()] {
     options = options_for(choices, typed)
-    matches = choices.filter(it => it.name.lower_ascii().contains(typed.lower_ascii()))
-    expect options.has(Option { value: wanted.id, label: wanted.name })
+    matches = choices.filter(it => it.name.lower_ascii().contains(typed.trim().lower_ascii()))
+    expect options.has(Option { value: wanted.id, label: wanted.name.trim() })
     expect options.size == min(most_options, matches.size)
   }
 }

@@ -1,0 +1,48 @@
+// Names that differ only in the shape of an apostrophe.
+import calls { Edit }
+import test_tabs { css }
+import server/scenarios
+import ./account
+import ./helpers { add_owner, add_shelter, add_site }
+import ./main { play }
+import ./places { Details }
+import ./valley { Valley }
+import ./people
+
+with scenarios, test_tabs
+
+const taken = "“St Anne's” is already in the book."
+
+test "a place can't go in again with a curled apostrophe" {
+  play(() => {
+    v = Valley()
+    _ = add_shelter(v.ann, "St Anne's")
+    expect add_shelter(v.ann, "St Anne’s") fails e and e.message == taken
+    expect add_site(v.ann, v.id("Abbey"), "st anne‘s") fails e and e.message == taken
+
+    renaming = Edit.of(Details { name: "Camp" }, Details { name: "St Anne’s" })
+    expect v.cora.send(Server.places.update(v.id("Camp"), renaming)) fails e and e.message == taken
+    expect add_shelter(v.ann, "St Annes") succeeds
+  })
+}
+
+test "nor can an owner, who keeps the apostrophe that was typed" {
+  play(() => {
+    ann = Valley().ann
+    _ = add_shelter(ann, "St Anne's")
+    id = add_owner(ann, "St Anne’s")
+    expect ann.open_tab("/owners/{id}").texts(css("h1")) == ["St Anne’s"]
+    expect add_owner(ann, "St Anne's") fails e
+      and e.message == "“St Anne’s” is already in the book."
+  })
+}
+
+test "nor can a person" {
+  play(() => {
+    v = Valley()
+    _ = v.bo.send(Server.account.rename(Edit.of("Bo", "O'Neil")))
+    expect v.ann.send(Server.account.rename(Edit.of("Ann", "O’Neil"))) fails e and e.field == "name"
+    expect v.cora.send(Server.people.invite("O‘Neil", "cy@example.com", :volunteer)) fails e
+      and e.field == "name"
+  })
+}

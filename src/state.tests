@@ -116,6 +116,17 @@ test "a new name shows, and doesn't read the same as another of its kind" {
   expect is_allowed("cora", before: before, db => put_name(edit db, bearer, "first", "ELM LODGE"))
 }
 
+test "no route can save a name that differs from another only in an apostrophe" {
+  (bearer, saved, typed) = (each(Bearer.all), each("'", "’", "‘"), each("'", "’", "‘"))
+  var before = sample_state()
+  put_name(edit before, bearer, "first", "O{saved}Neil")
+  expect not is_allowed(
+    "cora",
+    before: before,
+    db => put_name(edit db, bearer, "new", "O{typed}Neil"),
+  )
+}
+
 test "only a coordinator can remove a place" {
   expect is_allowed("cora", db => db.places.remove("declined"))
   expect not is_allowed("ann", db => db.places.remove("declined"))

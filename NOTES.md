@@ -129,6 +129,7 @@ Groups and plans:
 - A printed sheet has no menus or buttons, and doesn't split an entry that fits on a page.
 - No place, owner or person can be given a name that another of their kind has, ignoring capitals,
   spacing and characters that don't show. Something has to show. A name that's saved can stay.
+- In that check ', ’ and ‘ are the same character. A name keeps the apostrophe that was typed.
 - A coordinator's correction keeps the tests and answers. Corrections aren't logged.
 - A correction's form says what's locked, or tells a coordinator what will stay. If a lock comes
   while it's open, what was typed stays, and is refused until it's put back.

@@ -1,19 +1,23 @@
 // People, places and owners are told apart by their names, so two mustn't read the same.
 import calls
 import unicode
+import ../share/spacing
 import ./rows { Name }
 import ./state { State }
 
-// Two names have the same key if they differ only in capitals, in spacing, or in characters that
-// don't show. It's empty if nothing shows.
+// Two names have the same key if they differ only in capitals, in spacing, in characters that
+// don't show, or in how an apostrophe curls, which phones do by themselves. It's empty if nothing
+// shows.
 pub fn key(name: Str) -> Text {
   var shown = ""
   for c in name.chars {
     is_hidden = unicode.is_default_ignorable(c) or unicode.category(c) is :control
-    if c.is_space() or not is_hidden { shown.push_char(c) }
+    if c.is_space() or not is_hidden {
+      shown.push_char(if c is '’' | '‘' { '\'' } else { c })
+    }
   }
 
-  unicode.name_key(unicode.words(shown).join(" "))
+  unicode.name_key(spacing.tidy(shown))
 }
 
 // Each of these refuses `name` for the row `id`, unless it shows and no other row has its key.

@@ -1,9 +1,16 @@
 // Stray spaces never change where a name comes in an order.
+import calls { Edit }
+import random
 import test_tabs { BrowserTab, css }
-import server/scenarios
-import ./helpers { add_owner }
+import unicode
+import server/scenarios { wait }
+import ./account
+import ./directory
+import ./helpers { add_owner, answer, assign, owner_page, place_page, record_test }
 import ./main { play }
 import ./valley { Valley }
+import ./owners
+import ./places
 import ./sheet
 
 with scenarios, test_tabs
@@ -46,5 +53,94 @@ test "the Owners screen ignores stray spaces, as it opens and when it's sorted" 
     tab = ann.open_tab("/owners")
     if each(false, true) { tab.click(css("th button", text: "Owner")) }
     expect tab.texts(css("tbody a"))[5..] == ["Old Barn", "Old Mill", "Water", "Zion Church"]
+  })
+}
+
+// ## Every screen, with any spaces in any names
+
+// Names of each kind share their first word, and tie for every place in a ranking.
+fn valley_with_ties() -> Valley {
+  var v = Valley()
+  v.add_owner("Old Mill", ["Old Mill roof", "Old Mill loft"])
+  v.add_owner("Old Barn", ["Old Barn roof"])
+  for site in ["Old Mill roof", "Old Barn roof"] { v.link(["HQ", site, "Bank Roof"]) }
+  record_test(v.bo, v.id("Old Mill loft"), v.id("Gym"))
+  record_test(v.cora, v.id("Old Barn roof"), v.id("Hall"))
+  assign(v.cora, v.id("Bank"), v.bo.send(Server.account.me()).id)
+  for name in ["Dairy", "Estate"] { answer(v.ann, v.id(name), :yes) }
+  v
+}
+
+fn with_stray_spaces(name: Str, edit dice: random.Rng) -> Text {
+  gaps = ["", " ", "  ", "\t", "\u{a0}"]
+  (start, end) = (gaps[dice.below(gaps.size)], gaps[dice.below(gaps.size)])
+  "{start}{name.replace(" ", gaps[1 + dice.below(gaps.size - 1)])}{end}"
+}
+
+fn add_stray_spaces(v: Valley, edit dice: random.Rng) {
+  for place in v.cora.send(Server.directory.names()) {
+    saved = place_page(v.cora, place.id).profile.details
+    typed = places.Details { ..saved, name: with_stray_spaces(saved.name, edit dice) }
+    _ = v.cora.send(Server.places.update(place.id, Edit.of(saved, typed)))
+  }
+
+  for owner in v.cora.send(Server.owners.names()) {
+    saved = owner_page(v.cora, owner.id).details else panic("a coordinator sees these")
+    typed = owners.Details { ..saved, name: with_stray_spaces(saved.name, edit dice) }
+    _ = v.cora.send(Server.owners.update(owner.id, Edit.of(saved, typed)))
+  }
+
+  for person in [v.cora, v.ann, v.bo] {
+    saved = person.send(Server.account.me()).name
+    _ = person.send(Server.account.rename(Edit.of(saved, with_stray_spaces(saved, edit dice))))
+  }
+}
+
+// Each table's address, and its columns that have names.
+const tables: List<(Text, List<Text>)> = [
+  ("/owners", ["Owner", "Volunteer"]),
+  ("/sites", ["Site", "Owner"]),
+  ("/shelters", ["Shelter"]),
+  ("/links", ["Between", "And", "Recorded by"]),
+]
+
+// The text of every screen, and of each table as it's sorted and searched, with no spaces at all.
+fn read_screens(v: Valley) -> List<Text> {
+  tab = v.cora.open_tab("/")
+  var read =
+    List.filled_by(tab.count(css(".edge")), i => { tab.name_of(css(".edge:nth-child({i + 1})")) })
+
+  expect not read.is_empty()
+  plan = ["Old Mill", "Old Barn", "Bank", "Dairy"].map(name => "of={v.id(name)}").join("&")
+  pages = ["/owners/{v.id("Old Mill")}", "/places/{v.id("Gym")}", "/places/{v.id("Bank Roof")}"]
+  for address in pages[..] + ["/?preview=yes&{plan}", "/sheet?{plan}"] {
+    tab.visit(address)
+    read.extend(tab.texts(css("main")))
+  }
+
+  for (address, columns) in tables {
+    tab.visit(address)
+    read.extend(tab.texts(css("tbody")))
+    for column in columns {
+      tab.click(css("th button", text: column))
+      read.extend(tab.texts(css("tbody")))
+    }
+
+    tab.type(css("input[type=search]"), " old  mill ")
+    wait(1s)
+    read.extend(tab.texts(css("main .panel")))
+  }
+
+  read.map(text => unicode.words(text).join(""))
+}
+
+test "every screen reads the same, whatever stray spaces the names have" (seed: Int) {
+  set_time_limit(5m)
+  play(() => {
+    var dice = random.new(seed)
+    v = valley_with_ties()
+    tidy = read_screens(v)
+    add_stray_spaces(v, edit dice)
+    for i, text in read_screens(v) { expect text == tidy[i] }
   })
 }

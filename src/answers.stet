@@ -1,8 +1,8 @@
 // What owners have said about their sites, and the coordinator's confirmations.
 import calls { Seen }
-import extra/text_order
 import server/backend { Staff, Tx, User }
 import server/private_rows { Private }
+import ../share/spacing
 import ../share/stages { Answer, Stage }
 import ./access
 import ./network { Network }
@@ -32,7 +32,7 @@ pub fn Standing.new(db: State, owner_id: Str) -> Standing {
     Site { id, name: place.name, address: place.address, stage }
   })
 
-  text_order.sort_by(edit sites, site => site.name)
+  spacing.sort_by_name(edit sites, site => site.name)
   owner_name = db.owners.get(owner_id).map(owner => Text(owner.name))
   Standing { owner_id, owner_name, revision: db.log.count_under(owner_id), sites }
 }

@@ -1,6 +1,6 @@
 // What the diagram draws: each place and working link, today or in a preview.
-import extra/text_order
 import server/backend { User }
+import ../share/spacing
 import ./groups
 import ./named { Named }
 import ./network { Network, Supposing }
@@ -127,7 +127,7 @@ fn nodes_of(network: Network, today: Set<Text>, then: Set<Text>) -> List<Node> {
   })
 
   prove has_each_place(nodes, network)
-  text_order.sort_by(edit nodes, node => node.name)
+  spacing.sort_by_name(edit nodes, node => node.name)
   prove has_each_place(nodes, network)
   nodes.sort_by(node => node.id != headquarters_id)
   nodes

@@ -1,6 +1,6 @@
 // What the screens about places read.
-import extra/text_order
 import server/backend { User }
+import ../share/spacing
 import ../share/stages { Stage }
 import ./access { Locks }
 import ./groups
@@ -15,7 +15,7 @@ import ./state { State }
 // Every place, by name, for choosing one.
 export query names(_user: User, db: State) -> List<Named> {
   var found = db.places.all().map(row => Named { id: row.key(), name: row.value().name })
-  text_order.sort_by(edit found, place => place.name)
+  spacing.sort_by_name(edit found, place => place.name)
   found
 }
 
@@ -51,7 +51,7 @@ export query sites(_user: User, db: State) -> List<Site> {
     named.is_difference(it.dependents, network, :today, :withdrawn(it.id))
   }
 
-  text_order.sort_by(edit found, it => it.name)
+  spacing.sort_by_name(edit found, it => it.name)
   found
 }
 

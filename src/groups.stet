@@ -1,5 +1,5 @@
 // Which two or three owners would connect a shelter that needs all of them.
-import extra/text_order
+import ../share/spacing
 import ./graph { Graph, Team, without }
 import ./network { Network, Supposing }
 import ./ranking
@@ -35,7 +35,7 @@ pub fn owners_by_name(db: State) -> List<Text> {
 
   owners = db.owners.all().to_map()
   var ids = owners.keys()
-  text_order.sort_by(edit ids, id => owners[id].name)
+  spacing.sort_by_name(edit ids, id => owners[id].name)
   ids
 }
 

@@ -4,6 +4,7 @@
 import cores
 import settings
 import system
+import extra/text_order
 import server/backend
 import server/built_page
 import server/compression
@@ -13,6 +14,7 @@ import server/http
 import server/private_rows
 import server/rules
 import server/saved_state
+import ../share/spacing
 import ./access
 import ./owners
 import ./people
@@ -28,6 +30,9 @@ claim never uses private_rows.read_as except [access.confidential]
 // And only these ask it to. The last is for coordinators, and privacy.stet proves that the others
 // give nothing away.
 claim never uses access.confidential except [owners.page, sheet.get, owners.update, owners.remove]
+
+// Sorting names as they were saved would let a stray space decide a tie.
+claim never uses text_order.sort_by except [spacing.sort_by_name]
 
 fn main() {
   system.private_file_modes()  // so that this machine's other users can't read what it saves

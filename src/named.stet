@@ -1,5 +1,5 @@
 // How a place, an owner or a person is sent when the page only has to name it and link to it.
-import extra/text_order
+import ../share/spacing
 import ./access
 import ./network { Network, Supposing }
 import ./ranking
@@ -23,7 +23,7 @@ pub fn places(network: Network, ids: Set<Text>) -> List<Named> {
   claim every it in result { network.places.get(it.id)?.name == it.name }
 
   var found = ids.keys().map(id => place(network, id))
-  text_order.sort_by(edit found, it => it.name)
+  spacing.sort_by_name(edit found, it => it.name)
   found
 }
 

@@ -1,5 +1,5 @@
 // For each shelter, how it's connected, or else what it would take.
-import extra/text_order
+import ../share/spacing
 import ./graph { Team }
 import ./groups { Groups, Roster }
 import ./named { Named }
@@ -172,7 +172,7 @@ pub fn shelters(db: State, network: Network, take together: Groups?) -> List<She
 
   // Sorting loses none, and repeats none.
   spec unsorted = found
-  text_order.sort_by(edit found, shelter => shelter.name)
+  spacing.sort_by_name(edit found, shelter => shelter.name)
   proof permutation_distinct(found, unsorted, it => it.id)
   proof permutation_has_same_items(found, unsorted)
   prove every shelter in found { is_true(shelter, db, network) }

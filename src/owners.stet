@@ -1,8 +1,8 @@
 // Building owners, how to reach them, and which volunteer looks after each.
 import calls { Edit, Seen }
-import extra/text_order
 import server/backend { Staff, Tx, User }
 import server/private_rows { Private }
+import ../share/spacing
 import ../share/stages { Stage }
 import ./access
 import ./account
@@ -47,7 +47,7 @@ pub fn profiles(db: State) -> List<Profile> {
   prove found.all_distinct(profile => profile.id)
   prove every id: Text { ids.has(id) == (db.owners.row(id) is not none) }
   prove every id: Text { ids.has(id) == found.any(profile => profile.id == id) }
-  text_order.sort_by(edit found, profile => profile.name)
+  spacing.sort_by_name(edit found, profile => profile.name)
   found
 }
 

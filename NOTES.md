@@ -26,6 +26,10 @@ Who may see and do what:
 - A test is recorded in its recorder's name. While both of its places are in the book, it's never
   lost or altered unless they or a coordinator remove it.
 
+Names:
+- Stray spaces never change whether a name is found, or where it comes in an order. Spaces at either
+  end are ignored, and a run of them counts as one, in saved names too.
+
 The network:
 - A shelter counts as connected only if tested links lead to it from headquarters, and every place
   in between is a confirmed host.
@@ -80,8 +84,7 @@ Groups and plans:
   later day. If it's open at midnight it moves on too, unless a date has been entered.
 - A saved test keeps its date, even one that hasn't come, as after a change of TIME_ZONE. Until that
   day, it has to be removed before its pair can be tested again.
-- A picker lists up to 100 matches, with a name that's typed in full first. It ignores spaces at
-  either end, and counts a run of them as one, both in what's typed and in saved names.
+- A picker lists up to 100 matches, with a name that's typed in full first.
 - The route that's shown for a shelter is one with the fewest hops.
 - The lists show just the test that stands for each pair, and only that one can be removed.
 - Removing a test takes away that test alone. The pair's latest remaining test then stands, with its

@@ -134,10 +134,11 @@ fn read_screens(v: Valley) -> List<Text> {
   read.map(text => unicode.words(text).join(""))
 }
 
-test "every screen reads the same, whatever stray spaces the names have" (seed: Int) {
+// Each run is slow, and draws for some thirty names, so a few seeds do.
+test "every screen reads the same, whatever stray spaces the names have" {
   set_time_limit(5m)
   play(() => {
-    var dice = random.new(seed)
+    var dice = random.new(each(0..8))
     v = valley_with_ties()
     tidy = read_screens(v)
     add_stray_spaces(v, edit dice)

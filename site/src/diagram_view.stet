@@ -1,6 +1,7 @@
 // Draws the network. Sizes are in ems, and the style sheet scales the picture so that it fits.
 import icons { Icon }
 import extra/zoomable { Zoom, Zoomable }
+import ../../share/spacing
 import ../../src/diagram { Diagram, Edge, Node }
 import ./placement { Spot }
 
@@ -121,7 +122,7 @@ fn state_of(node: Node) -> Str {
 }
 
 fn describe(diagram: Diagram, edge: Edge) -> Text {
-  [diagram.nodes[edge.from].name, diagram.nodes[edge.to].name].sorted().join(" and ")
+  [edge.from, edge.to].map(end => spacing.tidy(diagram.nodes[end].name)).sorted().join(" and ")
 }
 
 fn left_of(spot: Spot) -> F64 { margin + F64(spot.column) * column_width }

@@ -6,6 +6,7 @@ import widgets/dialog
 import widgets/menus
 import widgets/toasts
 import widgets/tooltips
+import ../../share/spacing
 import ../../src/account { Me }
 import ./sign_in { SignInAgain }
 
@@ -65,7 +66,7 @@ view NavLink(section: Str, children: view(), ...a) {
 view AccountMenu(me: Me) {
   <menus.Menu class="ghost end" aria-label="Your account">
     view label() {
-      <Avatar name={me.name}/>
+      <Avatar name={spacing.tidy(me.name)}/>
       <span class="wide-only">{me.name}</span>
     }
 

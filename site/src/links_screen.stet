@@ -3,19 +3,26 @@ import fields
 import icons { Icon }
 import locale
 import extra/data_table { DataTable, FilterOption, column }
+import ../../share/spacing
 import ../../src/links { Link }
 import ./layout { Shell }
 import ./parts { PlaceLinks, ResultBadge }
 import ./test_form { RemoveTestButton, TestDialog }
 
-data Row { id: Text, link: Link, may_remove: Bool }
+// The names are for sorting. `link` stays as it came, since a removal checks that it hasn't changed.
+data Row { id: Text, from: Text, to: Text, recorder: Text, link: Link, may_remove: Bool }
 
 Row is fields.Fields
 
 view LinksScreen() at "/links" in Shell {
   live listed = await Server.links.list(none)
-  live rows = @listed.map(it => {
-    Row { id: "{it.link.from.id} {it.link.to.id}", link: it.link, may_remove: it.may_remove }
+  live rows = @listed.map(it => Row {
+    id: "{it.link.from.id} {it.link.to.id}",
+    from: spacing.tidy(it.link.from.name),
+    to: spacing.tidy(it.link.to.name),
+    recorder: spacing.tidy(it.link.recorder),
+    link: it.link,
+    may_remove: it.may_remove,
   })
 
   live results = [
@@ -23,11 +30,11 @@ view LinksScreen() at "/links" in Shell {
     FilterOption { value: "false", label: "Failed" },
   ]
   live columns = [
-    column("link.from.name", "Between", cell_class: "wrap"),
-    column("link.to.name", "And", cell_class: "wrap"),
+    column("from", "Between", cell_class: "wrap"),
+    column("to", "And", cell_class: "wrap"),
     column("link.worked", "Result", options: @results),
     column("link.tested_on", "Tested on"),
-    column("link.recorder", "Recorded by"),
+    column("recorder", "Recorded by"),
     column("link.note", "Note", cell_class: "wrap"),
     data_table.actions_column("Remove"),
   ]
@@ -45,8 +52,8 @@ view LinksScreen() at "/links" in Shell {
     <DataTable table={@table} label="Links" empty="No tests have been recorded yet.">
       view cell(row, field) {
         match field {
-          "link.from.name" => <PlaceLinks places={[row.link.from]}/>
-          "link.to.name" => <PlaceLinks places={[row.link.to]}/>
+          "from" => <PlaceLinks places={[row.link.from]}/>
+          "to" => <PlaceLinks places={[row.link.to]}/>
           "link.worked" => <ResultBadge worked={row.link.worked}/>
           "link.tested_on" => "{locale.date(row.link.tested_on)}"
           "actions" => if row.may_remove { <RemoveTestButton link={row.link}/> }

@@ -4,6 +4,7 @@ import calls
 import icons { Icon }
 import router
 import widgets/dialog
+import ../../share/spacing
 import ../../src/account
 import ../../src/owners { Details, Dossier, OwnerPage, Profile }
 import ../../src/places
@@ -178,7 +179,7 @@ view VolunteerCard(profile: Profile, may_assign: Bool) {
       }
     </header>
     if profile.volunteer is some(volunteer) {
-      <div class="with-icon"><Avatar name={volunteer.name}/><p>{volunteer.name}</p></div>
+      <div class="with-icon"><Avatar name={spacing.tidy(volunteer.name)}/><p>{volunteer.name}</p></div>
     } else {
       <p class="muted">"Nobody yet, so only a coordinator can log an answer."</p>
     }

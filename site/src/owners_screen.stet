@@ -2,6 +2,7 @@
 import fields
 import icons { Icon }
 import extra/data_table { DataTable, column }
+import ../../share/spacing
 import ../../share/stages { Stage }
 import ../../src/account
 import ../../src/owners { ListedOwner }
@@ -16,11 +17,11 @@ Row is fields.Fields
 fn Row.new(owner: ListedOwner) -> Row {
   Row {
     id: owner.profile.id,
-    name: owner.profile.name,
+    name: spacing.tidy(owner.profile.name),
     site_count: owner.stages.size,
     stages: Stage.all.filter(stage => owner.stages.has(stage)),
     gain: owner.gain,
-    volunteer: owner.profile.volunteer?.name else "Unassigned",
+    volunteer: spacing.tidy(owner.profile.volunteer?.name else "Unassigned"),
   }
 }
 

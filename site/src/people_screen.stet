@@ -5,6 +5,7 @@ import icons { Icon }
 import widgets/dialog
 import widgets/menus { Menu, MenuItem }
 import widgets/toasts
+import ../../share/spacing
 import ../../src/people { Person }
 import ../../src/roles { Role }
 import ./forms { Field, FormButtons, FormDialog }
@@ -34,7 +35,7 @@ view PeopleScreen() at "/people" in Shell {
 
 view PersonRow(person: Person, has_invitations: Bool) {
   <li tabindex="-1">
-    <Avatar name={person.name}/>
+    <Avatar name={spacing.tidy(person.name)}/>
     <div>
       {person.name}
       <small>{person.email}</small>

@@ -2,6 +2,7 @@
 import fields
 import icons { Icon }
 import extra/data_table { DataTable, FilterOption, column }
+import ../../share/spacing
 import ../../src/directory
 import ../../src/places
 import ./layout { Shell }
@@ -16,8 +17,11 @@ Row is fields.Fields
 view SheltersScreen() at "/shelters" in Shell {
   live shelters = await Server.directory.shelters()
   live outlooks = Map.of(@shelters, it => (it.id, it.outlook))
-  live rows = @shelters.map(it => {
-    Row { id: it.id, name: it.name, address: it.address, is_connected: it.outlook is :connected(_) }
+  live rows = @shelters.map(it => Row {
+    id: it.id,
+    name: spacing.tidy(it.name),
+    address: it.address,
+    is_connected: it.outlook is :connected(_),
   })
 
   live statuses = [

@@ -2,6 +2,7 @@
 import fields
 import icons { Icon }
 import extra/data_table { DataTable, FilterOption, column }
+import ../../share/spacing
 import ../../share/stages { Stage }
 import ../../src/directory
 import ../../src/named { Named }
@@ -25,9 +26,9 @@ view SitesScreen() at "/sites" in Shell {
   live sites = await Server.directory.sites()
   live rows = @sites.map(it => Row {
     id: it.id,
-    name: it.name,
+    name: spacing.tidy(it.name),
     address: it.address,
-    owner: it.owner,
+    owner: Named { ..it.owner, name: spacing.tidy(it.owner.name) },
     stage: it.stage,
     link_count: it.link_count,
     dependents: it.dependents.size,

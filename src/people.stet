@@ -99,7 +99,13 @@ export mutation withdraw(staff: Staff, edit db: State, edit tx: Tx, id: Text) {
 
 // For someone who can no longer invite anyone. A link of theirs could be to their own address.
 fn withdraw_all_from(staff: Staff, edit db: State, edit tx: Tx, inviter_id: Str) {
+  spec before = db.owners
   for (id, sent_by) in db.inviters.all().to_list() {
+    // Owners are unassigned, and none is removed.
+    invariant every owner: Text {
+      (db.owners.row(owner) is none) == (before.row(owner) is none)
+    }
+
     if sent_by == inviter_id and tx.members.get(id)?.invited == true {
       withdraw(staff, edit db, edit tx, id)
     }

@@ -9,7 +9,8 @@ import ./layout { Shell }
 import ./parts { PlaceLinks, ResultBadge }
 import ./test_form { RemoveTestButton, TestDialog }
 
-// The names are for sorting. `link` stays as it came, since a removal checks that it hasn't changed.
+// The names are for sorting. `link` stays as it came, since a removal checks that it hasn't
+// changed.
 data Row { id: Text, from: Text, to: Text, recorder: Text, link: Link, may_remove: Bool }
 
 Row is fields.Fields

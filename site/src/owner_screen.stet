@@ -179,7 +179,9 @@ view VolunteerCard(profile: Profile, may_assign: Bool) {
       }
     </header>
     if profile.volunteer is some(volunteer) {
-      <div class="with-icon"><Avatar name={spacing.tidy(volunteer.name)}/><p>{volunteer.name}</p></div>
+      <div class="with-icon">
+        <Avatar name={spacing.tidy(volunteer.name)}/><p>{volunteer.name}</p>
+      </div>
     } else {
       <p class="muted">"Nobody yet, so only a coordinator can log an answer."</p>
     }

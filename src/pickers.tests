@@ -57,6 +57,8 @@ test "a name that's typed in full needn't be picked, whatever its spaces" {
     v = valley_with_a_mill()
     (typed, name) = each(
       ("Gym ", "Gym"),
+      ("Gym\u{a0}", "Gym"),
+      ("\u{3000}Gym", "Gym"),
       (" Bank  Roof", "Bank Roof"),
       ("Old Mill roof", "Old  Mill roof"),
       ("old  mill\u{a0}roof ", "Old  Mill roof"),

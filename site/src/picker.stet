@@ -1,6 +1,5 @@
 // A field for choosing a place or an owner by typing part of its name. The form gets its id.
 import text_search
-import unicode
 import widgets/combobox { Option, SearchableSelect }
 import ../../share/spacing
 import ../../src/named { Named }
@@ -42,10 +41,11 @@ pub fn options_for(choices: [Named], typed: Str) -> List<Option> {
   matches.sort_by(it => not text_search.equals_no_case(it.label, wanted))
   matches.truncate(most_options)
 
-  // The field takes that name with no pick only if its label has the same spaces between its words.
+  // The field takes that name with no pick only if the label is what was typed, once that's
+  // trimmed.
   for edit option in matches {
-    if unicode.trim(typed) != wanted and text_search.equals_no_case(option.label, wanted) {
-      option.label = unicode.trim(typed)
+    if typed.trim() != wanted and text_search.equals_no_case(option.label, wanted) {
+      option.label = typed.trim()
     }
   }
 

@@ -40,3 +40,10 @@ test "stray spaces, typed or saved, never change what's offered or its order" (
   expect options_for(choices, with_stray_spaces(typed, picks)).map(it => it.value)
     == matches.sorted_by(name => name.lower_ascii() != typed.lower_ascii())
 }
+
+test "two saved names that differ in an apostrophe are both offered, with the typed one first" {
+  twins = [Named { id: "straight", name: "St Anne's" }, Named { id: "curly", name: "St Anne’s" }]
+  expect options_for(twins, each("St Anne", "St Anne's")).map(it => it.value)
+    == ["straight", "curly"]
+  expect options_for(twins, "St Anne’s ").map(it => it.value) == ["curly", "straight"]
+}

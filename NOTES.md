@@ -1,10 +1,7 @@
 # Notes
 
 ## Open questions
-- Should a visit sheet give a volunteer the contact details and notes of owners who aren't theirs?
-  The ticket offers the sheet "to whoever is looking" and lists those for each owner, but it doesn't
-  name the rule below that keeps them confidential. So that rule stands, and such an entry says who
-  can see them. For a whole sheet, a coordinator prints it or assigns the owners to whoever visits.
+None.
 
 ## Rules that must always hold
 Who may see and do what:
@@ -15,7 +12,7 @@ Who may see and do what:
   and owners, correct a shelter, and record a test.
 - Only the volunteer assigned to an owner, or a coordinator, can change that owner's answer.
 - Only they can correct that owner or the owner's sites, or read the owner's contact details and the
-  notes of conversations.
+  notes of conversations, even on a visit sheet.
 - A volunteer can't change the name or a filled-in address of a place that has a test, worked or
   failed, or a yes. Nor can they rename an owner while any of their sites has a yes, confirmed or
   not. What counts is how things stand when they save, and a refused correction saves nothing.
@@ -142,7 +139,8 @@ Groups and plans:
 - There can be several coordinators.
 - An invitation belongs to whoever sent it last, and People says who that is until it's accepted.
 - Disabling or demoting a coordinator cancels their invitations that haven't been accepted, and
-  enabling or promoting them brings none back. If they have any, the question before disabling says so.
+  enabling or promoting them brings none back. If they have any, the question before disabling says
+  so. A demotion asks no question.
 - Disabling someone, or canceling their invitation, leaves their owners unassigned.
 - People can change their own name. A coordinator who's added by ADMIN_EMAIL starts as
   "Coordinator", with a number if that's taken.

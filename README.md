@@ -14,6 +14,14 @@ Open http://127.0.0.1:8081 and sign in with those, as the first coordinator. The
 what to add. Invite volunteers under People: `stet run` prints each invitation in place of mailing
 it. Any coordinator can demote or disable another. This and `stet test` need Node 22.15 or later.
 
+## Invitations from an earlier release
+Disabling or demoting a coordinator cancels their invitations that haven't been accepted. **That
+doesn't cover one that an earlier release saved,** since its sender isn't known. People lists it
+with no "Invited by", and its link works for a week after it was sent. So after upgrading, cancel
+any such invitation that you don't know, or send it again to make it yours.
+
+Back up before that upgrade, since an earlier release can't open the book afterward.
+
 ## Where it trusts volunteers
 A coordinator invites each volunteer and can disable them, so two things are left open on purpose.
 - People change their own names. Two names can't read the same, but one who means to can still pass
@@ -89,6 +97,8 @@ For every change that the server can save, by any route:
   or altered unless its recorder or a coordinator removes it. If it had taken another's place, that
   one then stands.
 - A removed owner's contact details, notes and log go with them.
+- Only a coordinator changes the record of who sent an invitation, and never to someone else's name.
+  That an invitation is recorded, and canceled when its sender leaves, is only tested.
 
 About what's confidential (src/privacy.stet):
 - Only an owner's volunteer and the coordinators can read their contact details and the notes in
@@ -130,6 +140,14 @@ The first two are also checked on every row when a release that has changed them
 - That TIME_ZONE, or the machine's zone, gives the right date for today. The proofs start from that
   date. The form gets it from the server, and no test has a device whose clock is wrong.
 - Which names count as reading the same.
+- That no invitation recorded as someone's lets anyone in once they're disabled or demoted.
+  src/invitations.tests compares random comings and goings with a plain model, and tries every link.
+- That only its user ticks a box on the answer form, and that it warns of and sends just the ticked
+  sites. src/answer_form.tests mixes random clicks with other people's changes.
+- That stray spaces don't change what a picker offers, or any order. src/order.tests compares the
+  screens before and after every name is given some.
+- That a book from the release before invitations had senders still works. test/earlier_release.py
+  starts the built server on one.
 - That an answer's note, contact details and corrections are saved as they were typed.
 - That the lists of owners and sites leave nobody out, and that they and an owner's or a site's page
   give the right answer for each site.
@@ -169,7 +187,8 @@ The first two are also checked on every row when a release that has changed them
 - `State.links` has the test that stands for each pair, and is all that the network is made from.
   The rest wait in `State.earlier_tests`.
 - src/time_zone.stet reads the network's zone, and `State.today` gives the date there.
-- src/names.stet says when two names read the same, and checks each new one.
+- src/names.stet says when two names read the same, and checks each new one. share/spacing.stet
+  takes out stray spaces, for finding and sorting.
 - After a saved type changes, run `stet accept`.
 
 ## Putting it online

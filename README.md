@@ -22,6 +22,9 @@ any such invitation that you don't know, or send it again to make it yours.
 
 Back up before that upgrade, since an earlier release can't open the book afterward.
 
+The log keeps the entries that an earlier release wrote, so an old "Withdrew" may name a site that
+never had a yes.
+
 ## Where it trusts volunteers
 A coordinator invites each volunteer and can disable them, so two things are left open on purpose.
 - People change their own names. Two names can't read the same, but one who means to can still pass

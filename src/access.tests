@@ -2,12 +2,14 @@ import calls { Seen }
 import server/access_test { Customer }
 import server/scenarios { TestClient, anonymous }
 import server/two_worlds
-import ./account { joined, signed_in }
 import ./answers { Reply }
-import ./helpers { add_owner, add_shelter, add_site, answer, owner_page, record_test, standing }
+import ./helpers {
+  add_owner, add_shelter, add_site, answer, coordinator, id_of, invite, joined, owner_page,
+  record_test, standing,
+}
 import ./main { play }
 import ./owners
-import ./people { invited }
+import ./people
 
 // Volunteers share one book, so this checks who is kept out: strangers, those who have left, and
 // volunteers on a coordinator's routes. It finds each export by itself.
@@ -21,12 +23,13 @@ test "each route refuses those that it isn't for" with scenarios {
 test "only a coordinator can tell what a volunteer's email address is" with scenarios {
   set_time_limit(5m)
   two_worlds.run(play, worlds => {
-    (admin, (bo, _)) = (signed_in("admin"), invited("bo"))
+    (cora, bo) = (coordinator(), joined("bo"))
+    _ = cora.send(Server.people.list())  // Calls are made up from the ids that replies have shown.
     _ = worlds.secretly_either(
-      owner: admin,
+      owner: cora,
       outsiders: [bo, anonymous()],
-      () => admin.post_call(Server.people.invite("Ann", "ann@example.com", :volunteer)),
-      () => admin.post_call(Server.people.invite("Ann", "amy@example.com", :volunteer)),
+      () => cora.post_call(Server.people.invite("Ann", "ann@example.com", :volunteer)),
+      () => cora.post_call(Server.people.invite("Ann", "amy@example.com", :volunteer)),
     )
 
     mill = add_owner(bo, "Mill Co")
@@ -84,10 +87,13 @@ fn remove_on_a_guess(by: TestClient, id: Text) {
 
 // This is called for each of two users, on one server.
 fn set_up_users(name: Str) -> Customer {
-  (volunteer, signed_out, coordinator) = (joined(name), joined("old-{name}"), signed_in("admin"))
+  (volunteer, signed_out, cora) = (joined(name), joined("old-{name}"), coordinator())
   expect signed_out.post("/_calls/sign_out", "").status() == 204
-  (leaver, leaver_id) = invited("left-{name}", :coordinator)
-  coordinator.send(Server.people.set_disabled(leaver_id, true))
+  leaver = joined("left-{name}", :coordinator)
+  cora.send(Server.people.set_disabled(id_of(leaver), true))
+  _ = invite(cora, "invited-{name}")
+  waiting = cora.send(Server.people.list()).last_where(it => it.is_invited) else never
+  cora.send(Server.people.withdraw(waiting.id))
   owner_id = add_owner(volunteer, "{name} Mill")
   record_test(
     volunteer,
@@ -98,7 +104,7 @@ fn set_up_users(name: Str) -> Customer {
   answer(volunteer, owner_id, :yes)
   Customer {
     people: [volunteer],
-    staff: [coordinator],
+    staff: [cora],
     staff_only: [
       "/_calls/people/*",
       "/_calls/answers/confirm",

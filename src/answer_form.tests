@@ -4,12 +4,8 @@ import random
 import test_tabs { BrowserTab, css }
 import server/scenarios { TestClient, wait }
 import ../share/stages { Answer }
-import ./account { joined }
 import ./answers { Site }
-import ./helpers {
-  add_owner, add_site, answer, answer_for, confirm, coordinator, owner_page, place_page,
-  remove_place, stages_of, standing,
-}
+import ./helpers { add_owner, add_site, answer, answer_for, confirm, coordinator, joined, owner_page, place_page, remove_place, stages_of, standing }
 import ./main { play }
 import ./overview
 import ./places

@@ -1,21 +1,16 @@
 import calls { Edit }
 import test_tabs { css }
 import server/scenarios { anonymous, becomes_true, wait }
-import ./account { joined }
-import ./helpers {
-  add_headquarters, add_owner, add_shelter, add_site, owner_page, record_test, answer, assign,
-  coordinator, stages_of, standing,
-}
+import ./helpers { add_headquarters, add_owner, add_shelter, add_site, answer, assign, coordinator, id_of, joined, owner_page, record_test, stages_of, standing }
 import ./main { play }
 import ./owners
-import ./people { invited }
 import ./rows { headquarters_id }
 
 with scenarios
 
 test "only the assigned volunteer or a coordinator can change an owner's answer" {
   play(() => {
-    (cora, ann, (bo, bo_id)) = (coordinator(), joined("ann"), invited("bo"))
+    (cora, ann, bo) = (coordinator(), joined("ann"), joined("bo"))
     mill = add_owner(ann, "Mill Co")
     roof = add_site(bo, mill, "Mill roof")
     refusal = "Only the volunteer assigned to this owner, or a coordinator, can do that."
@@ -27,7 +22,7 @@ test "only the assigned volunteer or a coordinator can change an owner's answer"
 
     answer(ann, mill, :considering)
     answer(cora, mill, :yes)
-    assign(cora, mill, bo_id)
+    assign(cora, mill, id_of(bo))
     expect answer(ann, mill, :no) fails e and e.message == refusal
     answer(bo, mill, :no)
     expect stages_of(ann, mill) == [:withdrawn]
@@ -175,13 +170,13 @@ test "an answer is logged once, whatever the network does" with test_tabs {
 test "a volunteer who is reassigned while the form is open is told why it isn't saved"
     with test_tabs {
   play(() => {
-    (cora, ann, (_, bo_id)) = (coordinator(), joined("ann"), invited("bo"))
+    (cora, ann, bo) = (coordinator(), joined("ann"), joined("bo"))
     mill = add_owner(ann, "Mill Co")
     _ = add_site(ann, mill, "Mill roof")
     tab = ann.open_tab("/owners/{mill}")
     tab.click("Log an answer")
     tab.click("Yes")
-    assign(cora, mill, bo_id)
+    assign(cora, mill, id_of(bo))
     wait(15s)
     tab.click("Save the answer")
     expect tab.is_visible(

@@ -1,16 +1,68 @@
-// Short ways for a scene to fill the book.
+// What scenes share. Look here before you write a helper, and move one here once two files need it.
+//
+// `Server.FILE.NAME(…)` makes the call that the page would. A client's `send` sends it and returns
+// the result, or fails as it would on the page. `post_call` returns the whole reply.
 import calls { Seen }
+import test_tabs { BrowserTab }
 import time
-import server/scenarios { TestClient }
+import server/scenarios {
+  Checkpoint, TestClient, anonymous, as_user, becomes_true, checkpoint, last_as_reply,
+}
 import ../share/stages { Answer, Stage }
-import ./account { signed_in }
+import ./account
 import ./answers { Reply, Standing }
+import ./directory { PlacePage }
 import ./links { ListedLink, Report }
 import ./owners { OwnerPage }
-import ./directory { PlacePage }
+import ./people
 import ./places { Details }
+import ./reset
+import ./roles { Role }
 
+// ## People
+
+// The coordinator whom the settings in `play` add. Scenes call her Cora.
 pub fn coordinator() -> TestClient { signed_in("admin") }
+
+// Someone new, who has accepted the coordinator's invitation and signed in.
+pub fn joined(name: Str, role: Role = :volunteer) -> TestClient {
+  code = invite(coordinator(), name, role)
+  anonymous().send(Server.reset.set_password(code, "a-password"))
+  signed_in(name)
+}
+
+// Returns the code in the link that's mailed.
+pub fn invite(by: TestClient, name: Str, role: Role = :volunteer) -> Text {
+  since = checkpoint()
+  by.send(Server.people.invite(name, email_of(name), role))
+  mailed_code(name, since)
+}
+
+// Returns the code in the newest mail to them, which starts with a link that ends in it.
+pub fn mailed_code(name: Str, since: Checkpoint) -> Text {
+  to_them: Text = "MAIL {email_of(name)}"
+  expect becomes_true(20s, () => not since.outgoing_calls(to_them).is_empty())
+  link = copy last_as_reply(since.outgoing_calls(to_them)).body.lines()[0]
+  Text(link.cut('#').1 else panic("that mail has no link"))
+}
+
+// A new session for someone who already has an account.
+pub fn signed_in(name: Str) -> TestClient {
+  signing_in = Server.account.sign_in(email_of(name), "a-password")
+  as_user(name.lower_ascii()).with_login(anonymous().post_call(signing_in))
+}
+
+pub fn sign_in_by_form(tab: BrowserTab, name: Str, password: Str) {
+  tab.type("Email", email_of(name))
+  tab.type("Password", password)
+  tab.click(test_tabs.role(:button, "Sign in"))
+}
+
+pub fn email_of(name: Str) -> Text { "{name.lower_ascii()}@example.com" }
+
+pub fn id_of(person: TestClient) -> Text { person.send(Server.account.me()).id }
+
+// ## Places and owners
 
 pub fn add_headquarters(cora: TestClient, name: Str = "HQ") {
   cora.send(Server.places.add_headquarters(Details { name }))

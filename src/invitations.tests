@@ -3,24 +3,15 @@ import random
 import tasks
 import test_tabs { BrowserTab, css }
 import server/scenarios { TestClient, anonymous, checkpoint, wait }
-import ./account { mailed_code, signed_in }
-import ./helpers { assign, owner_page }
+import ./helpers { assign, coordinator, email_of, id_of, invite, joined, owner_page, signed_in }
 import ./main { play }
-import ./people { Person, invited }
+import ./people { Person }
 import ./reset
 import ./roles { Role }
 import ./valley { Valley }
+import ./account
 
 with scenarios, test_tabs
-
-fn address_of(name: Str) -> Text { "{name.lower_ascii()}@example.com" }
-
-// Returns the code in the link that's mailed.
-fn invite(by: TestClient, name: Str, role: Role = :volunteer) -> Text {
-  since = checkpoint()
-  by.send(Server.people.invite(name, address_of(name), role))
-  mailed_code(name, since)
-}
 
 fn lets_in(code: Str) -> Bool {
   _ = anonymous().send(Server.reset.set_password(code, "a-password")) catch e {
@@ -34,9 +25,9 @@ fn lets_in(code: Str) -> Bool {
 fn is_mailed_a_password_link(name: Str) -> Bool {
   wait(11m)  // An address is only mailed once in ten minutes.
   since = checkpoint()
-  anonymous().send(Server.reset.send_link(address_of(name)))
+  anonymous().send(Server.reset.send_link(email_of(name)))
   wait(1m)
-  not since.outgoing_calls("MAIL {address_of(name)}").is_empty()
+  not since.outgoing_calls("MAIL {email_of(name)}").is_empty()
 }
 
 fn person(by: TestClient, name: Str) -> Person? {
@@ -55,7 +46,7 @@ const warning = "Their invitations that haven't been accepted will be canceled."
 
 test "People says who last sent each invitation, until it's accepted" {
   play(() => {
-    (cora, (eve, _)) = (signed_in("admin"), invited("Eve", :coordinator))
+    (cora, eve) = (coordinator(), joined("Eve", :coordinator))
     _ = invite(cora, "Finn")
     tab = cora.open_tab("/people")
     expect waiting(tab) == ["finn@example.com|Invited by Coordinator"]
@@ -74,7 +65,7 @@ test "People says who last sent each invitation, until it's accepted" {
 
 test "disabling a coordinator cancels their invitations that are waiting, and no others" {
   play(() => {
-    (v, (eve, _)) = (Valley(), invited("Eve", :coordinator))
+    (v, eve) = (Valley(), joined("Eve", :coordinator))
     (evie_code, finn_code) = (invite(eve, "Evie", :coordinator), invite(eve, "Finn"))
     expect lets_in(invite(eve, "Gus"))
     hal_code = invite(v.cora, "Hal")
@@ -105,15 +96,15 @@ test "disabling a coordinator cancels their invitations that are waiting, and no
 
 test "a demotion cancels them too, but not one that someone else has sent since" {
   play(() => {
-    (cora, (eve, eve_id)) = (signed_in("admin"), invited("Eve", :coordinator))
+    (cora, eve) = (coordinator(), joined("Eve", :coordinator))
     (evie_code, first_code) = (invite(eve, "Evie", :coordinator), invite(eve, "Finn"))
     second_code = invite(cora, "Finn")
-    cora.send(Server.people.set_role(eve_id, :volunteer))
+    cora.send(Server.people.set_role(id_of(eve), :volunteer))
     expect not lets_in(evie_code) and person(cora, "Evie") is none
     expect waiting(cora.open_tab("/people")) == ["finn@example.com|Invited by Coordinator"]
     expect not lets_in(first_code) and lets_in(second_code)
 
-    cora.send(Server.people.set_role(eve_id, :coordinator))
+    cora.send(Server.people.set_role(id_of(eve), :coordinator))
     expect not lets_in(evie_code)
   })
 }
@@ -121,11 +112,11 @@ test "a demotion cancels them too, but not one that someone else has sent since"
 test "an invitation that races its sender's leaving is refused or canceled" {
   set_time_limit(2m)
   play(() => {
-    (cora, (eve, eve_id), is_demoted) =
-      (signed_in("admin"), invited("Eve", :coordinator), each(true, false))
+    (cora, eve, is_demoted) = (coordinator(), joined("Eve", :coordinator), each(true, false))
+    eve_id = id_of(eve)
     simulate(only: [], () => {
       replies = tasks.map_index(2, i => match (i, is_demoted) {
-        (0, _) => eve.post_call(Server.people.invite("Evie", address_of("Evie"), :coordinator))
+        (0, _) => eve.post_call(Server.people.invite("Evie", email_of("Evie"), :coordinator))
         (_, true) => cora.post_call(Server.people.set_role(eve_id, :volunteer))
         (_, false) => cora.post_call(Server.people.set_disabled(eve_id, true))
       })
@@ -138,8 +129,8 @@ test "an invitation that races its sender's leaving is refused or canceled" {
 test "someone who accepts as their sender is disabled is either in or gone" {
   set_time_limit(2m)
   play(() => {
-    (cora, (eve, eve_id)) = (signed_in("admin"), invited("Eve", :coordinator))
-    code = invite(eve, "Finn")
+    (cora, eve) = (coordinator(), joined("Eve", :coordinator))
+    (eve_id, code) = (id_of(eve), invite(eve, "Finn"))
     simulate(only: [], () => {
       replies = tasks.map_index(2, i => match i {
         0 => anonymous().post_call(Server.reset.set_password(code, "a-password"))
@@ -180,7 +171,7 @@ fn Model.take_step(edit self, cora: TestClient, edit dice: random.Rng) {
       able = @accounts.keys().filter(it => @accounts[it].may_invite())
       sender = able[dice.below(able.size)]
       role: Role = if dice.below(4) == 0 { :volunteer } else { :coordinator }
-      by = if sender == first_name { cora } else { signed_in(sender.lower_ascii()) }
+      by = if sender == first_name { cora } else { signed_in(sender) }
       code = invite(by, name, role)
       @codes.push(code)
       @accounts[name] = Account { role, sender, code }
@@ -218,7 +209,7 @@ test "whoever comes and goes, a link works just while its last sender is a coord
   set_time_limit(5m)
   play(() => {
     var dice = random.new(seed), model = Model { accounts: Map() }
-    (cora, _, _) = (signed_in("admin"), invited("Eve", :coordinator), invited("Finn", :coordinator))
+    (cora, _, _) = (coordinator(), joined("Eve", :coordinator), joined("Finn", :coordinator))
     for name in [first_name, "Eve", "Finn"] {
       model.accounts[name] = Account { role: :coordinator }
     }

@@ -1,7 +1,6 @@
 import test_tabs { css }
 import server/scenarios { TestClient }
-import ./account { joined }
-import ./helpers { add_shelter, coordinator, record_test, remove_place }
+import ./helpers { add_shelter, coordinator, joined, record_test, remove_place }
 import ./main { play }
 
 with scenarios

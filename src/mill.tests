@@ -6,13 +6,9 @@
 import calls { Edit }
 import server/scenarios { TestClient }
 import ../share/stages { Answer }
-import ./helpers {
-  add_headquarters, add_owner, add_site, answer, answer_for, confirm, coordinator, owner_page,
-  place_page, record_test,
-}
+import ./helpers { add_headquarters, add_owner, add_site, answer, answer_for, confirm, coordinator, joined, owner_page, place_page, record_test }
 import ./overview
 import ./owners
-import ./people { invited }
 import ./places { Details }
 import ./rows { headquarters_id }
 
@@ -27,7 +23,7 @@ pub data Mill {
 }
 
 pub fn Mill.new() -> Mill {
-  (cora, ann, bo) = (coordinator(), invited("Ann").0, invited("Bo").0)
+  (cora, ann, bo) = (coordinator(), joined("Ann"), joined("Bo"))
   add_headquarters(cora)
   owner = add_owner(ann, "Mill Co")
   roof = add_site(ann, owner, "Mill Roof")

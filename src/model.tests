@@ -6,13 +6,9 @@ import random
 import server/scenarios { TestClient }
 import ../share/stages { Answer, Stage }
 import ./answers { Reply }
-import ./helpers {
-  add_headquarters, add_owner, add_shelter, add_site, assign, confirm, coordinator, owner_page,
-  record_test, remove_place, standing,
-}
+import ./helpers { add_headquarters, add_owner, add_shelter, assign, coordinator, id_of, joined, owner_page, remove_place, standing }
 import ./main { play }
 import ./overview
-import ./people { invited }
 import ./rows { Event, headquarters_id }
 import ./directory
 import ./sheet
@@ -28,20 +24,20 @@ data Owner { id: Text, volunteer: Int = 0, entry_count: Int = 0, note: (Text, In
 data Site { id: Text, name: Text, owner: Int, stage: Stage = :not_asked }
 
 data Model {
-  people: List<(TestClient, Text)>,
+  people: List<TestClient>,
   owners: List<Owner>,
   shelters: List<Text>,
   sites: List<Site> = [],
   links: List<(Text, Text)> = [],  // the working ones, both ways round
 }
 
-fn Model.cora(self) -> TestClient { @people[0].0 }
+fn Model.cora(self) -> TestClient { @people[0] }
 
 fn Model.new() -> Model {
   cora = coordinator()
   add_headquarters(cora)
   var model = Model {
-    people: [(cora, ""), invited("Ann"), invited("Bo")],
+    people: [cora, joined("Ann"), joined("Bo")],
     owners: owner_names.map(name => Owner { id: add_owner(cora, name) }),
     shelters: List.filled_by(4, i => add_shelter(cora, "Hall {i}")),
   }
@@ -83,7 +79,7 @@ fn Model.ranking(self) -> List<(Text, Int)> {
 // ## The steps
 
 fn Model.add_site(edit self, owner: Int, name: Str) {
-  @sites.push(Site { id: helpers.add_site(@people[1].0, @owners[owner].id, name), name, owner })
+  @sites.push(Site { id: helpers.add_site(@people[1], @owners[owner].id, name), name, owner })
 }
 
 fn Model.replace_site(edit self, at: Int) {
@@ -97,13 +93,13 @@ fn Model.replace_site(edit self, at: Int) {
 // Every test is on the same day, so the one that's recorded last stands.
 fn Model.record_test(edit self, by: Int, from: Text, to: Text, worked: Bool) {
   if from == to { return }
-  helpers.record_test(@people[by].0, from, to, worked: worked)
+  helpers.record_test(@people[by], from, to, worked: worked)
   @links.retain(link => link != (from, to) and link != (to, from))
   if worked { @links += [(from, to), (to, from)] }
 }
 
 fn Model.answer(edit self, by: Int, owner: Int, answer: Answer, chosen: [Site], note: Str) {
-  client = copy @people[by].0
+  client = copy @people[by]
   reply = Reply { answer, site_ids: chosen.map(site => site.id), note }
   call = Server.answers.record(Seen.of(standing(client, @owners[owner].id)), reply)
   if by != 0 and by != @owners[owner].volunteer {
@@ -166,7 +162,7 @@ fn Model.take_step(edit self, edit dice: random.Rng) {
   match dice.below(20) {
     0 => @replace_site(dice.below(@sites.size))
     1..=2 => if by != 0 {
-      assign(@cora(), @owners[owner].id, @people[by].1)
+      assign(@cora(), @owners[owner].id, id_of(@people[by]))
       @owners[owner].volunteer = by
     }
     3..=6 => @confirm(owner)
@@ -188,20 +184,20 @@ fn Model.test_a_pair(edit self, edit dice: random.Rng) {
 }
 
 fn Model.expect_to_match(self) {
-  shown = @people[2].0.send(Server.overview.get())
+  shown = @people[2].send(Server.overview.get())
   expect shown.connected_count == @connected().size
   expect shown.cut_off.map(it => it.id) == @shelters.filter(id => not @connected().has(id))
   expect shown.undecided.map(lead => (lead.owner.name, Int(lead.shelters.size))) == @ranking()
   expect shown.link_count * 2 == @links.size and shown.shelter_count == @shelters.size
   expect shown.host_count == @sites.count(site => site.stage is :confirmed)
 
-  sites = @people[2].0.send(Server.directory.sites())
+  sites = @people[2].send(Server.directory.sites())
   expect sites.map(it => (it.name, it.stage))
     == @sites.sorted_by(it => it.name).map(it => (it.name, it.stage))
 }
 
 fn Model.expect_sheet_to_match(self, reader: Int, plan: [Int]) {
-  shown = @people[reader].0.send(Server.sheet.get(plan.map(owner => @owners[owner].id) + ["gone"]))
+  shown = @people[reader].send(Server.sheet.get(plan.map(owner => @owners[owner].id) + ["gone"]))
   gained = @connected(agreeing: plan).filter(id => not @connected().has(id))
   expect shown.shelters.map(it => it.id) == gained
 

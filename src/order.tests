@@ -6,7 +6,7 @@ import unicode
 import server/scenarios { wait }
 import ./account
 import ./directory
-import ./helpers { add_owner, answer, assign, owner_page, place_page, record_test }
+import ./helpers { add_owner, answer, assign, id_of, owner_page, place_page, record_test }
 import ./main { play }
 import ./valley { Valley }
 import ./owners
@@ -66,7 +66,7 @@ fn valley_with_ties() -> Valley {
   for site in ["Old Mill roof", "Old Barn roof"] { v.link(["HQ", site, "Bank Roof"]) }
   record_test(v.bo, v.id("Old Mill loft"), v.id("Gym"))
   record_test(v.cora, v.id("Old Barn roof"), v.id("Hall"))
-  assign(v.cora, v.id("Bank"), v.bo.send(Server.account.me()).id)
+  assign(v.cora, v.id("Bank"), id_of(v.bo))
   for name in ["Dairy", "Estate"] { answer(v.ann, v.id(name), :yes) }
   v
 }

@@ -1,9 +1,8 @@
 import calls { Seen }
 import test_tabs { BrowserTab, css }
 import server/scenarios { becomes_true }
-import ./account { joined }
 import ./answers { Reply }
-import ./helpers { add_owner, add_site, answer, confirm, coordinator, record_test }
+import ./helpers { add_owner, add_site, answer, confirm, coordinator, joined, record_test }
 import ./main { play }
 import ./town
 

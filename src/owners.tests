@@ -1,9 +1,8 @@
 import test_tabs { css }
 import server/scenarios { becomes_true }
-import ./account { joined }
-import ./helpers { add_owner, add_site, answer, coordinator, owner_page, remove_place }
+import ./helpers { add_owner, add_site, answer, coordinator, id_of, joined, owner_page, remove_place }
 import ./main { play }
-import ./people { invited }
+import ./people
 
 with scenarios
 
@@ -21,7 +20,7 @@ test "a volunteer is assigned to an owner whom they add, and a coordinator isn't
 
 test "the right to read and correct an owner's details follows the assignment" {
   play(() => {
-    (cora, ann, (bo, bo_id)) = (coordinator(), joined("ann"), invited("bo"))
+    (cora, ann, bo) = (coordinator(), joined("ann"), joined("bo"))
     mill = add_owner(ann, "Mill Co", phone: "555-0100")
     details = copy (owner_page(ann, mill).details else never)
     renaming = Server.owners.update(mill, Edit.of(details, Details { ..details, name: "Mill Ltd" }))
@@ -29,8 +28,8 @@ test "the right to read and correct an owner's details follows the assignment" {
     expect owner_page(bo, mill).details is none
     expect bo.send(renaming) fails e and e.kind is :forbidden
 
-    expect helpers.assign(bo, mill, bo_id) fails e and e.kind is :forbidden
-    helpers.assign(cora, mill, bo_id)
+    expect helpers.assign(bo, mill, id_of(bo)) fails e and e.kind is :forbidden
+    helpers.assign(cora, mill, id_of(bo))
     expect owner_page(ann, mill).details is none
     expect ann.send(renaming) fails e and e.kind is :forbidden
     expect bo.send(renaming).name == "Mill Ltd"
@@ -40,8 +39,8 @@ test "the right to read and correct an owner's details follows the assignment" {
 
 test "someone who has left loses their owners, and can't be given another" {
   play(() => {
-    (cora, (ann, ann_id)) = (coordinator(), invited("ann"))
-    (mill, abbey) = (add_owner(ann, "Mill Co"), add_owner(cora, "Abbey"))
+    (cora, ann) = (coordinator(), joined("ann"))
+    (mill, abbey, ann_id) = (add_owner(ann, "Mill Co"), add_owner(cora, "Abbey"), id_of(ann))
     cora.send(Server.people.set_disabled(ann_id, true))
     expect owner_page(cora, mill).profile.volunteer is none
     expect helpers.assign(cora, abbey, each(ann_id, "nobody")) fails e
@@ -63,10 +62,10 @@ test "canceling an invitation frees the owners that were assigned to that person
 
 test "a coordinator whose screen is behind doesn't undo a newer assignment" {
   play(() => {
-    (cora, (ann, ann_id)) = (coordinator(), invited("ann"))
+    (cora, ann) = (coordinator(), joined("ann"))
     abbey = add_owner(cora, "Abbey")
     shown = owner_page(cora, abbey)
-    helpers.assign(cora, abbey, ann_id)
+    helpers.assign(cora, abbey, id_of(ann))
     expect cora.send(Server.owners.assign(Seen.of(shown.profile), none)) fails e
       and e.code == "changed_elsewhere"
     expect cora.send(Server.owners.remove(Seen.of(shown.dossier else never))) fails e

@@ -1,27 +1,13 @@
 import test_tabs { open_tab }
-import server/scenarios { TestClient, anonymous, checkpoint, kill, start }
-import ./account { mailed_code, signed_in }
+import server/scenarios { anonymous, checkpoint, kill, start }
+import ./helpers { coordinator, id_of, joined, mailed_code, signed_in }
 import ./main { play }
 import ./people
 import ./reset
-import ./roles { Role }
-
-// Returns someone whom the coordinator has invited, and their account's id.
-pub fn invited(name: Str, role: Role = :volunteer) -> (TestClient, Text) {
-  (admin, since, login) = (signed_in("admin"), checkpoint(), name.lower_ascii())
-  admin.send(Server.people.invite(name, "{login}@example.com", role))
-  anonymous().send(Server.reset.set_password(mailed_code(name, since), "a-password"))
-  (signed_in(login), id_of(admin, login))
-}
-
-fn id_of(staff: TestClient, name: Str) -> Text {
-  everyone = staff.send(Server.people.list())
-  copy (everyone.first_where(it => it.email == "{name}@example.com") else panic("not listed")).id
-}
 
 test "a coordinator invites another, demotes them, and disables them" with scenarios, test_tabs {
   play(() => {
-    (office, since) = (signed_in("admin").open_tab("/people"), checkpoint())
+    (office, since) = (coordinator().open_tab("/people"), checkpoint())
     office.click("Invite someone")
     office.type("Their name", "ann")
     office.type("Their email", "ann@example.com")
@@ -43,27 +29,28 @@ test "a coordinator invites another, demotes them, and disables them" with scena
 
 test "a volunteer can't invite anyone, give a role or disable someone" with scenarios {
   play(() => {
-    ((ann, ann_id), (_, bo_id)) = (invited("ann"), invited("bo"))
+    (ann, bo) = (joined("ann"), joined("bo"))
     inviting = Server.people.invite("cy", "cy@example.com", :volunteer)
     expect ann.send(inviting) fails e and e.kind is :forbidden
-    expect ann.send(Server.people.set_role(ann_id, :coordinator)) fails e and e.kind is :forbidden
-    expect ann.send(Server.people.set_disabled(bo_id, true)) fails e and e.kind is :forbidden
+    expect ann.send(Server.people.set_role(id_of(ann), :coordinator)) fails e
+      and e.kind is :forbidden
+    expect ann.send(Server.people.set_disabled(id_of(bo), true)) fails e and e.kind is :forbidden
   })
 }
 
 test "a coordinator can disable another, even the first, but not themselves" with scenarios {
   play(() => {
-    ((ann, ann_id), first) = (invited("ann", :coordinator), signed_in("admin"))
-    ann.send(Server.people.set_disabled(id_of(ann, "admin"), true))
+    (ann, first) = (joined("ann", :coordinator), coordinator())
+    ann.send(Server.people.set_disabled(id_of(first), true))
     expect first.send(Server.people.list()) fails e and e.kind is :signed_out
-    expect ann.send(Server.people.set_disabled(ann_id, true)) fails e and e.kind is :forbidden
+    expect ann.send(Server.people.set_disabled(id_of(ann), true)) fails e and e.kind is :forbidden
   })
 }
 
 test "nobody is invited under a name that someone has, but an invitation can be sent again"
     with scenarios {
   play(() => {
-    (cora, _) = (signed_in("admin"), invited("Ann"))
+    (cora, _) = (coordinator(), joined("Ann"))
     expect cora.send(Server.people.invite("ann", "amy@example.com", :volunteer)) fails e
       and e.field == "name"
 

@@ -1,9 +1,6 @@
 import test_tabs { css, role }
 import server/scenarios
-import ./account { joined }
-import ./helpers {
-  add_headquarters, add_owner, answer, confirm, coordinator, place_page, remove_place,
-}
+import ./helpers { add_headquarters, add_owner, answer, confirm, coordinator, joined, place_page, remove_place }
 import ./main { play }
 import ./directory
 

@@ -22,18 +22,18 @@ fn take_out(tab: BrowserTab, name: Str) {
   tab.click(css("#plan .chip:nth-child({at + 1}) .chip-remove"))
 }
 
-fn address_of(ids: [Text]) -> Text { "/?preview=yes" + ids.map(id => "&of={id}").join("") }
+fn plan_address(ids: [Text]) -> Text { "/?preview=yes" + ids.map(id => "&of={id}").join("") }
 
 test "a plan in the address counts each owner once, and ignores one who isn't in the book" {
   play(() => {
     v = Valley()
-    tab = v.bo.open_tab(address_of([v.id("Bank"), "gone", v.id("Abbey"), v.id("Bank")]))
+    tab = v.bo.open_tab(plan_address([v.id("Bank"), "gone", v.id("Abbey"), v.id("Bank")]))
     expect heading(tab) == "If Abbey and Bank say yes: 3 shelters gained"
     expect gained(tab) == ["Gym", "Hall", "School"]
 
-    tab.visit(address_of(["gone"]))
+    tab.visit(plan_address(["gone"]))
     expect heading(tab) == "The network today" and gained(tab) == []
-    tab.visit(address_of([]))
+    tab.visit(plan_address([]))
     expect heading(tab) == "The network today" and gained(tab) == []
   })
 }
@@ -44,7 +44,7 @@ test "a plan doesn't count on a site that's refused or withdrawn, or on anyone e
     answer(v.ann, v.id("Bank"), :yes)
     if each(false, true) { answer(v.ann, v.id("Dairy"), :yes) }
     answer_for(v.ann, v.id("Dairy"), :no, [v.id("Tank")])
-    tab = v.bo.open_tab(address_of([v.id("Abbey"), v.id("Dairy"), v.id("Estate")]))
+    tab = v.bo.open_tab(plan_address([v.id("Abbey"), v.id("Dairy"), v.id("Estate")]))
     expect heading(tab) == "If Abbey, Dairy and Estate say yes: 1 shelter gained"
     expect tab.texts(css(".node.gained .name")) == ["Barn", "Lodge", "School", "Spire", "Tower"]
   })

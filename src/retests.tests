@@ -3,13 +3,9 @@ import calls { Seen }
 import random
 import test_tabs { BrowserTab, css }
 import server/scenarios { TestClient, kill, start, stored_rows }
-import ./helpers {
-  add_headquarters, add_owner, add_shelter, add_site, answer, confirm, coordinator, listed_test,
-  record_test, remove_place, remove_test,
-}
+import ./helpers { add_headquarters, add_owner, add_shelter, add_site, answer, confirm, coordinator, joined, listed_test, record_test, remove_place, remove_test }
 import ./main { play }
 import ./overview
-import ./people { invited }
 import ./rows { headquarters_id }
 import ./town
 import ./links
@@ -20,7 +16,7 @@ with scenarios
 data Village { cora: TestClient, ann: TestClient, bo: TestClient, tower: Text, school: Text }
 
 fn Village.new() -> Village {
-  (cora, ann, bo) = (coordinator(), invited("Ann").0, invited("Bo").0)
+  (cora, ann, bo) = (coordinator(), joined("Ann"), joined("Bo"))
   add_headquarters(cora, "Town Hall")
   district = add_owner(cora, "Water District")
   (tower, school) = (add_site(cora, district, "Water tower"), add_shelter(cora, "Elm School"))

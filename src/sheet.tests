@@ -3,9 +3,7 @@ import calls { Edit, Seen }
 import test_tabs { BrowserTab, css }
 import server/scenarios { TestClient, becomes_true, kill, start, wait }
 import ./account
-import ./helpers {
-  add_owner, add_shelter, add_site, answer, answer_for, assign, confirm, owner_page, remove_place,
-}
+import ./helpers { add_owner, add_shelter, add_site, answer, answer_for, assign, confirm, id_of, owner_page, remove_place }
 import ./main { play }
 import ./places
 import ./valley { Valley }
@@ -165,7 +163,7 @@ test "when an owner is reassigned, what's confidential moves to the new voluntee
     v = book()
     answer(v.ann, v.id("Bank"), :considering, "Ring back")
     (ann, bo) = (open_sheet(v, v.ann, ["Bank"]), open_sheet(v, v.bo, ["Bank"]))
-    assign(v.cora, v.id("Bank"), v.bo.send(Server.account.me()).id)
+    assign(v.cora, v.id("Bank"), id_of(v.bo))
     site = "Bank Roof, 2 High Street Thinking it over"
     expect becomes_true(15s, () => entries(ann) == ["Bank | Bo | {site}"])
     expect becomes_true(15s, () => {

@@ -5,14 +5,10 @@ import calls { Edit, Seen }
 import server/scenarios { TestClient }
 import ./answers { Reply }
 import ./directory { PlacePage }
-import ./helpers {
-  add_headquarters, add_owner, add_shelter, add_site, answer, assign, coordinator, owner_page,
-  place_page, record_test, remove_place, remove_test,
-}
+import ./helpers { add_headquarters, add_owner, add_shelter, add_site, answer, assign, coordinator, id_of, joined, owner_page, place_page, record_test, remove_place, remove_test }
 import ./links { Link }
 import ./main { play }
 import ./owners { OwnerPage }
-import ./people { invited }
 import ./places
 import ./rows { headquarters_id }
 
@@ -51,7 +47,7 @@ fn Book.make(self, change: Change) {
     :owner_renamed => @correct_owners(it => owners.Details { ..it, name: "New {it.name}" })
     :phone_noted => @correct_owners(it => owners.Details { ..it, phone: "555-0100" })
     :reassigned => {
-      (_, ann_id) = invited("ann")
+      ann_id = id_of(joined("ann"))
       for id in [@mill, @zoo] { assign(@cora, id, ann_id) }
     }
     :answer_logged => {

@@ -2,8 +2,7 @@
 import test_tabs { BrowserTab, css, open_blank_tab }
 import time
 import server/scenarios { checkpoint, kill, move_clock, run_command, set_disk_fault, start, wait }
-import ./account { joined }
-import ./helpers { record_test }
+import ./helpers { joined, record_test }
 import ./main { play }
 import ./mill { Mill }
 import ./links

@@ -3,12 +3,8 @@ import calls { Edit, Seen }
 import tasks
 import time
 import server/scenarios { TestClient, kill, start }
-import ./account { joined }
 import ./answers { Reply }
-import ./helpers {
-  add_owner, add_shelter, add_site, answer, coordinator, owner_page, place_page, record_test,
-  stages_of, standing,
-}
+import ./helpers { add_owner, add_shelter, add_site, answer, coordinator, joined, owner_page, place_page, record_test, stages_of, standing }
 import ./links
 import ./main { play }
 import ./mill { Mill }

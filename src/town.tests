@@ -13,9 +13,8 @@
 //
 // Shelters have a star. Quarry Lodge* has only a failed test, and Mill office has none.
 import server/scenarios { TestClient }
-import ./helpers { add_headquarters, answer, confirm, coordinator, record_test }
+import ./helpers { add_headquarters, answer, confirm, coordinator, joined, record_test }
 import ./owners
-import ./people { invited }
 import ./places { Details }
 import ./rows { headquarters_id }
 
@@ -25,7 +24,7 @@ pub data Town { cora: TestClient, ann: TestClient, bo: TestClient, ids: Map<Text
 pub fn Town.id(self, name: Str) -> Text { @ids[name] }
 
 pub fn build() -> Town {
-  var town = Town { cora: coordinator(), ann: invited("Ann").0, bo: invited("Bo").0 }
+  var town = Town { cora: coordinator(), ann: joined("Ann"), bo: joined("Bo") }
   add_headquarters(town.cora, "Town Hall")
   town.ids["Town Hall"] = headquarters_id
   for i, name in shelter_names {

@@ -7,17 +7,14 @@
 //       │                       └─ Silo ── Camp*
 //       └─ Barn ── TOWER ── Lodge ── Tank ── Clinic*
 import server/scenarios { TestClient }
-import ./helpers {
-  add_headquarters, add_shelter, add_site, answer, confirm, coordinator, record_test,
-}
-import ./people { invited }
+import ./helpers { add_headquarters, add_shelter, add_site, answer, confirm, coordinator, joined, record_test }
 import ./rows { headquarters_id }
 
 // `ids` has each place and owner by name.
 pub data Valley { cora: TestClient, ann: TestClient, bo: TestClient, ids: Map<Text, Text> = Map() }
 
 pub fn Valley.new() -> Valley {
-  var v = Valley { cora: coordinator(), ann: invited("Ann").0, bo: invited("Bo").0 }
+  var v = Valley { cora: coordinator(), ann: joined("Ann"), bo: joined("Bo") }
   add_headquarters(v.cora)
   v.ids["HQ"] = headquarters_id
 

@@ -1,6 +1,6 @@
 import test_tabs { css, open_tab }
 import server/scenarios { Reply, anonymous, checkpoint }
-import ./helpers { coordinator, joined, mailed_code, sign_in_by_form }
+import ./helpers { coordinator, joined, mailed_code, rename_self, sign_in_by_form }
 import ./main { play }
 
 fn post_join(name: Str, code: Text?) -> Reply {
@@ -60,7 +60,7 @@ test "a volunteer adds their call sign to their name, but can't take another's"
 test "a volunteer can't sign as someone else by adding a character that doesn't show"
     with scenarios {
   play(() => {
-    renaming = Server.account.rename(Edit.of("ann", "Coordinator\u{200b}"))
-    expect joined("ann").send(renaming) fails e and e.message.contains("Someone else has that name")
+    expect rename_self(joined("ann"), "Coordinator\u{200b}") fails e
+      and e.message.contains("Someone else has that name")
   })
 }

@@ -1,14 +1,14 @@
 // The answer form, while other people change the same owner's sites.
-import calls { Edit }
 import random
 import test_tabs { BrowserTab, css }
 import server/scenarios { TestClient, wait }
 import ../share/stages { Answer }
 import ./answers { Site }
-import ./helpers { add_owner, add_site, answer, answer_for, confirm, coordinator, joined, owner_page, place_page, remove_place, stages_of, standing }
+import ./helpers {
+  add_owner, add_site, answer, answer_for, confirm, connected_count, coordinator, correct_place,
+  joined, owner_page, remove_place, stages_of, standing,
+}
 import ./main { play }
-import ./overview
-import ./places
 import ./valley { Valley }
 
 with scenarios, test_tabs
@@ -60,7 +60,7 @@ test "a host that was unticked stays so, though it's withdrawn and confirmed aga
     expect ticked(tab) == ["Shed"] and label_of_no(tab) == "No" and warnings(tab) == []
     expect save_after_a_change(tab) == ["Said no to Shed"]
     expect stages_of(v.ann, dairy) == [:confirmed, :declined, :confirmed]
-    expect v.ann.send(Server.overview.get()).connected_count == 1
+    expect connected_count(v.ann) == 1
   })
 }
 
@@ -104,10 +104,7 @@ fn make(change: Change, cora: TestClient, owner_id: Str, name: Str, edit dice: r
       if stages_of(cora, owner_id).has(:agreed) { confirm(cora, owner_id) }
     }
     :add => _ = add_site(cora, owner_id, name)
-    :rename => {
-      details = place_page(cora, id).profile.details
-      _ = cora.send(Server.places.update(id, Edit.of(details, places.Details { name })))
-    }
+    :rename => correct_place(cora, id, name: name)
     :remove => if sites.size > 1 { remove_place(cora, id) }
   }
 }

@@ -1,9 +1,11 @@
 import calls { Edit }
 import test_tabs { css }
 import server/scenarios { anonymous, becomes_true, wait }
-import ./helpers { add_headquarters, add_owner, add_shelter, add_site, answer, assign, coordinator, id_of, joined, owner_page, record_test, stages_of, standing }
+import ./helpers {
+  add_headquarters, add_owner, add_shelter, add_site, answer, assign, coordinator, correct_owner,
+  id_of, joined, owner_page, record_test, stages_of, standing,
+}
 import ./main { play }
-import ./owners
 import ./rows { headquarters_id }
 
 with scenarios
@@ -216,8 +218,7 @@ test "an agreement isn't confirmed with someone other than the owner that the qu
     answer(ann, mill, :yes)
     tab = cora.open_tab(each("/", "/owners/{mill}"))
     tab.click("Confirm Mill Co")
-    renaming = Edit.of(owners.Details { name: "Mill Co" }, owners.Details { name: "Depot Ltd" })
-    _ = cora.send(Server.owners.update(mill, renaming))
+    correct_owner(cora, mill, name: "Depot Ltd")
     wait(each(0s, 15s))
     tab.click("Confirm it")
     expect stages_of(ann, mill) == [:agreed] and tab.has_text(css("body"), "has changed since")

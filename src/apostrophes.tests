@@ -1,11 +1,8 @@
 // Names that differ only in the shape of an apostrophe.
-import calls { Edit }
 import test_tabs { css }
 import server/scenarios
-import ./account
-import ./helpers { add_owner, add_shelter, add_site }
+import ./helpers { add_owner, add_shelter, add_site, correct_place, rename_self }
 import ./main { play }
-import ./places { Details }
 import ./valley { Valley }
 import ./people
 
@@ -20,8 +17,7 @@ test "a place can't go in again with a curled apostrophe" {
     expect add_shelter(v.ann, "St Anne’s") fails e and e.message == taken
     expect add_site(v.ann, v.id("Abbey"), "st anne‘s") fails e and e.message == taken
 
-    renaming = Edit.of(Details { name: "Camp" }, Details { name: "St Anne’s" })
-    expect v.cora.send(Server.places.update(v.id("Camp"), renaming)) fails e and e.message == taken
+    expect correct_place(v.cora, v.id("Camp"), name: "St Anne’s") fails e and e.message == taken
     expect add_shelter(v.ann, "St Annes") succeeds
   })
 }
@@ -40,8 +36,8 @@ test "nor can an owner, who keeps the apostrophe that was typed" {
 test "nor can a person" {
   play(() => {
     v = Valley()
-    _ = v.bo.send(Server.account.rename(Edit.of("Bo", "O'Neil")))
-    expect v.ann.send(Server.account.rename(Edit.of("Ann", "O’Neil"))) fails e and e.field == "name"
+    rename_self(v.bo, "O'Neil")
+    expect rename_self(v.ann, "O’Neil") fails e and e.field == "name"
     expect v.cora.send(Server.people.invite("O‘Neil", "cy@example.com", :volunteer)) fails e
       and e.field == "name"
   })

@@ -2,9 +2,12 @@
 import calls { Edit }
 import test_tabs { BrowserTab, css }
 import server/scenarios { TestClient, wait }
-import ./helpers { add_shelter, owner_page, place_page, record_test, remove_test }
+import ./helpers {
+  add_shelter, connected_count, correct_owner, correct_place, owner_page, place_page, record_test,
+  remove_test,
+}
 import ./main { play }
-import ./mill { Mill, correct_owner, correct_place }
+import ./mill { Mill }
 import ./places { Details }
 import ./rows { headquarters_id }
 import ./owners
@@ -26,7 +29,7 @@ test "only a coordinator can rename or move a shelter that has been tested" {
     correct_place(m.cora, m.school, address: "4 Elm Street")
     expect details_of(m.bo, m.school)
       == Details { name: "Elm School", address: "4 Elm Street", notes: "Side door." }
-    expect m.connected_count() == 1
+    expect connected_count(m.bo) == 1
   })
 }
 
@@ -74,7 +77,7 @@ test "only a coordinator can rename the owner of a confirmed host" {
     m = Mill()
     expect correct_owner(m.ann, m.owner, name: "Acme Ltd") fails e and e.kind is :forbidden
     correct_owner(m.cora, m.owner, name: "Mill Ltd")
-    expect owner_page(m.bo, m.owner).profile.name == "Mill Ltd" and m.connected_count() == 1
+    expect owner_page(m.bo, m.owner).profile.name == "Mill Ltd" and connected_count(m.bo) == 1
   })
 }
 
@@ -117,7 +120,7 @@ test "a coordinator's form says that the tests will stay, if there are any" with
     expect locked_fields(tab).is_empty()
     tab.type("Address", "4 Elm Street")
     tab.click("Save")
-    expect tab.is_visible("Shelter at 4 Elm Street") and m.connected_count() == 1
+    expect tab.is_visible("Shelter at 4 Elm Street") and connected_count(m.bo) == 1
   })
 }
 

@@ -2,8 +2,8 @@
 //
 // `Server.FILE.NAME(…)` makes the call that the page would. A client's `send` sends it and returns
 // the result, or fails as it would on the page. `post_call` returns the whole reply.
-import calls { Seen }
-import test_tabs { BrowserTab }
+import calls { Edit, Seen }
+import test_tabs { BrowserTab, css }
 import time
 import server/scenarios {
   Checkpoint, TestClient, anonymous, as_user, becomes_true, checkpoint, last_as_reply,
@@ -13,6 +13,7 @@ import ./account
 import ./answers { Reply, Standing }
 import ./directory { PlacePage }
 import ./links { ListedLink, Report }
+import ./overview
 import ./owners { OwnerPage }
 import ./people
 import ./places { Details }
@@ -62,7 +63,13 @@ pub fn email_of(name: Str) -> Text { "{name.lower_ascii()}@example.com" }
 
 pub fn id_of(person: TestClient) -> Text { person.send(Server.account.me()).id }
 
+pub fn rename_self(person: TestClient, name: Str) {
+  was = person.send(Server.account.me()).name
+  _ = person.send(Server.account.rename(Edit.of(was, name)))
+}
+
 // ## Places and owners
+// A correction is sent from a form that's up to date, and what's left out stays as it is.
 
 pub fn add_headquarters(cora: TestClient, name: Str = "HQ") {
   cora.send(Server.places.add_headquarters(Details { name }))
@@ -74,6 +81,23 @@ pub fn add_shelter(by: TestClient, name: Str) -> Text {
 
 pub fn place_page(by: TestClient, id: Str) -> PlacePage { by.send(Server.directory.page(id)) }
 
+pub fn correct_place(
+  by: TestClient,
+  id: Str,
+  name: Str? = none,
+  address: Str? = none,
+  notes: Str? = none,
+) {
+  was = place_page(by, id).profile.details
+  now = Details {
+    name: name else was.name,
+    address: address else was.address,
+    notes: notes else was.notes,
+  }
+
+  _ = by.send(Server.places.update(id, Edit.of(was, now)))
+}
+
 pub fn remove_place(by: TestClient, id: Str) {
   by.send(Server.places.remove(Seen.of(place_page(by, id).profile)))
 }
@@ -84,6 +108,30 @@ pub fn add_owner(by: TestClient, name: Str, phone: Str = "") -> Text {
 
 pub fn owner_page(by: TestClient, id: Str) -> OwnerPage { by.send(Server.owners.page(id)) }
 
+pub fn correct_owner(
+  by: TestClient,
+  id: Str,
+  name: Str? = none,
+  person: Str? = none,
+  phone: Str? = none,
+  email: Str? = none,
+) {
+  was = owner_page(by, id).details else panic("they may not see this owner's details")
+  now = owners.Details {
+    name: name else was.name,
+    person: person else was.person,
+    phone: phone else was.phone,
+    email: email else was.email,
+  }
+
+  _ = by.send(Server.owners.update(id, Edit.of(was, now)))
+}
+
+pub fn remove_owner(by: TestClient, id: Str) {
+  dossier = owner_page(by, id).dossier else panic("only a coordinator gets one")
+  by.send(Server.owners.remove(Seen.of(dossier)))
+}
+
 pub fn assign(by: TestClient, owner_id: Str, volunteer_id: Str) {
   by.send(Server.owners.assign(Seen.of(owner_page(by, owner_id).profile), volunteer_id))
 }
@@ -91,6 +139,8 @@ pub fn assign(by: TestClient, owner_id: Str, volunteer_id: Str) {
 pub fn add_site(by: TestClient, owner_id: Str, name: Str) -> Text {
   by.send(Server.places.add_site(owner_id, Details { name }))
 }
+
+// ## Answers
 
 pub fn standing(by: TestClient, owner_id: Str) -> Standing { owner_page(by, owner_id).standing }
 
@@ -115,6 +165,8 @@ pub fn confirm(by: TestClient, owner_id: Str) {
   by.send(Server.answers.confirm(Seen.of(standing(by, owner_id))))
 }
 
+// ## Radio tests
+
 // A scene starts on 2027-03-01.
 pub fn record_test(
   by: TestClient,
@@ -136,4 +188,13 @@ pub fn listed_test(by: TestClient, a: Str, b: Str) -> ListedLink? {
 pub fn remove_test(by: TestClient, a: Str, b: Str) {
   listed = listed_test(by, a, b) else panic("that pair has no test")
   by.send(Server.links.remove(Seen.of(listed.link)))
+}
+
+// ## The Network screen
+
+pub fn connected_count(by: TestClient) -> Int { by.send(Server.overview.get()).connected_count }
+
+pub fn add_to_plan(tab: BrowserTab, owner_name: Str) {
+  tab.type("Try a yes from", owner_name)
+  tab.click(css("[role=option]", text: owner_name))
 }

@@ -3,12 +3,12 @@
 //   HQ ── MILL ROOF ── Elm School
 //
 // Mill Co is Ann's owner. Its roof is a confirmed host, and its shed has no answer and no test.
-import calls { Edit }
 import server/scenarios { TestClient }
 import ../share/stages { Answer }
-import ./helpers { add_headquarters, add_owner, add_site, answer, answer_for, confirm, coordinator, joined, owner_page, place_page, record_test }
-import ./overview
-import ./owners
+import ./helpers {
+  add_headquarters, add_owner, add_site, answer, answer_for, confirm, coordinator, joined,
+  record_test,
+}
 import ./places { Details }
 import ./rows { headquarters_id }
 
@@ -36,34 +36,7 @@ pub fn Mill.new() -> Mill {
   Mill { cora, ann, bo, owner, roof, shed, school }
 }
 
-pub fn Mill.connected_count(self) -> Int { @bo.send(Server.overview.get()).connected_count }
-
 // Ann gives one answer for these sites.
 pub fn Mill.answer(self, given: Answer, site_ids: [Text], note: Str = "") {
   answer_for(@ann, @owner, given, site_ids, note: note)
-}
-
-// Each of these sends a correction from a form that's up to date. What's left out stays as it is.
-
-pub fn correct_place(
-  by: TestClient,
-  id: Str,
-  name: Str? = none,
-  address: Str? = none,
-  notes: Str? = none,
-) {
-  was = place_page(by, id).profile.details
-  now = Details {
-    name: name else was.name,
-    address: address else was.address,
-    notes: notes else was.notes,
-  }
-
-  _ = by.send(Server.places.update(id, Edit.of(was, now)))
-}
-
-pub fn correct_owner(by: TestClient, id: Str, name: Str? = none, phone: Str? = none) {
-  was = owner_page(by, id).details else panic("they may not see this owner's details")
-  now = owners.Details { ..was, name: name else was.name, phone: phone else was.phone }
-  _ = by.send(Server.owners.update(id, Edit.of(was, now)))
 }

@@ -6,7 +6,10 @@ import random
 import server/scenarios { TestClient }
 import ../share/stages { Answer, Stage }
 import ./answers { Reply }
-import ./helpers { add_headquarters, add_owner, add_shelter, assign, coordinator, id_of, joined, owner_page, remove_place, standing }
+import ./helpers {
+  add_headquarters, add_owner, add_shelter, assign, coordinator, id_of, joined, owner_page,
+  remove_place, standing,
+}
 import ./main { play }
 import ./overview
 import ./rows { Event, headquarters_id }

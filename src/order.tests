@@ -1,16 +1,16 @@
 // Stray spaces never change where a name comes in an order.
-import calls { Edit }
 import random
 import test_tabs { BrowserTab, css }
 import unicode
 import server/scenarios { wait }
 import ./account
 import ./directory
-import ./helpers { add_owner, answer, assign, id_of, owner_page, place_page, record_test }
+import ./helpers {
+  add_owner, answer, assign, correct_owner, correct_place, id_of, record_test, rename_self,
+}
 import ./main { play }
 import ./valley { Valley }
 import ./owners
-import ./places
 import ./sheet
 
 with scenarios, test_tabs
@@ -79,20 +79,15 @@ fn with_stray_spaces(name: Str, edit dice: random.Rng) -> Text {
 
 fn add_stray_spaces(v: Valley, edit dice: random.Rng) {
   for place in v.cora.send(Server.directory.names()) {
-    saved = place_page(v.cora, place.id).profile.details
-    typed = places.Details { ..saved, name: with_stray_spaces(saved.name, edit dice) }
-    _ = v.cora.send(Server.places.update(place.id, Edit.of(saved, typed)))
+    correct_place(v.cora, place.id, name: with_stray_spaces(place.name, edit dice))
   }
 
   for owner in v.cora.send(Server.owners.names()) {
-    saved = owner_page(v.cora, owner.id).details else panic("a coordinator sees these")
-    typed = owners.Details { ..saved, name: with_stray_spaces(saved.name, edit dice) }
-    _ = v.cora.send(Server.owners.update(owner.id, Edit.of(saved, typed)))
+    correct_owner(v.cora, owner.id, name: with_stray_spaces(owner.name, edit dice))
   }
 
   for person in [v.cora, v.ann, v.bo] {
-    saved = person.send(Server.account.me()).name
-    _ = person.send(Server.account.rename(Edit.of(saved, with_stray_spaces(saved, edit dice))))
+    rename_self(person, with_stray_spaces(person.send(Server.account.me()).name, edit dice))
   }
 }
 

@@ -1,6 +1,8 @@
 import test_tabs { css }
 import server/scenarios { becomes_true }
-import ./helpers { add_owner, add_site, answer, coordinator, id_of, joined, owner_page, remove_place }
+import ./helpers {
+  add_owner, add_site, answer, coordinator, correct_owner, id_of, joined, owner_page, remove_place,
+}
 import ./main { play }
 import ./people
 
@@ -138,8 +140,7 @@ test "an owner isn't removed with a phone number that came while the coordinator
     mill = add_owner(ann, "Mill Co")
     tab = cora.open_tab("/owners/{mill}")
     tab.click("Remove this owner")
-    noting = Edit.of(Details { name: "Mill Co" }, Details { name: "Mill Co", phone: "555-0100" })
-    _ = ann.send(Server.owners.update(mill, noting))
+    correct_owner(ann, mill, phone: "555-0100")
     scenarios.wait(each(0s, 15s))
     tab.click("Remove them")
     expect owner_page(ann, mill).details?.phone == "555-0100"

@@ -1,6 +1,9 @@
 import test_tabs { css, role }
 import server/scenarios
-import ./helpers { add_headquarters, add_owner, answer, confirm, coordinator, joined, place_page, remove_place }
+import ./helpers {
+  add_headquarters, add_owner, answer, confirm, coordinator, correct_place, joined, place_page,
+  remove_place,
+}
 import ./main { play }
 import ./directory
 
@@ -43,8 +46,7 @@ test "a correction doesn't overwrite someone else's until the person says so" wi
     tab = ann.open_tab("/places/{id}")
     tab.click("Edit")
     tab.type("Address", "1 High St")
-    theirs = Details { name: "Town Hall", address: "2 High St" }
-    _ = bo.send(Server.places.update(id, Edit.of(Details { name: "Town Hall" }, theirs)))
+    correct_place(bo, id, address: "2 High St")
     tab.click("Save")
     expect place_page(bo, id).profile.details.address == "2 High St"
     tab.click("Keep mine")

@@ -1,21 +1,14 @@
 // Trying several owners' yeses together on the diagram.
-import calls { Seen }
 import test_tabs { BrowserTab, css }
 import server/scenarios { becomes_true }
-import ./helpers { answer, answer_for, owner_page, remove_place }
+import ./helpers { add_to_plan, answer, answer_for, remove_owner, remove_place }
 import ./main { play }
-import ./owners
 import ./valley { Valley }
 
 with scenarios, test_tabs
 
 fn heading(tab: BrowserTab) -> Text { tab.texts(css("#diagram h2")).join("") }
 fn gained(tab: BrowserTab) -> List<Text> { tab.texts(css(".node.shelter.gained .name")) }
-
-fn add(tab: BrowserTab, name: Str) {
-  tab.type("Try a yes from", name)
-  tab.click(css("[role=option]", text: name))
-}
 
 fn take_out(tab: BrowserTab, name: Str) {
   at = tab.texts(css(".planned")).find(name) else panic("they aren't in the plan")
@@ -54,13 +47,12 @@ test "a plan starts from today, outlasts a removed owner, and ends when nobody i
   play(() => {
     v = Valley()
     tab = v.bo.open_tab("/")
-    for name in ["Estate", "Abbey", "Dairy"] { add(tab, name) }
+    for name in ["Estate", "Abbey", "Dairy"] { add_to_plan(tab, name) }
     expect heading(tab) == "If Abbey, Dairy and Estate say yes: 2 shelters gained"
     expect gained(tab) == ["Clinic", "School"]
 
     remove_place(v.cora, v.id("Lodge"))
-    dossier = owner_page(v.cora, v.id("Estate")).dossier else panic("a coordinator gets one")
-    v.cora.send(Server.owners.remove(Seen.of(dossier)))
+    remove_owner(v.cora, v.id("Estate"))
     tab.reload()
     expect heading(tab) == "If Abbey and Dairy say yes: 1 shelter gained"
     expect gained(tab) == ["School"] and tab.texts(css(".planned")) == ["Abbey", "Dairy"]
@@ -91,7 +83,7 @@ test "a plan can start from a confirmation's preview, but not from a withdrawal'
     tab = v.bo.open_tab("/")
     tab.click("Show Abbey on the diagram")
     expect heading(tab) == "If Abbey is confirmed: 1 shelter gained"
-    add(tab, "Bank")
+    add_to_plan(tab, "Bank")
     expect heading(tab) == "If Abbey and Bank say yes: 3 shelters gained"
 
     tab.visit("/?preview=withdrawal&of={v.id("Tower")}")
@@ -103,7 +95,7 @@ test "an owner who is added before the diagram has come doesn't undo the one bef
   play(() => {
     tab = Valley().bo.open_tab("/")
     tab.set_network(:offline)
-    for name in ["Abbey", "Bank"] { add(tab, name) }
+    for name in ["Abbey", "Bank"] { add_to_plan(tab, name) }
     tab.set_network(:ok)
     expect becomes_true(20s, () => heading(tab) == "If Abbey and Bank say yes: 3 shelters gained")
   })
@@ -118,7 +110,7 @@ test "a group's preview grows into a plan, which can be sent, and which follows 
     bo.click("Show Abbey, Bank and Co-op on the diagram")
     expect heading(bo) == "If Abbey, Bank and Co-op say yes: 4 shelters gained"
     expect bo.texts(css("#groups .shown .title")) == ["Abbey", "Bank", "Co-op"]
-    add(bo, "Ferry")
+    add_to_plan(bo, "Ferry")
     ann = v.ann.open_tab(bo.address())
     for tab in [bo, ann] {
       expect heading(tab) == "If Abbey, Bank, Co-op and Ferry say yes: 5 shelters gained"
@@ -149,7 +141,7 @@ test "on a phone, groups and plans fit the screen, even with the longest name" {
     expect not tab.overflows_horizontally(css("#groups"))
     tab.click("Show Abbey and {long} on the diagram")
     expect 0.0 <= tab.bounding_box(css("#diagram h2")).y < 370.0
-    add(tab, "Bank")
+    add_to_plan(tab, "Bank")
     expect gained(tab) == ["Clinic", "Gym", "Hall", "School"]
     for part in ["#groups", "#plan", "main"] { expect not tab.overflows_horizontally(css(part)) }
     take_out(tab, long)

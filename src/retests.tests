@@ -3,7 +3,10 @@ import calls { Seen }
 import random
 import test_tabs { BrowserTab, css }
 import server/scenarios { TestClient, kill, start, stored_rows }
-import ./helpers { add_headquarters, add_owner, add_shelter, add_site, answer, confirm, coordinator, joined, listed_test, record_test, remove_place, remove_test }
+import ./helpers {
+  add_headquarters, add_owner, add_shelter, add_site, answer, confirm, connected_count, coordinator,
+  joined, listed_test, record_test, remove_place, remove_test,
+}
 import ./main { play }
 import ./overview
 import ./rows { headquarters_id }
@@ -39,17 +42,15 @@ fn Village.standing(self) -> Text? {
   "{if link.worked { "Worked" } else { "Failed" }} {link.tested_on} {link.recorder}: {link.note}"
 }
 
-fn Village.connected_count(self) -> Int { @cora.send(Server.overview.get()).connected_count }
-
 const first_test = "Worked 2027-02-20 Bo: 2 m, full quieting"
 
 test "when a mistaken test is removed, the one before it stands, and is still its recorder's" {
   play(() => {
     v = Village()
     v.record(v.ann, false, "2027-02-28")
-    expect v.connected_count() == 0
+    expect connected_count(v.cora) == 0
     v.remove(v.ann)
-    expect v.standing() == first_test and v.connected_count() == 1
+    expect v.standing() == first_test and connected_count(v.cora) == 1
 
     expect listed_test(v.ann, headquarters_id, v.tower)?.may_remove == false
     expect v.remove(v.ann) fails e and e.kind is :forbidden
@@ -63,9 +64,9 @@ test "a pair is listed and counted once, however many tests it has from either e
     v.record(v.bo, false, "2027-02-25")
     record_test(v.ann, v.tower, headquarters_id, on: "2027-02-28")
     expect v.ann.send(Server.links.list(none)).size == 2
-    expect v.connected_count() == 1 and v.ann.send(Server.overview.get()).link_count == 2
+    expect connected_count(v.cora) == 1 and v.ann.send(Server.overview.get()).link_count == 2
     v.remove(v.ann)
-    expect v.connected_count() == 0 and v.ann.send(Server.overview.get()).link_count == 1
+    expect connected_count(v.cora) == 0 and v.ann.send(Server.overview.get()).link_count == 1
     expect v.standing() == "Failed 2027-02-25 Bo: "
   })
 }
@@ -104,7 +105,7 @@ test "an earlier test stands again after a restart" {
     kill()
     start([])
     v.remove(v.ann)
-    expect v.standing() == first_test and v.connected_count() == 1
+    expect v.standing() == first_test and connected_count(v.cora) == 1
   })
 }
 
@@ -200,15 +201,15 @@ test "a coordinator removes a pair's tests one by one, until none remains" with 
       == ["{opening} Ann's test of Feb 25, 2027, which failed, would stand."]
     tab.click("Remove it")
     expect link_rows(tab) == ["Water tower|Town Hall|Failed|Feb 25, 2027|Ann|", school_row]
-    expect v.connected_count() == 0
+    expect connected_count(v.cora) == 0
 
     expect ask_to_remove(tab) == ["{opening} Bo's test of Feb 20, 2027, which worked, would stand."]
     tab.click("Remove it")
-    expect link_rows(tab) == [school_row, first_row] and v.connected_count() == 1
+    expect link_rows(tab) == [school_row, first_row] and connected_count(v.cora) == 1
 
     expect ask_to_remove(tab) == ["{opening} no test would remain for this pair."]
     tab.click("Remove it")
-    expect link_rows(tab) == [school_row] and v.connected_count() == 0
+    expect link_rows(tab) == [school_row] and connected_count(v.cora) == 0
   })
 }
 

@@ -1,11 +1,11 @@
-// The visit sheet, with its ticket's cases.
-import calls { Edit, Seen }
+// The visit sheet: whom to call and where to go, and who may see what of that.
 import test_tabs { BrowserTab, css }
 import server/scenarios { TestClient, becomes_true, kill, start, wait }
-import ./account
-import ./helpers { add_owner, add_shelter, add_site, answer, answer_for, assign, confirm, id_of, owner_page, remove_place }
+import ./helpers {
+  add_owner, add_shelter, add_site, add_to_plan, answer, answer_for, assign, confirm, correct_owner,
+  correct_place, id_of, remove_owner, remove_place, rename_self,
+}
 import ./main { play }
-import ./places
 import ./valley { Valley }
 
 with scenarios, test_tabs
@@ -13,37 +13,22 @@ with scenarios, test_tabs
 // The valley, with a few contact details and addresses.
 fn book() -> Valley {
   v = Valley()
-  _ = v.cora.send(Server.account.rename(Edit.of("Coordinator", "Cora")))
-  correct_owner(v, owners.Details {
-    name: "Abbey",
+  rename_self(v.cora, "Cora")
+  correct_owner(
+    v.ann,
+    v.id("Abbey"),
     person: "Sister Joan",
     phone: "555-0101",
     email: "joan@abbey.example",
-  })
-
-  correct_owner(v, owners.Details { name: "Bank", phone: "555-0102" })
-  set_address(v, "Spire", "1 Church Lane")
-  set_address(v, "Bank Roof", "2 High Street")
+  )
+  correct_owner(v.ann, v.id("Bank"), phone: "555-0102")
+  correct_place(v.ann, v.id("Spire"), address: "1 Church Lane")
+  correct_place(v.ann, v.id("Bank Roof"), address: "2 High Street")
   v
-}
-
-fn correct_owner(v: Valley, details: owners.Details) {
-  blank = owners.Details { name: details.name }
-  _ = v.ann.send(Server.owners.update(v.id(details.name), Edit.of(blank, details)))
-}
-
-fn set_address(v: Valley, name: Str, address: Str) {
-  change = Edit.of(places.Details { name }, places.Details { name, address })
-  _ = v.ann.send(Server.places.update(v.id(name), change))
 }
 
 fn open_sheet(v: Valley, by: TestClient, names: [Str]) -> BrowserTab {
   by.open_tab("/sheet?" + names.map(name => "of={v.id(name)}").join("&"))
-}
-
-fn add_to_plan(tab: BrowserTab, name: Str) {
-  tab.type("Try a yes from", name)
-  tab.click(css("[role=option]", text: name))
 }
 
 fn outcome_on(tab: BrowserTab) -> Text { tab.texts(css("#outcome")).join("") }
@@ -215,8 +200,7 @@ test "a sheet counts a repeated owner once, and ignores one who has been removed
     expect outcome_on(tab) == "A yes from Abbey and Estate would connect 1 more shelter: School."
 
     remove_place(v.cora, v.id("Lodge"))
-    dossier = owner_page(v.cora, v.id("Estate")).dossier else panic("a coordinator gets one")
-    v.cora.send(Server.owners.remove(Seen.of(dossier)))
+    remove_owner(v.cora, v.id("Estate"))
     expect becomes_true(15s, () => tab.texts(css(".visit h2")) == ["Abbey"])
     expect outcome_on(tab) == "A yes from Abbey would connect 1 more shelter: School."
 
@@ -273,8 +257,8 @@ test "on a phone, nothing on a sheet is cut off, even with the longest words" {
     (name, line) = ("W".repeat(80), "W".repeat(200))
     site = "M".repeat(80)
     v.add_owner(name, [site])
-    correct_owner(v, owners.Details { name, person: line, phone: line, email: line })
-    set_address(v, site, line)
+    correct_owner(v.ann, v.id(name), person: line, phone: line, email: line)
+    correct_place(v.ann, v.id(site), address: line)
     answer(v.ann, v.id(name), :yes, "W".repeat(2_000))
     tab = open_sheet(v, v.ann, ["Abbey", "Bank", name])
     tab.resize(390, 800)

@@ -1,11 +1,14 @@
 // Nobody confirms, answers for or removes something that has changed since they saw it. This tries
 // every decision after every kind of change. It goes by what the screens show, and not by what a
 // Seen holds, since a Seen that leaves something out passes its own check.
-import calls { Edit, Seen }
+import calls { Seen }
 import server/scenarios { TestClient }
 import ./answers { Reply }
 import ./directory { PlacePage }
-import ./helpers { add_headquarters, add_owner, add_shelter, add_site, answer, assign, coordinator, id_of, joined, owner_page, place_page, record_test, remove_place, remove_test }
+import ./helpers {
+  add_headquarters, add_owner, add_shelter, add_site, answer, assign, coordinator, correct_owner,
+  correct_place, id_of, joined, owner_page, place_page, record_test, remove_place, remove_test,
+}
 import ./links { Link }
 import ./main { play }
 import ./owners { OwnerPage }
@@ -44,8 +47,11 @@ type Change =
 fn Book.make(self, change: Change) {
   match change {
     :something_else => record_test(@cora, add_shelter(@cora, "Gym"), headquarters_id)
-    :owner_renamed => @correct_owners(it => owners.Details { ..it, name: "New {it.name}" })
-    :phone_noted => @correct_owners(it => owners.Details { ..it, phone: "555-0100" })
+    :owner_renamed => {
+      correct_owner(@cora, @mill, name: "New Mill")
+      correct_owner(@cora, @zoo, name: "New Zoo")
+    }
+    :phone_noted => for id in [@mill, @zoo] { correct_owner(@cora, id, phone: "555-0100") }
     :reassigned => {
       ann_id = id_of(joined("ann"))
       for id in [@mill, @zoo] { assign(@cora, id, ann_id) }
@@ -57,24 +63,12 @@ fn Book.make(self, change: Change) {
       remove_place(@cora, cage)
     }
     :site_added => for i, id in [@mill, @zoo] { _ = add_site(@cora, id, "Mast {i}") }
-    :site_moved => @correct_roof(it => places.Details { ..it, address: "1 High St" })
-    :site_noted => @correct_roof(it => places.Details { ..it, notes: "Bring a ladder." })
+    :site_moved => correct_place(@cora, @roof, address: "1 High St")
+    :site_noted => correct_place(@cora, @roof, notes: "Bring a ladder.")
     :new_pair_tested => record_test(@cora, @roof, add_shelter(@cora, "Gym"), worked: false)
     :retested => record_test(@cora, @roof, headquarters_id)
     :test_removed => remove_test(@cora, @roof, headquarters_id)
   }
-}
-
-fn Book.correct_owners(self, corrected: fn(owners.Details) -> owners.Details) {
-  for id in [@mill, @zoo] {
-    details = owner_page(@cora, id).details else panic("a coordinator sees these")
-    _ = @cora.send(Server.owners.update(id, Edit.of(details, corrected(details))))
-  }
-}
-
-fn Book.correct_roof(self, corrected: fn(places.Details) -> places.Details) {
-  details = place_page(@cora, @roof).profile.details
-  _ = @cora.send(Server.places.update(@roof, Edit.of(details, corrected(details))))
 }
 
 // ## What's decided

@@ -2,7 +2,7 @@
 import test_tabs { BrowserTab, css, open_blank_tab }
 import time
 import server/scenarios { checkpoint, kill, move_clock, run_command, set_disk_fault, start, wait }
-import ./helpers { joined, record_test }
+import ./helpers { connected_count, joined, record_test }
 import ./main { play }
 import ./mill { Mill }
 import ./links
@@ -32,7 +32,7 @@ test "a test that worked tomorrow is refused, so today's failed test cuts the li
     m = Mill()
     expect m.test_school(true, "2027-01-09") fails e and e.message == not_yet
     m.test_school(false, "2027-01-08")
-    expect m.connected_count() == 0
+    expect connected_count(m.bo) == 0
   })
 }
 
@@ -111,14 +111,14 @@ test "the form starts at the network's today, in any zone and on a page from yes
     tab.type("To", "Elm School")
     tab.click("It failed")
     tab.click("Save the test")
-    expect m.connected_count() == 0
+    expect connected_count(m.bo) == 0
 
     move_clock(3h)
     tab.click("Record a test")
     expect offered(tab) == ("2027-01-09", some("2027-01-09"))
     tab.type("To", "Elm School")
     tab.click("Save the test")
-    expect tab.texts(css("#tests small")).has("Jan 9, 2027, by Ann") and m.connected_count() == 1
+    expect tab.texts(css("#tests small")).has("Jan 9, 2027, by Ann") and connected_count(m.bo) == 1
   })
 }
 

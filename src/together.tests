@@ -4,7 +4,10 @@ import tasks
 import time
 import server/scenarios { TestClient, kill, start }
 import ./answers { Reply }
-import ./helpers { add_owner, add_shelter, add_site, answer, coordinator, joined, owner_page, place_page, record_test, stages_of, standing }
+import ./helpers {
+  add_owner, add_shelter, add_site, answer, connected_count, coordinator, joined, owner_page,
+  place_page, record_test, stages_of, standing,
+}
 import ./links
 import ./main { play }
 import ./mill { Mill }
@@ -14,8 +17,6 @@ import ./overview
 import ./directory
 
 with scenarios
-
-fn connected_count(by: TestClient) -> Int { by.send(Server.overview.get()).connected_count }
 
 // The races start from almost nothing, so that each can be run in many orders.
 test "of a withdrawal and a confirmation that race, one is saved and the other is told why not" {

@@ -7,7 +7,9 @@
 //       │                       └─ Silo ── Camp*
 //       └─ Barn ── TOWER ── Lodge ── Tank ── Clinic*
 import server/scenarios { TestClient }
-import ./helpers { add_headquarters, add_shelter, add_site, answer, confirm, coordinator, joined, record_test }
+import ./helpers {
+  add_headquarters, add_shelter, add_site, answer, confirm, coordinator, joined, record_test,
+}
 import ./rows { headquarters_id }
 
 // `ids` has each place and owner by name.

@@ -2,7 +2,9 @@
 import test_tabs { css }
 import server/scenarios { TestClient }
 import ../share/stages { Answer, Stage }
-import ./helpers { add_owner, add_site, answer, answer_for, confirm, coordinator, owner_page, stages_of }
+import ./helpers {
+  add_owner, add_site, answer, answer_for, confirm, coordinator, owner_page, stages_of,
+}
 import ./main { play }
 import ./mill { Mill }
 import ./rows { Event }

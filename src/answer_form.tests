@@ -9,7 +9,7 @@ import ./helpers {
   joined, owner_page, remove_place, stages_of, standing,
 }
 import ./main { play }
-import ./valley { Valley }
+import ./valley
 
 with scenarios, test_tabs
 
@@ -39,7 +39,7 @@ fn save_after_a_change(tab: BrowserTab) -> List<Text> {
 
 test "a host that was unticked stays so, though it's withdrawn and confirmed again meanwhile" {
   play(() => {
-    v = Valley()
+    v = valley.build()
     (dairy, tank) = (v.id("Dairy"), v.id("Tank"))
     for owner in [dairy, v.id("Estate")] {
       answer(v.ann, owner, :yes)
@@ -66,7 +66,7 @@ test "a host that was unticked stays so, though it's withdrawn and confirmed aga
 
 test "a site that's added meanwhile arrives unticked, and the warning follows a ticked one" {
   play(() => {
-    v = Valley()
+    v = valley.build()
     dairy = v.id("Dairy")
     tab = v.ann.open_tab("/owners/{dairy}")
     tab.click("Log an answer")

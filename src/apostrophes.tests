@@ -3,7 +3,7 @@ import test_tabs { css }
 import server/scenarios
 import ./helpers { add_owner, add_shelter, add_site, correct_place, rename_self }
 import ./main { play }
-import ./valley { Valley }
+import ./valley
 import ./people
 
 with scenarios, test_tabs
@@ -12,7 +12,7 @@ const taken = "“St Anne's” is already in the book."
 
 test "a place can't go in again with a curled apostrophe" {
   play(() => {
-    v = Valley()
+    v = valley.build()
     _ = add_shelter(v.ann, "St Anne's")
     expect add_shelter(v.ann, "St Anne’s") fails e and e.message == taken
     expect add_site(v.ann, v.id("Abbey"), "st anne‘s") fails e and e.message == taken
@@ -24,7 +24,7 @@ test "a place can't go in again with a curled apostrophe" {
 
 test "nor can an owner, who keeps the apostrophe that was typed" {
   play(() => {
-    ann = Valley().ann
+    ann = valley.build().ann
     _ = add_shelter(ann, "St Anne's")
     id = add_owner(ann, "St Anne’s")
     expect ann.open_tab("/owners/{id}").texts(css("h1")) == ["St Anne’s"]
@@ -35,7 +35,7 @@ test "nor can an owner, who keeps the apostrophe that was typed" {
 
 test "nor can a person" {
   play(() => {
-    v = Valley()
+    v = valley.build()
     rename_self(v.bo, "O'Neil")
     expect rename_self(v.ann, "O’Neil") fails e and e.field == "name"
     expect v.cora.send(Server.people.invite("O‘Neil", "cy@example.com", :volunteer)) fails e

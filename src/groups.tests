@@ -3,10 +3,10 @@ import ../share/stages { Stage }
 import ./network { sketch }
 import ./state
 
-// ## A plain model of the ticket's rules, which tries every two and every three owners
+// ## A plain model of the rules for groups, which tries every two and every three owners
 
 // An owner's id is their name. Any place that isn't "hq" or a site is a shelter.
-data Book {
+data Model {
   owners: List<Text>,
   sites: List<(Text, Text, Stage)>,
   shelters: List<Text>,
@@ -14,7 +14,7 @@ data Book {
 }
 
 // Sites are linked to those just before them, so that routes need several owners.
-fn Book.new(seed: Int) -> Book {
+fn Model.new(seed: Int) -> Model {
   var dice = random.new(seed)
   owners = List.filled_by(4 + dice.below(5), i => "o{i}")
   stages = Stage.all[..] + [Stage.not_asked, :not_asked, :not_asked, :not_asked, :confirmed]
@@ -35,12 +35,12 @@ fn Book.new(seed: Int) -> Book {
     for _ in 0..=dice.below(2) { links.push((shelter, "s{dice.below(sites.size)}")) }
   }
 
-  Book { owners, sites, shelters, links }
+  Model { owners, sites, shelters, links }
 }
 
-fn Book.network(self) -> Network { sketch(@sites, @links.map(((a, b)) => "{a}-{b}").join(" ")) }
+fn Model.network(self) -> Network { sketch(@sites, @links.map(((a, b)) => "{a}-{b}").join(" ")) }
 
-fn Book.connected(self, agreeing: [Text]) -> List<Text> {
+fn Model.connected(self, agreeing: [Text]) -> List<Text> {
   var reached: List<Text> = ["hq"], done = 0
   while done < reached.size {
     from = copy reached[done]
@@ -60,18 +60,18 @@ fn Book.connected(self, agreeing: [Text]) -> List<Text> {
   @shelters.filter(id => reached.has(id))
 }
 
-fn Book.gain(self, members: [Text]) -> List<Text> {
+fn Model.gain(self, members: [Text]) -> List<Text> {
   today = @connected([])
   @connected(members).filter(id => not today.has(id))
 }
 
-fn Book.is_group(self, members: [Text]) -> Bool {
+fn Model.is_group(self, members: [Text]) -> Bool {
   by_the_rest = members.map(left_out => @connected(members.filter(it => it != left_out)))
   @gain(members).any(id => by_the_rest.all(shelters => not shelters.has(id)))
 }
 
 // Each group's members and gain.
-fn Book.ranking(self) -> List<(List<Text>, List<Text>)> {
+fn Model.ranking(self) -> List<(List<Text>, List<Text>)> {
   open = @owners.filter(it => {
     @sites.any(((_, owner, stage)) => owner == it and stage is :not_asked | :considering | :agreed)
   })
@@ -91,19 +91,20 @@ fn Book.ranking(self) -> List<(List<Text>, List<Text>)> {
 }
 
 test "the search finds and ranks the groups that a plain model does" (seed: Int) {
-  book = Book(seed)
-  Groups { graph, ranked, .. } = find(book.network(), book.owners) else panic("this book is small")
+  model = Model(seed)
+  Groups { graph, ranked, .. } =
+    find(model.network(), model.owners) else panic("this book is small")
   expect ranked.map(it => (graph.ids_of(it.team), Int(it.figure)))
-    == book.ranking().map(((members, gain)) => (members, Int(gain.size)))
+    == model.ranking().map(((members, gain)) => (members, Int(gain.size)))
 }
 
 test "a shelter's best group is the model's first pair for it, or else its first three" (
   seed: Int,
 ) {
-  book = Book(seed)
-  found = find(book.network(), book.owners) else panic("this book is small")
-  ranking = book.ranking()
-  for id in book.shelters {
+  model = Model(seed)
+  found = find(model.network(), model.owners) else panic("this book is small")
+  ranking = model.ranking()
+  for id in model.shelters {
     able = ranking.filter(((_, gain)) => gain.has(id)).map(((members, _)) => members)
     expect found.best_for(id) == (able.filter(it => it.size == 2) + able).first()
   }
@@ -112,9 +113,9 @@ test "a shelter's best group is the model's first pair for it, or else its first
 // ## The limit
 
 test "under any limit, the search gives the whole ranking or none of it" (seed: Int, limit: u8) {
-  book = Book(seed)
-  found = find(book.network(), book.owners, work_limit: Int(limit) * 8)
-  expect found is none or found?.ranked == find(book.network(), book.owners)?.ranked
+  model = Model(seed)
+  found = find(model.network(), model.owners, work_limit: Int(limit) * 8)
+  expect found is none or found?.ranked == find(model.network(), model.owners)?.ranked
 }
 
 test "the limit is on the teams of one size, times the places and working links" {

@@ -8,7 +8,7 @@ import ./main { play }
 import ./people { Person }
 import ./reset
 import ./roles { Role }
-import ./valley { Valley }
+import ./valley
 import ./account
 
 with scenarios, test_tabs
@@ -65,7 +65,7 @@ test "People says who last sent each invitation, until it's accepted" {
 
 test "disabling a coordinator cancels their invitations that are waiting, and no others" {
   play(() => {
-    (v, eve) = (Valley(), joined("Eve", :coordinator))
+    (v, eve) = (valley.build(), joined("Eve", :coordinator))
     (evie_code, finn_code) = (invite(eve, "Evie", :coordinator), invite(eve, "Finn"))
     expect lets_in(invite(eve, "Gus"))
     hal_code = invite(v.cora, "Hal")

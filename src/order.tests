@@ -4,20 +4,21 @@ import test_tabs { BrowserTab, css }
 import unicode
 import server/scenarios { wait }
 import ./account
+import ./book { Book }
 import ./directory
 import ./helpers {
   add_owner, answer, assign, correct_owner, correct_place, id_of, record_test, rename_self,
 }
 import ./main { play }
-import ./valley { Valley }
+import ./valley
 import ./owners
 import ./sheet
 
 with scenarios, test_tabs
 
 // Zion Church ties with Abbey, alone and in every group.
-fn valley_with_zion() -> Valley {
-  var v = Valley()
+fn valley_with_zion() -> Book {
+  var v = valley.build()
   v.add_owner(" Zion Church", ["Belfry"])
   for place in ["HQ", "School", "Bank Roof"] { v.link(["Belfry", place]) }
   v
@@ -59,8 +60,8 @@ test "the Owners screen ignores stray spaces, as it opens and when it's sorted" 
 // ## Every screen, with any spaces in any names
 
 // Names of each kind share their first word, and tie for every place in a ranking.
-fn valley_with_ties() -> Valley {
-  var v = Valley()
+fn valley_with_ties() -> Book {
+  var v = valley.build()
   v.add_owner("Old Mill", ["Old Mill roof", "Old Mill loft"])
   v.add_owner("Old Barn", ["Old Barn roof"])
   for site in ["Old Mill roof", "Old Barn roof"] { v.link(["HQ", site, "Bank Roof"]) }
@@ -77,7 +78,7 @@ fn with_stray_spaces(name: Str, edit dice: random.Rng) -> Text {
   "{start}{name.replace(" ", gaps[1 + dice.below(gaps.size - 1)])}{end}"
 }
 
-fn add_stray_spaces(v: Valley, edit dice: random.Rng) {
+fn add_stray_spaces(v: Book, edit dice: random.Rng) {
   for place in v.cora.send(Server.directory.names()) {
     correct_place(v.cora, place.id, name: with_stray_spaces(place.name, edit dice))
   }
@@ -100,7 +101,7 @@ const tables: List<(Text, List<Text>)> = [
 ]
 
 // The text of every screen, and of each table as it's sorted and searched, with no spaces at all.
-fn read_screens(v: Valley) -> List<Text> {
+fn read_screens(v: Book) -> List<Text> {
   tab = v.cora.open_tab("/")
   var read =
     List.filled_by(tab.count(css(".edge")), i => { tab.name_of(css(".edge:nth-child({i + 1})")) })

@@ -1,13 +1,13 @@
 import test_tabs { css }
 import server/scenarios
-import ./helpers { add_shelter }
+import ./book { Book }
 import ./main { play }
-import ./valley { Valley }
+import ./valley
 
 with scenarios, test_tabs
 
 // Expects this advice on the shelter's own page, the list of shelters and the Network screen.
-fn expect_advice(v: Valley, shelter: Str, advice: Str) {
+fn expect_advice(v: Book, shelter: Str, advice: Str) {
   tab = v.bo.open_tab("/places/{v.id(shelter)}")
   expect tab.texts(css("#status p")) == [advice]
   for (address, names, texts) in [
@@ -22,7 +22,7 @@ fn expect_advice(v: Valley, shelter: Str, advice: Str) {
 
 test "a shelter's advice names the smallest group, even if its route is longer" {
   play(() => {
-    v = Valley()
+    v = valley.build()
     expect_advice(v, "Camp", "Needs several agreements, such as with Abbey, Bank and Co-op")
     v.link(["Tank", "Camp"])
     expect_advice(v, "Camp", "Needs several agreements, such as with Dairy and Estate")
@@ -34,8 +34,8 @@ test "a shelter's advice names the smallest group, even if its route is longer" 
 
 test "of groups of one size, it names the highest ranked, even one that's beyond the first 20" {
   play(() => {
-    var v = Valley()
-    v.add_farms(25)
+    var v = valley.build()
+    valley.add_farms(edit v, 25)
     expect_advice(v, "Gym", "Needs several agreements, such as with Abbey and Bank")
     expect_advice(v, "Clinic", "Needs several agreements, such as with Dairy and Estate")
   })
@@ -45,18 +45,18 @@ const over_three = "Needs several agreements (more than three), such as with"
 
 test "if no group would do, it names the owners on a shortest open route" {
   play(() => {
-    var v = Valley()
-    v.add_island()
+    var v = valley.build()
+    valley.add_island(edit v)
     expect_advice(v, "Island", "{over_three} Abbey, Bank, Co-op and Ferry")
   })
 }
 
 test "those owners are in the route's order, once each, without the hosts that it has already" {
   play(() => {
-    var v = Valley()
+    var v = valley.build()
     v.add_owner("Zoo", ["Aviary"])
     v.add_owner("Brewery", ["Chimney"])
-    v.ids["Hut"] = add_shelter(v.ann, "Hut")
+    v.add_shelter("Hut")
     v.link(["Tank", "Aviary", "Chimney", "Hut"])
     expect_advice(v, "Hut", "{over_three} Dairy, Estate, Zoo and Brewery")
   })

@@ -1,9 +1,10 @@
 // Choosing a place or an owner by typing their name.
 import test_tabs { BrowserTab, css }
 import server/scenarios
+import ./book { Book }
 import ./helpers { add_shelter, listed_test }
 import ./main { play }
-import ./valley { Valley }
+import ./valley
 
 with scenarios, test_tabs
 
@@ -18,8 +19,8 @@ fn take_first_offer(tab: BrowserTab, field: Str, typed: Str) {
   tab.press("enter")
 }
 
-fn valley_with_a_mill() -> Valley {
-  var v = Valley()
+fn valley_with_a_mill() -> Book {
+  var v = valley.build()
   _ = add_shelter(v.ann, "Gym 2")
   v.add_owner("Old  Mill", ["Old  Mill roof"])
   v

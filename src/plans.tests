@@ -3,7 +3,7 @@ import test_tabs { BrowserTab, css }
 import server/scenarios { becomes_true }
 import ./helpers { add_to_plan, answer, answer_for, remove_owner, remove_place }
 import ./main { play }
-import ./valley { Valley }
+import ./valley
 
 with scenarios, test_tabs
 
@@ -19,7 +19,7 @@ fn plan_address(ids: [Text]) -> Text { "/?preview=yes" + ids.map(id => "&of={id}
 
 test "a plan in the address counts each owner once, and ignores one who isn't in the book" {
   play(() => {
-    v = Valley()
+    v = valley.build()
     tab = v.bo.open_tab(plan_address([v.id("Bank"), "gone", v.id("Abbey"), v.id("Bank")]))
     expect heading(tab) == "If Abbey and Bank say yes: 3 shelters gained"
     expect gained(tab) == ["Gym", "Hall", "School"]
@@ -33,7 +33,7 @@ test "a plan in the address counts each owner once, and ignores one who isn't in
 
 test "a plan doesn't count on a site that's refused or withdrawn, or on anyone else's yes" {
   play(() => {
-    v = Valley()
+    v = valley.build()
     answer(v.ann, v.id("Bank"), :yes)
     if each(false, true) { answer(v.ann, v.id("Dairy"), :yes) }
     answer_for(v.ann, v.id("Dairy"), :no, [v.id("Tank")])
@@ -45,7 +45,7 @@ test "a plan doesn't count on a site that's refused or withdrawn, or on anyone e
 
 test "a plan starts from today, outlasts a removed owner, and ends when nobody is left" {
   play(() => {
-    v = Valley()
+    v = valley.build()
     tab = v.bo.open_tab("/")
     for name in ["Estate", "Abbey", "Dairy"] { add_to_plan(tab, name) }
     expect heading(tab) == "If Abbey, Dairy and Estate say yes: 2 shelters gained"
@@ -64,7 +64,7 @@ test "a plan starts from today, outlasts a removed owner, and ends when nobody i
 
 test "only the open owners who aren't in the plan are offered" {
   play(() => {
-    v = Valley()
+    v = valley.build()
     answer(v.ann, v.id("Bank"), :yes)
     answer(v.ann, v.id("Co-op"), :no)
     answer(v.ann, v.id("Estate"), :considering)
@@ -78,7 +78,7 @@ test "only the open owners who aren't in the plan are offered" {
 
 test "a plan can start from a confirmation's preview, but not from a withdrawal's" {
   play(() => {
-    v = Valley()
+    v = valley.build()
     answer(v.ann, v.id("Abbey"), :yes)
     tab = v.bo.open_tab("/")
     tab.click("Show Abbey on the diagram")
@@ -93,7 +93,7 @@ test "a plan can start from a confirmation's preview, but not from a withdrawal'
 
 test "an owner who is added before the diagram has come doesn't undo the one before" {
   play(() => {
-    tab = Valley().bo.open_tab("/")
+    tab = valley.build().bo.open_tab("/")
     tab.set_network(:offline)
     for name in ["Abbey", "Bank"] { add_to_plan(tab, name) }
     tab.set_network(:ok)
@@ -103,8 +103,8 @@ test "an owner who is added before the diagram has come doesn't undo the one bef
 
 test "a group's preview grows into a plan, which can be sent, and which follows the book" {
   play(() => {
-    var v = Valley()
-    v.add_island()
+    var v = valley.build()
+    valley.add_island(edit v)
     bo = v.bo.open_tab("/")
     expect bo.texts(css("#groups .gain")) == ["+3", "+4", "+1"]
     bo.click("Show Abbey, Bank and Co-op on the diagram")
@@ -132,7 +132,7 @@ test "a group's preview grows into a plan, which can be sent, and which follows 
 
 test "on a phone, groups and plans fit the screen, even with the longest name" {
   play(() => {
-    var v = Valley()
+    var v = valley.build()
     long = "W".repeat(80)
     v.add_owner(long, ["Turret"])
     v.link(["Spire", "Turret", "Clinic"])
@@ -158,8 +158,8 @@ fn is_in_sight(tab: BrowserTab, target: Str) -> Bool {
 test "previewing a group brings a tall diagram's heading and plan into view" {
   set_time_limit(2m)
   play(() => {
-    var v = Valley()
-    v.add_farms(25)
+    var v = valley.build()
+    valley.add_farms(edit v, 25)
     (width, address) = each((1280, "/"), (390, "/"), (1280, "/owners/{v.id("Farm 03")}"))
     tab = v.ann.open_tab(address)
     tab.resize(width, 800)
@@ -176,7 +176,7 @@ test "previewing a group brings a tall diagram's heading and plan into view" {
 
 test "a preview doesn't move a diagram that's all in view" {
   play(() => {
-    tab = Valley().ann.open_tab("/")
+    tab = valley.build().ann.open_tab("/")
     tab.resize(1280, 800)
     before = tab.bounding_box(css("#diagram")).y
     tab.click("Show Abbey on the diagram")

@@ -1,18 +1,19 @@
 // The visit sheet: whom to call and where to go, and who may see what of that.
 import test_tabs { BrowserTab, css }
 import server/scenarios { TestClient, becomes_true, kill, start, wait }
+import ./book { Book }
 import ./helpers {
   add_owner, add_shelter, add_site, add_to_plan, answer, answer_for, assign, confirm, correct_owner,
   correct_place, id_of, remove_owner, remove_place, rename_self,
 }
 import ./main { play }
-import ./valley { Valley }
+import ./valley
 
 with scenarios, test_tabs
 
 // The valley, with a few contact details and addresses.
-fn book() -> Valley {
-  v = Valley()
+fn valley_with_details() -> Book {
+  v = valley.build()
   rename_self(v.cora, "Cora")
   correct_owner(
     v.ann,
@@ -27,7 +28,7 @@ fn book() -> Valley {
   v
 }
 
-fn open_sheet(v: Valley, by: TestClient, names: [Str]) -> BrowserTab {
+fn open_sheet(v: Book, by: TestClient, names: [Str]) -> BrowserTab {
   by.open_tab("/sheet?" + names.map(name => "of={v.id(name)}").join("&"))
 }
 
@@ -50,7 +51,7 @@ const abbey_and_bank: List<Text> = [
 
 test "a sheet has whom to call and where to go, after a reload too, and for a coordinator" {
   play(() => {
-    v = book()
+    v = valley_with_details()
     tab = v.ann.open_tab("/")
     tab.click("Show Abbey and Bank on the diagram")
     tab.click("Visit sheet")
@@ -66,7 +67,7 @@ test "a sheet has whom to call and where to go, after a reload too, and for a co
 
 test "an entry has just the latest note, which outlasts a newer entry and a confirmation" {
   play(() => {
-    v = book()
+    v = valley_with_details()
     answer(v.ann, v.id("Abbey"), :considering, "Must ask the trustees")
     wait(24h)
     answer(v.cora, v.id("Abbey"), :yes, "Wants the mast painted gray")
@@ -87,7 +88,7 @@ test "a note's date is the network's, wherever the sheet is read" {
   play(() => {
     kill()
     start(["TIME_ZONE=Pacific/Honolulu"])  // where it's still the evening before
-    v = book()
+    v = valley_with_details()
     answer(v.ann, v.id("Co-op"), :considering, "Ring back")
     expect entries(open_sheet(v, v.ann, ["Co-op"]))
       == ["Co-op | Ann | Silo Thinking it over | Ring back | Ann, Feb 28, 2027"]
@@ -96,7 +97,7 @@ test "a note's date is the network's, wherever the sheet is read" {
 
 test "a coordinator's sheet has everyone's contact details, and a volunteer's just their own" {
   play(() => {
-    var v = book()
+    var v = valley_with_details()
     v.ids["Ferry"] = add_owner(v.bo, "Ferry", phone: "555-0107")
     v.ids["Mast"] = add_site(v.bo, v.id("Ferry"), "Mast")
     v.ids["Island"] = add_shelter(v.bo, "Island")
@@ -145,7 +146,7 @@ const withheld =
 
 test "when an owner is reassigned, what's confidential moves to the new volunteer's sheet" {
   play(() => {
-    v = book()
+    v = valley_with_details()
     answer(v.ann, v.id("Bank"), :considering, "Ring back")
     (ann, bo) = (open_sheet(v, v.ann, ["Bank"]), open_sheet(v, v.bo, ["Bank"]))
     assign(v.cora, v.id("Bank"), id_of(v.bo))
@@ -159,7 +160,7 @@ test "when an owner is reassigned, what's confidential moves to the new voluntee
 
 test "a sheet lists each open site, and follows a no for one of them" {
   play(() => {
-    v = book()
+    v = valley_with_details()
     tab = open_sheet(v, v.ann, ["Dairy", "Estate"])
     expect outcome_on(tab) == "A yes from Dairy and Estate would connect 1 more shelter: Clinic."
     expect entries(tab) == [
@@ -176,7 +177,7 @@ test "a sheet lists each open site, and follows a no for one of them" {
 
 test "a sheet has no site that's confirmed, refused or withdrawn" {
   play(() => {
-    v = book()
+    v = valley_with_details()
     answer(v.ann, v.id("Abbey"), :considering)
     answer(v.ann, v.id("Bank"), :yes)
     answer(v.ann, v.id("Co-op"), :no)
@@ -194,7 +195,7 @@ test "a sheet has no site that's confirmed, refused or withdrawn" {
 
 test "a sheet counts a repeated owner once, and ignores one who has been removed" {
   play(() => {
-    v = book()
+    v = valley_with_details()
     tab = open_sheet(v, v.ann, ["Abbey", "Estate", "Abbey"])
     expect tab.texts(css(".visit h2")) == ["Abbey", "Estate"]
     expect outcome_on(tab) == "A yes from Abbey and Estate would connect 1 more shelter: School."
@@ -213,7 +214,7 @@ test "a sheet counts a repeated owner once, and ignores one who has been removed
 
 test "the diagram offers a sheet for a plan of yeses, to anyone, and for nothing else" {
   play(() => {
-    v = book()
+    v = valley_with_details()
     tab = v.ann.open_tab("/")
     expect not tab.is_visible("Visit sheet")
     tab.visit("/?preview=yes&of=gone")
@@ -240,7 +241,7 @@ test "the diagram offers a sheet for a plan of yeses, to anyone, and for nothing
 
 test "a printed sheet has its entries, and no menus or buttons" {
   play(() => {
-    v = book()
+    v = valley_with_details()
     tab = open_sheet(v, v.ann, ["Abbey", "Bank"])
     tab.resize(each(390, 1280), 800)
     controls = [css("nav"), css("button, .button"), "Your account", "Print"]
@@ -253,7 +254,7 @@ test "a printed sheet has its entries, and no menus or buttons" {
 
 test "on a phone, nothing on a sheet is cut off, even with the longest words" {
   play(() => {
-    var v = book()
+    var v = valley_with_details()
     (name, line) = ("W".repeat(80), "W".repeat(200))
     site = "M".repeat(80)
     v.add_owner(name, [site])

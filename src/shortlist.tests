@@ -1,9 +1,10 @@
 import test_tabs { BrowserTab, css }
 import server/scenarios { becomes_true }
-import ./helpers { add_shelter, answer, answer_for, confirm, record_test }
+import ./book { Book }
+import ./helpers { answer, answer_for, confirm, record_test }
 import ./main { play }
 import ./town
-import ./valley { Valley }
+import ./valley
 
 with scenarios, test_tabs
 
@@ -24,7 +25,7 @@ const first_two: List<Text> = [
 
 test "the groups are those that some shelter needs all of, by their figure per owner" {
   play(() => {
-    tab = Valley().bo.open_tab("/")
+    tab = valley.build().bo.open_tab("/")
     expect groups_in(tab) == first_two + ["+1|Dairy|Estate|Clinic"] and remarks_in(tab) == []
     expect tab.texts(css("#ranking .gain")) == ["+1", "0", "0", "0", "0"]
     expect tab.texts(css("#ranking .title")) == ["Abbey", "Bank", "Co-op", "Dairy", "Estate"]
@@ -43,7 +44,7 @@ test "each member has their volunteer, and leads to their page" {
 
 test "an open screen's groups follow a yes, a confirmation, a withdrawal and a no" {
   play(() => {
-    v = Valley()
+    v = valley.build()
     tab = v.bo.open_tab("/")
     answer(v.ann, v.id("Abbey"), :yes)
     expect becomes_true(
@@ -73,7 +74,7 @@ test "an open screen's groups follow a yes, a confirmation, a withdrawal and a n
 
 test "a tie goes to the smaller group, and a pair that no shelter needs isn't one" {
   play(() => {
-    v = Valley()
+    v = valley.build()
     record_test(v.ann, v.id("Bank Roof"), v.id("Gym"), worked: false)
     expect groups_in(v.bo.open_tab("/")) == [
       "+2|Abbey|Bank|Hall, School",
@@ -93,8 +94,8 @@ fn farm_groups(count: Int) -> List<Text> {
 
 test "a long ranking shows five groups, offers 20, and says that there are more" {
   play(() => {
-    var v = Valley()
-    v.add_farms(25)
+    var v = valley.build()
+    valley.add_farms(edit v, 25)
     tab = v.bo.open_tab("/")
     expect groups_in(tab) == first_two + farm_groups(3)
     tab.click("Show the first 20 groups")
@@ -105,8 +106,8 @@ test "a long ranking shows five groups, offers 20, and says that there are more"
 
 test "with just 20 groups, it doesn't say that there are more" {
   play(() => {
-    var v = Valley()
-    v.add_farms(17)
+    var v = valley.build()
+    valley.add_farms(edit v, 17)
     tab = v.bo.open_tab("/")
     tab.click("Show all 20 groups")
     expect groups_in(tab) == first_two + farm_groups(17) + ["+1|Dairy|Estate|Clinic"]
@@ -114,11 +115,11 @@ test "with just 20 groups, it doesn't say that there are more" {
   })
 }
 
-fn page_of(v: Valley, owner: Str) -> BrowserTab { v.bo.open_tab("/owners/{v.id(owner)}") }
+fn page_of(v: Book, owner: Str) -> BrowserTab { v.bo.open_tab("/owners/{v.id(owner)}") }
 
 test "an owner's page has the groups that they're in, and each leads to its preview" {
   play(() => {
-    v = Valley()
+    v = valley.build()
     water = page_of(v, "Water")
     expect groups_in(water) == [] and remarks_in(water) == ["This owner isn't in any group."]
 
@@ -133,8 +134,8 @@ test "an owner's page has the groups that they're in, and each leads to its prev
 
 test "an owner's first five groups come from the whole ranking" {
   play(() => {
-    var v = Valley()
-    v.add_farms(25)
+    var v = valley.build()
+    valley.add_farms(edit v, 25)
     expect groups_in(page_of(v, "Farm 25")) == ["+2|Abbey|Farm 25|Gym, School"]
     expect groups_in(page_of(v, "Estate")) == ["+1|Dairy|Estate|Clinic"]
     abbey = page_of(v, "Abbey")
@@ -144,13 +145,13 @@ test "an owner's first five groups come from the whole ranking" {
 }
 
 // Any one owner from each of three rows of 60 would connect Depot, which makes 216,000 groups.
-fn crowded_valley() -> Valley {
-  var v = Valley()
-  v.add_island()
+fn crowded_valley() -> Book {
+  var v = valley.build()
+  valley.add_island(edit v)
   v.add_owner("Grid", ["Near pylon", "Far pylon"])
   answer(v.ann, v.id("Grid"), :yes)
   confirm(v.cora, v.id("Grid"))
-  v.ids["Depot"] = add_shelter(v.ann, "Depot")
+  v.add_shelter("Depot")
   stops = ["HQ", "Near pylon", "Far pylon", "Depot"]
   for n in 0..180 {
     v.add_owner("Shop {n}", ["Roof {n}"])

@@ -17,16 +17,16 @@ import ./rows { headquarters_id }
 
 // The mill has said yes for its roof, which has been tested with headquarters. The zoo has no
 // sites, so it can be removed.
-data Book { cora: TestClient, mill: Text, zoo: Text, roof: Text }
+data Setting { cora: TestClient, mill: Text, zoo: Text, roof: Text }
 
-fn Book.new() -> Book {
+fn Setting.new() -> Setting {
   cora = coordinator()
   add_headquarters(cora)
   (mill, zoo) = (add_owner(cora, "Mill"), add_owner(cora, "Zoo"))
   roof = add_site(cora, mill, "Roof")
   answer(cora, mill, :yes)
   for _ in 0..2 { record_test(cora, roof, headquarters_id) }
-  Book { cora, mill, zoo, roof }
+  Setting { cora, mill, zoo, roof }
 }
 
 // ## What can happen meanwhile
@@ -44,7 +44,7 @@ type Change =
   | retested
   | test_removed
 
-fn Book.make(self, change: Change) {
+fn Setting.make(self, change: Change) {
   match change {
     :something_else => record_test(@cora, add_shelter(@cora, "Gym"), headquarters_id)
     :owner_renamed => {
@@ -75,7 +75,7 @@ fn Book.make(self, change: Change) {
 
 data Screens { mill: OwnerPage, zoo: OwnerPage, roof: PlacePage, tests: List<Link> }
 
-fn Book.look(self) -> Screens {
+fn Setting.look(self) -> Screens {
   Screens {
     mill: owner_page(@cora, @mill),
     zoo: owner_page(@cora, @zoo),
@@ -86,7 +86,7 @@ fn Book.look(self) -> Screens {
 
 type Decision = answer | confirm | assign | remove_owner | remove_place | remove_test
 
-fn Book.decide(self, decision: Decision, shown: Screens) {
+fn Setting.decide(self, decision: Decision, shown: Screens) {
   withdrawal = Reply { answer: :no, site_ids: [@roof] }
   match decision {
     :answer => @cora.send(Server.answers.record(Seen.of(shown.mill.standing), withdrawal))
@@ -114,16 +114,16 @@ fn is_unchanged(decision: Decision, then: Screens, now: Screens) -> Bool {
 test "a decision goes through just when what it's about is as it was shown" with scenarios {
   set_time_limit(2m)
   play(() => {
-    (decision, change, book) = (each(Decision.all), each(Change.all), Book())
-    shown = book.look()
-    book.make(change)
-    if is_unchanged(decision, shown, book.look()) {
-      expect book.decide(decision, shown) succeeds
+    (decision, change, setting) = (each(Decision.all), each(Change.all), Setting())
+    shown = setting.look()
+    setting.make(change)
+    if is_unchanged(decision, shown, setting.look()) {
+      expect setting.decide(decision, shown) succeeds
     } else if decision is :remove_owner and change is :site_added {
-      expect book.decide(decision, shown) fails e
+      expect setting.decide(decision, shown) fails e
         and e.message == "Remove this owner's sites first."
     } else {
-      expect book.decide(decision, shown) fails e and e.code == "changed_elsewhere"
+      expect setting.decide(decision, shown) fails e and e.code == "changed_elsewhere"
     }
   })
 }

@@ -13,20 +13,13 @@
 //
 // Shelters have a star. Quarry Lodge* has only a failed test, and Mill office has none.
 import server/scenarios { TestClient }
-import ./helpers { add_headquarters, answer, confirm, coordinator, joined, record_test }
+import ./book { Book }
+import ./helpers { add_site, answer, confirm, record_test }
 import ./owners
 import ./places { Details }
-import ./rows { headquarters_id }
 
-// `ids` has each place and owner by name.
-pub data Town { cora: TestClient, ann: TestClient, bo: TestClient, ids: Map<Text, Text> = Map() }
-
-pub fn Town.id(self, name: Str) -> Text { @ids[name] }
-
-pub fn build() -> Town {
-  var town = Town { cora: coordinator(), ann: joined("Ann"), bo: joined("Bo") }
-  add_headquarters(town.cora, "Town Hall")
-  town.ids["Town Hall"] = headquarters_id
+pub fn build() -> Book {
+  var town = Book("Town Hall")
   for i, name in shelter_names {
     details = Details { name, address: "{12 + i * 7} Valley Road" }
     town.ids[name] = town.ann.send(Server.places.add_shelter(details))
@@ -58,18 +51,18 @@ const links: List<(Text, Text)> = [
   ("Hotel roof", "Fairgrounds"),
 ]
 
-fn add_owners(edit town: Town) {
+fn add_owners(edit town: Book) {
   (cora, ann, bo) = (copy town.cora, copy town.ann, copy town.bo)
-  add_owner(edit town, ann, "Water District", "Water tower")
-  add_owner(edit town, ann, "Valley Mill", "Mill silo,Mill office")
-  add_owner(edit town, ann, "County Clinic", "Clinic roof")
-  add_owner(edit town, bo, "Forest Service", "Fire lookout")
-  add_owner(edit town, bo, "St Anne's", "Spire")
-  add_owner(edit town, bo, "Grand Hotel", "Hotel roof")
-  add_owner(edit town, cora, "Ferry Company", "Ferry mast")
+  add_with_contact(edit town, ann, "Water District", "Water tower")
+  add_with_contact(edit town, ann, "Valley Mill", "Mill silo,Mill office")
+  add_with_contact(edit town, ann, "County Clinic", "Clinic roof")
+  add_with_contact(edit town, bo, "Forest Service", "Fire lookout")
+  add_with_contact(edit town, bo, "St Anne's", "Spire")
+  add_with_contact(edit town, bo, "Grand Hotel", "Hotel roof")
+  add_with_contact(edit town, cora, "Ferry Company", "Ferry mast")
 }
 
-fn add_owner(edit town: Town, by: TestClient, name: Str, sites: Str) {
+fn add_with_contact(edit town: Book, by: TestClient, name: Str, sites: Str) {
   details = owners.Details {
     name,
     person: "Pat Okafor",
@@ -78,12 +71,10 @@ fn add_owner(edit town: Town, by: TestClient, name: Str, sites: Str) {
   }
 
   town.ids[name] = by.send(Server.owners.add(details))
-  for site in sites.split(',') {
-    town.ids[site] = by.send(Server.places.add_site(town.id(name), Details { name: site }))
-  }
+  for site in sites.split(',') { town.ids[site] = add_site(by, town.id(name), site) }
 }
 
-fn add_answers(town: Town) {
+fn add_answers(town: Book) {
   for host in ["Water District", "Forest Service"] {
     answer(town.cora, town.id(host), :yes)
     confirm(town.cora, town.id(host))

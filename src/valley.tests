@@ -6,22 +6,14 @@
 //       │                       ├─ Hall*
 //       │                       └─ Silo ── Camp*
 //       └─ Barn ── TOWER ── Lodge ── Tank ── Clinic*
-import server/scenarios { TestClient }
-import ./helpers {
-  add_headquarters, add_shelter, add_site, answer, confirm, coordinator, joined, record_test,
-}
-import ./rows { headquarters_id }
+import ./book { Book }
+import ./helpers { answer, confirm }
 
-// `ids` has each place and owner by name.
-pub data Valley { cora: TestClient, ann: TestClient, bo: TestClient, ids: Map<Text, Text> = Map() }
-
-pub fn Valley.new() -> Valley {
-  var v = Valley { cora: coordinator(), ann: joined("Ann"), bo: joined("Bo") }
-  add_headquarters(v.cora)
-  v.ids["HQ"] = headquarters_id
+pub fn build() -> Book {
+  var v = Book("HQ")
 
   // These go in backward, so that the order of their ids isn't that of their names.
-  for name in ["School", "Hall", "Gym", "Clinic", "Camp"] { v.ids[name] = add_shelter(v.ann, name) }
+  for name in ["School", "Hall", "Gym", "Clinic", "Camp"] { v.add_shelter(name) }
   v.add_owner("Water", ["Tower"])
   v.add_owner("Estate", ["Lodge"])
   v.add_owner("Dairy", ["Barn", "Tank"])
@@ -38,30 +30,17 @@ pub fn Valley.new() -> Valley {
   v
 }
 
-pub fn Valley.id(self, name: Str) -> Text { @ids[name] }
-
-// Every owner is Ann's.
-pub fn Valley.add_owner(edit self, name: Str, sites: [Str]) {
-  @ids[name] = helpers.add_owner(@ann, name)
-  for site in sites { @ids[site] = add_site(@ann, @id(name), site) }
-}
-
-// Records that each of these places worked to the next.
-pub fn Valley.link(self, names: [Str]) {
-  for i in 1..names.size { record_test(@ann, @id(names[i - 1]), @id(names[i])) }
-}
-
 // Adds a shelter that needs four owners.
-pub fn Valley.add_island(edit self) {
-  @add_owner("Ferry", ["Mast"])
-  @ids["Island"] = add_shelter(@ann, "Island")
-  @link(["Silo", "Mast", "Island"])
+pub fn add_island(edit v: Book) {
+  v.add_owner("Ferry", ["Mast"])
+  v.add_shelter("Island")
+  v.link(["Silo", "Mast", "Island"])
 }
 
 // Adds Farm 01 and so on, each with a site between Spire and Gym.
-pub fn Valley.add_farms(edit self, count: Int) {
+pub fn add_farms(edit v: Book, count: Int) {
   for n in reverse 1..count + 1 {
-    @add_owner("Farm {n.zero_pad(2)}", ["Field {n}"])
-    @link(["Spire", "Field {n}", "Gym"])
+    v.add_owner("Farm {n.zero_pad(2)}", ["Field {n}"])
+    v.link(["Spire", "Field {n}", "Gym"])
   }
 }

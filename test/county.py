@@ -4,47 +4,18 @@
 This is far more than one group of volunteers would have, so it also shows that no screen's query
 is slow.
 """
-import http.cookiejar
 import itertools
-import json
-import os
 import random
-import subprocess
 import tempfile
 import time
-import urllib.error
-import urllib.request
-import uuid
+
+from built_server import EMAIL, PASSWORD, call, running
 
 OWNERS, SITES, SHELTERS, LINKS_EACH = 300, 400, 150, 3
 NEAR_PAIRS = 1500
 CROWD = 1000
 SLOWEST_QUERY_SECONDS = 5
 SLOWEST_SCREEN_SECONDS = 1
-LOGIN = {"email": "cora@example.com", "password": "a-long-password"}
-
-browser = urllib.request.build_opener(
-    urllib.request.ProxyHandler({}), urllib.request.HTTPCookieProcessor(http.cookiejar.CookieJar())
-)
-
-
-def call(export, **arguments):
-    headers = {"Content-Type": "application/json", "Idempotency-Key": str(uuid.uuid4())}
-    address = f"{os.environ['URL']}/_calls/{export}"
-    request = urllib.request.Request(address, json.dumps(arguments).encode(), headers)
-    try:
-        return json.load(browser.open(request, timeout=60))
-    except urllib.error.HTTPError as refusal:
-        raise SystemExit(f"{export}: {refusal.code} {refusal.read().decode()}")
-
-
-def sign_in():
-    for _ in range(300):
-        try:
-            return call("account/sign_in", **LOGIN)
-        except urllib.error.URLError:
-            time.sleep(0.1)
-    raise SystemExit("the server didn't start")
 
 
 def add_places():
@@ -284,15 +255,8 @@ def check_crowd():
 
 def on_a_new_server(check):
     with tempfile.TemporaryDirectory() as data:
-        admin = {"ADMIN_EMAIL": LOGIN["email"], "ADMIN_PASSWORD": LOGIN["password"]}
-        settings = os.environ | admin | {"DATA": data}
-        server = subprocess.Popen([os.environ["PROGRAM"]], env=settings, stderr=subprocess.DEVNULL)
-        try:
-            sign_in()
+        with running(DATA=data, ADMIN_EMAIL=EMAIL, ADMIN_PASSWORD=PASSWORD):
             check()
-        finally:
-            server.terminate()
-            server.wait()
 
 
 on_a_new_server(check_county)

@@ -7,46 +7,13 @@ apostrophe. In its book:
 - There are the shelters St Anne's and St Anne’s, and the owners O'Neil and O’Neil.
 - " Zion Church" and Abbey would each connect St Anne's. "Old  Mill" and Old Barn have no sites.
 """
-import http.cookiejar
-import json
-import os
 import pathlib
-import subprocess
 import tarfile
 import tempfile
-import time
-import urllib.error
-import urllib.request
-import uuid
+
+from built_server import Refusal, call, running
 
 BOOK = pathlib.Path(__file__).with_name("earlier_release.tar.gz")
-
-browser = urllib.request.build_opener(
-    urllib.request.ProxyHandler({}), urllib.request.HTTPCookieProcessor(http.cookiejar.CookieJar())
-)
-
-
-class Refusal(Exception):
-    pass
-
-
-def call(export, **arguments):
-    headers = {"Content-Type": "application/json", "Idempotency-Key": str(uuid.uuid4())}
-    address = f"{os.environ['URL']}/_calls/{export}"
-    request = urllib.request.Request(address, json.dumps(arguments).encode(), headers)
-    try:
-        return json.load(browser.open(request, timeout=60))
-    except urllib.error.HTTPError as refusal:
-        raise Refusal(json.load(refusal))
-
-
-def sign_in():
-    for _ in range(300):
-        try:
-            return call("account/sign_in", email="cora@example.com", password="a-long-password")
-        except urllib.error.URLError:
-            time.sleep(0.1)
-    raise SystemExit("the server didn't start")
 
 
 def people():
@@ -91,13 +58,7 @@ def check_order():
 with tempfile.TemporaryDirectory() as data:
     with tarfile.open(BOOK) as book:
         book.extractall(data)
-    settings = os.environ | {"DATA": data, "DATA_THERE": "1"}
-    server = subprocess.Popen([os.environ["PROGRAM"]], env=settings, stderr=subprocess.DEVNULL)
-    try:
-        sign_in()
+    with running(DATA=data, DATA_THERE="1"):
         check_invitation()
         check_apostrophes()
         check_order()
-    finally:
-        server.terminate()
-        server.wait()

@@ -1,11 +1,9 @@
 import test_tabs { css, open_tab }
-import server/scenarios { Reply, anonymous, checkpoint }
-import ./helpers { coordinator, joined, mailed_code, rename_self, sign_in_by_form }
+import server/scenarios { anonymous, becomes_true, checkpoint, wait }
+import ./helpers { coordinator, email_of, id_of, joined, rename_self, sign_in_by_form }
 import ./main { play }
-
-fn post_join(name: Str, code: Text?) -> Reply {
-  anonymous().post_call(Server.account.join(name, "{name}@example.com", "a-password", code))
-}
+import ./people
+import ./valley
 
 test "signing in takes the right password, which its owner can change" with scenarios, test_tabs {
   play(() => {
@@ -21,14 +19,42 @@ test "signing in takes the right password, which its owner can change" with scen
   })
 }
 
-test "nobody joins without the code that was mailed to their address" with scenarios {
+test "nobody can join by themselves, with a code or without one" with scenarios, test_tabs {
   play(() => {
-    since = checkpoint()
-    _ = post_join("ann", none)
-    code = if anyone_may_join { mailed_code("ann", since) } else { "" }
-    refusal = if anyone_may_join { "That code is wrong" } else { "You need an invitation" }
-    expect post_join("bo", code).contains(refusal)
-    expect anonymous().send(Server.account.sign_in("bo@example.com", "a-password")) fails _
+    (tab, since) = (open_tab("/"), checkpoint())
+    expect tab.is_visible("Forgot your password?") and not tab.is_visible("Create an account")
+
+    for code in [none, some(""), some("123456")] {
+      joining = Server.account.join("Zed", email_of("Zed"), "a-password", code)
+      refusal = anonymous().post_call(joining)
+      expect refusal.status() == 403 and refusal.contains("You need an invitation to join.")
+    }
+
+    wait(1m)
+    expect since.outgoing_calls("MAIL {email_of("Zed")}").is_empty()
+    expect coordinator().send(Server.people.list()).map(it => it.name) == ["Coordinator"]
+    expect anonymous().send(Server.account.sign_in(email_of("Zed"), "a-password")) fails _
+  })
+}
+
+test "when a session ends, the screen is hidden until they sign in again, and keeps its typing"
+    with scenarios, test_tabs {
+  play(() => {
+    v = valley.build()
+    (tab, ann_id) = (v.ann.open_tab("/shelters"), id_of(v.ann))
+    tab.click("Add a shelter")
+    tab.type("Name", "Library")
+    v.cora.send(Server.people.set_disabled(ann_id, true))
+    expect becomes_true(1m, () => tab.is_visible("Your session has ended."))
+    for name in ["Camp", "Clinic", "Gym", "Hall", "School"] { expect not tab.is_visible(name) }
+
+    // Her form stays open under the sign-in's backdrop, where `is_visible` would still find it.
+    expect tab.is_focused("Email")
+
+    v.cora.send(Server.people.set_disabled(ann_id, false))
+    sign_in_by_form(tab, "Ann", "a-password")
+    expect tab.address() == "/shelters" and not tab.is_visible("Your session has ended.")
+    expect tab.is_visible("New shelter") and tab.value("Name") == "Library"
   })
 }
 

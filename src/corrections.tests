@@ -3,14 +3,15 @@ import calls { Edit }
 import test_tabs { BrowserTab, css }
 import server/scenarios { TestClient, wait }
 import ./helpers {
-  add_shelter, connected_count, correct_owner, correct_place, owner_page, place_page, record_test,
-  remove_test,
+  add_shelter, add_site, answer, connected_count, correct_owner, correct_place, owner_page,
+  place_page, record_test, remove_test, rename_self,
 }
 import ./main { play }
 import ./mill { Mill }
 import ./places { Details }
 import ./rows { headquarters_id }
 import ./owners
+import ./valley
 
 with scenarios
 
@@ -191,5 +192,31 @@ test "an owner's form locks the name for their volunteer, and warns a coordinato
     tab.type("Name", "Acme Ltd")
     tab.click("Save")
     expect tab.texts(css("h1")) == ["Acme Ltd"]
+  })
+}
+
+test "the log keeps a site's old name, and the rest of the book follows a new one" with test_tabs {
+  play(() => {
+    v = valley.build()
+    dairy = v.id("Dairy")
+    _ = add_site(v.ann, dairy, "Shed")
+    answer(v.ann, dairy, :yes)
+    tab = v.cora.open_tab("/owners/{dairy}")
+    tab.click("Confirm Dairy")
+    expect tab.is_visible("Shelters will then count as connected through Barn, Shed, and Tank.")
+    tab.click("Confirm it")
+
+    correct_place(v.cora, v.id("Tank"), name: "Cistern")
+    rename_self(v.ann, "Ann W1AW")
+    tab.reload()
+    expect tab.texts(css("#sites li a")) == ["Barn", "Cistern", "Shed"]
+    expect tab.texts(css(".log .what"))
+      == ["Agreement confirmed for Barn, Shed, and Tank", "Said yes to Barn, Shed, and Tank"]
+    expect tab.texts(css(".log small"))[1].starts_with("Ann W1AW, ")
+
+    tab.click("Links")
+    expect tab.texts(css("tbody td:nth-child(5)")) == List.filled(12, Text("Ann W1AW"))
+    pairs = tab.texts(css("tbody a")).chunks(2).map(pair => pair.sorted().join(" and "))
+    expect pairs.filter(pair => pair.contains("Clinic")) == ["Cistern and Clinic"]
   })
 }

@@ -1,8 +1,9 @@
 import test_tabs { css }
-import server/scenarios
+import server/scenarios { TestClient }
 import ./helpers { add_shelter, answer, confirm, record_test }
 import ./main { play }
 import ./town
+import ./valley
 
 with scenarios, test_tabs
 
@@ -80,5 +81,28 @@ test "a shelter that needs several agreements doesn't name the hosts that it has
     answer(t.bo, t.id("St Anne's"), :no)
     expect t.ann.open_tab("/places/{hut}").texts(css("#status p"))
       == ["Needs several agreements, such as with Ferry Company and Valley Mill"]
+  })
+}
+
+// The cells that are left in the table at `address`, once a column is filtered.
+fn filtered(by: TestClient, address: Str, column: Str, choice: Str) -> List<Text> {
+  tab = by.open_tab(address)
+  tab.click("Filter by {column}")
+  tab.click(test_tabs.role(:checkbox, choice))
+  tab.texts(css("tbody td"))
+}
+
+test "the tables can be filtered by result, by status and by answer" {
+  play(() => {
+    v = valley.build()
+    answer(v.ann, v.id("Abbey"), :yes)
+    confirm(v.cora, v.id("Abbey"))
+    record_test(v.bo, v.id("Silo"), v.id("Camp"), worked: false)
+    expect filtered(v.ann, "/links", "Result", "Failed")
+      == ["Camp", "Silo", "Failed", "Feb 27, 2027", "Bo", "", ""]
+    expect filtered(v.ann, "/shelters", "Status", "Connected")
+      == ["School", "Connected", "Through Spire"]
+    expect filtered(v.ann, "/sites", "Answer", "Confirmed host").chunks(5).map(it => it.join("|"))
+      == ["Spire|Abbey|Confirmed host|3|1", "Tower|Water|Confirmed host|2|0"]
   })
 }

@@ -1,4 +1,4 @@
-// Stray spaces never change where a name comes in an order.
+// The order of names, which stray spaces never change.
 import random
 import test_tabs { BrowserTab, css }
 import unicode
@@ -7,7 +7,7 @@ import ./account
 import ./book { Book }
 import ./directory
 import ./helpers {
-  add_owner, answer, assign, correct_owner, correct_place, id_of, record_test, rename_self,
+  add_owner, answer, assign, confirm, correct_owner, correct_place, id_of, record_test, rename_self,
 }
 import ./main { play }
 import ./valley
@@ -15,6 +15,30 @@ import ./owners
 import ./sheet
 
 with scenarios, test_tabs
+
+test "Farm 2 comes before Farm 10, except in a shelter's advice" {
+  play(() => {
+    var v = valley.build()
+    answer(v.ann, v.id("Abbey"), :yes)
+    confirm(v.cora, v.id("Abbey"))
+    for number in each([2, 10], [10, 2]) {
+      v.add_owner("Farm {number}", ["Field {number}"])
+      v.link(["Spire", "Field {number}", "Gym"])
+    }
+
+    tab = v.ann.open_tab("/")
+    expect tab.texts(css("#ranking .gain, #ranking .title"))[..6]
+      == ["+2", "Bank", "+1", "Farm 2", "+1", "Farm 10"]
+
+    tab.visit("/places/{v.id("Gym")}")
+    expect tab.texts(css("#status p")) == ["Needs a yes from Bank, Farm 10 or Farm 2"]
+
+    tab.visit("/?preview=yes&of={v.id("Farm 10")}&of={v.id("Farm 2")}")
+    expect tab.texts(css("#diagram h2")) == ["If Farm 2 and Farm 10 say yes: 1 shelter gained"]
+    tab.click("Visit sheet")
+    expect tab.texts(css(".visit h2")) == ["Farm 2", "Farm 10"]
+  })
+}
 
 // Zion Church ties with Abbey, alone and in every group.
 fn valley_with_zion() -> Book {

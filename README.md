@@ -108,7 +108,7 @@ About what's confidential (src/privacy.stet):
   their log. What any other volunteer's screens are sent is the same whatever those say, and so is
   the reply if they try to correct an owner. No other change that a volunteer can make reads them.
 - Saving contact details or a note copies nothing of them to the rest of the book.
-- The address that someone signs in with is only looked up for a coordinator, or for joining,
+- The address that someone signs in with is only looked up for a coordinator, or for
   signing in or out, passwords and mail.
 
 ### Where the proofs stop

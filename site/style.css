@@ -35,7 +35,6 @@ body { background: var(--sidebar) }
 .sign-in-again[open] { display: grid; gap: 1rem }
 .sign-in-again > .row { order: -1 }
 .sign-in-again::backdrop { background: var(--background) }
-fieldset[name=code] { display: contents }
 
 .form-dialog { width: 32rem }
 .picker { display: grid; gap: 0.375rem }

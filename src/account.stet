@@ -1,9 +1,6 @@
-// Joining, signing in, and a user's own account.
+// Signing in, and a user's own account.
 import calls { Edit }
-import error
 import server/backend { Password, Session, User }
-import ../share/joining { anyone_may_join }
-import ./account_mail
 import ./names
 import ./roles
 import ./rows { Name }
@@ -27,10 +24,8 @@ export mutation rename(user: User, edit db: State, change: Edit<Name>) -> Name {
 // Whether anyone has an account, so that a new server can say why nobody can sign in.
 export query is_set_up(_user: User?, db: State) -> Bool by anyone { db.names.size() > 0 }
 
-// The page calls this twice: the first call mails a code, and the second brings it. Without that, a
-// stranger could take someone's address, and be given their records by staff who go by it. The
-// function that's passed last runs in the transaction that adds the user. It can refuse them or
-// save rows.
+// Nobody can join by themselves, since the book says where emergency relays stand. The only way in
+// is `people.invite`. The page never calls this, and it's here to tell any other caller so.
 export mutation join(
   edit session: Session,
   name: Name,
@@ -40,15 +35,8 @@ export mutation join(
 ) by anyone {
   safe to repeat
 
-  if not anyone_may_join { fail calls.forbidden("You need an invitation to join.") }
-  account_mail.check_can_send()
-  backend.sign_up_with_code(edit session, email, password, code, database, (draft, user) => {
-    names.check_for_person(draft.state, user.id, name) catch _ {
-      fail error.new(400, "Choose another name.")
-    }
-
-    draft.state.names.insert(user.id, name)
-  })
+  _ = (session, name, email, password, code)  // A request to join has these, so they're accepted.
+  fail calls.forbidden("You need an invitation to join.")
 }
 
 export mutation sign_in(edit session: Session, email: Text, password: Password) by anyone {

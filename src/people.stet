@@ -16,8 +16,8 @@ import ./roles { Role }
 import ./rows { Name }
 import ./state { database, State }
 
-// If the role went to whoever joined first, a stranger could take over a new server. If no
-// coordinator can sign in, a new ADMIN_EMAIL adds another, who can then disable the old ones.
+// Nobody is there to invite the first coordinator, so the settings name them. If no coordinator can
+// sign in, a new ADMIN_EMAIL adds another, who can then disable the old ones.
 pub fn add_first_coordinator() {
   members.add_admin_from_env_with(
     "ADMIN_EMAIL",

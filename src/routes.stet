@@ -29,7 +29,6 @@ pub fn add(edit router: backend.Router) {
   claim never uses members.Members.get except [
     owners.assign,
     people.withdraw_all_from,
-    account.join,
     account.sign_in,
     account.change_password,
     reset.send_link,
@@ -62,7 +61,6 @@ pub fn add(edit router: backend.Router) {
 
 fn add_sign_out_and_mail(edit router: backend.Router) {
   backend.add_sign_out(edit router, database)
-  router.background(() => account_mail.send_codes(database))
   router.background(() => account_mail.send_links(database))
 }
 

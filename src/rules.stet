@@ -1,96 +1,29 @@
-// The tests behind `State.rules`. Each compares the book before a change with the book after it.
-// Those that take a `user_id` say what that volunteer may do, and coordinators aren't held to them.
+// The checks behind `State.rules` and `State.invariants`. Each compares the book before a change
+// with the book after it, and `user_id` is whoever made the change. state.stet has the same
+// subjects in the same order, and says whom each rule binds.
 import ../share/stages { Stage }
 import ./names
 import ./rows { Entry, Event, LinkTest, Name, Pair, Place, headquarters_id }
 import ./state { Places, State }
 
-// ## What a volunteer may change
+// ## People
+
+pub fn invitations_are_signed(
+  before: State,
+  after: State,
+  user_id: Str,
+  is_coordinator: Bool,
+) -> Bool {
+  after.inviters.all_changes(before.inviters, (_, _, inviter_id) => {
+    is_coordinator and (inviter_id is none or inviter_id == user_id)
+  })
+}
 
 pub fn changes_only_own_name(before: State, after: State, user_id: Str) -> Bool {
   after.names.all_changes(before.names, (member_id, _, _) => member_id == user_id)
 }
 
-// An owner has to be theirs both before and after, so they can't reassign or remove one.
-pub fn changes_only_own_owners(before: State, after: State, user_id: Str) -> Bool {
-  after.owners.all_changes(before.owners, (id, old_owner, _) => {
-    (old_owner is none or before.is_assigned(user_id, id)) and after.is_assigned(user_id, id)
-  })
-}
-
-pub fn changes_only_own_contacts(before: State, after: State, user_id: Str) -> Bool {
-  after.contacts.all_changes(before.contacts, (id, _, _) => after.is_assigned(user_id, id))
-}
-
-// A site's row holds its owner's answer. Anyone may add a site that has no answer yet.
-pub fn changes_only_own_sites(before: State, after: State, user_id: Str) -> Bool {
-  after.places.all_changes(before.places, (_, old_place, new_place) => {
-    is_new_and_blank = old_place is none and new_place?.kind is some(:site(_, :not_asked))
-    may_change(before, user_id, old_place)
-      and (is_new_and_blank or may_change(before, user_id, new_place))
-  })
-}
-
-fn may_change(db: State, user_id: Str, place: Place?) -> Bool {
-  some(:site(owner_id, _)) = place?.kind else return true
-  db.is_assigned(user_id, owner_id)
-}
-
-pub fn logs_only_for_own_owners(before: State, after: State, user_id: Str) -> Bool {
-  after.log.all_changes(before.log, (key, _, _) => before.is_assigned(user_id, key.0))
-    and after.notes.all_changes(before.notes, (key, _, _) => before.is_assigned(user_id, key.0))
-}
-
-pub fn confirms_nothing(before: State, after: State) -> Bool {
-  after.places.all_changes(before.places, (_, old_place, new_place) => {
-    not (new_place is some(place) and place.kind is :site(_, :confirmed)) or old_place == new_place
-  })
-}
-
-pub fn removes_no_place(before: State, after: State) -> Bool {
-  after.places.all_changes(before.places, (_, _, place) => place is not none)
-}
-
-// A new name or address could make it a building that nobody has tested or offered.
-pub fn keeps_places_relied_on(before: State, after: State) -> Bool {
-  after.places.all_changes(before.places, (id, old_place, new_place) => {
-    (some(was), some(place)) = (old_place, new_place) else return true
-    is_same = place.name == was.name and (place.address == was.address or was.address.is_blank())
-    is_same or not before.has_test_or_yes(id)
-  })
-}
-
-// A new name could make them someone who has never said yes.
-pub fn keeps_owners_relied_on(before: State, after: State) -> Bool {
-  after.owners.all_changes(before.owners, (id, old_owner, new_owner) => {
-    (some(was), some(owner)) = (old_owner, new_owner) else return true
-    owner.name == was.name or not before.has_yes_from(id)
-  })
-}
-
-pub fn leaves_headquarters(before: State, after: State) -> Bool {
-  after.places.all_changes(before.places, (id, _, _) => id != headquarters_id)
-}
-
-// ## What holds for everyone
-
-pub fn places_move_in_order(before: State, after: State) -> Bool {
-  after.places.all_changes(before.places, (_, old_place, new_place) => {
-    place = new_place else return true
-    may_become(old_place?.kind, place.kind)
-  })
-}
-
-// A site starts with no answer, keeps its owner, and is only confirmed after a yes.
-fn may_become(old_kind: rows.Kind?, kind: rows.Kind) -> Bool {
-  match (old_kind, kind) {
-    (none, :site(_, stage)) => stage is :not_asked
-    (none, _) => true
-    (some(:site(old_owner, old_stage)), :site(owner, stage)) =>
-      owner == old_owner and (stage is not :confirmed or old_stage.is_promised())
-    (some(other), _) => other == kind
-  }
-}
+// ## Names
 
 // An earlier release may have saved two names that read the same, and those can stay as they are.
 pub fn new_names_are_distinct(before: State, after: State) -> Bool {
@@ -119,70 +52,7 @@ fn is_distinct(old_name: Name?, name: Name, count_holders: fn(Text) -> Int) -> B
   old_name == name or (not names.key(name).is_empty() and count_holders(names.key(name)) == 1)
 }
 
-pub fn invitations_are_signed(
-  before: State,
-  after: State,
-  user_id: Str,
-  is_coordinator: Bool,
-) -> Bool {
-  after.inviters.all_changes(before.inviters, (_, _, inviter_id) => {
-    is_coordinator and (inviter_id is none or inviter_id == user_id)
-  })
-}
-
-// A test that only moves between the two tables keeps its recorder.
-pub fn tests_are_signed(before: State, after: State, user_id: Str) -> Bool {
-  standing_are_signed = after.links.all_changes(before.links, (pair, old_test, new_test) => {
-    test = new_test else return true
-    test.recorder_id == user_id
-      or (old_test is some(removed) and before.test_before(pair, removed) == test)
-  })
-
-  earlier_once_stood = after.earlier_tests.all_changes(
-    before.earlier_tests,
-    ((a, b, _), _, new_test) => { new_test is none or new_test == before.links.get((a, b)) },
-  )
-
-  standing_are_signed and earlier_once_stood
-}
-
-// A test stops standing when it's put behind a later one, or is removed and leaves the one before
-// it. An earlier test only moves in order to stand again.
-pub fn tests_are_kept(before: State, after: State, user_id: Str, is_coordinator: Bool) -> Bool {
-  standing_are_kept = after.links.all_changes(before.links, (pair, old_test, new_test) => {
-    test = old_test else return true
-    is_behind = new_test is some(later) and after.test_before(pair, later) == test
-    is_removed = new_test == before.test_before(pair, test)
-    may_remove = is_coordinator or test.recorder_id == user_id
-    is_behind or (is_removed and may_remove) or not has_both_places(after, pair)
-  })
-
-  earlier_are_kept = after.earlier_tests.all_changes(
-    before.earlier_tests,
-    ((a, b, _), old_test, _) => {
-      old_test is none or old_test == after.links.get((a, b)) or not has_both_places(after, (a, b))
-    },
-  )
-
-  standing_are_kept and earlier_are_kept
-}
-
-// A test that only stands again after a removal isn't new, whatever its date.
-pub fn tests_are_dated_in_order(before: State, after: State, now: Moment) -> Bool {
-  after.links.all_changes(before.links, (pair, old_test, new_test) => {
-    test = new_test else return true
-    if old_test is some(replaced) {
-      if before.test_before(pair, replaced) == test { return true }
-      if test.tested_on < replaced.tested_on { return false }
-    }
-
-    test.tested_on <= before.today(now)
-  })
-}
-
-fn has_both_places(db: State, pair: Pair) -> Bool {
-  db.places.has(pair.0) and db.places.has(pair.1)
-}
+// ## Owners
 
 pub fn removed_owners_are_forgotten(before: State, after: State) -> Bool {
   after.owners.all_changes(before.owners, (id, _, owner) => {
@@ -190,6 +60,84 @@ pub fn removed_owners_are_forgotten(before: State, after: State) -> Bool {
       or (not after.contacts.has(id)
         and after.log.count_under(id) == 0
         and after.notes.count_under(id) == 0)
+  })
+}
+
+// An owner has to be theirs both before and after, so they can't reassign or remove one.
+pub fn changes_only_own_owners(before: State, after: State, user_id: Str) -> Bool {
+  after.owners.all_changes(before.owners, (id, old_owner, _) => {
+    (old_owner is none or before.is_assigned(user_id, id)) and after.is_assigned(user_id, id)
+  })
+}
+
+pub fn changes_only_own_contacts(before: State, after: State, user_id: Str) -> Bool {
+  after.contacts.all_changes(before.contacts, (id, _, _) => after.is_assigned(user_id, id))
+}
+
+// A new name could make them someone who has never said yes.
+pub fn keeps_owners_relied_on(before: State, after: State) -> Bool {
+  after.owners.all_changes(before.owners, (id, old_owner, new_owner) => {
+    (some(was), some(owner)) = (old_owner, new_owner) else return true
+    owner.name == was.name or not before.has_yes_from(id)
+  })
+}
+
+// ## Places
+
+pub fn removes_no_place(before: State, after: State) -> Bool {
+  after.places.all_changes(before.places, (_, _, place) => place is not none)
+}
+
+// A new name or address could make it a building that nobody has tested or offered.
+pub fn keeps_places_relied_on(before: State, after: State) -> Bool {
+  after.places.all_changes(before.places, (id, old_place, new_place) => {
+    (some(was), some(place)) = (old_place, new_place) else return true
+    is_same = place.name == was.name and (place.address == was.address or was.address.is_blank())
+    is_same or not before.has_test_or_yes(id)
+  })
+}
+
+pub fn leaves_headquarters(before: State, after: State) -> Bool {
+  after.places.all_changes(before.places, (id, _, _) => id != headquarters_id)
+}
+
+// ## Answers
+
+pub fn places_move_in_order(before: State, after: State) -> Bool {
+  after.places.all_changes(before.places, (_, old_place, new_place) => {
+    place = new_place else return true
+    may_become(old_place?.kind, place.kind)
+  })
+}
+
+// A site starts with no answer, keeps its owner, and is only confirmed after a yes.
+fn may_become(old_kind: rows.Kind?, kind: rows.Kind) -> Bool {
+  match (old_kind, kind) {
+    (none, :site(_, stage)) => stage is :not_asked
+    (none, _) => true
+    (some(:site(old_owner, old_stage)), :site(owner, stage)) =>
+      owner == old_owner and (stage is not :confirmed or old_stage.is_promised())
+    (some(other), _) => other == kind
+  }
+}
+
+// A site's row holds its owner's answer. Anyone may add a site that has no answer yet.
+pub fn changes_only_own_sites(before: State, after: State, user_id: Str) -> Bool {
+  after.places.all_changes(before.places, (_, old_place, new_place) => {
+    is_new_and_blank = old_place is none and new_place?.kind is some(:site(_, :not_asked))
+    may_change(before, user_id, old_place)
+      and (is_new_and_blank or may_change(before, user_id, new_place))
+  })
+}
+
+fn may_change(db: State, user_id: Str, place: Place?) -> Bool {
+  some(:site(owner_id, _)) = place?.kind else return true
+  db.is_assigned(user_id, owner_id)
+}
+
+pub fn confirms_nothing(before: State, after: State) -> Bool {
+  after.places.all_changes(before.places, (_, old_place, new_place) => {
+    not (new_place is some(place) and place.kind is :site(_, :confirmed)) or old_place == new_place
   })
 }
 
@@ -292,7 +240,74 @@ claim every from: Stage, to: Stage {
   (had_a_yes or not tells_of(:withdrawal, from, to)) and not (had_a_yes and tells_of(:no, from, to))
 }
 
-// ## How rows agree with each other
+pub fn logs_only_for_own_owners(before: State, after: State, user_id: Str) -> Bool {
+  after.log.all_changes(before.log, (key, _, _) => before.is_assigned(user_id, key.0))
+    and after.notes.all_changes(before.notes, (key, _, _) => before.is_assigned(user_id, key.0))
+}
+
+// ## Radio tests
+
+// A test that only moves between the two tables keeps its recorder.
+pub fn tests_are_signed(before: State, after: State, user_id: Str) -> Bool {
+  standing_are_signed = after.links.all_changes(before.links, (pair, old_test, new_test) => {
+    test = new_test else return true
+    test.recorder_id == user_id
+      or (old_test is some(removed) and before.test_before(pair, removed) == test)
+  })
+
+  earlier_once_stood = after.earlier_tests.all_changes(
+    before.earlier_tests,
+    ((a, b, _), _, new_test) => { new_test is none or new_test == before.links.get((a, b)) },
+  )
+
+  standing_are_signed and earlier_once_stood
+}
+
+// A test stops standing when it's put behind a later one, or is removed and leaves the one before
+// it. An earlier test only moves in order to stand again.
+pub fn tests_are_kept(before: State, after: State, user_id: Str, is_coordinator: Bool) -> Bool {
+  standing_are_kept = after.links.all_changes(before.links, (pair, old_test, new_test) => {
+    test = old_test else return true
+    is_behind = new_test is some(later) and after.test_before(pair, later) == test
+    is_removed = new_test == before.test_before(pair, test)
+    may_remove = is_coordinator or test.recorder_id == user_id
+    is_behind or (is_removed and may_remove) or not has_both_places(after, pair)
+  })
+
+  earlier_are_kept = after.earlier_tests.all_changes(
+    before.earlier_tests,
+    ((a, b, _), old_test, _) => {
+      old_test is none or old_test == after.links.get((a, b)) or not has_both_places(after, (a, b))
+    },
+  )
+
+  standing_are_kept and earlier_are_kept
+}
+
+fn has_both_places(db: State, pair: Pair) -> Bool {
+  db.places.has(pair.0) and db.places.has(pair.1)
+}
+
+// A test that only stands again after a removal isn't new, whatever its date.
+pub fn tests_are_dated_in_order(before: State, after: State, now: Moment) -> Bool {
+  after.links.all_changes(before.links, (pair, old_test, new_test) => {
+    test = new_test else return true
+    if old_test is some(replaced) {
+      if before.test_before(pair, replaced) == test { return true }
+      if test.tested_on < replaced.tested_on { return false }
+    }
+
+    test.tested_on <= before.today(now)
+  })
+}
+
+// ## The invariants: how rows agree with each other
+
+// Who may open a private row goes by the owner that it names, and it's found by its key.
+pub fn private_rows_name_their_owners(before: State, after: State) -> Bool {
+  after.contacts.all_changes(before.contacts, (id, _, row) => row is none or row?.owner == id)
+    and after.notes.all_changes(before.notes, (key, _, row) => row is none or row?.owner == key.0)
+}
 
 pub fn has_one_headquarters(before: State, after: State) -> Bool {
   after.places.all_changes(before.places, (id, _, new_place) => {
@@ -311,12 +326,6 @@ pub fn sites_have_owners(before: State, after: State) -> Bool {
   })
 
   owners_exist and none_left_behind
-}
-
-// Who may open a private row goes by the owner that it names, and it's found by its key.
-pub fn private_rows_name_their_owners(before: State, after: State) -> Bool {
-  after.contacts.all_changes(before.contacts, (id, _, row) => row is none or row?.owner == id)
-    and after.notes.all_changes(before.notes, (key, _, row) => row is none or row?.owner == key.0)
 }
 
 pub fn links_join_places(before: State, after: State) -> Bool {
@@ -357,7 +366,7 @@ pub fn latest_tests_stand(before: State, after: State) -> Bool {
     is_no_later(new_test else return true, after.links.get((a, b)))
   })
 
-  // A proof can't follow how these are found, so the next test shows it that none is left out.
+  // A proof can't follow how these are found, so the next check shows it that none is left out.
   pairs = pairs_moved_back(before, after)
   others_move_on = after.links.all_changes(before.links, (pair, old_test, new_test) => {
     is_no_later(old_test else return true, new_test) or pairs.has(pair)

@@ -115,7 +115,8 @@ pub State is saved_state.Stored {
   staff_role = Role.coordinator.rank()
 
   // This runs after every change, whichever mutation made it. If a rule is broken, nothing is
-  // saved.
+  // saved. The rules are by subject. One that's inside `if is_volunteer` binds only volunteers, and
+  // every other binds coordinators too.
   fn rules(before: State, after: State, edit tx: saved_state.Tx) {
     // A new table won't compile until it's listed here, and it should then get a rule.
     State {
@@ -132,136 +133,162 @@ pub State is saved_state.Stored {
     } = after
 
     (user_id, is_coordinator) = (tx.user_id, roles.is_coordinator(tx.role))
+    is_volunteer = not is_coordinator
 
-    kept_answers = tx.keeps_rule(
-      "only an owner's volunteer or a coordinator can change their answer or their sites",
-      is_coordinator or rules.changes_only_own_sites(before, after, user_id),
-    )
-    proved require kept_answers
+    // ## People
 
-    kept_confirmations = tx.keeps_rule(
-      "only a coordinator can confirm a site, or change one that stays confirmed",
-      is_coordinator or rules.confirms_nothing(before, after),
-    )
-    proved require kept_confirmations
-
-    kept_assignments = tx.keeps_rule(
-      "a volunteer can only add or correct their own owners, and can't reassign or remove them",
-      is_coordinator or rules.changes_only_own_owners(before, after, user_id),
-    )
-    proved require kept_assignments
-
-    kept_order = tx.keeps_rule(
-      "a site starts with no answer, keeps its owner, and is only confirmed after a yes",
-      rules.places_move_in_order(before, after),
-    )
-    proved require kept_order
-
-    kept_log = tx.keeps_rule(
-      "the log says truly who wrote each entry and when, and can't be edited",
-      rules.log_is_honest(before, after, user_id, tx.now),
-    )
-    proved require kept_log
-
-    kept_notes = tx.keeps_rule(
-      "a note is written with its entry, and can't be edited",
-      rules.notes_are_fixed(before, after),
-    )
-    proved require kept_notes
-
-    kept_tests = tx.keeps_rule(
-      "a test is never lost or altered, unless its recorder or a coordinator removes it",
-      rules.tests_are_kept(before, after, user_id, is_coordinator),
-    )
-    proved require kept_tests
-
-    kept_dates = tx.keeps_rule(
-      "a new test isn't dated after the network's today, or before the one that it replaces",
-      rules.tests_are_dated_in_order(before, after, tx.now),
-    )
-    proved require kept_dates
-
-    kept_logging = tx.keeps_rule("every answer is logged", rules.answers_are_logged(before, after))
-    proved require kept_logging
-
-    kept_entries = tx.keeps_rule(
-      "an entry says truly what happened, and to which sites",
-      rules.entries_are_true(before, after),
-    )
-    proved require kept_entries
-
-    kept_signatures = tx.keeps_rule(
-      "a test is recorded in its recorder's name",
-      rules.tests_are_signed(before, after, user_id),
-    )
-    proved require kept_signatures
-
-    kept_nothing = tx.keeps_rule(
-      "nothing is kept about an owner who is removed",
-      rules.removed_owners_are_forgotten(before, after),
-    )
-    proved require kept_nothing
-
-    kept_inviters = tx.keeps_rule(
+    invitations_are_signed = tx.keeps_rule(
       "an invitation is recorded as the coordinator's who sent it",
       rules.invitations_are_signed(before, after, user_id, is_coordinator),
     )
-    proved require kept_inviters
+    proved require invitations_are_signed
+
+    if is_volunteer {
+      changes_only_own_name = tx.keeps_rule(
+        "only a coordinator can set someone else's name",
+        rules.changes_only_own_name(before, after, user_id),
+      )
+      proved require changes_only_own_name
+    }
+
+    // ## Names
 
     tx.guard_rule(
       "a new name shows, and doesn't read the same as another of its kind",
       rules.new_names_are_distinct(before, after),
     )
 
-    if is_coordinator { return }
+    // ## Owners
 
-    kept_names = tx.keeps_rule(
-      "only a coordinator can set someone else's name",
-      rules.changes_only_own_name(before, after, user_id),
+    removed_owners_are_forgotten = tx.keeps_rule(
+      "nothing is kept about an owner who is removed",
+      rules.removed_owners_are_forgotten(before, after),
     )
-    proved require kept_names
+    proved require removed_owners_are_forgotten
 
-    kept_contacts = tx.keeps_rule(
-      "only an owner's volunteer or a coordinator can change their contact details",
-      rules.changes_only_own_contacts(before, after, user_id),
+    if is_volunteer {
+      changes_only_own_owners = tx.keeps_rule(
+        "a volunteer can only add or correct their own owners, and can't reassign or remove them",
+        rules.changes_only_own_owners(before, after, user_id),
+      )
+      proved require changes_only_own_owners
+
+      changes_only_own_contacts = tx.keeps_rule(
+        "only an owner's volunteer or a coordinator can change their contact details",
+        rules.changes_only_own_contacts(before, after, user_id),
+      )
+      proved require changes_only_own_contacts
+
+      keeps_owners_relied_on = tx.keeps_rule(
+        "only a coordinator can rename an owner who has a yes standing",
+        rules.keeps_owners_relied_on(before, after),
+      )
+      proved require keeps_owners_relied_on
+    }
+
+    // ## Places
+
+    if is_volunteer {
+      removes_no_place = tx.keeps_rule(
+        "only a coordinator can remove a place",
+        rules.removes_no_place(before, after),
+      )
+      proved require removes_no_place
+
+      keeps_places_relied_on = tx.keeps_rule(
+        "only a coordinator can rename or move a place that has a test or a yes",
+        rules.keeps_places_relied_on(before, after),
+      )
+      proved require keeps_places_relied_on
+
+      tx.guard_rule(
+        "only a coordinator can change headquarters",
+        rules.leaves_headquarters(before, after),
+      )
+    }
+
+    // ## Answers
+
+    places_move_in_order = tx.keeps_rule(
+      "a site starts with no answer, keeps its owner, and is only confirmed after a yes",
+      rules.places_move_in_order(before, after),
     )
-    proved require kept_contacts
+    proved require places_move_in_order
 
-    kept_writers = tx.keeps_rule(
-      "only an owner's volunteer or a coordinator can write in their log",
-      rules.logs_only_for_own_owners(before, after, user_id),
+    if is_volunteer {
+      changes_only_own_sites = tx.keeps_rule(
+        "only an owner's volunteer or a coordinator can change their answer or their sites",
+        rules.changes_only_own_sites(before, after, user_id),
+      )
+      proved require changes_only_own_sites
+
+      confirms_nothing = tx.keeps_rule(
+        "only a coordinator can confirm a site, or change one that stays confirmed",
+        rules.confirms_nothing(before, after),
+      )
+      proved require confirms_nothing
+    }
+
+    // ## The log
+
+    log_is_honest = tx.keeps_rule(
+      "the log says truly who wrote each entry and when, and can't be edited",
+      rules.log_is_honest(before, after, user_id, tx.now),
     )
-    proved require kept_writers
+    proved require log_is_honest
 
-    kept_places =
-      tx.keeps_rule("only a coordinator can remove a place", rules.removes_no_place(before, after))
-    proved require kept_places
-
-    kept_buildings = tx.keeps_rule(
-      "only a coordinator can rename or move a place that has a test or a yes",
-      rules.keeps_places_relied_on(before, after),
+    notes_are_fixed = tx.keeps_rule(
+      "a note is written with its entry, and can't be edited",
+      rules.notes_are_fixed(before, after),
     )
-    proved require kept_buildings
+    proved require notes_are_fixed
 
-    kept_promisers = tx.keeps_rule(
-      "only a coordinator can rename an owner who has a yes standing",
-      rules.keeps_owners_relied_on(before, after),
-    )
-    proved require kept_promisers
+    answers_are_logged =
+      tx.keeps_rule("every answer is logged", rules.answers_are_logged(before, after))
+    proved require answers_are_logged
 
-    tx.guard_rule(
-      "only a coordinator can change headquarters",
-      rules.leaves_headquarters(before, after),
+    entries_are_true = tx.keeps_rule(
+      "an entry says truly what happened, and to which sites",
+      rules.entries_are_true(before, after),
     )
+    proved require entries_are_true
+
+    if is_volunteer {
+      logs_only_for_own_owners = tx.keeps_rule(
+        "only an owner's volunteer or a coordinator can write in their log",
+        rules.logs_only_for_own_owners(before, after, user_id),
+      )
+      proved require logs_only_for_own_owners
+    }
+
+    // ## Radio tests
+
+    tests_are_signed = tx.keeps_rule(
+      "a test is recorded in its recorder's name",
+      rules.tests_are_signed(before, after, user_id),
+    )
+    proved require tests_are_signed
+
+    tests_are_kept = tx.keeps_rule(
+      "a test is never lost or altered, unless its recorder or a coordinator removes it",
+      rules.tests_are_kept(before, after, user_id, is_coordinator),
+    )
+    proved require tests_are_kept
+
+    tests_are_dated_in_order = tx.keeps_rule(
+      "a new test isn't dated after the network's today, or before the one that it replaces",
+      rules.tests_are_dated_in_order(before, after, tx.now),
+    )
+    proved require tests_are_dated_in_order
   }
 
   // These run after every change too, and on all of the rows when a new release starts.
   fn invariants(before: State, after: State, edit checks: saved_state.Checks) {
-    kept_privacy = checks.keeps_rule(
+    private_rows_name_their_owners = checks.keeps_rule(
       "contact details and notes are private to the owner that they're about",
       rules.private_rows_name_their_owners(before, after),
     )
-    proved require kept_privacy
+    proved require private_rows_name_their_owners
 
     checks.guard_rule("there's at most one headquarters", rules.has_one_headquarters(before, after))
     checks.guard_rule("every site's owner is in the book", rules.sites_have_owners(before, after))

@@ -242,52 +242,68 @@ fn move_and_log(edit db: State, edit tx: Tx, owner_id: Str, sites: [Site], cause
     is_logged(old db, db, owner_id, sites)
   }
 
+  move = move_and_count(edit db, owner_id, sites, cause)
+  match cause {
+    :confirmation => move.log(edit db, edit tx, :confirmation, sites)
+    :answer(:considering) => move.log(edit db, edit tx, :considering, sites)
+    :answer(:yes) => move.log(edit db, edit tx, :yes, sites)
+    :answer(:no) => move.log_no(edit db, edit tx, sites)
+  }
+}
+
+// What has just happened to an owner's sites. `before` is the places as they were.
+data Move { owner_id: Text, shelter_change: Int, before: ProofOnly<Places> }
+
+// ## Logging it
+
+// A no is only a withdrawal of the sites that had a yes. Any others get an entry of their own,
+// which goes in first, so that the withdrawal is the newest and has the note.
+fn Move.log_no(self, edit db: State, edit tx: Tx, sites: [Site]) -> Text {
+  proved require sites.size > 0 and every site in sites {
+    @is_told(db, site, if site.stage.is_promised() { :withdrawal } else { :no })
+  }
+
+  with_a_yes = sites.filter(site => site.stage.is_promised())
+  without_a_yes = sites.filter(site => not site.stage.is_promised())
+  if with_a_yes.is_empty() { return @log(edit db, edit tx, :no, sites) }
+  if not without_a_yes.is_empty() {
+    _ = Move { ..self, shelter_change: 0 }.log(edit db, edit tx, :no, without_a_yes)
+  }
+
+  @log(edit db, edit tx, :withdrawal, with_a_yes)
+}
+
+// Adds one entry, and returns its id.
+fn Move.log(self, edit db: State, edit tx: Tx, event: Event, sites: [Site]) -> Text {
+  proved require sites.size > 0 and every site in sites { @is_told(db, site, event) }
+
+  entry = Entry {
+    at: tx.now,
+    author_id: tx.user_id,
+    event,
+    site_names: sites.map(site => site.name),
+    shelter_change: @shelter_change,
+  }
+
+  prove rules.is_true(entry, @owner_id, @before, db.places)
+  id = tx.new_id()
+  db.log.insert((@owner_id, id), entry)
+  id
+}
+
+// Whether `event` is what became of this site.
+spec fn Move.is_told(self, db: State, site: Site, event: Event) -> Bool {
+  rules.is_told(@before.row(site.id), db.places.row(site.id), @owner_id, site.name, event)
+}
+
+// ## Moving the sites
+
+fn move_and_count(edit db: State, owner_id: Str, sites: [Site], cause: Cause) -> Move {
   spec before = db.places
   connected_before = ranking.count_connected(Network(db))
   move_sites(edit db.places, owner_id, sites.map(site => site.id), cause)
   shelter_change = ranking.count_connected(Network(db)) - connected_before
-
-  // A no is only a withdrawal of the sites that had a yes, so any others get an entry of their own.
-  event = event_for(cause, sites)
-  (told, others) = if event is :withdrawal {
-    (sites.filter(it => it.stage.is_promised()), sites.filter(it => not it.stage.is_promised()))
-  } else {
-    (sites, List<Site>())
-  }
-
-  if not others.is_empty() {
-    refusal = entry_for(tx, :no, others, 0)
-    prove every site in others {
-      rules.is_told(before.row(site.id), db.places.row(site.id), owner_id, site.name, :no)
-    }
-
-    prove rules.is_true(refusal, owner_id, before, db.places)
-    db.log.insert((owner_id, tx.new_id()), refusal)
-  }
-
-  entry = entry_for(tx, event, told, shelter_change)
-  prove every site in told {
-    rules.is_told(before.row(site.id), db.places.row(site.id), owner_id, site.name, event)
-  }
-
-  prove rules.is_true(entry, owner_id, before, db.places)
-  id = tx.new_id()
-  db.log.insert((owner_id, id), entry)
-  id
-}
-
-fn entry_for(tx: Tx, event: Event, sites: [Site], shelter_change: Int) -> Entry {
-  site_names = sites.map(site => site.name)
-  Entry { at: tx.now, author_id: tx.user_id, event, site_names, shelter_change }
-}
-
-fn event_for(cause: Cause, sites: [Site]) -> Event {
-  match cause {
-    :confirmation => :confirmation
-    :answer(:considering) => :considering
-    :answer(:yes) => :yes
-    :answer(:no) => if sites.any(site => site.stage.is_promised()) { :withdrawal } else { :no }
-  }
+  Move { owner_id, shelter_change, before: proof_only(before) }
 }
 
 // Changes the places in `site_ids`, and no others. One that isn't this owner's site is left alone.

@@ -1,9 +1,9 @@
 // What the diagram draws: each place and working link, today or in a preview.
 import server/backend { User }
 import ../share/spacing
-import ./groups
 import ./named { Named }
 import ./network { Network, Supposing }
+import ./owner_order
 import ./rows { Kind, headquarters_id }
 import ./state { State }
 
@@ -203,16 +203,15 @@ table signal(today: Bool, then: Bool) -> Signal {
 
 fn subjects_of(db: State, supposing: Supposing) -> List<Named> {
   match supposing {
-    :yes_from(ids) => owners_among(db, ids)
-    :confirmed(id) => owners_among(db, [id])
+    :yes_from(ids) => named_owners(db, ids)
+    :confirmed(id) => named_owners(db, [id])
     :withdrawn(id) => [Named { id, name: db.places.get(id)?.name else return [] }]
     :today | :everyone_agrees => []
   }
 }
 
-fn owners_among(db: State, ids: [Text]) -> List<Named> {
+fn named_owners(db: State, ids: [Text]) -> List<Named> {
   claim succeeds and names_plan(result, db, ids)
 
-  wanted = Set.of(ids)
-  groups.owners_by_name(db).filter(id => wanted.has(id)).map(id => named.owner(db, id))
+  owner_order.among(db, ids).map(id => named.owner(db, id))
 }

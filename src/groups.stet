@@ -1,7 +1,7 @@
 // Which two or three owners would connect a shelter that needs all of them.
-import ../share/spacing
 import ./graph { Graph, Team, without }
 import ./network { Network, Supposing }
+import ./owner_order
 import ./ranking
 import ./state { State }
 
@@ -26,17 +26,7 @@ pub data Groups {
 pub data Roster { network: Network, owner_ids: List<Text> }
 
 pub spec fn Roster.of(db: State, network: Network) -> Roster {
-  Roster { network, owner_ids: owners_by_name(db) }
-}
-
-pub fn owners_by_name(db: State) -> List<Text> {
-  claim result.all_distinct(id => id)
-  claim every id: Text { result.has(id) == (db.owners.row(id) is not none) }
-
-  owners = db.owners.all().to_map()
-  var ids = owners.keys()
-  spacing.sort_by_name(edit ids, id => owners[id].name)
-  ids
+  Roster { network, owner_ids: owner_order.all(db) }
 }
 
 pub spec fn Roster.is_team(self, team: Team) -> Bool {
@@ -115,7 +105,7 @@ pub spec fn Groups.are_of(self, roster: Roster) -> Bool {
 pub fn search(db: State, network: Network) -> Groups? {
   claim if result is some(found) { found.are_of(Roster.of(db, network)) }
 
-  find(network, owners_by_name(db))
+  find(network, owner_order.all(db))
 }
 
 // `owner_ids` has every owner, by name. Returns none if there are too many teams to try.

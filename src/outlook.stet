@@ -239,8 +239,10 @@ spec fn is_each_by(
 fn all_who(step: Step, db: State, network: Network, today: Routes) -> Map<Text, List<Named>> {
   claim if succeeds { is_each_by(step, result, db, network, today) }
 
-  var found = Map<Text, List<Named>>()
+  // This is the order of the index of names, which isn't owner_order's. It goes character by
+  // character, so a shelter's advice has Farm 10 before Farm 2.
   owner_ids = db.owners.all_by(it => it.name).keys()
+  var found = Map<Text, List<Named>>()
   for done, owner_id in owner_ids {
     invariant every id, owners in found { owners.size > 0 and not today.has(id) }
     invariant every id: Text, other: Text {

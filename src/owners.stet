@@ -2,7 +2,6 @@
 import calls { Edit, Seen }
 import server/backend { Staff, Tx, User }
 import server/private_rows { Private }
-import ../share/spacing
 import ../share/stages { Stage }
 import ./access
 import ./account
@@ -12,6 +11,7 @@ import ./history { LogItem }
 import ./named { Named }
 import ./names { check_for_owner }
 import ./network { Network }
+import ./owner_order
 import ./ranking
 import ./rows { Contact, Line, Name, Owner }
 import ./shortlist { Shortlist }
@@ -42,12 +42,11 @@ pub spec fn is_everyone(list: [Profile], db: State) -> Bool {
 pub fn profiles(db: State) -> List<Profile> {
   claim if succeeds { is_everyone(result, db) }
 
-  ids = db.owners.all().keys()
-  var found = ids.map(id => Profile(db, id))
+  ids = owner_order.all(db)
+  found = ids.map(id => Profile(db, id))
   prove found.all_distinct(profile => profile.id)
   prove every id: Text { ids.has(id) == (db.owners.row(id) is not none) }
   prove every id: Text { ids.has(id) == found.any(profile => profile.id == id) }
-  spacing.sort_by_name(edit found, profile => profile.name)
   found
 }
 

@@ -5,10 +5,10 @@ import ./access
 import ./account
 import ./answers { Site, Standing }
 import ./diagram
-import ./groups
 import ./history
 import ./named { Named }
 import ./network { Network }
+import ./owner_order
 import ./owners { Profile }
 import ./ranking
 import ./rows { Contact }
@@ -91,8 +91,7 @@ pub fn matches_diagram(user: User, db: State, plan: List<Text>, id: Text) -> Boo
 
 // What's confidential is added afterward, so that privacy.stet needn't look inside this.
 fn public_visits(db: State, plan: [Text]) -> List<Visit> {
-  wanted = Set.of(plan)
-  groups.owners_by_name(db).filter(id => wanted.has(id)).map(id => Visit(db, id))
+  owner_order.among(db, plan).map(id => Visit(db, id))
 }
 
 fn Visit.new(db: State, id: Str) -> Visit {

@@ -4,6 +4,7 @@ import ../share/spacing
 import ./named { Named }
 import ./network { Network, Supposing }
 import ./owner_order
+import ./positions
 import ./rows { Kind, headquarters_id }
 import ./state { State }
 
@@ -153,11 +154,11 @@ fn edges_of(
     edge.signal.means(carries(network, today, a, b), carries(network, then, a, b))
   }
 
-  positions = positions_of(nodes)
+  position_of = positions.of(nodes.map(node => node.id))
   pairs = db.links.all().keys().filter(((a, b)) => network.are_linked(a, b))
   edges = pairs.map(((a, b)) => Edge {
-    from: positions[a],
-    to: positions[b],
+    from: position_of[a],
+    to: position_of[b],
     signal: signal(carries(network, today, a, b), carries(network, then, a, b)),
   })
 
@@ -167,14 +168,6 @@ fn edges_of(
   }
 
   edges
-}
-
-fn positions_of(nodes: [Node]) -> Map<Text, Int> {
-  claim every id, i in result { 0 <= i < nodes.size and nodes[i].id == id }
-
-  var positions = Map<Text, Int>()
-  for i, node in nodes { positions[node.id] = i }
-  positions
 }
 
 // Headquarters, and the hosts and shelters that it reaches.

@@ -1,5 +1,6 @@
 // The network with numbers in place of ids, for trying thousands of sets of owners in one request.
 import ./network { Network, Supposing }
+import ./positions
 import ./rows { Kind, headquarters_id }
 
 part proofs/graph
@@ -7,10 +8,10 @@ part proofs/graph
 // Some owners, by their positions in `Graph.owner_ids`, lowest first.
 pub type Team = List<Int>
 
-// A site is open if it's neither confirmed nor refused.
-pub type Part = host | open(owner: Int) | shelter | other
+// What a place is to the search. A site is open if it's neither confirmed nor refused.
+pub type Station = host | open(owner: Int) | shelter | other
 
-pub fn Part.open_owner(self) -> Int? {
+pub fn Station.open_owner(self) -> Int? {
   if self is :open(owner) { owner } else { none }
 }
 
@@ -18,7 +19,7 @@ pub fn Part.open_owner(self) -> Int? {
 pub type Graph {
   pub readonly owner_ids: List<Text>,
   pub readonly place_ids: List<Text>,
-  pub readonly parts: List<Part>,
+  pub readonly stations: List<Station>,
   neighbors: List<List<Int>>,
   today: List<Bool>,    // whether each place is connected
   frontier: List<Int>,  // the open sites that are
@@ -26,23 +27,23 @@ pub type Graph {
 }
   claim @owner_ids.all_distinct(id => id) and @place_ids.all_distinct(id => id)
   claim every id: Text { @place_ids.has(id) == @network.places.has(id) }
-  claim @parts.size == @place_ids.size
+  claim @stations.size == @place_ids.size
     and @neighbors.size == @place_ids.size
     and @today.size == @place_ids.size
-  claim every at, part in @parts {
-    part.fits(@network.places.get(@place_ids[at])?.kind, @owner_ids)
+  claim every at, station in @stations {
+    station.fits(@network.places.get(@place_ids[at])?.kind, @owner_ids)
   }
   claim every at, others in @neighbors {
     are_neighbors(others, @network, @place_ids, @place_ids[at])
   }
   claim every at, id in @place_ids { @today[at] == @network.is_connected(:today, id) }
   claim every at: Int {
-    @frontier.has(at) == (0 <= at < @parts.size and @today[at] and @parts[at] is :open(_))
+    @frontier.has(at) == (0 <= at < @stations.size and @today[at] and @stations[at] is :open(_))
   }
 
 // ## What the numbers stand for
 
-pub spec fn Part.fits(self, kind: Kind?, owner_ids: [Text]) -> Bool {
+pub spec fn Station.fits(self, kind: Kind?, owner_ids: [Text]) -> Bool {
   match kind {
     some(:shelter) => self is :shelter
     some(:site(_, :confirmed)) => self is :host
@@ -74,7 +75,7 @@ pub spec fn Graph.reaches(self, team: Team, at: Int) -> Bool {
 
 pub spec fn Graph.gains(self, team: Team, at: Int) -> Bool {
   @reaches(team, at)
-    and @parts[at] is :shelter
+    and @stations[at] is :shelter
     and not @network.is_connected(:today, @place_ids[at])
 }
 
@@ -89,23 +90,23 @@ pub fn Graph.new(network: Network, owner_ids: [Text]) -> Graph {
   claim result.owner_ids == owner_ids and identical(result.network, network)
 
   place_ids = network.places.keys()
-  (places, owners) = (positions_of(place_ids), positions_of(owner_ids))
+  (places, owners) = (positions.of(place_ids), positions.of(owner_ids))
   routes = network.routes(:today)
-  parts = place_ids.map(id => part_of(network.places[id].kind, owners))
+  stations = place_ids.map(id => station_of(network.places[id].kind, owners))
   neighbors = place_ids.map(id => neighbors_of(network, places, id))
   today = place_ids.map(id => routes.has(id))
-  frontier = positions_where(place_ids.size, at => today[at] and parts[at] is :open(_))
-  Graph { owner_ids, place_ids, parts, neighbors, today, frontier, network: proof_only(network) }
+  frontier = positions_where(place_ids.size, at => today[at] and stations[at] is :open(_))
+  Graph { owner_ids, place_ids, stations, neighbors, today, frontier, network: proof_only(network) }
 }
 
 fn neighbors_of(network: Network, places: Map<Text, Int>, id: Str) -> List<Int> {
   spec ids = network.places.keys()
-  claim if are_positions(places, ids) { are_neighbors(result, network, ids, id) }
+  claim if positions.are_of(places, ids) { are_neighbors(result, network, ids, id) }
 
   network.neighbors_of(id).filter_map(it => places.get(it))
 }
 
-fn part_of(kind: Kind, owners: Map<Text, Int>) -> Part {
+fn station_of(kind: Kind, owners: Map<Text, Int>) -> Station {
   match kind {
     :shelter => :shelter
     :site(_, :confirmed) => :host
@@ -158,7 +159,7 @@ fn Graph.reach(self, team: Team) -> List<Bool> {
 }
 
 fn Graph.is_host(self, team: Team, at: Int) -> Bool {
-  @parts[at] is :host or (@parts[at] is :open(owner) and team.has(owner))
+  @stations[at] is :host or (@stations[at] is :open(owner) and team.has(owner))
 }
 
 // The shelters, cut off today, that this team would connect.
@@ -168,7 +169,7 @@ pub fn Graph.gain(self, team: Team) -> List<Int> {
   claim result.all_distinct(at => at)
 
   found = @reach(team)
-  positions_where(found.size, at => found[at] and not @today[at] and @parts[at] is :shelter)
+  positions_where(found.size, at => found[at] and not @today[at] and @stations[at] is :shelter)
 }
 
 // The places that this team would reach, but not if any one of them were left out.
@@ -194,27 +195,14 @@ pub fn Graph.needing_all(self, team: Team) -> List<Int> {
 
 pub fn without(team: Team, owner: Int) -> Team { team.filter(it => it != owner) }
 
-spec fn are_positions(positions: Map<Text, Int>, ids: [Text]) -> Bool {
-  (every at, id in ids { positions.get(id) == at })
-    and every id, at in positions { 0 <= at < ids.size and ids[at] == id }
-}
-
-fn positions_of(ids: [Text]) -> Map<Text, Int> {
-  claim if ids.all_distinct(id => id) { are_positions(result, ids) }
-
-  var positions = Map<Text, Int>()
-  for at, id in ids { positions[id] = at }
-  positions
-}
-
 fn positions_where(count: Int, is_wanted: fn(Int) -> Bool) -> List<Int> {
   claim every at: Int { result.has(at) == (0 <= at < count and is_wanted(at)) }
   claim result.all_distinct(at => at)
 
-  var positions = List<Int>()
+  var found = List<Int>()
   for at in 0..count {
-    if is_wanted(at) { positions.push(at) }
+    if is_wanted(at) { found.push(at) }
   }
 
-  positions
+  found
 }

@@ -158,11 +158,11 @@ fn grown_from(graph: Graph, team: Team) -> List<Team> {
     if grows_from(graph, wider, team) { result.has(wider) }
   }
 
-  owners = graph.needing_all(team).filter_map(at => graph.parts[at].open_owner())
+  owners = graph.needing_all(team).filter_map(at => graph.stations[at].open_owner())
   newcomers = owners.filter(owner => not team.has(owner))
   prove every owner in newcomers { 0 <= owner < graph.owner_ids.size and not team.has(owner) }
-  prove every at in 0..graph.parts.size {
-    if graph.needs_all(team, at) and graph.parts[at] is :open(owner) and not team.has(owner) {
+  prove every at in 0..graph.stations.size {
+    if graph.needs_all(team, at) and graph.stations[at] is :open(owner) and not team.has(owner) {
       newcomers.has(owner)
     }
   }
@@ -240,7 +240,7 @@ fn has_shelter_needing_all(graph: Graph, team: Team) -> Bool {
   proved require graph.is_team(team) and 2 <= team.size <= 3
   claim result == roster_of(graph).is_group(team) by { groups_match(graph, team) }
 
-  graph.needing_all(team).any(at => graph.parts[at] is :shelter)
+  graph.needing_all(team).any(at => graph.stations[at] is :shelter)
 }
 
 fn figure_of(graph: Graph, team: Team) -> Size {

@@ -29,7 +29,7 @@ proof fn Graph.starts_from_today(self, team: Team) {
 
 proof fn Graph.today_is_followed(self) {
   claim every at in 0..@today.size {
-    if @today[at] and @parts[at] is :host {
+    if @today[at] and @stations[at] is :host {
       every next in @neighbors[at] { @today[next] }
     }
   } by {
@@ -43,7 +43,7 @@ pub proof fn Graph.hosts_match(self, team: Team) {
   require @is_team(team)
   claim every at, id in @place_ids {
     @network.is_host(:yes_from(@members(team)), id)
-      == (@parts[at] is :host or (@parts[at] is :open(owner) and team.has(owner)))
+      == (@stations[at] is :host or (@stations[at] is :open(owner) and team.has(owner)))
   }
 }
 
@@ -100,12 +100,12 @@ proof fn Graph.stays_within(self, team: Team, is_inside: fn(Int) -> Bool) {
 // If a place needs all of a team, then one of them has a site that needs all of the others.
 pub proof fn Graph.grows_from_smaller(self, team: Team, goal: Int) {
   require @needs_all(team, goal) and team.size > 0
-  claim any at in 0..@parts.size { @is_last_step(team, at) }
+  claim any at in 0..@stations.size { @is_last_step(team, at) }
 
   // Otherwise no route could leave the places that they'd reach with someone left out.
-  if every at in 0..@parts.size { not @is_last_step(team, at) } {
+  if every at in 0..@stations.size { not @is_last_step(team, at) } {
     @starts_from_today(without(team, team[0]))
-    prove every at in 0..@parts.size {
+    prove every at in 0..@stations.size {
       if @can_spare_one(team, at) and @is_host(team, at) {
         every next in @neighbors[at] { @can_spare_one(team, next) }
       }
@@ -118,7 +118,7 @@ pub proof fn Graph.grows_from_smaller(self, team: Team, goal: Int) {
 }
 
 pub spec fn Graph.is_last_step(self, team: Team, at: Int) -> Bool {
-  @parts.get(at) is some(:open(owner)) and team.has(owner) and @needs_all(without(team, owner), at)
+  @stations.get(at) is some(:open(owner)) and team.has(owner) and @needs_all(without(team, owner), at)
 }
 
 spec fn Graph.can_spare_one(self, team: Team, at: Int) -> Bool {
@@ -132,7 +132,7 @@ proof fn Graph.sparing_spreads(self, team: Team, at: Int) {
     and not @is_last_step(team, at)
   claim every next in @neighbors[at] { @can_spare_one(team, next) }
 
-  if @parts[at] is :open(owner) {
+  if @stations[at] is :open(owner) {
     rest = without(team, owner)
     prove every other in rest {
       if @reaches(without(rest, other), at) { @reaches(without(team, other), at) }

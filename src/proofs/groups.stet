@@ -17,9 +17,9 @@ spec fn is_joined(wider: Team, team: [Int], owner: Int) -> Bool {
 }
 
 spec fn grows_from(graph: Graph, wider: Team, team: Team) -> Bool {
-  any at in 0..graph.parts.size {
+  any at in 0..graph.stations.size {
     graph.needs_all(team, at)
-      and graph.parts[at] is :open(owner)
+      and graph.stations[at] is :open(owner)
       and not team.has(owner)
       and is_joined(wider, team, owner)
   }
@@ -31,12 +31,12 @@ proof fn has_a_parent(graph: Graph, teams: [Team], team: Team, goal: Int) {
   claim any smaller in teams { grows_from(graph, team, smaller) }
 
   graph.grows_from_smaller(team, goal)
-  prove every at in 0..graph.parts.size {
+  prove every at in 0..graph.stations.size {
     if graph.is_last_step(team, at) {
       any smaller in teams { grows_from(graph, team, smaller) }
     }
   } by {
-    if graph.parts[at] is :open(owner) {
+    if graph.stations[at] is :open(owner) {
       rest = without(team, owner)
       prove rest.size == team.size - 1
       prove teams.has(rest)
@@ -50,13 +50,14 @@ proof fn has_a_parent(graph: Graph, teams: [Team], team: Team, goal: Int) {
 
 proof fn groups_match(graph: Graph, team: Team) {
   require graph.is_team(team) and 2 <= team.size <= 3
-  claim roster_of(graph).is_group(team)
-    == any at in 0..graph.parts.size { graph.parts[at] is :shelter and graph.needs_all(team, at) }
+  claim roster_of(graph).is_group(team) == any at in 0..graph.stations.size {
+    graph.stations[at] is :shelter and graph.needs_all(team, at)
+  }
 
   roster = roster_of(graph)
   graph.network.more_hosts_connect_more(:today, :yes_from(graph.members(without(team, team[0]))))
   prove every at, id in graph.place_ids {
-    roster.needs_all(team, id) == (graph.parts[at] is :shelter and graph.needs_all(team, at))
+    roster.needs_all(team, id) == (graph.stations[at] is :shelter and graph.needs_all(team, at))
   }
 
   prove every owner in team {

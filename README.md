@@ -190,7 +190,7 @@ The first two are also checked on every row when a release that has changed them
 - `State.links` has the test that stands for each pair, and is all that the network is made from.
   The rest wait in `State.earlier_tests`.
 - src/time_zone.stet reads the network's zone, and `State.today` gives the date there.
-- src/names.stet says when two names read the same, and checks each new one. share/spacing.stet
+- src/unique_names.stet says when two names read the same, and checks each new one. share/spacing.stet
   takes out stray spaces, for finding and sorting.
 - After a saved type changes, run `stet accept`.
 

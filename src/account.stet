@@ -1,10 +1,10 @@
 // Signing in, and a user's own account.
 import calls { Edit }
 import server/backend { Password, Session, User }
-import ./names
 import ./roles
 import ./rows { Name }
 import ./state { database, State }
+import ./unique_names
 
 pub fn name_of(db: State, user_id: Str) -> Text { db.names.get(user_id) else "" }
 
@@ -16,7 +16,7 @@ export query me(user: User, db: State) -> Me {
 
 export mutation rename(user: User, edit db: State, change: Edit<Name>) -> Name {
   name = change.over(db.names.get(user.id) else panic("every account has a name"))
-  names.check_for_person(db, user.id, name)
+  unique_names.check(db, :person, user.id, name)
   db.names.put(user.id, name)
   name
 }

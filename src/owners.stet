@@ -9,13 +9,13 @@ import ./answers { Standing }
 import ./groups { Roster }
 import ./history { LogItem }
 import ./named { Named }
-import ./names { check_for_owner }
 import ./network { Network }
 import ./owner_order
 import ./ranking
 import ./rows { Contact, Line, Name, Owner }
 import ./shortlist { Shortlist }
 import ./state { State }
+import ./unique_names
 
 pub data Details { name: Name, person: Line = "", phone: Line = "", email: Line = "" }
 
@@ -139,7 +139,7 @@ fn details_for(db: State, user: User, id: Str) -> Details? {
 export mutation add(user: User, edit db: State, edit tx: Tx, details: Details) -> Text {
   id = tx.new_id()
   volunteer_id: Text? = if access.is_coordinator(user) { none } else { user.id }
-  check_for_owner(db, id, details.name)
+  unique_names.check(db, :owner, id, details.name)
   db.owners.insert(id, Owner { name: details.name, volunteer_id })
   save_contact(edit db, id, details)
   id
@@ -154,7 +154,7 @@ export mutation update(user: User, edit db: State, id: Text, change: Edit<Detail
     )
   }
 
-  check_for_owner(db, id, details.name)
+  unique_names.check(db, :owner, id, details.name)
   db.owners.put(id, Owner { ..owner, name: details.name })
   save_contact(edit db, id, details)
   details

@@ -9,12 +9,12 @@ import server/password_reset
 import ./account
 import ./account_mail
 import ./named { Named }
-import ./names
 import ./owners
 import ./roles
 import ./roles { Role }
 import ./rows { Name }
 import ./state { database, State }
+import ./unique_names
 
 // Nobody is there to invite the first coordinator, so the settings name them. If no coordinator can
 // sign in, a new ADMIN_EMAIL adds another, who can then disable the old ones.
@@ -32,7 +32,7 @@ pub fn add_first_coordinator() {
 
 fn free_coordinator_name(db: State) -> Name {
   var name: Name = "Coordinator", number = 1
-  while not names.people_named(db, name).is_empty() {
+  while not unique_names.holders(db, :person, name).is_empty() {
     number += 1
     name = "Coordinator {number}"
   }
@@ -83,7 +83,7 @@ Invitation is backend.Change {
   fn save(self, staff: Staff, edit db: State, edit tx: Tx) {
     member = password_reset.invite(edit tx, @email, members.as_staff(staff), database)
     members.set_role(edit tx, member.id, @role.rank(), members.as_staff(staff), database)
-    names.check_for_person(db, member.id, @name)
+    unique_names.check(db, :person, member.id, @name)
     db.names.put(member.id, @name)
     db.inviters.put(member.id, tx.user_id)
   }

@@ -3,9 +3,9 @@ import calls { Edit, Seen }
 import server/backend { Staff, Tx, User }
 import ./access
 import ./links
-import ./names
 import ./rows { Kind, Line, Name, Notes, Pair, Place, headquarters_id }
 import ./state { State }
+import ./unique_names
 
 pub data Details { name: Name, address: Line = "", notes: Notes = "" }
 
@@ -77,6 +77,6 @@ export mutation remove(_: Staff, edit db: State, seen: Seen<Profile>) {
 // Makes the row to save under `id`, unless another place has its name.
 fn checked(db: State, id: Str, details: Details, kind: Kind) -> Place {
   Details { name, address, notes } = details
-  names.check_for_place(db, id, name)
+  unique_names.check(db, :place, id, name)
   Place { name, address, notes, kind }
 }

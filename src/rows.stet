@@ -3,7 +3,7 @@ import time
 import unicode
 import server/store
 import ../share/stages { Stage }
-import ./names
+import ./unique_names
 
 pub type Name = Text
   where not unicode.trim(it).is_empty() and it.char_count() <= 80,
@@ -21,7 +21,7 @@ pub data OwnerIndexes { name: store.Index<Text>, volunteer: store.Index<Text> }
 
 pub OwnerIndexes is store.Indexes<Text, Owner> {
   fn add_keys(edit self, _id: Text, owner: Owner) {
-    @name.add(names.key(owner.name))
+    @name.add(unique_names.key(owner.name))
     if owner.volunteer_id is some(volunteer_id) { @volunteer.add(volunteer_id) }
   }
 }
@@ -49,7 +49,7 @@ pub data PlaceIndexes { name: store.Index<Text>, owner: store.Index<Text> }
 
 pub PlaceIndexes is store.Indexes<Text, Place> {
   fn add_keys(edit self, _id: Text, place: Place) {
-    @name.add(names.key(place.name))
+    @name.add(unique_names.key(place.name))
     if place.kind is :site(owner_id, _) { @owner.add(owner_id) }
   }
 }

@@ -2,9 +2,9 @@
 // with the book after it, and `user_id` is whoever made the change. state.stet has the same
 // subjects in the same order, and says whom each rule binds.
 import ../share/stages { Stage }
-import ./names
 import ./rows { Entry, Event, LinkTest, Name, Pair, Place, headquarters_id }
 import ./state { Places, State }
+import ./unique_names
 
 // ## People
 
@@ -29,7 +29,7 @@ pub fn changes_only_own_name(before: State, after: State, user_id: Str) -> Bool 
 pub fn new_names_are_distinct(before: State, after: State) -> Bool {
   of_people = after.names.all_changes(before.names, (_, old_name, name) => {
     is_distinct(old_name, name else return true, key => {
-      after.names.all().values().count(other => names.key(other) == key)
+      after.names.all().values().count(other => unique_names.key(other) == key)
     })
   })
 
@@ -49,7 +49,8 @@ pub fn new_names_are_distinct(before: State, after: State) -> Bool {
 }
 
 fn is_distinct(old_name: Name?, name: Name, count_holders: fn(Text) -> Int) -> Bool {
-  old_name == name or (not names.key(name).is_empty() and count_holders(names.key(name)) == 1)
+  old_name == name
+    or (not unique_names.key(name).is_empty() and count_holders(unique_names.key(name)) == 1)
 }
 
 // ## Owners

@@ -33,7 +33,7 @@ test "a name that an earlier release let in can stay, but nobody else can take i
     db.places.put(id, rows.Place { name: saved, address: "", notes: "", kind: :shelter })
   }
 
-  expect check_for_place(db, "second", name) succeeds
-  expect check_for_place(db, each("first", "new"), name) fails _
-  expect check_for_place(db, "second", "Elm's Lodge") fails _
+  expect check(db, :place, "second", name) succeeds
+  expect check(db, :place, each("first", "new"), name) fails _
+  expect check(db, :place, "second", "Elm's Lodge") fails _
 }

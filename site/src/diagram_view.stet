@@ -1,9 +1,9 @@
 // Draws the network. Sizes are in ems, and the style sheet scales the picture so that it fits.
 import icons { Icon }
 import extra/zoomable { Zoom, Zoomable }
-import ../../share/spacing
 import ../../src/diagram { Diagram, Edge, Node }
 import ./placement { Spot }
+import ./shown_name { ShownName }
 
 const node_width = 11.5
 const column_width = 15.0
@@ -122,7 +122,7 @@ fn state_of(node: Node) -> Str {
 }
 
 fn describe(diagram: Diagram, edge: Edge) -> Text {
-  [edge.from, edge.to].map(end => spacing.tidy(diagram.nodes[end].name)).sorted().join(" and ")
+  [edge.from, edge.to].map(end => ShownName(diagram.nodes[end].name).text).sorted().join(" and ")
 }
 
 fn left_of(spot: Spot) -> F64 { margin + F64(spot.column) * column_width }

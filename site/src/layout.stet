@@ -1,13 +1,12 @@
 // What the screens share.
-import avatar { Avatar }
 import icons { Icon }
 import router
 import widgets/dialog
 import widgets/menus
 import widgets/toasts
 import widgets/tooltips
-import ../../share/spacing
 import ../../src/account { Me }
+import ./shown_name { PersonAvatar }
 import ./sign_in { SignInAgain }
 
 pub const app_name = "A Roof for the Relay"
@@ -66,7 +65,7 @@ view NavLink(section: Str, children: view(), ...a) {
 view AccountMenu(me: Me) {
   <menus.Menu class="ghost end" aria-label="Your account">
     view label() {
-      <Avatar name={spacing.tidy(me.name)}/>
+      <PersonAvatar name={me.name}/>
       <span class="wide-only">{me.name}</span>
     }
 

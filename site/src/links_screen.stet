@@ -2,30 +2,46 @@
 import fields
 import icons { Icon }
 import locale
+import time
 import extra/data_table { DataTable, FilterOption, column }
-import ../../share/spacing
-import ../../src/links { Link }
+import ../../src/links { Link, ListedLink }
 import ./layout { Shell }
 import ./parts { PlaceLinks, ResultBadge }
+import ./shown_name { ShownName }
 import ./test_form { RemoveTestButton, TestDialog }
 
-// The names are for sorting. `link` stays as it came, since a removal checks that it hasn't
-// changed.
-data Row { id: Text, from: Text, to: Text, recorder: Text, link: Link, may_remove: Bool }
+data Row {
+  id: Text,
+  from: ShownName,
+  to: ShownName,
+  worked: Bool,
+  tested_on: time.Date,
+  recorder: ShownName,
+  note: Text,
+}
 
 Row is fields.Fields
 
+fn Row.new(link: Link) -> Row {
+  Row {
+    id: id_of(link),
+    from: ShownName(link.from.name),
+    to: ShownName(link.to.name),
+    worked: link.worked,
+    tested_on: link.tested_on,
+    recorder: ShownName(link.recorder),
+    note: link.note,
+  }
+}
+
+fn id_of(link: Link) -> Text { "{link.from.id} {link.to.id}" }
+
 view LinksScreen() at "/links" in Shell {
   live listed = await Server.links.list(none)
-  live rows = @listed.map(it => Row {
-    id: "{it.link.from.id} {it.link.to.id}",
-    from: spacing.tidy(it.link.from.name),
-    to: spacing.tidy(it.link.to.name),
-    recorder: spacing.tidy(it.link.recorder),
-    link: it.link,
-    may_remove: it.may_remove,
-  })
+  live rows = @listed.map(it => Row(it.link))
 
+  // A removal sends its link back just as it came, since the server checks that it hasn't changed.
+  live by_id = Map.of(@listed, it => (id_of(it.link), it))
   live results = [
     FilterOption { value: "true", label: "Worked" },
     FilterOption { value: "false", label: "Failed" },
@@ -33,13 +49,13 @@ view LinksScreen() at "/links" in Shell {
   live columns = [
     column("from", "Between", cell_class: "wrap"),
     column("to", "And", cell_class: "wrap"),
-    column("link.worked", "Result", options: @results),
-    column("link.tested_on", "Tested on"),
+    column("worked", "Result", options: @results),
+    column("tested_on", "Tested on"),
     column("recorder", "Recorded by"),
-    column("link.note", "Note", cell_class: "wrap"),
+    column("note", "Note", cell_class: "wrap"),
     data_table.actions_column("Remove"),
   ]
-  live table = data_table.table(@rows, row => row.id, @columns, default_sort: "-link.tested_on")
+  live table = data_table.table(@rows, row => row.id, @columns, default_sort: "-tested_on")
   var is_recording = false
 
   <title>"Links"</title>
@@ -52,12 +68,13 @@ view LinksScreen() at "/links" in Shell {
   <div class="panel">
     <DataTable table={@table} label="Links" empty="No tests have been recorded yet.">
       view cell(row, field) {
+        ListedLink { link, may_remove } = @by_id.get(row.id) else return
         match field {
-          "from" => <PlaceLinks places={[row.link.from]}/>
-          "to" => <PlaceLinks places={[row.link.to]}/>
-          "link.worked" => <ResultBadge worked={row.link.worked}/>
-          "link.tested_on" => "{locale.date(row.link.tested_on)}"
-          "actions" => if row.may_remove { <RemoveTestButton link={row.link}/> }
+          "from" => <PlaceLinks places={[link.from]}/>
+          "to" => <PlaceLinks places={[link.to]}/>
+          "worked" => <ResultBadge worked={row.worked}/>
+          "tested_on" => "{locale.date(row.tested_on)}"
+          "actions" => if may_remove { <RemoveTestButton link={link}/> }
           else => "{@table.cell_text(row, field)}"
         }
       }

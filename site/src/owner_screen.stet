@@ -1,10 +1,8 @@
 // One owner: their sites, what they've said, and how to reach them.
-import avatar { Avatar }
 import calls
 import icons { Icon }
 import router
 import widgets/dialog
-import ../../share/spacing
 import ../../src/account
 import ../../src/owners { Details, Dossier, OwnerPage, Profile }
 import ../../src/places
@@ -17,6 +15,7 @@ import ./log_list { LogList }
 import ./owner_forms { AssignDialog, OwnerEditor }
 import ./parts { Gain, StageBadge }
 import ./place_forms { NewPlaceDialog }
+import ./shown_name { PersonAvatar }
 
 view OwnerScreen(id: Text) at "/owners/{id}" in Shell {
   live me = await Server.account.me()
@@ -180,7 +179,7 @@ view VolunteerCard(profile: Profile, may_assign: Bool) {
     </header>
     if profile.volunteer is some(volunteer) {
       <div class="with-icon">
-        <Avatar name={spacing.tidy(volunteer.name)}/><p>{volunteer.name}</p>
+        <PersonAvatar name={volunteer.name}/><p>{volunteer.name}</p>
       </div>
     } else {
       <p class="muted">"Nobody yet, so only a coordinator can log an answer."</p>

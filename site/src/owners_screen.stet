@@ -2,26 +2,33 @@
 import fields
 import icons { Icon }
 import extra/data_table { DataTable, column }
-import ../../share/spacing
 import ../../share/stages { Stage }
 import ../../src/account
 import ../../src/owners { ListedOwner }
 import ./layout { Shell }
 import ./owner_forms { NewOwnerDialog }
 import ./parts { StageBadge }
+import ./shown_name { ShownName }
 
-data Row { id: Text, name: Text, site_count: Int, stages: List<Stage>, gain: Int?, volunteer: Text }
+data Row {
+  id: Text,
+  name: ShownName,
+  site_count: Int,
+  stages: List<Stage>,
+  gain: Int?,
+  volunteer: ShownName,
+}
 
 Row is fields.Fields
 
 fn Row.new(owner: ListedOwner) -> Row {
   Row {
     id: owner.profile.id,
-    name: spacing.tidy(owner.profile.name),
+    name: ShownName(owner.profile.name),
     site_count: owner.stages.size,
     stages: Stage.all.filter(stage => owner.stages.has(stage)),
     gain: owner.gain,
-    volunteer: spacing.tidy(owner.profile.volunteer?.name else "Unassigned"),
+    volunteer: ShownName(owner.profile.volunteer?.name else "Unassigned"),
   }
 }
 
@@ -60,7 +67,7 @@ view OwnersScreen(edit only_mine: Bool = false) at "/owners" in Shell {
 
       view cell(row, field) {
         match field {
-          "name" => <a class="row-link" href="/owners/{row.id}">{row.name}</a>
+          "name" => <a class="row-link" href="/owners/{row.id}">{row.name.text}</a>
           "answers" => <span class="badges">
             for stage in row.stages key stage { <StageBadge stage={stage}/> }
           </span>

@@ -1,6 +1,7 @@
 // Small pieces that several screens draw.
 import ../../share/stages { Stage }
 import ../../src/named { Named }
+import ./shown_name { ShownName }
 
 pub view StageBadge(stage: Stage) {
   <span class="badge {tone_of(stage)}">{stage.label}</span>
@@ -23,9 +24,9 @@ pub view ResultBadge(worked: Bool) {
 }
 
 // The first cell in a table of places.
-pub view PlaceCell(id: Str, name: Str, address: Str) {
+pub view PlaceCell(id: Str, name: ShownName, address: Str) {
   <div class="place-cell">
-    <a href="/places/{id}">{name}</a><small class="muted">{address}</small>
+    <a href="/places/{id}">{name.text}</a><small class="muted">{address}</small>
   </div>
 }
 

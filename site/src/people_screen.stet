@@ -1,15 +1,14 @@
 // The coordinator's list of accounts. For anyone else the query is refused, and they get the error
 // page.
-import avatar { Avatar }
 import icons { Icon }
 import widgets/dialog
 import widgets/menus { Menu, MenuItem }
 import widgets/toasts
-import ../../share/spacing
 import ../../src/people { Person }
 import ../../src/roles { Role }
 import ./forms { Field, FormButtons, FormDialog }
 import ./layout { Shell }
+import ./shown_name { PersonAvatar }
 
 view PeopleScreen() at "/people" in Shell {
   live everyone = await Server.people.list()
@@ -35,7 +34,7 @@ view PeopleScreen() at "/people" in Shell {
 
 view PersonRow(person: Person, has_invitations: Bool) {
   <li tabindex="-1">
-    <Avatar name={spacing.tidy(person.name)}/>
+    <PersonAvatar name={person.name}/>
     <div>
       {person.name}
       <small>{person.email}</small>

@@ -2,15 +2,15 @@
 import fields
 import icons { Icon }
 import extra/data_table { DataTable, FilterOption, column }
-import ../../share/spacing
 import ../../src/directory
 import ../../src/places
 import ./layout { Shell }
 import ./outlook_text { ConnectionBadge, OutlookText }
 import ./parts { PlaceCell }
 import ./place_forms { NewPlaceDialog }
+import ./shown_name { ShownName }
 
-data Row { id: Text, name: Text, address: Text, is_connected: Bool }
+data Row { id: Text, name: ShownName, address: Text, is_connected: Bool }
 
 Row is fields.Fields
 
@@ -19,7 +19,7 @@ view SheltersScreen() at "/shelters" in Shell {
   live outlooks = Map.of(@shelters, it => (it.id, it.outlook))
   live rows = @shelters.map(it => Row {
     id: it.id,
-    name: spacing.tidy(it.name),
+    name: ShownName(it.name),
     address: it.address,
     is_connected: it.outlook is :connected(_),
   })

@@ -2,19 +2,19 @@
 import fields
 import icons { Icon }
 import extra/data_table { DataTable, FilterOption, column }
-import ../../share/spacing
 import ../../share/stages { Stage }
 import ../../src/directory
-import ../../src/named { Named }
 import ./layout { Shell }
 import ./parts { PlaceCell, StageBadge }
 import ./place_forms { NewSiteDialog }
+import ./shown_name { ShownName }
 
 data Row {
   id: Text,
-  name: Text,
+  name: ShownName,
   address: Text,
-  owner: Named,
+  owner_id: Text,
+  owner: ShownName,
   stage: Stage,
   link_count: Int,
   dependents: Int,
@@ -26,9 +26,10 @@ view SitesScreen() at "/sites" in Shell {
   live sites = await Server.directory.sites()
   live rows = @sites.map(it => Row {
     id: it.id,
-    name: spacing.tidy(it.name),
+    name: ShownName(it.name),
     address: it.address,
-    owner: Named { ..it.owner, name: spacing.tidy(it.owner.name) },
+    owner_id: it.owner.id,
+    owner: ShownName(it.owner.name),
     stage: it.stage,
     link_count: it.link_count,
     dependents: it.dependents.size,
@@ -37,7 +38,7 @@ view SitesScreen() at "/sites" in Shell {
   live stages = Stage.all.map(stage => FilterOption { value: stage.name, label: stage.label })
   live columns = [
     column("name", "Site", cell_class: "wrap", also_shows: ["address"]),
-    column("owner.name", "Owner", cell_class: "wrap"),
+    column("owner", "Owner", cell_class: "wrap"),
     column("stage", "Answer", options: @stages),
     column("link_count", "Working links"),
     column("dependents", "Shelters that depend on it"),
@@ -60,7 +61,7 @@ view SitesScreen() at "/sites" in Shell {
       view cell(row, field) {
         match field {
           "name" => <PlaceCell id={row.id} name={row.name} address={row.address}/>
-          "owner.name" => <a href="/owners/{row.owner.id}">{row.owner.name}</a>
+          "owner" => <a href="/owners/{row.owner_id}">{row.owner.text}</a>
           "stage" => <StageBadge stage={row.stage}/>
           else => "{@table.cell_text(row, field)}"
         }

@@ -118,7 +118,9 @@ pub proof fn Graph.grows_from_smaller(self, team: Team, goal: Int) {
 }
 
 pub spec fn Graph.is_last_step(self, team: Team, at: Int) -> Bool {
-  @stations.get(at) is some(:open(owner)) and team.has(owner) and @needs_all(without(team, owner), at)
+  @stations.get(at) is some(:open(owner))
+    and team.has(owner)
+    and @needs_all(without(team, owner), at)
 }
 
 spec fn Graph.can_spare_one(self, team: Team, at: Int) -> Bool {

@@ -3,6 +3,7 @@ import text_search
 import widgets/combobox { Option, SearchableSelect }
 import ../../share/spacing
 import ../../src/named { Named }
+import ./shown_name { ShownName }
 
 const most_options = 100
 
@@ -32,26 +33,25 @@ pub view Picker(
   </div>
 }
 
+// A name that's typed in full goes first, since typing more wouldn't bring it into the list.
 pub fn options_for(choices: [Named], typed: Str) -> List<Option> {
   wanted = spacing.tidy(typed)
-  var matches =
-    choices.map(it => option_of(it)).filter(it => text_search.contains(it.label, wanted))
+  matches = choices.map(it => option_of(it)).filter(it => text_search.contains(it.label, wanted))
+  in_full = matches.filter(it => text_search.equals_no_case(it.label, wanted))
+  in_part = matches.filter(it => not text_search.equals_no_case(it.label, wanted))
+  var options = in_full.map(it => spaced_as_typed(it, typed)) + in_part
+  options.truncate(most_options)
+  options
+}
 
-  // A name that's typed in full goes first, since typing more wouldn't bring it into the list.
-  matches.sort_by(it => not text_search.equals_no_case(it.label, wanted))
-  matches.truncate(most_options)
-
-  // The field takes that name with no pick only if the label is what was typed, once that's
-  // trimmed.
-  for edit option in matches {
-    if typed.trim() != wanted and text_search.equals_no_case(option.label, wanted) {
-      option.label = typed.trim()
-    }
-  }
-
-  matches
+// Someone who types a name in full needn't pick it, because the field looks for their text among
+// the labels. But the field only ignores plain spaces at the ends. So if they typed any other stray
+// space, as in "Bank  Roof", their text has to be the label.
+fn spaced_as_typed(option: Option, typed: Str) -> Option {
+  text = typed.trim()
+  if text == spacing.tidy(text) { option } else { Option { ..option, label: text } }
 }
 
 pub fn option_of(choice: Named) -> Option {
-  Option { value: choice.id, label: spacing.tidy(choice.name) }
+  Option { value: choice.id, label: ShownName(choice.name).text }
 }

@@ -1,4 +1,5 @@
 # Notes
+README.md says what an open owner, a gain, a group and a plan are.
 
 ## Rules that must always hold
 Who may see and do what:
@@ -60,14 +61,9 @@ The network and the ranking:
   name. An owner whose sites all have a yes or a no isn't undecided.
 
 Groups, plans and visit sheets:
-- An owner is *open* if any of their sites has no answer, is being thought over, or has an
-  unconfirmed yes.
-- Some owners' *gain* is the shelters, cut off today, that would be connected if all of their sites
-  were confirmed, except any refused or withdrawn. Nobody else's unconfirmed yes counts.
-- Every owner, group or plan is shown with exactly its gain, which never relies on a refused or
-  withdrawn site, or on anyone else's unconfirmed yes.
-- A *group* is two or three open owners. Every group that's shown has a shelter that needs all of
-  its members: leave any one out, and it stays cut off.
+- Every undecided owner, group or plan is shown with exactly its gain, which never relies on a refused
+  or withdrawn site, or on anyone else's unconfirmed yes.
+- Every group that's shown has a shelter that needs all of its members.
 - Groups are ranked by their whole gain per owner, highest first and unrounded. Ties go to the
   smaller group, and then by members' names, first against first.
 - No group is missing from a list where it belongs while one that ranks below it is shown. A partial
@@ -117,7 +113,7 @@ Groups and advice:
 - A group lists its members by name, each with their volunteer.
 - When a shelter's advice names the owners on a route, they're in that route's order.
 - If there are too many groups to work out, a shelter that needs several agreements names its route's
-  owners without "more than three". An owner who isn't open is still said to be in no group.
+  owners without "more than three", and the page of an owner who isn't open says that they're in none.
 
 Plans and visit sheets:
 - Anyone can add open owners to the diagram's plan, or take owners out, with no limit. The plan is in
